@@ -1,5 +1,7 @@
 import time
 import ./days { Day, Span }
+import ./fleet { Batch, Count, Settings, Wave }
+import ./plan { Plan }
 
 pub fn day(text: Str) -> Day {
   date = time.Date.parse(text) else panic("{text} isn't a date")
@@ -7,3 +9,66 @@ pub fn day(text: Str) -> Day {
 }
 
 pub fn span(first: Str, last: Str) -> Span { Span { first: day(first), last: day(last) } }
+
+pub fn wave(id: Int, department: Str, first: Str, last: Str, size: Count) -> Wave {
+  Wave { id, department, span: span(first, last), size }
+}
+
+// The first half of 2027, for 24 phones and a desk that manages 3 a day. The Birch comes before the
+// Alder in the list and leaves its contract sooner, but the Alder loses its updates first.
+pub fn small_fleet() -> Plan {
+  var plan = Plan(Settings {
+    first_day: day("2027-01-01"),
+    last_day: day("2027-06-30"),
+    daily_limit: 3,
+    wipe_days: 5,
+    daily_risk: 2.00,
+  })
+
+  plan.put_batch(Batch {
+    id: 1,
+    model: "Birch",
+    department: "Sales",
+    count: 10,
+    contract_end: day("2027-02-01"),
+    support_end: day("2027-12-31"),
+    monthly_fee: 20.00,
+    new_price: 500.00,
+    usable_percent: 50,
+  })
+
+  plan.put_batch(Batch {
+    id: 2,
+    model: "Alder",
+    department: "Sales",
+    count: 6,
+    contract_end: day("2027-04-30"),
+    support_end: day("2027-04-04"),
+    monthly_fee: 10.00,
+    new_price: 400.00,
+    usable_percent: 100,
+  })
+
+  plan.put_batch(Batch {
+    id: 3,
+    model: "Cedar",
+    department: "Depot",
+    count: 8,
+    contract_end: day("2026-06-30"),
+    support_end: day("2027-05-31"),
+    monthly_fee: 15.00,
+    new_price: 300.00,
+    usable_percent: 75,
+  })
+
+  plan
+}
+
+// Sales gets two phones a day in the week that spans the quarters: Alders from Monday 29 March to
+// Wednesday, and Birches on 1 and 2 April. The Depot gets three on 31 May and two on 1 June.
+pub fn small_plan() -> Plan {
+  var plan = small_fleet()
+  plan.put_wave(wave(1, "Sales", "2027-03-29", "2027-04-02", 10))
+  plan.put_wave(wave(2, "Depot", "2027-05-31", "2027-06-01", 5))
+  plan
+}

@@ -1,0 +1,129 @@
+// A plan is everything that's saved. All the figures are worked out from it.
+import json { Json }
+import unicode
+import ./fleet { Batch, Name, Settings, Wave }
+
+pub table Refusal  | reason: Str {
+  outside_calendar | "A wave can't reach outside the calendar."
+  overlap          | "A department can only have one wave at a time."
+  no_department    | "That department has no phones."
+}
+
+// A saved plan or a file that breaks one of these claims isn't read.
+pub type Plan {
+  pub readonly settings: Settings,
+  pub readonly batches: List<Batch>,
+  pub readonly waves: List<Wave>,
+}
+  claim every wave in @waves { @settings.calendar().covers(wave.span) }
+  // allow(slow-guard): A fleet has hundreds of batches at most, and its waves are drawn by hand.
+  claim every wave in @waves { @batches.any(batch => batch.department == wave.department) }
+  // allow(slow-guard): There are few waves.
+  claim every i, a in @waves {
+    every j, b in @waves { i == j or (a.id != b.id and not a.clashes_with(b)) }
+  }
+  // allow(slow-guard): There are few batches.
+  claim every i, a in @batches {
+    every j, b in @batches { i == j or a.id != b.id }
+  }
+
+pub Plan is Json
+
+pub fn Plan.new(settings: Settings) -> Plan { Plan { settings, batches: [], waves: [] } }
+
+// Departments are in the order in which their first batches were added.
+pub fn Plan.departments(self) -> List<Text> {
+  var names = List<Text>()
+  for batch in @batches {
+    if not names.has(batch.department) { names.push(batch.department) }
+  }
+
+  names
+}
+
+pub fn Plan.wave(self, id: Int) -> Wave? { @waves.first_where(wave => wave.id == id) }
+
+// A department's waves, in order of time.
+pub fn Plan.waves_of(self, department: Str) -> List<Wave> {
+  @waves.filter(wave => wave.department == department).sorted_by(wave => wave.span.first)
+}
+
+// A wave is known by its department and its place there, as in "Sales wave 2".
+pub fn Plan.wave_name(self, wave: Wave) -> Text {
+  earlier = @waves_of(wave.department).count(other => other.span.first < wave.span.first)
+  "{wave.department} wave {earlier + 1}"
+}
+
+pub fn Plan.new_wave_id(self) -> Int { (@waves.map(wave => wave.id).max() else 0) + 1 }
+
+pub fn Plan.new_batch_id(self) -> Int { (@batches.map(batch => batch.id).max() else 0) + 1 }
+
+pub fn Plan.set_settings(edit self, settings: Settings) {
+  claim if fails { identical(self, old self) } else { @settings == settings }
+
+  if not @waves.all(wave => settings.calendar().covers(wave.span)) { fail Refusal.outside_calendar }
+  @settings = settings
+}
+
+// Adds a wave, or replaces the one that has its id.
+pub fn Plan.put_wave(edit self, wave: Wave) {
+  claim if fails { identical(self, old self) } else { @waves.has(wave) }
+
+  if not @settings.calendar().covers(wave.span) { fail Refusal.outside_calendar }
+  if not @batches.any(batch => batch.department == wave.department) { fail Refusal.no_department }
+  if @waves.any(other => other.id != wave.id and other.clashes_with(wave)) { fail Refusal.overlap }
+
+  match @waves.find_where(other => other.id == wave.id) {
+    some(index) => @waves[index] = wave
+    none => @waves.push(wave)
+  }
+}
+
+pub fn Plan.remove_wave(edit self, id: Int) { @waves.retain(wave => wave.id != id) }
+
+pub fn Plan.clear_waves(edit self) { @waves.clear() }
+
+// Adds a batch, or replaces the one that has its id.
+pub fn Plan.put_batch(edit self, entered: Batch) {
+  batch = Batch { ..entered, department: @known_spelling(entered) }
+  index = @batches.find_where(other => other.id == batch.id) else return @batches.push(batch)
+
+  // Giving a department's only batch a new department is a rename, so the waves follow it.
+  former = copy @batches[index].department
+  is_rename = @batches.all(
+    other => other.id == batch.id
+      or (other.department != former and other.department != batch.department)
+  )
+  if is_rename {
+    @waves = @waves.map(wave => if wave.department == former {
+      Wave { ..wave, department: batch.department }
+    } else {
+      wave
+    })
+  }
+
+  @batches[index] = batch
+  @waves = waves_with_phones(@waves, @batches)
+}
+
+// A department's waves go with its last batch.
+pub fn Plan.remove_batch(edit self, id: Int) {
+  @batches.retain(batch => batch.id != id)
+  @waves = waves_with_phones(@waves, @batches)
+}
+
+// Someone who types "sales" means the department that's already there as "Sales".
+fn Plan.known_spelling(self, batch: Batch) -> Name {
+  name_key = unicode.name_key(batch.department)
+  for other in @batches {
+    if other.id != batch.id and unicode.name_key(other.department) == name_key {
+      return other.department
+    }
+  }
+
+  batch.department
+}
+
+fn waves_with_phones(waves: [Wave], batches: [Batch]) -> List<Wave> {
+  waves.filter(wave => batches.any(batch => batch.department == wave.department))
+}
