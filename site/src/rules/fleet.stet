@@ -48,6 +48,9 @@ pub data Settings {
 
 pub fn Settings.calendar(self) -> Span { Span { first: @first_day, last: @last_day } }
 
+// Batches are replaced in the order of this key.
+pub fn Batch.urgency(self) -> (Day, Day) { (@support_end, @contract_end) }
+
 pub fn Batch.is_supported(self, day: Day) -> Bool { day <= @support_end }
 
 pub fn Wave.clashes_with(self, other: Wave) -> Bool {

@@ -1,0 +1,127 @@
+// The record of which phones are handed over on which day. The brief's rules about replacing phones
+// are claims on this type, so no way of scheduling can break them.
+import ./days { Day, is_workday }
+import ./fleet { Batch }
+import ./plan { Plan }
+
+// `wave` and `batch` are positions in the plan's lists. A batch's phones are numbered from 1, and a
+// handover has the `count` phones that come after number `after`.
+pub data Handover { day: Day, wave: Size, batch: Size, after: Int, count: Int }
+  where after >= 0 and count > 0
+
+pub type Rollout {
+  pub readonly plan: Plan,
+  pub readonly handovers: List<Handover>,
+  pub readonly replaced: List<Int>,  // This has a count for each batch.
+  latest_day: Day,
+  latest_load: Int,
+}
+  claim @replaced.size == @plan.batches.size
+  claim every handover in @handovers { is_in_its_wave(@plan, handover) }
+  // No phone is replaced twice, and none is made up.
+  claim every index, batch in @plan.batches { 0 <= @replaced[index] <= batch.count }
+  claim every handover in @handovers {
+    handover.after + handover.count <= @replaced[handover.batch]
+  }
+  claim every i, a in @handovers {
+    every j, b in @handovers {
+      if i < j and a.batch == b.batch { a.after + a.count <= b.after }
+    }
+  }
+  // A phone counts as replaced only if it's in a handover.
+  claim every index, count in @replaced {
+    count == @handovers.sum(it => if it.batch == index { it.count } else { 0 })
+  }
+  claim @replaced.sum() == @handovers.sum(it => it.count)
+  // The phones that lose support soonest go first, in a wave and from each wave to the next.
+  claim every i, a in @handovers {
+    every j, b in @handovers {
+      if i < j {
+        a.day <= b.day and not is_ahead(@plan.batches[b.batch], @plan.batches[a.batch])
+      }
+    }
+  }
+  // Nobody is left with a phone that loses support sooner than one that a colleague gave back.
+  claim every handover in @handovers {
+    every index, batch in @plan.batches {
+      if is_ahead(batch, @plan.batches[handover.batch]) { @replaced[index] == batch.count }
+    }
+  }
+  // The help desk never gets more than it can manage.
+  claim every day: Day { load_on(@handovers, day) <= @plan.settings.daily_limit }
+  claim @latest_load == load_on(@handovers, @latest_day)
+  claim every handover in @handovers { handover.day <= @latest_day }
+
+spec fn is_in_its_wave(plan: Plan, handover: Handover) -> Bool {
+  wave = plan.waves.get(handover.wave) else return false
+  batch = plan.batches.get(handover.batch) else return false
+  batch.department == wave.department and wave.span.has(handover.day) and is_workday(handover.day)
+}
+
+spec fn is_ahead(a: Batch, b: Batch) -> Bool {
+  a.department == b.department and a.support_end < b.support_end
+}
+
+spec fn load_on(handovers: [Handover], day: Day) -> Int {
+  handovers.sum(it => if it.day == day { it.count } else { 0 })
+}
+
+pub fn Rollout.new(plan: Plan) -> Rollout {
+  Rollout {
+    plan,
+    handovers: [],
+    replaced: List.filled(plan.batches.size, 0),
+    latest_day: plan.settings.first_day,
+    latest_load: 0,
+  }
+}
+
+// How many of a batch's phones no wave replaces.
+pub fn Rollout.waiting(self, batch: Size) -> Int { @plan.batches[batch].count - @replaced[batch] }
+
+// The batch that a department's next handover comes from. Of two that lose support on the same day,
+// it's the one whose contract ends first.
+pub fn Rollout.most_urgent(self, department: Str) -> Size? {
+  claim if result is some(found) { found < @replaced.size and @is_waiting_in(found, department) }
+  claim every index, batch in @plan.batches {
+    if @is_waiting_in(index, department) {
+      result is some(found) and @plan.batches[found].support_end <= batch.support_end
+    }
+  }
+
+  var best: Size? = none
+  for index, batch in @plan.batches {
+    if not @is_waiting_in(index, department) { continue }
+    if best is some(found) and @plan.batches[found].urgency() <= batch.urgency() { continue }
+    best = index
+  }
+
+  best
+}
+
+fn Rollout.is_waiting_in(self, batch: Size, department: Str) -> Bool {
+  @waiting(batch) > 0 and @plan.batches[batch].department == department
+}
+
+// How many more handovers the desk can take on a day. A day that has passed has no room.
+fn Rollout.room_on(self, day: Day) -> Int {
+  if not is_workday(day) or day < @latest_day { return 0 }
+  @plan.settings.daily_limit - (if day == @latest_day { @latest_load } else { 0 })
+}
+
+// Replaces up to `wanted` phones from the most urgent batch in a wave's department, and returns how
+// many that was.
+pub fn Rollout.hand_over(edit self, wave: Size, day: Day, wanted: Int) -> Int {
+  claim identical(@plan, old @plan)
+  claim 0 <= result <= max(wanted, 0) and @replaced.sum() == (old @replaced).sum() + result
+
+  batch = @most_urgent(@plan.waves[wave].department) else return 0
+  count = min(wanted, min(@waiting(batch), @room_on(day)))
+  if count <= 0 or not @plan.waves[wave].span.has(day) { return 0 }
+
+  @handovers.push(Handover { day, wave, batch, after: @replaced[batch], count })
+  @replaced[batch] += count
+  @latest_load = if day == @latest_day { @latest_load + count } else { count }
+  @latest_day = day
+  count
+}
