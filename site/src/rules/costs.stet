@@ -70,7 +70,7 @@ pub fn exit_fee(batch: Batch, day: Day) -> Money {
 // The days in a period on which one phone is in use without updates. It's still in use on the day
 // that it's handed in.
 fn unsupported_days(batch: Batch, replaced_on: Day?, period: Span) -> Int {
-  claim 0 <= result <= period.length()
+  claim 0 <= result <= period.last - period.first + 1
   claim if replaced_on is some(day) and day <= batch.support_end { result == 0 }
   claim if replaced_on is none and batch.support_end < period.last { result > 0 }
 

@@ -1,0 +1,42 @@
+import ./fixtures { day, small_fleet, small_plan, wave }
+import ./schedule { roll_out }
+import ./sketches { Sketch, follow_each_phone }
+
+// Wiping takes five days, and the Alders' last update is on 4 April. So those of 29 March are
+// spares for two days, those of the 30th for one, and those of the 31st never.
+test "a phone is a spare from the end of its wiping to its last update" {
+  pool = lots(roll_out(small_plan()))
+  expect List.filled_by(7, i => stock_on(pool, day("2027-04-02") + i)) == [0, 2, 4, 0, 1, 2, 2]
+}
+
+test "returns that come one a day still give their share of spares" {
+  var plan = small_fleet()
+  plan.put_wave(wave(1, "Depot", "2027-01-04", "2027-01-13", 8))
+  expect stock_on(lots(roll_out(plan)), day("2027-02-01")) == 6
+}
+
+test "the census finds every phone" {
+  rollout = roll_out(small_plan())
+  expect census(rollout, day("2027-04-04")) == Census { supported: 14, wiping: 6, spare: 4 }
+  expect census(rollout, day("2027-06-05"))
+    == Census { supported: 6, unsupported: 3, wiping: 2, spare: 2, recycled: 11 }
+}
+
+test "the pool has the usable share of each batch's wiped phones" (sketch: Sketch) {
+  plan = sketch.plan()
+  (rollout, phones) = (roll_out(plan), follow_each_phone(plan))
+  pool = lots(rollout)
+  for today in plan.settings.first_day..=plan.settings.last_day {
+    var expected = 0
+    for index, batch in plan.batches {
+      wiped = phones.count(
+        it => it.batch == index
+          and it.replaced_on is some(returned)
+          and returned <= today - plan.settings.wipe_days
+      )
+      if today <= batch.support_end { expected += wiped * batch.usable_percent / 100 }
+    }
+
+    expect stock_on(pool, today) == expected and census(rollout, today).spare == expected
+  }
+}
