@@ -1,0 +1,52 @@
+import ../state/figures
+import ./words { money }
+
+pub view Summary() {
+  total = figures.total
+  settings = figures.settings
+
+  <dl class="summary">
+    <Figure
+      label="Phones replaced"
+      figure="{total.replaced.with_commas()} of {total.phones.with_commas()}"
+    >
+      if total.waiting() == 0 {
+        "None left waiting"
+      } else {
+        "{total.waiting().with_commas()} left waiting"
+      }
+    </Figure>
+    <Figure label="Spending" figure={money(total.spending())}>
+      if total.spending() > 0 and figures.quarters.max_by(it => it.bill.spending()) is some(peak) {
+        "Peaks in {words.quarter(peak.span.first)}"
+      } else {
+        "New phones and exit fees"
+      }
+    </Figure>
+    <Figure
+      label="Early exit fees"
+      figure={money(total.exit_fees)}
+      class.early={total.exit_fees > 0}
+    >
+      "Included in the spending"
+    </Figure>
+    <Figure
+      label="Phone-days unsupported"
+      figure={total.unsupported_days.with_commas()}
+      class.late={total.unsupported_days > 0}
+    >
+      "A risk priced at {money(total.risk(settings))}"
+    </Figure>
+    <Figure label="Spares gained" figure={figures.lots.sum(lot => lot.count).with_commas()}>
+      "Up to {(figures.stock.max() else 0).with_commas()} in the pool at once"
+    </Figure>
+  </dl>
+}
+
+view Figure(label: Str, figure: Str, children: view(), ...div) {
+  <div ...>
+    <dt>{label}</dt>
+    <dd class="figure">{figure}</dd>
+    <dd class="note">children()</dd>
+  </div>
+}

@@ -1,0 +1,30 @@
+// How the page writes dates, money and counts.
+import locale
+import ../rules/days { Day, Span }
+import ../rules/fleet { Money }
+import ../state/saved
+
+pub fn date(day: Day) -> Text { locale.date(days.date_of(day)) }
+
+pub fn dates(span: Span) -> Text {
+  if span.first == span.last { return date(span.first) }
+  first = days.date_of(span.first)
+  is_one_year = first.year == days.date_of(span.last).year
+  "{locale.date(first, if is_one_year { :month_and_day } else { :medium })} – {date(span.last)}"
+}
+
+pub fn quarter(day: Day) -> Text {
+  found = days.date_of(day)
+  "Q{(found.month + 2) / 3} {found.year}"
+}
+
+// Cents show only if there are some, so that nothing is ever rounded.
+pub fn money(amount: Money) -> Text {
+  locale.money(
+    amount,
+    saved.plan.settings.currency.code,
+    decimals: if amount.units % 100 == 0 { 0 } else { 2 },
+  )
+}
+
+pub fn phones(count: Int) -> Text { count.with_noun("phone", "phones") }
