@@ -31,3 +31,22 @@ h3 { margin: 0; font-size: 0.85rem }
   background: linear-gradient(110deg, #0d2340, #153e6e);
 }
 .masthead h1 { display: flex; align-items: center; gap: 0.5rem; margin: 0; font-size: 1.15rem }
+
+main { display: grid; grid-template-columns: minmax(0, 1fr); gap: 1rem; align-items: start; padding: 1rem 1.25rem 2rem }
+
+.panel {
+  display: grid;
+  grid-template-columns: minmax(0, 1fr);
+  gap: 0.75rem;
+  padding: 0.9rem;
+  border: 1px solid var(--border);
+  border-radius: 12px;
+  background: var(--card);
+}
+
+.legend { display: flex; flex-wrap: wrap; gap: 0.2rem 0.9rem; margin-block: 0; padding: 0; font-size: 0.75rem; color: var(--muted-foreground) }
+.legend li { display: flex; align-items: center; gap: 0.4rem; margin: 0 }
+.legend li::before { content: ""; flex: none; width: 0.65rem; height: 0.65rem; border-radius: 3px; background: var(--swatch) }
+.phase-contract { --swatch: var(--early) }
+.phase-free { --swatch: var(--free) }
+.phase-unsupported { --swatch: var(--late) }

@@ -1,4 +1,6 @@
 import icons { Icon }
+import widgets/tooltips
+import ./views/calendar { Calendar }
 import ./views/summary { Summary }
 
 view Page() {
@@ -9,5 +11,7 @@ view Page() {
       </div>
       <Summary/>
     </header>
+    <main><Calendar/></main>
+    <tooltips.Tooltips/>
   </div>
 }

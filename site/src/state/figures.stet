@@ -15,3 +15,5 @@ pub live lots = spares.lots(@rollout)
 // The spares in the pool on each day of the calendar.
 pub live stock =
   List.filled_by(@calendar.length(), i => spares.stock_on(@lots, @calendar.first + i))
+
+pub live wave_bills = costs.by_wave(@rollout)

@@ -1,0 +1,17 @@
+import ./costs
+import ./schedule { roll_out }
+import ./sketches { Sketch }
+
+test "a batch's phases fill the calendar, and its red area is its unsupported days" (
+  sketch: Sketch,
+) {
+  rollout = roll_out(sketch.plan())
+  calendar = rollout.plan.settings.calendar()
+  for index, bill in costs.by_batch(rollout) {
+    parts = phases(rollout.plan.batches[index], calendar)
+    expect parts.sum(((_, span)) => span.length()) == calendar.length()
+    supported_days =
+      parts.sum(((phase, span)) => if phase == :unsupported { 0 } else { span.length() })
+    expect in_use(rollout, index)[supported_days..].sum() == bill.unsupported_days
+  }
+}

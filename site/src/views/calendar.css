@@ -1,0 +1,15 @@
+.panel { padding: 0; gap: 0; overflow: hidden }
+header { padding: 0.5rem 0.5rem 0.5rem 0.9rem; border-bottom: 1px solid var(--border) }
+.scroller { overflow-x: auto; isolation: isolate }
+.sheet { --heading-width: 10.5rem; position: relative; user-select: none; overflow: clip }
+.layer { position: absolute; inset: 0 0 0 var(--heading-width); pointer-events: none }
+.month-line { border-right: 1px solid var(--grid-line) }
+.quarter-line:not(:last-child) { border-right: 1px solid var(--border) }
+
+.axis { position: relative; height: 2.6rem; text-align: center; white-space: nowrap }
+.quarter { padding-top: 0.25rem; overflow: hidden; font-size: 0.78rem; font-weight: 650 }
+.month { padding-top: 1.4rem; overflow: hidden; font-size: 0.68rem; color: var(--muted-foreground) }
+
+@media (max-width: 640px) {
+  .sheet { --heading-width: 8rem }
+}

@@ -1,0 +1,79 @@
+import icons { Icon }
+import locale
+import ../rules/days
+import ../rules/timeline { Phase }
+import ../state/figures
+import ./lanes { Lane }
+import ./rows { During, Row }
+import ./words
+
+const max_zoom = 8
+
+pub view Calendar() {
+  var zoom = 1
+
+  <section class="panel" aria-label="Calendar">
+    <header class="row">
+      <h2>"Rollout calendar"</h2>
+      <ul class="legend end">
+        for phase in Phase.all { <li class="phase-{phase.name}">{phase.label}</li> }
+      </ul>
+      <div>
+        <button
+          class="ghost icon small"
+          aria-label="Zoom out"
+          disabled={@zoom == 1}
+          on.click={@zoom /= 2}
+        >
+          <Icon name={icons.zoom_out}/>
+        </button>
+        <button
+          class="ghost icon small"
+          aria-label="Zoom in"
+          disabled={@zoom == max_zoom}
+          on.click={@zoom *= 2}
+        >
+          <Icon name={icons.zoom_in}/>
+        </button>
+      </div>
+    </header>
+    <div class="scroller">
+      // However narrow the window is, a day gets about a pixel, with room for the headings.
+      <div
+        class="sheet"
+        style.width="{@zoom * 100}%"
+        style.min-width="{@zoom * (figures.calendar.length() + 200)}px"
+      >
+        <Grid/>
+        <Axis/>
+        for department in figures.plan.departments() { <Lane department={department}/> }
+      </div>
+    </div>
+  </section>
+}
+
+view Grid() {
+  <div class="layer">
+    for month in figures.calendar.periods(1) key month.first {
+      <During span={month} class="month-line"/>
+    }
+    for quarter in figures.calendar.periods(3) key quarter.first {
+      <During span={quarter} class="quarter-line"/>
+    }
+  </div>
+}
+
+view Axis() {
+  <Row>
+    <div class="axis">
+      for quarter in figures.calendar.periods(3) key quarter.first {
+        <During span={quarter} class="quarter">{words.quarter(quarter.first)}</During>
+      }
+      for month in figures.calendar.periods(1) key month.first {
+        <During span={month} class="month">
+          {locale.date(days.date_of(month.first), :short_month)}
+        </During>
+      }
+    </div>
+  </Row>
+}

@@ -1,0 +1,53 @@
+// A department's part of the calendar has its waves, and under them a ribbon for each batch.
+import ../rules/fleet { Batch }
+import ../rules/timeline
+import ../state/figures
+import ./rows { Row }
+import ./shapes
+import ./track { Track }
+import ./words
+
+pub view Lane(department: Str) {
+  batches = figures.plan.batches
+  positions = List.filled_by(batches.size, i => i).filter(i => batches[i].department == department)
+
+  <div class="lane" role="group" aria-label={department}>
+    <Row>
+      view heading() { <div class="name"><h3>{department}</h3></div> }
+      <Track department={department}/>
+    </Row>
+    for index in positions.sorted_by(i => batches[i].urgency()) {
+      <Ribbon index={index} batch={batches[index]}/>
+    }
+  </div>
+}
+
+// A ribbon thins as its phones are replaced, so the solid red is the days spent unsupported.
+view Ribbon(index: Size, batch: Batch) {
+  calendar = figures.calendar
+  counts = timeline.in_use(figures.rollout, index)
+  description = "{batch.model}: contract ends {words.date(batch.contract_end)}, "
+    + "last update {words.date(batch.support_end)}"
+
+  <Row>
+    view heading() {
+      <div class="name batch"><span>{batch.model}</span>{batch.count.with_commas()}</div>
+    }
+    <div data-tip={description}>
+      <svg
+        viewBox="0 {-batch.count} {calendar.length()} {batch.count}"
+        preserveAspectRatio="none"
+        role="img"
+        aria-label={description}
+      >
+        for (phase, span) in timeline.phases(batch, calendar) key phase {
+          left = span.first - calendar.first
+          <g class="phase-{phase.name}">
+            <rect x={left} y={-batch.count} width={span.length()} height={batch.count}/>
+            <path d={shapes.columns(counts[left..left + span.length()], left: left)}/>
+          </g>
+        }
+      </svg>
+    </div>
+  </Row>
+}
