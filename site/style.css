@@ -15,7 +15,7 @@
   --grid-line: light-dark(#14284610, #ffffff0e);
 }
 
-body { background: var(--paper) }
+html, body { background: var(--paper) }
 h2 { margin: 0; font-size: 1rem }
 h3 { margin: 0; font-size: 0.85rem }
 

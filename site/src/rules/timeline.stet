@@ -36,3 +36,12 @@ pub fn in_use(rollout: Rollout, batch: Size) -> List<Int> {
   counts.grow_by(calendar.length() - counts.size, rollout.waiting(batch))
   counts
 }
+
+// How many handovers the help desk has on each day.
+pub fn desk_load(rollout: Rollout) -> List<Int> {
+  calendar = rollout.plan.settings.calendar()
+  var load = List.filled(calendar.length(), 0)
+  for handover in rollout.handovers { load[handover.day - calendar.first] += handover.count }
+
+  load
+}

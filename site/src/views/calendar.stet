@@ -3,6 +3,7 @@ import locale
 import ../rules/days
 import ../rules/timeline { Phase }
 import ../state/figures
+import ./charts
 import ./lanes { Lane }
 import ./rows { During, Row }
 import ./words
@@ -47,6 +48,9 @@ pub view Calendar() {
         <Grid/>
         <Axis/>
         for department in figures.plan.departments() { <Lane department={department}/> }
+        <charts.DeskChart/>
+        <charts.SpareChart/>
+        <charts.SpendingChart/>
       </div>
     </div>
   </section>
