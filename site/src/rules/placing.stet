@@ -1,0 +1,100 @@
+// Where a wave lands when it's drawn, moved or stretched. The sums are done on working days'
+// numbers, so a wave that's moved keeps as many working days as it had.
+import ./days { Day, Span, numbered_workday, workday_number }
+import ./fleet { Batch, Count, Wave }
+import ./plan { Plan }
+
+pub type Grip = whole | start | end
+
+// The numbers of the working days from `first` to `last`, if there are any.
+fn numbers(first: Day, last: Day) -> Span? {
+  (from, to) = (workday_number(first), workday_number(last + 1) - 1)
+  if from <= to { Span { first: from, last: to } } else { none }
+}
+
+// The dates of `length` working days, from the one with this number.
+pub fn workdays_from(number: Int, length: Int) -> Span {
+  Span { first: numbered_workday(number), last: numbered_workday(number + length - 1) }
+}
+
+// The runs of working days, by number, in which a department has no wave but the one with this id.
+fn gaps(plan: Plan, department: Str, id: Int) -> List<Span> {
+  var found = List<Span>(), first: Day = plan.settings.first_day
+  for wave in plan.waves_of(department) {
+    if wave.id == id { continue }
+    if numbers(first, wave.span.first - 1) is some(gap) { found.push(gap) }
+    first = wave.span.last + 1
+  }
+
+  if numbers(first, plan.settings.last_day) is some(gap) { found.push(gap) }
+  found
+}
+
+fn nearest_fit(free: [Span], wanted: Int, length: Int) -> Span? {
+  starts = free
+    .filter(gap => gap.length() >= length)
+    .map(gap => wanted.clamp(gap.first, gap.last - length + 1))
+  workdays_from(try starts.min_by(start => (start - wanted).abs()), length)
+}
+
+// Moves a wave or one of its ends by some working days. An end stops at the next wave, but a whole
+// wave jumps over it.
+pub fn dragged(plan: Plan, wave: Wave, grip: Grip, workdays: Int) -> Wave {
+  if workdays == 0 { return wave }
+  Wave { ..wave, span: dragged_span(plan, wave, grip, workdays) else wave.span }
+}
+
+fn dragged_span(plan: Plan, wave: Wave, grip: Grip, workdays: Int) -> Span? {
+  free = gaps(plan, wave.department, wave.id)
+  (first, length) = (workday_number(wave.span.first), max(wave.span.workdays(), 1))
+  if grip == :whole { return nearest_fit(free, first + workdays, length) }
+
+  gap = try free.first_where(it => it.has(first))
+  if grip == :end {
+    return workdays_from(first, (length + workdays).clamp(1, gap.last - first + 1))
+  }
+
+  start = (first + workdays).clamp(gap.first, first + length - 1)
+  workdays_from(start, first + length - start)
+}
+
+// The wave that's drawn by pressing on one day and dragging to another.
+pub fn drawn(plan: Plan, department: Str, from: Day, to: Day) -> Wave? {
+  id = plan.new_wave_id()
+  stroke = try numbers(min(from, to), max(from, to))
+  parts = gaps(plan, department, id).filter_map(gap => gap.part(stroke.first, stroke.last))
+  part = try if from <= to { parts.first() } else { parts.last() }
+  (_, size) = try next_unclaimed(plan, department)
+  Wave { id, department, span: workdays_from(part.first, part.length()), size }
+}
+
+// A wave for a department's next batch, as soon as that's out of contract or has to go. It's none
+// if the department has no working day free.
+pub fn proposed(plan: Plan, department: Str, today: Day) -> Wave? {
+  id = plan.new_wave_id()
+  free = gaps(plan, department, id)
+  (batch, size) = try next_unclaimed(plan, department)
+  length = min(size.ceil_div(plan.settings.daily_limit), try free.map(gap => gap.length()).max())
+  earliest = max(today, plan.waves_of(department).last().map(wave => wave.span.last + 1) else today)
+  ideal = min(workday_number(batch.contract_end), workday_number(batch.support_end + 1) - length)
+  Wave {
+    id,
+    department,
+    size,
+    span: try nearest_fit(free, max(ideal, workday_number(earliest)), length),
+  }
+}
+
+// The most urgent batch that a department's waves are too small to finish, and how many of its
+// phones they leave. If they ask for every phone already, it's the whole of the last batch.
+fn next_unclaimed(plan: Plan, department: Str) -> (Batch, Count)? {
+  queue = plan.batches.filter(it => it.department == department).sorted_by(it => it.urgency())
+  var claimed: Int = plan.waves_of(department).sum(wave => wave.size)
+  for batch in queue {
+    if claimed < batch.count { return (batch, batch.count - claimed) }
+    claimed -= batch.count
+  }
+
+  last = try queue.last()
+  (last, last.count)
+}
