@@ -1,17 +1,22 @@
 import icons { Icon }
+import widgets/toasts
 import widgets/tooltips
+import ./state/keys
 import ./views/calendar { Calendar }
 import ./views/summary { Summary }
+import ./views/toolbar { Toolbar }
 
 view Page() {
-  <div class="app">
+  <div class="app" on.keydown={keys.press(event)}>
     <header class="masthead dark">
       <div class="row">
         <h1><Icon name={icons.smartphone}/>"Phone Replacement Waves"</h1>
+        <Toolbar/>
       </div>
       <Summary/>
     </header>
     <main><Calendar/></main>
     <tooltips.Tooltips/>
+    <toasts.ToastList/>
   </div>
 }

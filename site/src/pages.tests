@@ -1,6 +1,7 @@
 // Steps that the page tests share.
 import json
 import test_tabs { BrowserTab, css, open_tab }
+import ./rules/days
 import ./rules/plan { Plan }
 
 pub fn open_with(plan: Plan) -> BrowserTab {
@@ -12,3 +13,12 @@ pub fn open_with(plan: Plan) -> BrowserTab {
 
 // Phones replaced, spending, exit fees, unsupported days and spares.
 pub fn headline(tab: BrowserTab) -> List<Text> { tab.texts(css(".summary .figure")) }
+
+pub fn stored_plan(tab: BrowserTab) -> Plan {
+  json.try_decode<Plan>(tab.stored(:local, "plan") else "") else panic("no plan is saved")
+}
+
+pub fn stored_waves(tab: BrowserTab) -> List<Text> {
+  stored_plan(tab).waves
+    .map(it => "{days.date_of(it.span.first)} {days.date_of(it.span.last)} {it.size}")
+}

@@ -85,6 +85,14 @@ pub fn proposed(plan: Plan, department: Str, today: Day) -> Wave? {
   }
 }
 
+// The plan as it would be with a wave that was placed here, which always fits unless the plan has
+// changed since.
+pub fn with_draft(plan: Plan, draft: Wave?) -> Plan {
+  var next = plan
+  next.put_wave(draft else return plan) catch _ { return plan }
+  next
+}
+
 // The most urgent batch that a department's waves are too small to finish, and how many of its
 // phones they leave. If they ask for every phone already, it's the whole of the last batch.
 fn next_unclaimed(plan: Plan, department: Str) -> (Batch, Count)? {

@@ -1,11 +1,14 @@
 // Everything that's worked out from the plan.
 import ../rules/costs
+import ../rules/placing
 import ../rules/schedule
 import ../rules/spares
+import ./gesture
 import ./saved
 
-pub live plan = saved.plan
-pub live settings = saved.plan.settings
+// During a drag, the figures are those that the plan would have if the wave were let go.
+pub live plan = placing.with_draft(saved.current, gesture.draft)
+pub live settings = saved.current.settings
 pub live calendar = @settings.calendar()
 pub live rollout = schedule.roll_out(@plan)
 pub live total = costs.total(@rollout)

@@ -1,12 +1,36 @@
-// The plan as it's saved in the browser.
+// The plan as it's saved in the browser. Every change goes through here, so each can be undone.
 import locale
 import storage
+import extra/undo
 import ../rules/days { Day }
 import ../rules/example
+import ../rules/plan { Plan }
 
 pub var today: Day =
   (locale.local_date(Clock.now()) else panic("the clock has no date")).day_number()
 
-live slot = storage.slot("plan", example.example_plan(@today))
+var history = undo.History<Plan>.new(max_steps: 200)
 
-pub live plan = @slot.value
+// Once another tab has saved, an Undo here would erase its work.
+live slot = storage.slot("plan", example.example_plan(@today), on.outside_change: @history.clear())
+
+pub live current = @slot.value
+pub live can_undo = @history.can_undo()
+pub live can_redo = @history.can_redo()
+
+// A change that fails is dropped whole.
+pub fn change<E>(make_change: fn(edit Plan) fails E) {
+  var next = copy @current
+  @history.change(edit next, make_change)
+  if next != @current { @slot.set(next) }
+}
+
+pub fn undo_change() {
+  var earlier = copy @current
+  if @history.undo(edit earlier) { @slot.set(earlier) }
+}
+
+pub fn redo_change() {
+  var later = copy @current
+  if @history.redo(edit later) { @slot.set(later) }
+}

@@ -1,7 +1,9 @@
 // A department's part of the calendar has its waves, and under them a ribbon for each batch.
+import icons { Icon }
 import ../rules/fleet { Batch }
 import ../rules/timeline
 import ../state/figures
+import ../state/waves
 import ./rows { Row }
 import ./shapes
 import ./track { Track }
@@ -13,7 +15,19 @@ pub view Lane(department: Str) {
 
   <div class="lane" role="group" aria-label={department}>
     <Row>
-      view heading() { <div class="name"><h3>{department}</h3></div> }
+      view heading() {
+        <div class="name">
+          <h3>{department}</h3>
+          <button
+            class="ghost icon small"
+            aria-label="Add a wave for {department}"
+            data-tip="Add a wave"
+            on.click={waves.add(department)}
+          >
+            <Icon name={icons.plus}/>
+          </button>
+        </div>
+      }
       <Track department={department}/>
     </Row>
     for index in positions.sorted_by(i => batches[i].urgency()) {

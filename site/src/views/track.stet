@@ -1,31 +1,79 @@
-// The strip in which a department's waves lie.
+// The strip in which a department's waves are drawn, moved and stretched.
 import ../rules/fleet { Wave }
+import ../rules/placing { Grip }
 import ../state/figures
+import ../state/gesture { Target }
+import ../state/waves
 import ./rows { During }
 import ./words
 
+const workdays_in_week = 5
+
 pub view Track(department: Str) {
-  <div class="track">
+  // A press on a wave is noted here, and then bubbles to the track, which knows the day.
+  var pressed: Target? = none
+
+  <div
+    class="track"
+    on.pointerdown={gesture.begin(@pressed.take() else :empty(department), event)}
+    on.pointermove={gesture.follow(event)}
+    on.pointerup={gesture.finish(event)}
+    on.pointercancel={gesture.cancel()}
+  >
+    if figures.plan.waves_of(department).is_empty() {
+      <span class="hint">"Drag here to draw a wave, or press +"</span>
+    }
     for index, wave in figures.plan.waves {
       if wave.department != department { continue }
-      <Bar wave={wave} replaced={figures.wave_bills[index].replaced}/>
+      <Bar
+        wave={wave}
+        replaced={figures.wave_bills[index].replaced}
+        on.press={@pressed = :wave(wave, value)}
+      />
     }
   </div>
 }
 
-view Bar(wave: Wave, replaced: Int) {
-  name = figures.plan.wave_name(wave)
+view Bar(wave: Wave, replaced: Int, on.press: Grip) {
+  fn press_key(event: KeyEvent) {
+    if gesture.is_active or event.alt or event.ctrl or event.meta { return }
+    grip = if event.shift { Grip.end } else { Grip.whole }
+    match event.key {
+      "ArrowLeft" => waves.nudge(wave, grip, -workdays_in_week)
+      "ArrowRight" => waves.nudge(wave, grip, workdays_in_week)
+      "Delete" | "Backspace" => waves.remove(wave.id)
+      else => return
+    }
 
-  <During
-    span={wave.span}
-    class="wave"
-    class.short={replaced < wave.size}
-    role="img"
-    aria-label={name}
-    data-tip="{words.dates(wave.span)}: {replaced} of {words.phones(wave.size)}"
-  >
-    <span class="count">
-      if replaced < wave.size { "{replaced}/{wave.size}" } else { "{replaced}" }
-    </span>
+    event.prevent_default()
+  }
+
+  <During span={wave.span} class="wave" class.short={replaced < wave.size}>
+    <button
+      class="plain"
+      aria-label={figures.plan.wave_name(wave)}
+      aria-description="{words.dates(wave.span)}, {replaced} of {words.phones(wave.size)}"
+      aria-pressed={waves.selected?.id == wave.id}
+      on.pointerdown={if event.target_is_self { on.press(:whole) }}
+      on.click={waves.select(wave.id)}
+      on.keydown={press_key(event)}
+    >
+      <span class="grip from" on.pointerdown={on.press(:start)}></span>
+      <span class="count">
+        if replaced < wave.size { "{replaced}/{wave.size}" } else { "{replaced}" }
+      </span>
+      <span class="grip to" on.pointerdown={on.press(:end)}></span>
+    </button>
+    if gesture.draft?.id == wave.id { <Readout wave={wave}/> }
   </During>
+}
+
+// It's on whichever side of the wave has more room.
+view Readout(wave: Wave) {
+  is_before = wave.span.first - figures.calendar.first > figures.calendar.last - wave.span.last
+
+  <span class="readout" class.before={is_before}>
+    {words.dates(wave.span)}
+    if wave.daily_need() is some(need) { " · {need} a day" }
+  </span>
 }

@@ -22,7 +22,7 @@ pub fn quarter(day: Day) -> Text {
 pub fn money(amount: Money) -> Text {
   locale.money(
     amount,
-    saved.plan.settings.currency.code,
+    saved.current.settings.currency.code,
     decimals: if amount.units % 100 == 0 { 0 } else { 2 },
   )
 }

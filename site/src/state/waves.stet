@@ -1,0 +1,33 @@
+// Which wave is selected, and what can be done to waves.
+import widgets/toasts
+import ../rules/fleet { Wave }
+import ../rules/placing { Grip }
+import ./saved
+
+var selected_id: Int? = none
+
+pub live selected = if @selected_id is some(id) { saved.current.wave(id) } else { none }
+
+pub fn select(id: Int?) { @selected_id = id }
+
+// Saves a wave and selects it, or else says why it can't be saved.
+pub fn put(wave: Wave) {
+  saved.change((edit plan) => plan.put_wave(wave)) catch refusal {
+    return toasts.show(refusal.reason, kind: :warning)
+  }
+
+  select(wave.id)
+}
+
+pub fn add(department: Str) {
+  match placing.proposed(saved.current, department, saved.today) {
+    some(wave) => put(wave)
+    none => toasts.show("{department} has no room for another wave.", kind: :warning)
+  }
+}
+
+pub fn nudge(wave: Wave, grip: Grip, workdays: Int) {
+  put(placing.dragged(saved.current, wave, grip, workdays))
+}
+
+pub fn remove(id: Int) { saved.change((edit plan) => plan.remove_wave(id)) }

@@ -1,0 +1,104 @@
+import test_tabs { BrowserTab, css, open_tab }
+import ../pages { headline, open_with, stored_plan, stored_waves }
+import ../rules/fixtures { day, small_fleet, small_plan }
+
+with test_tabs
+
+fn sales() -> Text { css("[aria-label=Sales] .track") }
+
+// How far along the track the middle of a day is.
+fn x_of(tab: BrowserTab, date: Str) -> F64 {
+  (F64(day(date) - day("2027-01-01")) + 0.5) * tab.bounding_box(sales()).width / 181.0
+}
+
+fn hold_and_move(tab: BrowserTab, from: Str, to: Str) {
+  tab.point_at(sales(), x_of(tab, from), 18.0)
+  tab.pointer_down()
+  tab.point_at(sales(), x_of(tab, to), 18.0)
+}
+
+test "a wave that's drawn gets the most urgent batch" {
+  tab = open_with(small_fleet())
+  hold_and_move(tab, "2027-02-01", "2027-02-14")
+  expect tab.texts(css(".readout")) == ["Feb 1 – Feb 12, 2027 · 1 a day"]
+  tab.pointer_up()
+  expect stored_waves(tab) == ["2027-02-01 2027-02-12 6"]
+  expect headline(tab) == ["6 of 24", "$2,580", "$180", "240", "6"]
+}
+
+test "a click on an empty track draws nothing" {
+  tab = open_with(small_fleet())
+  hold_and_move(tab, "2027-02-01", "2027-02-01")
+  tab.pointer_up()
+  expect stored_waves(tab).is_empty() and tab.is_disabled("Undo")
+}
+
+// A week later, pairs of Alders are one, two and three days late, and each is a month early.
+test "the figures follow a drag, which is one step to undo" {
+  tab = open_with(small_plan())
+  hold_and_move(tab, "2027-03-31", "2027-02-10")
+  tab.point_at(sales(), x_of(tab, "2027-04-07"), 18.0)
+  expect headline(tab)[2..4] == ["$60", "104"] and stored_plan(tab) == small_plan()
+  tab.pointer_up()
+  tab.click("Undo")
+  expect stored_plan(tab) == small_plan() and tab.is_disabled("Undo")
+  tab.click("Redo")
+  expect stored_waves(tab)[0] == "2027-04-05 2027-04-09 10"
+}
+
+test "a wave stretches at either end, and shows when it's too short for the desk" {
+  tab = open_with(small_plan())
+  hold_and_move(tab, "2027-03-29", "2027-03-22")
+  tab.pointer_up()
+  hold_and_move(tab, "2027-04-02", "2027-03-23")
+  tab.pointer_up()
+  expect stored_waves(tab)[0] == "2027-03-22 2027-03-23 10"
+  expect tab.texts(css(".wave.short")) == ["6/10"]
+}
+
+test "Escape drops a drag" {
+  tab = open_with(small_plan())
+  hold_and_move(tab, each("2027-03-31", "2027-05-10"), "2027-04-21")
+  expect tab.count(css(".readout")) == 1
+  tab.press("escape")
+  tab.point_at(sales(), x_of(tab, "2027-04-28"), 18.0)
+  tab.pointer_up()
+  expect stored_plan(tab) == small_plan() and headline(tab)[1] == "$5,980"
+}
+
+test "an Undo during a drag doesn't let the wave come back" {
+  tab = open_with(small_fleet())
+  hold_and_move(tab, "2027-02-01", "2027-02-14")
+  tab.pointer_up()
+  hold_and_move(tab, "2027-02-08", "2027-03-08")
+  tab.press("ctrl+z")
+  tab.pointer_up()
+  expect stored_waves(tab).is_empty() and tab.count(css(".wave")) == 0
+}
+
+test "a finger moves a wave" {
+  tab = open_with(small_plan())
+  tab.finger_down(sales(), x_of(tab, "2027-03-31"), 18.0)
+  tab.finger_move(sales(), x_of(tab, "2027-03-03"), 18.0)
+  tab.finger_up()
+  expect stored_waves(tab)[0] == "2027-03-01 2027-03-05 10"
+}
+
+test "a wave can be added, moved, stretched and deleted without dragging" {
+  tab = open_with(small_fleet())
+  tab.click("Add a wave for Sales")
+  tab.press_in("Sales wave 1", "left")
+  tab.press("shift+right")
+  tab.reload()
+  expect stored_waves(tab) == ["2027-03-25 2027-04-02 6"]
+  tab.press_in("Sales wave 1", "delete")
+  expect stored_waves(tab).is_empty()
+}
+
+test "two tabs build on each other's changes, and neither can undo the other's" {
+  tab = open_with(small_fleet())
+  other = open_tab("/")
+  tab.click("Add a wave for Sales")
+  other.click("Add a wave for Depot")
+  expect headline(tab)[0] == "14 of 24" and tab.is_disabled("Undo")
+}
