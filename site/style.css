@@ -32,7 +32,18 @@ h3 { margin: 0; font-size: 0.85rem }
 }
 .masthead h1 { display: flex; align-items: center; gap: 0.5rem; margin: 0; font-size: 1.15rem }
 
-main { display: grid; grid-template-columns: minmax(0, 1fr); gap: 1rem; align-items: start; padding: 1rem 1.25rem 2rem }
+main {
+  display: grid;
+  grid-template-columns: minmax(0, 1fr) 21.5rem;
+  align-items: start;
+  gap: 1rem;
+  padding: 1rem 1.25rem 2rem;
+}
+aside { display: grid; grid-template-columns: repeat(auto-fit, minmax(18rem, 1fr)); align-items: start; gap: 1rem }
+
+@media (max-width: 1100px) {
+  main { grid-template-columns: minmax(0, 1fr); padding-inline: 0.6rem }
+}
 
 .panel {
   display: grid;
@@ -50,3 +61,9 @@ main { display: grid; grid-template-columns: minmax(0, 1fr); gap: 1rem; align-it
 .phase-contract { --swatch: var(--early) }
 .phase-free { --swatch: var(--free) }
 .phase-unsupported { --swatch: var(--late) }
+
+.part { display: grid; gap: 0.5rem; padding-top: 0.75rem; border-top: 1px solid var(--border) }
+.fields { display: grid; grid-template-columns: repeat(2, minmax(0, 1fr)); align-items: start; gap: 0.8rem }
+.fields input { min-width: 0; width: 100% }
+.fields > :is(h2, p, footer) { grid-column: 1 / -1; margin: 0 }
+.problem { color: var(--late) }

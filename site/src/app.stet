@@ -1,8 +1,10 @@
 import icons { Icon }
 import widgets/toasts
 import widgets/tooltips
+import ./state/figures
 import ./state/keys
 import ./views/calendar { Calendar }
+import ./views/inspector { Inspector }
 import ./views/summary { Summary }
 import ./views/toolbar { Toolbar }
 
@@ -15,7 +17,12 @@ view Page() {
       </div>
       <Summary/>
     </header>
-    <main><Calendar/></main>
+    <main>
+      <Calendar/>
+      <aside>
+        if figures.selected_wave is some(wave) { <Inspector wave={wave}/> }
+      </aside>
+    </main>
     <tooltips.Tooltips/>
     <toasts.ToastList/>
   </div>

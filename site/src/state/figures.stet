@@ -5,6 +5,7 @@ import ../rules/schedule
 import ../rules/spares
 import ./gesture
 import ./saved
+import ./waves
 
 // During a drag, the figures are those that the plan would have if the wave were let go.
 pub live plan = placing.with_draft(saved.current, gesture.draft)
@@ -20,3 +21,4 @@ pub live stock =
   List.filled_by(@calendar.length(), i => spares.stock_on(@lots, @calendar.first + i))
 
 pub live wave_bills = costs.by_wave(@rollout)
+pub live selected_wave = if waves.selected is some(wave) { @plan.wave(wave.id) } else { none }

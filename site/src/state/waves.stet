@@ -1,6 +1,7 @@
 // Which wave is selected, and what can be done to waves.
 import widgets/toasts
 import ../rules/fleet { Wave }
+import ../rules/outcome
 import ../rules/placing { Grip }
 import ./saved
 
@@ -31,3 +32,13 @@ pub fn nudge(wave: Wave, grip: Grip, workdays: Int) {
 }
 
 pub fn remove(id: Int) { saved.change((edit plan) => plan.remove_wave(id)) }
+
+pub fn stretch_to_fit(wave: Wave) {
+  match outcome.stretched_to_fit(saved.current, wave) {
+    some(longer) => put(longer)
+    none => toasts.show(
+      "There's no room to stretch it. Move it, or ask for fewer phones.",
+      kind: :warning,
+    )
+  }
+}

@@ -2,6 +2,7 @@
 import locale
 import ../rules/days { Day, Span }
 import ../rules/fleet { Money }
+import ../rules/outcome { Shortfall }
 import ../state/saved
 
 pub fn date(day: Day) -> Text { locale.date(days.date_of(day)) }
@@ -28,3 +29,12 @@ pub fn money(amount: Money) -> Text {
 }
 
 pub fn phones(count: Int) -> Text { count.with_noun("phone", "phones") }
+
+pub fn phone_days(count: Int) -> Text { count.with_noun("phone-day", "phone-days") }
+
+pub fn shortfall(found: Shortfall) -> Text {
+  match found {
+    :desk_is_full(count) => "The help desk has no room for {phones(count)}."
+    :no_phones_left(count) => "It asks for {phones(count)} more than the department has left."
+  }
+}

@@ -1,0 +1,70 @@
+// What one wave achieves, and how to mend it if it falls short.
+import ./costs { Bill }
+import ./days { Span }
+import ./fleet { Batch, Wave }
+import ./placing { Grip }
+import ./plan { Plan }
+import ./rollout { Rollout }
+import ./schedule
+
+pub data Pick { batch: Batch, dates: Span, bill: Bill }
+
+// Each case has the number of phones that the wave asked for and didn't get.
+pub type Shortfall = desk_is_full(Int) | no_phones_left(Int)
+
+// The batches that a wave takes phones from, in the order that they go.
+pub fn picks(rollout: Rollout, wave: Wave) -> List<Pick> {
+  index = rollout.plan.waves.find(wave) else return []
+  var by_batch = Map<Size, List<costs.Line>>()
+  for line in costs.lines(rollout) {
+    if line.wave == index { by_batch.get_or_insert(line.batch, []).push(line) }
+  }
+
+  by_batch.map((batch, lines) => {
+    dates = lines.filter_map(line => line.day)
+    Pick {
+      batch: rollout.plan.batches[batch],
+      dates: Span { first: dates[0], last: dates[dates.size - 1] },
+      bill: costs.add_up(rollout, lines, rollout.plan.settings.calendar()),
+    }
+  })
+}
+
+pub fn shortfall(rollout: Rollout, wave: Wave) -> Shortfall? {
+  plan = rollout.plan
+  so_far = rollout.handovers.filter(
+    it => it.day <= wave.span.last and plan.waves[it.wave].department == wave.department
+  )
+  missing = wave.size - so_far.filter(it => wave.span.has(it.day)).sum(it => it.count)
+  if missing == 0 { return none }
+
+  owned = plan.batches.filter(it => it.department == wave.department).sum(it => it.count)
+  if so_far.sum(it => it.count) == owned {
+    :no_phones_left(missing)
+  } else {
+    :desk_is_full(missing)
+  }
+}
+
+// Lengthens a wave until the desk can manage it, first at its end and then at its start. It's none
+// if the wave runs out of room before that.
+pub fn stretched_to_fit(plan: Plan, wave: Wave) -> Wave? {
+  var longer = wave
+  for grip in [Grip.end, Grip.start] {
+    loop {
+      // Each try plays the whole plan through, so the steps grow with the wave.
+      next = placing.dragged(
+        plan,
+        longer,
+        grip,
+        (1 + longer.span.workdays() / 25) * (if grip == :end { 1 } else { -1 }),
+      )
+      if next.span.workdays() <= longer.span.workdays() { break }
+      rollout = schedule.roll_out(placing.with_draft(plan, next))
+      if shortfall(rollout, next) is not some(:desk_is_full(_)) { return next }
+      longer = next
+    }
+  }
+
+  none
+}
