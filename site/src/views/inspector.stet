@@ -6,6 +6,7 @@ import ../rules/fleet { Count, Wave }
 import ../rules/outcome { Pick }
 import ../state/figures
 import ../state/waves
+import ./early_or_late { EarlyOrLate }
 import ./words { money }
 
 pub view Inspector(wave: Wave) {
@@ -36,6 +37,7 @@ pub view Inspector(wave: Wave) {
         </ol>
       </div>
     }
+    if waves.selected is some(saved_wave) { <EarlyOrLate wave={saved_wave}/> }
   </section>
 }
 

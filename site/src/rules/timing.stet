@@ -1,0 +1,45 @@
+// Prices going early or late, by playing the whole plan through with one wave moved.
+import ./costs { Bill }
+import ./days { Day }
+import ./fleet { Money, Wave }
+import ./plan { Plan }
+import ./schedule
+
+pub const weeks_each_way = 26
+
+// `bill` is the whole plan's. `extra_cost` is what the move adds to its exit fees and its risk, and
+// `phones_lost` is how many fewer phones it would replace.
+pub data Shift { weeks: Int, wave: Wave, bill: Bill, extra_cost: Money, phones_lost: Int }
+
+// Weeks at which the wave would leave the calendar or overlap another are left out.
+pub fn shifts(plan: Plan, wave: Wave) -> List<Shift> {
+  now = costs.total(schedule.roll_out(plan))
+  var found = List<Shift>(), trial = copy plan
+  for weeks in -weeks_each_way..=weeks_each_way {
+    moved = Wave { ..wave, span: wave.span.shifted(weeks * 7) }
+    trial.put_wave(moved) catch _ { continue }
+    bill = costs.total(schedule.roll_out(trial))
+    extra_cost = bill.timing_cost(plan.settings) - now.timing_cost(plan.settings)
+    found.push(Shift {
+      weeks,
+      wave: moved,
+      bill,
+      extra_cost,
+      phones_lost: now.replaced - bill.replaced,
+    })
+  }
+
+  found
+}
+
+// The nearest of the moves that save the most, if any saves at all.
+pub fn cheapest(options: [Shift], today: Day) -> Shift? {
+  // The advice never costs money, saves it by dropping phones, or sends a wave into the past.
+  claim if result is some(best) {
+    best.extra_cost < 0 and best.phones_lost <= 0 and best.wave.span.first >= today
+  }
+
+  savings =
+    options.filter(it => it.extra_cost < 0 and it.phones_lost <= 0 and it.wave.span.first >= today)
+  savings.min_by(it => (it.extra_cost.units, it.weeks.abs()))
+}

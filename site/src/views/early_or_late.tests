@@ -1,0 +1,33 @@
+import test_tabs { css }
+import ../pages { headline, open_with }
+import ../rules/fixtures { small_plan }
+
+with test_tabs
+
+// The Alders now cost $80 in fees. From 1 March they'd cost $120. From 26 April they'd cost $60,
+// and pairs of them would be 22, 23 and 24 days late, which is $276.
+test "moving a wave is priced both ways, and costs what was quoted" {
+  tab = open_with(small_plan())
+  tab.press_in("Sales wave 1", "enter")
+  expect tab.texts(css(".moves b")) == ["$40 more", "$256 more"]
+  tab.click("4 weeks later: $256 more")
+  expect headline(tab)[2..4] == ["$60", "230"]
+}
+
+// The tallest bar is 12 weeks later, with 474 phone-days, or $948.
+test "the curve's bars are to scale" {
+  tab = open_with(small_plan())
+  tab.press_in("Sales wave 1", "enter")
+  expect (tab.attribute(css(".now .phase-contract"), "style") else "").contains("8.439%")
+  expect (tab.attribute(css(".week:last-child .phase-unsupported"), "style") else "").contains(
+    "100%"
+  )
+}
+
+test "a late wave is offered the nearest week that's in time" {
+  tab = open_with(small_plan())
+  tab.press_in("Depot wave 1", "enter")
+  tab.click("Go 1 week earlier and save $4")
+  expect headline(tab)[3] == "90"
+  expect tab.is_visible("No better week is open within half a year of this one.")
+}
