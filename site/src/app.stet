@@ -3,6 +3,7 @@ import widgets/toasts
 import widgets/tooltips
 import ./state/figures
 import ./state/keys
+import ./views/attention { Attention }
 import ./views/calendar { Calendar }
 import ./views/inspector { Inspector }
 import ./views/summary { Summary }
@@ -20,7 +21,7 @@ view Page() {
     <main>
       <Calendar/>
       <aside>
-        if figures.selected_wave is some(wave) { <Inspector wave={wave}/> }
+        if figures.selected_wave is some(wave) { <Inspector wave={wave}/> } else { <Attention/> }
       </aside>
     </main>
     <tooltips.Tooltips/>
