@@ -8,6 +8,7 @@ import ./views/calendar { Calendar }
 import ./views/inspector { Inspector }
 import ./views/summary { Summary }
 import ./views/toolbar { Toolbar }
+import ./views/whereabouts { Whereabouts }
 
 view Page() {
   <div class="app" on.keydown={keys.press(event)}>
@@ -22,6 +23,7 @@ view Page() {
       <Calendar/>
       <aside>
         if figures.selected_wave is some(wave) { <Inspector wave={wave}/> } else { <Attention/> }
+        <Whereabouts/>
       </aside>
     </main>
     <tooltips.Tooltips/>

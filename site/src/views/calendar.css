@@ -10,6 +10,10 @@ header { padding: 0.5rem 0.5rem 0.5rem 0.9rem; border-bottom: 1px solid var(--bo
 .quarter { padding-top: 0.25rem; overflow: hidden; font-size: 0.78rem; font-weight: 650 }
 .month { padding-top: 1.4rem; overflow: hidden; font-size: 0.68rem; color: var(--muted-foreground) }
 
+.cursor { position: absolute; inset-block: 2.6rem 0; border-left: 1px solid var(--muted-foreground) }
+.cursor span { position: absolute; padding-inline: 0.3rem; background: var(--muted-foreground); color: var(--card); font-size: 0.62rem; white-space: nowrap }
+.flipped span { right: 0 }
+
 @media (max-width: 640px) {
   .sheet { --heading-width: 8rem }
 }

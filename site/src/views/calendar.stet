@@ -2,10 +2,13 @@ import icons { Icon }
 import locale
 import ../rules/days
 import ../rules/timeline { Phase }
+import ../state/cursor
 import ../state/figures
+import ../state/saved
 import ./charts
 import ./lanes { Lane }
 import ./rows { During, Row }
+import ./shapes
 import ./words
 
 const max_zoom = 8
@@ -51,6 +54,7 @@ pub view Calendar() {
         <charts.DeskChart/>
         <charts.SpareChart/>
         <charts.SpendingChart/>
+        <Cursor/>
       </div>
     </div>
   </section>
@@ -80,4 +84,16 @@ view Axis() {
       }
     </div>
   </Row>
+}
+
+view Cursor() {
+  left = shapes.left_of(cursor.day, figures.calendar)
+
+  <div class="layer">
+    <div class="cursor" class.flipped={left > 85.0} style.left="{left}%">
+      <span>
+        if cursor.day == saved.today { "Today" } else { {words.date(cursor.day)} }
+      </span>
+    </div>
+  </div>
 }
