@@ -41,6 +41,8 @@ main {
 }
 aside { display: grid; grid-template-columns: repeat(auto-fit, minmax(18rem, 1fr)); align-items: start; gap: 1rem }
 
+.lists { grid-column: 1 / -1 }
+
 @media (max-width: 1100px) {
   main { grid-template-columns: minmax(0, 1fr); padding-inline: 0.6rem }
 }

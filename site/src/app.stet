@@ -4,6 +4,8 @@ import widgets/tooltips
 import ./state/figures
 import ./state/keys
 import ./views/attention { Attention }
+import ./views/batch_form { BatchDialog }
+import ./views/batch_table { BatchTable }
 import ./views/calendar { Calendar }
 import ./views/inspector { Inspector }
 import ./views/summary { Summary }
@@ -25,7 +27,9 @@ view Page() {
         if figures.selected_wave is some(wave) { <Inspector wave={wave}/> } else { <Attention/> }
         <Whereabouts/>
       </aside>
+      <section class="panel lists"><BatchTable/></section>
     </main>
+    <BatchDialog/>
     <tooltips.Tooltips/>
     <toasts.ToastList/>
   </div>

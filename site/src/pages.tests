@@ -22,3 +22,8 @@ pub fn stored_waves(tab: BrowserTab) -> List<Text> {
   stored_plan(tab).waves
     .map(it => "{days.date_of(it.span.first)} {days.date_of(it.span.last)} {it.size}")
 }
+
+// The text of a table's row, which is counted from 1.
+pub fn cells(tab: BrowserTab, row: Int) -> Text {
+  tab.texts(css("tbody tr:nth-child({row}) > *")).filter(it => not it.is_empty()).join(" | ")
+}

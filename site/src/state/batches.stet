@@ -1,0 +1,21 @@
+// Adding, editing and deleting batches.
+import widgets/toasts
+import ../rules/fleet { Batch }
+import ./saved
+
+pub type Form = closed | adding | editing(Batch)
+
+pub var form = Form.closed
+
+pub fn show_form(next: Form) { @form = next }
+
+pub fn save(batch: Batch) {
+  saved.change((edit plan) => plan.put_batch(batch))
+  @form = :closed
+}
+
+pub fn remove(batch: Batch) {
+  saved.change((edit plan) => plan.remove_batch(batch.id))
+  toasts.show("{batch.model} was deleted. Undo brings it back.")
+  @form = :closed
+}

@@ -1,0 +1,94 @@
+import text_search
+import widgets/combobox { Combobox }
+import widgets/dialog
+import ../rules/days
+import ../rules/fleet { Batch, Count, Name, Percent, Price }
+import ../state/batches
+import ../state/saved
+import ./day_field { DayField, entered_day }
+
+pub view BatchDialog() {
+  match batches.form {
+    :closed => {}
+    :adding => <BatchForm key="new" original={none}/>
+    :editing(batch) => <BatchForm key={batch.id} original={batch}/>
+  }
+}
+
+view BatchForm(original: Batch?) {
+  var model: Text = original?.model else ""
+  var department: Text = original?.department else ""
+  var count: Count? = original?.count
+  var contract_end = original.map(it => days.date_of(it.contract_end))
+  var support_end = original.map(it => days.date_of(it.support_end))
+  var monthly_fee: Price? = original?.monthly_fee
+  var new_price: Price? = original?.new_price
+  var usable_percent: Percent? = original?.usable_percent else 70
+  var is_refused = false
+
+  live title = if original is none { "Add a batch" } else { "Edit batch" }
+  live departments = saved.current.departments()
+    .filter(it => it != @department and text_search.contains(it, @department))
+
+  fn entered() -> Batch? {
+    Batch {
+      id: original?.id else saved.current.new_batch_id(),
+      model: try Name.of(@model.trim()),
+      department: try Name.of(@department.trim()),
+      count: try @count,
+      contract_end: try entered_day(@contract_end),
+      support_end: try entered_day(@support_end),
+      monthly_fee: try @monthly_fee,
+      new_price: try @new_price,
+      usable_percent: try @usable_percent,
+    }
+  }
+
+  // This kind of dialog ignores a stray click outside it, which would lose what was typed.
+  <dialog.AlertDialog aria-label={@title} on.close={batches.show_form(:closed)}>
+    <form
+      class="fields"
+      on.submit={if entered() is some(batch) { batches.save(batch) } else { @is_refused = true }}
+    >
+      <h2>{@title}</h2>
+      <label>"Model" <input required maxlength="40" value={edit @model}/></label>
+      <label>
+        "Department"
+        <Combobox
+          required
+          maxlength="40"
+          text={@department}
+          options={@departments}
+          on.input={@department = value}
+          on.pick={@department = value}
+        >
+          view row(name) { {name} }
+        </Combobox>
+      </label>
+      <label>"Number of phones" <input inputmode="numeric" required value={edit @count}/></label>
+      <label>
+        "Usable returns (%)" <input inputmode="numeric" required value={edit @usable_percent}/>
+      </label>
+      <DayField label="Contract ends on" date={edit @contract_end}/>
+      <DayField label="Last security update" date={edit @support_end}/>
+      <label>
+        "Exit fee per phone-month" <input inputmode="decimal" required value={edit @monthly_fee}/>
+      </label>
+      <label>
+        "Price of a new phone" <input inputmode="decimal" required value={edit @new_price}/>
+      </label>
+      if @is_refused {
+        <p class="problem" role="alert">"Give the model and the department a short name each."</p>
+      }
+      <footer class="row">
+        if original is some(batch) {
+          <button type="button" class="ghost danger" on.click={batches.remove(batch)}>
+            "Delete batch"
+          </button>
+        }
+        <button type="button" class="end" on.click={batches.show_form(:closed)}>"Cancel"</button>
+        <button class="primary">"Save"</button>
+      </footer>
+    </form>
+  </dialog.AlertDialog>
+}

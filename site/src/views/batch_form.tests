@@ -1,0 +1,77 @@
+import test_tabs { BrowserTab, css }
+import ../pages { cells, headline, open_with, stored_plan }
+import ../rules/fixtures { day, small_plan }
+
+with test_tabs
+
+fn fill_in_elms(tab: BrowserTab) {
+  tab.click("Add batch")
+  tab.type("Model", " Elm ")
+  tab.type("Department", "Legal")
+  tab.type("Number of phones", "5")
+  tab.type("Contract ends on", "2027-01-31")
+  tab.type("Last security update", "2027-06-20")
+  tab.type("Exit fee per phone-month", "12.50")
+  tab.type("Price of a new phone", "250")
+}
+
+test "each batch has its dates and its share of the totals" {
+  tab = open_with(small_plan())
+  expect cells(tab, 1) == "Alder | Sales | Apr 30, 2027 | Apr 4, 2027 | 6 | 6 | $80 | 0"
+  expect cells(tab, 2) == "Cedar | Depot | Jun 30, 2026 | May 31, 2027 | 8 | 5 | $0 | 92"
+}
+
+test "a new batch gets a lane, and joins the totals" {
+  tab = open_with(small_plan())
+  fill_in_elms(tab)
+  tab.click("Save")
+  expect tab.texts(css(".lane h3")) == ["Sales", "Depot", "Legal"]
+  expect headline(tab) == ["15 of 29", "$5,980", "$80", "142", "6"]
+  expect stored_plan(tab).batches[3] == Batch {
+    id: 4,
+    model: "Elm",
+    department: "Legal",
+    count: 5,
+    contract_end: day("2027-01-31"),
+    support_end: day("2027-06-20"),
+    monthly_fee: 12.50,
+    new_price: 250.00,
+    usable_percent: 70,
+  }
+}
+
+test "a batch with a mistake isn't saved, and the form starts afresh" {
+  (field, text) = each(
+    ("Model", "  "),
+    ("Number of phones", "0"),
+    ("Exit fee per phone-month", "-1"),
+    ("Usable returns (%)", "101"),
+    ("Last security update", "0227-06-20"),
+  )
+  tab = open_with(small_plan())
+  fill_in_elms(tab)
+  tab.type(field, text)
+  tab.click("Save")
+  tab.click("Cancel")
+  tab.click("Add batch")
+  expect stored_plan(tab) == small_plan() and tab.value("Price of a new phone") == ""
+}
+
+test "when a batch's updates are cut short, its phones go first" {
+  tab = open_with(small_plan())
+  tab.click("Edit Birch")
+  tab.type("Last security update", "2027-04-03")
+  tab.click("Save")
+  tab.press_in("Sales wave 1", "enter")
+  expect tab.texts(css(".picks strong")) == ["10 × Birch"]
+}
+
+test "deleting a department's last batch takes its wave, and Undo brings both back" {
+  tab = open_with(small_plan())
+  tab.press_in("Depot wave 1", "enter")
+  tab.click("Edit Cedar")
+  tab.click("Delete batch")
+  expect headline(tab)[0] == "10 of 16" and tab.count(css(".inspector")) == 0
+  tab.click("Undo")
+  expect stored_plan(tab) == small_plan()
+}
