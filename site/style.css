@@ -26,11 +26,12 @@ h3 { margin: 0; font-size: 0.85rem }
   display: grid;
   gap: 0.9rem;
   padding: 0.8rem 1.25rem 1rem;
-  --border: #ffffff26;
-  --muted-foreground: #b4c6dd;
   background: linear-gradient(110deg, #0d2340, #153e6e);
 }
-.masthead h1 { display: flex; align-items: center; gap: 0.5rem; margin: 0; font-size: 1.15rem }
+.masthead h1 { display: flex; align-items: center; gap: 0.5rem; margin: 0; font-size: 1.15rem; color: white }
+.toolbar > button { color: white; background: #ffffff1c }
+.toolbar > button:enabled:hover { background: #ffffff38 }
+.toolbar > button:focus-visible { outline-color: white }
 
 main {
   display: grid;

@@ -14,7 +14,7 @@ import ./views/whereabouts { Whereabouts }
 
 view Page() {
   <div class="app" on.keydown={keys.press(event)}>
-    <header class="masthead dark">
+    <header class="masthead">
       <div class="row">
         <h1><Icon name={icons.smartphone}/>"Phone Replacement Waves"</h1>
         <Toolbar/>

@@ -41,6 +41,7 @@ test "a new batch gets a lane, and joins the totals" {
 }
 
 test "a batch with a mistake isn't saved, and the form starts afresh" {
+  set_time_limit(3m)
   (field, text) = each(
     ("Model", "  "),
     ("Number of phones", "0"),

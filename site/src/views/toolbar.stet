@@ -1,7 +1,10 @@
 import icons { Icon }
 import ../state/saved
+import ./assumptions { Assumptions }
 
 pub view Toolbar() {
+  var shows_assumptions = false
+
   <div class="row end toolbar">
     <button
       class="ghost icon"
@@ -21,5 +24,9 @@ pub view Toolbar() {
     >
       <Icon name={icons.redo_2}/>
     </button>
+    <button on.click={@shows_assumptions = true}>
+      <Icon name={icons.sliders_horizontal}/>"Assumptions"
+    </button>
   </div>
+  if @shows_assumptions { <Assumptions on.close={@shows_assumptions = false}/> }
 }
