@@ -5,9 +5,9 @@ import ./state/figures
 import ./state/keys
 import ./views/attention { Attention }
 import ./views/batch_form { BatchDialog }
-import ./views/batch_table { BatchTable }
 import ./views/calendar { Calendar }
 import ./views/inspector { Inspector }
+import ./views/lists { Lists }
 import ./views/summary { Summary }
 import ./views/toolbar { Toolbar }
 import ./views/whereabouts { Whereabouts }
@@ -27,7 +27,7 @@ view Page() {
         if figures.selected_wave is some(wave) { <Inspector wave={wave}/> } else { <Attention/> }
         <Whereabouts/>
       </aside>
-      <section class="panel lists"><BatchTable/></section>
+      <Lists/>
     </main>
     <BatchDialog/>
     <tooltips.Tooltips/>
