@@ -22,3 +22,12 @@ test "the summary has the plan's totals" {
 test "phones that have no wave are still in the totals" {
   expect headline(open_with(small_fleet())) == ["0 of 24", "$0", "$0", "762", "0"]
 }
+
+// The Alders go on 1 and 2 April, a month early. The Birches have updates all through the calendar.
+test "suggested waves leave no phone unsupported, and can be undone" {
+  tab = open_with(small_plan())
+  tab.click("Suggest waves")
+  expect headline(tab) == ["14 of 24", "$4,860", "$60", "0", "6"]
+  tab.click("Undo")
+  expect headline(tab)[0] == "15 of 24"
+}

@@ -81,7 +81,7 @@ pub fn Plan.put_wave(edit self, wave: Wave) {
 
 pub fn Plan.remove_wave(edit self, id: Int) { @waves.retain(wave => wave.id != id) }
 
-pub fn Plan.clear_waves(edit self) { @waves.clear() }
+
 
 // Adds a batch, or replaces the one that has its id.
 pub fn Plan.put_batch(edit self, entered: Batch) {

@@ -3,6 +3,7 @@ import widgets/toasts
 import ../rules/fleet { Wave }
 import ../rules/outcome
 import ../rules/placing { Grip }
+import ../rules/suggestion
 import ./saved
 
 var selected_id: Int? = none
@@ -41,4 +42,11 @@ pub fn stretch_to_fit(wave: Wave) {
       kind: :warning,
     )
   }
+}
+
+pub fn suggest() {
+  today = saved.today
+  saved.change((edit plan) => suggestion.redraw(edit plan, today))
+  select(none)
+  toasts.show("The waves are redrawn for security first, then for fees. Check the budget, or Undo.", duration: 8s)
 }

@@ -1,5 +1,6 @@
 import icons { Icon }
 import ../state/saved
+import ../state/waves
 import ./assumptions { Assumptions }
 
 pub view Toolbar() {
@@ -24,6 +25,7 @@ pub view Toolbar() {
     >
       <Icon name={icons.redo_2}/>
     </button>
+    <button disabled={saved.current.batches.is_empty()} on.click={waves.suggest()}><Icon name={icons.wand_sparkles}/>"Suggest waves"</button>
     <button on.click={@shows_assumptions = true}>
       <Icon name={icons.sliders_horizontal}/>"Assumptions"
     </button>
