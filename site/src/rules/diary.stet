@@ -1,4 +1,5 @@
 // The handovers as the help desk reads them.
+import csv
 import fields
 import time
 import ./costs
@@ -20,6 +21,7 @@ pub data HandoverRow {
 }
 
 pub HandoverRow is fields.Fields
+pub HandoverRow is csv.Csv
 
 pub fn handover_rows(rollout: Rollout) -> List<HandoverRow> {
   plan = rollout.plan

@@ -1,0 +1,21 @@
+import ./fixtures { small_plan }
+import ./schedule
+
+test "batches read back as they were written, whatever they're called" {
+  var plan = small_plan()
+  plan.put_batch(Batch { ..plan.batches[0], model: each("Birch", `6.1", black`, "=1+1") })
+  expect with_batches_from(plan, batches_csv(plan)) == plan
+}
+
+test "a sheet with one bad cell is refused whole" {
+  (good, bad) =
+    each((",8,", ",0,"), ("2027-05-31", "1927-05-31"), ("Cedar", " "), ("phones", "size"))
+  sheet = batches_csv(small_plan()).replace(good, bad)
+  expect with_batches_from(small_plan(), sheet) fails Unreadable { .. }
+}
+
+test "the handovers have a line each" {
+  lines = handovers_csv(schedule.roll_out(small_plan())).lines()
+  expect lines.size == 8
+  expect lines[1] == "1,2027-03-29,Sales wave 1,Alder,2,40.00,2,2027-04-03,2027-04-04"
+}
