@@ -6,10 +6,12 @@ import ./state/keys
 import ./views/attention { Attention }
 import ./views/batch_form { BatchDialog }
 import ./views/calendar { Calendar }
+import ./views/file_menu { OpenDialog }
 import ./views/inspector { Inspector }
 import ./views/lists { Lists }
 import ./views/summary { Summary }
 import ./views/toolbar { Toolbar }
+import ./views/welcome { ExampleNotice, Welcome }
 import ./views/whereabouts { Whereabouts }
 
 view Page() {
@@ -17,20 +19,26 @@ view Page() {
     <header class="masthead">
       <div class="row">
         <h1><Icon name={icons.smartphone}/>"Phone Replacement Waves"</h1>
+        <ExampleNotice/>
         <Toolbar/>
       </div>
       <Summary/>
     </header>
     <main>
-      <Calendar/>
-      <aside>
-        if figures.selected_wave is some(wave) { <Inspector wave={wave}/> } else { <Attention/> }
-        <Whereabouts/>
-      </aside>
-      <Lists/>
+      if figures.plan.batches.is_empty() { <Welcome/> } else { <Workspace/> }
     </main>
     <BatchDialog/>
+    <OpenDialog/>
     <tooltips.Tooltips/>
     <toasts.ToastList/>
   </div>
+}
+
+view Workspace() {
+  <Calendar/>
+  <aside>
+    if figures.selected_wave is some(wave) { <Inspector wave={wave}/> } else { <Attention/> }
+    <Whereabouts/>
+  </aside>
+  <Lists/>
 }

@@ -15,6 +15,8 @@ var history = undo.History<Plan>.new(max_steps: 200)
 live slot = storage.slot("plan", example.example_plan(@today), on.outside_change: @history.clear())
 
 pub live current = @slot.value
+pub live is_example = @slot.found is none
+pub live is_unreadable = @slot.is_unreadable
 pub live can_undo = @history.can_undo()
 pub live can_redo = @history.can_redo()
 

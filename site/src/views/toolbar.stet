@@ -2,6 +2,7 @@ import icons { Icon }
 import ../state/saved
 import ../state/waves
 import ./assumptions { Assumptions }
+import ./file_menu { FileMenu }
 
 pub view Toolbar() {
   var shows_assumptions = false
@@ -29,6 +30,7 @@ pub view Toolbar() {
     <button on.click={@shows_assumptions = true}>
       <Icon name={icons.sliders_horizontal}/>"Assumptions"
     </button>
+    <FileMenu/>
   </div>
   if @shows_assumptions { <Assumptions on.close={@shows_assumptions = false}/> }
 }
