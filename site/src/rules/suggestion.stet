@@ -8,24 +8,37 @@ import ./schedule
 data Job { batch: Batch, size: Count, workdays: Int }
 
 // Keeps the waves that are over, and gives a new one to each batch that would still lose support.
-// They take turns at the desk in order of urgency. Each waits for its contract to end, unless that
+// They book the whole desk, most urgent first. Each waits for its contract to end, unless that
 // would make it or a later one late. The budget isn't considered.
 pub fn redraw(edit plan: Plan, today: Day) {
   for wave in plan.waves.filter(it => it.span.last >= today) { plan.remove_wave(wave.id) }
 
   queue = jobs(plan)
   calendar_end = workday_number(plan.settings.last_day + 1)
-  var desk_free = workday_number(max(today, plan.settings.first_day))
+  opening = workday_number(max(today, plan.settings.first_day))
   for index, latest in latest_starts(queue) {
     job = queue[index]
-    start = max(desk_free, min(workday_number(job.batch.contract_end), latest))
-    if start >= calendar_end { return }
+    wanted = max(opening, min(workday_number(job.batch.contract_end), latest))
+    start = first_free_start(plan, job, wanted)
+    if start >= calendar_end { continue }
 
     span = placing.workdays_from(start, min(job.workdays, calendar_end - start))
     wave = Wave { id: plan.new_wave_id(), department: job.batch.department, span, size: job.size }
-    plan.put_wave(wave) catch _ { panic("these waves follow one another within the calendar") }
-    desk_free = start + job.workdays
+    plan.put_wave(wave) catch _ { panic("these waves take turns within the calendar") }
   }
+}
+
+// A job needs the desk to itself, and has to follow its department's more urgent waves.
+fn first_free_start(plan: Plan, job: Job, wanted: Int) -> Int {
+  var start = wanted
+  for wave in plan.waves.sorted_by(it => it.span.first) {
+    (first, after) = (workday_number(wave.span.first), workday_number(wave.span.last + 1))
+    if wave.department == job.batch.department or first < start + job.workdays {
+      start = max(start, after)
+    }
+  }
+
+  start
 }
 
 fn jobs(plan: Plan) -> List<Job> {
