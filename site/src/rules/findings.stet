@@ -5,15 +5,16 @@ import ./fleet { Batch, Money, Wave }
 import ./outcome { Shortfall }
 import ./rollout { Rollout }
 
+// `is_next` says that a new wave in the department would pick this batch.
 pub type Finding =
-  | stranded(batch: Batch, phones: Int)
+  | stranded(batch: Batch, phones: Int, is_next: Bool)
   | short(wave: Wave, shortfall: Shortfall)
   | late(wave: Wave, bill: Bill)
   | over_budget(quarter: Span, excess: Money)
   | early(wave: Wave, bill: Bill)
 
 table rank(finding: Finding) -> Int {
-  :stranded(_, _)    => 0
+  :stranded(_, _, _)    => 0
   :short(_, _)       => 1
   :late(_, _)        => 2
   :over_budget(_, _) => 3
@@ -26,7 +27,8 @@ pub fn review(rollout: Rollout) -> List<Finding> {
   var found = List<Finding>()
   for index, batch in plan.batches {
     if rollout.waiting(index) > 0 and not batch.is_supported(plan.settings.last_day) {
-      found.push(:stranded(batch, rollout.waiting(index)))
+      is_next = rollout.most_urgent(batch.department) == index
+      found.push(:stranded(batch, rollout.waiting(index), is_next))
     }
   }
 

@@ -3,6 +3,7 @@
 import ./days { Day, Span, numbered_workday, workday_number }
 import ./fleet { Batch, Count, Wave }
 import ./plan { Plan }
+import ./schedule
 
 pub type Grip = whole | start | end
 
@@ -64,7 +65,7 @@ pub fn drawn(plan: Plan, department: Str, from: Day, to: Day) -> Wave? {
   stroke = try numbers(min(from, to), max(from, to))
   parts = gaps(plan, department, id).filter_map(gap => gap.part(stroke.first, stroke.last))
   part = try if from <= to { parts.first() } else { parts.last() }
-  (_, size) = try next_unclaimed(plan, department)
+  (_, size) = try next_waiting(plan, department)
   Wave { id, department, span: workdays_from(part.first, part.length()), size }
 }
 
@@ -73,7 +74,7 @@ pub fn drawn(plan: Plan, department: Str, from: Day, to: Day) -> Wave? {
 pub fn proposed(plan: Plan, department: Str, today: Day) -> Wave? {
   id = plan.new_wave_id()
   free = gaps(plan, department, id)
-  (batch, size) = try next_unclaimed(plan, department)
+  (batch, size) = try next_waiting(plan, department)
   length = min(size.ceil_div(plan.settings.daily_limit), try free.map(gap => gap.length()).max())
   earliest = max(today, plan.waves_of(department).last().map(wave => wave.span.last + 1) else today)
   ideal = min(workday_number(batch.contract_end), workday_number(batch.support_end + 1) - length)
@@ -93,16 +94,14 @@ pub fn with_draft(plan: Plan, draft: Wave?) -> Plan {
   next
 }
 
-// The most urgent batch that a department's waves are too small to finish, and how many of its
-// phones they leave. If they ask for every phone already, it's the whole of the last batch.
-fn next_unclaimed(plan: Plan, department: Str) -> (Batch, Count)? {
-  queue = plan.batches.filter(it => it.department == department).sorted_by(it => it.urgency())
-  var claimed: Int = plan.waves_of(department).sum(wave => wave.size)
-  for batch in queue {
-    if claimed < batch.count { return (batch, batch.count - claimed) }
-    claimed -= batch.count
+// The most urgent batch that a department's waves don't finish, and how many of its phones they
+// leave. If they leave none at all, it's the whole of the last batch.
+fn next_waiting(plan: Plan, department: Str) -> (Batch, Count)? {
+  rollout = schedule.roll_out(plan)
+  if rollout.most_urgent(department) is some(index) {
+    return (plan.batches[index], rollout.waiting(index))
   }
 
-  last = try queue.last()
+  last = try plan.batches.filter(it => it.department == department).max_by(it => it.urgency())
   (last, last.count)
 }

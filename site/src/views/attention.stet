@@ -30,19 +30,21 @@ pub view Attention() {
 
 view Entry(finding: Finding) {
   match finding {
-    :stranded(batch, phones) => <li class="phase-unsupported">
+    :stranded(batch, phones, is_next) => <li class="phase-unsupported">
       <Icon name={icons.shield_off}/>
       <p>
         <b>"{phones.with_commas()} × {batch.model} never replaced"</b>
         <small>"{batch.department}, last update {words.date(batch.support_end)}"</small>
       </p>
-      <button
-        class="small"
-        aria-label="Add wave for {batch.model}"
-        on.click={waves.add(batch.department)}
-      >
-        "Add wave"
-      </button>
+      if is_next {
+        <button
+          class="small"
+          aria-label="Add wave for {batch.model}"
+          on.click={waves.add(batch.department)}
+        >
+          "Add wave"
+        </button>
+      }
     </li>
     :short(wave, shortfall) => <WaveEntry
       wave={wave}

@@ -1,7 +1,7 @@
 import test_tabs { css }
 import ../pages { open_with }
-import ../rules/fixtures { small_fleet, small_plan, wave }
-import ../rules/fleet { Settings }
+import ../rules/fixtures { day, small_fleet, small_plan, wave }
+import ../rules/fleet { Batch, Settings }
 
 with test_tabs
 
@@ -29,4 +29,20 @@ test "adding a wave for stranded phones clears the list" {
   tab.click("Add wave for Cedar")
   tab.click("Close")
   expect tab.count(css(".all-clear")) == 1
+}
+
+test "a wave is offered only for the batch that it would pick" {
+  var plan = small_fleet()
+  plan.put_batch(Batch { ..plan.batches[0], support_end: day("2027-05-01") })
+  tab = open_with(plan)
+  expect tab.is_visible("10 × Birch never replaced")
+  expect tab.is_visible("Add wave for Alder") and not tab.is_visible("Add wave for Birch")
+}
+
+test "a wave that's added after a short one takes just what that left" {
+  var plan = small_fleet()
+  plan.put_wave(wave(1, "Depot", "2027-04-05", "2027-04-05", 8))
+  tab = open_with(plan)
+  tab.click("Add wave for Cedar")
+  expect tab.texts(css(".wave")) == ["3/8", "5"]
 }
