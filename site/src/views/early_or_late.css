@@ -15,6 +15,8 @@
 }
 .week span { background: var(--swatch) }
 .week:hover, .now { border-color: var(--wave); background: color-mix(in srgb, var(--wave) 25%, transparent) }
+.crowded { --swatch: repeating-linear-gradient(0deg, #8894a488 0 1px, transparent 1px 3px) }
+.week.crowded:not(:hover) { background: var(--swatch) }
 .ends { display: grid; grid-template-columns: 1fr auto 1fr; font-size: 0.72rem; color: var(--muted-foreground) }
 .ends > :last-child { text-align: end }
 .moves { display: flex; gap: 0.5rem }

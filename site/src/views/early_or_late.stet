@@ -1,6 +1,7 @@
 // What it would cost to move the selected wave, week by week.
 import ../rules/fleet { Money, Wave }
 import ../rules/timing { Shift, weeks_each_way }
+import ../state/figures
 import ../state/gesture
 import ../state/saved
 import ../state/waves
@@ -19,6 +20,7 @@ pub view EarlyOrLate(wave: Wave) {
       <li class="phase-unsupported">
         "Risk, at {money(saved.current.settings.daily_risk)} a phone-day"
       </li>
+      if @shifts.any(it => it.phones_lost > 0) { <li class="crowded">"Desk too busy"</li> }
     </ul>
     <div class="moves">
       for shift in @shifts key shift.weeks {
@@ -32,6 +34,11 @@ pub view EarlyOrLate(wave: Wave) {
       <button class="primary" on.click={waves.put(best.wave)}>
         "Go {distance(best)} and save {money(-best.extra_cost)}"
       </button>
+      // A saving in fees can be paid for in security, which the sum alone would hide.
+      added_days = best.bill.unsupported_days - figures.total.unsupported_days
+      if added_days > 0 {
+        <small class="late">"That adds {words.phone_days(added_days)} without updates."</small>
+      }
     } else {
       <small class="muted">"No better week is open within half a year of this one."</small>
     }
@@ -52,6 +59,7 @@ view Curve(shifts: [Shift]) {
         <button
           class="plain week"
           class.now={shift.weeks == 0}
+          class.crowded={shift.phones_lost > 0}
           tabindex="-1"
           aria-label={label}
           data-tip={label}

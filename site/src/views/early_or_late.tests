@@ -1,6 +1,7 @@
 import test_tabs { css }
 import ../pages { headline, open_with }
 import ../rules/fixtures { small_plan }
+import ../rules/fleet { Settings }
 
 with test_tabs
 
@@ -30,4 +31,16 @@ test "a late wave is offered the nearest week that's in time" {
   tab.click("Go 1 week earlier and save $4")
   expect headline(tab)[3] == "90"
   expect tab.is_visible("No better week is open within half a year of this one.")
+}
+
+// With no price on the risk, waiting until May saves all the fees. Pairs of Alders are then 29, 30
+// and 31 days late.
+test "advice that saves fees says what it does to security" {
+  var plan = small_plan()
+  plan.set_settings(Settings { ..plan.settings, daily_risk: 0 })
+  tab = open_with(plan)
+  tab.press_in("Sales wave 1", "enter")
+  expect tab.is_visible("Go 5 weeks later and save $80")
+  expect tab.is_visible("That adds 180 phone-days without updates.")
+  expect tab.count(css(".week.crowded")) == 1
 }
