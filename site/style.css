@@ -24,6 +24,7 @@ h3 { margin: 0; font-size: 0.85rem }
 
 .masthead {
   display: grid;
+  grid-template-columns: minmax(0, 1fr);
   gap: 0.9rem;
   padding: 0.8rem 1.25rem 1rem;
   background: linear-gradient(110deg, #0d2340, #153e6e);
@@ -32,6 +33,13 @@ h3 { margin: 0; font-size: 0.85rem }
 .toolbar > button { color: white; background: #ffffff1c }
 .toolbar > button:enabled:hover { background: #ffffff38 }
 .toolbar > button:focus-visible { outline-color: white }
+
+@media (max-width: 640px) {
+  .masthead { padding-inline: 0.6rem }
+  .toolbar { --gap: 0.3rem; margin-inline-start: 0 }
+  .toolbar > button:not(.icon) { padding-inline: 0.6rem; font-size: 0.8rem }
+  .toolbar > button:not(.icon) svg { display: none }
+}
 
 main {
   display: grid;
@@ -42,7 +50,7 @@ main {
 }
 aside { display: grid; grid-template-columns: repeat(auto-fit, minmax(18rem, 1fr)); align-items: start; gap: 1rem }
 
-.lists { grid-column: 1 / -1 }
+.lists { grid-column: 1 / -1; --background: var(--card) }
 
 @media (max-width: 1100px) {
   main { grid-template-columns: minmax(0, 1fr); padding-inline: 0.6rem }

@@ -31,3 +31,18 @@ test "suggested waves leave no phone unsupported, and can be undone" {
   tab.click("Undo")
   expect headline(tab)[0] == "15 of 24"
 }
+
+test "the page fits a phone, even when the calendar is zoomed in" {
+  tab = open_tab("/")
+  tab.resize(390, 800)
+  width = tab.bounding_box(css(".sheet")).width
+  tab.click("Zoom in")
+  tab.click("Open Warehouse wave 1")
+  expect tab.bounding_box(css(".sheet")).width == width * 2.0
+  expect not tab.overflows_horizontally(css("html"))
+}
+
+test "the page survives being used at random" {
+  set_time_limit(5m)
+  open_with(small_plan()).run_random_steps(80)
+}

@@ -71,6 +71,7 @@ pub view BatchTable() {
         "contract_end" => "{locale.date(row.contract_end)}"
         "support_end" => "{locale.date(row.support_end)}"
         "exit_fees" => "{words.money(row.exit_fees)}"
+        "unsupported_days" => "{row.unsupported_days.with_commas()}"
         else => "{@table.cell_text(row, field)}"
       }
     }

@@ -25,3 +25,9 @@ test "a ribbon thins as its phones go, and turns red when its updates end" {
   expect tab.attribute(css("[aria-label=Depot] .phase-unsupported path"), "d")
     == "M151 0H151V-5H152V-3H181V0Z"
 }
+
+test "a batch's name opens its form" {
+  tab = open_with(small_plan())
+  tab.click(css(".batch button", text: "Cedar"))
+  expect tab.value("Number of phones") == "8"
+}

@@ -5,3 +5,9 @@
 svg { display: block; width: 100%; height: 11px; margin-top: 2px }
 g { fill: var(--swatch) }
 rect { opacity: 0.17 }
+.batch button { display: block; min-height: 0; padding: 0; font: inherit; color: inherit; text-align: start }
+.batch button:hover { color: var(--foreground); text-decoration: underline }
+
+@media (max-width: 640px) {
+  .name > h3:first-child { font-size: 0.75rem; line-height: 1.15; white-space: normal }
+}

@@ -2,6 +2,7 @@
 import icons { Icon }
 import ../rules/fleet { Batch }
 import ../rules/timeline
+import ../state/batches
 import ../state/figures
 import ../state/waves
 import ./rows { Row }
@@ -10,8 +11,8 @@ import ./track { Track }
 import ./words
 
 pub view Lane(department: Str) {
-  batches = figures.plan.batches
-  positions = List.filled_by(batches.size, i => i).filter(i => batches[i].department == department)
+  all = figures.plan.batches
+  positions = List.filled_by(all.size, i => i).filter(i => all[i].department == department)
 
   <div class="lane" role="group" aria-label={department}>
     <Row>
@@ -30,8 +31,8 @@ pub view Lane(department: Str) {
       }
       <Track department={department}/>
     </Row>
-    for index in positions.sorted_by(i => batches[i].urgency()) {
-      <Ribbon index={index} batch={batches[index]}/>
+    for index in positions.sorted_by(i => all[i].urgency()) {
+      <Ribbon index={index} batch={all[index]}/>
     }
   </div>
 }
@@ -45,7 +46,7 @@ view Ribbon(index: Size, batch: Batch) {
 
   <Row>
     view heading() {
-      <div class="name batch"><span>{batch.model}</span>{batch.count.with_commas()}</div>
+      <div class="name batch"><button class="plain" on.click={batches.show_form(:editing(batch))}><span>{batch.model}</span></button>{batch.count.with_commas()}</div>
     }
     <div data-tip={description}>
       <svg

@@ -86,6 +86,7 @@ view QuarterTable() {
         "start" => "{words.quarter(row.start.day_number())}"
         "purchases" => "{money(row.purchases)}"
         "exit_fees" => "{money(row.exit_fees)}"
+        "unsupported_days" => "{row.unsupported_days.with_commas()}"
         "spending" => <b>{money(row.spending)}</b>
         else => "{@table.cell_text(row, field)}"
       }

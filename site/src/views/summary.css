@@ -12,3 +12,9 @@ dd { margin: 0 }
 .figure { font-size: 1.65rem; font-weight: 650; line-height: 1.25; letter-spacing: -0.02em; font-variant-numeric: tabular-nums }
 .summary .early { color: #f7c469 }
 .summary .late { color: #ff949b }
+
+@media (max-width: 640px) {
+  .summary { display: flex; overflow-x: auto; white-space: nowrap }
+  .summary > div { padding-inline: 0.7rem }
+  .figure { font-size: 1.25rem }
+}

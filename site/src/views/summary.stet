@@ -38,7 +38,8 @@ pub view Summary() {
       "A risk priced at {money(total.risk(settings))}"
     </Figure>
     <Figure label="Spares gained" figure={figures.lots.sum(lot => lot.count).with_commas()}>
-      "Up to {(figures.stock.max() else 0).with_commas()} in the pool at once"
+      most = figures.stock.max() else 0
+      if most == 0 { "The pool stays empty" } else { "Up to {most.with_commas()} in the pool at once" }
     </Figure>
   </dl>
 }

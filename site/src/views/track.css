@@ -2,7 +2,7 @@
 .track:hover { background: color-mix(in srgb, var(--wave) 6%, transparent) }
 .hint { padding-inline: 0.75rem; line-height: 36px; font-size: 0.78rem; font-style: italic; color: var(--muted-foreground) }
 
-.wave { min-width: 8px; margin-block: 6px }
+.wave { container-type: inline-size; min-width: 8px; margin-block: 6px }
 .wave:has([aria-pressed="true"], .readout) { z-index: 2 }
 button {
   position: absolute;
@@ -31,6 +31,14 @@ button[aria-pressed="true"] { box-shadow: 0 0 0 2px var(--card), 0 0 0 4px var(-
 .grip::after { content: ""; position: absolute; inset-block: 11px; width: 2px; border-radius: 1px; background: #ffffff70; pointer-events: none }
 .from::after { left: 10px }
 .to::after { right: 10px }
+
+@container (width < 42px) {
+  .grip::after { display: none }
+  .short .count { position: absolute; left: calc(100% + 7px); color: var(--late) }
+}
+@container (width < 24px) {
+  .count { position: absolute; left: calc(100% + 7px); color: var(--foreground) }
+}
 
 .readout {
   position: absolute;
