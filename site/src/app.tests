@@ -1,6 +1,8 @@
 import test_tabs { css, open_tab }
 import ./pages { headline, open_with }
-import ./rules/fixtures { small_fleet, small_plan }
+import ./rules/fixtures { day, small_fleet, small_plan }
+import ./rules/fleet { Batch, Settings }
+import ./rules/plan { Plan }
 
 with test_tabs
 
@@ -45,4 +47,28 @@ test "the page fits a phone, even when the calendar is zoomed in" {
 test "the page survives being used at random" {
   set_time_limit(5m)
   open_with(small_plan()).run_random_steps(80)
+}
+
+test "a fleet of 18,000 phones is planned over four years" {
+  set_time_limit(3m)
+  first = day("2027-04-01")
+  var plan = Plan(Settings { first_day: first, last_day: first + 1460, daily_limit: 25 })
+  for id in 0..120 {
+    plan.put_batch(Batch {
+      id,
+      model: "Model {id}",
+      department: "Team {id % 20}",
+      count: 150,
+      contract_end: first + id * 11,
+      support_end: first + id * 11 + 90,
+      monthly_fee: 10.00,
+      new_price: 400.00,
+      usable_percent: 50,
+    })
+  }
+
+  tab = open_with(plan)
+  tab.click("Suggest waves")
+  tab.press_in("Team 3 wave 2", "enter")
+  expect headline(tab) == ["18,000 of 18,000", "$7,200,000", "$0", "0", "9,000"]
 }

@@ -17,4 +17,6 @@ header { padding: 0.5rem 0.5rem 0.5rem 0.9rem; border-bottom: 1px solid var(--bo
 
 @media (max-width: 640px) {
   .sheet { --heading-width: 8.5rem }
+  h2 { flex: 1 0 auto }
+  .legend { order: 1; margin-inline-start: 0 }
 }

@@ -8,7 +8,7 @@ svg { display: block; width: 100%; height: 100% }
 .pool path { fill: var(--spare); opacity: 0.8 }
 
 .spending .plot { height: 58px; margin-top: 26px }
-.column { display: flex; flex-direction: column; align-items: center; justify-content: flex-end }
+.column { display: flex; flex-direction: column; align-items: safe center; justify-content: flex-end }
 .column > div { flex: none; width: 56% }
 .amount { z-index: 1; margin-bottom: 2px; padding-inline: 0.3rem; border-radius: 4px; background: var(--card); font-size: 0.72rem; font-weight: 650; white-space: nowrap }
 .fees { min-height: 2px; background: var(--early) }

@@ -14,7 +14,9 @@ dd { margin: 0 }
 .summary .late { color: #ff949b }
 
 @media (max-width: 640px) {
-  .summary { display: flex; overflow-x: auto; white-space: nowrap }
-  .summary > div { padding-inline: 0.7rem }
+  .summary { grid-template-columns: repeat(3, auto) }
+  .summary > div { padding-inline-start: 0.5rem }
+  .summary > :last-child { grid-column: span 2 }
+  dt, .note { font-size: 0.7rem }
   .figure { font-size: 1.25rem }
 }

@@ -3,7 +3,7 @@
 .hint { padding-inline: 0.75rem; line-height: 36px; font-size: 0.78rem; font-style: italic; color: var(--muted-foreground) }
 
 .wave { container-type: inline-size; min-width: 8px; margin-block: 6px }
-.wave:has([aria-pressed="true"], .readout) { z-index: 2 }
+.wave:focus-within, .wave:has(.readout) { z-index: 2 }
 button {
   position: absolute;
   inset: 0;

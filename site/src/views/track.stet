@@ -64,16 +64,17 @@ view Bar(wave: Wave, replaced: Int, on.press: Grip) {
       </span>
       <span class="grip to" on.pointerdown={on.press(:end)}></span>
     </button>
-    if gesture.draft?.id == wave.id { <Readout wave={wave}/> }
+    if gesture.draft?.id == wave.id { <Readout wave={wave} missing={wave.size - replaced}/> }
   </During>
 }
 
 // It's on whichever side of the wave has more room.
-view Readout(wave: Wave) {
+view Readout(wave: Wave, missing: Int) {
   is_before = wave.span.first - figures.calendar.first > figures.calendar.last - wave.span.last
 
   <span class="readout" class.before={is_before}>
     {words.dates(wave.span)}
     if wave.daily_need() is some(need) { " · {need} a day" }
+    if missing > 0 { " · {missing} short" }
   </span>
 }
