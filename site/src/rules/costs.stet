@@ -35,6 +35,7 @@ pub fn lines(rollout: Rollout) -> List<Line> {
   // No phone is left out or counted twice, whether or not a wave reaches it.
   claim result.sum(line => line.count) == rollout.plan.batches.sum(batch => batch.count)
   claim every index, batch in rollout.plan.batches { phones_from(result, index) == batch.count }
+  claim replaced_in(result, rollout.plan.settings.calendar()) == rollout.replaced.sum()
 
   var all = rollout.handovers.map(it => Line {
     batch: it.batch,
@@ -46,6 +47,7 @@ pub fn lines(rollout: Rollout) -> List<Line> {
   for batch in 0..rollout.plan.batches.size {
     invariant all.sum(line => line.count) + rollout.replaced[..batch].sum()
       == rollout.replaced.sum() + rollout.plan.batches[..batch].sum(it => it.count)
+    invariant replaced_in(all, rollout.plan.settings.calendar()) == rollout.replaced.sum()
     invariant every index, it in rollout.plan.batches {
       phones_from(all, index) == if index < batch { it.count } else { rollout.replaced[index] }
     }
@@ -58,6 +60,10 @@ pub fn lines(rollout: Rollout) -> List<Line> {
 
 spec fn phones_from(all: [Line], batch: Int) -> Int {
   all.sum(line => if line.batch == batch { line.count } else { 0 })
+}
+
+spec fn replaced_in(all: [Line], period: Span) -> Int {
+  all.sum(line => if line.day is some(day) and period.has(day) { line.count } else { 0 })
 }
 
 // What it costs to take one phone out of its contract on a day.
@@ -80,6 +86,7 @@ fn unsupported_days(batch: Batch, replaced_on: Day?, period: Span) -> Int {
 // What some of a rollout's lines come to within a period.
 pub fn add_up(rollout: Rollout, chosen: [Line], period: Span) -> Bill {
   claim result.phones == chosen.sum(line => line.count)
+  claim result.replaced == replaced_in(chosen, period)
 
   var bill = Bill {}
   for line in chosen {
@@ -98,6 +105,7 @@ pub fn add_up(rollout: Rollout, chosen: [Line], period: Span) -> Bill {
 
 pub fn total(rollout: Rollout) -> Bill {
   claim result.phones == rollout.plan.batches.sum(batch => batch.count)
+  claim result.replaced == rollout.handovers.sum(it => it.count)
 
   add_up(rollout, lines(rollout), rollout.plan.settings.calendar())
 }

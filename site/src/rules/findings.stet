@@ -14,7 +14,7 @@ pub type Finding =
   | early(wave: Wave, bill: Bill)
 
 table rank(finding: Finding) -> Int {
-  :stranded(_, _, _)    => 0
+  :stranded(_, _, _) => 0
   :short(_, _)       => 1
   :late(_, _)        => 2
   :over_budget(_, _) => 3

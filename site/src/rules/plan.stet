@@ -81,8 +81,6 @@ pub fn Plan.put_wave(edit self, wave: Wave) {
 
 pub fn Plan.remove_wave(edit self, id: Int) { @waves.retain(wave => wave.id != id) }
 
-
-
 // Adds a batch, or replaces the one that has its id.
 pub fn Plan.put_batch(edit self, entered: Batch) {
   batch = Batch { ..entered, department: @known_spelling(entered) }

@@ -66,6 +66,10 @@ spec fn load_on(handovers: [Handover], day: Day) -> Int {
   handovers.sum(it => if it.day == day { it.count } else { 0 })
 }
 
+pub spec fn replaced_by(handovers: [Handover], wave: Int) -> Int {
+  handovers.sum(it => if it.wave == wave { it.count } else { 0 })
+}
+
 pub fn Rollout.new(plan: Plan) -> Rollout {
   Rollout {
     plan,

@@ -2,17 +2,24 @@
 import ./days { Day, Span, is_workday }
 import ./fleet { Wave }
 import ./plan { Plan }
-import ./rollout { Rollout }
+import ./rollout { Rollout, replaced_by }
 
 // Each wave spreads its phones evenly over its working days, and catches up if it falls behind.
 // When waves want more than the desk can manage, the most urgent phones among them go first.
 pub fn roll_out(plan: Plan) -> Rollout {
   claim identical(result.plan, plan)
 
+  // A wave never buys more phones than it asked for.
+  claim every index, wave in plan.waves { replaced_by(result.handovers, index) <= wave.size }
+
   var rollout = Rollout(plan), done = List.filled(plan.waves.size, 0)
   for day in plan.settings.first_day..=plan.settings.last_day {
+    invariant identical(rollout.plan, plan) and is_tally(rollout, done)
+
     if not is_workday(day) { continue }
     loop {
+      invariant identical(rollout.plan, plan) and is_tally(rollout, done)
+
       wave = next_to_serve(rollout, day, done) else break
       count = rollout.hand_over(wave, day, due_by(plan.waves[wave], day) - done[wave])
       if count == 0 { break }
@@ -21,6 +28,12 @@ pub fn roll_out(plan: Plan) -> Rollout {
   }
 
   rollout
+}
+
+spec fn is_tally(rollout: Rollout, done: [Int]) -> Bool {
+  done.size == rollout.plan.waves.size and every index, wave in rollout.plan.waves {
+    done[index] == replaced_by(rollout.handovers, index) and done[index] <= wave.size
+  }
 }
 
 // How many phones a wave should have replaced by the end of one of its working days.

@@ -48,5 +48,8 @@ pub fn suggest() {
   today = saved.today
   saved.change((edit plan) => suggestion.redraw(edit plan, today))
   select(none)
-  toasts.show("The waves are redrawn for security first, then for fees. Check the budget, or Undo.", duration: 8s)
+  toasts.show(
+    "The waves are redrawn for security first, then for fees. Check the budget, or Undo.",
+    duration: 8s,
+  )
 }

@@ -46,7 +46,12 @@ view Ribbon(index: Size, batch: Batch) {
 
   <Row>
     view heading() {
-      <div class="name batch"><button class="plain" on.click={batches.show_form(:editing(batch))}><span>{batch.model}</span></button>{batch.count.with_commas()}</div>
+      <div class="name batch">
+        <button class="plain" on.click={batches.show_form(:editing(batch))}>
+          <span>{batch.model}</span>
+        </button>
+        {batch.count.with_commas()}
+      </div>
     }
     <div data-tip={description}>
       <svg

@@ -39,7 +39,11 @@ pub view Summary() {
     </Figure>
     <Figure label="Spares gained" figure={figures.lots.sum(lot => lot.count).with_commas()}>
       most = figures.stock.max() else 0
-      if most == 0 { "The pool stays empty" } else { "Up to {most.with_commas()} in the pool at once" }
+      if most == 0 {
+        "The pool stays empty"
+      } else {
+        "Up to {most.with_commas()} in the pool at once"
+      }
     </Figure>
   </dl>
 }

@@ -26,7 +26,9 @@ pub view Toolbar() {
     >
       <Icon name={icons.redo_2}/>
     </button>
-    <button disabled={saved.current.batches.is_empty()} on.click={waves.suggest()}><Icon name={icons.wand_sparkles}/>"Suggest waves"</button>
+    <button disabled={saved.current.batches.is_empty()} on.click={waves.suggest()}>
+      <Icon name={icons.wand_sparkles}/>"Suggest waves"
+    </button>
     <button on.click={@shows_assumptions = true}>
       <Icon name={icons.sliders_horizontal}/>"Assumptions"
     </button>

@@ -8,7 +8,10 @@ pub view ExampleNotice() {
   if saved.is_unreadable {
     <p class="notice" role="alert">"Your saved plan couldn't be read, so this is the example."</p>
   } else if saved.is_example {
-    <p class="notice">"This fleet is made up. " <button class="link" on.click={files.start_empty()}>"Start your own"</button></p>
+    <p class="notice">
+      "This fleet is made up. "
+      <button class="link" on.click={files.start_empty()}>"Start your own"</button>
+    </p>
   }
 }
 
@@ -16,7 +19,9 @@ pub view Welcome() {
   <section class="panel welcome">
     <Icon name={icons.calendar_range}/>
     <h2>"Start with the phones that you have"</h2>
-    <p class="muted">"Add each batch, with the end of its contract and of its security updates. Every department then gets a lane to draw waves in."</p>
+    <p class="muted">
+      "Add each batch, with the end of its contract and of its security updates. Every department then gets a lane to draw waves in."
+    </p>
     <div class="row">
       <button class="primary" on.click={batches.show_form(:adding)}>"Add batch"</button>
       <button on.click={files.set_choosing(true)}>"Open a CSV file"</button>
