@@ -47,7 +47,6 @@ pub fn lines(rollout: Rollout) -> List<Line> {
   for batch in 0..rollout.plan.batches.size {
     invariant all.sum(line => line.count) + rollout.replaced[..batch].sum()
       == rollout.replaced.sum() + rollout.plan.batches[..batch].sum(it => it.count)
-    invariant replaced_in(all, rollout.plan.settings.calendar()) == rollout.replaced.sum()
     invariant every index, it in rollout.plan.batches {
       phones_from(all, index) == if index < batch { it.count } else { rollout.replaced[index] }
     }

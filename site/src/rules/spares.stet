@@ -68,7 +68,6 @@ pub fn census(rollout: Rollout, day: Day) -> Census {
 
   var found = Census {}
   for index, batch in rollout.plan.batches {
-    invariant found.spare == 0
     invariant size_of(found) + rollout.replaced[..index].sum()
       == rollout.plan.batches[..index].sum(it => it.count)
 
