@@ -58,3 +58,13 @@ test "a saved plan that can't be read is reported" {
   tab.reload()
   expect tab.is_visible("Your saved plan couldn't be read, so this is the example.")
 }
+
+test "each download has its own sheet" {
+  tab = open_with(small_plan())
+  choose(tab, "Download batches as CSV")
+  choose(tab, "Download handovers as CSV")
+  expect tab.downloads().map(file => "{file.text().lines()[3]}") == [
+    "Cedar,Depot,8,2026-06-30,2027-05-31,15.00,300.00,75",
+    "3,2027-03-31,Sales wave 1,Alder,2,20.00,0,,",
+  ]
+}

@@ -12,6 +12,8 @@ test "a wave lists the phones that it picks, and what they cost" {
   expect tab.texts(css(".picks b")) == ["$80 in fees"]
   tab.click("Depot wave 1")
   expect tab.texts(css(".picks b")) == ["2 phone-days"]
+  expect tab.texts(css(".picks small"))
+    == ["Contract ends Jun 30, 2026", "No fees", "Last update May 31, 2027"]
   expect tab.has_text(css(".pace"), "Up to 3 a day over 2 working days.")
 }
 

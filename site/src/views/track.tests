@@ -84,6 +84,24 @@ test "a finger moves a wave" {
   expect stored_waves(tab)[0] == "2027-03-01 2027-03-05 10"
 }
 
+test "a second finger neither moves nor drops the first one's wave" {
+  tab = open_with(small_plan())
+  tab.finger_down(sales(), x_of(tab, "2027-03-31"), 18.0)
+  tab.finger_move(sales(), x_of(tab, "2027-03-03"), 18.0)
+  tab.finger_down(sales(), x_of(tab, "2027-05-12"), 18.0, finger: 2)
+  tab.finger_move(sales(), x_of(tab, "2027-05-19"), 18.0, finger: 2)
+  tab.finger_up(finger: 2)
+  expect tab.texts(css(".readout")) == ["Mar 1 – Mar 5, 2027 · 2 a day"]
+}
+
+test "a finger that scrolls the calendar draws nothing" {
+  tab = open_with(small_plan())
+  tab.finger_down(sales(), x_of(tab, "2027-05-31"), 18.0)
+  tab.finger_move(sales(), x_of(tab, "2027-05-03"), 18.0)
+  tab.finger_up()
+  expect stored_plan(tab) == small_plan() and tab.count(css(".wave")) == 2
+}
+
 test "a wave can be added, moved, stretched and deleted without dragging" {
   tab = open_with(small_fleet())
   tab.click("Add a wave for Sales")
