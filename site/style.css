@@ -50,7 +50,14 @@ main {
 }
 aside { display: grid; grid-template-columns: repeat(auto-fit, minmax(18rem, 1fr)); align-items: start; gap: 1rem }
 
-.lists { grid-column: 1 / -1; --background: var(--card) }
+.lists :is(th, td):not(:first-child) { padding-inline: 0.45rem }
+.lists tr { --row-background: var(--card) }
+
+/* The side panels run on past the calendar, so that a tall one leaves no gap above the tables. */
+@media (width > 1100px) {
+  main { grid-template-rows: auto 1fr }
+  aside { grid-row: span 2 }
+}
 
 @media (max-width: 1100px) {
   main { grid-template-columns: minmax(0, 1fr); padding-inline: 0.6rem }

@@ -14,9 +14,8 @@ dd { margin: 0 }
 .summary .late { color: #ff949b }
 
 @media (max-width: 640px) {
-  .summary { grid-template-columns: repeat(3, auto) }
-  .summary > div { padding-inline-start: 0.5rem }
-  .summary > :last-child { grid-column: span 2 }
+  .summary { display: flex; flex-wrap: wrap }
+  .summary > div { flex: auto; padding-inline-start: 0.5rem }
   dt, .note { font-size: 0.7rem }
   .figure { font-size: 1.25rem }
 }
