@@ -1,6 +1,6 @@
 import time
 import ./days { Day, Span }
-import ./fleet { Batch, Count, Settings, Wave }
+import ./fleet { Batch, Count, Name, Settings, Wave }
 import ./plan { Plan }
 
 pub fn day(text: Str) -> Day {
@@ -70,5 +70,28 @@ pub fn small_plan() -> Plan {
   var plan = small_fleet()
   plan.put_wave(wave(1, "Sales", "2027-03-29", "2027-04-02", 10))
   plan.put_wave(wave(2, "Depot", "2027-05-31", "2027-06-01", 5))
+  plan
+}
+
+// Phones that cost $300 to replace and $10 a month to leave early. `year_plan` gives them an id.
+pub fn phones(department: Name, count: Count, last_update: Str, contract_end: Str = "2026-12-31") -> Batch {
+  Batch {
+    id: 0,
+    model: "Elm",
+    department,
+    count,
+    contract_end: day(contract_end),
+    support_end: day(last_update),
+    monthly_fee: 10.00,
+    new_price: 300.00,
+    usable_percent: 70,
+  }
+}
+
+// The whole of 2027, with a desk that manages 4 a day.
+pub fn year_plan(batches: [Batch], waves: [Wave]) -> Plan {
+  var plan = Plan(Settings { first_day: day("2027-01-01"), last_day: day("2027-12-31") })
+  for batch in batches { plan.put_batch(Batch { ..batch, id: plan.new_batch_id() }) }
+  for drawn in waves { plan.put_wave(drawn) }
   plan
 }

@@ -1,0 +1,54 @@
+// Suggest waves, partway through a rollout. Today is Monday 1 March 2027.
+import test_tabs
+import ../pages { headline, open_with, stored_plan, stored_waves }
+import ../rules/fixtures { phones, wave, year_plan }
+
+with test_tabs
+
+test "a wave with two days left isn't planned again" {
+  plan = year_plan(
+    [phones("Sales", 160, "2027-03-05")],
+    [wave(1, "Sales", "2027-01-04", "2027-03-02", 160)],
+  )
+  tab = open_with(plan)
+  tab.click("Suggest waves")
+  expect headline(tab) == ["160 of 160", "$48,000", "$0", "0", "107"]
+  expect stored_plan(tab) == plan
+}
+
+test "only the phones that a begun wave leaves get a new one" {
+  tab = open_with(
+    year_plan(
+      [phones("Sales", 60, "2027-06-30")],
+      [wave(1, "Sales", "2027-02-22", "2027-03-05", 40)],
+    )
+  )
+  tab.click("Suggest waves")
+  expect stored_waves(tab) == ["2027-02-22 2027-03-05 40", "2027-03-08 2027-03-12 20"]
+  expect headline(tab) == ["60 of 60", "$18,000", "$0", "0", "42"]
+}
+
+// Sales takes one a day, which leaves three for the Depot.
+test "another department's wave runs beside a slow one that has begun" {
+  tab = open_with(
+    year_plan(
+      [phones("Sales", 100, "2027-09-30"), phones("Depot", 30, "2027-03-31")],
+      [wave(1, "Sales", "2027-02-01", "2027-06-18", 100)],
+    )
+  )
+  tab.click("Suggest waves")
+  expect stored_waves(tab) == ["2027-02-01 2027-06-18 100", "2027-03-01 2027-03-12 30"]
+  expect headline(tab)[..4] == ["130 of 130", "$39,000", "$0", "0"]
+}
+
+test "a wave that starts today is redrawn" {
+  tab = open_with(
+    year_plan(
+      [phones("Sales", 20, "2027-09-30", contract_end: "2027-05-03")],
+      [wave(1, "Sales", "2027-03-01", "2027-03-05", 20)],
+    )
+  )
+  tab.click("Suggest waves")
+  expect stored_waves(tab) == ["2027-05-03 2027-05-07 20"]
+  expect headline(tab) == ["20 of 20", "$6,000", "$0", "0", "14"]
+}
