@@ -1,5 +1,5 @@
 // Small generated plans, in which dates tie, waves compete for the desk and the quarter turns.
-import ./days { Span }
+import ./days { Day, Span }
 import ./fixtures { day }
 import ./fleet { Batch, Money, Percent, Settings, Wave }
 import ./plan { Plan }
@@ -43,6 +43,41 @@ pub fn Sketch.plan(self) -> Plan {
   }
 
   plan
+}
+
+pub data Running { team: Team, days_ago: Few, days_left: Offset, size: Offset }
+
+// A plan as it's found in the middle of its rollout, often with several waves under way at once.
+pub data Midway { sketch: Sketch, elapsed: Few, scale: Few, running: List<Running> }
+
+pub fn Midway.today(self) -> Day { day("2027-03-05") + @elapsed }
+
+pub fn Midway.plan(self) -> Plan {
+  drawn = @sketch.plan()
+  var plan = Plan(drawn.settings)
+  for batch in drawn.batches {
+    plan.put_batch(Batch { ..batch, count: batch.count * @scale.ceil_div(3) })
+  }
+
+  for it in @running {
+    first = max(@today() - it.days_ago, plan.settings.first_day)
+    span = Span { first, last: @today() + it.days_left }
+    wave = Wave { id: plan.new_wave_id(), department: it.team.name, span, size: it.size + 1 }
+    plan.put_wave(wave) catch _ { continue }
+  }
+
+  for wave in drawn.waves {
+    plan.put_wave(Wave { ..wave, id: plan.new_wave_id() }) catch _ { continue }
+  }
+
+  plan
+}
+
+// The day, the wave's id and the batch of each phone that was handed over before today.
+pub fn history(plan: Plan, today: Day) -> List<(Day, Int, Size)> {
+  follow_each_phone(plan)
+    .filter_map(it => (try it.replaced_on, plan.waves[try it.wave].id, it.batch))
+    .filter(it => it.0 < today)
 }
 
 pub data Phone { batch: Size, wave: Size? = none, replaced_on: Int? = none }

@@ -11,6 +11,15 @@ data Job { batch: Batch, size: Count, workdays: Int }
 // They book the whole desk, most urgent first. Each waits for its contract to end, unless that
 // would make it or a later one late. The budget isn't considered.
 pub fn redraw(edit plan: Plan, today: Day) {
+  // The waves that reach back before today are just the ones that did already.
+  claim every wave in old plan.waves {
+    if wave.span.first < today { plan.waves.has(wave) }
+  }
+
+  claim every wave in plan.waves {
+    if wave.span.first < today { (old plan.waves).has(wave) }
+  }
+
   for wave in plan.waves.filter(it => it.span.last >= today) { plan.remove_wave(wave.id) }
 
   queue = jobs(plan)

@@ -1,6 +1,6 @@
 import ./costs
 import ./fixtures { day, small_plan, wave }
-import ./sketches { Offset, Sketch }
+import ./sketches { Midway, Offset, Sketch, follow_each_phone, history }
 
 test "a wave that's over is kept, and its phones aren't planned again" {
   var plan = small_plan()
@@ -35,4 +35,38 @@ test "asking twice changes nothing more" (sketch: Sketch, offset: Offset) {
   once = copy plan
   redraw(edit plan, today)
   expect plan == once
+}
+
+fn suggested(plan: Plan, today: Day) -> Plan {
+  var next = plan
+  redraw(edit next, today)
+  next
+}
+
+// The batch of each phone that a wave replaces.
+fn picked_by(plan: Plan, chosen: Wave) -> List<Size> {
+  index = plan.waves.find(chosen) else return []
+  follow_each_phone(plan).filter(it => it.wave == index).map(it => it.batch)
+}
+
+test "no handover before today is added, dropped or changed" (midway: Midway) {
+  (plan, today) = (midway.plan(), midway.today())
+  expect history(suggested(plan, today), today) == history(plan, today)
+}
+
+test "a wave that has begun gets every phone that it would with no later waves" (midway: Midway) {
+  (plan, today) = (midway.plan(), midway.today())
+  var begun = copy plan
+  for later in plan.waves.filter(it => it.span.first >= today) { begun.remove_wave(later.id) }
+
+  next = suggested(plan, today)
+  for kept in begun.waves {
+    expect picked_by(next, kept) == picked_by(begun, kept)
+    expect picked_by(next, kept).size >= picked_by(plan, kept).size
+  }
+}
+
+test "asking twice midway changes nothing more" (midway: Midway) {
+  once = suggested(midway.plan(), midway.today())
+  expect suggested(once, midway.today()) == once
 }
