@@ -53,6 +53,8 @@ pub fn Batch.urgency(self) -> (Day, Day) { (@support_end, @contract_end) }
 
 pub fn Batch.is_supported(self, day: Day) -> Bool { day <= @support_end }
 
+pub fn Wave.has_begun(self, today: Day) -> Bool { @span.first < today }
+
 pub fn Wave.clashes_with(self, other: Wave) -> Bool {
   @department == other.department and @span.overlaps(other.span)
 }

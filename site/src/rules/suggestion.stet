@@ -7,7 +7,7 @@ import ./schedule
 
 data Job { batch: Batch, size: Count, workdays: Int }
 
-// Keeps the waves that are over, and gives a new one to each batch that would still lose support.
+// Keeps the waves that have begun, and gives a new one to each batch that would still lose support.
 // They book the whole desk, most urgent first. Each waits for its contract to end, unless that
 // would make it or a later one late. The budget isn't considered.
 pub fn redraw(edit plan: Plan, today: Day) {
@@ -20,7 +20,7 @@ pub fn redraw(edit plan: Plan, today: Day) {
     if wave.span.first < today { (old plan.waves).has(wave) }
   }
 
-  for wave in plan.waves.filter(it => it.span.last >= today) { plan.remove_wave(wave.id) }
+  for wave in plan.waves.filter(it => not it.has_begun(today)) { plan.remove_wave(wave.id) }
 
   queue = jobs(plan)
   calendar_end = workday_number(plan.settings.last_day + 1)

@@ -70,3 +70,46 @@ test "asking twice midway changes nothing more" (midway: Midway) {
   once = suggested(midway.plan(), midway.today())
   expect suggested(once, midway.today()) == once
 }
+
+// A plain version of the suggestion for a desk that's all free, where the batches just take turns.
+fn taking_turns(plan: Plan, today: Day) -> List<Wave> {
+  settings = plan.settings
+  queue = plan.batches
+    .filter(it => it.support_end < settings.last_day)
+    .sorted_by(it => (it.support_end, it.contract_end))
+  lengths = queue.map(it => it.count.ceil_div(settings.daily_limit))
+  end = workday_number(settings.last_day + 1)
+  var waves = List<Wave>()
+  for index, batch in queue {
+    var start = workday_number(batch.contract_end)
+    for later in index..queue.size {
+      start =
+        min(start, workday_number(queue[later].support_end + 1) - lengths[index..later + 1].sum())
+    }
+
+    start = max(start, workday_number(max(today, settings.first_day)))
+    while waves.any(
+      it => workday_number(it.span.last) >= start
+        and (it.department == batch.department
+          or workday_number(it.span.first) < start + lengths[index])
+    ) {
+      start += 1
+    }
+
+    if start >= end { continue }
+    span = placing.workdays_from(start, min(lengths[index], end - start))
+    waves.push(Wave { id: waves.size + 1, department: batch.department, span, size: batch.count })
+  }
+
+  waves
+}
+
+test "where no wave has begun, each batch has the whole desk in its turn" (
+  midway: Midway,
+  earlier: Offset,
+) {
+  var plan = midway.plan()
+  today = midway.today() - earlier / 3
+  for begun in plan.waves.filter(it => it.span.first < today) { plan.remove_wave(begun.id) }
+  expect suggested(plan, today).waves == taking_turns(plan, today)
+}
