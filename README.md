@@ -16,10 +16,18 @@ The page opens on a made-up fleet. For your own, choose **File**, then **Start a
 - **Each batch is a ribbon:** amber under contract, green when it's free to replace, and red without updates. It thins as its phones go, so any solid red is time spent unsupported.
 - **Drag beside a department's name** to draw a wave, or press its + button. Drag a wave to move it, or an end to stretch it. The arrow keys move it by a week, and stretch it with Shift. Escape drops a drag.
 - **Select a wave** to set its size, and to see the phones that it picks and the price of moving it by up to half a year. A striped wave has fallen short. If the help desk is why, try **Stretch to fit**.
-- **Suggest waves** redraws the waves that aren't over yet, for security first and exit fees second. It ignores the budget and the spares, and isn't always the cheapest plan.
+- **Suggest waves** redraws the waves that haven't begun, for security first and exit fees second. It ignores the budget and the spares, and isn't always the cheapest plan.
 - **Assumptions** has the desk's daily limit, the wiping time, the budget and the price of a day unsupported. **File** downloads the plan, the batches or the list of handovers.
 
 Changes can be undone until the page is reloaded or another tab changes the plan.
+
+## Once the rollout has begun
+
+A wave has begun if its first day is before today.
+
+- **Suggest waves** keeps every wave that has begun, with its dates and size, and redraws the others, including one that starts today. It never adds, drops or changes a handover dated before today, and pressing it again changes nothing more.
+- It plans only the phones that the kept waves won't replace. New waves start today or later, after their own department's kept wave, and never cost a kept wave any of its phones. The most urgent phones still go first on a full day, so a kept wave may have to catch up before it ends.
+- Other departments' waves run beside a kept wave, in the room that it leaves at the desk. A batch gets one wave if it can wait for that without making a phone late. Otherwise it gets a new wave wherever the room changes, since a wave has one pace.
 
 ## The rules that it keeps
 
@@ -35,12 +43,14 @@ These are proved for every plan, in site/src/rules.
 | Each handover is within its wave's dates and department, and no day has more than the desk's limit. | rollout.stet |
 | A wave never replaces more phones than it asks for. | schedule.stet |
 | A department's waves never overlap, or leave the calendar. A saved plan is checked for this as it's read. | plan.stet |
+| Suggest waves keeps every wave that has begun, with its dates and size, and adds none that starts before today. | suggestion.stet |
 
 The rest is only tested.
 
 - **That a wave replaces the phones that it should.** The proofs would allow a schedule that did nothing, or an empty pool. So the schedule, the amounts of money, the days unsupported and the size of the pool are compared, on generated plans, with a plain version that follows each phone.
 - The arithmetic of dates, including which days are working days, and that the quarters add up to the total.
-- Dragging, stretching to fit, the prices of moves, suggested waves, files and undo.
+- **That the handovers before today stay as they were,** that a kept wave loses no phones, that suggesting twice changes nothing more, and which waves are suggested. These are tried on generated plans in the middle of their rollout.
+- Dragging, stretching to fit, the prices of moves, files and undo.
 - What the page shows. Page tests compare its figures and drawings with answers worked out by hand.
 
 ## What the brief left open

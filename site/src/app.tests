@@ -1,7 +1,8 @@
 import test_tabs { css, open_tab }
-import ./pages { headline, open_with }
+import ./pages { headline, open_with, stored_plan }
+import ./rules/days { Span }
 import ./rules/fixtures { day, small_fleet, small_plan }
-import ./rules/fleet { Batch, Settings }
+import ./rules/fleet { Batch, Settings, Wave }
 import ./rules/plan { Plan }
 
 with test_tabs
@@ -49,9 +50,7 @@ test "the page survives being used at random" {
   open_with(small_plan()).run_random_steps(80)
 }
 
-test "a fleet of 18,000 phones is planned over four years" {
-  set_time_limit(3m)
-  first = day("2027-04-01")
+fn large_fleet(first: Int) -> Plan {
   var plan = Plan(Settings { first_day: first, last_day: first + 1460, daily_limit: 25 })
   for id in 0..120 {
     plan.put_batch(Batch {
@@ -67,8 +66,28 @@ test "a fleet of 18,000 phones is planned over four years" {
     })
   }
 
-  tab = open_with(plan)
+  plan
+}
+
+test "a fleet of 18,000 phones is planned over four years" {
+  set_time_limit(3m)
+  tab = open_with(large_fleet(day("2027-04-01")))
   tab.click("Suggest waves")
   tab.press_in("Team 3 wave 2", "enter")
   expect headline(tab) == ["18,000 of 18,000", "$7,200,000", "$0", "0", "9,000"]
+}
+
+test "a fleet of 18,000 phones is planned around ten slow waves that have begun" {
+  set_time_limit(3m)
+  first = day("2027-02-01")
+  var plan = large_fleet(first)
+  for id in 0..10 {
+    span = Span { first, last: first + 100 + id * 97 }
+    plan.put_wave(Wave { id, department: "Team {id}", span, size: 140 + id * 31 })
+  }
+
+  tab = open_with(plan)
+  tab.click("Suggest waves")
+  expect headline(tab)[0] == "18,000 of 18,000"
+  expect stored_plan(tab).waves[..10] == plan.waves
 }

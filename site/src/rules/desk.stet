@@ -8,7 +8,8 @@ import ./rollout { Rollout }
 // `ends_wave` marks a wave's last handover, after which it can't count on catching up.
 data Workday { room: Int, ends_wave: Bool = false }
 
-pub type Desk { opening: Day, workdays: List<Workday> }
+// `free_from` has the day after each department's last wave.
+pub type Desk { opening: Day, workdays: List<Workday>, free_from: Map<Text, Size> = Map() }
 
 // Room for one wave, from the working day `start` until just before `end`.
 pub data Booking { start: Size, end: Size, size: Count } where start < end
@@ -18,6 +19,10 @@ pub fn Desk.new(rollout: Rollout, today: Day) -> Desk {
   var desk = Desk { opening: max(today, settings.first_day), workdays: [] }
   desk.workdays =
     List.filled(desk.number_of(settings.last_day + 1), Workday { room: settings.daily_limit })
+
+  for wave in rollout.plan.waves.sorted_by(it => it.span.last) {
+    desk.free_from[wave.department] = desk.number_of(wave.span.last + 1)
+  }
 
   var seen = Set<Size>()
   for handover in reverse rollout.handovers {
@@ -31,6 +36,8 @@ pub fn Desk.new(rollout: Rollout, today: Day) -> Desk {
   desk
 }
 
+pub fn Desk.length(self) -> Size { @workdays.size }
+
 // How many of the desk's working days come before a day.
 pub fn Desk.number_of(self, day: Day) -> Size {
   workday_number(max(day, @opening)) - workday_number(@opening)
@@ -39,6 +46,9 @@ pub fn Desk.number_of(self, day: Day) -> Size {
 pub fn Desk.dates(self, booking: Booking) -> Span {
   placing.workdays_from(workday_number(@opening) + booking.start, booking.end - booking.start)
 }
+
+// A new wave has to follow its department's others, which have the more urgent phones.
+pub fn Desk.earliest_start(self, department: Str) -> Size { @free_from.get(department) else 0 }
 
 // The last day from which there's room for some phones before `end`. If there isn't one, they're
 // late already, and it's the first day.
@@ -54,13 +64,14 @@ pub fn Desk.latest_start(self, phones: Int, end: Size) -> Size {
 
 // Gives some phones all the room that there is from a day on, until they're done or the calendar
 // ends. A wave has one pace, so that takes several if the room changes on the way.
-pub fn Desk.book(edit self, phones: Int, from: Size) -> List<Booking> {
+pub fn Desk.book(edit self, department: Str, phones: Int, from: Size) -> List<Booking> {
   var bookings = List<Booking>(), left = phones
-  for start in from..@workdays.size {
+  for start in max(from, @earliest_start(department))..@workdays.size {
     if left == 0 { break }
     booking = @largest_wave(left, start) else continue
     for number in booking.start..booking.end { @workdays[number].room = 0 }
     @workdays[booking.end - 1].ends_wave = true
+    @free_from[department] = booking.end
     left -= booking.size
     bookings.push(booking)
   }
@@ -70,7 +81,7 @@ pub fn Desk.book(edit self, phones: Int, from: Size) -> List<Booking> {
 
 // The one wave that can start on a day and fill the room with the most of these phones.
 pub fn Desk.largest_wave(self, phones: Int, start: Size) -> Booking? {
-  if @workdays[start].room == 0 { return none }
+  if start >= @workdays.size or @workdays[start].room == 0 { return none }
 
   var end = start, room = 0
   for workday in @workdays[start..] {

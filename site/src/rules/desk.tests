@@ -13,19 +13,19 @@ fn beside_sales(last: Str, size: Count) -> Desk {
 test "phones get a second, faster wave once the desk is free" {
   var desk = beside_sales("2027-03-12", 45)
   expect desk.latest_start(60, 24) == 6
-  expect desk.book(60, 0)
+  expect desk.book("Depot", 60, 0)
     == [Booking { start: 0, end: 10, size: 10 }, Booking { start: 10, end: 23, size: 50 }]
 }
 
 test "room that comes only every other day is used" {
   var desk = beside_sales("2027-04-02", 105)
-  expect desk.book(10, 0) == [Booking { start: 0, end: 19, size: 10 }]
+  expect desk.book("Depot", 10, 0) == [Booking { start: 0, end: 19, size: 10 }]
 }
 
 test "a booking goes around an earlier one, and stops at the calendar's end" {
   var desk = beside_sales("2027-02-26", 20)
-  expect desk.book(5, 216) == [Booking { start: 216, end: 218, size: 5 }]
-  expect desk.book(99, 215)
+  expect desk.book("Sales", 5, 216) == [Booking { start: 216, end: 218, size: 5 }]
+  expect desk.book("Depot", 99, 215)
     == [Booking { start: 215, end: 216, size: 4 }, Booking { start: 218, end: 220, size: 8 }]
 }
 
@@ -45,7 +45,7 @@ test "booked waves use all the room, get their phones and cost no other wave any
   })
 
   var desk = Desk(schedule.roll_out(plan), today)
-  bookings = desk.book(count + 1, desk.number_of(today + from))
+  bookings = desk.book("Depot", count + 1, desk.number_of(today + from))
   for booking in bookings {
     plan.put_wave(Wave {
       id: plan.new_wave_id(),

@@ -74,7 +74,12 @@ pub fn small_plan() -> Plan {
 }
 
 // Phones that cost $300 to replace and $10 a month to leave early. `year_plan` gives them an id.
-pub fn phones(department: Name, count: Count, last_update: Str, contract_end: Str = "2026-12-31") -> Batch {
+pub fn phones(
+  department: Name,
+  count: Count,
+  last_update: Str,
+  contract_end: Str = "2026-12-31",
+) -> Batch {
   Batch {
     id: 0,
     model: "Elm",

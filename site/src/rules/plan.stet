@@ -1,6 +1,7 @@
 // A plan is everything that's saved. All the figures are worked out from it.
 import json { Json }
 import unicode
+import ./days { Day }
 import ./fleet { Batch, Name, Settings, Wave }
 
 pub table Refusal  | reason: Str {
@@ -80,6 +81,10 @@ pub fn Plan.put_wave(edit self, wave: Wave) {
 }
 
 pub fn Plan.remove_wave(edit self, id: Int) { @waves.retain(wave => wave.id != id) }
+
+pub fn Plan.remove_waves_not_begun(edit self, today: Day) {
+  @waves.retain(wave => wave.has_begun(today))
+}
 
 // Adds a batch, or replaces the one that has its id.
 pub fn Plan.put_batch(edit self, entered: Batch) {

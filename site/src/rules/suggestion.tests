@@ -1,6 +1,8 @@
 import ./costs
-import ./fixtures { day, small_plan, wave }
+import ./days { workday_number }
+import ./fixtures { day, phones, small_plan, wave, year_plan }
 import ./sketches { Midway, Offset, Sketch, follow_each_phone, history }
+import ./placing
 
 test "a wave that's over is kept, and its phones aren't planned again" {
   var plan = small_plan()
@@ -43,6 +45,64 @@ fn suggested(plan: Plan, today: Day) -> Plan {
   next
 }
 
+// The waves that are added on 1 March to one that has begun.
+fn added_to(begun: Wave, batches: [Batch]) -> List<Wave> {
+  suggested(year_plan(batches, [begun]), day("2027-03-01")).waves[1..]
+}
+
+// Sales leaves room for one a day until 12 March. The rest of March has room for only 52.
+test "a batch is split around a kept wave's end only if one wave would be late" {
+  (begun, sales) =
+    (wave(1, "Sales", "2027-02-22", "2027-03-12", 45), phones("Sales", 45, "2027-09-30"))
+  expect added_to(begun, [sales, phones("Depot", 52, "2027-03-31")])
+    == [wave(2, "Depot", "2027-03-15", "2027-03-31", 52)]
+  expect added_to(begun, [sales, phones("Depot", 60, "2027-03-31")]) == [
+    wave(2, "Depot", "2027-03-01", "2027-03-12", 10),
+    wave(3, "Depot", "2027-03-15", "2027-03-31", 50),
+  ]
+}
+
+test "more urgent phones wait for a kept wave that fills the desk" {
+  batches = [phones("Sales", 60, "2027-09-30"), phones("Depot", 8, "2027-03-05")]
+  expect added_to(wave(1, "Sales", "2027-02-22", "2027-03-12", 60), batches)
+    == [wave(2, "Depot", "2027-03-15", "2027-03-16", 8)]
+}
+
+test "nobody pays fees to make way for phones that are stuck behind a kept wave" {
+  batches = [
+    phones("Sales", 200, "2027-04-15"),
+    phones("Depot", 15, "2027-03-31", contract_end: "2027-03-22"),
+  ]
+  expect added_to(wave(1, "Sales", "2027-02-01", "2027-06-18", 100), batches) == [
+    wave(2, "Depot", "2027-03-22", "2027-03-26", 15),
+    wave(3, "Sales", "2027-06-21", "2027-07-23", 100),
+  ]
+}
+
+// Sales has the whole desk from 21 June, so both of the Depot's batches have to go before that.
+test "a batch goes early if stuck phones will take the room that the next one needs" {
+  batches = [
+    phones("Sales", 140, "2027-06-17"),
+    phones("Depot", 15, "2027-06-16", contract_end: "2027-12-01"),
+    phones("Depot", 15, "2027-06-30", contract_end: "2027-12-01"),
+  ]
+  expect added_to(wave(1, "Sales", "2027-02-01", "2027-06-18", 100), batches) == [
+    wave(2, "Depot", "2027-06-07", "2027-06-11", 15),
+    wave(3, "Sales", "2027-06-21", "2027-07-02", 40),
+    wave(4, "Depot", "2027-06-14", "2027-06-18", 15),
+  ]
+}
+
+test "a wave that runs out of calendar asks for no more than a kept one leaves" {
+  batches = [phones("Sales", 240, "2027-12-31"), phones("Depot", 1000, "2027-03-31")]
+  expect added_to(wave(1, "Sales", "2027-02-01", "2027-12-31", 240), batches)
+    == [wave(2, "Depot", "2027-03-01", "2027-12-31", 660)]
+}
+
+test "once the calendar is over, there's nothing to redraw" {
+  expect suggested(small_plan(), day("2027-08-02")) == small_plan()
+}
+
 // The batch of each phone that a wave replaces.
 fn picked_by(plan: Plan, chosen: Wave) -> List<Size> {
   index = plan.waves.find(chosen) else return []
@@ -64,6 +124,40 @@ test "a wave that has begun gets every phone that it would with no later waves" 
     expect picked_by(next, kept) == picked_by(begun, kept)
     expect picked_by(next, kept).size >= picked_by(plan, kept).size
   }
+}
+
+test "a phone that's next in line isn't left to lose support while the desk is idle" (
+  midway: Midway,
+) {
+  today = midway.today()
+  plan = suggested(midway.plan(), today)
+  (fleet_in_order, last_day) = (follow_each_phone(plan), plan.settings.last_day)
+  for on in today..=last_day {
+    running = plan.waves.filter(it => it.span.has(on))
+    is_full = fleet_in_order.count(it => it.replaced_on == on) == plan.settings.daily_limit
+    if is_full or not days.is_workday(on) or running.any(it => it.span.first >= today) { continue }
+
+    for department in plan.departments() {
+      if running.any(it => it.department == department) { continue }
+      next = fleet_in_order.first_where(
+        it => plan.batches[it.batch].department == department
+          and (it.replaced_on else last_day) >= on
+      ) else continue
+      expect (next.replaced_on else last_day) <= plan.batches[next.batch].support_end
+    }
+  }
+}
+
+fn unsupported_days(plan: Plan) -> Int { costs.total(schedule.roll_out(plan)).unsupported_days }
+
+test "waiting for contracts midway adds no day without updates" (midway: Midway) {
+  (plan, today) = (midway.plan(), midway.today())
+  var free = copy plan
+  for batch in plan.batches {
+    free.put_batch(Batch { ..batch, contract_end: batch.contract_end - 365 })
+  }
+
+  expect unsupported_days(suggested(plan, today)) == unsupported_days(suggested(free, today))
 }
 
 test "asking twice midway changes nothing more" (midway: Midway) {
