@@ -1,6 +1,6 @@
 import test_tabs { css }
 import ../pages { headline, open_with }
-import ../rules/fixtures { small_plan }
+import ../rules/fixtures { phones, small_plan, wave, year_plan }
 import ../rules/fleet { Settings }
 
 with test_tabs
@@ -43,4 +43,40 @@ test "advice that saves fees says what it does to security" {
   expect tab.is_visible("Go 5 weeks later and save $80")
   expect tab.is_visible("That adds 180 phone-days without updates.")
   expect tab.count(css(".week.crowded")) == 1
+}
+
+const unpriced = "This wave has already begun, so its moves aren't priced."
+
+test "a wave that has begun offers no move, and can still be corrected" {
+  tab = open_with(
+    year_plan(
+      [phones("Sales", 160, "2027-12-05", contract_end: "2027-04-30")],
+      [wave(1, "Sales", "2027-01-04", "2027-02-26", 160)],
+    )
+  )
+  tab.press_in("Sales wave 1", "enter")
+  expect tab.texts(css(".inspector .primary")) == []
+  expect tab.count(css(".curve, .moves, .inspector .legend")) == 0
+  expect tab.is_visible(unpriced)
+  expect tab.texts(css(".picks strong, .picks b")) == ["160 × Elm", "$5,600 in fees"]
+
+  tab.type("Phones to replace", "150")
+  tab.click("Apply")
+  expect headline(tab)[0] == "150 of 160"
+}
+
+test "a wave that starts today is priced, until it's moved into the past" {
+  tab = open_with(
+    year_plan(
+      [phones("Sales", 20, "2027-09-30", contract_end: "2027-05-03")],
+      [wave(1, "Sales", "2027-03-01", "2027-03-05", 20)],
+    )
+  )
+  tab.press_in("Sales wave 1", "enter")
+  expect tab.texts(css(".inspector .primary")) == ["Go 9 weeks later and save $480"]
+  expect tab.count(css(".curve, .moves, .inspector .legend")) == 3
+  expect not tab.is_visible(unpriced)
+
+  tab.press_in("Sales wave 1", "left")
+  expect tab.is_visible(unpriced)
 }
