@@ -32,12 +32,15 @@ pub fn shifts(plan: Plan, wave: Wave) -> List<Shift> {
   found
 }
 
-// The nearest of the moves that save the most, if any saves at all.
-pub fn cheapest(options: [Shift], today: Day) -> Shift? {
+// The nearest of a wave's moves that save the most, if any saves at all.
+pub fn cheapest(wave: Wave, options: [Shift], today: Day) -> Shift? {
   // The advice never costs money, saves it by dropping phones, or sends a wave into the past.
   claim if result is some(best) {
     best.extra_cost < 0 and best.phones_lost <= 0 and best.wave.span.first >= today
   }
+
+  // Nor does it take a wave out of the past.
+  claim if wave.span.first < today { result is none }
 
   savings =
     options.filter(it => it.extra_cost < 0 and it.phones_lost <= 0 and it.wave.span.first >= today)

@@ -1,10 +1,22 @@
 import ./fixtures { day, small_plan }
+import ./sketches { Midway, history }
 
 test "the cheapest move is the nearest one that ends the lateness, unless that has passed" {
   plan = small_plan()
   options = shifts(plan, plan.waves[1])
   expect options.map(it => it.weeks) == List.filled_by(26, i => i - 21)
-  expect cheapest(options, day("2027-05-24")).map(it => (it.weeks, it.extra_cost.units))
+  expect cheapest(plan.waves[1], options, day("2027-05-24"))
+      .map(it => (it.weeks, it.extra_cost.units))
     == (-1, -400)
-  expect cheapest(options, day("2027-05-25")) is none
+  expect cheapest(plan.waves[1], options, day("2027-05-25")) is none
+}
+
+test "the recommended move leaves every handover before today as it was" (midway: Midway) {
+  (plan, today) = (midway.plan(), midway.today())
+  for wave in plan.waves {
+    best = cheapest(wave, shifts(plan, wave), today) else continue
+    var moved = copy plan
+    moved.put_wave(best.wave)
+    expect history(moved, today) == history(plan, today)
+  }
 }

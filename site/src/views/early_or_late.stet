@@ -30,7 +30,7 @@ pub view EarlyOrLate(wave: Wave) {
         </button>
       }
     </div>
-    if timing.cheapest(@shifts, saved.today) is some(best) {
+    if timing.cheapest(wave, @shifts, saved.today) is some(best) {
       <button class="primary" on.click={waves.put(best.wave)}>
         "Go {distance(best)} and save {money(-best.extra_cost)}"
       </button>
