@@ -28,6 +28,7 @@ A wave has begun if its first day is before today.
 - **Suggest waves** keeps every wave that has begun, with its dates and size, and redraws the others, including one that starts today. It never adds, drops or changes a handover dated before today, and pressing it again changes nothing more.
 - It plans only the phones that the kept waves won't replace. New waves start today or later, after their own department's kept wave, and never cost a kept wave any of its phones. The most urgent phones still go first on a full day, so a kept wave may have to catch up before it ends.
 - Other departments' waves run beside a kept wave, in the room that it leaves at the desk. A batch gets one wave if it can wait for that without making a phone late. Otherwise it gets a new wave wherever the room changes, since a wave has one pace.
+- **A wave that has begun has no priced moves,** so the move that the page recommends never changes a handover before today either. You can still drag, stretch, edit or delete it, to correct the plan.
 
 ## The rules that it keeps
 
@@ -44,6 +45,7 @@ These are proved for every plan, in site/src/rules.
 | A wave never replaces more phones than it asks for. | schedule.stet |
 | A department's waves never overlap, or leave the calendar. A saved plan is checked for this as it's read. | plan.stet |
 | Suggest waves keeps every wave that has begun, with its dates and size, and adds none that starts before today. | suggestion.stet |
+| No move is recommended for a wave that has begun, or that would start a wave before today. | timing.stet |
 
 The rest is only tested.
 

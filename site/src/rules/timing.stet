@@ -42,6 +42,7 @@ pub fn cheapest(wave: Wave, options: [Shift], today: Day) -> Shift? {
   // Nor does it take a wave out of the past.
   claim if wave.span.first < today { result is none }
 
+  if wave.has_begun(today) { return none }
   savings =
     options.filter(it => it.extra_cost < 0 and it.phones_lost <= 0 and it.wave.span.first >= today)
   savings.min_by(it => (it.extra_cost.units, it.weeks.abs()))

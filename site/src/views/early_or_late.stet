@@ -8,41 +8,49 @@ import ../state/waves
 import ./shapes
 import ./words { money }
 
-// This plays the plan through some fifty times, so it follows the saved plan and not a drag.
 pub view EarlyOrLate(wave: Wave) {
-  live shifts = timing.shifts(saved.current, wave)
-
   <div class="part" class.stale={gesture.draft is not none}>
     <h3>"The price of going early or late"</h3>
-    <Curve shifts={@shifts}/>
-    <ul class="legend">
-      <li class="phase-contract">"Exit fees"</li>
-      <li class="phase-unsupported">
-        "Risk, at {money(saved.current.settings.daily_risk)} a phone-day"
-      </li>
-      if @shifts.any(it => it.phones_lost > 0) { <li class="crowded">"Desk too busy"</li> }
-    </ul>
-    <div class="moves">
-      for shift in @shifts key shift.weeks {
-        if shift.weeks.abs() != 4 { continue }
-        <button class="small" on.click={waves.put(shift.wave)}>
-          {distance(shift)} <b>{price(shift)}</b>
-        </button>
-      }
-    </div>
-    if timing.cheapest(wave, @shifts, saved.today) is some(best) {
-      <button class="primary" on.click={waves.put(best.wave)}>
-        "Go {distance(best)} and save {money(-best.extra_cost)}"
-      </button>
-      // A saving in fees can be paid for in security, which the sum alone would hide.
-      added_days = best.bill.unsupported_days - figures.total.unsupported_days
-      if added_days > 0 {
-        <small class="late">"That adds {words.phone_days(added_days)} without updates."</small>
-      }
+    if wave.has_begun(saved.today) {
+      <small class="muted">"This wave has already begun, so its moves aren't priced."</small>
     } else {
-      <small class="muted">"No better week is open within half a year of this one."</small>
+      <Moves wave={wave}/>
     }
   </div>
+}
+
+// This plays the plan through some fifty times, so it follows the saved plan and not a drag.
+view Moves(wave: Wave) {
+  live shifts = timing.shifts(saved.current, wave)
+
+  <Curve shifts={@shifts}/>
+  <ul class="legend">
+    <li class="phase-contract">"Exit fees"</li>
+    <li class="phase-unsupported">
+      "Risk, at {money(saved.current.settings.daily_risk)} a phone-day"
+    </li>
+    if @shifts.any(it => it.phones_lost > 0) { <li class="crowded">"Desk too busy"</li> }
+  </ul>
+  <div class="moves">
+    for shift in @shifts key shift.weeks {
+      if shift.weeks.abs() != 4 { continue }
+      <button class="small" on.click={waves.put(shift.wave)}>
+        {distance(shift)} <b>{price(shift)}</b>
+      </button>
+    }
+  </div>
+  if timing.cheapest(wave, @shifts, saved.today) is some(best) {
+    <button class="primary" on.click={waves.put(best.wave)}>
+      "Go {distance(best)} and save {money(-best.extra_cost)}"
+    </button>
+    // A saving in fees can be paid for in security, which the sum alone would hide.
+    added_days = best.bill.unsupported_days - figures.total.unsupported_days
+    if added_days > 0 {
+      <small class="late">"That adds {words.phone_days(added_days)} without updates."</small>
+    }
+  } else {
+    <small class="muted">"No better week is open within half a year of this one."</small>
+  }
 }
 
 // What the plan costs wherever this wave goes is taken off, to leave the part that a move changes.
