@@ -23,7 +23,7 @@ Changes can be undone until the page is reloaded or another tab changes the plan
 
 ## Once the rollout has begun
 
-A wave has begun if its first day is before today.
+A wave has begun if its first day is before today. Today follows the device's clock, even if the page stays open.
 
 - **Suggest waves** keeps every wave that has begun, with its dates and size, and redraws the others, including one that starts today. It never adds, drops or changes a handover dated before today, and pressing it again changes nothing more.
 - It plans only the phones that the kept waves won't replace. New waves start today or later, after their own department's kept wave, and never cost a kept wave any of its phones. The most urgent phones still go first on a full day, so a kept wave may have to catch up before it ends.

@@ -6,8 +6,7 @@ import ../rules/days { Day }
 import ../rules/example
 import ../rules/plan { Plan }
 
-pub var today: Day =
-  (locale.local_date(Clock.now()) else panic("the clock has no date")).day_number()
+pub var today: Day = day_on_clock()
 
 var history = undo.History<Plan>.new(max_steps: 200)
 
@@ -19,6 +18,21 @@ pub live is_example = @slot.found is none
 pub live is_unreadable = @slot.is_unreadable
 pub live can_undo = @history.can_undo()
 pub live can_redo = @history.can_redo()
+
+// The page may stay open for days, while waves begin.
+task follow_date {
+  loop {
+    await sleep(1m)
+    check_date()
+  }
+}
+
+// Timers stop while a laptop sleeps, so call this before a change that has to leave the past alone.
+pub fn check_date() { @today = day_on_clock() }
+
+fn day_on_clock() -> Day {
+  (locale.local_date(Clock.now()) else panic("the clock has no date")).day_number()
+}
 
 // A change that fails is dropped whole.
 pub fn change<E>(make_change: fn(edit Plan) fails E) {

@@ -44,7 +44,14 @@ pub fn stretch_to_fit(wave: Wave) {
   }
 }
 
+// Makes the recommended move, unless the date has overtaken it since it was offered.
+pub fn take_advice(wave: Wave, moved: Wave) {
+  saved.check_date()
+  if not wave.has_begun(saved.today) and not moved.has_begun(saved.today) { put(moved) }
+}
+
 pub fn suggest() {
+  saved.check_date()
   today = saved.today
   saved.change((edit plan) => suggestion.redraw(edit plan, today))
   select(none)
