@@ -1,4 +1,4 @@
-import test_tabs
+import test_tabs { open_tab }
 import ../pages { cells, open_with }
 import ../rules/fixtures { day, small_fleet, small_plan }
 import ../rules/fleet { Settings }
@@ -37,4 +37,18 @@ test "with no waves, the handovers say why there are none" {
   tab = open_with(small_fleet())
   tab.click("Handovers")
   expect tab.is_visible("There are no handovers until a wave picks some phones.")
+}
+
+test "on a phone, the example's figures have their names" {
+  tab = open_tab("/")
+  tab.resize(390, 800)
+  expect cells(tab, 1).starts_with(
+    "Moto G52 | Used by Warehouse | Contract ends Sep 30, 2027 | Last update Jul 31, 2027 | "
+  )
+  tab.click("Quarters")
+  expect cells(tab, 2)
+    == "Q2 2027 | Replaced 231 | New phones $120,490 | Exit fees $924 | "
+      + "Spending $121,414 | Days unsupported 0 | Spares at its end 110"
+  tab.click("Handovers")
+  expect cells(tab, 1).contains(" | Phones 4 | Exit fees $0 | Spares 2 | ")
 }
