@@ -1,4 +1,4 @@
-import test_tabs { open_tab }
+import test_tabs { css, open_tab }
 import ../pages { cells, open_with }
 import ../rules/fixtures { day, small_fleet, small_plan }
 import ../rules/fleet { Settings }
@@ -51,4 +51,26 @@ test "on a phone, the example's figures have their names" {
       + "Spending $121,414 | Days unsupported 0 | Spares at its end 110"
   tab.click("Handovers")
   expect cells(tab, 1).contains(" | Phones 4 | Exit fees $0 | Spares 2 | ")
+}
+
+// Rows become cards at 768 pixels.
+test "every value has its column's name, either in the header or beside it" {
+  (listing, width) = (each(Listing.all), each(320, 390, 768, 769))
+  tab = open_with(small_plan())
+  tab.click(listing.label)
+  names = tab.texts(css("thead button"))
+  values = tab.texts(css("tbody td:not(.table-actions)"))
+
+  tab.resize(width, 800)
+  has_header = width > 768
+  expect tab.texts(css("thead button")) == if has_header { names } else { [] }
+  expect tab.texts(css("tbody td:not(.table-actions)")) == List.filled_by(values.size, i => {
+    if has_header or i % names.size == 0 {
+      values[i]
+    } else {
+      "{names[i % names.size]} {values[i]}"
+    }
+  })
+
+  expect not tab.overflows_horizontally(css("html"))
 }
