@@ -18,6 +18,7 @@ The page opens on a made-up fleet. For your own, choose **File**, then **Start a
 - **Select a wave** to set its size, and to see the phones that it picks and the price of moving it by up to half a year. A striped wave has fallen short. If the help desk is why, try **Stretch to fit**.
 - **Suggest waves** redraws the waves that haven't begun, for security first and exit fees second. It ignores the budget and the spares, and isn't always the cheapest plan.
 - **Assumptions** has the desk's daily limit, the wiping time, the budget and the price of a day unsupported. **File** downloads the plan, the batches or the list of handovers.
+- **On a phone,** the rows of Batches, Quarters and Handovers are cards, with each column's name beside its value.
 
 Changes can be undone until the page is reloaded or another tab changes the plan.
 

@@ -53,6 +53,12 @@ aside { display: grid; grid-template-columns: repeat(auto-fit, minmax(18rem, 1fr
 .lists :is(th, td):not(:first-child) { padding-inline: 0.45rem }
 .lists tr { --row-background: var(--card) }
 
+/* At this width the rows are cards, and each value has its column's name beside it. */
+@media (max-width: 48rem) {
+  .lists td:has(> .column-name) { display: grid; grid-template-columns: 9.5em minmax(0, 1fr); gap: 0 }
+  .lists td:has(> .column-name)::before { content: none }
+}
+
 /* The side panels run on past the calendar, so that a tall one leaves no gap above the tables. */
 @media (width > 1100px) {
   main { grid-template-rows: auto 1fr }

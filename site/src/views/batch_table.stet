@@ -8,6 +8,7 @@ import ../rules/days
 import ../rules/fleet { Batch, Money }
 import ../state/batches
 import ../state/figures
+import ./column_name { ColumnName }
 import ./words
 
 pub data BatchRow {
@@ -60,6 +61,7 @@ pub view BatchTable() {
 
   <DataTable table={@table} label="Batches" empty="There are no batches yet.">
     view cell(row, field) {
+      <ColumnName columns={@table.visible_columns} field={field}/>
       match field {
         "actions" => <button
           class="ghost icon small"

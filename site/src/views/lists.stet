@@ -11,6 +11,7 @@ import ../rules/fleet { Money }
 import ../rules/spares
 import ../state/figures
 import ./batch_table { BatchTable }
+import ./column_name { ColumnName }
 import ./words { money }
 
 table Listing | label: Str {
@@ -82,6 +83,7 @@ view QuarterTable() {
 
   <data_table.Table table={@table} label="Figures by quarter">
     view cell(row, field) {
+      <ColumnName columns={@table.visible_columns} field={field}/>
       match field {
         "start" => "{words.quarter(row.start.day_number())}"
         "purchases" => "{money(row.purchases)}"
@@ -114,6 +116,7 @@ view HandoverTable() {
     empty="There are no handovers until a wave picks some phones."
   >
     view cell(row, field) {
+      <ColumnName columns={@table.visible_columns} field={field}/>
       match field {
         "date" => "{locale.date(row.date)}"
         "exit_fees" => "{money(row.exit_fees)}"

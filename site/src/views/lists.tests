@@ -55,22 +55,31 @@ test "on a phone, the example's figures have their names" {
 
 // Rows become cards at 768 pixels.
 test "every value has its column's name, either in the header or beside it" {
-  (listing, width) = (each(Listing.all), each(320, 390, 768, 769))
+  listing = each(Listing.all)
   tab = open_with(small_plan())
   tab.click(listing.label)
   names = tab.texts(css("thead button"))
   values = tab.texts(css("tbody td:not(.table-actions)"))
 
-  tab.resize(width, 800)
-  has_header = width > 768
-  expect tab.texts(css("thead button")) == if has_header { names } else { [] }
-  expect tab.texts(css("tbody td:not(.table-actions)")) == List.filled_by(values.size, i => {
-    if has_header or i % names.size == 0 {
-      values[i]
-    } else {
-      "{names[i % names.size]} {values[i]}"
-    }
-  })
+  for width in [320, 390, 768, 769] {
+    tab.resize(width, 800)
+    has_header = width > 768
+    expect tab.texts(css("thead button")) == if has_header { names } else { [] }
+    expect tab.texts(css("tbody td:not(.table-actions)")) == List.filled_by(values.size, i => {
+      if has_header or i % names.size == 0 {
+        values[i]
+      } else {
+        "{names[i % names.size]} {values[i]}"
+      }
+    })
 
-  expect not tab.overflows_horizontally(css("html"))
+    expect not tab.overflows_horizontally(css("html"))
+    if has_header { continue }
+
+    // A name and its value share one line.
+    labels = tab.bounding_boxes(css(".column-name"))
+    for index, cell in tab.bounding_boxes(css("td:has(> .column-name)")) {
+      expect cell.height < labels[index].height * 1.5
+    }
+  }
 }
