@@ -28,7 +28,7 @@ A wave has begun if its first day is before today. Today follows the device's cl
 
 - **Suggest waves** keeps every wave that has begun, with its dates and size, and redraws the others, including one that starts today. It never adds, drops or changes a handover dated before today, and pressing it again changes nothing more.
 - It plans only the phones that the kept waves won't replace. New waves start today or later, after their own department's kept wave, and never cost a kept wave any of its phones. The most urgent phones still go first on a full day, so a kept wave may have to catch up before it ends.
-- Other departments' waves run beside a kept wave, in the room that it leaves at the desk. A batch gets one wave if it can wait for that without making a phone late. Otherwise it gets a new wave wherever the room changes, since a wave has one pace.
+- Other departments' waves run beside a kept wave, in the room that it leaves at the desk. A batch waits for room to go in one wave while there's time. Otherwise it gets a wave for each stretch of room, since a wave has one pace.
 - **A wave that has begun has no priced moves,** so the move that the page recommends never changes a handover before today either. You can still drag, stretch, edit or delete it, to correct the plan.
 
 ## The rules that it keeps

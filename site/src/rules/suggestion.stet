@@ -102,13 +102,17 @@ fn ideal_start(job: Job, help_desk: Desk, latest: Size) -> Size {
   wanted
 }
 
-// A job that was stuck goes out of turn, and takes room that others counted on. So this brings the
-// first job forward until its waiting makes no difference to what's late.
+// A job that was stuck goes out of turn, and takes room that others counted on. So this searches,
+// by halves, for how long the first job can wait and make no difference to what's late.
 fn safe_start(queue: [Job], help_desk: Desk, ideal: Size) -> Size {
   unavoidable = late_jobs(queue, help_desk, 0)
-  var start = ideal
-  while start > 0 and late_jobs(queue, help_desk, start) != unavoidable { start -= 1 }
-  start
+  var safe = 0, too_late = ideal + 1, start = ideal
+  while start > safe {
+    if late_jobs(queue, help_desk, start) == unavoidable { safe = start } else { too_late = start }
+    start = (safe + too_late) / 2
+  }
+
+  safe
 }
 
 // The jobs that are late or unfinished, with their bookings, if the first starts on a day and the

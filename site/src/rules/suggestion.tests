@@ -93,6 +93,19 @@ test "a batch goes early if stuck phones will take the room that the next one ne
   ]
 }
 
+// The Depot seems to have time to wait for its contract, until Sales takes nine days in the middle.
+test "a batch that stuck phones will make late starts at once" {
+  batches = [
+    phones("Sales", 50, "2027-03-01"),
+    phones("Depot", 40, "2027-03-19", contract_end: "2027-03-27"),
+  ]
+  expect added_to(wave(1, "Sales", "2027-02-26", "2027-03-08", 14), batches) == [
+    wave(2, "Sales", "2027-03-09", "2027-03-19", 36),
+    wave(3, "Depot", "2027-03-01", "2027-03-08", 12),
+    wave(4, "Depot", "2027-03-22", "2027-03-30", 28),
+  ]
+}
+
 test "a wave that runs out of calendar asks for no more than a kept one leaves" {
   batches = [phones("Sales", 240, "2027-12-31"), phones("Depot", 1000, "2027-03-31")]
   expect added_to(wave(1, "Sales", "2027-02-01", "2027-12-31", 240), batches)
