@@ -1,4 +1,5 @@
-import ./fixtures { small_plan }
+import ./fixtures { day, phones, small_plan, wave }
+import ./plan { Plan }
 import ./schedule { roll_out }
 import ./sketches { Sketch, follow_each_phone }
 
@@ -15,6 +16,22 @@ test "spending falls in the quarter of each handover" {
   expect quarters.map(it => it.bill.unsupported_days) == [0, 92]
 }
 
+// One phone goes on each side of the new year, 27 and 26 months early, and one on the leap day, 25
+// months early and a day late. The fourth has no updates for the last 1,037 days.
+test "four years are priced across a year's end and a leap day" {
+  var plan = Plan(Settings { first_day: day("2027-01-01"), last_day: day("2030-12-31") })
+  plan.put_batch(phones("Sales", 4, "2028-02-28", contract_end: "2030-03-01"))
+  plan.put_wave(wave(1, "Sales", "2027-12-31", "2028-01-03", 2))
+  plan.put_wave(wave(2, "Sales", "2028-02-29", "2028-02-29", 1))
+
+  bills = by_quarter(roll_out(plan)).map(it => it.bill)
+  expect bills[2..6].map(it => "{it.exit_fees}") == ["0.00", "270.00", "510.00", "0.00"]
+  expect bills.map(it => it.unsupported_days)
+    == [0, 0, 0, 0, 33, 91, 92, 92, 90, 91, 92, 92, 90, 91, 92, 92]
+  expect total(roll_out(plan))
+    == Bill { phones: 4, replaced: 3, purchases: 900.00, exit_fees: 780.00, unsupported_days: 1038 }
+}
+
 test "the total is what each phone costs, day by day" (sketch: Sketch) {
   plan = sketch.plan()
   var expected = Bill {}
@@ -28,10 +45,10 @@ test "the total is what each phone costs, day by day" (sketch: Sketch) {
     replaced_on = phone.replaced_on else continue
     expected.replaced += 1
     expected.purchases += batch.new_price
-    for month in 0..12 {
-      if days.plus_months(replaced_on, month) < batch.contract_end {
-        expected.exit_fees += batch.monthly_fee
-      }
+    var months = 0
+    while days.plus_months(replaced_on, months) < batch.contract_end {
+      expected.exit_fees += batch.monthly_fee
+      months += 1
     }
   }
 

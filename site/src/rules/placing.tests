@@ -34,11 +34,11 @@ test "no gesture makes a wave that the plan refuses" (
   to: Offset,
 ) {
   var plan = sketch.plan()
-  first = plan.settings.first_day
-  for held in copy plan.waves { plan.put_wave(dragged(plan, held, grip, to - from)) }
+  (pressed, released) = (sketch.calendar.day_at(from), sketch.calendar.day_at(to))
+  for held in copy plan.waves { plan.put_wave(dragged(plan, held, grip, released - pressed)) }
 
   for department in plan.departments() {
-    if drawn(plan, department, first + from, first + to) is some(new) { plan.put_wave(new) }
-    if proposed(plan, department, first + from) is some(new) { plan.put_wave(new) }
+    if drawn(plan, department, pressed, released) is some(new) { plan.put_wave(new) }
+    if proposed(plan, department, pressed) is some(new) { plan.put_wave(new) }
   }
 }

@@ -1,22 +1,49 @@
 // Small generated plans, in which dates tie, waves compete for the desk and the quarter turns.
-import ./days { Day, Span }
+import ./days { Day, EnteredDay, Span }
 import ./fixtures { day }
-import ./fleet { Batch, Money, Percent, Settings, Wave }
+import ./fleet { Batch, Money, Percent, Settings, Wave, max_calendar_days }
 import ./plan { Plan }
 
 pub type Few = Int where 1 <= it <= 12
 pub type Offset = Int where 0 <= it <= 45
 pub type Team = north | south | west
 
+pub type Opening = spring | year_end | february | leap_february | any_day(EnteredDay)
+
+// A calendar has sixty steps. Each is one day, or else long enough that they fill four years.
+pub data Calendar { opening: Opening, is_four_years: Bool }
+
+const steps = 60
+
+pub fn Calendar.day_at(self, step: Int) -> Day {
+  length = if @is_four_years { max_calendar_days - 1 } else { steps }
+  first = match @opening {
+    :spring => day("2027-03-05")
+    :year_end => day("2027-12-11")
+    :february => day("2027-01-24")
+    :leap_february => day("2028-01-26")
+    // Batches' dates fall on both sides of the calendar, and have to be in this century too.
+    :any_day(chosen) => chosen.clamp(day("2010-01-01"), day("2090-12-31"))
+  }
+
+  first + step * length / steps
+}
+
 pub data BatchSketch { team: Team, count: Few, contract: Offset, support: Offset, usable: Percent }
-pub data WaveSketch { team: Team, start: Offset, days: Few, size: Few }
-pub data Sketch { limit: Few, wipe: Offset, batches: List<BatchSketch>, waves: List<WaveSketch> }
+pub data WaveSketch { team: Team, start: Offset, length: Few, size: Few }
+
+pub data Sketch {
+  calendar: Calendar,
+  limit: Few,
+  wipe: Offset,
+  batches: List<BatchSketch>,
+  waves: List<WaveSketch>,
+}
 
 pub fn Sketch.plan(self) -> Plan {
-  first = day("2027-03-05")
   var plan = Plan(Settings {
-    first_day: first,
-    last_day: first + 60,
+    first_day: @calendar.day_at(0),
+    last_day: @calendar.day_at(steps),
     daily_limit: @limit.ceil_div(3),
     wipe_days: @wipe / 3,
   })
@@ -27,8 +54,8 @@ pub fn Sketch.plan(self) -> Plan {
       model: "Model {id}",
       department: batch.team.name,
       count: batch.count,
-      contract_end: first - 10 + batch.contract * 3,
-      support_end: first - 10 + batch.support * 2,
+      contract_end: @calendar.day_at(batch.contract * 3 - 10),
+      support_end: @calendar.day_at(batch.support * 2 - 10),
       monthly_fee: Money.units(700 + id),
       new_price: Money.units(30_000 + id),
       usable_percent: batch.usable,
@@ -36,7 +63,11 @@ pub fn Sketch.plan(self) -> Plan {
   }
 
   for id, wave in @waves {
-    span = Span { first: first + wave.start, last: first + wave.start + wave.days - 1 }
+    span = Span {
+      first: @calendar.day_at(wave.start),
+      last: @calendar.day_at(wave.start + wave.length - 1),
+    }
+
     plan.put_wave(Wave { id, department: wave.team.name, span, size: wave.size }) catch _ {
       continue
     }
@@ -45,12 +76,12 @@ pub fn Sketch.plan(self) -> Plan {
   plan
 }
 
-pub data Running { team: Team, days_ago: Few, days_left: Offset, size: Offset }
+pub data Running { team: Team, steps_ago: Few, steps_left: Offset, size: Offset }
 
 // A plan as it's found in the middle of its rollout, often with several waves under way at once.
 pub data Midway { sketch: Sketch, elapsed: Few, scale: Few, running: List<Running> }
 
-pub fn Midway.today(self) -> Day { day("2027-03-05") + @elapsed }
+pub fn Midway.today(self) -> Day { @sketch.calendar.day_at(@elapsed) }
 
 pub fn Midway.plan(self) -> Plan {
   drawn = @sketch.plan()
@@ -60,8 +91,8 @@ pub fn Midway.plan(self) -> Plan {
   }
 
   for it in @running {
-    first = max(@today() - it.days_ago, plan.settings.first_day)
-    span = Span { first, last: @today() + it.days_left }
+    first = @sketch.calendar.day_at(max(@elapsed - it.steps_ago, 0))
+    span = Span { first, last: @sketch.calendar.day_at(@elapsed + it.steps_left) }
     wave = Wave { id: plan.new_wave_id(), department: it.team.name, span, size: it.size + 1 }
     plan.put_wave(wave) catch _ { continue }
   }
@@ -88,18 +119,24 @@ pub fn follow_each_phone(plan: Plan) -> List<Phone> {
   for index, batch in plan.batches { phones.grow_by(batch.count, Phone { batch: index }) }
   phones.sort_by(it => (plan.batches[it.batch].support_end, plan.batches[it.batch].contract_end))
 
+  lengths = plan.waves.map(it => weekdays(it.span.first, it.span.last))
+  var elapsed = List.filled(plan.waves.size, 0), taken = List.filled(plan.waves.size, 0)
   for today in plan.settings.first_day..=plan.settings.last_day {
-    if weekdays(today, today) == 0 { continue }
+    if days.date_of(today).weekday() > 5 { continue }
+    for index, wave in plan.waves {
+      if wave.span.has(today) { elapsed[index] += 1 }
+    }
+
+    var room: Int = plan.settings.daily_limit
     for at in 0..phones.size {
+      if room == 0 or phones[at].replaced_on is not none { continue }
       department = plan.batches[phones[at].batch].department
       index = plan.waves.find_where(it => it.department == department and it.span.has(today))
         else continue
-      wave = plan.waves[index]
-      is_due = phones.count(it => it.wave == index) * weekdays(wave.span.first, wave.span.last)
-        < wave.size * weekdays(wave.span.first, today)
-      has_room = phones.count(it => it.replaced_on == today) < plan.settings.daily_limit
-      if phones[at].replaced_on is none and is_due and has_room {
+      if taken[index] * lengths[index] < plan.waves[index].size * elapsed[index] {
         phones[at] = Phone { batch: phones[at].batch, wave: index, replaced_on: today }
+        taken[index] += 1
+        room -= 1
       }
     }
   }

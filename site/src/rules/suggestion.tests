@@ -21,7 +21,7 @@ test "a batch that's out of contract uses the desk while a more urgent one waits
 
 test "waiting for contracts never makes a phone late" (sketch: Sketch, offset: Offset) {
   var plan = sketch.plan()
-  today = plan.settings.first_day + offset
+  today = sketch.calendar.day_at(offset)
   for old_wave in copy plan.waves { plan.remove_wave(old_wave.id) }
   redraw(edit plan, today)
   if plan.waves.first() is some(first)
@@ -32,7 +32,7 @@ test "waiting for contracts never makes a phone late" (sketch: Sketch, offset: O
 
 test "asking twice changes nothing more" (sketch: Sketch, offset: Offset) {
   var plan = sketch.plan()
-  today = plan.settings.first_day + offset
+  today = sketch.calendar.day_at(offset)
   redraw(edit plan, today)
   once = copy plan
   redraw(edit plan, today)
@@ -165,9 +165,11 @@ fn unsupported_days(plan: Plan) -> Int { costs.total(schedule.roll_out(plan)).un
 
 test "waiting for contracts midway adds no day without updates" (midway: Midway) {
   (plan, today) = (midway.plan(), midway.today())
+
+  // Nine years puts every contract's end before the longest calendar, in the same order.
   var free = copy plan
   for batch in plan.batches {
-    free.put_batch(Batch { ..batch, contract_end: batch.contract_end - 365 })
+    free.put_batch(Batch { ..batch, contract_end: batch.contract_end - 9 * 365 })
   }
 
   expect unsupported_days(suggested(plan, today)) == unsupported_days(suggested(free, today))
@@ -216,7 +218,7 @@ test "where no wave has begun, each batch has the whole desk in its turn" (
   earlier: Offset,
 ) {
   var plan = midway.plan()
-  today = midway.today() - earlier / 3
+  today = midway.sketch.calendar.day_at(midway.elapsed - earlier / 3)
   for begun in plan.waves.filter(it => it.span.first < today) { plan.remove_wave(begun.id) }
   expect suggested(plan, today).waves == taking_turns(plan, today)
 }
