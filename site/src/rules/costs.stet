@@ -1,6 +1,7 @@
 // What a rollout costs. Every figure on the page is a total of some of the same lines.
 import ./days { Day, Span }
 import ./fleet { Batch, Money, Settings }
+import ./plan { Plan }
 import ./rollout { Rollout }
 
 // Phones of one batch that share a fate. Those that no wave replaces have no wave and no day.
@@ -16,17 +17,85 @@ pub data Bill {
 
 pub data Quarter { span: Span, bill: Bill }
 
+// The figures on a bill that depend on its period, so that one claim can cover them all.
+pub type Figure = replaced | purchases | exit_fees | unsupported_days
+
+// Money is in cents.
+pub spec fn Bill.amount(self, figure: Figure) -> Int {
+  match figure {
+    :replaced => @replaced
+    :purchases => @purchases.units
+    :exit_fees => @exit_fees.units
+    :unsupported_days => @unsupported_days
+  }
+}
+
+// What one phone adds to a figure within a period. Every claim about an amount comes down to this.
+spec fn per_phone(batch: Batch, replaced_on: Day?, period: Span, figure: Figure) -> Int {
+  if figure == :unsupported_days {
+    last_use = min(replaced_on else period.last, period.last)
+    return max(last_use - max(batch.support_end, period.first - 1), 0)
+  }
+
+  day = replaced_on else return 0
+  if day < period.first or day > period.last { return 0 }
+  match figure {
+    :purchases => batch.new_price.units
+    :exit_fees => batch.monthly_fee.units * days.months_left(day, batch.contract_end)
+    else => 1
+  }
+}
+
+// The formula for the days unsupported gives the same as counting them.
+pub proof fn unsupported_days_are_counted(batch: Batch, replaced_on: Day?, period: Span) {
+  decreases period.last - period.first
+
+  spec all_days = range_list(period.first, period.last + 1)
+  claim per_phone(batch, replaced_on, period, :unsupported_days)
+    == all_days.count(day => batch.support_end < day <= (replaced_on else day))
+
+  if period.first < period.last {
+    unsupported_days_are_counted(batch, replaced_on, Span { ..period, last: period.last - 1 })
+  }
+}
+
+spec fn Line.amount(self, plan: Plan, period: Span, figure: Figure) -> Int {
+  batch = plan.batches.get(@batch) else return 0
+  @count * per_phone(batch, @day, period, figure)
+}
+
+spec fn is_bill_for(bill: Bill, plan: Plan, chosen: [Line], period: Span) -> Bool {
+  bill.phones == chosen.sum(line => line.count) and every figure: Figure {
+    bill.amount(figure) == chosen.sum(line => line.amount(plan, period, figure))
+  }
+}
+
 pub fn Bill.waiting(self) -> Int { @phones - @replaced }
 
-pub fn Bill.spending(self) -> Money { @purchases + @exit_fees }
+pub fn Bill.spending(self) -> Money {
+  claim result.units == @amount(:purchases) + @amount(:exit_fees)
+
+  @purchases + @exit_fees
+}
 
 // Nobody is paid this, so it isn't part of the spending.
-pub fn Bill.risk(self, settings: Settings) -> Money { settings.daily_risk * @unsupported_days }
+pub fn Bill.risk(self, settings: Settings) -> Money {
+  claim result.units == settings.daily_risk.units * @amount(:unsupported_days)
+
+  settings.daily_risk * @unsupported_days
+}
 
 // The cost of going early and of going late, together.
 pub fn Bill.timing_cost(self, settings: Settings) -> Money { @exit_fees + @risk(settings) }
 
 pub fn Quarter.overspend(self, settings: Settings) -> Money? {
+  spec spent = @bill.purchases + @bill.exit_fees
+  claim if settings.quarterly_budget is some(budget) and spent > budget {
+    result is some(over) and budget + over == spent
+  } else {
+    result is none
+  }
+
   excess = @bill.spending() - (try settings.quarterly_budget)
   if excess > 0 { excess } else { none }
 }
@@ -36,6 +105,19 @@ pub fn lines(rollout: Rollout) -> List<Line> {
   claim result.sum(line => line.count) == rollout.plan.batches.sum(batch => batch.count)
   claim every index, batch in rollout.plan.batches { phones_from(result, index) == batch.count }
   claim replaced_in(result, rollout.plan.settings.calendar()) == rollout.replaced.sum()
+
+  // Each handover has a line, and the rest are phones that stay in use.
+  claim result.size >= rollout.handovers.size
+  claim every index, line in result {
+    if rollout.handovers.get(index) is some(it) {
+      line == Line { batch: it.batch, count: it.count, wave: it.wave, day: it.day }
+    } else {
+      line.wave is none
+        and line.day is none
+        and line.batch < rollout.plan.batches.size
+        and line.count > 0
+    }
+  }
 
   var all = rollout.handovers.map(it => Line {
     batch: it.batch,
@@ -67,7 +149,10 @@ spec fn replaced_in(all: [Line], period: Span) -> Int {
 
 // What it costs to take one phone out of its contract on a day.
 pub fn exit_fee(batch: Batch, day: Day) -> Money {
-  claim if day >= batch.contract_end { result == 0 }
+  claim result.units == batch.monthly_fee.units * days.months_left(day, batch.contract_end)
+
+  // Nobody pays for a contract that's over, and leaving one early is never free or a gain.
+  claim if day >= batch.contract_end { result == 0 } else { result >= batch.monthly_fee }
 
   batch.monthly_fee * days.months_until(day, batch.contract_end)
 }
@@ -75,6 +160,7 @@ pub fn exit_fee(batch: Batch, day: Day) -> Money {
 // The days in a period on which one phone is in use without updates. It's still in use on the day
 // that it's handed in.
 fn unsupported_days(batch: Batch, replaced_on: Day?, period: Span) -> Int {
+  claim result == per_phone(batch, replaced_on, period, :unsupported_days)
   claim 0 <= result <= period.last - period.first + 1
   claim if replaced_on is some(day) and day <= batch.support_end { result == 0 }
   claim if replaced_on is none and batch.support_end < period.last { result > 0 }
@@ -84,7 +170,7 @@ fn unsupported_days(batch: Batch, replaced_on: Day?, period: Span) -> Int {
 
 // What some of a rollout's lines come to within a period.
 pub fn add_up(rollout: Rollout, chosen: [Line], period: Span) -> Bill {
-  claim result.phones == chosen.sum(line => line.count)
+  claim is_bill_for(result, rollout.plan, chosen, period)
   claim result.replaced == replaced_in(chosen, period)
 
   var bill = Bill {}
@@ -105,6 +191,7 @@ pub fn add_up(rollout: Rollout, chosen: [Line], period: Span) -> Bill {
 pub fn total(rollout: Rollout) -> Bill {
   claim result.phones == rollout.plan.batches.sum(batch => batch.count)
   claim result.replaced == rollout.handovers.sum(it => it.count)
+  claim is_bill_for(result, rollout.plan, lines(rollout), rollout.plan.settings.calendar())
 
   add_up(rollout, lines(rollout), rollout.plan.settings.calendar())
 }
