@@ -4,6 +4,8 @@ import ./fleet { Batch, Money, Settings }
 import ./plan { Plan }
 import ./rollout { Rollout }
 
+part proofs/costs
+
 // Phones of one batch that share a fate. Those that no wave replaces have no wave and no day.
 pub data Line { batch: Size, count: Int, wave: Size? = none, day: Day? = none }
 
@@ -64,9 +66,13 @@ spec fn Line.amount(self, plan: Plan, period: Span, figure: Figure) -> Int {
   @count * per_phone(batch, @day, period, figure)
 }
 
+spec fn amount_of(chosen: [Line], plan: Plan, period: Span, figure: Figure) -> Int {
+  chosen.sum(line => line.amount(plan, period, figure))
+}
+
 spec fn is_bill_for(bill: Bill, plan: Plan, chosen: [Line], period: Span) -> Bool {
   bill.phones == chosen.sum(line => line.count) and every figure: Figure {
-    bill.amount(figure) == chosen.sum(line => line.amount(plan, period, figure))
+    bill.amount(figure) == amount_of(chosen, plan, period, figure)
   }
 }
 
@@ -188,33 +194,104 @@ pub fn add_up(rollout: Rollout, chosen: [Line], period: Span) -> Bill {
   bill
 }
 
+pub spec fn total_amount(rollout: Rollout, figure: Figure) -> Int {
+  amount_of(lines(rollout), rollout.plan, rollout.plan.settings.calendar(), figure)
+}
+
 pub fn total(rollout: Rollout) -> Bill {
   claim result.phones == rollout.plan.batches.sum(batch => batch.count)
   claim result.replaced == rollout.handovers.sum(it => it.count)
-  claim is_bill_for(result, rollout.plan, lines(rollout), rollout.plan.settings.calendar())
+  claim every figure: Figure { result.amount(figure) == total_amount(rollout, figure) }
 
   add_up(rollout, lines(rollout), rollout.plan.settings.calendar())
 }
 
+spec fn add_up_to_total(bills: [Bill], rollout: Rollout) -> Bool {
+  every figure: Figure {
+    bills.sum(bill => bill.amount(figure)) == total_amount(rollout, figure)
+  }
+}
+
 // A bill for each batch, in the plan's order.
 pub fn by_batch(rollout: Rollout) -> List<Bill> {
-  grouped(rollout, rollout.plan.batches.size, line => some(line.batch))
+  spec plan = rollout.plan
+  claim result.size == plan.batches.size and add_up_to_total(result, rollout)
+  claim every index, bill in result { bill.phones == plan.batches.get(index)?.count }
+  claim every index, bill in result {
+    is_bill_for(
+      bill,
+      plan,
+      lines(rollout).filter(it => it.batch == index),
+      plan.settings.calendar(),
+    )
+  }
+
+  grouped(rollout, lines(rollout), rollout.plan.batches.size, line => some(line.batch))
 }
 
 // A bill for each wave, in the plan's order.
 pub fn by_wave(rollout: Rollout) -> List<Bill> {
-  grouped(rollout, rollout.plan.waves.size, line => line.wave)
+  spec plan = rollout.plan
+  claim result.size == plan.waves.size
+  claim every index, bill in result {
+    is_bill_for(bill, plan, lines(rollout).filter(it => it.wave == index), plan.settings.calendar())
+  }
+
+  // All that they leave out of the total is the days unsupported of phones that no wave replaces.
+  spec waiting = lines(rollout).filter(line => line.day is none)
+  claim every figure: Figure {
+    total_amount(rollout, figure) - result.sum(bill => bill.amount(figure))
+      == if figure == :unsupported_days {
+        amount_of(waiting, plan, plan.settings.calendar(), figure)
+      } else {
+        0
+      }
+  }
+
+  grouped(rollout, lines(rollout), rollout.plan.waves.size, line => line.wave)
 }
 
 pub fn by_quarter(rollout: Rollout) -> List<Quarter> {
+  claim result.map(it => it.span) == rollout.plan.settings.calendar().periods(3)
+  claim every it in result { is_bill_for(it.bill, rollout.plan, lines(rollout), it.span) }
+  claim add_up_to_total(result.map(it => it.bill), rollout)
+
   all = lines(rollout)
-  quarters = rollout.plan.settings.calendar().periods(3)
-  quarters.map(span => Quarter { span, bill: add_up(rollout, all, span) })
+  spans = rollout.plan.settings.calendar().periods(3)
+  quarters = spans.map(span => Quarter { span, bill: add_up(rollout, all, span) })
+  proof parts_add_up(all, rollout.plan, rollout.plan.settings.calendar(), spans)
+  proof bills_add_up(all, rollout.plan, spans, quarters.map(it => it.bill))
+  quarters
 }
 
-fn grouped(rollout: Rollout, count: Size, group_of: fn(Line) -> Size?) -> List<Bill> {
+fn grouped(rollout: Rollout, all: [Line], count: Size, group_of: fn(Line) -> Size?) -> List<Bill> {
+  spec calendar = rollout.plan.settings.calendar()
+  claim result.size == count
+  claim every index, bill in result {
+    is_bill_for(bill, rollout.plan, all.filter(line => group_of(line) == index), calendar)
+  }
+
+  claim every figure: Figure {
+    result.sum(bill => bill.amount(figure))
+      == amount_of(all.filter(line => group_of(line) is not none), rollout.plan, calendar, figure)
+  }
+
   var groups = List.filled(count, List<Line>())
-  for line in lines(rollout) {
+  for at, line in all {
+    invariant groups.size == count
+    invariant every index, group in groups {
+      group == all[..at].filter(it => group_of(it) == index)
+    }
+
+    invariant every figure: Figure {
+      groups.sum(group => amount_of(group, rollout.plan, calendar, figure)) == amount_of(
+        all[..at].filter(it => group_of(it) is not none),
+        rollout.plan,
+        calendar,
+        figure,
+      )
+    }
+
     if group_of(line) is some(index) { groups[index].push(line) }
   }
 
