@@ -29,9 +29,8 @@ pub type Rollout {
     }
   }
   // A phone counts as replaced only if it's in a handover.
-  claim every index, count in @replaced {
-    count == @handovers.sum(it => if it.batch == index { it.count } else { 0 })
-  }
+  claim every index, count in @replaced { count == taken_from(@handovers, index) }
+  claim is_numbered_in_order(@handovers)
   claim @replaced.sum() == @handovers.sum(it => it.count)
   // The phones that lose support soonest go first, in a wave and from each wave to the next.
   claim every i, a in @handovers {
@@ -68,6 +67,15 @@ spec fn load_on(handovers: [Handover], day: Day) -> Int {
 
 pub spec fn replaced_by(handovers: [Handover], wave: Int) -> Int {
   handovers.sum(it => if it.wave == wave { it.count } else { 0 })
+}
+
+pub spec fn taken_from(handovers: [Handover], batch: Int) -> Int {
+  handovers.sum(it => if it.batch == batch { it.count } else { 0 })
+}
+
+// Each handover carries on from the last phone that its batch gave.
+pub spec fn is_numbered_in_order(handovers: [Handover]) -> Bool {
+  every index, it in handovers { it.after == taken_from(handovers[..index], it.batch) }
 }
 
 pub fn Rollout.new(plan: Plan) -> Rollout {

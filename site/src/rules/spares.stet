@@ -1,8 +1,10 @@
 // What becomes of the old phones once they've been handed in.
 import ./days { Day, Span }
-import ./fleet { Percent }
+import ./fleet { Batch, Percent }
 import ./plan { Plan }
-import ./rollout { Handover, Rollout }
+import ./rollout { Handover, Rollout, is_numbered_in_order, taken_from }
+
+part proofs/spares
 
 // The usable phones from one handover, and the days that they spend in the spare pool.
 pub data Lot { handover: Handover, count: Int, stay: Span }
@@ -18,12 +20,26 @@ pub data Census {
 
 // A handover gives no spares if they'd lose their updates before they were wiped.
 pub fn lot_from(plan: Plan, handover: Handover) -> Lot? {
+  claim (result?.count else 0) == spares_from(plan, handover)
+  claim if result is some(lot) { lot.handover == handover and 0 < lot.count <= handover.count }
+  claim if result is some(lot) {
+    every day: Day { lot.stay.has(day) == may_be_spare(plan, handover, day) }
+  }
+
   batch = plan.batches[handover.batch]
   wiped_on = handover.day + plan.settings.wipe_days
   count = usable_count(handover, batch.usable_percent)
   if count == 0 or not batch.is_supported(wiped_on) { return none }
   Lot { handover, count, stay: Span { first: wiped_on, last: batch.support_end } }
 }
+
+pub spec fn spares_from(plan: Plan, handover: Handover) -> Int {
+  batch = plan.batches.get(handover.batch) else return 0
+  if batch.support_end - handover.day < plan.settings.wipe_days { return 0 }
+  usable_share(batch, handover.after + handover.count) - usable_share(batch, handover.after)
+}
+
+spec fn usable_share(batch: Batch, phones: Int) -> Int { phones * batch.usable_percent / 100 }
 
 // The rounding is done on the batch's running total, or else a wave that took one phone a day would
 // never give a spare.
@@ -42,14 +58,35 @@ pub fn lots(rollout: Rollout) -> List<Lot> {
 
   claim result.sum(lot => lot.count) <= rollout.handovers.sum(it => it.count)
 
-  // It's in the pool on just those days when it has been wiped and still gets updates.
+  // A handover's returns join the pool just once, and none that are usable are left out.
+  claim every j, later in result {
+    every i in 0..j { result[i].handover != later.handover }
+  }
+
+  claim result.sum(lot => lot.count) == rollout.handovers.sum(it => spares_from(rollout.plan, it))
+  claim every day: Day {
+    held_on(result, day) == spares_on(rollout.plan, rollout.handovers, day)
+  }
+
+  // A spare is in the pool on just those days when it has been wiped and still gets updates.
   claim every lot in result {
     every day: Day {
       lot.stay.has(day) == may_be_spare(rollout.plan, lot.handover, day)
     }
   }
 
-  rollout.handovers.filter_map(handover => lot_from(rollout.plan, handover))
+  pool = rollout.handovers.filter_map(handover => lot_from(rollout.plan, handover))
+  prove every day: Day {
+    held_on(pool, day) == given_by(rollout.plan, rollout.handovers, day)
+  }
+
+  prove every day: Day {
+    held_on(pool, day) == spares_on(rollout.plan, rollout.handovers, day)
+  } by {
+    shares_add_up(rollout.plan, rollout.handovers, day)
+  }
+
+  pool
 }
 
 spec fn may_be_spare(plan: Plan, handover: Handover, day: Day) -> Bool {
@@ -57,14 +94,53 @@ spec fn may_be_spare(plan: Plan, handover: Handover, day: Day) -> Bool {
   day - handover.day >= plan.settings.wipe_days and day <= batch.support_end
 }
 
+// What the pool should hold on a day: the usable share of each batch's wiped phones, for as long as
+// that batch gets updates.
+spec fn spares_on(plan: Plan, handovers: [Handover], day: Day) -> Int {
+  range_list(0, plan.batches.size).sum(batch => spares_of(plan, handovers, batch, day))
+}
+
+spec fn spares_of(plan: Plan, handovers: [Handover], index: Int, day: Day) -> Int {
+  batch = plan.batches.get(index) else return 0
+  if day > batch.support_end { return 0 }
+  usable_share(batch, returned_by(handovers, index, day - plan.settings.wipe_days))
+}
+
+spec fn returned_by(handovers: [Handover], batch: Int, day: Int) -> Int {
+  handovers.sum(it => if it.batch == batch and it.day <= day { it.count } else { 0 })
+}
+
+spec fn held_on(pool: [Lot], day: Day) -> Int {
+  pool.sum(lot => if lot.stay.first <= day <= lot.stay.last { lot.count } else { 0 })
+}
+
 pub fn stock_on(pool: [Lot], day: Day) -> Int {
+  claim result == held_on(pool, day)
+
   pool.sum(lot => if lot.stay.has(day) { lot.count } else { 0 })
+}
+
+// The spares in the pool on each day of the calendar.
+pub fn daily_stock(rollout: Rollout) -> List<Int> {
+  spec settings = rollout.plan.settings
+  claim result.size == settings.last_day - settings.first_day + 1
+  claim every index, count in result {
+    count == spares_on(rollout.plan, rollout.handovers, settings.first_day + index)
+  }
+
+  (pool, calendar) = (lots(rollout), rollout.plan.settings.calendar())
+  List.filled_by(calendar.length(), index => stock_on(pool, calendar.first + index))
 }
 
 pub fn census(rollout: Rollout, day: Day) -> Census {
   // Every phone is in just one place.
   claim size_of(result) == rollout.plan.batches.sum(batch => batch.count)
   claim result.spare <= eligible_on(rollout.plan, rollout.handovers, day)
+  claim result.spare == spares_on(rollout.plan, rollout.handovers, day)
+  claim result.wiping
+    == handed_in(rollout.handovers, day)
+      - handed_in(rollout.handovers, day - rollout.plan.settings.wipe_days)
+  claim result.wiping + result.spare + result.recycled == handed_in(rollout.handovers, day)
 
   var found = Census {}
   for index, batch in rollout.plan.batches {
@@ -75,18 +151,29 @@ pub fn census(rollout: Rollout, day: Day) -> Census {
   }
 
   for index, handover in rollout.handovers {
-    invariant found.spare <= eligible_on(rollout.plan, rollout.handovers[..index], day)
+    spec done = rollout.handovers[..index]
+
+    invariant found.wiping
+      == handed_in(done, day) - handed_in(done, day - rollout.plan.settings.wipe_days)
+    invariant found.wiping + found.spare + found.recycled == handed_in(done, day)
+    invariant found.spare == given_by(rollout.plan, done, day)
+    invariant found.spare <= eligible_on(rollout.plan, done, day)
     invariant size_of(found) + rollout.replaced.sum()
-      == rollout.plan.batches.sum(it => it.count) + rollout.handovers[..index].sum(it => it.count)
+      == rollout.plan.batches.sum(it => it.count) + done.sum(it => it.count)
 
     found.add_handover(rollout.plan, handover, day)
   }
 
+  proof shares_add_up(rollout.plan, rollout.handovers, day)
   found
 }
 
 spec fn size_of(found: Census) -> Int {
   found.supported + found.unsupported + found.wiping + found.spare + found.recycled
+}
+
+spec fn handed_in(handovers: [Handover], day: Int) -> Int {
+  handovers.sum(it => if it.day <= day { it.count } else { 0 })
 }
 
 spec fn eligible_on(plan: Plan, handovers: [Handover], day: Day) -> Int {

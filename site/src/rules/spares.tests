@@ -1,6 +1,6 @@
 import ./fixtures { day, small_fleet, small_plan, wave }
 import ./schedule { roll_out }
-import ./sketches { Sketch, follow_each_phone }
+import ./sketches { Offset, Sketch, follow_each_phone }
 
 // Wiping takes five days, and the Alders' last update is on 4 April. So those of 29 March are
 // spares for two days, those of the 30th for one, and those of the 31st never.
@@ -25,7 +25,7 @@ test "the census finds every phone" {
 test "the pool has the usable share of each batch's wiped phones" (sketch: Sketch) {
   plan = sketch.plan()
   (rollout, phones) = (roll_out(plan), follow_each_phone(plan))
-  pool = lots(rollout)
+  (pool, stock) = (lots(rollout), daily_stock(rollout))
   for today in plan.settings.first_day..=plan.settings.last_day {
     var expected = 0
     for index, batch in plan.batches {
@@ -38,5 +38,19 @@ test "the pool has the usable share of each batch's wiped phones" (sketch: Sketc
     }
 
     expect stock_on(pool, today) == expected and census(rollout, today).spare == expected
+    expect stock[today - plan.settings.first_day] == expected
   }
+}
+
+test "a phone that's still in use is counted by whether it gets updates" (
+  sketch: Sketch,
+  step: Offset,
+) {
+  (plan, today) = (sketch.plan(), sketch.calendar.day_at(step))
+  last_updates = follow_each_phone(plan)
+    .filter(it => (it.replaced_on else today + 1) > today)
+    .map(it => plan.batches[it.batch].support_end)
+  found = census(roll_out(plan), today)
+  expect found.supported == last_updates.count(it => it >= today)
+  expect found.unsupported == last_updates.count(it => it < today)
 }

@@ -15,10 +15,6 @@ pub live rollout = schedule.roll_out(@plan)
 pub live total = costs.total(@rollout)
 pub live quarters = costs.by_quarter(@rollout)
 pub live lots = spares.lots(@rollout)
-
-// The spares in the pool on each day of the calendar.
-pub live stock =
-  List.filled_by(@calendar.length(), i => spares.stock_on(@lots, @calendar.first + i))
-
+pub live stock = spares.daily_stock(@rollout)
 pub live wave_bills = costs.by_wave(@rollout)
 pub live selected_wave = if waves.selected is some(wave) { @plan.wave(wave.id) } else { none }
