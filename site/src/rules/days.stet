@@ -15,11 +15,16 @@ pub data Span { first: Day, last: Day } where first <= last
 pub fn date_of(day: Day) -> time.Date { time.Date.from_day_number(day) }
 
 // The help desk works from Monday to Friday. Day 0 was a Thursday.
-pub fn is_workday(day: Day) -> Bool { (day + 3).floor_mod(7) < 5 }
+pub fn is_workday(day: Day) -> Bool {
+  claim result == is_monday_to_friday(day)
+
+  (day + 3).floor_mod(7) < 5
+}
+
+pub spec fn is_monday_to_friday(day: Int) -> Bool { day.floor_mod(7) is not (2 | 3) }
 
 pub proof fn workdays_follow_the_calendar(day: EnteredDay) {
-  claim is_workday(day) == (date_of(day).weekday() <= 5)
-  claim workday_number(day + 1) - workday_number(day) == if is_workday(day) { 1 } else { 0 }
+  claim is_monday_to_friday(day) == (time.weekday_of(time.date_of_epoch_day(day)) <= 5)
 }
 
 // Numbers the working days in order. A weekend gets the number of the Monday after it.
@@ -45,7 +50,28 @@ pub fn Span.overlaps(self, other: Span) -> Bool { @first <= other.last and other
 
 pub fn Span.shifted(self, days: Int) -> Span { Span { first: @first + days, last: @last + days } }
 
-pub fn Span.workdays(self) -> Int { workday_number(@last + 1) - workday_number(@first) }
+pub fn Span.workdays(self) -> Int {
+  claim result == count_workdays(@first, @last)
+
+  proof workdays_come_by_the_week(@first, @last)
+  workday_number(@last + 1) - workday_number(@first)
+}
+
+pub spec fn count_workdays(first: Int, last: Int) -> Int {
+  range_list(first, last + 1).count(is_monday_to_friday)
+}
+
+proof fn workdays_come_by_the_week(first: Int, last: Int) {
+  require first <= last + 1
+  decreases last + 1 - first
+  claim count_workdays(first, last) == workdays_before(last + 1) - workdays_before(first)
+
+  if first <= last { workdays_come_by_the_week(first, last - 1) }
+}
+
+spec fn workdays_before(day: Int) -> Int {
+  (day + 3).floor_div(7) * 5 + min((day + 3).floor_mod(7), 5)
+}
 
 // The part of this span that lies from `first` to `last`, if there is any.
 pub fn Span.part(self, first: Day, last: Day) -> Span? {

@@ -54,14 +54,25 @@ pub type Rollout {
 spec fn is_in_its_wave(plan: Plan, handover: Handover) -> Bool {
   wave = plan.waves.get(handover.wave) else return false
   batch = plan.batches.get(handover.batch) else return false
-  batch.department == wave.department and wave.span.has(handover.day) and is_workday(handover.day)
+  batch.department == wave.department
+    and wave.span.has(handover.day)
+    and days.is_monday_to_friday(handover.day)
 }
 
 spec fn is_ahead(a: Batch, b: Batch) -> Bool {
   a.department == b.department and a.support_end < b.support_end
 }
 
-spec fn load_on(handovers: [Handover], day: Day) -> Int {
+// Of two batches, the one that loses support sooner goes first, then the one whose contract ends
+// sooner, and then the one that was entered first.
+pub spec fn outranks(batches: [Batch], a: Int, b: Int) -> Bool {
+  (some(one), some(other)) = (batches.get(a), batches.get(b)) else return false
+  if one.support_end != other.support_end { return one.support_end < other.support_end }
+  if one.contract_end != other.contract_end { return one.contract_end < other.contract_end }
+  a < b
+}
+
+pub spec fn load_on(handovers: [Handover], day: Day) -> Int {
   handovers.sum(it => if it.day == day { it.count } else { 0 })
 }
 
@@ -97,7 +108,9 @@ pub fn Rollout.most_urgent(self, department: Str) -> Size? {
   claim if result is some(found) { found < @replaced.size and @is_waiting_in(found, department) }
   claim every index, batch in @plan.batches {
     if @is_waiting_in(index, department) {
-      result is some(found) and @plan.batches[found].support_end <= batch.support_end
+      result is some(found)
+        and @plan.batches[found].support_end <= batch.support_end
+        and not outranks(@plan.batches, index, found)
     }
   }
 
@@ -111,7 +124,7 @@ pub fn Rollout.most_urgent(self, department: Str) -> Size? {
   best
 }
 
-fn Rollout.is_waiting_in(self, batch: Size, department: Str) -> Bool {
+pub fn Rollout.is_waiting_in(self, batch: Size, department: Str) -> Bool {
   @waiting(batch) > 0 and @plan.batches[batch].department == department
 }
 
@@ -121,11 +134,30 @@ fn Rollout.room_on(self, day: Day) -> Int {
   @plan.settings.daily_limit - (if day == @latest_day { @latest_load } else { 0 })
 }
 
+pub spec fn Rollout.has_passed(self, day: Day) -> Bool { day < @latest_day }
+
 // Replaces up to `wanted` phones from the most urgent batch in a wave's department, and returns how
 // many that was.
 pub fn Rollout.hand_over(edit self, wave: Size, day: Day, wanted: Int) -> Int {
   claim identical(@plan, old @plan)
   claim 0 <= result <= max(wanted, 0) and @replaced.sum() == (old @replaced).sum() + result
+  claim if result == 0 { identical(self, old self) } else { not @has_passed(day) }
+
+  // It holds back only if the batch or the desk runs out.
+  spec before = old self
+  claim if @plan.waves.get(wave) is some(it)
+      and it.span.has(day)
+      and days.is_monday_to_friday(day)
+      and not before.has_passed(day)
+      and wanted > 0
+      and before.most_urgent(it.department) is some(batch) {
+    room = @plan.settings.daily_limit - load_on(before.handovers, day)
+    result == min(wanted, min(before.waiting(batch), room))
+      and (result == 0
+        or @handovers
+          == before.handovers
+            + [Handover { day, wave, batch, after: before.replaced[batch], count: result }])
+  }
 
   batch = @most_urgent(@plan.waves[wave].department) else return 0
   count = min(wanted, min(@waiting(batch), @room_on(day)))

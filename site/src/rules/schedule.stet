@@ -1,8 +1,10 @@
 // Plays a plan through, one day at a time.
-import ./days { Day, Span, is_workday }
+import ./days { Day, Span, count_workdays, is_monday_to_friday, is_workday }
 import ./fleet { Wave }
 import ./plan { Plan }
-import ./rollout { Rollout, replaced_by }
+import ./rollout { Handover, Rollout, load_on, outranks, replaced_by, taken_from }
+
+part proofs/schedule
 
 // Each wave spreads its phones evenly over its working days, and catches up if it falls behind.
 // When waves want more than the desk can manage, the most urgent phones among them go first.
@@ -12,22 +14,82 @@ pub fn roll_out(plan: Plan) -> Rollout {
   // A wave never buys more phones than it asked for.
   claim every index, wave in plan.waves { replaced_by(result.handovers, index) <= wave.size }
 
+  // Nor does it ever hold back a phone that could go.
+  claim is_schedule(plan, result.handovers)
+
   var rollout = Rollout(plan), done = List.filled(plan.waves.size, 0)
-  for day in plan.settings.first_day..=plan.settings.last_day {
+  for day in plan.settings.first_day..plan.settings.last_day + 1 {
     invariant identical(rollout.plan, plan) and is_tally(rollout, done)
+    invariant is_schedule_before(plan, rollout.handovers, day) and not rollout.has_passed(day)
 
     if not is_workday(day) { continue }
     loop {
       invariant identical(rollout.plan, plan) and is_tally(rollout, done)
+      invariant is_schedule_before(plan, rollout.handovers, day) and not rollout.has_passed(day)
 
+      spec before = rollout
       wave = next_to_serve(rollout, day, done) else break
       count = rollout.hand_over(wave, day, due_by(plan.waves[wave], day) - done[wave])
       if count == 0 { break }
+      proof next_keeps_schedule(plan, before.handovers, rollout.handovers[before.handovers.size])
       done[wave] += count
     }
+
+    prove is_settled(plan, rollout.handovers, day)
   }
 
   rollout
+}
+
+// Each handover takes the first chance that the earlier ones leave, and at the end there's none
+// left. Only one list of handovers does that.
+pub spec fn is_schedule(plan: Plan, handovers: [Handover]) -> Bool {
+  is_in_turn(plan, handovers) and every day: Day { is_settled(plan, handovers, day) }
+}
+
+spec fn is_in_turn(plan: Plan, handovers: [Handover]) -> Bool {
+  opaque
+  every index, it in handovers { is_next(plan, handovers[..index], it) }
+}
+
+// A handover takes all that it can, and none could be on an earlier day or have more urgent phones.
+spec fn is_next(plan: Plan, earlier: [Handover], next: Handover) -> Bool {
+  opaque
+  next.count == could_go(plan, earlier, next.day, next.wave, next.batch)
+    and (every day: Day { day >= next.day or is_settled(plan, earlier, day) })
+    and every wave in 0..plan.waves.size {
+      every batch in 0..plan.batches.size {
+        if outranks(plan.batches, batch, next.batch) {
+          could_go(plan, earlier, next.day, wave, batch) <= 0
+        }
+      }
+    }
+}
+
+spec fn is_settled(plan: Plan, handovers: [Handover], day: Day) -> Bool {
+  every wave in 0..plan.waves.size {
+    every batch in 0..plan.batches.size { could_go(plan, handovers, day, wave, batch) <= 0 }
+  }
+}
+
+// How many of a batch's phones a wave could take on a day, after some handovers. They have to be
+// due, still in use, and within the desk's limit.
+spec fn could_go(plan: Plan, earlier: [Handover], day: Day, wave: Int, batch: Int) -> Int {
+  (some(taker), some(giver)) = (plan.waves.get(wave), plan.batches.get(batch)) else return 0
+  is_running = taker.span.first <= day <= taker.span.last and is_monday_to_friday(day)
+  if not is_running or taker.department != giver.department { return 0 }
+
+  due = share_by(taker, day) - replaced_by(earlier, wave)
+  in_use = giver.count - taken_from(earlier, batch)
+  min(due, min(in_use, plan.settings.daily_limit - load_on(earlier, day)))
+}
+
+// A wave's phones in proportion to the working days that it has had, rounded up.
+spec fn share_by(wave: Wave, day: Day) -> Int {
+  opaque
+  workdays = count_workdays(wave.span.first, wave.span.last)
+  if workdays == 0 { return 0 }
+  (wave.size * count_workdays(wave.span.first, day)).ceil_div(workdays)
 }
 
 spec fn is_tally(rollout: Rollout, done: [Int]) -> Bool {
@@ -38,13 +100,29 @@ spec fn is_tally(rollout: Rollout, done: [Int]) -> Bool {
 
 // How many phones a wave should have replaced by the end of one of its working days.
 fn due_by(wave: Wave, day: Day) -> Int {
+  proved require wave.span.has(day)
+  claim result == share_by(wave, day) and result <= wave.size
+
   elapsed = Span { first: wave.span.first, last: day }.workdays()
   (wave.size * elapsed).ceil_div(wave.span.workdays())
 }
 
 fn next_to_serve(rollout: Rollout, day: Day, done: [Int]) -> Size? {
+  proved require done.size == rollout.plan.waves.size
+  claim match result {
+    some(wave) => wave < done.size
+      and rollout.most_urgent(rollout.plan.waves[wave].department) is some(batch)
+      and is_best_of(rollout, day, done, done.size, (wave, batch))
+    none => is_best_of(rollout, day, done, done.size, none)
+  }
+
   var best: (Size, Size)? = none
   for index, wave in rollout.plan.waves {
+    invariant is_best_of(rollout, day, done, index, best)
+    invariant if best is some((found, batch)) {
+      rollout.most_urgent(rollout.plan.waves[found].department) == batch
+    }
+
     if not wave.span.has(day) or done[index] >= due_by(wave, day) { continue }
     batch = rollout.most_urgent(wave.department) else continue
     if best is some((_, rival)) and goes_before(rollout.plan, rival, batch) { continue }
