@@ -17,6 +17,15 @@ pub fn roll_out(plan: Plan) -> Rollout {
   // Nor does it ever hold back a phone that could go.
   claim is_schedule(plan, result.handovers)
 
+  // So it falls short only if its department runs out of phones, or the desk is full at its end.
+  claim every index, wave in plan.waves {
+    replaced_by(result.handovers, index) == wave.size
+      or has_no_phones_left(result, wave.department)
+      or ends_on_a_full_day(result, wave.span)
+  }
+
+  claim terminates
+
   var rollout = Rollout(plan), done = List.filled(plan.waves.size, 0)
   for day in plan.settings.first_day..plan.settings.last_day + 1 {
     invariant identical(rollout.plan, plan) and is_tally(rollout, done)
@@ -26,6 +35,8 @@ pub fn roll_out(plan: Plan) -> Rollout {
     loop {
       invariant identical(rollout.plan, plan) and is_tally(rollout, done)
       invariant is_schedule_before(plan, rollout.handovers, day) and not rollout.has_passed(day)
+
+      decreases plan.settings.daily_limit - load_on(rollout.handovers, day)
 
       spec before = rollout
       wave = next_to_serve(rollout, day, done) else break
@@ -38,7 +49,31 @@ pub fn roll_out(plan: Plan) -> Rollout {
     prove is_settled(plan, rollout.handovers, day)
   }
 
+  prove every index, wave in plan.waves {
+    replaced_by(rollout.handovers, index) >= wave.size
+      or has_no_phones_left(rollout, wave.department)
+      or ends_on_a_full_day(rollout, wave.span)
+  } by {
+    shortfall_has_a_cause(rollout, index)
+  }
+
   rollout
+}
+
+spec fn has_no_phones_left(rollout: Rollout, department: Str) -> Bool {
+  every index, batch in rollout.plan.batches {
+    batch.department != department or rollout.replaced[index] == batch.count
+  }
+}
+
+// Whether the desk is full on a span's last working day, if it has one.
+spec fn ends_on_a_full_day(rollout: Rollout, span: Span) -> Bool {
+  every day in span.first..=span.last {
+    if is_monday_to_friday(day)
+        and count_workdays(span.first, day) == count_workdays(span.first, span.last) {
+      load_on(rollout.handovers, day) == rollout.plan.settings.daily_limit
+    }
+  }
 }
 
 // Each handover takes the first chance that the earlier ones leave, and at the end there's none

@@ -39,3 +39,20 @@ proof fn next_keeps_schedule(plan: Plan, earlier: [Handover], next: Handover) {
   require is_schedule_before(plan, earlier, next.day), is_next(plan, earlier, next)
   claim is_schedule_before(plan, earlier + [next], next.day)
 }
+
+proof fn shortfall_has_a_cause(rollout: Rollout, index: Int) {
+  require is_schedule(rollout.plan, rollout.handovers), 0 <= index < rollout.plan.waves.size
+
+  spec wave = rollout.plan.waves[index]
+  claim replaced_by(rollout.handovers, index) >= wave.size
+    or has_no_phones_left(rollout, wave.department)
+    or ends_on_a_full_day(rollout, wave.span)
+
+  // On its last working day, all of its phones are due.
+  (first, last) = (wave.span.first, wave.span.last)
+  prove every day in first..=last {
+    if is_monday_to_friday(day) and count_workdays(first, day) == count_workdays(first, last) {
+      share_by(wave, day) == wave.size and is_settled(rollout.plan, rollout.handovers, day)
+    }
+  }
+}
