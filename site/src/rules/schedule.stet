@@ -88,7 +88,7 @@ spec fn is_in_turn(plan: Plan, handovers: [Handover]) -> Bool {
 }
 
 // A handover takes all that it can, and none could be on an earlier day or have more urgent phones.
-spec fn is_next(plan: Plan, earlier: [Handover], next: Handover) -> Bool {
+pub spec fn is_next(plan: Plan, earlier: [Handover], next: Handover) -> Bool {
   opaque
   next.count == could_go(plan, earlier, next.day, next.wave, next.batch)
     and (every day: Day { day >= next.day or is_settled(plan, earlier, day) })
@@ -109,7 +109,7 @@ spec fn is_settled(plan: Plan, handovers: [Handover], day: Day) -> Bool {
 
 // How many of a batch's phones a wave could take on a day, after some handovers. They have to be
 // due, still in use, and within the desk's limit.
-spec fn could_go(plan: Plan, earlier: [Handover], day: Day, wave: Int, batch: Int) -> Int {
+pub spec fn could_go(plan: Plan, earlier: [Handover], day: Day, wave: Int, batch: Int) -> Int {
   (some(taker), some(giver)) = (plan.waves.get(wave), plan.batches.get(batch)) else return 0
   is_running = taker.span.first <= day <= taker.span.last and is_monday_to_friday(day)
   if not is_running or taker.department != giver.department { return 0 }

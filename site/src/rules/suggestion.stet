@@ -2,6 +2,7 @@
 import ./days { Day, Span }
 import ./desk { Booking, Desk }
 import ./fleet { Batch, Count, Wave }
+import ./past { differ_only_from, have_same_past }
 import ./plan { Plan }
 import ./rollout { Rollout }
 import ./schedule
@@ -16,11 +17,16 @@ data Draft { department: Text, span: Span, size: Count, left_over: Int }
 // end, unless that would make it or a later one late. The budget isn't considered.
 pub fn redraw(edit plan: Plan, today: Day) {
   // The waves that reach back before today are just the ones that did already.
-  claim have_same_past(old plan.waves, plan.waves, today)
+  claim differ_only_from(old plan, plan, today)
+
+  // So no handover before today is added, dropped or changed.
+  claim have_same_past(old plan, plan, today) by {
+    past.later_waves_leave_the_past(old plan, plan, today)
+  }
 
   plan.remove_waves_not_begun(today)
   for draft in drafts(schedule.roll_out(plan), today) {
-    invariant have_same_past(old plan.waves, plan.waves, today)
+    invariant differ_only_from(old plan, plan, today)
 
     // A wave that runs out of calendar shows as falling short, unless it would crowd out another.
     has_company = plan.waves.any(it => it.span.overlaps(draft.span))
@@ -28,11 +34,6 @@ pub fn redraw(edit plan: Plan, today: Day) {
     wave = Wave { id: plan.new_wave_id(), department: draft.department, span: draft.span, size }
     plan.put_wave(wave) catch _ { panic("a department's waves take turns within the calendar") }
   }
-}
-
-spec fn have_same_past(a: [Wave], b: [Wave], today: Day) -> Bool {
-  (every wave in a { wave.span.first >= today or b.has(wave) })
-    and (every wave in b { wave.span.first >= today or a.has(wave) })
 }
 
 fn drafts(kept: Rollout, today: Day) -> List<Draft> {
