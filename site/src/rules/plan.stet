@@ -70,6 +70,13 @@ pub fn Plan.set_settings(edit self, settings: Settings) {
 pub fn Plan.put_wave(edit self, wave: Wave) {
   claim if fails { identical(self, old self) } else { @waves.has(wave) }
 
+  // Any wave that fits is accepted.
+  claim succeeds
+    == (@settings.first_day <= wave.span.first
+      and wave.span.last <= @settings.last_day
+      and (any batch in old @batches { batch.department == wave.department })
+      and every other in old @waves { other.id == wave.id or not other.clashes_with(wave) })
+
   if not @settings.calendar().covers(wave.span) { fail Refusal.outside_calendar }
   if not @batches.any(batch => batch.department == wave.department) { fail Refusal.no_department }
   if @waves.any(other => other.id != wave.id and other.clashes_with(wave)) { fail Refusal.overlap }

@@ -2,6 +2,7 @@
 import ./costs { Bill }
 import ./days { Day }
 import ./fleet { Money, Wave }
+import ./past { have_same_past }
 import ./plan { Plan }
 import ./schedule
 
@@ -42,8 +43,30 @@ pub fn cheapest(wave: Wave, options: [Shift], today: Day) -> Shift? {
   // Nor does it take a wave out of the past.
   claim if wave.span.first < today { result is none }
 
+  // Otherwise it's one of the options, and none that keeps those rules saves more.
+  claim if result is some(best) { options.has(best) }
+  claim every it in options {
+    if min(wave.span.first, it.wave.span.first) >= today and it.phones_lost <= 0 {
+      (result?.extra_cost else 0) <= it.extra_cost
+    }
+  }
+
   if wave.has_begun(today) { return none }
   savings =
     options.filter(it => it.extra_cost < 0 and it.phones_lost <= 0 and it.wave.span.first >= today)
   savings.min_by(it => (it.extra_cost.units, it.weeks.abs()))
+}
+
+// Makes the recommended move, unless the date has overtaken it since it was offered.
+pub fn follow_advice(edit plan: Plan, moved: Wave, today: Day) {
+  claim have_same_past(old plan, plan, today) by {
+    past.later_waves_leave_the_past(old plan, plan, today)
+  }
+
+  spec is_in_time = moved.span.first >= today
+    and every it in old plan.waves { it.id != moved.id or it.span.first >= today }
+  claim if is_in_time { fails or plan.waves.has(moved) } else { identical(plan, old plan) }
+
+  if moved.has_begun(today) or plan.wave(moved.id)?.has_begun(today) == true { return }
+  plan.put_wave(moved)
 }

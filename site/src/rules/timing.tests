@@ -16,7 +16,17 @@ test "the recommended move leaves every handover before today as it was" (midway
   for wave in plan.waves {
     best = cheapest(wave, shifts(plan, wave), today) else continue
     var moved = copy plan
-    moved.put_wave(best.wave)
+    follow_advice(edit moved, best.wave, today)
+    expect moved.waves.has(best.wave)
     expect history(moved, today) == history(plan, today)
   }
+}
+
+test "advice to go earlier lapses once its first day has passed" {
+  var plan = small_plan()
+  earlier = Wave { ..plan.waves[1], span: plan.waves[1].span.shifted(-7) }
+  follow_advice(edit plan, earlier, day("2027-05-25"))
+  expect plan == small_plan()
+  follow_advice(edit plan, earlier, day("2027-05-24"))
+  expect plan.waves[1] == earlier
 }

@@ -4,6 +4,7 @@ import ../rules/fleet { Wave }
 import ../rules/outcome
 import ../rules/placing { Grip }
 import ../rules/suggestion
+import ../rules/timing
 import ./saved
 
 var selected_id: Int? = none
@@ -44,10 +45,12 @@ pub fn stretch_to_fit(wave: Wave) {
   }
 }
 
-// Makes the recommended move, unless the date has overtaken it since it was offered.
-pub fn take_advice(wave: Wave, moved: Wave) {
+pub fn take_advice(moved: Wave) {
   saved.check_date()
-  if not wave.has_begun(saved.today) and not moved.has_begun(saved.today) { put(moved) }
+  today = saved.today
+  saved.change((edit plan) => timing.follow_advice(edit plan, moved, today)) catch refusal {
+    toasts.show(refusal.reason, kind: :warning)
+  }
 }
 
 pub fn suggest() {

@@ -40,7 +40,7 @@ view Moves(wave: Wave) {
     }
   </div>
   if timing.cheapest(wave, @shifts, saved.today) is some(best) {
-    <button class="primary" on.click={waves.take_advice(wave, best.wave)}>
+    <button class="primary" on.click={waves.take_advice(best.wave)}>
       "Go {distance(best)} and save {money(-best.extra_cost)}"
     </button>
     // A saving in fees can be paid for in security, which the sum alone would hide.
