@@ -1,7 +1,7 @@
 // Prices going early or late, by playing the whole plan through with one wave moved.
 import ./costs { Bill }
 import ./days { Day }
-import ./fleet { Money, Wave }
+import ./fleet { Money, Settings, Wave }
 import ./past { have_same_past }
 import ./plan { Plan }
 import ./schedule
@@ -14,6 +14,10 @@ pub data Shift { weeks: Int, wave: Wave, bill: Bill, extra_cost: Money, phones_l
 
 // Weeks at which the wave would leave the calendar or overlap another are left out.
 pub fn shifts(plan: Plan, wave: Wave) -> List<Shift> {
+  claim every shift in result {
+    is_quoted(shift, wave, costs.total(schedule.roll_out(plan)), plan.settings)
+  }
+
   now = costs.total(schedule.roll_out(plan))
   var found = List<Shift>(), trial = copy plan
   for weeks in -weeks_each_way..=weeks_each_way {
@@ -31,6 +35,17 @@ pub fn shifts(plan: Plan, wave: Wave) -> List<Shift> {
   }
 
   found
+}
+
+// A move changes only its wave's dates, and its price is the difference between two bills.
+spec fn is_quoted(shift: Shift, wave: Wave, now: Bill, settings: Settings) -> Bool {
+  added_fees = shift.bill.exit_fees.units - now.exit_fees.units
+  added_days = shift.bill.unsupported_days - now.unsupported_days
+  shift.wave == Wave { ..wave, span: shift.wave.span }
+    and shift.wave.span.first - wave.span.first == shift.weeks * 7
+    and shift.wave.span.last - wave.span.last == shift.weeks * 7
+    and shift.extra_cost.units == added_fees + settings.daily_risk.units * added_days
+    and shift.phones_lost == now.replaced - shift.bill.replaced
 }
 
 // The nearest of a wave's moves that save the most, if any saves at all.

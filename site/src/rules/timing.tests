@@ -1,5 +1,5 @@
 import ./fixtures { day, small_plan }
-import ./sketches { Midway, history }
+import ./sketches { Midway, Offset, Sketch, history }
 
 test "the cheapest move is the nearest one that ends the lateness, unless that has passed" {
   plan = small_plan()
@@ -29,4 +29,14 @@ test "advice to go earlier lapses once its first day has passed" {
   expect plan == small_plan()
   follow_advice(edit plan, earlier, day("2027-05-24"))
   expect plan.waves[1] == earlier
+}
+
+test "each move's bill is the one that the plan has after it" (sketch: Sketch, choice: Offset) {
+  plan = sketch.plan()
+  if plan.waves.is_empty() { return }
+  for shift in shifts(plan, plan.waves[choice % plan.waves.size]) {
+    var moved = copy plan
+    moved.put_wave(shift.wave)
+    expect costs.total(schedule.roll_out(moved)) == shift.bill
+  }
 }
