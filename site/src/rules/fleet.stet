@@ -46,7 +46,11 @@ pub data Settings {
   currency: Currency = :usd,
 } where 0 <= last_day - first_day < max_calendar_days
 
-pub fn Settings.calendar(self) -> Span { Span { first: @first_day, last: @last_day } }
+pub fn Settings.calendar(self) -> Span {
+  claim result.first == @first_day and result.last == @last_day
+
+  Span { first: @first_day, last: @last_day }
+}
 
 // Batches are replaced in the order of this key.
 pub fn Batch.urgency(self) -> (Day, Day) { (@support_end, @contract_end) }

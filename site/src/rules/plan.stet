@@ -30,6 +30,17 @@ pub type Plan {
 
 pub Plan is Json
 
+// The rules about waves, without the helpers that the code shares with Plan's claims.
+pub proof fn waves_take_turns_in_the_calendar(plan: Plan, day: Day) {
+  claim every i, a in plan.waves {
+    if a.span.first <= day <= a.span.last {
+      plan.settings.first_day <= day <= plan.settings.last_day and every j, b in plan.waves {
+        i == j or a.department != b.department or day < b.span.first or day > b.span.last
+      }
+    }
+  }
+}
+
 pub fn Plan.new(settings: Settings) -> Plan { Plan { settings, batches: [], waves: [] } }
 
 // Departments are in the order in which their first batches were added.
@@ -57,7 +68,11 @@ pub fn Plan.wave_name(self, wave: Wave) -> Text {
 
 pub fn Plan.new_wave_id(self) -> Int { (@waves.map(wave => wave.id).max() else 0) + 1 }
 
-pub fn Plan.new_batch_id(self) -> Int { (@batches.map(batch => batch.id).max() else 0) + 1 }
+pub fn Plan.new_batch_id(self) -> Int {
+  claim every batch in @batches { batch.id != result }
+
+  (@batches.map(batch => batch.id).max() else 0) + 1
+}
 
 pub fn Plan.set_settings(edit self, settings: Settings) {
   claim if fails { identical(self, old self) } else { @settings == settings }
@@ -95,6 +110,10 @@ pub fn Plan.remove_waves_not_begun(edit self, today: Day) {
 
 // Adds a batch, or replaces the one that has its id.
 pub fn Plan.put_batch(edit self, entered: Batch) {
+  // Its phones go in as they were entered, and no other batch is added, lost or changed.
+  claim any it in @batches { it == Batch { ..entered, department: it.department } }
+  claim have_same_others(old @batches, @batches, entered.id)
+
   batch = Batch { ..entered, department: @known_spelling(entered) }
   index = @batches.find_where(other => other.id == batch.id) else return @batches.push(batch)
 
@@ -118,8 +137,15 @@ pub fn Plan.put_batch(edit self, entered: Batch) {
 
 // A department's waves go with its last batch.
 pub fn Plan.remove_batch(edit self, id: Int) {
+  claim every it in @batches { it.id != id }
+  claim have_same_others(old @batches, @batches, id)
+
   @batches.retain(batch => batch.id != id)
   @waves = waves_with_phones(@waves, @batches)
+}
+
+spec fn have_same_others(a: [Batch], b: [Batch], id: Int) -> Bool {
+  (every it in a { it.id == id or b.has(it) }) and (every it in b { it.id == id or a.has(it) })
 }
 
 // Someone who types "sales" means the department that's already there as "Sales".
