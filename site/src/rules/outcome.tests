@@ -1,4 +1,5 @@
 import ./fixtures { small_fleet, span, wave }
+import ./sketches { Midway, follow_each_phone }
 
 test "a wave is stretched backward once it reaches the calendar's end" {
   var plan = small_fleet()
@@ -18,4 +19,40 @@ test "a wave that's boxed in can't be stretched" {
   plan.put_wave(wave(1, "Sales", "2027-01-01", "2027-01-01", 10))
   plan.put_wave(wave(2, "Sales", "2027-01-04", "2027-01-08", 1))
   expect stretched_to_fit(plan, plan.waves[0]) is none
+}
+
+test "a wave's picks are its phones, most urgent first, and add up to its bill" (midway: Midway) {
+  plan = midway.plan()
+  (rollout, phones) = (schedule.roll_out(plan), follow_each_phone(plan))
+  for index, bill in costs.by_wave(rollout) {
+    (found, taken) = (picks(rollout, plan.waves[index]), phones.filter(it => it.wave == index))
+    expect found.flat_map(it => List.filled(it.bill.replaced, it.batch.id))
+      == taken.map(it => plan.batches[it.batch].id)
+    expect found.sum(it => it.bill.exit_fees) == bill.exit_fees
+    expect found.sum(it => it.bill.unsupported_days) == bill.unsupported_days
+    for pick in found {
+      dates =
+        taken.filter(it => plan.batches[it.batch] == pick.batch).filter_map(it => it.replaced_on)
+      expect pick.dates.first == dates.min() and pick.dates.last == dates.max()
+    }
+  }
+}
+
+test "a wave that falls short says by how many phones, and why" (midway: Midway) {
+  plan = midway.plan()
+  (rollout, phones) = (schedule.roll_out(plan), follow_each_phone(plan))
+  for index, it in plan.waves {
+    missing = it.size - phones.count(phone => phone.wave == index)
+    has_phones_left = phones.any(
+      phone => plan.batches[phone.batch].department == it.department
+        and (phone.replaced_on else it.span.last + 1) > it.span.last
+    )
+    cause: Shortfall = if has_phones_left {
+      :desk_is_full(missing)
+    } else {
+      :no_phones_left(missing)
+    }
+
+    expect shortfall(rollout, it) == if missing > 0 { some(cause) } else { none }
+  }
 }

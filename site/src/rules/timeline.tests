@@ -1,6 +1,6 @@
 import ./costs
 import ./schedule { roll_out }
-import ./sketches { Sketch }
+import ./sketches { Midway, Sketch, follow_each_phone }
 
 test "a batch's phases fill the calendar, and its red area is its unsupported days" (
   sketch: Sketch,
@@ -14,4 +14,13 @@ test "a batch's phases fill the calendar, and its red area is its unsupported da
       parts.sum(((phase, span)) => if phase == :unsupported { 0 } else { span.length() })
     expect in_use(rollout, index)[supported_days..].sum() == bill.unsupported_days
   }
+}
+
+test "the desk's load counts every wave's phones on each day" (midway: Midway) {
+  plan = midway.plan()
+  (phones, calendar) = (follow_each_phone(plan), plan.settings.calendar())
+  expect desk_load(roll_out(plan)) == List.filled_by(
+    calendar.length(),
+    i => phones.count(it => it.replaced_on == calendar.first + i),
+  )
 }
