@@ -52,6 +52,7 @@ pub proof fn later_waves_leave_the_past(a: Plan, b: Plan, today: Day) {
       }
     }
   } by {
+    // One way shows that no handover is dropped, and the other that none is added.
     past_is_kept(one, other, today)
     past_is_kept(other, one, today)
   }

@@ -154,6 +154,8 @@ fn next_to_serve(rollout: Rollout, day: Day, done: [Int]) -> Size? {
   var best: (Size, Size)? = none
   for index, wave in rollout.plan.waves {
     invariant is_best_of(rollout, day, done, index, best)
+
+    // The batch that wins a wave its turn is the one that the wave will take from.
     invariant if best is some((found, batch)) {
       rollout.most_urgent(rollout.plan.waves[found].department) == batch
     }

@@ -20,7 +20,6 @@ proof fn parts_add_up(all: [Line], plan: Plan, whole: Span, parts: [Span]) {
 
   if parts.size > 1 {
     last = parts[parts.size - 1]
-    prove every i in 0..parts.size { parts[i].first >= whole.first + i }
     rest = Span { first: whole.first, last: last.first - 1 }
     parts_add_up(all, plan, rest, parts[..parts.size - 1])
     prove every figure: Figure {

@@ -34,7 +34,6 @@ proof fn agree_through(one: Rollout, other: Rollout, today: Day, index: Int) {
   // Each could have made the other's next handover, so neither one comes first.
   comes_no_later(one, other, today, index)
   comes_no_later(other, one, today, index)
-  prove agree_at(one, other, index)
 }
 
 proof fn comes_no_later(one: Rollout, other: Rollout, today: Day, index: Int) {
@@ -50,11 +49,9 @@ proof fn comes_no_later(one: Rollout, other: Rollout, today: Day, index: Int) {
     }
 
   prove is_next(one.plan, one.handovers[..index], next)
-  prove other.plan.waves.has(one.plan.waves[next.wave])
   if other.plan.waves.find(one.plan.waves[next.wave]) is some(wave) {
     tallies_agree(one, other, index, next, wave)
     prove could_go(other.plan, other.handovers[..index], next.day, wave, next.batch) == next.count
-    prove index < other.handovers.size
     rival = other.handovers[index]
     prove is_next(other.plan, other.handovers[..index], rival)
 
