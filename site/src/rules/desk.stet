@@ -9,12 +9,18 @@ import ./rollout { Rollout }
 data Workday { room: Int, ends_wave: Bool = false }
 
 // `free_from` has the day after each department's last wave.
-pub type Desk { opening: Day, workdays: List<Workday>, free_from: Map<Text, Size> = Map() }
+pub type Desk {
+  pub readonly opening: Day,
+  workdays: List<Workday>,
+  free_from: Map<Text, Size> = Map(),
+}
 
 // Room for one wave, from the working day `start` until just before `end`.
 pub data Booking { start: Size, end: Size, size: Count } where start < end
 
 pub fn Desk.new(rollout: Rollout, today: Day) -> Desk {
+  claim result.opening >= today
+
   settings = rollout.plan.settings
   var desk = Desk { opening: max(today, settings.first_day), workdays: [] }
   desk.workdays =
@@ -44,6 +50,8 @@ pub fn Desk.number_of(self, day: Day) -> Size {
 }
 
 pub fn Desk.dates(self, booking: Booking) -> Span {
+  claim result.first >= @opening
+
   placing.workdays_from(workday_number(@opening) + booking.start, booking.end - booking.start)
 }
 
@@ -65,6 +73,8 @@ pub fn Desk.latest_start(self, phones: Int, end: Size) -> Size {
 // Gives some phones all the room that there is from a day on, until they're done or the calendar
 // ends. A wave has one pace, so that takes several if the room changes on the way.
 pub fn Desk.book(edit self, department: Str, phones: Int, from: Size) -> List<Booking> {
+  claim @opening == old @opening
+
   var bookings = List<Booking>(), left = phones
   for start in max(from, @earliest_start(department))..@workdays.size {
     if left == 0 { break }
