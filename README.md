@@ -38,23 +38,36 @@ These are proved for every plan, in site/src/rules.
 | Rule | File |
 |-|-|
 | No phone is in two handovers, and a batch never gives more phones than it has. | rollout.stet |
-| The lines that are priced have each phone just once, whether or not it's replaced. The total's counts of phones and of replacements match the fleet and the handovers. | costs.stet |
-| On any day, the phones in use, being wiped, spare and recycled add up to the fleet. | spares.stet |
 | Within a wave, and across a department's waves, phones that lose support sooner go first. None is left waiting while a less urgent one in its department is replaced. | rollout.stet |
-| A spare comes from a real handover, and its stay in the pool is just the days when its wiping time has passed and it still gets updates. | spares.stet |
-| Each handover is within its wave's dates and department, and no day has more than the desk's limit. | rollout.stet |
-| A wave never replaces more phones than it asks for. | schedule.stet |
-| A department's waves never overlap, or leave the calendar. A saved plan is checked for this as it's read. | plan.stet |
-| Suggest waves keeps every wave that has begun, with its dates and size, and adds none that starts before today. | suggestion.stet |
-| No move is recommended for a wave that has begun, or that would start a wave before today. | timing.stet |
+| Each handover is on a working day, within its wave's dates and department, and no day has more than the desk's limit. | rollout.stet |
+| On each working day, a wave takes just enough phones to reach its even share so far, unless the desk or its department runs out. On a full day, the most urgent go first. Working this out always ends. | schedule.stet |
+| A wave never replaces more phones than it asks for. It replaces fewer only if its department ends up with none left, the desk is full on its last working day, or it has no working day. | schedule.stet |
+| The total has each phone just once, whether or not it's replaced. | costs.stet |
+| The phones replaced, purchases, exit fees and days unsupported are those of each phone added up, for the total and for each batch, wave and quarter. Spending, risk and the excess over the budget follow from them. | costs.stet |
+| In those four figures, the batches add up to the total, and so do the quarters. So do the waves, but for the days unsupported of phones that no wave replaces. | costs.stet |
+| A spare comes from a real handover, whose returns join the pool only once. Its stay is just the days when its wiping time has passed and it still gets updates. | spares.stet |
+| On any day, the pool holds exactly the usable share of the wiped phones of each batch that still gets updates. | spares.stet |
+| On any day, the phones in use, being wiped, spare and recycled add up to the fleet, and each of those counts follows the handovers. | spares.stet |
+| The list of handovers has a row for each, with its date, phones, fees, spares and their stay. | diary.stet |
+| Working days are Monday to Friday. Quarters are the calendar's, with no gap or overlap. The months left on a contract are the fewest that reach its end. | days.stet |
+| A department's waves never overlap, or leave the calendar, and any wave that fits is accepted. Adding, editing or deleting a batch changes no other batch. | plan.stet |
+| Suggest waves keeps every wave that has begun, with its dates and size, and adds none that starts before today. It adds, drops and changes no handover before today. | suggestion.stet, past.stet |
+| No move is recommended for a wave that has begun, or that would start a wave before today. Making the move adds, drops and changes no handover before today. | timing.stet, past.stet |
+| A move's price is the difference in fees and risk between its bill and the plan's. Of the priced moves that leave the past alone and lose no phones, the recommended one saves the most. | timing.stet |
 
-The rest is only tested.
+**Where the proofs stop.** They're about the answers that the rules give, and don't rule out a panic in place of an answer. They don't cover what the page passes to the rules, such as today's date or the last day of a quarter, or how it shows their answers.
 
-- **That a wave replaces the phones that it should.** The proofs would allow a schedule that did nothing, or an empty pool. So the schedule, the amounts of money, the days unsupported and the size of the pool are compared, on generated plans, with a plain version that follows each phone.
-- The arithmetic of dates, including which days are working days, and that the quarters add up to the total.
-- **That the handovers before today stay as they were,** that a kept wave loses no phones, that suggesting twice changes nothing more, and which waves are suggested. These are tried on generated plans in the middle of their rollout.
-- Dragging, stretching to fit, the prices of moves, files and undo.
+**Checked as it runs.** A saved plan or a plan's file is refused if its waves overlap or leave the calendar, or if a number or a batch's date is out of range. Suggest waves checks that each new wave fits, and stops with no change if one doesn't.
+
+**Only tested.**
+
+- Which waves are suggested, that a kept wave loses no phones, and that suggesting twice changes nothing more.
+- Which moves are priced, and that a move's bill is the one that the plan has after it.
+- A selected wave's picks and the reason given for its shortfall, the ribbons, the desk's chart, and how many of the phones in use on a day still get updates.
+- Dragging, stretching to fit, the list of what needs attention, files and undo.
 - What the page shows. Page tests compare its figures and drawings with answers worked out by hand.
+
+Tests also compare the schedule, the bills and the pool with a plain version that follows each phone. They use generated plans, some in the middle of their rollout. Their calendars last two months or four years, start in any year from 2010 to 2090, and often cross a year's end or a February, with or without a leap day. They have up to eight batches, and two page tests have 120.
 
 ## What the brief left open
 
@@ -67,6 +80,6 @@ The rest is only tested.
 
 ## The code
 
-site/src/rules has plain functions with no vars or views, site/src/state has what the page remembers, and site/src/views draws it.
+site/src/rules has plain functions with no vars or views, site/src/state has what the page remembers, and site/src/views draws it. The longer proofs are in site/src/rules/proofs.
 
 It uses Stet's look, data tables, tabs, dialogs, menus, toasts, tooltips, shortcuts, combobox, uploads, icons and undo. Three parts were left. extra/zoomable scales a whole picture and takes its drags, while the calendar zooms only in time and needs the drags for waves. extra/sortable puts rows in order, and waves have dates instead. extra/panes fills a parent with resizable panes, and this page scrolls and restacks on a phone.
