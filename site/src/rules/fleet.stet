@@ -60,6 +60,9 @@ pub fn Batch.is_supported(self, day: Day) -> Bool { day <= @support_end }
 pub fn Wave.has_begun(self, today: Day) -> Bool { @span.first < today }
 
 pub fn Wave.clashes_with(self, other: Wave) -> Bool {
+  spec shared_days = min(@span.last, other.span.last) - max(@span.first, other.span.first) + 1
+  claim result == (@department == other.department and shared_days > 0)
+
   @department == other.department and @span.overlaps(other.span)
 }
 
