@@ -124,7 +124,7 @@ pub fn Rollout.most_urgent(self, department: Str) -> Size? {
   best
 }
 
-pub fn Rollout.is_waiting_in(self, batch: Size, department: Str) -> Bool {
+fn Rollout.is_waiting_in(self, batch: Size, department: Str) -> Bool {
   @waiting(batch) > 0 and @plan.batches[batch].department == department
 }
 
