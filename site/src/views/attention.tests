@@ -1,6 +1,6 @@
 import test_tabs { css }
-import ../pages { open_with }
-import ../rules/fixtures { day, small_fleet, small_plan, wave }
+import ../pages { open_with, stored_waves }
+import ../rules/fixtures { day, phones, small_fleet, small_plan, wave, year_plan }
 import ../rules/fleet { Batch, Settings }
 
 with test_tabs
@@ -45,4 +45,16 @@ test "a wave that's added after a short one takes just what that left" {
   tab = open_with(plan)
   tab.click("Add wave for Cedar")
   expect tab.texts(css(".wave")) == ["3/8", "5"]
+}
+
+// Today is 1 March. The other 100 phones need five weeks, which are free only if February is used.
+test "a wave that's added starts today or later, even if it then falls short" {
+  tab = open_with(
+    year_plan(
+      [phones("Sales", 200, "2027-09-30")],
+      [wave(1, "Sales", "2027-03-08", "2027-12-31", 100)],
+    )
+  )
+  tab.click(each("Add wave for Elm", "Add a wave for Sales"))
+  expect stored_waves(tab)[1] == "2027-03-01 2027-03-05 100"
 }

@@ -1,6 +1,6 @@
 import test_tabs { css }
 import ../pages { open_with, stored_plan, stored_waves }
-import ../rules/fixtures { small_plan }
+import ../rules/fixtures { phones, small_plan, wave, year_plan }
 
 with test_tabs
 
@@ -25,6 +25,38 @@ test "a wave that's too large for the desk is stretched to fit" {
   expect tab.texts(css(".shortfall p")) == ["The help desk has no room for 1 phone."]
   tab.click("Stretch to fit")
   expect stored_waves(tab)[0] == "2027-03-29 2027-04-05 16" and tab.count(css(".shortfall")) == 0
+}
+
+// Today is 1 March. The wave can only grow backward, and 40 phones take it just to today.
+test "a wave is stretched back as far as today, and no further" {
+  (size, first) = each((40, "2027-03-01"), (41, "2027-03-08"))
+  tab = open_with(
+    year_plan(
+      [phones("Sales", 200, "2027-09-30")],
+      [
+        wave(1, "Sales", "2027-03-08", "2027-03-12", size),
+        wave(2, "Sales", "2027-03-15", "2027-03-19", 20),
+      ],
+    )
+  )
+  tab.press_in("Sales wave 1", "enter")
+  tab.click("Stretch to fit")
+  expect stored_waves(tab)[0] == "{first} 2027-03-12 {size}"
+}
+
+// Sales has handed over 60 phones. At a slower pace, some of them would be planned again.
+test "a wave that has begun isn't stretched to fit" {
+  tab = open_with(
+    year_plan(
+      [phones("Sales", 80, "2027-09-30"), phones("Depot", 40, "2027-03-31")],
+      [
+        wave(1, "Sales", "2027-02-08", "2027-03-05", 80),
+        wave(2, "Depot", "2027-03-01", "2027-03-12", 40),
+      ],
+    )
+  )
+  tab.press_in("Sales wave 1", "enter")
+  expect tab.texts(css(".shortfall > *")) == ["The help desk has no room for 20 phones."]
 }
 
 test "a wave that asks for phones that have gone already gets none of them" {
