@@ -1,6 +1,6 @@
 // What one wave achieves, and how to mend it if it falls short.
 import ./costs { Bill }
-import ./days { Span }
+import ./days { Day, Span }
 import ./fleet { Batch, Wave }
 import ./placing { Grip }
 import ./plan { Plan }
@@ -48,7 +48,9 @@ pub fn shortfall(rollout: Rollout, wave: Wave) -> Shortfall? {
 
 // Lengthens a wave until the desk can manage it, first at its end and then at its start. It's none
 // if the wave runs out of room before that.
-pub fn stretched_to_fit(plan: Plan, wave: Wave) -> Wave? {
+pub fn stretched_to_fit(plan: Plan, wave: Wave, today: Day) -> Wave? {
+  claim if plan.waves.has(wave) and result is some(it) { placing.leaves_the_past(plan, it, today) }
+
   var longer = wave
   for grip in [Grip.end, Grip.start] {
     loop {

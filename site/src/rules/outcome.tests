@@ -1,24 +1,40 @@
-import ./fixtures { small_fleet, span, wave }
-import ./sketches { Midway, follow_each_phone }
+import ./fixtures { day, small_fleet, span, wave }
+import ./sketches { Midway, follow_each_phone, history }
+
+const new_year = day("2027-01-01")
 
 test "a wave is stretched backward once it reaches the calendar's end" {
   var plan = small_fleet()
   plan.put_wave(wave(1, "Sales", "2027-06-29", "2027-06-29", 10))
-  expect stretched_to_fit(plan, plan.waves[0])?.span == span("2027-06-25", "2027-06-30")
+  expect stretched_to_fit(plan, plan.waves[0], new_year)?.span == span("2027-06-25", "2027-06-30")
 }
 
 test "a wave is stretched past the days that more urgent phones fill" {
   var plan = small_fleet()
   plan.put_wave(wave(1, "Depot", "2027-02-01", "2027-02-01", 3))
   plan.put_wave(wave(2, "Sales", "2027-02-01", "2027-02-02", 6))
-  expect stretched_to_fit(plan, plan.waves[0])?.span == span("2027-02-01", "2027-02-03")
+  expect stretched_to_fit(plan, plan.waves[0], new_year)?.span == span("2027-02-01", "2027-02-03")
 }
 
 test "a wave that's boxed in can't be stretched" {
   var plan = small_fleet()
   plan.put_wave(wave(1, "Sales", "2027-01-01", "2027-01-01", 10))
   plan.put_wave(wave(2, "Sales", "2027-01-04", "2027-01-08", 1))
-  expect stretched_to_fit(plan, plan.waves[0]) is none
+  expect stretched_to_fit(plan, plan.waves[0], new_year) is none
+}
+
+test "a wave that's stretched fits the desk, and changes no handover before today" (
+  midway: Midway,
+) {
+  (plan, today) = (midway.plan(), midway.today())
+  for short in plan.waves {
+    longer = stretched_to_fit(plan, short, today) else continue
+    var next = copy plan
+    next.put_wave(longer)
+    expect longer == Wave { ..short, span: longer.span }
+    expect shortfall(schedule.roll_out(next), longer) is not some(:desk_is_full(_))
+    expect history(next, today) == history(plan, today)
+  }
 }
 
 test "a wave's picks are its phones, most urgent first, and add up to its bill" (midway: Midway) {

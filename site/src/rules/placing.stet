@@ -2,6 +2,7 @@
 // numbers, so a wave that's moved keeps as many working days as it had.
 import ./days { Day, Span, numbered_workday, workday_number }
 import ./fleet { Batch, Count, Wave }
+import ./past { have_same_past }
 import ./plan { Plan }
 import ./schedule
 
@@ -72,6 +73,8 @@ pub fn drawn(plan: Plan, department: Str, from: Day, to: Day) -> Wave? {
 // A wave for a department's next batch, as soon as that's out of contract or has to go. It's none
 // if the department has no working day free.
 pub fn proposed(plan: Plan, department: Str, today: Day) -> Wave? {
+  claim if result is some(wave) { leaves_the_past(plan, wave, today) }
+
   id = plan.new_wave_id()
   free = gaps(plan, department, id)
   (batch, size) = try next_waiting(plan, department)
@@ -92,6 +95,19 @@ pub fn with_draft(plan: Plan, draft: Wave?) -> Plan {
   var next = plan
   next.put_wave(draft else return plan) catch _ { return plan }
   next
+}
+
+// A wave starts today or later, and so does any that it takes the place of. Whatever chooses a
+// wave's dates for the fleet manager has to claim this.
+pub spec fn leaves_the_past(plan: Plan, wave: Wave, today: Day) -> Bool {
+  wave.span.first >= today and every it in plan.waves { it.id != wave.id or it.span.first >= today }
+}
+
+pub proof fn no_past_handover_changes(plan: Plan, wave: Wave, today: Day) {
+  require leaves_the_past(plan, wave, today)
+  claim have_same_past(plan, with_draft(plan, wave), today)
+
+  past.later_waves_leave_the_past(plan, with_draft(plan, wave), today)
 }
 
 // The most urgent batch that a department's waves don't finish, and how many of its phones they

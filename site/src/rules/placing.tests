@@ -1,5 +1,5 @@
 import ./fixtures { day, small_fleet, small_plan, span, wave }
-import ./sketches { Offset, Sketch }
+import ./sketches { Midway, Offset, Sketch }
 
 test "a wave that's moved keeps its working days, and stops at the calendar's edge" {
   plan = small_plan()
@@ -40,5 +40,23 @@ test "no gesture makes a wave that the plan refuses" (
   for department in plan.departments() {
     if drawn(plan, department, pressed, released) is some(new) { plan.put_wave(new) }
     if proposed(plan, department, pressed) is some(new) { plan.put_wave(new) }
+  }
+}
+
+test "a wave is proposed if its department has a working day free from today on" (
+  midway: Midway,
+  later: Offset,
+) {
+  (plan, today) = (midway.plan(), midway.sketch.calendar.day_at(midway.elapsed * 2 + later))
+  for department in plan.departments() {
+    var has_room = false
+    for on in today..plan.settings.last_day + 1 {
+      if days.is_workday(on) and not plan.waves_of(department).any(it => it.span.has(on)) {
+        has_room = true
+      }
+    }
+
+    expect proposed(plan, department, today).map(it => it.span.first >= today)
+      == if has_room { some(true) } else { none }
   }
 }

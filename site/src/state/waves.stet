@@ -36,7 +36,7 @@ pub fn nudge(wave: Wave, grip: Grip, workdays: Int) {
 pub fn remove(id: Int) { saved.change((edit plan) => plan.remove_wave(id)) }
 
 pub fn stretch_to_fit(wave: Wave) {
-  match outcome.stretched_to_fit(saved.current, wave) {
+  match outcome.stretched_to_fit(saved.current, wave, saved.today) {
     some(longer) => put(longer)
     none => toasts.show(
       "There's no room to stretch it. Move it, or ask for fewer phones.",
