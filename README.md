@@ -30,6 +30,7 @@ A wave has begun if its first day is before today. Today follows the device's cl
 - It plans only the phones that the kept waves won't replace. New waves start today or later, after their own department's kept wave, and never cost a kept wave any of its phones. The most urgent phones still go first on a full day, so a kept wave may have to catch up before it ends.
 - Other departments' waves run beside a kept wave, in the room that it leaves at the desk. A batch waits for room to go in one wave while there's time. Otherwise it gets a wave for each stretch of room, since a wave has one pace.
 - **A wave that has begun has no priced moves,** so the move that the page recommends never changes a handover before today either. You can still drag, stretch, edit or delete it, to correct the plan.
+- **The + button, Add wave and Stretch to fit** use only today and later days. So a wave that's added may fall short, and one that has begun has no Stretch to fit. Stretching it by hand spreads all its phones afresh, over its past days too.
 
 ## The rules that it keeps
 
@@ -53,6 +54,7 @@ These are proved for every plan, in site/src/rules.
 | A department's waves never overlap, or leave the calendar, and any wave that fits is accepted. Adding, editing or deleting a batch changes no other batch. | plan.stet |
 | Suggest waves keeps every wave that has begun, with its dates and size, and adds none that starts before today. It adds, drops and changes no handover before today. | suggestion.stet, past.stet |
 | No move is recommended for a wave that has begun, or that would start a wave before today. Making the move adds, drops and changes no handover before today. | timing.stet, past.stet |
+| A wave that's added by a button, or stretched to fit, adds, drops and changes no handover before today. | placing.stet, outcome.stet |
 | A move's price is the difference in fees and risk between its bill and the plan's. Of the priced moves that leave the past alone and lose no phones, the recommended one saves the most. | timing.stet |
 
 **Where the proofs stop.** They're about the answers that the rules give, and don't rule out a panic in place of an answer. They don't cover what the page passes to the rules, such as today's date or the last day of a quarter, or how it shows their answers.

@@ -1,6 +1,6 @@
 // What one wave achieves, and how to mend it if it falls short.
 import ./costs { Bill }
-import ./days { Day, Span }
+import ./days { Day, Span, workday_number }
 import ./fleet { Batch, Wave }
 import ./placing { Grip }
 import ./plan { Plan }
@@ -47,20 +47,22 @@ pub fn shortfall(rollout: Rollout, wave: Wave) -> Shortfall? {
 }
 
 // Lengthens a wave until the desk can manage it, first at its end and then at its start. It's none
-// if the wave runs out of room before that.
+// if the wave runs out of room before that, or has begun, since a new pace would change its past.
 pub fn stretched_to_fit(plan: Plan, wave: Wave, today: Day) -> Wave? {
   claim if plan.waves.has(wave) and result is some(it) { placing.leaves_the_past(plan, it, today) }
 
+  if wave.has_begun(today) { return none }
   var longer = wave
   for grip in [Grip.end, Grip.start] {
+    invariant longer.id == wave.id and longer.span.first >= today
+
     loop {
+      invariant longer.id == wave.id and longer.span.first >= today
+
       // Each try plays the whole plan through, so the steps grow with the wave.
-      next = placing.dragged(
-        plan,
-        longer,
-        grip,
-        (1 + longer.span.workdays() / 25) * (if grip == :end { 1 } else { -1 }),
-      )
+      step = 1 + longer.span.workdays() / 25
+      lead = workday_number(longer.span.first) - workday_number(today)
+      next = placing.dragged(plan, longer, grip, if grip == :end { step } else { -min(step, lead) })
       if next.span.workdays() <= longer.span.workdays() { break }
       rollout = schedule.roll_out(placing.with_draft(plan, next))
       if shortfall(rollout, next) is not some(:desk_is_full(_)) { return next }

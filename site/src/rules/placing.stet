@@ -71,15 +71,15 @@ pub fn drawn(plan: Plan, department: Str, from: Day, to: Day) -> Wave? {
 }
 
 // A wave for a department's next batch, as soon as that's out of contract or has to go. It's none
-// if the department has no working day free.
+// if the department has no working day free from today on.
 pub fn proposed(plan: Plan, department: Str, today: Day) -> Wave? {
   claim if result is some(wave) { leaves_the_past(plan, wave, today) }
 
   id = plan.new_wave_id()
-  free = gaps(plan, department, id)
+  free = gaps(plan, department, id).filter_map(gap => gap.part(workday_number(today), gap.last))
   (batch, size) = try next_waiting(plan, department)
   length = min(size.ceil_div(plan.settings.daily_limit), try free.map(gap => gap.length()).max())
-  earliest = max(today, plan.waves_of(department).last().map(wave => wave.span.last + 1) else today)
+  earliest = plan.waves_of(department).last().map(wave => wave.span.last + 1) else today
   ideal = min(workday_number(batch.contract_end), workday_number(batch.support_end + 1) - length)
   Wave {
     id,

@@ -1,5 +1,5 @@
-import test_tabs { wait }
-import ../pages { open_with, stored_plan }
+import test_tabs { BrowserTab, wait }
+import ../pages { open_with, stored_plan, stored_waves }
 import ../rules/fixtures { phones, wave, year_plan }
 
 with test_tabs
@@ -26,12 +26,34 @@ test "a page that's left open overnight knows that a wave has begun" {
 }
 
 // No timer has run since the date changed, as when a laptop has just woken.
-test "a press just after midnight doesn't move a wave that has begun" {
-  tab = open_with(starting_today())
+fn just_after_midnight(plan: Plan) -> BrowserTab {
+  tab = open_with(plan)
   wait(14h + 59m + 30s)
   tab.reload()
-  tab.press_in("Sales wave 1", "enter")
   wait(40s)
+  tab
+}
+
+test "a press just after midnight doesn't move a wave that has begun" {
+  tab = just_after_midnight(starting_today())
+  tab.press_in("Sales wave 1", "enter")
   tab.click(each("Suggest waves", advice))
   expect stored_plan(tab) == starting_today()
+}
+
+test "a press just after midnight doesn't stretch a wave that has begun" {
+  plan = year_plan(
+    [phones("Sales", 21, "2027-09-30")],
+    [wave(1, "Sales", "2027-03-01", "2027-03-05", 21)],
+  )
+  tab = just_after_midnight(plan)
+  tab.press_in("Sales wave 1", "enter")
+  tab.click("Stretch to fit")
+  expect stored_plan(tab) == plan
+}
+
+test "a press just after midnight doesn't add a wave that began yesterday" {
+  tab = just_after_midnight(year_plan([phones("Sales", 4, "2027-09-30")], []))
+  tab.click("Add a wave for Sales")
+  expect stored_waves(tab) == ["2027-03-02 2027-03-02 4"]
 }

@@ -23,9 +23,10 @@ pub fn put(wave: Wave) {
 }
 
 pub fn add(department: Str) {
+  saved.check_date()
   match placing.proposed(saved.current, department, saved.today) {
     some(wave) => put(wave)
-    none => toasts.show("{department} has no room for another wave.", kind: :warning)
+    none => toasts.show("{department} has no room for a wave from today on.", kind: :warning)
   }
 }
 
@@ -36,6 +37,7 @@ pub fn nudge(wave: Wave, grip: Grip, workdays: Int) {
 pub fn remove(id: Int) { saved.change((edit plan) => plan.remove_wave(id)) }
 
 pub fn stretch_to_fit(wave: Wave) {
+  saved.check_date()
   match outcome.stretched_to_fit(saved.current, wave, saved.today) {
     some(longer) => put(longer)
     none => toasts.show(

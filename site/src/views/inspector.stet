@@ -5,6 +5,7 @@ import ../rules/days { Span }
 import ../rules/fleet { Count, Wave }
 import ../rules/outcome { Pick }
 import ../state/figures
+import ../state/saved
 import ../state/waves
 import ./early_or_late { EarlyOrLate }
 import ./words { money }
@@ -91,7 +92,7 @@ view Pace(wave: Wave) {
   if outcome.shortfall(figures.rollout, wave) is some(shortfall) {
     <div class="shortfall" role="status">
       <p>{words.shortfall(shortfall)}</p>
-      if shortfall is :desk_is_full(_) {
+      if shortfall is :desk_is_full(_) and not wave.has_begun(saved.today) {
         <button class="small" on.click={waves.stretch_to_fit(wave)}>"Stretch to fit"</button>
       }
     </div>
