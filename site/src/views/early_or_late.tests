@@ -45,6 +45,30 @@ test "advice that saves fees says what it does to security" {
   expect tab.count(css(".week.crowded")) == 1
 }
 
+// The Depot leaves Sales no room. Two weeks earlier, Sales would get its 20 phones by taking the
+// last 20 from Legal, and that would seem to save their $2,000 in fees as well.
+test "a move isn't recommended if it gains some phones by dropping others" {
+  tab = open_with(
+    year_plan(
+      [
+        phones("Depot", 20, "2027-06-30"),
+        phones("Sales", 20, "2027-07-31"),
+        phones("Legal", 40, "2027-11-30", contract_end: "2027-12-31"),
+      ],
+      [
+        wave(1, "Depot", "2027-03-15", "2027-03-19", 20),
+        wave(2, "Sales", "2027-03-15", "2027-03-19", 20),
+        wave(3, "Legal", "2027-02-22", "2027-03-05", 40),
+      ],
+    )
+  )
+  tab.press_in("Sales wave 1", "enter")
+  expect tab.texts(css(".inspector .primary")) == ["Go 1 week earlier and save $3,060"]
+  expect tab.is_visible("2 weeks earlier: $4,440 less, drops 20 phones")
+  tab.click(css(".inspector .primary"))
+  expect headline(tab)[0] == "80 of 80"
+}
+
 const unpriced = "This wave has already begun, so its moves aren't priced."
 
 test "a wave that has begun offers no move, and can still be corrected" {
