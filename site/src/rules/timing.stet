@@ -3,6 +3,7 @@ import ./costs { Bill }
 import ./days { Day }
 import ./fleet { Money, Settings, Wave }
 import ./past { have_same_past }
+import ./placing
 import ./plan { Plan }
 import ./schedule
 
@@ -17,6 +18,8 @@ pub fn shifts(plan: Plan, wave: Wave) -> List<Shift> {
   claim every shift in result {
     is_quoted(shift, wave, costs.total(schedule.roll_out(plan)), plan.settings)
   }
+
+  claim every shift in result { is_borne_out(shift, plan) }
 
   now = costs.total(schedule.roll_out(plan))
   var found = List<Shift>(), trial = copy plan
@@ -46,6 +49,20 @@ spec fn is_quoted(shift: Shift, wave: Wave, now: Bill, settings: Settings) -> Bo
     and shift.wave.span.last - wave.span.last == shift.weeks * 7
     and shift.extra_cost.units == added_fees + settings.daily_risk.units * added_days
     and shift.phones_lost == now.replaced - shift.bill.replaced
+}
+
+// Once a move is made, the plan has the bill that was quoted. And the move says that it loses no
+// phones just if no batch then has fewer replaced.
+spec fn is_borne_out(shift: Shift, plan: Plan) -> Bool {
+  (before, after) =
+    (schedule.roll_out(plan), schedule.roll_out(placing.with_draft(plan, shift.wave)))
+  keeps_all = every batch, count in before.replaced {
+    after.replaced.get(batch) is some(it) and it >= count
+  }
+
+  after.plan.waves.has(shift.wave)
+    and shift.bill == costs.total(after)
+    and (shift.phones_lost <= 0) == keeps_all
 }
 
 // The nearest of a wave's moves that save the most, if any saves at all.
