@@ -55,7 +55,7 @@ These are proved for every plan, in site/src/rules.
 | Suggest waves keeps every wave that has begun, with its dates and size, and adds none that starts before today. It adds, drops and changes no handover before today. | suggestion.stet, past.stet |
 | No move is recommended for a wave that has begun, or that would start a wave before today. Making the move adds, drops and changes no handover before today. | timing.stet, past.stet |
 | A wave that's added by a button, or stretched to fit, adds, drops and changes no handover before today. | placing.stet, outcome.stet |
-| A move's price is the difference in fees and risk between its bill and the plan's. Of the priced moves that leave the past alone and lose no phones, the recommended one saves the most. | timing.stet |
+| A move's price is the difference that making it makes to the plan's fees and risk. The recommended move leaves no batch with fewer phones replaced. Of the priced moves that do that and leave the past alone, it saves the most. | timing.stet |
 
 **Where the proofs stop.** They're about the answers that the rules give, and don't rule out a panic in place of an answer. They don't cover what the page passes to the rules, such as today's date or the last day of a quarter, or how it shows their answers.
 
@@ -64,7 +64,7 @@ These are proved for every plan, in site/src/rules.
 **Only tested.**
 
 - Which waves are suggested, that a kept wave loses no phones, and that suggesting twice changes nothing more.
-- Which moves are priced, and that a move's bill is the one that the plan has after it.
+- Which moves are priced.
 - A selected wave's picks and the reason given for its shortfall, the ribbons, the desk's chart, and how many of the phones in use on a day still get updates.
 - Dragging, stretching to fit, the list of what needs attention, files and undo.
 - What the page shows. Page tests compare its figures and drawings with answers worked out by hand.

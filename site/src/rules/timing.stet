@@ -10,7 +10,7 @@ import ./schedule
 pub const weeks_each_way = 26
 
 // `bill` is the whole plan's. `extra_cost` is what the move adds to its exit fees and its risk, and
-// `phones_lost` is how many fewer phones it would replace.
+// `phones_lost` counts the phones that are replaced now, and then wouldn't be.
 pub data Shift { weeks: Int, wave: Wave, bill: Bill, extra_cost: Money, phones_lost: Int }
 
 // Weeks at which the wave would leave the calendar or overlap another are left out.
@@ -21,23 +21,35 @@ pub fn shifts(plan: Plan, wave: Wave) -> List<Shift> {
 
   claim every shift in result { is_borne_out(shift, plan) }
 
-  now = costs.total(schedule.roll_out(plan))
-  var found = List<Shift>(), trial = copy plan
+  before = schedule.roll_out(plan)
+  now = costs.total(before)
+  var found = List<Shift>()
   for weeks in -weeks_each_way..=weeks_each_way {
+    invariant every shift in found { is_borne_out(shift, plan) }
+
     moved = Wave { ..wave, span: wave.span.shifted(weeks * 7) }
-    trial.put_wave(moved) catch _ { continue }
-    bill = costs.total(schedule.roll_out(trial))
+    trial = placing.with_draft(plan, moved)
+    if not trial.waves.has(moved) { continue }
+
+    after = schedule.roll_out(trial)
+    bill = costs.total(after)
     extra_cost = bill.timing_cost(plan.settings) - now.timing_cost(plan.settings)
-    found.push(Shift {
-      weeks,
-      wave: moved,
-      bill,
-      extra_cost,
-      phones_lost: now.replaced - bill.replaced,
-    })
+    phones_lost = count_lost(before.replaced, after.replaced)
+    found.push(Shift { weeks, wave: moved, bill, extra_cost, phones_lost })
   }
 
   found
+}
+
+// One batch's gain doesn't make up for another's loss.
+fn count_lost(before: [Int], after: [Int]) -> Int {
+  require before.size == after.size
+  claim result == range_list(0, before.size).sum(batch => max(before[batch] - after[batch], 0))
+  claim (result <= 0) == every batch, count in before { after[batch] >= count }
+
+  var lost = 0
+  for batch, count in before { lost += max(count - after[batch], 0) }
+  lost
 }
 
 // A move changes only its wave's dates, and its price is the difference between two bills.
@@ -48,7 +60,6 @@ spec fn is_quoted(shift: Shift, wave: Wave, now: Bill, settings: Settings) -> Bo
     and shift.wave.span.first - wave.span.first == shift.weeks * 7
     and shift.wave.span.last - wave.span.last == shift.weeks * 7
     and shift.extra_cost.units == added_fees + settings.daily_risk.units * added_days
-    and shift.phones_lost == now.replaced - shift.bill.replaced
 }
 
 // Once a move is made, the plan has the bill that was quoted. And the move says that it loses no
@@ -62,6 +73,7 @@ spec fn is_borne_out(shift: Shift, plan: Plan) -> Bool {
 
   after.plan.waves.has(shift.wave)
     and shift.bill == costs.total(after)
+    and shift.phones_lost == count_lost(before.replaced, after.replaced)
     and (shift.phones_lost <= 0) == keeps_all
 }
 
