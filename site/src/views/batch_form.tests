@@ -76,3 +76,27 @@ test "deleting a department's last batch takes its wave, and Undo brings both ba
   tab.click("Undo")
   expect stored_plan(tab) == small_plan()
 }
+
+fn move_to(tab: BrowserTab, model: Str, department: Str) {
+  tab.click("Edit {model}")
+  tab.type("Department", department)
+  tab.click("Save")
+}
+
+test "a department that's renamed a batch at a time keeps its wave" {
+  set_time_limit(2m)
+  tab = open_with(small_plan())
+  move_to(tab, "Birch", "Field")
+  move_to(tab, "Alder", "Field")
+  expect headline(tab) == ["15 of 24", "$5,980", "$80", "92", "6"]
+  expect tab.count(css(".toast")) == 0
+}
+
+test "the page says so when an edit costs a department its waves" {
+  set_time_limit(2m)
+  tab = open_with(small_plan())
+  move_to(tab, "Cedar", "Sales")
+  expect tab.is_visible(
+    "Depot has no phones left, so its waves were deleted. Undo brings them back."
+  )
+}

@@ -38,6 +38,13 @@ test "opening a sheet twice doesn't count its phones twice" {
   expect headline(tab) == ["10 of 12", "$1,000", "$0", "0", "5"]
 }
 
+test "a sheet keeps a department's waves, even if it writes the name in capitals" {
+  set_time_limit(2m)
+  tab = open_with(small_plan())
+  drop(tab, "fleet.csv", sheet.replace("Sales", "SALES"))
+  expect headline(tab)[0] == "10 of 12" and tab.is_visible("SALES wave 1")
+}
+
 test "a bad sheet changes nothing, and the page says where it's wrong" {
   tab = open_with(small_plan())
   drop(tab, "fleet.csv", sheet.replace(";12;", ";twelve;"))
