@@ -76,6 +76,7 @@ pub fn Plan.new_batch_id(self) -> Int {
 
 pub fn Plan.set_settings(edit self, settings: Settings) {
   claim if fails { identical(self, old self) } else { @settings == settings }
+  claim @waves == old @waves and @batches == old @batches
 
   if not @waves.all(wave => settings.calendar().covers(wave.span)) { fail Refusal.outside_calendar }
   @settings = settings
@@ -84,6 +85,7 @@ pub fn Plan.set_settings(edit self, settings: Settings) {
 // Adds a wave, or replaces the one that has its id.
 pub fn Plan.put_wave(edit self, wave: Wave) {
   claim if fails { identical(self, old self) } else { @waves.has(wave) }
+  claim every it in old @waves { it.id == wave.id or @waves.has(it) }
 
   // Any wave that fits is accepted.
   claim succeeds
@@ -102,7 +104,11 @@ pub fn Plan.put_wave(edit self, wave: Wave) {
   }
 }
 
-pub fn Plan.remove_wave(edit self, id: Int) { @waves.retain(wave => wave.id != id) }
+pub fn Plan.remove_wave(edit self, id: Int) {
+  claim every it in old @waves { @waves.has(it) == (it.id != id) }
+
+  @waves.retain(wave => wave.id != id)
+}
 
 pub fn Plan.remove_waves_not_begun(edit self, today: Day) {
   @waves.retain(wave => wave.has_begun(today))
@@ -113,6 +119,14 @@ pub fn Plan.put_batch(edit self, entered: Batch) {
   // Its phones go in as they were entered, and no other batch is added, lost or changed.
   claim any it in @batches { it == Batch { ..entered, department: it.department } }
   claim have_same_others(old @batches, @batches, entered.id)
+
+  // A department's waves follow its last batch, unless that joins one with waves of its own.
+  claim keeps_waves(old @waves, @waves, @batches)
+  claim every home in @batches {
+    if home.id == entered.id and every it in old @waves { it.department != home.department } {
+      every it in old @waves { @waves.has(it) or @waves.has(Wave { ..it, department: home.department }) }
+    }
+  }
 
   batch = Batch { ..entered, department: @known_spelling(entered) }
   index = @batches.find_where(other => other.id == batch.id) else return @batches.push(batch)
@@ -139,6 +153,7 @@ pub fn Plan.put_batch(edit self, entered: Batch) {
 pub fn Plan.remove_batch(edit self, id: Int) {
   claim every it in @batches { it.id != id }
   claim have_same_others(old @batches, @batches, id)
+  claim keeps_waves(old @waves, @waves, @batches)
 
   @batches.retain(batch => batch.id != id)
   @waves = waves_with_phones(@waves, @batches)
@@ -146,6 +161,11 @@ pub fn Plan.remove_batch(edit self, id: Int) {
 
 spec fn have_same_others(a: [Batch], b: [Batch], id: Int) -> Bool {
   (every it in a { it.id == id or b.has(it) }) and (every it in b { it.id == id or a.has(it) })
+}
+
+// A wave stays as it was for as long as its department has phones.
+spec fn keeps_waves(before: [Wave], after: [Wave], batches: [Batch]) -> Bool {
+  every wave in before { after.has(wave) or every it in batches { it.department != wave.department } }
 }
 
 // Someone who types "sales" means the department that's already there as "Sales".

@@ -1,10 +1,35 @@
 import ./fixtures { small_plan }
 import ./schedule
+import ./sketches { Midway }
 
 test "batches read back as they were written, whatever they're called" {
   var plan = small_plan()
   plan.put_batch(Batch { ..plan.batches[0], model: each("Birch", `6.1", black`, "=1+1") })
   expect with_batches_from(plan, batches_csv(plan)) == plan
+}
+
+type Spelling = same | capitals | padded
+
+test "a plan's own sheet changes no handover, however it spells each department" (
+  midway: Midway,
+  spellings: List<Spelling>,
+) {
+  plan = midway.plan()
+  if plan.batches.is_empty() { return }
+
+  var rows = batches_csv(plan).lines().map(it => "{it}")
+  for index, batch in plan.batches {
+    name = match spellings.get(index) else :same {
+      :same => "{batch.department}"
+      :capitals => batch.department.upper_ascii()
+      :padded => " {batch.department}\u{a0}"
+    }
+
+    rows[index + 1] = rows[index + 1].replace(batch.department, name)
+  }
+
+  reopened = with_batches_from(plan, rows.join("\n"))
+  expect schedule.roll_out(reopened).handovers == schedule.roll_out(plan).handovers
 }
 
 test "a sheet with one bad cell is refused whole" {
