@@ -52,6 +52,7 @@ These are proved for every plan, in site/src/rules.
 | The list of handovers has a row for each, with its date, phones, fees, spares and their stay. | diary.stet |
 | Working days are Monday to Friday. Quarters are the calendar's, with no gap or overlap. The months left on a contract are the fewest that reach its end. | days.stet |
 | A department's waves never overlap, or leave the calendar, and any wave that fits is accepted. Adding, editing or deleting a batch changes no other batch. | plan.stet |
+| Editing a batch, another wave or the assumptions never changes or loses a wave whose department still has phones. | plan.stet |
 | Suggest waves keeps every wave that has begun, with its dates and size, and adds none that starts before today. It adds, drops and changes no handover before today. | suggestion.stet, past.stet |
 | No move is recommended for a wave that has begun, or that would start a wave before today. Making the move adds, drops and changes no handover before today. | timing.stet, past.stet |
 | A wave that's added by a button, or stretched to fit, adds, drops and changes no handover before today. | placing.stet, outcome.stet |
@@ -73,7 +74,7 @@ Tests also compare the schedule, the bills and the pool with a plain version tha
 
 ## What the brief left open
 
-- A batch belongs to one department, so phones that several share are entered as a batch for each. A department's waves go with its last batch.
+- A batch belongs to one department, so phones that several share are entered as a batch for each. A department's waves are deleted with its last batch. If that batch moves to another department, as in a rename, they follow it, unless that one has waves of its own. Names that differ only in case are one department, in a CSV file too.
 - All waves share one help desk, which works from Monday to Friday and has no holidays. A wave spreads its phones evenly over its working days. When the desk is full, the most urgent phones go first, and the other waves catch up if they can. A tie goes to the contract that ends first.
 - The exit fee is charged per phone, for each month or part of one until the contract ends. There's none on the end date. The fee and the new phone are paid for on the day of the handover.
 - A phone is unsupported from the day after its last update, up to and including the day of its handover. Only the calendar's days count, and it's at most four years long. The price of those days is never added to the spending.

@@ -124,19 +124,23 @@ pub fn Plan.put_batch(edit self, entered: Batch) {
   claim keeps_waves(old @waves, @waves, @batches)
   claim every home in @batches {
     if home.id == entered.id and every it in old @waves { it.department != home.department } {
-      every it in old @waves { @waves.has(it) or @waves.has(Wave { ..it, department: home.department }) }
+      every it in old @waves {
+        @waves.has(it) or @waves.has(Wave { ..it, department: home.department })
+      }
     }
   }
 
-  batch = Batch { ..entered, department: @known_spelling(entered) }
+  batch = Batch {
+    ..entered,
+    department: @known_spelling(entered.department, ignoring: entered.id) else entered.department,
+  }
+
   index = @batches.find_where(other => other.id == batch.id) else return @batches.push(batch)
 
-  // Giving a department's only batch a new department is a rename, so the waves follow it.
+  // A department is renamed a batch at a time, so its waves follow the last one.
   former = copy @batches[index].department
-  is_rename = @batches.all(
-    other => other.id == batch.id
-      or (other.department != former and other.department != batch.department)
-  )
+  is_rename = @batches.all(other => other.id == batch.id or other.department != former)
+    and @waves.all(wave => wave.department != batch.department)
   if is_rename {
     @waves = @waves.map(wave => if wave.department == former {
       Wave { ..wave, department: batch.department }
@@ -165,19 +169,22 @@ spec fn have_same_others(a: [Batch], b: [Batch], id: Int) -> Bool {
 
 // A wave stays as it was for as long as its department has phones.
 spec fn keeps_waves(before: [Wave], after: [Wave], batches: [Batch]) -> Bool {
-  every wave in before { after.has(wave) or every it in batches { it.department != wave.department } }
+  every wave in before {
+    after.has(wave) or every it in batches { it.department != wave.department }
+  }
 }
 
-// Someone who types "sales" means the department that's already there as "Sales".
-fn Plan.known_spelling(self, batch: Batch) -> Name {
-  name_key = unicode.name_key(batch.department)
+// Someone who types "sales" means the department that's already there as "Sales". `ignoring` is the
+// id of a batch whose spelling doesn't count.
+pub fn Plan.known_spelling(self, department: Str, ignoring: Int? = none) -> Name? {
+  name_key = unicode.name_key(department)
   for other in @batches {
-    if other.id != batch.id and unicode.name_key(other.department) == name_key {
+    if other.id != ignoring and unicode.name_key(other.department) == name_key {
       return other.department
     }
   }
 
-  batch.department
+  none
 }
 
 fn waves_with_phones(waves: [Wave], batches: [Batch]) -> List<Wave> {

@@ -3,7 +3,7 @@ import csv
 import time
 import ./days { EnteredDay }
 import ./diary
-import ./fleet { Batch, Count, Name, Percent, Price }
+import ./fleet { Batch, Count, Name, Percent, Price, Wave }
 import ./plan { Plan }
 import ./rollout { Rollout }
 
@@ -65,7 +65,10 @@ pub fn with_batches_from(plan: Plan, sheet: Str) -> Plan {
   var next = Plan(plan.settings)
   for index, line in lines { next.put_batch(line.batch(index + 1)) }
   for wave in plan.waves {
-    next.put_wave(wave) catch _ { continue }
+    department = next.known_spelling(wave.department) else continue
+    next.put_wave(Wave { ..wave, department }) catch refusal {
+      fail Unreadable { reason: refusal.reason }
+    }
   }
 
   next

@@ -1,3 +1,4 @@
+import json
 import ./fixtures { small_plan }
 import ./schedule
 import ./sketches { Midway }
@@ -30,6 +31,14 @@ test "a plan's own sheet changes no handover, however it spells each department"
 
   reopened = with_batches_from(plan, rows.join("\n"))
   expect schedule.roll_out(reopened).handovers == schedule.roll_out(plan).handovers
+}
+
+// Only a plan's file that was edited by hand can have both spellings.
+test "a sheet is refused if it would join two departments whose waves overlap" {
+  var plan = small_plan()
+  plan.put_wave(Wave { ..plan.waves[1], span: plan.waves[0].span })
+  edited = json.decode<Plan>(json.encode(plan).replace("Depot", "SALES"))
+  expect with_batches_from(edited, batches_csv(edited)) fails Unreadable { .. }
 }
 
 test "a sheet with one bad cell is refused whole" {

@@ -10,7 +10,15 @@ pub var form = Form.closed
 pub fn show_form(next: Form) { @form = next }
 
 pub fn save(batch: Batch) {
+  before = copy saved.current.waves
   saved.change((edit plan) => plan.put_batch(batch))
+  if before.first_where(it => saved.current.wave(it.id) is none) is some(lost) {
+    toasts.show(
+      "{lost.department} has no phones left, so its waves were deleted. Undo brings them back.",
+      kind: :warning,
+    )
+  }
+
   @form = :closed
 }
 
