@@ -1,4 +1,4 @@
-import test_tabs { css }
+import test_tabs { css, open_tab }
 import ../pages { headline, open_with, stored_plan }
 import ../rules/fixtures { small_plan }
 
@@ -27,4 +27,17 @@ test "a calendar is refused if it's backward, too long or cuts off a wave" {
   tab.type("Calendar ends", each("2026-12-31", "2031-01-01", "2027-05-31"))
   tab.click("Save")
   expect tab.count(css("dialog .problem")) == 1 and stored_plan(tab) == small_plan()
+}
+
+test "a form that's left open doesn't take back what another tab has assumed" {
+  tab = open_with(small_plan())
+  tab.click("Assumptions")
+  other = open_tab("/")
+  other.click("Assumptions")
+  other.type("Days to wipe a phone", "14")
+  other.click("Save")
+  tab.type("Spares wanted", "3")
+  tab.click("Save")
+  expect stored_plan(tab).settings.wipe_days == 14
+  expect tab.has_text(css("dialog .problem"), "another tab") and tab.value("Spares wanted") == "3"
 }

@@ -1,4 +1,4 @@
-import test_tabs { BrowserTab, css }
+import test_tabs { BrowserTab, css, open_tab }
 import ../pages { cells, headline, open_with, stored_plan }
 import ../rules/fixtures { day, small_plan }
 
@@ -99,4 +99,14 @@ test "the page says so when an edit costs a department its waves" {
   expect tab.is_visible(
     "Depot has no phones left, so its waves were deleted. Undo brings them back."
   )
+}
+
+test "a form that's left open doesn't delete a batch of another tab's new plan" {
+  tab = open_with(small_plan())
+  tab.click("Edit Cedar")
+  other = open_tab("/")
+  other.click("File")
+  other.click("Load the example")
+  tab.click("Delete batch")
+  expect headline(other)[0] == "660 of 696"
 }
