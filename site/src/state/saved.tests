@@ -1,6 +1,8 @@
+import json
 import test_tabs { BrowserTab, wait }
-import ../pages { open_with, stored_plan, stored_waves }
-import ../rules/fixtures { phones, wave, year_plan }
+import ../pages { headline, open_with, stored_plan, stored_waves }
+import ../rules/fixtures { phones, small_fleet, small_plan, wave, year_plan }
+import ../rules/fleet { Batch, Settings }
 
 with test_tabs
 
@@ -56,4 +58,49 @@ test "a press just after midnight doesn't add a wave that began yesterday" {
   tab = just_after_midnight(year_plan([phones("Sales", 4, "2027-09-30")], []))
   tab.click("Add a wave for Sales")
   expect stored_waves(tab) == ["2027-03-02 2027-03-02 4"]
+}
+
+// The small plan with other assumptions, other batches and more waves.
+fn from_another_tab() -> Plan {
+  var plan = small_plan()
+  plan.set_settings(Settings { ..plan.settings, wipe_days: 14 })
+  for batch in copy plan.batches { plan.put_batch(Batch { ..batch, count: batch.count + 1 }) }
+  plan.put_wave(wave(3, "Sales", "2027-01-04", "2027-01-08", 2))
+  plan.put_wave(wave(4, "Depot", "2027-01-04", "2027-01-08", 2))
+  plan
+}
+
+// A tab that's busy or asleep may get a press before it hears of another's save.
+test "no press takes back what another tab has saved, whether or not this one has heard of it" {
+  set_time_limit(3m)
+  (opened, pressed) = each(
+    ("Assumptions", "Save"),
+    ("Edit Cedar", "Save"),
+    ("Edit Cedar", "Delete batch"),
+    ("Open Sales wave 1", "Apply"),
+    ("Open Sales wave 1", "Add a wave for Depot"),
+    ("Add a wave for Sales", "Undo"),
+    ("Undo", "Redo"),
+  )
+  (tab, theirs) = (open_with(small_plan()), from_another_tab())
+  tab.click("Add a wave for Depot")
+  tab.click("Close")
+  tab.click(opened)
+  tab.store(:local, "plan", json.encode(theirs), is_heard: each(true, false))
+  tab.click(pressed)
+
+  plan = stored_plan(tab)
+  expect plan.settings == theirs.settings and plan.batches == theirs.batches
+  expect theirs.waves.all(it => plan.waves.has(it))
+}
+
+test "changes that can't be saved stay on the page, and are saved with the next one that can" {
+  tab = open_with(small_fleet())
+  tab.set_storage_full(true)
+  tab.click("Add a wave for Depot")
+  tab.click("Add a wave for Sales")
+  expect headline(tab)[0] == "14 of 24"
+  tab.set_storage_full(false)
+  tab.click("Add a wave for Sales")
+  expect stored_waves(tab).size == 3
 }
