@@ -20,7 +20,7 @@ The page opens on a made-up fleet. For your own, choose **File**, then **Start a
 - **Assumptions** has the desk's daily limit, the wiping time, the budget and the price of a day unsupported. **File** downloads the plan, the batches or the list of handovers.
 - **On a phone,** the rows of Batches, Quarters and Handovers are cards, with each column's name beside its value.
 
-Changes can be undone until the page is reloaded or another tab changes the plan.
+Changes can be undone until the page is reloaded or another tab changes the plan. If another tab changes a batch or the assumptions while their form is open here, the form says so and changes nothing.
 
 ## Once the rollout has begun
 

@@ -23,12 +23,16 @@ pub live can_redo = @history.can_redo()
 task follow_date {
   loop {
     await sleep(1m)
-    check_date()
+    @today = day_on_clock()
   }
 }
 
-// Timers stop while a laptop sleeps, so call this before a change that has to leave the past alone.
-pub fn check_date() { @today = day_on_clock() }
+// A tab that was busy or asleep may not have heard of the date, or of another tab's save. So call
+// this before reading either to decide on a change.
+pub fn catch_up() {
+  @today = day_on_clock()
+  @slot.read_again()
+}
 
 fn day_on_clock() -> Day {
   (locale.local_date(Clock.now()) else panic("the clock has no date")).day_number()
@@ -36,17 +40,20 @@ fn day_on_clock() -> Day {
 
 // A change that fails is dropped whole.
 pub fn change<E>(make_change: fn(edit Plan) fails E) {
+  catch_up()
   var next = copy @current
   @history.change(edit next, make_change)
   if next != @current { @slot.set(next) }
 }
 
 pub fn undo_change() {
+  catch_up()
   var earlier = copy @current
   if @history.undo(edit earlier) { @slot.set(earlier) }
 }
 
 pub fn redo_change() {
+  catch_up()
   var later = copy @current
   if @history.redo(edit later) { @slot.set(later) }
 }

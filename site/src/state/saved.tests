@@ -86,8 +86,13 @@ test "no press takes back what another tab has saved, whether or not this one ha
   tab.click("Add a wave for Depot")
   tab.click("Close")
   tab.click(opened)
-  tab.store(:local, "plan", json.encode(theirs), is_heard: each(true, false))
-  tab.click(pressed)
+  is_heard = each(true, false)
+  tab.store(:local, "plan", json.encode(theirs), is_heard: is_heard)
+  if is_heard and pressed is ("Undo" | "Redo") {
+    expect tab.is_disabled(pressed)
+  } else {
+    tab.click(pressed)
+  }
 
   plan = stored_plan(tab)
   expect plan.settings == theirs.settings and plan.batches == theirs.batches

@@ -23,7 +23,7 @@ pub fn put(wave: Wave) {
 }
 
 pub fn add(department: Str) {
-  saved.check_date()
+  saved.catch_up()
   match placing.proposed(saved.current, department, saved.today) {
     some(wave) => put(wave)
     none => toasts.show("{department} has no room for a wave from today on.", kind: :warning)
@@ -37,7 +37,7 @@ pub fn nudge(wave: Wave, grip: Grip, workdays: Int) {
 pub fn remove(id: Int) { saved.change((edit plan) => plan.remove_wave(id)) }
 
 pub fn stretch_to_fit(wave: Wave) {
-  saved.check_date()
+  saved.catch_up()
   match outcome.stretched_to_fit(saved.current, wave, saved.today) {
     some(longer) => put(longer)
     none => toasts.show(
@@ -48,7 +48,7 @@ pub fn stretch_to_fit(wave: Wave) {
 }
 
 pub fn take_advice(moved: Wave) {
-  saved.check_date()
+  saved.catch_up()
   today = saved.today
   saved.change((edit plan) => timing.follow_advice(edit plan, moved, today)) catch refusal {
     toasts.show(refusal.reason, kind: :warning)
@@ -56,7 +56,7 @@ pub fn take_advice(moved: Wave) {
 }
 
 pub fn suggest() {
-  saved.check_date()
+  saved.catch_up()
   today = saved.today
   saved.change((edit plan) => suggestion.redraw(edit plan, today))
   select(none)

@@ -14,6 +14,7 @@ pub view Assumptions(on.close) {
   var daily_risk: Price? = saved.current.settings.daily_risk
   var budget: Budget? = saved.current.settings.quarterly_budget
   var currency = saved.current.settings.currency
+  var original = saved.current.settings
   var problem = ""
 
   // The fields check themselves, so this is none only if the two dates don't make a calendar.
@@ -33,6 +34,12 @@ pub view Assumptions(on.close) {
   }
 
   fn save() {
+    saved.catch_up()
+    if saved.current.settings != @original {
+      @problem = "These were changed in another tab. Cancel, and open them again."
+      return
+    }
+
     settings = entered() else {
       @problem = "The calendar has to end after it starts, and within four years."
       return

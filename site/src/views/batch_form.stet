@@ -24,7 +24,7 @@ view BatchForm(original: Batch?) {
   var monthly_fee: Price? = original?.monthly_fee
   var new_price: Price? = original?.new_price
   var usable_percent: Percent? = original?.usable_percent else 70
-  var is_refused = false
+  var problem = ""
 
   live title = if original is none { "Add a batch" } else { "Edit batch" }
   live departments = saved.current.departments()
@@ -44,12 +44,25 @@ view BatchForm(original: Batch?) {
     }
   }
 
+  // By now, the batch's id may even belong to a different one.
+  fn check_unchanged() -> Bool {
+    saved.catch_up()
+    if saved.current.batches.has(original else return true) { return true }
+    @problem = "This batch was changed in another tab. Cancel, and open it again."
+    false
+  }
+
+  fn save() {
+    if not check_unchanged() { return }
+    match entered() {
+      some(batch) => batches.save(batch)
+      none => @problem = "Give the model and the department a short name each."
+    }
+  }
+
   // This kind of dialog ignores a stray click outside it, which would lose what was typed.
   <dialog.AlertDialog aria-label={@title} on.close={batches.show_form(:closed)}>
-    <form
-      class="fields"
-      on.submit={if entered() is some(batch) { batches.save(batch) } else { @is_refused = true }}
-    >
+    <form class="fields" on.submit={save()}>
       <h2>{@title}</h2>
       <label>"Model" <input required maxlength="40" value={edit @model}/></label>
       <label>
@@ -77,12 +90,14 @@ view BatchForm(original: Batch?) {
       <label>
         "Price of a new phone" <input inputmode="decimal" required value={edit @new_price}/>
       </label>
-      if @is_refused {
-        <p class="problem" role="alert">"Give the model and the department a short name each."</p>
-      }
+      if not @problem.is_empty() { <p class="problem" role="alert">{@problem}</p> }
       <footer class="row">
         if original is some(batch) {
-          <button type="button" class="ghost danger" on.click={batches.remove(batch)}>
+          <button
+            type="button"
+            class="ghost danger"
+            on.click={if check_unchanged() { batches.remove(batch) }}
+          >
             "Delete batch"
           </button>
         }
