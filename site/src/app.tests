@@ -35,6 +35,14 @@ test "suggested waves leave no phone unsupported, and can be undone" {
   expect headline(tab)[0] == "15 of 24"
 }
 
+test "a wave can be added to a plan whose file has the largest id" {
+  var plan = small_fleet()
+  plan.put_wave(Wave { ..small_plan().waves[0], id: Int.max_value() })
+  tab = open_with(plan)
+  tab.click("Add a wave for Depot")
+  expect headline(tab)[0] == "18 of 24"
+}
+
 test "the page fits a phone, even when the calendar is zoomed in" {
   tab = open_tab("/")
   tab.resize(390, 800)

@@ -88,3 +88,7 @@ test "the example can be made in any month" {
   today = days.plus_months(20_826, each(0..24))
   expect example_plan(today).waves.size == waves.size
 }
+
+test "the example can be made when the clock has been reset to 1970 or 2000" {
+  expect example_plan(each(0, 10_957)).waves.size == waves.size
+}
