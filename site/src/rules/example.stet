@@ -92,3 +92,7 @@ test "the example can be made in any month" {
 test "the example can be made when the clock has been reset to 1970 or 2000" {
   expect example_plan(each(0, 10_957)).waves.size == waves.size
 }
+
+test "the example can be made whatever the clock says" (today: Day) {
+  expect example_plan(today).waves.size == waves.size
+}

@@ -1,4 +1,4 @@
-import ./fixtures { day, small_plan, wave }
+import ./fixtures { day, small_plan, span, wave }
 
 test "a wave is refused if it overlaps, leaves the calendar or has no department" {
   var plan = small_plan()
@@ -51,4 +51,19 @@ test "a plan reads back, unless it has been edited to break a rule" {
   expect json.try_decode<Plan>(saved.replace(`"id":2`, `"id":1`)) is none
   expect json.try_decode<Plan>(saved.replace(`"count":8`, `"count":0`)) is none
   expect json.try_decode<Plan>(saved.replace(`"last":`, `"last":9`)) is none
+}
+
+test "a new wave or batch replaces no other, whatever ids a file has given them" (ids: List<Int>) {
+  var plan = small_plan()
+  for index, id in ids[..min(ids.size, 20)] {
+    plan.put_batch(Batch { ..plan.batches[0], id })
+    plan.put_wave(Wave {
+      ..plan.waves[0],
+      id,
+      span: span("2027-01-04", "2027-01-04").shifted(index),
+    })
+  }
+
+  expect plan.wave(plan.new_wave_id()) is none
+  expect not plan.batches.any(it => it.id == plan.new_batch_id())
 }
