@@ -29,9 +29,12 @@ const waves: List<(Text, Int, Int, Count)> = [
   ("Sales", 66, 6, 60),
 ]
 
+// A device's clock can say anything. In 2001 to 2097, the example's dates can all be entered.
+const starting_days = Span { first: 11_323, last: 46_751 }
+
 // The calendar runs from the start of this month to the end of a quarter, about 18 months on.
 pub fn empty_plan(today: Day) -> Plan {
-  first_day = days.period_start(today, 1)
+  first_day = days.period_start(today.clamp(starting_days.first, starting_days.last), 1)
   last_day = days.period_start(days.plus_months(first_day, 20), 3) - 1
   Plan(Settings { first_day, last_day })
 }

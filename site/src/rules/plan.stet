@@ -66,12 +66,23 @@ pub fn Plan.wave_name(self, wave: Wave) -> Text {
   "{wave.department} wave {earlier + 1}"
 }
 
-pub fn Plan.new_wave_id(self) -> Int { (@waves.map(wave => wave.id).max() else 0) + 1 }
+pub fn Plan.new_wave_id(self) -> Int {
+  claim every wave in @waves { wave.id != result }
+
+  unused_id(@waves.map(wave => wave.id))
+}
 
 pub fn Plan.new_batch_id(self) -> Int {
   claim every batch in @batches { batch.id != result }
 
-  (@batches.map(batch => batch.id).max() else 0) + 1
+  unused_id(@batches.map(batch => batch.id))
+}
+
+// A file's ids can be any numbers, so there may be none after the largest.
+fn unused_id(ids: [Int]) -> Int {
+  var id: Int = ids.size + 1
+  while ids.has(id) { id += 1 }
+  id
 }
 
 pub fn Plan.set_settings(edit self, settings: Settings) {
