@@ -1,4 +1,4 @@
-import test_tabs { css }
+import test_tabs { css, wait }
 import ../pages { headline, open_with }
 import ../rules/fixtures { phones, small_plan, wave, year_plan }
 import ../rules/fleet { Settings }
@@ -13,6 +13,25 @@ test "moving a wave is priced both ways, and costs what was quoted" {
   expect tab.texts(css(".moves b")) == ["$40 more", "$256 more"]
   tab.click("4 weeks later: $256 more")
   expect headline(tab)[2..4] == ["$60", "230"]
+}
+
+test "the keyboard reaches the price of every week, and can choose one" {
+  tab = open_with(small_plan())
+  tab.press_in("Sales wave 1", "enter")
+  tab.press_in("Apply", "tab")
+  expect tab.is_focused("As planned")
+
+  tab.press("home")
+  for number in 1..=tab.count(css(".week")) {
+    expect tab.is_focused(css(".week:nth-child({number})"))
+    tab.press("right")
+  }
+
+  for _ in 0..8 { tab.press("left") }
+  wait(1s)
+  expect tab.texts(css("[role=tooltip]")) == ["4 weeks later: $256 more"]
+  tab.press("enter")
+  expect headline(tab)[2..4] == ["$60", "230"] and tab.is_focused("As planned")
 }
 
 // The tallest bar is 12 weeks later, with 474 phone-days, or $948.
