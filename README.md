@@ -15,7 +15,7 @@ The page opens on a made-up fleet. For your own, choose **File**, then **Start a
 
 - **Each batch is a ribbon:** amber under contract, green when it's free to replace, and red without updates. It thins as its phones go, so any solid red is time spent unsupported.
 - **Drag beside a department's name** to draw a wave, or press its + button. Drag a wave to move it, or an end to stretch it. The arrow keys move it by a week, and stretch it with Shift. Escape drops a drag.
-- **Select a wave** to set its size, and to see the phones that it picks and the price of moving it by up to half a year. A striped wave has fallen short. If the help desk is why, try **Stretch to fit**.
+- **Select a wave** to set its size, and to see the phones that it picks and the price of moving it by up to half a year. Point at a week for its price, or Tab to the chart and use the arrow keys. A striped wave has fallen short. If the help desk is why, try **Stretch to fit**.
 - **Suggest waves** redraws the waves that haven't begun, for security first and exit fees second. It ignores the budget and the spares, and isn't always the cheapest plan.
 - **Assumptions** has the desk's daily limit, the wiping time, the budget and the price of a day unsupported. **File** downloads the plan, the batches or the list of handovers.
 - **On a phone,** the rows of Batches, Quarters and Handovers are cards, with each column's name beside its value.

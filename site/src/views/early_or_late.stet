@@ -1,4 +1,5 @@
 // What it would cost to move the selected wave, week by week.
+import widgets/list_keys
 import ../rules/fleet { Money, Wave }
 import ../rules/timing { Shift, weeks_each_way }
 import ../state/figures
@@ -55,6 +56,20 @@ view Moves(wave: Wave) {
 
 // What the plan costs wherever this wave goes is taken off, to leave the part that a move changes.
 view Curve(shifts: [Shift]) {
+  // Tab comes to the planned week, and the arrow keys go to the others.
+  fn press_key(event: KeyEvent, from: Size) {
+    if event.alt or event.ctrl or event.meta { return }
+    move = list_keys.move_for(event.key, :row) else return
+    next = list_keys.item_after(move, from, shifts.size, :stop, _ => true) else return
+    Window.focus("week-{shifts[next].weeks}")
+    event.prevent_default()
+  }
+
+  fn choose(shift: Shift) {
+    waves.put(shift.wave)
+    Window.focus("week-0")
+  }
+
   settings = saved.current.settings
   fees = above_least(shifts.map(it => it.bill.exit_fees))
   risks = above_least(shifts.map(it => it.bill.risk(settings)))
@@ -68,12 +83,14 @@ view Curve(shifts: [Shift]) {
           class="plain week"
           class.now={shift.weeks == 0}
           class.crowded={shift.phones_lost > 0}
-          tabindex="-1"
+          id="week-{shift.weeks}"
+          tabindex={if shift.weeks == 0 { 0 } else { -1 }}
           aria-label={label}
           data-tip={label}
           style.left="{shapes.percent(shift.weeks + weeks_each_way, weeks_each_way * 2 + 1)}%"
           style.width="{shapes.percent(1, weeks_each_way * 2 + 1)}%"
-          on.click={waves.put(shift.wave)}
+          on.click={choose(shift)}
+          on.keydown={press_key(event, index)}
         >
           <span
             class="phase-unsupported"

@@ -19,7 +19,7 @@ test "the keyboard reaches the price of every week, and can choose one" {
   tab = open_with(small_plan())
   tab.press_in("Sales wave 1", "enter")
   tab.press_in("Apply", "tab")
-  expect tab.is_focused("As planned")
+  expect tab.is_focused(css(".week.now"))
 
   tab.press("home")
   for number in 1..=tab.count(css(".week")) {
@@ -31,7 +31,7 @@ test "the keyboard reaches the price of every week, and can choose one" {
   wait(1s)
   expect tab.texts(css("[role=tooltip]")) == ["4 weeks later: $256 more"]
   tab.press("enter")
-  expect headline(tab)[2..4] == ["$60", "230"] and tab.is_focused("As planned")
+  expect headline(tab)[2..4] == ["$60", "230"] and tab.is_focused(css(".week.now"))
 }
 
 // The tallest bar is 12 weeks later, with 474 phone-days, or $948.
