@@ -128,7 +128,11 @@ pub fn Plan.remove_waves_not_begun(edit self, today: Day) {
 // Adds a batch, or replaces the one that has its id.
 pub fn Plan.put_batch(edit self, entered: Batch) {
   // Its phones go in as they were entered, and no other batch is added, lost or changed.
-  claim any it in @batches { it == Batch { ..entered, department: it.department } }
+  claim any it in @batches {
+    it == Batch { ..entered, department: it.department }
+      and unicode.name_key(it.department) == unicode.name_key(entered.department)
+  }
+
   claim have_same_others(old @batches, @batches, entered.id)
 
   // A department's waves follow its last batch, unless that joins one with waves of its own.
