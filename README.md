@@ -9,14 +9,22 @@ It's written in Stet, whose pages are experimental. It has been tried only in Ch
     stet prove          # proves the claims
     stet release        # writes the site to site/dist
 
+## Questions for the owner
+
+1. **Should Suggest waves let batches share a day?** Each batch has the desk to itself, so many small ones can be late while it has room. Ten batches of 2 that are due tomorrow fit in one day at a desk of 20. Suggest waves spreads them over ten, and adds 92 phone-days unsupported. Sharing would change the suggestion where no wave has begun, which you asked to keep.
+2. **Should moves into the past be priced?** A wave that starts today can show "4 weeks earlier, $420 less", and choosing that books handovers that never happened. It's never the recommended move. Those weeks could be left out, but you asked for these prices to stay.
+3. **Should past handovers be fixed once they're made?** They're worked out afresh, so stretching a begun wave by hand, changing the desk's limit or adding a more urgent batch can change them. That's why a begun wave has no Stretch to fit. Fixing them would need a record of what happened.
+4. **May Stretch to fit crowd out another wave?** If its phones are more urgent, it can take all of another department's days. That wave is then shown as falling short. The button could refuse instead.
+5. **Should Spares gained count phones whose wiping ends after the calendar?** It does, so it can say 14 above "The pool stays empty".
+
 ## Using it
 
-The page opens on a made-up fleet. For your own, choose **File**, then **Start an empty plan**, and add batches or open a CSV file.
+The page opens on a made-up fleet. For your own, choose **File**, then **Start an empty plan**, and add batches or open a CSV file, whose prices need a decimal point and not a comma.
 
 - **Each batch is a ribbon:** amber under contract, green when it's free to replace, and red without updates. It thins as its phones go, so any solid red is time spent unsupported.
 - **Drag beside a department's name** to draw a wave, or press its + button. Drag a wave to move it, or an end to stretch it. The arrow keys move it by a week, and stretch it with Shift. Escape drops a drag.
 - **Select a wave** to set its size, and to see the phones that it picks and the price of moving it by up to half a year. Point at a week for its price, or Tab to the chart and use the arrow keys. A striped wave has fallen short. If the help desk is why, try **Stretch to fit**.
-- **Suggest waves** redraws the waves that haven't begun, for security first and exit fees second. It ignores the budget and the spares, and isn't always the cheapest plan.
+- **Suggest waves** redraws the waves that haven't begun, for security first and exit fees second. It gives no wave to a batch that has updates to the calendar's end, even if you had drawn one. It ignores the budget and the spares, and isn't always the cheapest plan or the safest.
 - **Assumptions** has the desk's daily limit, the wiping time, the budget and the price of a day unsupported. **File** downloads the plan, the batches or the list of handovers.
 - **On a phone,** the rows of Batches, Quarters and Handovers are cards, with each column's name beside its value.
 
@@ -67,7 +75,7 @@ These are proved for every plan, in site/src/rules.
 - Which waves are suggested, that a kept wave loses no phones, and that suggesting twice changes nothing more.
 - Which moves are priced.
 - A selected wave's picks and the reason given for its shortfall, the ribbons, the desk's chart, and how many of the phones in use on a day still get updates.
-- Dragging, stretching to fit, the list of what needs attention, files and undo.
+- Dragging, which dates an added or stretched wave gets, the list of what needs attention, files, undo and several tabs.
 - What the page shows. Page tests compare its figures and drawings with answers worked out by hand.
 
 Tests also compare the schedule, the bills and the pool with a plain version that follows each phone. They use generated plans, some in the middle of their rollout. Their calendars last two months or four years, start in any year from 2010 to 2090, and often cross a year's end or a February, with or without a leap day. They have up to eight batches, and two page tests have 120.
@@ -85,4 +93,4 @@ Tests also compare the schedule, the bills and the pool with a plain version tha
 
 site/src/rules has plain functions with no vars or views, site/src/state has what the page remembers, and site/src/views draws it. The longer proofs are in site/src/rules/proofs.
 
-It uses Stet's look, data tables, tabs, dialogs, menus, toasts, tooltips, shortcuts, combobox, uploads, icons and undo. Three parts were left. extra/zoomable scales a whole picture and takes its drags, while the calendar zooms only in time and needs the drags for waves. extra/sortable puts rows in order, and waves have dates instead. extra/panes fills a parent with resizable panes, and this page scrolls and restacks on a phone.
+It uses Stet's look, data tables, tabs, dialogs, menus, toasts, tooltips, shortcuts, list keys, combobox, uploads, icons and undo. Three parts were left. extra/zoomable scales a whole picture and takes its drags, while the calendar zooms only in time and needs the drags for waves. extra/sortable puts rows in order, and waves have dates instead. extra/panes fills a parent with resizable panes, and this page scrolls and restacks on a phone.
