@@ -1,6 +1,6 @@
 import time
 import ./days { Day, Span }
-import ./fleet { Batch, Count, Name, Settings, Wave }
+import ./fleet { Batch, Count, DailyLimit, Name, Settings, Wave }
 import ./plan { Plan }
 
 pub fn day(text: Str) -> Day {
@@ -93,9 +93,14 @@ pub fn phones(
   }
 }
 
-// The whole of 2027, with a desk that manages 4 a day.
-pub fn year_plan(batches: [Batch], waves: [Wave]) -> Plan {
-  var plan = Plan(Settings { first_day: day("2027-01-01"), last_day: day("2027-12-31") })
+// The same batch for each of several departments.
+pub fn in_departments(count: Size, batch: Batch) -> List<Batch> {
+  List.filled_by(count, index => Batch { ..batch, department: "Team {index + 1}" })
+}
+
+// The whole of 2027.
+pub fn year_plan(batches: [Batch], waves: [Wave], daily_limit: DailyLimit = 4) -> Plan {
+  var plan = Plan(Settings { first_day: day("2027-01-01"), last_day: day("2027-12-31"), daily_limit })
   for batch in batches { plan.put_batch(Batch { ..batch, id: plan.new_batch_id() }) }
   for drawn in waves { plan.put_wave(drawn) }
   plan

@@ -1,7 +1,9 @@
-// Suggest waves, partway through a rollout. Today is Monday 1 March 2027.
-import test_tabs
+// Suggest waves. Today is Monday 1 March 2027.
+import test_tabs { css }
 import ../pages { headline, open_with, stored_plan, stored_waves }
-import ../rules/fixtures { phones, wave, year_plan }
+import ../rules/fixtures { in_departments, phones, wave, year_plan }
+import ../rules/schedule
+import ../rules/timeline
 
 with test_tabs
 
@@ -51,4 +53,33 @@ test "a wave that starts today is redrawn" {
   tab.click("Suggest waves")
   expect stored_waves(tab) == ["2027-05-03 2027-05-07 20"]
   expect headline(tab) == ["20 of 20", "$6,000", "$0", "0", "14"]
+}
+
+test "small batches share a day, in one department or in several" {
+  batch = phones("Sales", 2, "2027-03-02")
+  batches = each(in_departments(10, batch), List.filled(10, batch))
+  tab = open_with(year_plan(batches, [], daily_limit: 20))
+  tab.click("Suggest waves")
+  expect headline(tab)[..4] == ["20 of 20", "$6,000", "$0", "0"]
+  expect tab.count(css(".all-clear")) == 1
+}
+
+test "batches share the one day that's free of fees and in time" {
+  batch = phones("Sales", 2, "2027-06-30", contract_end: "2027-06-30")
+  tab = open_with(year_plan(in_departments(10, batch), [], daily_limit: 20))
+  tab.click("Suggest waves")
+  expect headline(tab)[..4] == ["20 of 20", "$6,000", "$0", "0"]
+  expect stored_waves(tab) == List.filled(10, "2027-06-30 2027-06-30 2")
+}
+
+test "twenty departments that just fit fill the desk on every day" {
+  batches = in_departments(20, phones("Sales", 30, "2027-04-01"))
+  tab = open_with(year_plan(batches, [], daily_limit: 25))
+  tab.click("Suggest waves")
+  expect headline(tab)[..4] == ["600 of 600", "$180,000", "$0", "0"]
+  expect tab.count(css(".all-clear")) == 1
+
+  plan = stored_plan(tab)
+  expect timeline.desk_load(schedule.roll_out(plan)).filter(it => it > 0) == List.filled(24, 25)
+  expect plan.departments().all(it => plan.waves_of(it).size <= 2)
 }
