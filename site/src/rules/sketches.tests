@@ -104,6 +104,23 @@ pub fn Midway.plan(self) -> Plan {
   plan
 }
 
+// A plan whose batches' dates all fall within a few weeks of today, so that they compete for days.
+pub data Rush { midway: Midway, spread: Few, lead: Few }
+
+pub fn Rush.today(self) -> Day { @midway.today() }
+
+pub fn Rush.plan(self) -> Plan {
+  var plan = @midway.plan()
+  plan.set_settings(Settings { ..plan.settings, daily_limit: @midway.sketch.limit })
+  for index, batch in copy plan.batches {
+    drawn = @midway.sketch.batches[index]
+    support_end = @today() + @lead - 2 + drawn.support % @spread
+    plan.put_batch(Batch { ..batch, support_end, contract_end: support_end + 2 - drawn.contract % 16 })
+  }
+
+  plan
+}
+
 // The day, the wave's id and the batch of each phone that was handed over before today.
 pub fn history(plan: Plan, today: Day) -> List<(Day, Int, Size)> {
   follow_each_phone(plan)

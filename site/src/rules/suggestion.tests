@@ -1,7 +1,7 @@
 import ./costs
 import ./days { workday_number }
 import ./fixtures { day, phones, small_plan, wave, year_plan }
-import ./sketches { Midway, Offset, Sketch, follow_each_phone, history }
+import ./sketches { Midway, Offset, Phone, Rush, Sketch, follow_each_phone, history }
 import ./placing
 
 test "a wave that's over is kept, and its phones aren't planned again" {
@@ -178,6 +178,80 @@ test "waiting for contracts midway adds no day without updates" (midway: Midway)
 test "asking twice midway changes nothing more" (midway: Midway) {
   once = suggested(midway.plan(), midway.today())
   expect suggested(once, midway.today()) == once
+}
+
+test "where no wave has begun, a late phone waits only for a desk full of ones as urgent" (
+  rush: Rush,
+) {
+  var drawn = each(rush.plan(), rush.midway.plan())
+  today = rush.today()
+  for begun in drawn.waves.filter(it => it.span.first < today) { drawn.remove_wave(begun.id) }
+
+  plan = suggested(drawn, today)
+  (fleet_in_order, settings) = (follow_each_phone(plan), plan.settings)
+  for index, batch in plan.batches {
+    last = fleet_in_order.last_where(it => it.batch == index) else panic("a batch has phones")
+    if (last.replaced_on else settings.last_day) <= batch.support_end { continue }
+
+    as_urgent = fleet_in_order.filter(it => plan.batches[it.batch].urgency() <= batch.urgency())
+    for on in today..(last.replaced_on else settings.last_day + 1) {
+      if days.is_workday(on) {
+        expect as_urgent.count(it => it.replaced_on == on) == settings.daily_limit
+      }
+    }
+  }
+}
+
+// The phones that need a new wave, if there were no waves to fit them into. Each in turn takes the
+// first place that's left at the desk, after its department's kept wave and more urgent phones.
+fn one_by_one(plan: Plan, today: Day, waits_for_contracts: Bool) -> List<Phone> {
+  var kept = copy plan
+  for later in plan.waves.filter(it => it.span.first >= today) { kept.remove_wave(later.id) }
+
+  var next_day = Map<Text, Day>(), load = Map<Day, Int>(), placed = List<Phone>()
+  for it in kept.waves.sorted_by(it => it.span.last) { next_day[it.department] = it.span.last + 1 }
+
+  fleet_in_order = follow_each_phone(kept)
+  for on in fleet_in_order.filter_map(it => it.replaced_on) { load.get_or_insert(on, 0) += 1 }
+
+  for phone in fleet_in_order {
+    batch = plan.batches[phone.batch]
+    if phone.replaced_on is not none or batch.support_end >= plan.settings.last_day { continue }
+
+    var on = max(today, next_day.get(batch.department) else today)
+    if waits_for_contracts { on = max(on, batch.contract_end) }
+    while not days.is_workday(on) or load.get(on) == plan.settings.daily_limit { on += 1 }
+    load.get_or_insert(on, 0) += 1
+    next_day[batch.department] = on
+    placed.push(Phone {
+      ..phone,
+      replaced_on: if on <= plan.settings.last_day { on } else { none },
+    })
+  }
+
+  placed
+}
+
+fn days_late(plan: Plan, phone: Phone) -> Int {
+  max((phone.replaced_on else plan.settings.last_day) - plan.batches[phone.batch].support_end, 0)
+}
+
+test "no phone is late or pays a fee if the desk has room for them all one by one" (rush: Rush) {
+  today = rush.today()
+  plan = suggested(each(rush.plan(), rush.midway.plan()), today)
+  planned = follow_each_phone(plan)
+    .filter(it => not (it.wave is some(index) and plan.waves[index].span.first < today))
+
+  at_once = one_by_one(plan, today, false)
+  expect planned.sum(it => days_late(plan, it)) <= at_once.sum(it => days_late(plan, it))
+  expect planned.count(it => it.replaced_on is not none)
+    == at_once.count(it => it.replaced_on is not none)
+
+  if one_by_one(plan, today, true).all(it => days_late(plan, it) == 0) {
+    for phone in planned {
+      if phone.replaced_on is some(on) { expect on >= plan.batches[phone.batch].contract_end }
+    }
+  }
 }
 
 // A plain version of the suggestion for a desk that's all free, where the batches just take turns.
