@@ -11,7 +11,7 @@ It's written in Stet, whose pages are experimental. It has been tried only in Ch
 
 ## Questions for the owner
 
-1. **Should Suggest waves let batches share a day?** Each batch has the desk to itself, so many small ones can be late while it has room. Ten batches of 2 that are due tomorrow fit in one day at a desk of 20. Suggest waves spreads them over ten, and adds 92 phone-days unsupported. Sharing would change the suggestion where no wave has begun, which you asked to keep.
+1. **May a late batch that has the desk to itself get two waves?** You asked for one, and also that no late phone waits while the desk has room. Ten overdue phones at a desk of 4 have to go 4, 4 and 2, and one wave would give 4, 3 and 3. So they get waves of 8 and 2. One wave of 12 would do too, but would show as falling short.
 2. **Should moves into the past be priced?** A wave that starts today can show "4 weeks earlier, $420 less", and choosing that books handovers that never happened. It's never the recommended move. Those weeks could be left out, but you asked for these prices to stay.
 3. **Should past handovers be fixed once they're made?** They're worked out afresh, so stretching a begun wave by hand, changing the desk's limit or adding a more urgent batch can change them. That's why a begun wave has no Stretch to fit. Fixing them would need a record of what happened.
 4. **May Stretch to fit crowd out another wave?** If its phones are more urgent, it can take all of another department's days. That wave is then shown as falling short. The button could refuse instead.
@@ -24,11 +24,17 @@ The page opens on a made-up fleet. For your own, choose **File**, then **Start a
 - **Each batch is a ribbon:** amber under contract, green when it's free to replace, and red without updates. It thins as its phones go, so any solid red is time spent unsupported.
 - **Drag beside a department's name** to draw a wave, or press its + button. Drag a wave to move it, or an end to stretch it. The arrow keys move it by a week, and stretch it with Shift. Escape drops a drag.
 - **Select a wave** to set its size, and to see the phones that it picks and the price of moving it by up to half a year. Point at a week for its price, or Tab to the chart and use the arrow keys. A striped wave has fallen short. If the help desk is why, try **Stretch to fit**.
-- **Suggest waves** redraws the waves that haven't begun, for security first and exit fees second. It gives no wave to a batch that has updates to the calendar's end, even if you had drawn one. It ignores the budget and the spares, and isn't always the cheapest plan or the safest.
+- **Suggest waves** redraws the waves that haven't begun, for security first and exit fees second. It gives no wave to a batch that has updates to the calendar's end, even if you had drawn one. It ignores the budget and the spares, and isn't always the cheapest plan.
 - **Assumptions** has the desk's daily limit, the wiping time, the budget and the price of a day unsupported. **File** downloads the plan, the batches or the list of handovers.
 - **On a phone,** the rows of Batches, Quarters and Handovers are cards, with each column's name beside its value.
 
 Changes can be undone until the page is reloaded or another tab changes the plan. If another tab changes a batch or the assumptions while their form is open here, the form says so and changes nothing.
+
+## How suggested waves share the desk
+
+- Batches share days, within a department and across departments. Where no wave has begun, a phone is left without updates only if the desk is full of phones at least as urgent, on each working day from today on that it waits.
+- A batch waits for its contract to end unless that would make a phone later. If every phone can go in time and free of fees, in its department's order, none pays. So a less urgent batch may go first, or pause for another.
+- One wave may cover several of a department's batches. A batch gets several waves where one pace would make a phone later, looks like costing more in fees, or can't follow the room at the desk. One that's in time and has the desk to itself gets one.
 
 ## Once the rollout has begun
 
@@ -36,7 +42,7 @@ A wave has begun if its first day is before today. Today follows the device's cl
 
 - **Suggest waves** keeps every wave that has begun, with its dates and size, and redraws the others, including one that starts today. It never adds, drops or changes a handover dated before today, and pressing it again changes nothing more.
 - It plans only the phones that the kept waves won't replace. New waves start today or later, after their own department's kept wave, and never cost a kept wave any of its phones. The most urgent phones still go first on a full day, so a kept wave may have to catch up before it ends.
-- Other departments' waves run beside a kept wave, in the room that it leaves at the desk. A batch waits for room to go in one wave while there's time. Otherwise it gets a wave for each stretch of room, since a wave has one pace.
+- Other departments' waves run beside a kept wave, and share the room that it leaves at the desk. A batch waits for room to go in one wave while there's time, and that costs no fees. Otherwise it gets a wave for each stretch of room, since a wave has one pace.
 - **A wave that has begun has no priced moves,** so the move that the page recommends never changes a handover before today either. You can still drag, stretch, edit or delete it, to correct the plan.
 - **The + button, Add wave and Stretch to fit** use only today and later days. So a wave that's added may fall short, and one that has begun has no Stretch to fit. Stretching it by hand spreads all its phones afresh, over its past days too.
 
@@ -72,13 +78,13 @@ These are proved for every plan, in site/src/rules.
 
 **Only tested.**
 
-- Which waves are suggested, that a kept wave loses no phones, and that suggesting twice changes nothing more.
+- Which waves are suggested, including all the rules for sharing the desk, that a kept wave loses no phones, and that suggesting twice changes nothing more.
 - Which moves are priced.
 - A selected wave's picks and the reason given for its shortfall, the ribbons, the desk's chart, and how many of the phones in use on a day still get updates.
 - Dragging, which dates an added or stretched wave gets, the list of what needs attention, files, undo and several tabs.
 - What the page shows. Page tests compare its figures and drawings with answers worked out by hand.
 
-Tests also compare the schedule, the bills and the pool with a plain version that follows each phone. They use generated plans, some in the middle of their rollout. Their calendars last two months or four years, start in any year from 2010 to 2090, and often cross a year's end or a February, with or without a leap day. They have up to eight batches, and two page tests have 120.
+Tests also compare the schedule, the bills and the pool with a plain version that follows each phone. They use generated plans, some in the middle of their rollout. Their calendars last two months or four years, start in any year from 2010 to 2090, and often cross a year's end or a February, with or without a leap day. They have up to eight batches, and three page tests have 120 or 500. The suggestion's late days and fees are compared with placing the phones one by one.
 
 ## What the brief left open
 

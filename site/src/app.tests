@@ -1,7 +1,7 @@
 import test_tabs { css, open_tab }
 import ./pages { headline, open_with, stored_plan }
 import ./rules/days { Span }
-import ./rules/fixtures { day, small_fleet, small_plan }
+import ./rules/fixtures { day, in_departments, phones, small_fleet, small_plan, year_plan }
 import ./rules/fleet { Batch, Settings, Wave }
 import ./rules/plan { Plan }
 
@@ -98,4 +98,15 @@ test "a fleet of 18,000 phones is planned around ten slow waves that have begun"
   tab.click("Suggest waves")
   expect headline(tab)[0] == "18,000 of 18,000"
   expect stored_plan(tab).waves[..10] == plan.waves
+}
+
+// There are 200 working days from 1 March to 3 December.
+test "500 batches that just fit are all in time" {
+  set_time_limit(3m)
+  batches =
+    List.filled(25, phones("Sales", 10, "2027-12-03")).flat_map(it => in_departments(20, it))
+  tab = open_with(year_plan(batches, [], daily_limit: 25))
+  tab.click("Suggest waves")
+  expect headline(tab)[..4] == ["5,000 of 5,000", "$1,500,000", "$0", "0"]
+  expect tab.count(css(".all-clear")) == 1
 }

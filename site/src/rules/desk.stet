@@ -1,30 +1,31 @@
 // The room that the help desk has for new waves, from today to the end of the calendar. Its working
 // days are numbered from 0.
 import ./days { Day, Span, workday_number }
-import ./fleet { Count }
+import ./pacing { Step }
 import ./placing
 import ./rollout { Rollout }
 
-// `ends_wave` marks a wave's last handover, after which it can't count on catching up.
-data Workday { room: Int, ends_wave: Bool = false }
-
-// `free_from` has the day after each department's last wave.
 pub type Desk {
   pub readonly opening: Day,
-  workdays: List<Workday>,
-  free_from: Map<Text, Size> = Map(),
+  pub readonly limit: Int,
+  room: List<Int> = [],
+  open_days: List<Size> = [],          // These have some room, and let a search skip the rest.
+  wave_ends: Set<Size> = Set(),        // A kept wave has its last handover on each of these days.
+  free_from: Map<Text, Size> = Map(),  // This has the first day for each department's next phone.
 }
 
-// Room for one wave, from the working day `start` until just before `end`.
-pub data Booking { start: Size, end: Size, size: Count } where start < end
+// Some handovers on the working day with this number.
+pub data Booking { number: Size, count: Int } where count > 0
+
+// Some of a department's phones, which are late from the working day `deadline` on.
+pub data Request { department: Text, phones: Int, deadline: Size } where phones > 0
 
 pub fn Desk.new(rollout: Rollout, today: Day) -> Desk {
   claim result.opening >= today
 
   settings = rollout.plan.settings
-  var desk = Desk { opening: max(today, settings.first_day), workdays: [] }
-  desk.workdays =
-    List.filled(desk.number_of(settings.last_day + 1), Workday { room: settings.daily_limit })
+  var desk = Desk { opening: max(today, settings.first_day), limit: settings.daily_limit }
+  desk.room = List.filled(desk.number_of(settings.last_day + 1), desk.limit)
 
   for wave in rollout.plan.waves.sorted_by(it => it.span.last) {
     desk.free_from[wave.department] = desk.number_of(wave.span.last + 1)
@@ -34,89 +35,142 @@ pub fn Desk.new(rollout: Rollout, today: Day) -> Desk {
   for handover in reverse rollout.handovers {
     if handover.day < today { break }
     number = desk.number_of(handover.day)
-    desk.workdays[number].room -= handover.count
-    if not seen.has(handover.wave) { desk.workdays[number].ends_wave = true }
+    desk.room[number] -= handover.count
+    if not seen.has(handover.wave) { desk.wave_ends.add(number) }
     seen.add(handover.wave)
   }
 
+  desk.open_days = List.filled_by(desk.length(), it => Size(it)).filter(it => desk.room[it] > 0)
   desk
 }
 
-pub fn Desk.length(self) -> Size { @workdays.size }
+pub fn Desk.length(self) -> Size { @room.size }
 
 // How many of the desk's working days come before a day.
 pub fn Desk.number_of(self, day: Day) -> Size {
   workday_number(max(day, @opening)) - workday_number(@opening)
 }
 
-pub fn Desk.dates(self, booking: Booking) -> Span {
+pub fn Desk.dates(self, start: Size, length: Int) -> Span {
   claim result.first >= @opening
 
-  placing.workdays_from(workday_number(@opening) + booking.start, booking.end - booking.start)
+  placing.workdays_from(workday_number(@opening) + start, length)
 }
 
-// A new wave has to follow its department's others, which have the more urgent phones.
-pub fn Desk.earliest_start(self, department: Str) -> Size { @free_from.get(department) else 0 }
+// How many open days come before a day.
+fn Desk.open_before(self, number: Size) -> Size { @open_days.partition_point(it => it < number) }
 
-// The last day from which there's room for some phones before `end`. If there isn't one, they're
-// late already, and it's the first day.
-pub fn Desk.latest_start(self, phones: Int, end: Size) -> Size {
-  var start = end, room = 0
-  while start > 0 and room < phones {
-    start -= 1
-    room += @workdays[start].room
+// Gives the phones all the room that there is from a day on, until they're done or the calendar
+// ends. Any that would then be late go just before that day, as far as there's room.
+pub fn Desk.packed(self, request: Request, start: Size) -> List<Booking> {
+  earliest = @open_before(@free_from.get(request.department) else 0)
+  end = max(earliest, @open_before(request.deadline))
+  var first: Size = @open_before(start).clamp(earliest, end), room = 0, unused = 0
+  for number in @open_days[first..end] {
+    if room >= request.phones { break }
+    room += @room[number]
   }
 
-  start
+  while room < request.phones and first > earliest {
+    first -= 1
+    room += @room[@open_days[first]]
+
+    // A slow first day saves fees but takes a wave, and phones that share no day get just one.
+    has_company = room < (@open_days[end - 1] - @open_days[first] + 1) * @limit
+    if has_company { unused = max(room - request.phones, 0) }
+  }
+
+  @filled(request.phones, @open_days[first..], unused)
 }
 
-// Gives some phones all the room that there is from a day on, until they're done or the calendar
-// ends. A wave has one pace, so that takes several if the room changes on the way.
-pub fn Desk.book(edit self, department: Str, phones: Int, from: Size) -> List<Booking> {
-  claim @opening == old @opening
+// The same phones as in some packed bookings, with fewer of them on the first day.
+pub fn Desk.put_off(self, packed: [Booking], phones: Int) -> List<Booking> {
+  first = packed[0]
+  unused = @room[first.number] - first.count + phones
+  @filled(packed.sum(it => it.count), @open_days[@open_before(first.number)..], unused)
+}
 
+// Fills some days in order, but for `unused` places on the first.
+fn Desk.filled(self, phones: Int, numbers: [Size], unused: Int) -> List<Booking> {
   var bookings = List<Booking>(), left = phones
-  for start in max(from, @earliest_start(department))..@workdays.size {
+  for number in numbers {
     if left == 0 { break }
-    booking = @largest_wave(left, start) else continue
-    for number in booking.start..booking.end { @workdays[number].room = 0 }
-    @workdays[booking.end - 1].ends_wave = true
-    @free_from[department] = booking.end
-    left -= booking.size
-    bookings.push(booking)
+    count = min(left, @room[number] - (if bookings.is_empty() { unused } else { 0 }))
+    bookings.push(Booking { number, count })
+    left -= count
   }
 
   bookings
 }
 
-// The one wave that can start on a day and fill the room with the most of these phones.
-pub fn Desk.largest_wave(self, phones: Int, start: Size) -> Booking? {
-  if start >= @workdays.size or @workdays[start].room == 0 { return none }
+// The first wave from a day on that takes all the phones in time, in as few days as there's room
+// for.
+pub fn Desk.in_one_wave(self, request: Request, start: Size) -> List<Booking>? {
+  in_time = @open_days[..@open_before(request.deadline)]
+  var end = @open_before(start), room = 0
+  for first in @open_before(start)..in_time.size {
+    while room < request.phones {
+      room += @room[try in_time.get(end)]
+      end += 1
+    }
 
-  var end = start, room = 0
-  for workday in @workdays[start..] {
-    end += 1
-    room += workday.room
-    if room >= phones or workday.ends_wave { break }
+    if @spread(request.phones, in_time[first], in_time[end - 1]) is some(found) { return found }
+    room -= @room[in_time[first]]
   }
 
-  // This stops at one day, if not before.
-  while @workdays[end - 1].room == 0 or not keeps_up(@workdays[start..end], min(room, phones)) {
-    end -= 1
-    room -= @workdays[end].room
-  }
-
-  Booking { start, end, size: min(room, phones) }
+  none
 }
 
-// Whether a wave that's spread evenly over some days leaves nobody behind at its end. A full day is
-// made up for later, so it's enough that each run of its last days has room for its share.
-fn keeps_up(workdays: [Workday], size: Int) -> Bool {
-  var room = 0
-  for number, workday in reverse workdays {
-    room += workday.room
-    if room < size * (workdays.size - number) / workdays.size { return false }
+// A short last day takes a wave of its own, so this spreads the last two waves' phones as one.
+pub fn Desk.with_even_end(self, packed: [Booking]) -> List<Booking>? {
+  waves = pacing.waves(@steps(packed))
+  (start, _, _) = try waves.get(waves.size - 2)
+  (first, last) = (packed[0].number + start, packed[packed.size - 1].number)
+  phones = packed.filter(it => it.number >= first).sum(it => it.count)
+  packed.filter(it => it.number < first) + try @spread(phones, first, last)
+}
+
+// The handovers that a wave would have, unless it falls behind on a day when it mustn't.
+fn Desk.spread(self, phones: Int, first: Size, last: Size) -> List<Booking>? {
+  var bookings = List<Booking>(), done = 0
+  for number in first..=last {
+    due = (phones * (number - first + 1)).ceil_div(last - first + 1) - done
+    count = min(due, @room[number])
+    if count < due and (number == last or @wave_ends.has(number)) { return none }
+    if count > 0 { bookings.push(Booking { number, count }) }
+    done += count
   }
 
-  true
+  bookings
+}
+
+// A batch's days from its first handover to its last, before they're booked. A wave that asks for
+// more than the room may hold up a kept one, which can't catch up after its last handover.
+pub fn Desk.steps(self, bookings: [Booking]) -> List<Step> {
+  var steps = List<Step>(), left = bookings.sum(it => it.count)
+  for booking in bookings {
+    for number in bookings[0].number + steps.size..=booking.number {
+      count = if number == booking.number { booking.count } else { 0 }
+      left -= count
+      may_lag = count == @room[number] and not @wave_ends.has(number)
+      steps.push(Step { count, max_lag: if may_lag { left } else { 0 } })
+    }
+  }
+
+  steps
+}
+
+pub fn Desk.take_room(edit self, bookings: [Booking]) {
+  for it in bookings {
+    @room[it.number] -= it.count
+    if @room[it.number] == 0 { @open_days.remove(@open_before(it.number)) }
+  }
+}
+
+// A department's less urgent phones have to follow these, but can share their last day.
+pub fn Desk.book(edit self, department: Str, bookings: [Booking]) {
+  claim @opening == old @opening
+
+  @take_room(bookings)
+  if bookings.last() is some(last) { @free_from[department] = last.number }
 }

@@ -1,5 +1,5 @@
 import ./fixtures { day, phones, wave, year_plan }
-import ./fleet { Batch, Wave }
+import ./fleet { Batch, Count, Wave }
 import ./schedule
 import ./sketches { Midway, Offset, follow_each_phone }
 
@@ -10,23 +10,31 @@ fn beside_sales(last: Str, size: Count) -> Desk {
   Desk(schedule.roll_out(plan), day("2027-03-01"))
 }
 
+// Books the Depot's phones from a day on, and gives each wave's start, length and size.
+fn book_depot(edit desk: Desk, count: Count, from: Size) -> List<(Size, Size, Int)> {
+  desk.free_from["Depot"] = from
+  bookings = desk.packed(Request { department: "Depot", phones: count, deadline: 0 }, 0)
+  even = desk.with_even_end(bookings) else bookings
+  waves = pacing.waves(desk.steps(even))
+  desk.book("Depot", even)
+  waves.map(((start, length, size)) => (Size(even[0].number + start), length, size))
+}
+
 test "phones get a second, faster wave once the desk is free" {
   var desk = beside_sales("2027-03-12", 45)
-  expect desk.latest_start(60, 24) == 6
-  expect desk.book("Depot", 60, 0)
-    == [Booking { start: 0, end: 10, size: 10 }, Booking { start: 10, end: 23, size: 50 }]
+  expect desk.packed(Request { department: "Depot", phones: 60, deadline: 24 }, 24)[0].number == 6
+  expect book_depot(edit desk, 60, 0) == [(0, 10, 10), (10, 13, 50)]
 }
 
 test "room that comes only every other day is used" {
   var desk = beside_sales("2027-04-02", 105)
-  expect desk.book("Depot", 10, 0) == [Booking { start: 0, end: 19, size: 10 }]
+  expect book_depot(edit desk, 10, 0) == [(0, 19, 10)]
 }
 
-test "a booking goes around an earlier one, and stops at the calendar's end" {
+test "a booking uses what an earlier one leaves, and stops at the calendar's end" {
   var desk = beside_sales("2027-02-26", 20)
-  expect desk.book("Sales", 5, 216) == [Booking { start: 216, end: 218, size: 5 }]
-  expect desk.book("Depot", 99, 215)
-    == [Booking { start: 215, end: 216, size: 4 }, Booking { start: 218, end: 220, size: 8 }]
+  desk.book("Sales", [Booking { number: 216, count: 3 }, Booking { number: 217, count: 2 }])
+  expect book_depot(edit desk, 99, 215) == [(215, 1, 4), (216, 4, 11)]
 }
 
 test "booked waves use all the room, get their phones and cost no other wave any" (
@@ -45,13 +53,13 @@ test "booked waves use all the room, get their phones and cost no other wave any
   })
 
   var desk = Desk(schedule.roll_out(plan), today)
-  bookings = desk.book("Depot", count + 1, desk.number_of(today + from))
-  for booking in bookings {
+  waves = book_depot(edit desk, count + 1, desk.number_of(today + from))
+  for (start, length, size) in waves {
     plan.put_wave(Wave {
       id: plan.new_wave_id(),
       department: "Depot",
-      span: desk.dates(booking),
-      size: booking.size,
+      span: desk.dates(start, length),
+      size,
     })
   }
 
@@ -64,5 +72,5 @@ test "booked waves use all the room, get their phones and cost no other wave any
   rest = Span { first: today + from, last: settings.last_day }
   room = rest.workdays() * settings.daily_limit
     - before.count(it => it.replaced_on is some(on) and rest.has(on))
-  expect bookings.sum(it => it.size) == min(count + 1, room)
+  expect waves.sum(it => it.2) == min(count + 1, room)
 }

@@ -100,7 +100,8 @@ pub fn in_departments(count: Size, batch: Batch) -> List<Batch> {
 
 // The whole of 2027.
 pub fn year_plan(batches: [Batch], waves: [Wave], daily_limit: DailyLimit = 4) -> Plan {
-  var plan = Plan(Settings { first_day: day("2027-01-01"), last_day: day("2027-12-31"), daily_limit })
+  var plan =
+    Plan(Settings { first_day: day("2027-01-01"), last_day: day("2027-12-31"), daily_limit })
   for batch in batches { plan.put_batch(Batch { ..batch, id: plan.new_batch_id() }) }
   for drawn in waves { plan.put_wave(drawn) }
   plan

@@ -115,7 +115,11 @@ pub fn Rush.plan(self) -> Plan {
   for index, batch in copy plan.batches {
     drawn = @midway.sketch.batches[index]
     support_end = @today() + @lead - 2 + drawn.support % @spread
-    plan.put_batch(Batch { ..batch, support_end, contract_end: support_end + 2 - drawn.contract % 16 })
+    plan.put_batch(Batch {
+      ..batch,
+      support_end,
+      contract_end: support_end + 2 - drawn.contract % 16,
+    })
   }
 
   plan

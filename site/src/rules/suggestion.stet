@@ -1,20 +1,25 @@
 // A first draft of the waves, for the fleet manager to adjust.
+import ./costs
 import ./days { Day, Span }
-import ./desk { Booking, Desk }
+import ./desk { Booking, Desk, Request }
 import ./fleet { Batch, Count, Wave }
+import ./pacing { Step }
 import ./past { differ_only_from, have_same_past }
 import ./plan { Plan }
 import ./rollout { Rollout }
 import ./schedule
 
-data Job { batch: Batch, size: Count }
+data Job { batch: Batch, request: Request }
 
-// `left_over` counts its batch's phones that the calendar has no room for after it.
+// Batches of one department, each of which starts on the last day of the one before. They have to
+// share waves. `left_over` counts the last one's phones that the calendar has no room for.
+data Run { department: Text, start: Size, steps: List<Step>, left_over: Int }
+
 data Draft { department: Text, span: Span, size: Count, left_over: Int }
 
-// Keeps the waves that have begun, and plans the phones that would still lose support. Batches take
-// turns at the room that the kept waves leave, most urgent first. Each waits for its contract to
-// end, unless that would make it or a later one late. The budget isn't considered.
+// Keeps the waves that have begun, and plans the phones that would still lose support. Batches
+// share the room that the kept waves leave, and the most urgent chooses first. Each waits for its
+// contract to end, unless that would make it or a later one late. The budget isn't considered.
 pub fn redraw(edit plan: Plan, today: Day) {
   // The waves that reach back before today are just the ones that did already.
   claim differ_only_from(old plan, plan, today)
@@ -25,12 +30,19 @@ pub fn redraw(edit plan: Plan, today: Day) {
   }
 
   plan.remove_waves_not_begun(today)
-  for draft in drafts(schedule.roll_out(plan), today) {
+  new_waves = drafts(schedule.roll_out(plan), today)
+  spans = plan.waves.map(it => it.span) + new_waves.map(it => it.span)
+  for draft in new_waves {
     invariant differ_only_from(old plan, plan, today)
 
     // A wave that runs out of calendar shows as falling short, unless it would crowd out another.
-    has_company = plan.waves.any(it => it.span.overlaps(draft.span))
-    size = if has_company { draft.size } else { draft.size + draft.left_over }
+    has_company = spans.count(it => it.overlaps(draft.span)) > 1
+    size = if not has_company and Count.of(draft.size + draft.left_over) is some(all) {
+      all
+    } else {
+      draft.size
+    }
+
     wave = Wave { id: plan.new_wave_id(), department: draft.department, span: draft.span, size }
     plan.put_wave(wave) catch _ { panic("a department's waves take turns within the calendar") }
   }
@@ -39,21 +51,15 @@ pub fn redraw(edit plan: Plan, today: Day) {
 fn drafts(kept: Rollout, today: Day) -> List<Draft> {
   claim every draft in result { draft.span.first >= today }
 
-  queue = jobs(kept)
-  var found = List<Draft>(), help_desk = Desk(kept, today)
-  (starts, is_any_stuck) = latest_starts(queue, help_desk)
-  for index, job in queue {
-    var start = ideal_start(job, help_desk, starts[index])
-    if is_any_stuck { start = safe_start(queue[index..], help_desk, start) }
-
-    bookings = help_desk.book(job.batch.department, job.size, start)
-    left_over = job.size - bookings.sum(it => it.size)
-    for booking in bookings {
+  help_desk = Desk(kept, today)
+  var found = List<Draft>()
+  for run in runs(jobs(kept, help_desk), help_desk) {
+    for (start, length, size) in pacing.waves(run.steps) {
       found.push(Draft {
-        department: job.batch.department,
-        span: help_desk.dates(booking),
-        size: booking.size,
-        left_over: if booking == bookings.last() { left_over } else { 0 },
+        department: run.department,
+        span: help_desk.dates(run.start + start, length),
+        size,
+        left_over: if start + length == run.steps.size { run.left_over } else { 0 },
       })
     }
   }
@@ -61,70 +67,167 @@ fn drafts(kept: Rollout, today: Day) -> List<Draft> {
   found
 }
 
-fn jobs(kept: Rollout) -> List<Job> {
+fn jobs(kept: Rollout, help_desk: Desk) -> List<Job> {
   var found = List<Job>()
   for index, batch in kept.plan.batches {
-    size = kept.waiting(index)
-    if size == 0 or batch.is_supported(kept.plan.settings.last_day) { continue }
-    found.push(Job { batch, size })
+    phones = kept.waiting(index)
+    if phones == 0 or batch.is_supported(kept.plan.settings.last_day) { continue }
+    deadline = help_desk.number_of(batch.support_end + 1)
+    found.push(Job { batch, request: Request { department: batch.department, phones, deadline } })
   }
 
   found.sorted_by(job => job.batch.urgency())
 }
 
-fn deadline(job: Job, help_desk: Desk) -> Size { help_desk.number_of(job.batch.support_end + 1) }
+fn Run.end(self) -> Size { @start + @steps.size }
 
-// The last day on which each job can start, if it and the rest are to take their turns in time, and
-// whether any is stuck behind its department's kept wave until after that. Nobody pays fees to make
-// way for a job that can't take its turn.
-fn latest_starts(queue: [Job], help_desk: Desk) -> (List<Size>, Bool) {
-  var starts = List<Size>(), next_turn = help_desk.length(), is_any_stuck = false
-  for job in reverse queue {
-    start = help_desk.latest_start(job.size, min(deadline(job, help_desk), next_turn))
-    starts.push(start)
-    if start < help_desk.earliest_start(job.batch.department) {
-      is_any_stuck = true
+fn runs(queue: [Job], take help_desk: Desk) -> List<Run> {
+  first = queue.first() else return []
+  unavoidable = lateness(queue, help_desk, help_desk.packed(first.request, 0))
+  turns = turn_starts(queue, help_desk)
+  var found = List<Run>()
+  for index, job in queue {
+    department = job.request.department
+    previous = found.find_last_where(it => it.department == department)
+    bookings = choose(
+      queue[index..],
+      help_desk,
+      unavoidable[index..],
+      turns[index],
+      previous.map(it => found[it]),
+    )
+    start = bookings.first()?.number else continue
+    steps = help_desk.steps(bookings)
+    left_over = job.request.phones - bookings.sum(it => it.count)
+    help_desk.book(department, bookings)
+
+    if previous is some(at) and start < found[at].end() {
+      edit run = found[at]
+      edit shared = run.steps[start - run.start]
+      shared = Step { ..steps[0], count: shared.count + steps[0].count }
+      run.steps.extend(steps[1..])
+      run.left_over = left_over
     } else {
-      next_turn = start
+      found.push(Run { department, start, steps, left_over })
     }
   }
 
-  (starts.reversed(), is_any_stuck)
+  found
 }
 
-// While there's time, a job waits for its contract to end, and then for room to go in one wave.
-fn ideal_start(job: Job, help_desk: Desk, latest: Size) -> Size {
-  earliest = help_desk.earliest_start(job.batch.department)
-  wanted = max(earliest, min(help_desk.number_of(job.batch.contract_end), latest))
-  for start in wanted..=latest {
-    if help_desk.largest_wave(job.size, start)?.size == job.size { return start }
+// The day on which each job would start if they all went as late as they can, most urgent first.
+fn turn_starts(queue: [Job], take trial: Desk) -> List<Size> {
+  var starts = List<Size>()
+  for job in reverse queue {
+    bookings = trial.packed(job.request, job.request.deadline)
+    starts.push(bookings.first()?.number else job.request.deadline)
+    trial.take_room(bookings)
   }
 
-  wanted
+  starts.reversed()
 }
 
-// A job that was stuck goes out of turn, and takes room that others counted on. So this searches,
-// by halves, for how long the first job can wait and make no difference to what's late.
-fn safe_start(queue: [Job], help_desk: Desk, ideal: Size) -> Size {
-  unavoidable = late_jobs(queue, help_desk, 0)
-  var safe = 0, too_late = ideal + 1, start = ideal
-  while start > safe {
-    if late_jobs(queue, help_desk, start) == unavoidable { safe = start } else { too_late = start }
-    start = (safe + too_late) / 2
+fn fee_free_from(job: Job, help_desk: Desk) -> Size { help_desk.number_of(job.batch.contract_end) }
+
+// The first job's handovers. It can go in its turn, or wait and let the rest go around it, and it
+// can keep one pace or fill each day. Of the ways that make nobody later, it takes the first that's
+// cheapest, and those that need fewer waves come first.
+fn choose(
+  queue: [Job],
+  help_desk: Desk,
+  unavoidable: [Int],
+  turn: Size,
+  previous: Run?,
+) -> List<Booking> {
+  request = queue[0].request
+  waiting = longest_wait(queue, help_desk, unavoidable)
+  latest = waiting.first()?.number else return []
+
+  var options = List<List<Booking>>()
+  for packed in [help_desk.packed(request, min(turn, latest)), waiting] {
+    // Joining a wave would change its pace, unless they both take just a day.
+    can_join = packed.size == 1 and previous?.steps.size == 1
+    from = if can_join { packed[0].number } else { max(packed[0].number, previous?.end() else 0) }
+    even = help_desk.in_one_wave(request, from) else help_desk.with_even_end(packed) else packed
+    for option in [even, packed] {
+      if options.has(option) { continue }
+      if option == waiting or lateness(queue, help_desk, option) == unavoidable {
+        options.push(option)
+      }
+    }
+  }
+
+  if options is [only] { return only }
+  options.min_by(it => forecast(queue, help_desk, it)) else panic("waiting is always an option")
+}
+
+// The first job's bookings if it waits for its contract for as long as that makes nobody later. It
+// holds up its department's later jobs, and may want room that's needed by one behind a kept wave.
+fn longest_wait(queue: [Job], help_desk: Desk, unavoidable: [Int]) -> List<Booking> {
+  request = queue[0].request
+  ideal = min(fee_free_from(queue[0], help_desk), request.deadline)
+  start =
+    largest(ideal, it => lateness(queue, help_desk, help_desk.packed(request, it)) == unavoidable)
+  packed = help_desk.packed(request, start)
+  if start == ideal { return packed }
+
+  // Some of the first day's phones may still wait, if the batch then shares its last day.
+  phones = largest(
+    packed[0].count - 1,
+    it => lateness(queue, help_desk, help_desk.put_off(packed, it)) == unavoidable,
+  )
+  later = help_desk.put_off(packed, phones)
+  if later.last()?.count == help_desk.limit { packed } else { later }
+}
+
+// Searches by halves for the largest number up to `most` that's safe, given that 0 is.
+fn largest(most: Size, is_safe: fn(Size) -> Bool) -> Size {
+  var safe = 0, too_large = most + 1, tried = most
+  while tried > safe {
+    if is_safe(tried) { safe = tried } else { too_large = tried }
+    tried = (safe + too_large) / 2
   }
 
   safe
 }
 
-// The jobs that are late or unfinished, with their bookings, if the first starts on a day and the
-// rest as soon as they can.
-fn late_jobs(queue: [Job], help_desk: Desk, start: Size) -> Map<Size, List<Booking>> {
-  var late = Map<Size, List<Booking>>(), trial = copy help_desk
+// How many working days each job's phones are late in all, if the first has these bookings and the
+// rest go as soon as they can. A phone that gets no room counts as going just after the calendar.
+fn lateness(queue: [Job], help_desk: Desk, chosen: List<Booking>) -> List<Int> {
+  var found = List<Int>(), trial = copy help_desk
   for index, job in queue {
-    bookings = trial.book(job.batch.department, job.size, if index == 0 { start } else { 0 })
-    in_time = bookings.filter(it => it.end <= deadline(job, trial)).sum(it => it.size)
-    if in_time < job.size { late[index] = bookings }
+    bookings = if index == 0 { chosen } else { trial.packed(job.request, 0) }
+    trial.book(job.request.department, bookings)
+    last_in_time = job.request.deadline - 1
+    left_over = job.request.phones - bookings.sum(it => it.count)
+    found.push(
+      bookings.sum(it => it.count * max(it.number - last_in_time, 0))
+        + left_over * (trial.length() - last_in_time)
+    )
   }
 
-  late
+  found
+}
+
+// The fees if the first job has these bookings and the rest wait for their contracts, and how many
+// phones would then be late. Those count as paying no less than on their last day with updates.
+fn forecast(queue: [Job], help_desk: Desk, chosen: List<Booking>) -> (Int, Int) {
+  var fees = 0, late = 0, trial = copy help_desk
+  for index, job in queue {
+    bookings = if index == 0 {
+      chosen
+    } else {
+      trial.packed(job.request, fee_free_from(job, trial))
+    }
+
+    trial.book(job.request.department, bookings)
+    late += job.request.phones
+    for it in bookings {
+      day = min(trial.dates(it.number, 1).first, job.batch.support_end)
+      fees += costs.exit_fee(job.batch, day).units * it.count
+      if it.number < job.request.deadline { late -= it.count }
+    }
+  }
+
+  (fees, late)
 }

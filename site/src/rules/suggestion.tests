@@ -1,8 +1,7 @@
 import ./costs
 import ./days { workday_number }
-import ./fixtures { day, phones, small_plan, wave, year_plan }
+import ./fixtures { day, in_departments, phones, small_plan, wave, year_plan }
 import ./sketches { Midway, Offset, Phone, Rush, Sketch, follow_each_phone, history }
-import ./placing
 
 test "a wave that's over is kept, and its phones aren't planned again" {
   var plan = small_plan()
@@ -24,7 +23,7 @@ test "waiting for contracts never makes a phone late" (sketch: Sketch, offset: O
   today = sketch.calendar.day_at(offset)
   for old_wave in copy plan.waves { plan.remove_wave(old_wave.id) }
   redraw(edit plan, today)
-  if plan.waves.first() is some(first)
+  if plan.waves.min_by(it => it.span.first) is some(first)
       and workday_number(first.span.first) > workday_number(today) {
     expect costs.total(schedule.roll_out(plan)).unsupported_days == 0
   }
@@ -116,6 +115,17 @@ test "once the calendar is over, there's nothing to redraw" {
   expect suggested(small_plan(), day("2027-08-02")) == small_plan()
 }
 
+fn only_begun(plan: Plan, today: Day) -> Plan {
+  var begun = plan
+  for later in plan.waves.filter(it => it.span.first >= today) { begun.remove_wave(later.id) }
+  begun
+}
+
+fn kept_phones(plan: Plan, today: Day) -> List<Phone> {
+  follow_each_phone(plan)
+    .filter(it => it.wave is some(index) and plan.waves[index].span.first < today)
+}
+
 // The batch of each phone that a wave replaces.
 fn picked_by(plan: Plan, chosen: Wave) -> List<Size> {
   index = plan.waves.find(chosen) else return []
@@ -127,12 +137,9 @@ test "no handover before today is added, dropped or changed" (midway: Midway) {
   expect history(suggested(plan, today), today) == history(plan, today)
 }
 
-test "a wave that has begun gets every phone that it would with no later waves" (midway: Midway) {
-  (plan, today) = (midway.plan(), midway.today())
-  var begun = copy plan
-  for later in plan.waves.filter(it => it.span.first >= today) { begun.remove_wave(later.id) }
-
-  next = suggested(plan, today)
+test "a wave that has begun gets every phone that it would with no later waves" (rush: Rush) {
+  (plan, today) = (each(rush.plan(), rush.midway.plan()), rush.today())
+  (begun, next) = (only_begun(plan, today), suggested(plan, today))
   for kept in begun.waves {
     expect picked_by(next, kept) == picked_by(begun, kept)
     expect picked_by(next, kept).size >= picked_by(plan, kept).size
@@ -163,8 +170,8 @@ test "a phone that's next in line isn't left to lose support while the desk is i
 
 fn unsupported_days(plan: Plan) -> Int { costs.total(schedule.roll_out(plan)).unsupported_days }
 
-test "waiting for contracts midway adds no day without updates" (midway: Midway) {
-  (plan, today) = (midway.plan(), midway.today())
+test "waiting for contracts midway adds no day without updates" (rush: Rush) {
+  (plan, today) = (each(rush.plan(), rush.midway.plan()), rush.today())
 
   // Nine years puts every contract's end before the longest calendar, in the same order.
   var free = copy plan
@@ -172,12 +179,24 @@ test "waiting for contracts midway adds no day without updates" (midway: Midway)
     free.put_batch(Batch { ..batch, contract_end: batch.contract_end - 9 * 365 })
   }
 
-  expect unsupported_days(suggested(plan, today)) == unsupported_days(suggested(free, today))
+  (waiting, at_once, kept) =
+    (suggested(plan, today), suggested(free, today), only_begun(plan, today))
+  in_the_room_left = kept_phones(kept, today) + one_by_one(plan, today, false)
+  most = in_the_room_left.sum(it => days_late(plan, it))
+
+  // A wave can do better than that only by holding up a kept one's less urgent phones.
+  for next in [waiting, at_once] {
+    if kept_phones(next, today) == kept_phones(kept, today) {
+      expect unsupported_days(next) == most
+    } else {
+      expect unsupported_days(next) <= most
+    }
+  }
 }
 
-test "asking twice midway changes nothing more" (midway: Midway) {
-  once = suggested(midway.plan(), midway.today())
-  expect suggested(once, midway.today()) == once
+test "asking twice midway changes nothing more" (rush: Rush) {
+  once = suggested(each(rush.plan(), rush.midway.plan()), rush.today())
+  expect suggested(once, rush.today()) == once
 }
 
 test "where no wave has begun, a late phone waits only for a desk full of ones as urgent" (
@@ -205,9 +224,7 @@ test "where no wave has begun, a late phone waits only for a desk full of ones a
 // The phones that need a new wave, if there were no waves to fit them into. Each in turn takes the
 // first place that's left at the desk, after its department's kept wave and more urgent phones.
 fn one_by_one(plan: Plan, today: Day, waits_for_contracts: Bool) -> List<Phone> {
-  var kept = copy plan
-  for later in plan.waves.filter(it => it.span.first >= today) { kept.remove_wave(later.id) }
-
+  kept = only_begun(plan, today)
   var next_day = Map<Text, Day>(), load = Map<Day, Int>(), placed = List<Phone>()
   for it in kept.waves.sorted_by(it => it.span.last) { next_day[it.department] = it.span.last + 1 }
 
@@ -233,7 +250,8 @@ fn one_by_one(plan: Plan, today: Day, waits_for_contracts: Bool) -> List<Phone> 
 }
 
 fn days_late(plan: Plan, phone: Phone) -> Int {
-  max((phone.replaced_on else plan.settings.last_day) - plan.batches[phone.batch].support_end, 0)
+  last_in_time = max(plan.batches[phone.batch].support_end, plan.settings.first_day - 1)
+  max((phone.replaced_on else plan.settings.last_day) - last_in_time, 0)
 }
 
 test "no phone is late or pays a fee if the desk has room for them all one by one" (rush: Rush) {
@@ -254,45 +272,85 @@ test "no phone is late or pays a fee if the desk has room for them all one by on
   }
 }
 
-// A plain version of the suggestion for a desk that's all free, where the batches just take turns.
-fn taking_turns(plan: Plan, today: Day) -> List<Wave> {
-  settings = plan.settings
-  queue = plan.batches
-    .filter(it => it.support_end < settings.last_day)
-    .sorted_by(it => (it.support_end, it.contract_end))
-  lengths = queue.map(it => it.count.ceil_div(settings.daily_limit))
-  end = workday_number(settings.last_day + 1)
-  var waves = List<Wave>()
-  for index, batch in queue {
-    var start = workday_number(batch.contract_end)
-    for later in index..queue.size {
-      start =
-        min(start, workday_number(queue[later].support_end + 1) - lengths[index..later + 1].sum())
+test "a new wave falls short only where the calendar ends" (rush: Rush) {
+  today = rush.today()
+  plan = suggested(each(rush.plan(), rush.midway.plan()), today)
+  for it in plan.waves.filter(it => it.span.first >= today) {
+    if workday_number(it.span.last + 1) < workday_number(plan.settings.last_day + 1) {
+      expect picked_by(plan, it).size == it.size
     }
-
-    start = max(start, workday_number(max(today, settings.first_day)))
-    while waves.any(
-      it => workday_number(it.span.last) >= start
-        and (it.department == batch.department
-          or workday_number(it.span.first) < start + lengths[index])
-    ) {
-      start += 1
-    }
-
-    if start >= end { continue }
-    span = placing.workdays_from(start, min(lengths[index], end - start))
-    waves.push(Wave { id: waves.size + 1, department: batch.department, span, size: batch.count })
   }
-
-  waves
 }
 
-test "where no wave has begun, each batch has the whole desk in its turn" (
-  midway: Midway,
-  earlier: Offset,
-) {
-  var plan = midway.plan()
-  today = midway.sketch.calendar.day_at(midway.elapsed - earlier / 3)
-  for begun in plan.waves.filter(it => it.span.first < today) { plan.remove_wave(begun.id) }
-  expect suggested(plan, today).waves == taking_turns(plan, today)
+test "a batch that's in time and has the desk to itself gets one wave" (rush: Rush) {
+  var drawn = each(rush.plan(), rush.midway.plan())
+  for old_wave in copy drawn.waves { drawn.remove_wave(old_wave.id) }
+
+  plan = suggested(drawn, rush.today())
+  handovers = schedule.roll_out(plan).handovers
+  for index, batch in plan.batches {
+    own = handovers.filter(it => it.batch == index)
+    if own.filter(it => it.day <= batch.support_end).sum(it => it.count) < batch.count { continue }
+
+    dates = Span { first: own[0].day, last: own[own.size - 1].day }
+    if handovers.all(it => it.batch == index or not dates.has(it.day)) {
+      expect own.all(it => it.wave == own[0].wave)
+    }
+  }
+}
+
+fn from_scratch(batches: [Batch], daily_limit: fleet.DailyLimit = 4) -> List<Wave> {
+  suggested(year_plan(batches, [], daily_limit: daily_limit), day("2027-03-01")).waves
+}
+
+// One wave would hand over 4, 3 and 3.
+test "a batch that's alone gets a second wave only if one pace would make a phone later" {
+  expect from_scratch([phones("Sales", 10, "2027-03-03")])
+    == [wave(1, "Sales", "2027-03-01", "2027-03-03", 10)]
+  expect from_scratch([phones("Sales", 11, "2027-03-02")])
+    == [wave(1, "Sales", "2027-03-01", "2027-03-03", 11)]
+  expect from_scratch([phones("Sales", 10, "2027-03-02")]) == [
+    wave(1, "Sales", "2027-03-01", "2027-03-02", 8),
+    wave(2, "Sales", "2027-03-03", "2027-03-03", 2),
+  ]
+}
+
+test "a batch pauses for one that has a single day without fees" {
+  batches = [
+    phones("Sales", 4, "2027-03-10", contract_end: "2027-03-10"),
+    phones("Depot", 36, "2027-03-12"),
+  ]
+  expect from_scratch(batches) == [
+    wave(1, "Sales", "2027-03-10", "2027-03-10", 4),
+    wave(2, "Depot", "2027-03-01", "2027-03-09", 28),
+    wave(3, "Depot", "2027-03-11", "2027-03-12", 8),
+  ]
+}
+
+test "batches take turns in a wave each if going around would save nothing" {
+  batches = [
+    phones("Sales", 20, "2027-03-19", contract_end: "2027-12-31"),
+    phones("Depot", 20, "2027-03-23", contract_end: "2027-12-31"),
+  ]
+  expect from_scratch(batches) == [
+    wave(1, "Sales", "2027-03-10", "2027-03-16", 20),
+    wave(2, "Depot", "2027-03-17", "2027-03-23", 20),
+  ]
+}
+
+test "only the phones that don't fit on their contract's last day pay a fee" {
+  batch = phones("Sales", 3, "2027-06-30", contract_end: "2027-06-30")
+  batches = each(in_departments(10, batch), List.filled(10, batch))
+  plan = suggested(year_plan(batches, [], daily_limit: 20), day("2027-03-01"))
+  expect costs.total(schedule.roll_out(plan)).exit_fees == 100.00
+}
+
+test "one wave covers a department's batches that share days" {
+  expect from_scratch(List.filled(5, phones("Sales", 30, "2027-03-08")), daily_limit: 25)
+    == [wave(1, "Sales", "2027-03-01", "2027-03-08", 150)]
+}
+
+test "batches that share days get no wave that's larger than a wave can be" {
+  batches = List.filled(2, phones("Sales", 99_500, "2027-02-01"))
+  expect from_scratch(batches, daily_limit: 1000).map(it => it.size) == [100_000, 99_000]
 }

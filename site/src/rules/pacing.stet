@@ -1,0 +1,45 @@
+// Finds waves that hand over a given number of phones on each working day.
+import ./fleet { Count }
+
+// A wave may ask for up to `max_lag` more than the day's `count`, since a full desk holds those
+// back.
+pub data Step { count: Int, max_lag: Int = 0 }
+
+data Pace { phones: Int, days: Int }
+
+fn Pace.is_slower_than(self, other: Pace) -> Bool { @phones * other.days < other.phones * @days }
+
+// Each wave has a start, a length and a size, and goes on for as long as one pace will do.
+pub fn waves(steps: [Step]) -> List<(Size, Size, Int)> {
+  var found = List<(Size, Size, Int)>(), end: Size = 0
+  for start, step in steps {
+    if start < end or step.count == 0 { continue }
+    pace = longest_wave(steps[start..])
+    found.push((start, pace.days, pace.phones))
+    end = start + pace.days
+  }
+
+  found
+}
+
+// A wave asks for its share so far, rounded up. So each day rules out the paces that would ask for
+// too few phones by then, and those that would ask for too many.
+fn longest_wave(steps: [Step]) -> Pace {
+  var longest = Pace { phones: steps[0].count, days: 1 }, phones = 0
+  var too_slow = Pace { phones: 0, days: 1 }
+  var fastest = Pace { phones: steps[0].count + steps[0].max_lag, days: 1 }
+  for index, step in steps {
+    phones += step.count
+    pace = Pace { phones, days: index + 1 }
+    (too_few, most) =
+      (Pace { ..pace, phones: phones - 1 }, Pace { ..pace, phones: phones + step.max_lag })
+    if too_slow.is_slower_than(too_few) { too_slow = too_few }
+    if most.is_slower_than(fastest) { fastest = most }
+    if Count.of(phones) is none or not too_slow.is_slower_than(fastest) { break }
+    if step.count > 0 and too_slow.is_slower_than(pace) and not fastest.is_slower_than(pace) {
+      longest = pace
+    }
+  }
+
+  longest
+}
