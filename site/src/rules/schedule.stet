@@ -1,6 +1,6 @@
 // Plays a plan through, one day at a time.
 import ./days { Day, Span, count_workdays, is_monday_to_friday, is_workday }
-import ./fleet { Wave }
+import ./fleet { Batch, Wave }
 import ./plan { Plan }
 import ./rollout { Handover, Rollout, load_on, outranks, replaced_by, taken_from }
 
@@ -147,28 +147,57 @@ fn next_to_serve(rollout: Rollout, day: Day, done: [Int]) -> Size? {
   claim match result {
     some(wave) => wave < done.size
       and rollout.most_urgent(rollout.plan.waves[wave].department) is some(batch)
-      and is_best_of(rollout, day, done, done.size, (wave, batch))
-    none => is_best_of(rollout, day, done, done.size, none)
+      and is_best_of(rollout, day, done, rollout.plan.batches.size, (wave, batch))
+    none => is_best_of(rollout, day, done, rollout.plan.batches.size, none)
   }
 
-  var best: (Size, Size)? = none
-  for index, wave in rollout.plan.waves {
-    invariant is_best_of(rollout, day, done, index, best)
+  behind = waves_behind(rollout.plan, day, done)
+  if behind.size == 0 { return none }
 
-    // The batch that wins a wave its turn is the one that the wave will take from.
-    invariant if best is some((found, batch)) {
-      rollout.most_urgent(rollout.plan.waves[found].department) == batch
+  var best: (Size, Size)? = none
+  for index, batch in rollout.plan.batches {
+    invariant is_best_of(rollout, day, done, index, best)
+    invariant if best is some((_, found)) { found < index }
+
+    if rollout.waiting(index) == 0 { continue }
+    if best is some((_, rival)) and not is_more_urgent(batch, rollout.plan.batches[rival]) {
+      continue
     }
 
-    if not wave.span.has(day) or done[index] >= due_by(wave, day) { continue }
-    batch = rollout.most_urgent(wave.department) else continue
-    if best is some((_, rival)) and goes_before(rollout.plan, rival, batch) { continue }
-    best = (index, batch)
+    wave = behind.get(batch.department) else continue
+    best = (wave, index)
   }
 
   best?.0
 }
 
-fn goes_before(plan: Plan, a: Size, b: Size) -> Bool {
-  (plan.batches[a].urgency(), a) < (plan.batches[b].urgency(), b)
+// Each department's wave on a day, if it has phones due. Hundreds can share a day, so this saves
+// searching the batches for each of them.
+fn waves_behind(plan: Plan, day: Day, done: [Int]) -> Map<Text, Size> {
+  proved require done.size == plan.waves.size
+  claim every department, index in result {
+    plan.waves.get(index) is some(wave)
+      and wave.department == department
+      and wave.span.has(day)
+      and done[index] < share_by(wave, day)
+  }
+
+  claim every index, wave in plan.waves {
+    if wave.span.has(day) and done[index] < share_by(wave, day) { result.has(wave.department) }
+  }
+
+  var behind = Map<Text, Size>()
+  for index, wave in plan.waves {
+    if wave.span.has(day) and done[index] < due_by(wave, day) { behind[wave.department] = index }
+  }
+
+  behind
+}
+
+fn is_more_urgent(a: Batch, b: Batch) -> Bool {
+  if a.support_end == b.support_end {
+    a.contract_end < b.contract_end
+  } else {
+    a.support_end < b.support_end
+  }
 }

@@ -17,17 +17,17 @@ spec fn wants(rollout: Rollout, day: Day, done: [Int], wave: Int, batch: Int) ->
     and rollout.replaced[batch] < giver.count
 }
 
-// Whether a wave and a batch are the most urgent pair among the first few waves.
+// Whether a wave and a batch are the most urgent pair among the first few batches.
 spec fn is_best_of(
   rollout: Rollout,
   day: Day,
   done: [Int],
-  waves: Int,
+  batches: Int,
   best: (Size, Size)?,
 ) -> Bool {
   (if best is some((wave, batch)) { wants(rollout, day, done, wave, batch) })
-    and every wave in 0..waves {
-      every batch in 0..rollout.plan.batches.size {
+    and every wave in 0..rollout.plan.waves.size {
+      every batch in 0..batches {
         if wants(rollout, day, done, wave, batch) {
           best is some((_, chosen)) and not outranks(rollout.plan.batches, batch, chosen)
         }
