@@ -1,5 +1,5 @@
 import json
-import test_tabs { BrowserTab, wait }
+import test_tabs { BrowserTab, css, wait }
 import ../pages { headline, open_with, stored_plan, stored_waves }
 import ../rules/fixtures { phones, small_fleet, small_plan, wave, year_plan }
 import ../rules/fleet { Batch, Settings }
@@ -41,6 +41,20 @@ test "a press just after midnight doesn't move a wave that has begun" {
   tab.press_in("Sales wave 1", "enter")
   tab.click(each("Suggest waves", advice))
   expect stored_plan(tab) == starting_today()
+}
+
+test "a priced move that has become too early is refused, whichever button offered it" {
+  (first, last, offer) = each(
+    ("2027-03-29", "2027-04-02", ".moves button:first-child"),
+    ("2027-03-29", "2027-04-02", "#week--4"),
+    ("2027-03-01", "2027-03-05", ".moves button:last-child"),
+    ("2027-03-01", "2027-03-05", "#week-1"),
+  )
+  plan = year_plan([phones("Sales", 20, "2027-02-26")], [wave(1, "Sales", first, last, 20)])
+  tab = just_after_midnight(plan)
+  tab.press_in("Sales wave 1", "enter")
+  tab.click(css(offer))
+  expect stored_plan(tab) == plan
 }
 
 test "a press just after midnight doesn't stretch a wave that has begun" {

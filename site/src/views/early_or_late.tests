@@ -1,5 +1,5 @@
 import test_tabs { css, wait }
-import ../pages { headline, open_with }
+import ../pages { headline, open_with, stored_waves }
 import ../rules/fixtures { phones, small_plan, wave, year_plan }
 import ../rules/fleet { Settings }
 
@@ -122,4 +122,26 @@ test "a wave that starts today is priced, until it's moved into the past" {
 
   tab.press_in("Sales wave 1", "left")
   expect tab.is_visible(unpriced)
+}
+
+// Each week costs 20 phones seven days without updates.
+test "a move to today is priced, and none that's earlier" {
+  tab = open_with(
+    year_plan(
+      [phones("Sales", 20, "2027-02-26")],
+      [wave(1, "Sales", "2027-03-15", "2027-03-19", 20)],
+    )
+  )
+  tab.press_in("Sales wave 1", "enter")
+  expect tab.texts(css(".moves b")) == ["$560 more"]
+    and tab.has_text(css(".moves"), "4 weeks later")
+  expect tab.texts(css(".inspector .primary")) == ["Go 2 weeks earlier and save $280"]
+  expect tab.count(css(".week")) == 29
+  expect tab.attribute(css(".week:last-child"), "aria-label") == "26 weeks later: $3,640 more"
+
+  tab.press_in("Apply", "tab")
+  for _ in 0..3 { tab.press("left") }
+  expect tab.is_focused("2 weeks earlier: $280 less")
+  tab.press("enter")
+  expect stored_waves(tab) == ["2027-03-01 2027-03-05 20"]
 }
