@@ -14,12 +14,21 @@ pub const weeks_each_way = 26
 pub data Shift { weeks: Int, wave: Wave, bill: Bill, extra_cost: Money, phones_lost: Int }
 
 // Weeks at which the wave would leave the calendar or overlap another are left out.
-pub fn shifts(plan: Plan, wave: Wave) -> List<Shift> {
+pub fn shifts(plan: Plan, wave: Wave, today: Day) -> List<Shift> {
   claim every shift in result {
     is_quoted(shift, wave, costs.total(schedule.roll_out(plan)), plan.settings)
   }
 
   claim every shift in result { is_borne_out(shift, plan) }
+
+  // No move that's priced starts a wave before today, or adds, drops or changes a handover before
+  // it.
+  claim every shift in result { placing.leaves_the_past(plan, shift.wave, today) }
+  claim every shift in result {
+    have_same_past(plan, placing.with_draft(plan, shift.wave), today)
+  } by {
+    placing.no_past_handover_changes(plan, shift.wave, today)
+  }
 
   before = schedule.roll_out(plan)
   now = costs.total(before)

@@ -22,7 +22,7 @@ pub view EarlyOrLate(wave: Wave) {
 
 // This plays the plan through some fifty times, so it follows the saved plan and not a drag.
 view Moves(wave: Wave) {
-  live shifts = timing.shifts(saved.current, wave)
+  live shifts = timing.shifts(saved.current, wave, saved.today)
 
   <Curve shifts={@shifts}/>
   <ul class="legend">
