@@ -12,10 +12,8 @@ It's written in Stet, whose pages are experimental. It has been tried only in Ch
 ## Questions for the owner
 
 1. **May a late batch that has the desk to itself get two waves?** You asked for one, and also that no late phone waits while the desk has room. Ten overdue phones at a desk of 4 have to go 4, 4 and 2, and one wave would give 4, 3 and 3. So they get waves of 8 and 2. One wave of 12 would do too, but would show as falling short.
-2. **Should moves into the past be priced?** A wave that starts today can show "4 weeks earlier, $420 less", and choosing that books handovers that never happened. It's never the recommended move. Those weeks could be left out, but you asked for these prices to stay.
-3. **Should past handovers be fixed once they're made?** They're worked out afresh, so stretching a begun wave by hand, changing the desk's limit or adding a more urgent batch can change them. That's why a begun wave has no Stretch to fit. Fixing them would need a record of what happened.
-4. **May Stretch to fit crowd out another wave?** If its phones are more urgent, it can take all of another department's days. That wave is then shown as falling short. The button could refuse instead.
-5. **Should Spares gained count phones whose wiping ends after the calendar?** It does, so it can say 14 above "The pool stays empty".
+2. **May Stretch to fit crowd out another wave?** If its phones are more urgent, it can take all of another department's days. That wave is then shown as falling short. The button could refuse instead.
+3. **Should Spares gained count phones whose wiping ends after the calendar?** It does, so it can say 14 above "The pool stays empty".
 
 ## Using it
 
@@ -43,7 +41,8 @@ A wave has begun if its first day is before today. Today follows the device's cl
 - **Suggest waves** keeps every wave that has begun, with its dates and size, and redraws the others, including one that starts today. It never adds, drops or changes a handover dated before today, and pressing it again changes nothing more.
 - It plans only the phones that the kept waves won't replace. New waves start today or later, after their own department's kept wave, and never cost a kept wave any of its phones. The most urgent phones still go first on a full day, so a kept wave may have to catch up before it ends.
 - Other departments' waves run beside a kept wave, and share the room that it leaves at the desk. A batch waits for room to go in one wave while there's time, and that costs no fees. Otherwise it gets a wave for each stretch of room, since a wave has one pace.
-- **A wave that has begun has no priced moves,** so the move that the page recommends never changes a handover before today either. You can still drag, stretch, edit or delete it, to correct the plan.
+- **No priced move changes a handover before today.** A wave that has begun has none, and a move that would start a wave before today has no button or bar. One that starts it today is priced. If the date turns while the page is open, a move that has become too early is refused.
+- **Edits by hand may change past handovers,** since those are worked out afresh. So to correct the plan, you can still drag, stretch, edit or delete a wave that has begun, and change a batch or the desk's limit.
 - **The + button, Add wave and Stretch to fit** use only today and later days. So a wave that's added may fall short, and one that has begun has no Stretch to fit. Stretching it by hand spreads all its phones afresh, over its past days too.
 
 ## The rules that it keeps
@@ -68,7 +67,7 @@ These are proved for every plan, in site/src/rules.
 | A department's waves never overlap, or leave the calendar, and any wave that fits is accepted. Adding, editing or deleting a batch changes no other batch. | plan.stet |
 | Editing a batch, another wave or the assumptions never changes or loses a wave whose department still has phones. | plan.stet |
 | Suggest waves keeps every wave that has begun, with its dates and size, and adds none that starts before today. It adds, drops and changes no handover before today. | suggestion.stet, past.stet |
-| No move is recommended for a wave that has begun, or that would start a wave before today. Making the move adds, drops and changes no handover before today. | timing.stet, past.stet |
+| No move is priced or recommended for a wave that has begun, or that would start a wave before today. Making one adds, drops and changes no handover before today, even if the date has turned since it was priced. | timing.stet, past.stet |
 | A wave that's added by a button, or stretched to fit, adds, drops and changes no handover before today. | placing.stet, outcome.stet |
 | A move's price is the difference that making it makes to the plan's fees and risk. The recommended move leaves no batch with fewer phones replaced. Of the priced moves that do that and leave the past alone, it saves the most. | timing.stet |
 
@@ -79,7 +78,7 @@ These are proved for every plan, in site/src/rules.
 **Only tested.**
 
 - Which waves are suggested, including all the rules for sharing the desk, that a kept wave loses no phones, and that suggesting twice changes nothing more.
-- Which moves are priced.
+- That every move is priced if it fits and leaves the past alone.
 - A selected wave's picks and the reason given for its shortfall, the ribbons, the desk's chart, and how many of the phones in use on a day still get updates.
 - Dragging, which dates an added or stretched wave gets, the list of what needs attention, files, undo and several tabs.
 - What the page shows. Page tests compare its figures and drawings with answers worked out by hand.

@@ -13,7 +13,8 @@ pub const weeks_each_way = 26
 // `phones_lost` counts the phones that are replaced now, and then wouldn't be.
 pub data Shift { weeks: Int, wave: Wave, bill: Bill, extra_cost: Money, phones_lost: Int }
 
-// Weeks at which the wave would leave the calendar or overlap another are left out.
+// Weeks at which the wave would start before today, leave the calendar or overlap another are left
+// out. A wave that has begun has no moves.
 pub fn shifts(plan: Plan, wave: Wave, today: Day) -> List<Shift> {
   claim every shift in result {
     is_quoted(shift, wave, costs.total(schedule.roll_out(plan)), plan.settings)
@@ -35,8 +36,10 @@ pub fn shifts(plan: Plan, wave: Wave, today: Day) -> List<Shift> {
   var found = List<Shift>()
   for weeks in -weeks_each_way..=weeks_each_way {
     invariant every shift in found { is_borne_out(shift, plan) }
+    invariant every shift in found { placing.leaves_the_past(plan, shift.wave, today) }
 
     moved = Wave { ..wave, span: wave.span.shifted(weeks * 7) }
+    if not is_still_possible(plan, moved, today) { continue }
     trial = placing.with_draft(plan, moved)
     if not trial.waves.has(moved) { continue }
 
@@ -48,6 +51,12 @@ pub fn shifts(plan: Plan, wave: Wave, today: Day) -> List<Shift> {
   }
 
   found
+}
+
+fn is_still_possible(plan: Plan, moved: Wave, today: Day) -> Bool {
+  claim result == placing.leaves_the_past(plan, moved, today)
+
+  not moved.has_begun(today) and plan.wave(moved.id)?.has_begun(today) != true
 }
 
 // One batch's gain doesn't make up for another's loss.
@@ -110,8 +119,8 @@ pub fn cheapest(wave: Wave, options: [Shift], today: Day) -> Shift? {
   savings.min_by(it => (it.extra_cost.units, it.weeks.abs()))
 }
 
-// Makes the recommended move, unless the date has overtaken it since it was offered.
-pub fn follow_advice(edit plan: Plan, moved: Wave, today: Day) {
+// Makes a priced move, unless the date has overtaken it since it was offered.
+pub fn make_move(edit plan: Plan, moved: Wave, today: Day) {
   claim have_same_past(old plan, plan, today) by {
     past.later_waves_leave_the_past(old plan, plan, today)
   }
@@ -120,6 +129,5 @@ pub fn follow_advice(edit plan: Plan, moved: Wave, today: Day) {
     and every it in old plan.waves { it.id != moved.id or it.span.first >= today }
   claim if is_in_time { fails or plan.waves.has(moved) } else { identical(plan, old plan) }
 
-  if moved.has_begun(today) or plan.wave(moved.id)?.has_begun(today) == true { return }
-  plan.put_wave(moved)
+  if is_still_possible(plan, moved, today) { plan.put_wave(moved) }
 }

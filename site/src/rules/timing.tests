@@ -16,7 +16,7 @@ test "the recommended move leaves every handover before today as it was" (midway
   for wave in plan.waves {
     best = cheapest(wave, shifts(plan, wave, today), today) else continue
     var moved = copy plan
-    follow_advice(edit moved, best.wave, today)
+    make_move(edit moved, best.wave, today)
     expect moved.waves.has(best.wave)
     expect history(moved, today) == history(plan, today)
   }
@@ -25,9 +25,9 @@ test "the recommended move leaves every handover before today as it was" (midway
 test "advice to go earlier lapses once its first day has passed" {
   var plan = small_plan()
   earlier = Wave { ..plan.waves[1], span: plan.waves[1].span.shifted(-7) }
-  follow_advice(edit plan, earlier, day("2027-05-25"))
+  make_move(edit plan, earlier, day("2027-05-25"))
   expect plan == small_plan()
-  follow_advice(edit plan, earlier, day("2027-05-24"))
+  make_move(edit plan, earlier, day("2027-05-24"))
   expect plan.waves[1] == earlier
 }
 

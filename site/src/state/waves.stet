@@ -47,10 +47,10 @@ pub fn stretch_to_fit(wave: Wave) {
   }
 }
 
-pub fn take_advice(moved: Wave) {
+pub fn make_move(moved: Wave) {
   saved.catch_up()
   today = saved.today
-  saved.change((edit plan) => timing.follow_advice(edit plan, moved, today)) catch refusal {
+  saved.change((edit plan) => timing.make_move(edit plan, moved, today)) catch refusal {
     toasts.show(refusal.reason, kind: :warning)
   }
 }

@@ -35,13 +35,13 @@ view Moves(wave: Wave) {
   <div class="moves">
     for shift in @shifts key shift.weeks {
       if shift.weeks.abs() != 4 { continue }
-      <button class="small" on.click={waves.put(shift.wave)}>
+      <button class="small" on.click={waves.make_move(shift.wave)}>
         {distance(shift)} <b>{price(shift)}</b>
       </button>
     }
   </div>
   if timing.cheapest(wave, @shifts, saved.today) is some(best) {
-    <button class="primary" on.click={waves.take_advice(best.wave)}>
+    <button class="primary" on.click={waves.make_move(best.wave)}>
       "Go {distance(best)} and save {money(-best.extra_cost)}"
     </button>
     // A saving in fees can be paid for in security, which the sum alone would hide.
@@ -66,7 +66,7 @@ view Curve(shifts: [Shift]) {
   }
 
   fn choose(shift: Shift) {
-    waves.put(shift.wave)
+    waves.make_move(shift.wave)
     Window.focus("week-0")
   }
 
