@@ -1,7 +1,7 @@
 import test_tabs { css, open_tab }
-import ./pages { headline, open_with, stored_plan }
+import ./pages { cells, headline, open_with, stored_plan }
 import ./rules/days { Span }
-import ./rules/fixtures { day, in_departments, phones, small_fleet, small_plan, year_plan }
+import ./rules/fixtures { day, in_departments, phones, small_fleet, small_plan, wave, year_plan }
 import ./rules/fleet { Batch, Settings, Wave }
 import ./rules/plan { Plan }
 
@@ -19,6 +19,34 @@ test "the summary has the plan's totals" {
     "A risk priced at $184",
     "Up to 4 in the pool at once",
   ]
+}
+
+// Four phones go each day. Those of 22 to 24 December are wiped by the 31st, and 70% of 12 is 8.
+test "spares that are still being wiped when the calendar ends are counted apart" {
+  tab = open_with(
+    year_plan(
+      [phones("Sales", 20, "2028-06-30")],
+      [wave(1, "Sales", "2027-12-22", "2027-12-28", 20)],
+    )
+  )
+  expect headline(tab)[4] == "8"
+  expect tab.texts(css(".summary .note"))[4..]
+    == ["Up to 8 in the pool at once", "6 more after the calendar ends"]
+  tab.click("Handovers")
+  expect cells(tab, 5)
+    == "Dec 28, 2027 | Sales wave 1 | Elm | 4 | $0 | 3 | Jan 4, 2028 | Jun 30, 2028"
+}
+
+test "no spares are gained if the pool stays empty" {
+  tab = open_with(
+    year_plan(
+      [phones("Sales", 20, "2028-06-30")],
+      [wave(1, "Sales", "2027-12-27", "2027-12-31", 20)],
+    )
+  )
+  expect headline(tab)[4] == "0"
+  expect tab.texts(css(".summary .note"))[4..]
+    == ["The pool stays empty", "14 more after the calendar ends"]
 }
 
 // Six Alders go 87 days without updates, and eight Cedars go 30.
