@@ -9,6 +9,9 @@ part proofs/spares
 // The usable phones from one handover, and the days that they spend in the spare pool.
 pub data Lot { handover: Handover, count: Int, stay: Span }
 
+// The spares that join the pool by the calendar's last day, and those that are still being wiped.
+pub data Gain { on_calendar: Int, afterward: Int }
+
 // Where the old phones are at the end of a day.
 pub data Census {
   supported: Int = 0,
@@ -130,6 +133,18 @@ pub fn daily_stock(rollout: Rollout) -> List<Int> {
 
   (pool, calendar) = (lots(rollout), rollout.plan.settings.calendar())
   List.filled_by(calendar.length(), index => stock_on(pool, calendar.first + index))
+}
+
+pub fn gain(rollout: Rollout) -> Gain {
+  spec plan = rollout.plan
+  spec last_return = plan.settings.last_day - plan.settings.wipe_days
+  claim result.on_calendar
+    == rollout.handovers.sum(it => if it.day <= last_return { spares_from(plan, it) } else { 0 })
+
+  // No spare is left out or counted twice.
+  claim result.on_calendar + result.afterward == rollout.handovers.sum(it => spares_from(plan, it))
+
+  Gain { on_calendar: lots(rollout).sum(lot => lot.count), afterward: 0 }
 }
 
 pub fn census(rollout: Rollout, day: Day) -> Census {

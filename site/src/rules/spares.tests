@@ -1,6 +1,6 @@
 import ./fixtures { day, small_fleet, small_plan, wave }
 import ./schedule { roll_out }
-import ./sketches { Offset, Sketch, follow_each_phone }
+import ./sketches { Midway, Offset, Sketch, follow_each_phone }
 
 // Wiping takes five days, and the Alders' last update is on 4 April. So those of 29 March are
 // spares for two days, those of the 30th for one, and those of the 31st never.
@@ -53,4 +53,22 @@ test "a phone that's still in use is counted by whether it gets updates" (
   found = census(roll_out(plan), today)
   expect found.supported == last_updates.count(it => it >= today)
   expect found.unsupported == last_updates.count(it => it < today)
+}
+
+test "the spares gained are those that are in the pool on some day of the calendar" (
+  midway: Midway,
+  wipe: Offset,
+) {
+  var plan = midway.plan()
+  plan.set_settings(fleet.Settings { ..plan.settings, wipe_days: wipe })
+
+  // This makes the updates of many batches outlast the calendar.
+  for batch in copy plan.batches {
+    plan.put_batch(Batch { ..batch, support_end: batch.support_end + 90 })
+  }
+
+  rollout = roll_out(plan)
+  (pool, calendar) = (lots(rollout), plan.settings.calendar())
+  seen = pool.filter(it => it.stay.overlaps(calendar)).sum(it => it.count)
+  expect gain(rollout) == Gain { on_calendar: seen, afterward: pool.sum(it => it.count) - seen }
 }

@@ -15,6 +15,7 @@ pub live rollout = schedule.roll_out(@plan)
 pub live total = costs.total(@rollout)
 pub live quarters = costs.by_quarter(@rollout)
 pub live lots = spares.lots(@rollout)
+pub live gain = spares.gain(@rollout)
 pub live stock = spares.daily_stock(@rollout)
 pub live wave_bills = costs.by_wave(@rollout)
 pub live selected_wave = if waves.selected is some(wave) { @plan.wave(wave.id) } else { none }

@@ -37,7 +37,7 @@ pub view Summary() {
     >
       "A risk priced at {money(total.risk(settings))}"
     </Figure>
-    <Figure label="Spares gained" figure={figures.lots.sum(lot => lot.count).with_commas()}>
+    <Figure label="Spares gained" figure={figures.gain.on_calendar.with_commas()}>
       most = figures.stock.max() else 0
       if most == 0 {
         "The pool stays empty"
