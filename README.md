@@ -13,7 +13,6 @@ It's written in Stet, whose pages are experimental. It has been tried only in Ch
 
 1. **May a late batch that has the desk to itself get two waves?** You asked for one, and also that no late phone waits while the desk has room. Ten overdue phones at a desk of 4 have to go 4, 4 and 2, and one wave would give 4, 3 and 3. So they get waves of 8 and 2. One wave of 12 would do too, but would show as falling short.
 2. **May Stretch to fit crowd out another wave?** If its phones are more urgent, it can take all of another department's days. That wave is then shown as falling short. The button could refuse instead.
-3. **Should Spares gained count phones whose wiping ends after the calendar?** It does, so it can say 14 above "The pool stays empty".
 
 ## Using it
 
@@ -23,6 +22,7 @@ The page opens on a made-up fleet. For your own, choose **File**, then **Start a
 - **Drag beside a department's name** to draw a wave, or press its + button. Drag a wave to move it, or an end to stretch it. The arrow keys move it by a week, and stretch it with Shift. Escape drops a drag.
 - **Select a wave** to set its size, and to see the phones that it picks and the price of moving it by up to half a year. Point at a week for its price, or Tab to the chart and use the arrow keys. A striped wave has fallen short. If the help desk is why, try **Stretch to fit**.
 - **Suggest waves** redraws the waves that haven't begun, for security first and exit fees second. It gives no wave to a batch that has updates to the calendar's end, even if you had drawn one. It ignores the budget and the spares, and isn't always the cheapest plan.
+- **Spares gained** counts the phones that join the pool by the calendar's last day. The note beneath says how many more join it later, and the list of handovers has them all.
 - **Assumptions** has the desk's daily limit, the wiping time, the budget and the price of a day unsupported. **File** downloads the plan, the batches or the list of handovers.
 - **On a phone,** the rows of Batches, Quarters and Handovers are cards, with each column's name beside its value.
 
@@ -61,6 +61,7 @@ These are proved for every plan, in site/src/rules.
 | In those four figures, the batches add up to the total, and so do the quarters. So do the waves, but for the days unsupported of phones that no wave replaces. | costs.stet |
 | A spare comes from a real handover, whose returns join the pool only once. Its stay is just the days when its wiping time has passed and it still gets updates. | spares.stet |
 | On any day, the pool holds exactly the usable share of the wiped phones of each batch that still gets updates. | spares.stet |
+| The spares gained are just those that are wiped by the calendar's last day. With those that come after it, they add up to all the spares. | spares.stet |
 | On any day, the phones in use, being wiped, spare and recycled add up to the fleet, and each of those counts follows the handovers. | spares.stet |
 | The list of handovers has a row for each, with its date, phones, fees, spares and their stay. | diary.stet |
 | Working days are Monday to Friday. Quarters are the calendar's, with no gap or overlap. The months left on a contract are the fewest that reach its end. | days.stet |

@@ -144,7 +144,17 @@ pub fn gain(rollout: Rollout) -> Gain {
   // No spare is left out or counted twice.
   claim result.on_calendar + result.afterward == rollout.handovers.sum(it => spares_from(plan, it))
 
-  Gain { on_calendar: lots(rollout).sum(lot => lot.count), afterward: 0 }
+  var on_calendar = 0, afterward = 0
+  for handover in rollout.handovers {
+    lot = lot_from(rollout.plan, handover) else continue
+    if lot.stay.first <= rollout.plan.settings.last_day {
+      on_calendar += lot.count
+    } else {
+      afterward += lot.count
+    }
+  }
+
+  Gain { on_calendar, afterward }
 }
 
 pub fn census(rollout: Rollout, day: Day) -> Census {

@@ -4,6 +4,7 @@ import ./words { money }
 pub view Summary() {
   total = figures.total
   settings = figures.settings
+  gain = figures.gain
 
   <dl class="summary">
     <Figure
@@ -37,7 +38,17 @@ pub view Summary() {
     >
       "A risk priced at {money(total.risk(settings))}"
     </Figure>
-    <Figure label="Spares gained" figure={figures.gain.on_calendar.with_commas()}>
+    <Figure
+      label="Spares gained"
+      figure={gain.on_calendar.with_commas()}
+      second_note={
+        if gain.afterward > 0 {
+          "{gain.afterward.with_commas()} more after the calendar ends"
+        } else {
+          none
+        }
+      }
+    >
       most = figures.stock.max() else 0
       if most == 0 {
         "The pool stays empty"
@@ -48,10 +59,11 @@ pub view Summary() {
   </dl>
 }
 
-view Figure(label: Str, figure: Str, children: view(), ...div) {
+view Figure(label: Str, figure: Str, second_note: Text? = none, children: view(), ...div) {
   <div ...>
     <dt>{label}</dt>
     <dd class="figure">{figure}</dd>
     <dd class="note">children()</dd>
+    if second_note is some(note) { <dd class="note">{note}</dd> }
   </div>
 }
