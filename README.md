@@ -9,10 +9,9 @@ It's written in Stet, whose pages are experimental. It has been tried only in Ch
     stet prove          # proves the claims
     stet release        # writes the site to site/dist
 
-## Questions for the owner
+## A question for the owner
 
-1. **May a late batch that has the desk to itself get two waves?** You asked for one, and also that no late phone waits while the desk has room. Ten overdue phones at a desk of 4 have to go 4, 4 and 2, and one wave would give 4, 3 and 3. So they get waves of 8 and 2. One wave of 12 would do too, but would show as falling short.
-2. **May Stretch to fit crowd out another wave?** If its phones are more urgent, it can take all of another department's days. That wave is then shown as falling short. The button could refuse instead.
+**May a late batch that has the desk to itself get two waves?** You asked for one, and also that no late phone waits while the desk has room. Ten overdue phones at a desk of 4 have to go 4, 4 and 2, and one wave would give 4, 3 and 3. So they get waves of 8 and 2. One wave of 12 would do too, but would show as falling short.
 
 ## Using it
 
@@ -21,6 +20,7 @@ The page opens on a made-up fleet. For your own, choose **File**, then **Start a
 - **Each batch is a ribbon:** amber under contract, green when it's free to replace, and red without updates. It thins as its phones go, so any solid red is time spent unsupported.
 - **Drag beside a department's name** to draw a wave, or press its + button. Drag a wave to move it, or an end to stretch it. The arrow keys move it by a week, and stretch it with Shift. Escape drops a drag.
 - **Select a wave** to set its size, and to see the phones that it picks and the price of moving it by up to half a year. Point at a week for its price, or Tab to the chart and use the arrow keys. A striped wave has fallen short. If the help desk is why, try **Stretch to fit**.
+- **Stretch to fit** lets urgent phones go first, so it may crowd out another department's wave. The page then says how many phones that drops, and from which wave or how many. One wave's gain doesn't offset another's loss.
 - **Suggest waves** redraws the waves that haven't begun, for security first and exit fees second. It gives no wave to a batch that has updates to the calendar's end, even if you had drawn one. It ignores the budget and the spares, and isn't always the cheapest plan.
 - **Spares gained** counts the phones that join the pool by the calendar's last day. The note beneath says how many more join it later, and the list of handovers has them all.
 - **Assumptions** has the desk's daily limit, the wiping time, the budget and the price of a day unsupported. **File** downloads the plan, the batches or the list of handovers.
@@ -70,6 +70,7 @@ These are proved for every plan, in site/src/rules.
 | Suggest waves keeps every wave that has begun, with its dates and size, and adds none that starts before today. It adds, drops and changes no handover before today. | suggestion.stet, past.stet |
 | No move is priced or recommended for a wave that has begun, or that would start a wave before today. Making one adds, drops and changes no handover before today, even if the date has turned since it was priced. | timing.stet, past.stet |
 | A wave that's added by a button, or stretched to fit, adds, drops and changes no handover before today. | placing.stet, outcome.stet |
+| Given the handovers before and after a stretch, the phones that it's said to drop are the sum of what each wave of another department loses, and each wave that loses any is counted. | outcome.stet |
 | A move's price is the difference that making it makes to the plan's fees and risk. The recommended move leaves no batch with fewer phones replaced. Of the priced moves that do that and leave the past alone, it saves the most. | timing.stet |
 
 **Where the proofs stop.** They're about the answers that the rules give, and don't rule out a panic in place of an answer. They don't cover what the page passes to the rules, such as today's date or the last day of a quarter, or how it shows their answers.

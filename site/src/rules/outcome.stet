@@ -4,10 +4,12 @@ import ./days { Day, Span, workday_number }
 import ./fleet { Batch, Wave }
 import ./placing { Grip }
 import ./plan { Plan }
-import ./rollout { Rollout }
+import ./rollout { Rollout, replaced_by }
 import ./schedule
 
 pub data Pick { batch: Batch, dates: Span, bill: Bill }
+
+pub data Loss { wave: Wave, phones: Int }
 
 // Each case has the number of phones that the wave asked for and didn't get.
 pub type Shortfall = desk_is_full(Int) | no_phones_left(Int)
@@ -71,4 +73,43 @@ pub fn stretched_to_fit(plan: Plan, wave: Wave, today: Day) -> Wave? {
   }
 
   none
+}
+
+// The waves of other departments that replace fewer phones once a wave is stretched.
+pub fn crowded_out(plan: Plan, longer: Wave) -> List<Loss> {
+  after = schedule.roll_out(placing.with_draft(plan, longer))
+  losses_outside(longer.department, schedule.roll_out(plan), after)
+}
+
+// This matches waves by their places in the list, which a stretch doesn't change.
+fn losses_outside(department: Str, before: Rollout, after: Rollout) -> List<Loss> {
+  spec places = range_list(0, before.plan.waves.size)
+  claim result.size == places.count(index => loss_of(department, before, after, index) > 0)
+  claim result.sum(it => it.phones)
+    == places.sum(index => loss_of(department, before, after, index))
+
+  // No wave loses phones without being named.
+  claim every index, wave in before.plan.waves {
+    loss_of(department, before, after, index) == 0 or any it in result { it.wave == wave }
+  }
+
+  var losses = List<Loss>()
+  for index, wave in before.plan.waves {
+    phones = replaced_in(before, index) - replaced_in(after, index)
+    if phones > 0 and wave.department != department { losses.push(Loss { wave, phones }) }
+  }
+
+  losses
+}
+
+// A wave's gain makes up for no other's loss.
+spec fn loss_of(left_out: Str, before: Rollout, after: Rollout, index: Int) -> Int {
+  if before.plan.waves.get(index)?.department == left_out { return 0 }
+  max(replaced_by(before.handovers, index) - replaced_by(after.handovers, index), 0)
+}
+
+fn replaced_in(rollout: Rollout, wave: Size) -> Int {
+  claim result == replaced_by(rollout.handovers, wave)
+
+  rollout.handovers.sum(it => if it.wave == wave { it.count } else { 0 })
 }

@@ -37,6 +37,27 @@ test "a wave that's stretched fits the desk, and changes no handover before toda
   }
 }
 
+fn replaced_by_id(plan: Plan, id: Int) -> Int {
+  follow_each_phone(plan).count(it => it.wave is some(index) and plan.waves[index].id == id)
+}
+
+test "a stretch names each wave of another department that then replaces fewer phones" (
+  midway: Midway,
+) {
+  plan = midway.plan()
+  for short in plan.waves {
+    longer = stretched_to_fit(plan, short, plan.settings.first_day) else continue
+    next = placing.with_draft(plan, longer)
+    expect crowded_out(plan, longer)
+      == plan.waves
+        .map(it => Loss {
+          wave: it,
+          phones: replaced_by_id(plan, it.id) - replaced_by_id(next, it.id),
+        })
+        .filter(it => it.phones > 0 and it.wave.department != short.department)
+  }
+}
+
 test "a wave's picks are its phones, most urgent first, and add up to its bill" (midway: Midway) {
   plan = midway.plan()
   (rollout, phones) = (schedule.roll_out(plan), follow_each_phone(plan))

@@ -38,13 +38,27 @@ pub fn remove(id: Int) { saved.change((edit plan) => plan.remove_wave(id)) }
 
 pub fn stretch_to_fit(wave: Wave) {
   saved.catch_up()
-  match outcome.stretched_to_fit(saved.current, wave, saved.today) {
-    some(longer) => put(longer)
-    none => toasts.show(
-      "There's no room to stretch it. Move it, or ask for fewer phones.",
-      kind: :warning,
-    )
+  longer = outcome.stretched_to_fit(saved.current, wave, saved.today) else return toasts.show(
+    "There's no room to stretch it. Move it, or ask for fewer phones.",
+    kind: :warning,
+  )
+
+  losses = outcome.crowded_out(saved.current, longer)
+  put(longer)
+  if losses.is_empty() { return }
+
+  phones = losses.sum(it => it.phones).with_noun("phone", "phones")
+  (losers, pronoun) = if losses is [only] {
+    (saved.current.wave_name(only.wave), "it")
+  } else {
+    ("{losses.size.with_commas()} other waves", "them")
   }
+
+  toasts.show(
+    "That drops {phones} from {losers}. Check {pronoun}, or Undo.",
+    kind: :warning,
+    duration: 8s,
+  )
 }
 
 pub fn make_move(moved: Wave) {

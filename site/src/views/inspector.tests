@@ -1,5 +1,5 @@
-import test_tabs { css }
-import ../pages { open_with, stored_plan, stored_waves }
+import test_tabs { BrowserTab, css }
+import ../pages { headline, open_with, stored_plan, stored_waves }
 import ../rules/fixtures { phones, small_plan, wave, year_plan }
 
 with test_tabs
@@ -25,6 +25,61 @@ test "a wave that's too large for the desk is stretched to fit" {
   expect tab.texts(css(".shortfall p")) == ["The help desk has no room for 1 phone."]
   tab.click("Stretch to fit")
   expect stored_waves(tab)[0] == "2027-03-29 2027-04-05 16" and tab.count(css(".shortfall")) == 0
+}
+
+// The Sales wave needs a second week, 8 to 12 March, and its phones are the most urgent.
+fn after_stretching_sales(
+  batches: List<fleet.Batch>,
+  others: List<Wave>,
+  daily_limit: fleet.DailyLimit = 4,
+) -> BrowserTab {
+  size = daily_limit * 10
+  tab = open_with(
+    year_plan(
+      [phones("Sales", size, "2027-03-31")] + batches,
+      [wave(1, "Sales", "2027-03-01", "2027-03-05", size)] + others,
+      daily_limit: daily_limit,
+    )
+  )
+  tab.press_in("Sales wave 1", "enter")
+  tab.click("Stretch to fit")
+  expect stored_waves(tab)[0] == "2027-03-01 2027-03-12 {size}"
+  tab
+}
+
+test "a stretch that crowds out a wave says so, and is undone in one step" {
+  tab = after_stretching_sales(
+    [phones("Depot", 20, "2027-09-30")],
+    [wave(2, "Depot", "2027-03-08", "2027-03-12", 20)],
+  )
+  expect tab.is_visible("That drops 20 phones from Depot wave 1. Check it, or Undo.")
+  expect headline(tab)[..4] == ["40 of 60", "$12,000", "$0", "1,840"]
+  tab.click("Undo")
+  expect stored_waves(tab)[0] == "2027-03-01 2027-03-05 40" and headline(tab)[3] == "5,500"
+}
+
+test "a stretch says nothing if the other wave catches up" {
+  tab = after_stretching_sales(
+    [phones("Depot", 20, "2027-09-30")],
+    [wave(2, "Depot", "2027-03-08", "2027-03-19", 20)],
+  )
+  expect not tab.screen().contains("That drops")
+  expect headline(tab)[..4] == ["60 of 60", "$18,000", "$0", "0"]
+}
+
+// The Depot's second wave had no phones left to take, and now gets the 20 that its first one loses.
+test "a stretch adds up what several waves lose, whatever another gains" {
+  tab = after_stretching_sales(
+    [phones("Depot", 20, "2027-09-30"), phones("Legal", 15, "2027-09-30")],
+    [
+      wave(2, "Depot", "2027-03-08", "2027-03-12", 20),
+      wave(3, "Legal", "2027-03-08", "2027-03-12", 15),
+      wave(4, "Depot", "2027-03-15", "2027-03-19", 20),
+    ],
+    daily_limit: 7,
+  )
+  expect tab.is_visible("That drops 35 phones from 2 other waves. Check them, or Undo.")
+  expect headline(tab)[0] == "90 of 105"
 }
 
 // Today is 1 March. The wave can only grow backward, and 40 phones take it just to today.
