@@ -21,7 +21,7 @@ The page opens on a made-up fleet. For your own, choose **File**, then **Start a
 - **Drag beside a department's name** to draw a wave, or press its + button. Drag a wave to move it, or an end to stretch it. The arrow keys move it by a week, and stretch it with Shift. Escape drops a drag.
 - **Select a wave** to set its size, and to see the phones that it picks and the price of moving it by up to half a year. Point at a week for its price, or Tab to the chart and use the arrow keys. A striped wave has fallen short. If the help desk is why, try **Stretch to fit**.
 - **Stretch to fit** lets urgent phones go first, so it may crowd out another department's wave. The page then says how many phones that drops, and from which wave or how many. One wave's gain doesn't offset another's loss.
-- **Suggest waves** redraws the waves that haven't begun, for security first and exit fees second. It gives no wave to a batch that has updates to the calendar's end, even if you had drawn one. It ignores the budget and the spares, and isn't always the cheapest plan.
+- **Suggest waves** redraws the waves that haven't begun, for security first and exit fees second. It gives no wave to a batch that has updates to the calendar's end, even if you had drawn one. It ignores the budget and the spares, and isn't always the cheapest plan, or the safest once a wave has begun.
 - **Spares gained** counts the phones that join the pool by the calendar's last day. The note beneath says how many more join it later, and the list of handovers has them all.
 - **Assumptions** has the desk's daily limit, the wiping time, the budget and the price of a day unsupported. **File** downloads the plan, the batches or the list of handovers.
 - **On a phone,** the rows of Batches, Quarters and Handovers are cards, with each column's name beside its value.
@@ -40,7 +40,7 @@ A wave has begun if its first day is before today. Today follows the device's cl
 
 - **Suggest waves** keeps every wave that has begun, with its dates and size, and redraws the others, including one that starts today. It never adds, drops or changes a handover dated before today, and pressing it again changes nothing more.
 - It plans only the phones that the kept waves won't replace. New waves start today or later, after their own department's kept wave, and never cost a kept wave any of its phones. The most urgent phones still go first on a full day, so a kept wave may have to catch up before it ends.
-- Other departments' waves run beside a kept wave, and share the room that it leaves at the desk. A batch waits for room to go in one wave while there's time, and that costs no fees. Otherwise it gets a wave for each stretch of room, since a wave has one pace.
+- Other departments' waves run beside a kept wave, and share the room that it leaves at the desk. A batch waits for room to go in one wave while there's time, unless that adds fees. Otherwise it gets a wave for each stretch of room, since a wave has one pace.
 - **No priced move changes a handover before today.** A wave that has begun has none, and a move that would start a wave before today has no button or bar. One that starts it today is priced. If the date turns while the page is open, a move that has become too early is refused.
 - **Edits by hand may change past handovers,** since those are worked out afresh. So to correct the plan, you can still drag, stretch, edit or delete a wave that has begun, and change a batch or the desk's limit.
 - **The + button, Add wave and Stretch to fit** use only today and later days. So a wave that's added may fall short, and one that has begun has no Stretch to fit. Stretching it by hand spreads all its phones afresh, over its past days too.
