@@ -9,16 +9,18 @@ It's written in Stet, whose pages are experimental. It has been tried only in Ch
     stet prove          # proves the claims
     stet release        # writes the site to site/dist
 
-## A question for the owner
+## Questions for the owner
 
-**May a late batch that has the desk to itself get two waves?** You asked for one, and also that no late phone waits while the desk has room. Ten overdue phones at a desk of 4 have to go 4, 4 and 2, and one wave would give 4, 3 and 3. So they get waves of 8 and 2. One wave of 12 would do too, but would show as falling short.
+**Should a freeze follow a department that's merged into another?** The page can't tell a merge from a rename that's made a batch at a time. So a freeze does what the waves do. It follows the department's last batch, unless that joins a department with waves of its own. Then it's deleted, and the page says so.
+
+**May a freeze break a tie between batches?** Of two that lose support on the same day, the one whose contract ends first is the more urgent. It still goes first if only one can be in time, even if a freeze then makes the other much later. "If every contract had already ended" is read the same way, with the contracts ending in the same order.
 
 ## Using it
 
 The page opens on a made-up fleet. For your own, choose **File**, then **Start an empty plan**, and add batches or open a CSV file, whose prices need a decimal point and not a comma.
 
 - **Each batch is a ribbon:** amber under contract, green when it's free to replace, and red without updates. It thins as its phones go, so any solid red is time spent unsupported.
-- **Drag beside a department's name** to draw a wave, or press its + button. Drag a wave to move it, or an end to stretch it. The arrow keys move it by a week, and stretch it with Shift. Escape drops a drag.
+- **Drag beside a department's name** to draw a wave, or press its + button. Drag a wave to move it, or an end to stretch it. The arrow keys move it by a week, and stretch it with Shift. Escape drops a drag. A wave's size is left off the calendar if there's no room for it.
 - **Select a wave** to set its size, and to see the phones that it picks and the price of moving it by up to half a year. Point at a week for its price, or Tab to the chart and use the arrow keys. A striped wave has fallen short. If the help desk is why, try **Stretch to fit**.
 - **Stretch to fit** lets urgent phones go first, so it may crowd out another department's wave. The page then says how many phones that drops, and from which wave or how many. One wave's gain doesn't offset another's loss.
 - **Suggest waves** redraws the waves that haven't begun, for security first and exit fees second. It gives no wave to a batch that has updates to the calendar's end, even if you had drawn one. It ignores the budget and the spares, and isn't always the cheapest plan, or the safest once a wave has begun.
@@ -28,11 +30,24 @@ The page opens on a made-up fleet. For your own, choose **File**, then **Start a
 
 Changes can be undone until the page is reloaded or another tab changes the plan. If another tab changes a batch or the assumptions while their form is open here, the form says so and changes nothing.
 
+## Special days
+
+The **Special days** list is under the calendar. Each entry has a name, a first and a last day in 2000 to 2099, and either a desk limit or a freeze. Entries may reach outside the calendar. They're saved with the plan and in its file, and older plans open with none.
+
+- **A desk limit,** from 0 to 1,000, takes the place of the usual one, and 0 closes the desk. Where limits overlap, the lowest wins. Weekends stay closed.
+- **A freeze** gives one department no handovers, and the others can use the room. It follows its department to a new name, and goes when the department does. Opening a CSV file keeps the desk limits, and the freezes of the departments that remain.
+- **A department's working days** are Monday to Friday, without closures and its own freezes. A wave spreads its phones evenly over them, and catches up after a short-staffed day. One that has none stays, and falls short. Wiping, fees and days unsupported count calendar days.
+- **Changing an entry** never moves or resizes a wave, but may change past handovers. If waves then replace fewer phones, the page says how many.
+- **The + button, Add wave, Stretch to fit and the priced moves** allow for special days. Dragging and the arrow keys count Monday to Friday.
+- **On the calendar,** closed and changed days are marked across all rows, and a freeze across its department's. Each entry there has a row with its name. The help desk's line follows each weekday's limit, and a closed day doesn't count as full.
+
 ## How suggested waves share the desk
 
-- Batches share days, within a department and across departments. Where no wave has begun, a phone is left without updates only if the desk is full of phones at least as urgent, on each working day from today on that it waits.
+- Batches share days, within a department and across departments. Where no wave has begun, a phone is left without updates only if the desk is full of phones at least as urgent, on each of its department's working days from today on that it waits.
+- A batch goes before a closure or freeze, paying fees if need be, rather than be late after it. Other departments' batches make way for that, even more urgent ones, if they'd still be in time.
+- The suggestion is never less safe than it would be if every contract had already ended, even beside waves that have begun.
 - A batch waits for its contract to end unless that would make a phone later. If every phone can go in time and free of fees, in its department's order, none pays. So a less urgent batch may go first, or pause for another.
-- One wave may cover several of a department's batches. A batch gets several waves where one pace would make a phone later, looks like costing more in fees, or can't follow the room at the desk. One that's in time and has the desk to itself gets one.
+- One wave may cover several of a department's batches. A batch gets several waves where one pace would make a phone later, looks like costing more in fees, or can't follow the room at the desk. One that's in time and has the desk to itself gets one, unless a changed limit rules out a single pace. A late one may get a second.
 
 ## Once the rollout has begun
 
@@ -90,7 +105,7 @@ Tests also compare the schedule, the bills and the pool with a plain version tha
 ## What the brief left open
 
 - A batch belongs to one department, so phones that several share are entered as a batch for each. A department's waves are deleted with its last batch. If that batch moves to another department, as in a rename, they follow it, unless that one has waves of its own. Names that differ only in case are one department, in a CSV file too.
-- All waves share one help desk, which works from Monday to Friday and has no holidays. A wave spreads its phones evenly over its working days. When the desk is full, the most urgent phones go first, and the other waves catch up if they can. A tie goes to the contract that ends first.
+- All waves share one help desk, which works from Monday to Friday, and has no holidays but those in Special days. A wave spreads its phones evenly over its working days. When the desk is full, the most urgent phones go first, and the other waves catch up if they can. A tie goes to the contract that ends first.
 - The exit fee is charged per phone, for each month or part of one until the contract ends. There's none on the end date. The fee and the new phone are paid for on the day of the handover.
 - A phone is unsupported from the day after its last update, up to and including the day of its handover. Only the calendar's days count, and it's at most four years long. The price of those days is never added to the spending.
 - Wiping takes calendar days. A batch's usable share of its returns, rounded down, can become spares, and the rest are recycled.
