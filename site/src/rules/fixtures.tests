@@ -2,6 +2,7 @@ import time
 import ./days { Day, Span }
 import ./fleet { Batch, Count, DailyLimit, Name, Settings, Wave }
 import ./plan { Plan }
+import ./special_days { DeskLimit, Entry, EntryName }
 
 pub fn day(text: Str) -> Day {
   date = time.Date.parse(text) else panic("{text} isn't a date")
@@ -105,4 +106,29 @@ pub fn year_plan(batches: [Batch], waves: [Wave], daily_limit: DailyLimit = 4) -
   for batch in batches { plan.put_batch(Batch { ..batch, id: plan.new_batch_id() }) }
   for drawn in waves { plan.put_wave(drawn) }
   plan
+}
+
+// `with_entries` gives this and a freeze their ids.
+pub fn limit(most: DeskLimit, first: Str, last: Str, name: EntryName = "Staffing") -> Entry {
+  Entry { id: 0, name, first_day: day(first), last_day: day(last), effect: :desk_limit(most) }
+}
+
+pub fn freeze(department: Str, first: Str, last: Str, name: EntryName = "Audit") -> Entry {
+  Entry { id: 0, name, first_day: day(first), last_day: day(last), effect: :freeze(department) }
+}
+
+pub fn with_entries(plan: Plan, entries: [Entry]) -> Plan {
+  var next = plan
+  for entry in entries { next.put_entry(Entry { ..entry, id: next.new_entry_id() }) }
+  next
+}
+
+// The small plan with an entry of each kind, none of which touches its waves.
+pub fn special_plan() -> Plan {
+  with_entries(small_plan(), [
+    limit(0, "2026-12-24", "2027-01-03", name: "Christmas"),
+    limit(1, "2027-02-01", "2027-02-05", name: "Training"),
+    freeze("Sales", "2027-04-12", "2027-04-23", name: "Trade fair"),
+    freeze("Depot", "2027-06-21", "2027-07-09", name: "Stocktaking"),
+  ])
 }

@@ -3,6 +3,7 @@ import json { Json }
 import unicode
 import ./days { Day }
 import ./fleet { Batch, Name, Settings, Wave }
+import ./special_days { Entry }
 
 pub table Refusal  | reason: Str {
   outside_calendar | "A wave can't reach outside the calendar."
@@ -15,6 +16,7 @@ pub type Plan {
   pub readonly settings: Settings,
   pub readonly batches: List<Batch>,
   pub readonly waves: List<Wave>,
+  pub readonly special_days: List<Entry> = [],
 }
   claim every wave in @waves { @settings.calendar().covers(wave.span) }
   // allow(slow-guard): A fleet has hundreds of batches at most, and its waves are drawn by hand.
@@ -26,6 +28,12 @@ pub type Plan {
   // allow(slow-guard): There are few batches.
   claim every i, a in @batches {
     every j, b in @batches { i == j or a.id != b.id }
+  }
+  // allow(slow-guard): There are few special days.
+  claim every entry in @special_days { has_phones_to_affect(entry, @batches) }
+  // allow(slow-guard): There are few special days.
+  claim every i, a in @special_days {
+    every j, b in @special_days { i == j or a.id != b.id }
   }
 
 pub Plan is Json
@@ -78,6 +86,12 @@ pub fn Plan.new_batch_id(self) -> Int {
   unused_id(@batches.map(batch => batch.id))
 }
 
+pub fn Plan.new_entry_id(self) -> Int {
+  claim every entry in @special_days { entry.id != result }
+
+  unused_id(@special_days.map(entry => entry.id))
+}
+
 // A file's ids can be any numbers, so there may be none after the largest.
 fn unused_id(ids: [Int]) -> Int {
   var id: Int = ids.size + 1
@@ -87,7 +101,7 @@ fn unused_id(ids: [Int]) -> Int {
 
 pub fn Plan.set_settings(edit self, settings: Settings) {
   claim if fails { identical(self, old self) } else { @settings == settings }
-  claim @waves == old @waves and @batches == old @batches
+  claim @waves == old @waves and @batches == old @batches and @special_days == old @special_days
 
   if not @waves.all(wave => settings.calendar().covers(wave.span)) { fail Refusal.outside_calendar }
   @settings = settings
@@ -125,6 +139,27 @@ pub fn Plan.remove_waves_not_begun(edit self, today: Day) {
   @waves.retain(wave => wave.has_begun(today))
 }
 
+// Adds an entry, or replaces the one that has its id. No wave moves or changes its size.
+pub fn Plan.put_entry(edit self, entry: Entry) {
+  claim if fails { identical(self, old self) } else { @special_days.has(entry) }
+  claim every it in old @special_days { it.id == entry.id or @special_days.has(it) }
+  claim @waves == old @waves and @batches == old @batches and @settings == old @settings
+  claim fails == (entry.effect is :freeze(name) and every it in @batches { it.department != name })
+
+  if not has_phones_to_affect(entry, @batches) { fail Refusal.no_department }
+  match @special_days.find_where(other => other.id == entry.id) {
+    some(index) => @special_days[index] = entry
+    none => @special_days.push(entry)
+  }
+}
+
+pub fn Plan.remove_entry(edit self, id: Int) {
+  claim every it in old @special_days { @special_days.has(it) == (it.id != id) }
+  claim @waves == old @waves and @batches == old @batches and @settings == old @settings
+
+  @special_days.retain(entry => entry.id != id)
+}
+
 // Adds a batch, or replaces the one that has its id.
 pub fn Plan.put_batch(edit self, entered: Batch) {
   // Its phones go in as they were entered, and no other batch is added, lost or changed.
@@ -145,6 +180,16 @@ pub fn Plan.put_batch(edit self, entered: Batch) {
     }
   }
 
+  // So do its freezes.
+  claim keeps_entries(old @special_days, @special_days, @batches)
+  claim every home in @batches {
+    if home.id == entered.id and every it in old @waves { it.department != home.department } {
+      every it in old @special_days {
+        @special_days.has(it) or @special_days.has(Entry { ..it, effect: :freeze(home.department) })
+      }
+    }
+  }
+
   batch = Batch {
     ..entered,
     department: @known_spelling(entered.department, ignoring: entered.id) else entered.department,
@@ -152,7 +197,7 @@ pub fn Plan.put_batch(edit self, entered: Batch) {
 
   index = @batches.find_where(other => other.id == batch.id) else return @batches.push(batch)
 
-  // A department is renamed a batch at a time, so its waves follow the last one.
+  // A department is renamed a batch at a time, so its waves and freezes follow the last one.
   former = copy @batches[index].department
   is_rename = @batches.all(other => other.id == batch.id or other.department != former)
     and @waves.all(wave => wave.department != batch.department)
@@ -162,20 +207,29 @@ pub fn Plan.put_batch(edit self, entered: Batch) {
     } else {
       wave
     })
+
+    @special_days = @special_days.map(entry => if entry.freezes(former) {
+      Entry { ..entry, effect: :freeze(batch.department) }
+    } else {
+      entry
+    })
   }
 
   @batches[index] = batch
   @waves = waves_with_phones(@waves, @batches)
+  @special_days = entries_with_phones(@special_days, @batches)
 }
 
-// A department's waves go with its last batch.
+// A department's waves and freezes go with its last batch.
 pub fn Plan.remove_batch(edit self, id: Int) {
   claim every it in @batches { it.id != id }
   claim have_same_others(old @batches, @batches, id)
   claim keeps_waves(old @waves, @waves, @batches)
+  claim keeps_entries(old @special_days, @special_days, @batches)
 
   @batches.retain(batch => batch.id != id)
   @waves = waves_with_phones(@waves, @batches)
+  @special_days = entries_with_phones(@special_days, @batches)
 }
 
 spec fn have_same_others(a: [Batch], b: [Batch], id: Int) -> Bool {
@@ -186,6 +240,14 @@ spec fn have_same_others(a: [Batch], b: [Batch], id: Int) -> Bool {
 spec fn keeps_waves(before: [Wave], after: [Wave], batches: [Batch]) -> Bool {
   every wave in before {
     after.has(wave) or every it in batches { it.department != wave.department }
+  }
+}
+
+// A desk limit always stays, and a freeze does for as long as its department has phones.
+spec fn keeps_entries(before: [Entry], after: [Entry], batches: [Batch]) -> Bool {
+  every entry in before {
+    after.has(entry)
+      or (entry.effect is :freeze(name) and every it in batches { it.department != name })
   }
 }
 
@@ -204,4 +266,13 @@ pub fn Plan.known_spelling(self, department: Str, ignoring: Int? = none) -> Name
 
 fn waves_with_phones(waves: [Wave], batches: [Batch]) -> List<Wave> {
   waves.filter(wave => batches.any(batch => batch.department == wave.department))
+}
+
+fn entries_with_phones(entries: [Entry], batches: [Batch]) -> List<Entry> {
+  entries.filter(entry => has_phones_to_affect(entry, batches))
+}
+
+// A desk limit needs no department.
+fn has_phones_to_affect(entry: Entry, batches: [Batch]) -> Bool {
+  entry.effect is :desk_limit(_) or batches.any(batch => entry.freezes(batch.department))
 }

@@ -1,4 +1,4 @@
-import ./fixtures { day, small_plan, span, wave }
+import ./fixtures { day, freeze, small_plan, span, special_plan, wave }
 
 test "a wave is refused if it overlaps, leaves the calendar or has no department" {
   var plan = small_plan()
@@ -66,4 +66,47 @@ test "a new wave or batch replaces no other, whatever ids a file has given them"
 
   expect plan.wave(plan.new_wave_id()) is none
   expect not plan.batches.any(it => it.id == plan.new_batch_id())
+}
+
+fn frozen_departments(plan: Plan) -> List<Text> {
+  plan.special_days.filter_map(it => if it.effect is :freeze(name) { some(name) } else { none })
+}
+
+test "a freeze follows a department that's renamed a batch at a time" {
+  var plan = special_plan()
+  plan.put_batch(Batch { ..plan.batches[0], department: "Retail" })
+  expect frozen_departments(plan) == ["Sales", "Depot"]
+  plan.put_batch(Batch { ..plan.batches[1], department: "retail" })
+  expect frozen_departments(plan) == ["Retail", "Depot"]
+}
+
+test "a freeze goes with its department, and the desk's limits stay" {
+  var plan = special_plan()
+  plan.put_batch(Batch { ..plan.batches[2], department: "Sales" })
+  expect frozen_departments(plan) == ["Sales"]
+  for id in 1..=3 { plan.remove_batch(id) }
+  expect plan.special_days == special_plan().special_days[..2]
+  expect plan.put_entry(freeze("Sales", "2027-03-01", "2027-03-01")) fails Refusal.no_department
+}
+
+test "special days read back, unless one has been edited to break a rule" {
+  saved = json.encode(special_plan())
+  expect json.try_decode<Plan>(saved) == special_plan()
+
+  (good, bad) = each(
+    (`"Training"`, `" "`),
+    (`"desk_limit":1`, `"desk_limit":1001`),
+    (`"desk_limit":1`, `"desk_limit":-1`),
+    (`"freeze":"Depot"`, `"freeze":"Legal"`),
+    (`"id":4`, `"id":3`),
+    ("{day("2027-02-05")}", "{day("2027-01-31")}"),
+    ("{day("2026-12-24")}", "{day("1999-12-31")}"),
+    ("{day("2027-07-09")}", "{day("2100-01-01")}"),
+  )
+  expect json.try_decode<Plan>(saved.replace(good, bad)) is none
+}
+
+test "a plan from before there were special days opens with none" {
+  older = json.encode(small_plan()).replace(`,"special_days":[]`, "")
+  expect not older.contains("special") and json.try_decode<Plan>(older) == small_plan()
 }

@@ -6,6 +6,7 @@ import ./diary
 import ./fleet { Batch, Count, Name, Percent, Price, Wave }
 import ./plan { Plan }
 import ./rollout { Rollout }
+import ./special_days { Effect, Entry }
 
 pub data Unreadable { reason: Text }
 
@@ -53,7 +54,7 @@ fn write<T: csv.Csv>(records: [T]) -> Text {
 }
 
 // The sheet's batches take the place of the plan's, so that opening it twice doesn't count a phone
-// twice. A wave stays if its department does.
+// twice. A wave or a freeze stays if its department does.
 pub fn with_batches_from(plan: Plan, sheet: Str) -> Plan {
   options = csv.RecordOptions { trim_cells: true, unescape_formulas: true }
   lines = csv.decode<BatchLine>(sheet, csv.guess_separator(sheet), options) catch error {
@@ -69,6 +70,15 @@ pub fn with_batches_from(plan: Plan, sheet: Str) -> Plan {
     next.put_wave(Wave { ..wave, department }) catch refusal {
       fail Unreadable { reason: refusal.reason }
     }
+  }
+
+  for entry in plan.special_days {
+    effect: Effect = match entry.effect {
+      :desk_limit(_) => entry.effect
+      :freeze(department) => :freeze(next.known_spelling(department) else continue)
+    }
+
+    next.put_entry(Entry { ..entry, effect }) catch _ { panic("its department was just found") }
   }
 
   next

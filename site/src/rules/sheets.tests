@@ -1,5 +1,5 @@
 import json
-import ./fixtures { small_plan }
+import ./fixtures { small_plan, special_plan }
 import ./schedule
 import ./sketches { Midway }
 
@@ -31,6 +31,13 @@ test "a plan's own sheet changes no handover, however it spells each department"
 
   reopened = with_batches_from(plan, rows.join("\n"))
   expect schedule.roll_out(reopened).handovers == schedule.roll_out(plan).handovers
+}
+
+test "a sheet keeps the desk's limits, and the freezes of the departments that it names" {
+  plan = special_plan()
+  sheet = batches_csv(plan).replace("Sales", "SALES").replace("Depot", "Stores")
+  expect with_batches_from(plan, sheet).special_days
+    == plan.special_days[..2] + [Entry { ..plan.special_days[2], effect: :freeze("SALES") }]
 }
 
 // Only a plan's file that was edited by hand can have both spellings.
