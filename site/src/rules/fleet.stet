@@ -65,9 +65,3 @@ pub fn Wave.clashes_with(self, other: Wave) -> Bool {
 
   @department == other.department and @span.overlaps(other.span)
 }
-
-// The handovers that a wave needs on its busiest days. It's none if it has no working day.
-pub fn Wave.daily_need(self) -> Int? {
-  workdays = @span.workdays()
-  if workdays > 0 { @size.ceil_div(workdays) } else { none }
-}

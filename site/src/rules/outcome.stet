@@ -12,7 +12,10 @@ pub data Pick { batch: Batch, dates: Span, bill: Bill }
 pub data Loss { wave: Wave, phones: Int }
 
 // Each case has the number of phones that the wave asked for and didn't get.
-pub type Shortfall = desk_is_full(Int) | no_phones_left(Int)
+pub type Shortfall = desk_is_full(Int) | no_phones_left(Int) | no_working_day(Int)
+
+// Whether a longer wave could mend it.
+pub fn Shortfall.needs_days(self) -> Bool { self is not :no_phones_left(_) }
 
 // The batches that a wave takes phones from, in the order that they go.
 pub fn picks(rollout: Rollout, wave: Wave) -> List<Pick> {
@@ -39,6 +42,7 @@ pub fn shortfall(rollout: Rollout, wave: Wave) -> Shortfall? {
   )
   missing = wave.size - so_far.filter(it => wave.span.has(it.day)).sum(it => it.count)
   if missing == 0 { return none }
+  if plan.daily_need(wave) is none { return :no_working_day(missing) }
 
   owned = plan.batches.filter(it => it.department == wave.department).sum(it => it.count)
   if so_far.sum(it => it.count) == owned {
@@ -67,7 +71,7 @@ pub fn stretched_to_fit(plan: Plan, wave: Wave, today: Day) -> Wave? {
       next = placing.dragged(plan, longer, grip, if grip == :end { step } else { -min(step, lead) })
       if next.span.workdays() <= longer.span.workdays() { break }
       rollout = schedule.roll_out(placing.with_draft(plan, next))
-      if shortfall(rollout, next) is not some(:desk_is_full(_)) { return next }
+      if shortfall(rollout, next)?.needs_days() != true { return next }
       longer = next
     }
   }

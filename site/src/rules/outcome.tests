@@ -1,5 +1,5 @@
 import ./fixtures { day, small_fleet, span, wave }
-import ./sketches { Midway, follow_each_phone, history }
+import ./sketches { Midway, can_work, days_in, follow_each_phone, history }
 
 const new_year = day("2027-01-01")
 
@@ -32,7 +32,7 @@ test "a wave that's stretched fits the desk, and changes no handover before toda
     var next = copy plan
     next.put_wave(longer)
     expect longer == Wave { ..short, span: longer.span }
-    expect shortfall(schedule.roll_out(next), longer) is not some(:desk_is_full(_))
+    expect shortfall(schedule.roll_out(next), longer) is (none | some(:no_phones_left(_)))
     expect history(next, today) == history(plan, today)
   }
 }
@@ -76,7 +76,7 @@ test "a wave's picks are its phones, most urgent first, and add up to its bill" 
 }
 
 test "a wave that falls short says by how many phones, and why" (midway: Midway) {
-  plan = midway.plan()
+  plan = each(midway.plan(), midway.sketch.with_entries(midway.plan()))
   (rollout, phones) = (schedule.roll_out(plan), follow_each_phone(plan))
   for index, it in plan.waves {
     missing = it.size - phones.count(phone => phone.wave == index)
@@ -84,7 +84,9 @@ test "a wave that falls short says by how many phones, and why" (midway: Midway)
       phone => plan.batches[phone.batch].department == it.department
         and (phone.replaced_on else it.span.last + 1) > it.span.last
     )
-    cause: Shortfall = if has_phones_left {
+    cause: Shortfall = if not days_in(it.span).any(on => can_work(plan, it.department, on)) {
+      :no_working_day(missing)
+    } else if has_phones_left {
       :desk_is_full(missing)
     } else {
       :no_phones_left(missing)

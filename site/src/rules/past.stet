@@ -37,6 +37,7 @@ spec fn agree_at(one: Rollout, other: Rollout, index: Int) -> Bool {
 pub spec fn differ_only_from(a: Plan, b: Plan, today: Day) -> Bool {
   a.settings == b.settings
     and a.batches == b.batches
+    and a.special_days == b.special_days
     and (every wave in a.waves { wave.span.first >= today or b.waves.has(wave) })
     and (every wave in b.waves { wave.span.first >= today or a.waves.has(wave) })
 }

@@ -1,7 +1,7 @@
 // A plan is everything that's saved. All the figures are worked out from it.
 import json { Json }
 import unicode
-import ./days { Day }
+import ./days { Day, Span }
 import ./fleet { Batch, Name, Settings, Wave }
 import ./special_days { Entry }
 
@@ -72,6 +72,37 @@ pub fn Plan.waves_of(self, department: Str) -> List<Wave> {
 pub fn Plan.wave_name(self, wave: Wave) -> Text {
   earlier = @waves_of(wave.department).count(other => other.span.first < wave.span.first)
   "{wave.department} wave {earlier + 1}"
+}
+
+// How many handovers the help desk can manage on a day.
+pub fn Plan.limit_on(self, day: Day) -> Int {
+  claim if not days.is_monday_to_friday(day) {
+    result == 0
+  } else {
+    result == (special_days.lowest_limit(@special_days, day) else @settings.daily_limit)
+  }
+
+  if not days.is_workday(day) { return 0 }
+  special_days.lowest_limit(@special_days, day) else @settings.daily_limit
+}
+
+// The days of a span on which a department can have handovers.
+pub fn Plan.working_days(self, department: Str, span: Span) -> List<Day> {
+  claim result.size == special_days.count_open(@special_days, department, span.first, span.last)
+  claim every day in result { span.first <= day <= span.last }
+
+  var found = List<Day>()
+  for day in span.first..=span.last {
+    if special_days.is_working_day(@special_days, department, day) { found.push(day) }
+  }
+
+  found
+}
+
+// The handovers that a wave needs on its busiest days. It's none if it has no working day.
+pub fn Plan.daily_need(self, wave: Wave) -> Int? {
+  workdays = @working_days(wave.department, wave.span).size
+  if workdays > 0 { wave.size.ceil_div(workdays) } else { none }
 }
 
 pub fn Plan.new_wave_id(self) -> Int {

@@ -1,8 +1,9 @@
 // The record of which phones are handed over on which day. The brief's rules about replacing phones
 // are claims on this type, so no way of scheduling can break them.
-import ./days { Day, is_workday }
+import ./days { Day }
 import ./fleet { Batch }
 import ./plan { Plan }
+import ./special_days { is_open_to, is_working_day }
 
 // `wave` and `batch` are positions in the plan's lists. A batch's phones are numbered from 1, and a
 // handover has the `count` phones that come after number `after`.
@@ -47,7 +48,7 @@ pub type Rollout {
     }
   }
   // The help desk never gets more than it can manage.
-  claim every day: Day { load_on(@handovers, day) <= @plan.settings.daily_limit }
+  claim every day: Day { load_on(@handovers, day) <= @plan.limit_on(day) }
   claim @latest_load == load_on(@handovers, @latest_day)
   claim every handover in @handovers { handover.day <= @latest_day }
 
@@ -56,7 +57,28 @@ spec fn is_in_its_wave(plan: Plan, handover: Handover) -> Bool {
   batch = plan.batches.get(handover.batch) else return false
   batch.department == wave.department
     and wave.span.has(handover.day)
-    and days.is_monday_to_friday(handover.day)
+    and is_open_to(plan.special_days, wave.department, handover.day)
+}
+
+// What special days have to prevent, without the helpers that the code shares with those claims.
+pub proof fn special_days_are_kept(rollout: Rollout, day: Day) {
+  spec plan = rollout.plan
+  spec load = load_on(rollout.handovers, day)
+  claim every entry in plan.special_days {
+    if entry.first_day <= day <= entry.last_day {
+      match entry.effect {
+        :desk_limit(limit) => load <= limit
+        :freeze(department) => every it in rollout.handovers {
+          it.day != day or plan.batches[it.batch].department != department
+        }
+      }
+    }
+  }
+
+  // Only a limit for that very day lets the desk take more than usual.
+  claim load <= plan.settings.daily_limit or any entry in plan.special_days {
+    entry.first_day <= day <= entry.last_day and entry.effect is :desk_limit(_)
+  }
 }
 
 spec fn is_ahead(a: Batch, b: Batch) -> Bool {
@@ -130,8 +152,8 @@ fn Rollout.is_waiting_in(self, batch: Size, department: Str) -> Bool {
 
 // How many more handovers the desk can take on a day. A day that has passed has no room.
 fn Rollout.room_on(self, day: Day) -> Int {
-  if not is_workday(day) or day < @latest_day { return 0 }
-  @plan.settings.daily_limit - (if day == @latest_day { @latest_load } else { 0 })
+  if day < @latest_day { return 0 }
+  @plan.limit_on(day) - (if day == @latest_day { @latest_load } else { 0 })
 }
 
 pub spec fn Rollout.has_passed(self, day: Day) -> Bool { day < @latest_day }
@@ -147,11 +169,11 @@ pub fn Rollout.hand_over(edit self, wave: Size, day: Day, wanted: Int) -> Int {
   spec before = old self
   claim if @plan.waves.get(wave) is some(it)
       and it.span.has(day)
-      and days.is_monday_to_friday(day)
+      and is_open_to(@plan.special_days, it.department, day)
       and not before.has_passed(day)
       and wanted > 0
       and before.most_urgent(it.department) is some(batch) {
-    room = @plan.settings.daily_limit - load_on(before.handovers, day)
+    room = @plan.limit_on(day) - load_on(before.handovers, day)
     result == min(wanted, min(before.waiting(batch), room))
       and (result == 0
         or @handovers
@@ -162,6 +184,7 @@ pub fn Rollout.hand_over(edit self, wave: Size, day: Day, wanted: Int) -> Int {
   batch = @most_urgent(@plan.waves[wave].department) else return 0
   count = min(wanted, min(@waiting(batch), @room_on(day)))
   if count <= 0 or not @plan.waves[wave].span.has(day) { return 0 }
+  if not is_working_day(@plan.special_days, @plan.waves[wave].department, day) { return 0 }
 
   @handovers.push(Handover { day, wave, batch, after: @replaced[batch], count })
   @replaced[batch] += count

@@ -1,8 +1,9 @@
 // Plays a plan through, one day at a time.
-import ./days { Day, Span, count_workdays, is_monday_to_friday, is_workday }
+import ./days { Day, is_workday }
 import ./fleet { Batch, Wave }
 import ./plan { Plan }
 import ./rollout { Handover, Rollout, load_on, outranks, replaced_by, taken_from }
+import ./special_days { Entry, count_open, is_open_to, is_working_day }
 
 part proofs/schedule
 
@@ -21,12 +22,13 @@ pub fn roll_out(plan: Plan) -> Rollout {
   claim every index, wave in plan.waves {
     replaced_by(result.handovers, index) == wave.size
       or has_no_phones_left(result, wave.department)
-      or ends_on_a_full_day(result, wave.span)
+      or ends_on_a_full_day(result, wave)
   }
 
   claim terminates
 
-  var rollout = Rollout(plan), done = List.filled(plan.waves.size, 0)
+  dues = plan.waves.map(wave => dues_of(plan, wave))
+  var rollout = Rollout(plan), done = List.filled(plan.waves.size, Size(0))
   for day in plan.settings.first_day..plan.settings.last_day + 1 {
     invariant identical(rollout.plan, plan) and is_tally(rollout, done)
     invariant is_schedule_before(plan, rollout.handovers, day) and not rollout.has_passed(day)
@@ -36,11 +38,12 @@ pub fn roll_out(plan: Plan) -> Rollout {
       invariant identical(rollout.plan, plan) and is_tally(rollout, done)
       invariant is_schedule_before(plan, rollout.handovers, day) and not rollout.has_passed(day)
 
-      decreases plan.settings.daily_limit - load_on(rollout.handovers, day)
+      decreases plan.limit_on(day) - load_on(rollout.handovers, day)
 
       spec before = rollout
-      wave = next_to_serve(rollout, day, done) else break
-      count = rollout.hand_over(wave, day, due_by(plan.waves[wave], day) - done[wave])
+      wave = next_to_serve(rollout, day, dues, done) else break
+      due = dues[wave][day - plan.waves[wave].span.first]
+      count = rollout.hand_over(wave, day, due - done[wave])
       if count == 0 { break }
       proof next_keeps_schedule(plan, before.handovers, rollout.handovers[before.handovers.size])
       done[wave] += count
@@ -52,7 +55,7 @@ pub fn roll_out(plan: Plan) -> Rollout {
   prove every index, wave in plan.waves {
     replaced_by(rollout.handovers, index) >= wave.size
       or has_no_phones_left(rollout, wave.department)
-      or ends_on_a_full_day(rollout, wave.span)
+      or ends_on_a_full_day(rollout, wave)
   } by {
     shortfall_has_a_cause(rollout, index)
   }
@@ -66,14 +69,23 @@ spec fn has_no_phones_left(rollout: Rollout, department: Str) -> Bool {
   }
 }
 
-// Whether the desk is full on a span's last working day, if it has one.
-spec fn ends_on_a_full_day(rollout: Rollout, span: Span) -> Bool {
-  every day in span.first..=span.last {
-    if is_monday_to_friday(day)
-        and count_workdays(span.first, day) == count_workdays(span.first, span.last) {
-      load_on(rollout.handovers, day) == rollout.plan.settings.daily_limit
+// Whether the desk is full on a wave's last working day, if it has one.
+spec fn ends_on_a_full_day(rollout: Rollout, wave: Wave) -> Bool {
+  every day in wave.span.first..=wave.span.last {
+    if is_last_working_day(rollout.plan.special_days, wave, day) {
+      load_on(rollout.handovers, day) == rollout.plan.limit_on(day)
     }
   }
+}
+
+spec fn is_last_working_day(entries: [Entry], wave: Wave, day: Day) -> Bool {
+  is_running(entries, wave, day)
+    and count_open(entries, wave.department, wave.span.first, day)
+      == count_open(entries, wave.department, wave.span.first, wave.span.last)
+}
+
+spec fn is_running(entries: [Entry], wave: Wave, day: Int) -> Bool {
+  wave.span.first <= day <= wave.span.last and is_open_to(entries, wave.department, day)
 }
 
 // Each handover takes the first chance that the earlier ones leave, and at the end there's none
@@ -111,39 +123,50 @@ spec fn is_settled(plan: Plan, handovers: [Handover], day: Day) -> Bool {
 // due, still in use, and within the desk's limit.
 pub spec fn could_go(plan: Plan, earlier: [Handover], day: Day, wave: Int, batch: Int) -> Int {
   (some(taker), some(giver)) = (plan.waves.get(wave), plan.batches.get(batch)) else return 0
-  is_running = taker.span.first <= day <= taker.span.last and is_monday_to_friday(day)
-  if not is_running or taker.department != giver.department { return 0 }
+  if not is_running(plan.special_days, taker, day) or taker.department != giver.department {
+    return 0
+  }
 
-  due = share_by(taker, day) - replaced_by(earlier, wave)
+  due = share_by(plan.special_days, taker, day) - replaced_by(earlier, wave)
   in_use = giver.count - taken_from(earlier, batch)
-  min(due, min(in_use, plan.settings.daily_limit - load_on(earlier, day)))
+  min(due, min(in_use, plan.limit_on(day) - load_on(earlier, day)))
 }
 
 // A wave's phones in proportion to the working days that it has had, rounded up.
-spec fn share_by(wave: Wave, day: Day) -> Int {
+spec fn share_by(entries: [Entry], wave: Wave, day: Int) -> Int {
   opaque
-  workdays = count_workdays(wave.span.first, wave.span.last)
+  workdays = count_open(entries, wave.department, wave.span.first, wave.span.last)
   if workdays == 0 { return 0 }
-  (wave.size * count_workdays(wave.span.first, day)).ceil_div(workdays)
+  (wave.size * count_open(entries, wave.department, wave.span.first, day)).ceil_div(workdays)
 }
 
-spec fn is_tally(rollout: Rollout, done: [Int]) -> Bool {
+spec fn is_tally(rollout: Rollout, done: [Size]) -> Bool {
   done.size == rollout.plan.waves.size and every index, wave in rollout.plan.waves {
     done[index] == replaced_by(rollout.handovers, index) and done[index] <= wave.size
   }
 }
 
-// How many phones a wave should have replaced by the end of one of its working days.
-fn due_by(wave: Wave, day: Day) -> Int {
-  proved require wave.span.has(day)
-  claim result == share_by(wave, day) and result <= wave.size
+// For each of a wave's days, how many phones it should have replaced by the end of it. Nothing is
+// due on a day that isn't a working one.
+fn dues_of(plan: Plan, wave: Wave) -> List<Int> {
+  claim result.size == wave.span.length() and are_dues_of(plan.special_days, wave, result)
 
-  elapsed = Span { first: wave.span.first, last: day }.workdays()
-  (wave.size * elapsed).ceil_div(wave.span.workdays())
+  workdays = plan.working_days(wave.department, wave.span).size
+  var dues = List<Int>(), elapsed = 0
+  for day in wave.span.first..=wave.span.last {
+    if is_working_day(plan.special_days, wave.department, day) {
+      elapsed += 1
+      dues.push((wave.size * elapsed).ceil_div(workdays))
+    } else {
+      dues.push(0)
+    }
+  }
+
+  dues
 }
 
-fn next_to_serve(rollout: Rollout, day: Day, done: [Int]) -> Size? {
-  proved require done.size == rollout.plan.waves.size
+fn next_to_serve(rollout: Rollout, day: Day, dues: [List<Int>], done: [Size]) -> Size? {
+  proved require done.size == rollout.plan.waves.size, are_dues(rollout.plan, dues)
   claim match result {
     some(wave) => wave < done.size
       and rollout.most_urgent(rollout.plan.waves[wave].department) is some(batch)
@@ -151,7 +174,7 @@ fn next_to_serve(rollout: Rollout, day: Day, done: [Int]) -> Size? {
     none => is_best_of(rollout, day, done, rollout.plan.batches.size, none)
   }
 
-  behind = waves_behind(rollout.plan, day, done)
+  behind = waves_behind(rollout.plan, day, dues, done)
   if behind.size == 0 { return none }
 
   var best: (Size, Size)? = none
@@ -173,22 +196,23 @@ fn next_to_serve(rollout: Rollout, day: Day, done: [Int]) -> Size? {
 
 // Each department's wave on a day, if it has phones due. Hundreds can share a day, so this saves
 // searching the batches for each of them.
-fn waves_behind(plan: Plan, day: Day, done: [Int]) -> Map<Text, Size> {
-  proved require done.size == plan.waves.size
+fn waves_behind(plan: Plan, day: Day, dues: [List<Int>], done: [Size]) -> Map<Text, Size> {
+  proved require done.size == plan.waves.size, are_dues(plan, dues)
   claim every department, index in result {
     plan.waves.get(index) is some(wave)
       and wave.department == department
-      and wave.span.has(day)
-      and done[index] < share_by(wave, day)
+      and is_behind(plan.special_days, wave, day, done[index])
   }
 
   claim every index, wave in plan.waves {
-    if wave.span.has(day) and done[index] < share_by(wave, day) { result.has(wave.department) }
+    if is_behind(plan.special_days, wave, day, done[index]) { result.has(wave.department) }
   }
 
   var behind = Map<Text, Size>()
   for index, wave in plan.waves {
-    if wave.span.has(day) and done[index] < due_by(wave, day) { behind[wave.department] = index }
+    if wave.span.has(day) and done[index] < dues[index][day - wave.span.first] {
+      behind[wave.department] = index
+    }
   }
 
   behind

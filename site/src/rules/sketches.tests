@@ -3,6 +3,7 @@ import ./days { Day, EnteredDay, Span }
 import ./fixtures { day }
 import ./fleet { Batch, Money, Percent, Settings, Wave, max_calendar_days }
 import ./plan { Plan }
+import ./special_days { Effect, Entry }
 
 pub type Few = Int where 1 <= it <= 12
 pub type Offset = Int where 0 <= it <= 45
@@ -32,12 +33,16 @@ pub fn Calendar.day_at(self, step: Int) -> Day {
 pub data BatchSketch { team: Team, count: Few, contract: Offset, support: Offset, usable: Percent }
 pub data WaveSketch { team: Team, start: Offset, length: Few, size: Few }
 
+pub type EffectSketch = closure | limit(Few) | freeze(Team)
+pub data EntrySketch { effect: EffectSketch, start: Offset, length: Few }
+
 pub data Sketch {
   calendar: Calendar,
   limit: Few,
   wipe: Offset,
   batches: List<BatchSketch>,
   waves: List<WaveSketch>,
+  entries: List<EntrySketch>,
 }
 
 pub fn Sketch.plan(self) -> Plan {
@@ -74,6 +79,24 @@ pub fn Sketch.plan(self) -> Plan {
   }
 
   plan
+}
+
+// Adds special days, which start in the first `within` steps or just before the calendar.
+pub fn Sketch.with_entries(self, plan: Plan, within: Int = 46) -> Plan {
+  var next = plan
+  for id, it in @entries[..min(@entries.size, 6)] {
+    start = it.start % within - 2
+    effect: Effect = match it.effect {
+      :closure => :desk_limit(0)
+      :limit(most) => :desk_limit(most)
+      :freeze(team) => :freeze(team.name)
+    }
+
+    (first_day, last_day) = (@calendar.day_at(start), @calendar.day_at(start + it.length - 1))
+    next.put_entry(Entry { id, name: "Entry {id}", first_day, last_day, effect }) catch _ { continue }
+  }
+
+  next
 }
 
 pub data Running { team: Team, steps_ago: Few, steps_left: Offset, size: Offset }
@@ -140,20 +163,21 @@ pub fn follow_each_phone(plan: Plan) -> List<Phone> {
   for index, batch in plan.batches { phones.grow_by(batch.count, Phone { batch: index }) }
   phones.sort_by(it => (plan.batches[it.batch].support_end, plan.batches[it.batch].contract_end))
 
-  lengths = plan.waves.map(it => weekdays(it.span.first, it.span.last))
+  lengths = plan.waves.map(it => days_in(it.span).count(on => can_work(plan, it.department, on)))
   var elapsed = List.filled(plan.waves.size, 0), taken = List.filled(plan.waves.size, 0)
   for today in plan.settings.first_day..=plan.settings.last_day {
-    if days.date_of(today).weekday() > 5 { continue }
+    var room = most_on(plan, today)
+    if room == 0 { continue }
     for index, wave in plan.waves {
-      if wave.span.has(today) { elapsed[index] += 1 }
+      if wave.span.has(today) and can_work(plan, wave.department, today) { elapsed[index] += 1 }
     }
 
-    var room: Int = plan.settings.daily_limit
     for at in 0..phones.size {
       if room == 0 or phones[at].replaced_on is not none { continue }
       department = plan.batches[phones[at].batch].department
       index = plan.waves.find_where(it => it.department == department and it.span.has(today))
         else continue
+      if not can_work(plan, department, today) { continue }
       if taken[index] * lengths[index] < plan.waves[index].size * elapsed[index] {
         phones[at] = Phone { batch: phones[at].batch, wave: index, replaced_on: today }
         taken[index] += 1
@@ -165,6 +189,20 @@ pub fn follow_each_phone(plan: Plan) -> List<Phone> {
   phones
 }
 
-fn weekdays(first: Int, last: Int) -> Int {
-  days.date_of(first).through(days.date_of(last)).count(date => date.weekday() <= 5)
+pub fn days_in(span: Span) -> List<Day> { List.filled_by(span.length(), it => span.first + it) }
+
+// A plain version of the desk's limit.
+pub fn most_on(plan: Plan, today: Day) -> Int {
+  if days.date_of(today).weekday() > 5 { return 0 }
+  var limits = List<Int>()
+  for entry in plan.special_days {
+    if entry.span().has(today) and entry.effect is :desk_limit(most) { limits.push(most) }
+  }
+
+  limits.min() else plan.settings.daily_limit
+}
+
+pub fn can_work(plan: Plan, department: Str, today: Day) -> Bool {
+  most_on(plan, today) > 0
+    and not plan.special_days.any(it => it.span().has(today) and it.effect == :freeze(department))
 }

@@ -1,5 +1,5 @@
 // Days on which the help desk has another limit, or a department gets no handovers.
-import ./days { Day, EnteredDay, Span }
+import ./days { Day, EnteredDay, Span, is_monday_to_friday, is_workday }
 
 pub type DeskLimit = Int where 0 <= it <= 1000, "must be from 0 to 1,000"
 pub type EntryName = Text where not it.is_blank(), "must not be blank"
@@ -19,4 +19,54 @@ pub fn Entry.span(self) -> Span { Span { first: @first_day, last: @last_day } }
 
 pub fn Entry.freezes(self, department: Str) -> Bool {
   @effect is :freeze(frozen) and frozen == department
+}
+
+// The limit that takes the place of the usual one on a day, if there is one.
+pub fn lowest_limit(entries: [Entry], day: Day) -> DeskLimit? {
+  claim every entry in entries {
+    if entry.first_day <= day <= entry.last_day and entry.effect is :desk_limit(limit) {
+      result is some(lowest) and lowest <= limit
+    }
+  }
+
+  claim if result is some(lowest) {
+    any it in entries { it.first_day <= day <= it.last_day and it.effect == :desk_limit(lowest) }
+  }
+
+  var lowest: DeskLimit? = none
+  for entry in entries {
+    if entry.first_day <= day <= entry.last_day and entry.effect is :desk_limit(limit) {
+      lowest = min(limit, lowest else limit)
+    }
+  }
+
+  lowest
+}
+
+// Whether a department can have handovers on a day.
+pub fn is_working_day(entries: [Entry], department: Str, day: Day) -> Bool {
+  claim result == is_open_to(entries, department, day)
+
+  is_workday(day) and not entries.any(
+    it => it.first_day <= day <= it.last_day
+      and (it.effect is :desk_limit(0) or it.freezes(department))
+  )
+}
+
+pub spec fn is_open_to(entries: [Entry], department: Str, day: Int) -> Bool {
+  is_monday_to_friday(day) and every entry in entries {
+    day < entry.first_day or day > entry.last_day or match entry.effect {
+      :desk_limit(limit) => limit > 0
+      :freeze(frozen) => frozen != department
+    }
+  }
+}
+
+pub spec fn count_open(entries: [Entry], department: Str, first: Int, last: Int) -> Int {
+  range_list(first, last + 1).count(day => is_open_to(entries, department, day))
+}
+
+// Without special days, a wave has the working days and so the pace that it always had.
+pub proof fn weekdays_are_the_default(department: Str, first: Int, last: Int) {
+  claim count_open([], department, first, last) == days.count_workdays(first, last)
 }

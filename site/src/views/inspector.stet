@@ -81,18 +81,20 @@ view WaveForm(wave: Wave) {
 }
 
 view Pace(wave: Wave) {
-  <p class="pace muted">
-    if wave.daily_need() is some(need) {
-      "Up to {need} a day over {wave.span.workdays().with_noun("working day", "working days")}. "
-      "The desk manages {figures.settings.daily_limit} a day across all waves."
-    } else {
-      "The help desk is closed at weekends."
-    }
-  </p>
+  limits =
+    figures.plan.working_days(wave.department, wave.span).map(it => figures.plan.limit_on(it))
+
+  if (figures.plan.daily_need(wave), limits.min(), limits.max())
+      is (some(need), some(least), some(most)) {
+    <p class="pace muted">
+      "Up to {need} a day over {limits.size.with_noun("working day", "working days")}. "
+      "The desk manages {least}" if most > least { " to {most}" } " a day across all waves."
+    </p>
+  }
   if outcome.shortfall(figures.rollout, wave) is some(shortfall) {
     <div class="shortfall" role="status">
       <p>{words.shortfall(shortfall)}</p>
-      if shortfall is :desk_is_full(_) and not wave.has_begun(saved.today) {
+      if shortfall.needs_days() and not wave.has_begun(saved.today) {
         <button class="small" on.click={waves.stretch_to_fit(wave)}>"Stretch to fit"</button>
       }
     </div>

@@ -1,6 +1,6 @@
 import test_tabs { BrowserTab, css }
 import ../pages { headline, open_with, stored_plan, stored_waves }
-import ../rules/fixtures { phones, small_plan, wave, year_plan }
+import ../rules/fixtures { limit, phones, small_plan, wave, with_entries, year_plan }
 
 with test_tabs
 
@@ -15,6 +15,14 @@ test "a wave lists the phones that it picks, and what they cost" {
   expect tab.texts(css(".picks small"))
     == ["Contract ends Jun 30, 2026", "No fees", "Last update May 31, 2027"]
   expect tab.has_text(css(".pace"), "Up to 3 a day over 2 working days.")
+}
+
+test "a wave's pace counts its working days, and gives the desk's limits on them" {
+  entries = [limit(0, "2027-03-30", "2027-03-30"), limit(5, "2027-04-02", "2027-04-09")]
+  tab = open_with(with_entries(small_plan(), entries))
+  tab.click("Sales wave 1")
+  expect tab.texts(css(".pace"))
+    == ["Up to 3 a day over 4 working days. The desk manages 3 to 5 a day across all waves."]
 }
 
 test "a wave that's too large for the desk is stretched to fit" {

@@ -74,7 +74,7 @@ view Readout(wave: Wave, missing: Int) {
 
   <span class="readout" class.before={is_before}>
     {words.dates(wave.span)}
-    if wave.daily_need() is some(need) { " · {need} a day" }
+    if figures.plan.daily_need(wave) is some(need) { " · {need} a day" }
     if missing > 0 { " · {missing} short" }
   </span>
 }

@@ -36,5 +36,6 @@ pub fn shortfall(found: Shortfall) -> Text {
   match found {
     :desk_is_full(count) => "The help desk has no room for {phones(count)}."
     :no_phones_left(count) => "It asks for {phones(count)} more than the department has left."
+    :no_working_day(_) => "This wave has no working day."
   }
 }

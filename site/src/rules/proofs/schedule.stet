@@ -6,13 +6,30 @@ spec fn is_schedule_before(plan: Plan, handovers: [Handover], today: Day) -> Boo
     and every day: Day { day >= today or is_settled(plan, handovers, day) }
 }
 
+spec fn are_dues(plan: Plan, dues: [List<Int>]) -> Bool {
+  dues.size == plan.waves.size and every index, wave in plan.waves {
+    dues[index].size == wave.span.length() and are_dues_of(plan.special_days, wave, dues[index])
+  }
+}
+
+spec fn are_dues_of(entries: [Entry], wave: Wave, dues: [Int]) -> Bool {
+  every offset, due in dues {
+    day = wave.span.first + offset
+    due <= wave.size
+      and due == if is_running(entries, wave, day) { share_by(entries, wave, day) } else { 0 }
+  }
+}
+
+spec fn is_behind(entries: [Entry], wave: Wave, day: Day, done: Int) -> Bool {
+  is_running(entries, wave, day) and done < share_by(entries, wave, day)
+}
+
 // Whether a wave is behind, and could take phones from a batch.
-spec fn wants(rollout: Rollout, day: Day, done: [Int], wave: Int, batch: Int) -> Bool {
+spec fn wants(rollout: Rollout, day: Day, done: [Size], wave: Int, batch: Int) -> Bool {
   (some(taker), some(giver)) =
     (rollout.plan.waves.get(wave), rollout.plan.batches.get(batch)) else return false
-  taker.span.first <= day <= taker.span.last
-    and done.get(wave) is some(count)
-    and count < share_by(taker, day)
+  done.get(wave) is some(count)
+    and is_behind(rollout.plan.special_days, taker, day, count)
     and taker.department == giver.department
     and rollout.replaced[batch] < giver.count
 }
@@ -21,7 +38,7 @@ spec fn wants(rollout: Rollout, day: Day, done: [Int], wave: Int, batch: Int) ->
 spec fn is_best_of(
   rollout: Rollout,
   day: Day,
-  done: [Int],
+  done: [Size],
   batches: Int,
   best: (Size, Size)?,
 ) -> Bool {
@@ -46,13 +63,13 @@ proof fn shortfall_has_a_cause(rollout: Rollout, index: Int) {
   spec wave = rollout.plan.waves[index]
   claim replaced_by(rollout.handovers, index) >= wave.size
     or has_no_phones_left(rollout, wave.department)
-    or ends_on_a_full_day(rollout, wave.span)
+    or ends_on_a_full_day(rollout, wave)
 
   // On its last working day, all of its phones are due.
-  (first, last) = (wave.span.first, wave.span.last)
-  prove every day in first..=last {
-    if is_monday_to_friday(day) and count_workdays(first, day) == count_workdays(first, last) {
-      share_by(wave, day) == wave.size and is_settled(rollout.plan, rollout.handovers, day)
+  prove every day in wave.span.first..=wave.span.last {
+    if is_last_working_day(rollout.plan.special_days, wave, day) {
+      share_by(rollout.plan.special_days, wave, day) == wave.size
+        and is_settled(rollout.plan, rollout.handovers, day)
     }
   }
 }
