@@ -3,6 +3,7 @@ import json
 import test_tabs { BrowserTab, css, open_tab }
 import ./rules/days
 import ./rules/plan { Plan }
+import ./rules/schedule
 
 pub fn open_with(plan: Plan) -> BrowserTab {
   tab = open_tab("/")
@@ -21,6 +22,13 @@ pub fn stored_plan(tab: BrowserTab) -> Plan {
 pub fn stored_waves(tab: BrowserTab) -> List<Text> {
   stored_plan(tab).waves
     .map(it => "{days.date_of(it.span.first)} {days.date_of(it.span.last)} {it.size}")
+}
+
+// The month and day, the phones and the department of each handover in the saved plan.
+pub fn daily_handovers(tab: BrowserTab) -> List<(Text, Int, Text)> {
+  plan = stored_plan(tab)
+  schedule.roll_out(plan).handovers
+    .map(it => ("{"{days.date_of(it.day)}"[5..]}", it.count, "{plan.waves[it.wave].department}"))
 }
 
 // The text of a table's row, which is counted from 1.

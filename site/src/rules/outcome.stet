@@ -62,14 +62,17 @@ pub fn stretched_to_fit(plan: Plan, wave: Wave, today: Day) -> Wave? {
   for grip in [Grip.end, Grip.start] {
     invariant longer.id == wave.id and longer.span.first >= today
 
+    reach = plan.settings.calendar().length()
+    widest = placing.dragged(plan, longer, grip, if grip == :end { reach } else { -reach })
+    open_days = plan.working_days(wave.department, widest.span).filter(it => it >= today)
     loop {
       invariant longer.id == wave.id and longer.span.first >= today
 
       // Each try plays the whole plan through, so the steps grow with the wave.
-      step = 1 + longer.span.workdays() / 25
-      lead = workday_number(longer.span.first) - workday_number(today)
-      next = placing.dragged(plan, longer, grip, if grip == :end { step } else { -min(step, lead) })
-      if next.span.workdays() <= longer.span.workdays() { break }
+      step = 1 + open_days.count(it => longer.span.has(it)) / 25
+      distance = weekdays_to_gain(step, longer.span, grip, open_days) else break
+      next = placing.dragged(plan, longer, grip, distance)
+      if next.span.workdays() <= longer.span.workdays() or next.has_begun(today) { break }
       rollout = schedule.roll_out(placing.with_draft(plan, next))
       if shortfall(rollout, next)?.needs_days() != true { return next }
       longer = next
@@ -77,6 +80,18 @@ pub fn stretched_to_fit(plan: Plan, wave: Wave, today: Day) -> Wave? {
   }
 
   none
+}
+
+// How far to drag one end of a span so that it gains `count` of the open days, or as many as there
+// are on that side.
+fn weekdays_to_gain(count: Size, span: Span, grip: Grip, open_days: [Day]) -> Int? {
+  (edge, beyond) = if grip == :end {
+    (workday_number(span.last + 1) - 1, open_days.filter(it => it > span.last))
+  } else {
+    (workday_number(span.first), open_days.filter(it => it < span.first).reversed())
+  }
+
+  workday_number(try beyond[..min(count, beyond.size)].last()) - edge
 }
 
 // The waves of other departments that replace fewer phones once a wave is stretched.

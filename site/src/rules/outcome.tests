@@ -1,4 +1,4 @@
-import ./fixtures { day, small_fleet, span, wave }
+import ./fixtures { day, freeze, limit, small_fleet, span, wave, with_entries }
 import ./sketches { Midway, can_work, days_in, follow_each_phone, history }
 
 const new_year = day("2027-01-01")
@@ -16,6 +16,18 @@ test "a wave is stretched past the days that more urgent phones fill" {
   expect stretched_to_fit(plan, plan.waves[0], new_year)?.span == span("2027-02-01", "2027-02-03")
 }
 
+test "a wave is stretched across a long freeze, by no more working days than it needs" {
+  var plan = with_entries(small_fleet(), [freeze("Sales", "2027-02-01", "2027-05-31")])
+  plan.put_wave(wave(1, "Sales", "2027-02-01", "2027-02-05", 9))
+  expect stretched_to_fit(plan, plan.waves[0], new_year)?.span == span("2027-02-01", "2027-06-03")
+}
+
+test "a wave is stretched backward if the desk is closed from then on" {
+  var plan = with_entries(small_fleet(), [limit(0, "2027-06-07", "2027-12-31")])
+  plan.put_wave(wave(1, "Sales", "2027-06-14", "2027-06-15", 6))
+  expect stretched_to_fit(plan, plan.waves[0], new_year)?.span == span("2027-06-03", "2027-06-15")
+}
+
 test "a wave that's boxed in can't be stretched" {
   var plan = small_fleet()
   plan.put_wave(wave(1, "Sales", "2027-01-01", "2027-01-01", 10))
@@ -26,7 +38,7 @@ test "a wave that's boxed in can't be stretched" {
 test "a wave that's stretched fits the desk, and changes no handover before today" (
   midway: Midway,
 ) {
-  (plan, today) = (midway.plan(), midway.today())
+  (plan, today) = (each(midway.plan(), midway.sketch.with_entries(midway.plan())), midway.today())
   for short in plan.waves {
     longer = stretched_to_fit(plan, short, today) else continue
     var next = copy plan

@@ -43,3 +43,15 @@ fn longest_wave(steps: [Step]) -> Pace {
 
   longest
 }
+
+// Whether one wave gets all its phones, given the room on each of its working days. It can catch up
+// but never gets ahead, so its last days always need room for their own share.
+pub fn can_finish(phones: Int, room: [Int]) -> Bool {
+  var room_left = 0
+  for index, count in reverse room {
+    room_left += count
+    if room_left < phones * (room.size - index) / room.size { return false }
+  }
+
+  true
+}

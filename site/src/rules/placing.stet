@@ -2,6 +2,7 @@
 // numbers, so a wave that's moved keeps as many working days as it had.
 import ./days { Day, Span, numbered_workday, workday_number }
 import ./fleet { Batch, Count, Wave }
+import ./pacing
 import ./past { have_same_past }
 import ./plan { Plan }
 import ./schedule
@@ -76,17 +77,50 @@ pub fn proposed(plan: Plan, department: Str, today: Day) -> Wave? {
   claim if result is some(wave) { leaves_the_past(plan, wave, today) }
 
   id = plan.new_wave_id()
-  free = gaps(plan, department, id).filter_map(gap => gap.part(workday_number(today), gap.last))
   (batch, size) = try next_waiting(plan, department)
-  length = min(size.ceil_div(plan.settings.daily_limit), try free.map(gap => gap.length()).max())
-  earliest = plan.waves_of(department).last().map(wave => wave.span.last + 1) else today
-  ideal = min(workday_number(batch.contract_end), workday_number(batch.support_end + 1) - length)
-  Wave {
-    id,
-    department,
-    size,
-    span: try nearest_fit(free, max(ideal, workday_number(earliest)), length),
+  free = gaps(plan, department, id).map(gap => {
+    plan.working_days(department, workdays_from(gap.first, gap.length())).filter(it => it >= today)
+  })
+
+  options = places_for(plan, size, free)
+  in_time = options.filter(it => batch.is_supported(it.last))
+
+  // Its phones come after those of the department's other waves, so it gets as near as it can.
+  latest = try options.last()
+  span = if plan.waves_of(department).any(it => it.span.first > latest.last) {
+    latest
+  } else {
+    in_time.first_where(it => it.first >= batch.contract_end) else in_time.last() else options[0]
   }
+
+  Wave { id, department, span, size }
+}
+
+// The places for a wave in the last run of working days that can take all its phones. If none can,
+// it gets the whole of the run that has the most room.
+fn places_for(plan: Plan, size: Count, free: [List<Day>]) -> List<Span> {
+  for run in reverse free {
+    found = shortest_fits(plan, size, run)
+    if not found.is_empty() { return found }
+  }
+
+  roomiest = free.reversed().max_by(run => run.sum(day => plan.limit_on(day))) else return []
+  [Span.between(roomiest.first() else return [], roomiest[roomiest.size - 1])]
+}
+
+// The shortest wave from each of some working days that the desk could manage by itself. A later
+// start means a faster pace, so it never ends sooner.
+fn shortest_fits(plan: Plan, size: Count, run: [Day]) -> List<Span> {
+  limits = run.map(day => plan.limit_on(day))
+  var found = List<Span>(), last: Size = 0
+  for first in 0..run.size {
+    last = max(last, first)
+    while last < run.size and not pacing.can_finish(size, limits[first..last + 1]) { last += 1 }
+    if last == run.size { break }
+    found.push(Span.between(run[first], run[last]))
+  }
+
+  found
 }
 
 // The plan as it would be with a wave that was placed here, which always fits unless the plan has

@@ -1,5 +1,8 @@
-import ./fixtures { day, small_fleet, small_plan, span, wave }
-import ./sketches { Midway, Offset, Sketch }
+import ./fixtures {
+  day, freeze, limit, phones, small_fleet, small_plan, span, wave, with_entries, year_plan,
+}
+import ./sketches { Midway, Offset, Sketch, can_work, follow_each_phone }
+import ./special_days
 
 test "a wave that's moved keeps its working days, and stops at the calendar's edge" {
   plan = small_plan()
@@ -27,6 +30,44 @@ test "a proposed wave waits for the contract as long as the updates allow, and i
   expect proposed(small_fleet(), "Depot", today) == wave(1, "Depot", "2027-02-03", "2027-02-05", 8)
 }
 
+fn proposed_among(entries: [special_days.Entry], batch: Batch) -> Span? {
+  proposed(with_entries(year_plan([batch], []), entries), "Sales", day("2027-03-01"))?.span
+}
+
+test "a proposed wave goes before a closure or its own freeze, rather than be late after it" {
+  batch = phones("Sales", 20, "2027-12-30", contract_end: "2027-12-20")
+  entry = each(limit(0, "2027-12-24", "2028-01-03"), freeze("Sales", "2027-12-24", "2027-12-30"))
+  expect proposed_among([entry], batch) == span("2027-12-17", "2027-12-23")
+}
+
+// Five days have room for 17 phones, but one pace over them would leave two for the last.
+test "a proposed wave uses a raised limit, and is long enough to get past a low one" {
+  expect proposed_among([limit(10, "2027-03-01", "2027-03-07")], phones("Sales", 50, "2027-03-05"))
+    == span("2027-03-01", "2027-03-05")
+  expect proposed_among([limit(1, "2027-03-05", "2027-03-05")], phones("Sales", 17, "2027-06-30"))
+    == span("2027-03-01", "2027-03-08")
+}
+
+test "a lone batch's proposed wave is in time and free of fees if any wave could be" (
+  sketch: Sketch,
+) {
+  var plan = sketch.with_entries(sketch.plan(), within: 20)
+  batch = copy (plan.batches.first() else return)
+  for it in copy plan.waves { plan.remove_wave(it.id) }
+  for it in plan.batches[1..].map(it => it.id) { plan.remove_batch(it) }
+
+  calendar = plan.settings.calendar()
+  found = proposed(plan, batch.department, calendar.first) else return
+  first = each(calendar.first, batch.contract_end)
+  for last in first..=min(batch.support_end, first + 20) {
+    rival = Wave { ..found, span: calendar.part(first, last) else continue }
+    if follow_each_phone(with_draft(plan, rival)).any(it => it.wave is none) { continue }
+    expect follow_each_phone(with_draft(plan, found)).all(it => it.wave is not none)
+    expect found.span.first >= first and found.span.last <= batch.support_end
+    return
+  }
+}
+
 test "no gesture makes a wave that the plan refuses" (
   sketch: Sketch,
   grip: Grip,
@@ -47,11 +88,13 @@ test "a wave is proposed if its department has a working day free from today on"
   midway: Midway,
   later: Offset,
 ) {
-  (plan, today) = (midway.plan(), midway.sketch.calendar.day_at(midway.elapsed * 2 + later))
+  plan = each(midway.plan(), midway.sketch.with_entries(midway.plan()))
+  today = midway.sketch.calendar.day_at(midway.elapsed * 2 + later)
   for department in plan.departments() {
     var has_room = false
     for on in today..plan.settings.last_day + 1 {
-      if days.is_workday(on) and not plan.waves_of(department).any(it => it.span.has(on)) {
+      if can_work(plan, department, on)
+          and not plan.waves_of(department).any(it => it.span.has(on)) {
         has_room = true
       }
     }

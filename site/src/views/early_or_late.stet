@@ -30,7 +30,11 @@ view Moves(wave: Wave) {
     <li class="phase-unsupported">
       "Risk, at {money(saved.current.settings.daily_risk)} a phone-day"
     </li>
-    if @shifts.any(it => it.phones_lost > 0) { <li class="crowded">"Desk too busy"</li> }
+    if @shifts.any(it => it.phones_lost > 0) {
+      <li class="crowded">
+        "Desk too busy" if not saved.current.special_days.is_empty() { ", closed or frozen" }
+      </li>
+    }
   </ul>
   <div class="moves">
     for shift in @shifts key shift.weeks {

@@ -1,5 +1,5 @@
 import test_tabs { BrowserTab, css }
-import ../pages { headline, open_with, stored_plan, stored_waves }
+import ../pages { daily_handovers, headline, open_with, stored_plan, stored_waves }
 import ../rules/fixtures { limit, phones, small_plan, wave, with_entries, year_plan }
 
 with test_tabs
@@ -33,6 +33,46 @@ test "a wave that's too large for the desk is stretched to fit" {
   expect tab.texts(css(".shortfall p")) == ["The help desk has no room for 1 phone."]
   tab.click("Stretch to fit")
   expect stored_waves(tab)[0] == "2027-03-29 2027-04-05 16" and tab.count(css(".shortfall")) == 0
+}
+
+test "a wave that catches up after short-staffed days is stretched to fit" {
+  plan = year_plan(
+    [phones("Sales", 20, "2027-06-30")],
+    [wave(1, "Sales", "2027-03-08", "2027-03-12", 20)],
+  )
+  entries = [limit(6, "2027-03-08", "2027-03-12"), limit(1, "2027-03-09", "2027-03-10")]
+  tab = open_with(with_entries(plan, entries))
+  expect headline(tab)[..4] == ["18 of 20", "$5,400", "$0", "368"]
+  tab.press_in("Sales wave 1", "enter")
+  tab.click("Stretch to fit")
+  expect stored_waves(tab) == ["2027-03-08 2027-03-15 20"]
+  expect daily_handovers(tab).map(it => it.1) == [4, 1, 1, 6, 5, 3]
+}
+
+// The phones lost their updates on 26 February, and their wave is from 15 to 19 March.
+fn overdue_with_desk_closed(first: Str, last: Str) -> BrowserTab {
+  plan = year_plan(
+    [phones("Sales", 20, "2027-02-26")],
+    [wave(1, "Sales", "2027-03-15", "2027-03-19", 20)],
+  )
+  tab = open_with(with_entries(plan, [limit(0, first, last)]))
+  tab.press_in("Sales wave 1", "enter")
+  tab
+}
+
+test "a wave with no working day says so, and is stretched past the closure" {
+  tab = overdue_with_desk_closed("2027-03-15", "2027-03-19")
+  expect tab.texts(css(".shortfall p")) == ["This wave has no working day."]
+  expect headline(tab)[..4] == ["0 of 20", "$0", "$0", "6,160"]
+  tab.click("Stretch to fit")
+  expect stored_waves(tab) == ["2027-03-15 2027-03-26 20"]
+  expect headline(tab)[..4] == ["20 of 20", "$6,000", "$0", "520"]
+}
+
+test "the recommended move stops short of a closure" {
+  tab = overdue_with_desk_closed("2027-03-01", "2027-03-05")
+  expect tab.is_visible("Go 1 week earlier and save $140")
+  expect tab.texts(css(".legend .crowded")) == ["Desk too busy, closed or frozen"]
 }
 
 // The Sales wave needs a second week, 8 to 12 March, and its phones are the most urgent.
