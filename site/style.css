@@ -88,6 +88,6 @@ aside { display: grid; grid-template-columns: repeat(auto-fit, minmax(18rem, 1fr
 
 .part { display: grid; gap: 0.5rem; padding-top: 0.75rem; border-top: 1px solid var(--border) }
 .fields { display: grid; grid-template-columns: repeat(2, minmax(0, 1fr)); align-items: start; gap: 0.8rem }
-.fields input { min-width: 0; width: 100% }
-.fields > :is(h2, p, footer) { grid-column: 1 / -1; margin: 0 }
+.fields :is(input, select) { min-width: 0; width: 100% }
+.fields > :is(h2, p, footer, .wide) { grid-column: 1 / -1; margin: 0 }
 .problem { color: var(--late) }

@@ -6,6 +6,7 @@ import ./state/keys
 import ./views/attention { Attention }
 import ./views/batch_form { BatchDialog }
 import ./views/calendar { Calendar }
+import ./views/entry_form { EntryDialog }
 import ./views/file_menu { OpenDialog }
 import ./views/inspector { Inspector }
 import ./views/lists { Lists }
@@ -28,6 +29,7 @@ view Page() {
       if figures.plan.batches.is_empty() { <Welcome/> } else { <Workspace/> }
     </main>
     <BatchDialog/>
+    <EntryDialog/>
     <OpenDialog/>
     <tooltips.Tooltips/>
     <toasts.ToastList/>

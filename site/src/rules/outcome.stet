@@ -100,8 +100,13 @@ pub fn crowded_out(plan: Plan, longer: Wave) -> List<Loss> {
   losses_outside(longer.department, schedule.roll_out(plan), after)
 }
 
-// This matches waves by their places in the list, which a stretch doesn't change.
-fn losses_outside(department: Str, before: Rollout, after: Rollout) -> List<Loss> {
+// The waves that replace fewer phones once the special days have changed.
+pub fn dropped(before: Plan, after: Plan) -> List<Loss> {
+  losses_outside(none, schedule.roll_out(before), schedule.roll_out(after))
+}
+
+// This matches waves by their places in the list, which neither a stretch nor an entry changes.
+fn losses_outside(department: Str?, before: Rollout, after: Rollout) -> List<Loss> {
   spec places = range_list(0, before.plan.waves.size)
   claim result.size == places.count(index => loss_of(department, before, after, index) > 0)
   claim result.sum(it => it.phones)
@@ -122,8 +127,8 @@ fn losses_outside(department: Str, before: Rollout, after: Rollout) -> List<Loss
 }
 
 // A wave's gain makes up for no other's loss.
-spec fn loss_of(left_out: Str, before: Rollout, after: Rollout, index: Int) -> Int {
-  if before.plan.waves.get(index)?.department == left_out { return 0 }
+spec fn loss_of(left_out: Str?, before: Rollout, after: Rollout, index: Int) -> Int {
+  if before.plan.waves.get(index) is some(wave) and wave.department == left_out { return 0 }
   max(replaced_by(before.handovers, index) - replaced_by(after.handovers, index), 0)
 }
 

@@ -70,6 +70,18 @@ test "a stretch names each wave of another department that then replaces fewer p
   }
 }
 
+test "special days name each wave that then replaces fewer phones" (midway: Midway) {
+  (plain, special) = (midway.plan(), midway.sketch.with_entries(midway.plan()))
+  (before, after) = each((plain, special), (special, plain))
+  expect dropped(before, after)
+    == before.waves
+      .map(it => Loss {
+        wave: it,
+        phones: replaced_by_id(before, it.id) - replaced_by_id(after, it.id),
+      })
+      .filter(it => it.phones > 0)
+}
+
 test "a wave's picks are its phones, most urgent first, and add up to its bill" (midway: Midway) {
   plan = midway.plan()
   (rollout, phones) = (schedule.roll_out(plan), follow_each_phone(plan))

@@ -69,7 +69,7 @@ test "a new wave or batch replaces no other, whatever ids a file has given them"
 }
 
 fn frozen_departments(plan: Plan) -> List<Text> {
-  plan.special_days.filter_map(it => if it.effect is :freeze(name) { some(name) } else { none })
+  plan.special_days.filter_map(it => it.frozen_department())
 }
 
 test "a freeze follows a department that's renamed a batch at a time" {

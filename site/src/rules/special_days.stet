@@ -21,6 +21,10 @@ pub fn Entry.freezes(self, department: Str) -> Bool {
   @effect is :freeze(frozen) and frozen == department
 }
 
+pub fn Entry.frozen_department(self) -> Text? {
+  if @effect is :freeze(department) { department } else { none }
+}
+
 // The limit that takes the place of the usual one on a day, if there is one.
 pub fn lowest_limit(entries: [Entry], day: Day) -> DeskLimit? {
   claim every entry in entries {

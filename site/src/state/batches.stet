@@ -10,11 +10,17 @@ pub var form = Form.closed
 pub fn show_form(next: Form) { @form = next }
 
 pub fn save(batch: Batch) {
-  before = copy saved.current.waves
+  saved.catch_up()
+  before = copy saved.current
   saved.change((edit plan) => plan.put_batch(batch))
-  if before.first_where(it => saved.current.wave(it.id) is none) is some(lost) {
+
+  var lost = List<Str>()
+  if saved.current.waves.size < before.waves.size { lost.push("waves") }
+  if saved.current.special_days.size < before.special_days.size { lost.push("freezes") }
+  if before.batches.first_where(it => it.id == batch.id) is some(former) and not lost.is_empty() {
     toasts.show(
-      "{lost.department} has no phones left, so its waves were deleted. Undo brings them back.",
+      "{former.department} has no phones left, so its {lost.join(" and ")} were deleted. "
+        + "Undo brings them back.",
       kind: :warning,
     )
   }

@@ -1,7 +1,7 @@
 // Which wave is selected, and what can be done to waves.
 import widgets/toasts
 import ../rules/fleet { Wave }
-import ../rules/outcome
+import ../rules/outcome { Loss }
 import ../rules/placing { Grip }
 import ../rules/suggestion
 import ../rules/timing
@@ -45,13 +45,18 @@ pub fn stretch_to_fit(wave: Wave) {
 
   losses = outcome.crowded_out(saved.current, longer)
   put(longer)
+  warn_of(losses, "other waves")
+}
+
+// `several` is what to call the waves, if more than one has lost phones.
+pub fn warn_of(losses: [Loss], several: Str) {
   if losses.is_empty() { return }
 
   phones = losses.sum(it => it.phones).with_noun("phone", "phones")
   (losers, pronoun) = if losses is [only] {
     (saved.current.wave_name(only.wave), "it")
   } else {
-    ("{losses.size.with_commas()} other waves", "them")
+    ("{losses.size.with_commas()} {several}", "them")
   }
 
   toasts.show(

@@ -58,6 +58,7 @@ pub view Assumptions(on.close) {
       <h2>"Assumptions"</h2>
       <p class="muted">
         "All waves share one help desk, which works from Monday to Friday. "
+        "Closures and other limits go in Special days, under the calendar. "
         "A day without updates gets a price only so that it can be weighed against exit fees."
       </p>
       <label>

@@ -1,6 +1,6 @@
 import test_tabs { BrowserTab, css, open_tab }
 import ../pages { cells, headline, open_with, stored_plan }
-import ../rules/fixtures { day, small_plan }
+import ../rules/fixtures { day, small_plan, special_plan }
 
 with test_tabs
 
@@ -98,6 +98,15 @@ test "the page says so when an edit costs a department its waves" {
   move_to(tab, "Cedar", "Sales")
   expect tab.is_visible(
     "Depot has no phones left, so its waves were deleted. Undo brings them back."
+  )
+}
+
+test "the page says so when an edit costs a department its freezes too" {
+  set_time_limit(2m)
+  tab = open_with(special_plan())
+  move_to(tab, "Cedar", "Sales")
+  expect tab.is_visible(
+    "Depot has no phones left, so its waves and freezes were deleted. Undo brings them back."
   )
 }
 

@@ -26,8 +26,8 @@ pub view OpenDialog() {
     <div class="stack">
       <h2>"Open a plan or batches"</h2>
       <p>
-        "A downloaded plan replaces this one. A CSV file replaces the batches, and keeps the waves of "
-        "the departments that it names. It needs dates such as 2027-03-31, and these columns:"
+        "A downloaded plan replaces this one. A CSV file replaces the batches, and keeps the desk's limits, "
+        "and the waves and freezes of the departments that it names. It needs dates such as 2027-03-31, and these columns:"
       </p>
       <code>{sheets.batch_columns().join(", ")}</code>
       <uploads.DropZone class="empty" on.files={files.open(value.first() else return)}>

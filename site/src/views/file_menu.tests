@@ -1,6 +1,7 @@
+import json
 import test_tabs { BrowserTab, css, open_tab }
 import ../pages { headline, open_with, stored_plan }
-import ../rules/fixtures { small_plan }
+import ../rules/fixtures { day, small_plan, special_plan }
 
 with test_tabs
 
@@ -22,12 +23,23 @@ fn drop(tab: BrowserTab, name: Str, contents: Str) {
 
 test "a plan that's downloaded opens as it was" {
   set_time_limit(2m)
-  tab = open_with(small_plan())
+  tab = open_with(special_plan())
   choose(tab, "Download the plan")
   choose(tab, "Start an empty plan")
   expect headline(tab) == ["0 of 0", "$0", "$0", "0", "0"]
   drop(tab, "plan.json", tab.downloads()[0].text())
-  expect stored_plan(tab) == small_plan()
+  expect stored_plan(tab) == special_plan()
+}
+
+test "a plan's file with a bad entry changes nothing, and the page says why" {
+  set_time_limit(2m)
+  (good, bad, reason) = each(
+    (`"desk_limit":1`, `"desk_limit":1001`, "must be from 0 to 1,000"),
+    ("{day("2027-02-05")}", "{day("2027-01-31")}", "must not end before it starts"),
+  )
+  tab = open_with(small_plan())
+  drop(tab, "plan.json", json.encode(special_plan()).replace(good, bad))
+  expect tab.has_text(css(".problem"), reason) and stored_plan(tab) == small_plan()
 }
 
 test "opening a sheet twice doesn't count its phones twice" {

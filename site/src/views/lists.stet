@@ -12,12 +12,14 @@ import ../rules/spares
 import ../state/figures
 import ./batch_table { BatchTable }
 import ./column_name { ColumnName }
+import ./entry_table { EntryTable }
 import ./words { money }
 
-table Listing | label: Str {
-  batches     | "Batches"
-  quarters    | "Quarters"
-  handovers   | "Handovers"
+table Listing  | label: Str {
+  batches      | "Batches"
+  special_days | "Special days"
+  quarters     | "Quarters"
+  handovers    | "Handovers"
 }
 
 pub view Lists() {
@@ -36,6 +38,7 @@ pub view Lists() {
     <tabs.Panel id="lists">
       match @listing {
         :batches => <BatchTable/>
+        :special_days => <EntryTable/>
         :quarters => <QuarterTable/>
         :handovers => <HandoverTable/>
       }

@@ -1,6 +1,6 @@
 import test_tabs { css, open_tab }
 import ../pages { cells, open_with }
-import ../rules/fixtures { day, small_fleet, small_plan }
+import ../rules/fixtures { day, small_fleet, small_plan, special_plan }
 import ../rules/fleet { Settings }
 
 with test_tabs
@@ -56,7 +56,7 @@ test "on a phone, the example's figures have their names" {
 // Rows become cards at 768 pixels.
 test "every value has its column's name, either in the header or beside it" {
   listing = each(Listing.all)
-  tab = open_with(small_plan())
+  tab = open_with(special_plan())
   tab.click(listing.label)
   names = tab.texts(css("thead button"))
   values = tab.texts(css("tbody td:not(.table-actions)"))

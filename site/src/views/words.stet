@@ -3,6 +3,7 @@ import locale
 import ../rules/days { Day, Span }
 import ../rules/fleet { Money }
 import ../rules/outcome { Shortfall }
+import ../rules/special_days { Effect }
 import ../state/saved
 
 pub fn date(day: Day) -> Text { locale.date(days.date_of(day)) }
@@ -37,5 +38,13 @@ pub fn shortfall(found: Shortfall) -> Text {
     :desk_is_full(count) => "The help desk has no room for {phones(count)}."
     :no_phones_left(count) => "It asks for {phones(count)} more than the department has left."
     :no_working_day(_) => "This wave has no working day."
+  }
+}
+
+pub fn effect(of: Effect) -> Text {
+  match of {
+    :desk_limit(0) => "Desk closed"
+    :desk_limit(limit) => "{limit.with_commas()} a day"
+    :freeze(department) => "{department} frozen"
   }
 }
