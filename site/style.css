@@ -11,6 +11,9 @@
   --free: light-dark(#55b695, #3fa585);
   --late: light-dark(#d63c48, #ee5a65);
   --spare: light-dark(#8467d7, #a48cf0);
+  --closed: light-dark(#525c6b, #a3adbb);
+  --changed: light-dark(#c2379b, #ee79cd);
+  --frozen: light-dark(#069bbd, #45cdec);
   --paper: light-dark(#f0f3f7, #0b1017);
   --grid-line: light-dark(#14284610, #ffffff0e);
 }
@@ -55,7 +58,7 @@ aside { display: grid; grid-template-columns: repeat(auto-fit, minmax(18rem, 1fr
 
 /* At this width the rows are cards, and each value has its column's name beside it. */
 @media (max-width: 48rem) {
-  .lists td:has(> .column-name) { display: grid; grid-template-columns: 9.5em minmax(0, 1fr); gap: 0 }
+  .lists td:has(> .column-name) { display: grid; grid-template-columns: 9.5em minmax(0, 1fr); gap: 0; min-width: 100% }
   .lists td:has(> .column-name)::before { content: none }
 }
 
@@ -85,6 +88,12 @@ aside { display: grid; grid-template-columns: repeat(auto-fit, minmax(18rem, 1fr
 .phase-contract { --swatch: var(--early) }
 .phase-free { --swatch: var(--free) }
 .phase-unsupported { --swatch: var(--late) }
+.mark-closed { --swatch: var(--closed) }
+.mark-changed { --swatch: repeating-linear-gradient(0deg, var(--changed) 0 2px, transparent 2px 4px) }
+.mark-frozen { --swatch: repeating-linear-gradient(45deg, var(--frozen) 0 3px, transparent 3px 4.5px) }
+
+/* It lies over the tracks of some of the calendar's rows. */
+.layer { position: absolute; inset: 0 0 0 var(--heading-width); pointer-events: none }
 
 .part { display: grid; gap: 0.5rem; padding-top: 0.75rem; border-top: 1px solid var(--border) }
 .fields { display: grid; grid-template-columns: repeat(2, minmax(0, 1fr)); align-items: start; gap: 0.8rem }

@@ -1,6 +1,6 @@
 import ./costs
 import ./schedule { roll_out }
-import ./sketches { Midway, Sketch, follow_each_phone }
+import ./sketches { Midway, Sketch, days_in, follow_each_phone, most_on }
 
 test "a batch's phases fill the calendar, and its red area is its unsupported days" (
   sketch: Sketch,
@@ -22,5 +22,13 @@ test "the desk's load counts every wave's phones on each day" (midway: Midway) {
   expect desk_load(roll_out(plan)) == List.filled_by(
     calendar.length(),
     i => phones.count(it => it.replaced_on == calendar.first + i),
+  )
+}
+
+test "the desk is full on the open days that reach their own limit" (midway: Midway) {
+  plan = midway.sketch.with_entries(midway.plan())
+  phones = follow_each_phone(plan)
+  expect full_days(roll_out(plan)) == days_in(plan.settings.calendar()).count(
+    on => most_on(plan, on) > 0 and phones.count(it => it.replaced_on == on) == most_on(plan, on)
   )
 }

@@ -2,9 +2,9 @@
 header { padding: 0.5rem 0.5rem 0.5rem 0.9rem; border-bottom: 1px solid var(--border) }
 .scroller { overflow-x: auto; isolation: isolate }
 .sheet { --heading-width: 10.5rem; position: relative; user-select: none; overflow: clip }
-.layer { position: absolute; inset: 0 0 0 var(--heading-width); pointer-events: none }
 .month-line { border-right: 1px solid var(--grid-line) }
 .quarter-line:not(:last-child) { border-right: 1px solid var(--border) }
+.limits:not(:empty) { border-top: 1px solid var(--border) }
 
 .axis { position: relative; height: 3.3rem; text-align: center; white-space: nowrap }
 /* In a quarter that is too narrow for its year, the year wraps out of sight. */

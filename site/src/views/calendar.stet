@@ -1,12 +1,13 @@
 import icons { Icon }
 import locale
 import ../rules/days
-import ../rules/timeline { Phase }
+import ../rules/timeline { Mark, Phase }
 import ../state/cursor
 import ../state/figures
 import ../state/saved
 import ./charts
 import ./lanes { Lane }
+import ./marks
 import ./rows { During, Row }
 import ./shapes
 import ./words
@@ -21,6 +22,9 @@ pub view Calendar() {
       <h2>"Rollout calendar"</h2>
       <ul class="legend end">
         for phase in Phase.all { <li class="phase-{phase.name}">{phase.label}</li> }
+        if not saved.current.special_days.is_empty() {
+          for mark in Mark.all { <li class="mark-{mark.name}">{mark.label}</li> }
+        }
       </ul>
       <div>
         <button
@@ -51,6 +55,7 @@ pub view Calendar() {
         <Grid/>
         <Axis/>
         for department in figures.plan.departments() { <Lane department={department}/> }
+        <div class="limits"><marks.EntryRows department={none}/></div>
         <charts.DeskChart/>
         <charts.SpareChart/>
         <charts.SpendingChart/>
@@ -68,6 +73,7 @@ view Grid() {
     for quarter in figures.calendar.periods(3) key quarter.first {
       <During span={quarter} class="quarter-line"/>
     }
+    <marks.LimitBands/>
   </div>
 }
 

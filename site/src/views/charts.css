@@ -2,8 +2,9 @@
 small { font-size: 0.72rem; color: var(--muted-foreground) }
 .key::before { content: ""; display: inline-block; width: 0.9rem; margin: 0 0.35rem 0.22rem 0; border-top: 1px dashed }
 .plot { position: relative; height: 52px; margin-top: 12px }
-svg { display: block; width: 100%; height: 100% }
+svg { display: block; width: 100%; height: 100%; overflow: visible }
 .line { position: absolute; inset-inline: 0; border-top: 1px dashed var(--muted-foreground); pointer-events: none }
+polyline { fill: none; stroke: var(--muted-foreground); stroke-dasharray: 3 2; vector-effect: non-scaling-stroke }
 .desk path { fill: var(--wave) }
 .pool path { fill: var(--spare); opacity: 0.8 }
 

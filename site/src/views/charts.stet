@@ -3,27 +3,31 @@ import ../rules/costs { Quarter }
 import ../rules/fleet { Money }
 import ../rules/timeline
 import ../state/figures
+import ../state/saved
 import ./rows { During, Row }
 import ./shapes
 import ./words { money }
 
 pub view DeskChart() {
+  live limits = timeline.desk_limits(saved.current)
+  usual = figures.settings.daily_limit
   load = timeline.desk_load(figures.rollout)
-  limit = figures.settings.daily_limit
-  full_days = load.count(count => count == limit)
 
   <Chart
     title="Help desk"
-    note="Full on {full_days.with_noun("day", "days")}"
-    line="{limit} a day"
+    note="Full on {timeline.full_days(figures.rollout).with_noun("day", "days")}"
+    line={if @limits.all(it => it == usual) { "{usual} a day" } else { "Usually {usual} a day" }}
     class="desk"
   >
-    <Area heights={load} line={limit} label="Handovers on each day"/>
+    <Area heights={load} top={@limits.max() else usual} label="Handovers on each day">
+      <polyline points={shapes.steps(@limits)}/>
+    </Area>
   </Chart>
 }
 
 pub view SpareChart() {
   target = figures.settings.spare_target
+  top = max(figures.stock.max() else 0, target)
   low_days = figures.stock.count(count => count < max(target, 1)).with_noun("day", "days")
 
   <Chart
@@ -32,7 +36,8 @@ pub view SpareChart() {
     line={if target > 0 { "{target.with_commas()} wanted" } else { "" }}
     class="pool"
   >
-    <Area heights={figures.stock} line={target} label="Spares in the pool on each day"/>
+    <Area heights={figures.stock} top={top} label="Spares in the pool on each day"/>
+    if target > 0 { <Line percent={shapes.percent(target, top)}/> }
   </Chart>
 }
 
@@ -84,18 +89,16 @@ view Chart(title: Str, note: Str, line: Str, children: view(), ...div) {
   </div>
 }
 
-view Area(heights: [Int], line: Int, label: Str) {
-  top = max(heights.max() else 0, max(line, 1))
-
+view Area(heights: [Int], top: Int, label: Str, children: view()) {
   <svg
-    viewBox="0 {-top} {heights.size} {top}"
+    viewBox="0 {-max(top, 1)} {heights.size} {max(top, 1)}"
     preserveAspectRatio="none"
     role="img"
     aria-label={label}
   >
     <path d={shapes.columns(heights)}/>
+    children()
   </svg>
-  if line > 0 { <Line percent={shapes.percent(line, top)}/> }
 }
 
 view Line(percent: F64) {

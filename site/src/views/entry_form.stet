@@ -8,7 +8,7 @@ import ./day_field { DayField, entered_day }
 
 table Kind   | label: Str {
   desk_limit | "Desk limit"
-  freeze     | "Department freeze"
+  freeze     | "Freeze"
 }
 
 table Mistake   | reason: Str {

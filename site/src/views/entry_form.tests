@@ -24,7 +24,7 @@ fn add_limit(tab: BrowserTab, name: Str, most: Int, first: Str, last: Str) {
 
 fn add_freeze(tab: BrowserTab, department: Str, first: Str, last: Str) {
   fill_in(tab, "Audit", first, last)
-  tab.type("Kind", "Department freeze")
+  tab.type("Kind", "Freeze")
   tab.type("Department", department)
   tab.click("Save")
 }
@@ -151,7 +151,7 @@ test "a form that's left open changes nothing that another tab has changed" {
 test "a freeze is refused if another tab has deleted its department" {
   tab = open_with(two_departments())
   fill_in(tab, "Audit", "2027-03-08", "2027-03-12")
-  tab.type("Kind", "Department freeze")
+  tab.type("Kind", "Freeze")
   var theirs = two_departments()
   theirs.remove_batch(1)
   tab.store(:local, "plan", json.encode(theirs))

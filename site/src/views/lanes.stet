@@ -5,6 +5,7 @@ import ../rules/timeline
 import ../state/batches
 import ../state/figures
 import ../state/waves
+import ./marks
 import ./rows { Row }
 import ./shapes
 import ./track { Track }
@@ -15,6 +16,7 @@ pub view Lane(department: Str) {
   positions = List.filled_by(all.size, i => i).filter(i => all[i].department == department)
 
   <div class="lane" role="group" aria-label={department}>
+    <div class="layer"><marks.FreezeBands department={department}/></div>
     <Row>
       view heading() {
         <div class="name">
@@ -34,6 +36,7 @@ pub view Lane(department: Str) {
     for index in positions.sorted_by(i => all[i].urgency()) {
       <Ribbon index={index} batch={all[index]}/>
     }
+    <marks.EntryRows department={department}/>
   </div>
 }
 

@@ -79,7 +79,7 @@ test "every value has its column's name, either in the header or beside it" {
     // A name and its value share one line.
     labels = tab.bounding_boxes(css(".column-name"))
     for index, cell in tab.bounding_boxes(css("td:has(> .column-name)")) {
-      expect cell.height < labels[index].height * 1.5
+      expect cell.height < labels[index].height * 1.5 and cell.width > F64(width) / 2.0
     }
   }
 }

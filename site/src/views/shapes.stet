@@ -22,4 +22,17 @@ pub fn columns(heights: [Int], left: Int = 0) -> Text {
   "{path}H{left + heights.size}V0Z"
 }
 
+// The points of an SVG polyline along the tops of such columns.
+pub fn steps(heights: [Int]) -> Text {
+  var level = heights.first() else 0
+  var points = "0,{-level}"
+  for index, height in heights {
+    if height != level { points.add(" {index},{-level} {index},{-height}") }
+    level = height
+  }
+
+  "{points} {heights.size},{-level}"
+}
+
+expect steps([2, 2, 0, 5]) == "0,-2 2,-2 2,0 3,0 3,-5 4,-5"
 expect columns([2, 2, 0, 5], left: 10) == "M10 0H10V-2H12V0H13V-5H14V0Z"
