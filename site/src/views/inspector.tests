@@ -166,6 +166,7 @@ test "a wave that asks for phones that have gone already gets none of them" {
   tab = open_with(small_plan())
   tab.click("Add a wave for Depot")
   tab.click("Add a wave for Depot")
+  for _ in 0..3 { tab.click("Zoom in") }
   expect tab.texts(css("[aria-label=Depot] .wave")) == ["5", "3", "0/8"]
   expect tab.texts(css(".shortfall p"))
     == ["It asks for 8 phones more than the department has left."]

@@ -1,8 +1,10 @@
-.track { position: relative; height: 36px; cursor: crosshair }
+.track { position: relative; height: 36px; cursor: crosshair; font-size: 0.75rem; font-weight: 650 }
 .track:hover { background: color-mix(in srgb, var(--wave) 6%, transparent) }
-.hint { padding-inline: 0.75rem; line-height: 36px; font-size: 0.78rem; font-style: italic; color: var(--muted-foreground) }
+.hint { padding-inline: 0.75rem; line-height: 36px; font-size: 0.78rem; font-style: italic; font-weight: 400; color: var(--muted-foreground) }
 
-.wave { container-type: inline-size; min-width: 8px; margin-block: 6px }
+/* In these two, 1em is the width of the wave's size, so that a query can ask whether it fits. */
+.wave, .room { container-type: inline-size; font-size: calc(var(--characters) * 1ch) }
+.wave { margin-block: 6px }
 .wave:focus-within, .wave:has(.readout) { z-index: 2 }
 button {
   position: absolute;
@@ -11,18 +13,22 @@ button {
   align-items: center;
   justify-content: center;
   width: 100%;
+  min-width: 8px;
   min-height: 0;
   padding: 0;
   border-radius: 6px;
   background: var(--wave);
   color: white;
+  font-size: 0.75rem;
+  font-weight: 650;
   box-shadow: 0 1px 2px #0d234055;
   cursor: grab;
   touch-action: pan-y;
 }
 button[aria-pressed="true"] { box-shadow: 0 0 0 2px var(--card), 0 0 0 4px var(--foreground) }
 .short button { background: repeating-linear-gradient(135deg, var(--wave) 0 6px, #0d2340 6px 9px) }
-.count { overflow: hidden; font-size: 0.75rem; font-weight: 650; white-space: nowrap; pointer-events: none }
+.room { z-index: 1; display: flex; justify-content: center; width: 100%; pointer-events: none }
+.count { font-size: 0.75rem; font-variant-numeric: tabular-nums; white-space: nowrap }
 
 /* A grip lies mostly outside its wave, so that even a narrow wave has a middle to hold. */
 .grip { position: absolute; inset-block: -4px; width: calc(7px + min(20%, 8px)); cursor: ew-resize }
@@ -34,10 +40,21 @@ button[aria-pressed="true"] { box-shadow: 0 0 0 2px var(--card), 0 0 0 4px var(-
 
 @container (width < 42px) {
   .grip::after { display: none }
-  .short .count { position: absolute; left: calc(100% + 7px); color: var(--late) }
 }
-@container (width < 24px) {
-  .count { position: absolute; left: calc(100% + 7px); color: var(--foreground) }
+
+/* --reach is the distance to the next wave's start, in lengths of this one. */
+@container (width < calc(1em + 8px)) {
+  .room {
+    position: absolute;
+    left: calc(100% + 7px);
+    justify-content: start;
+    width: calc(var(--reach) * 100cqw - 100% - 13px);
+    color: var(--foreground);
+  }
+  .short .room { color: var(--late) }
+}
+@container (width < 1em) {
+  .count { display: none }
 }
 
 .readout {
@@ -48,6 +65,7 @@ button[aria-pressed="true"] { box-shadow: 0 0 0 2px var(--card), 0 0 0 4px var(-
   background: var(--foreground);
   color: var(--card);
   font-size: 0.75rem;
+  font-weight: 400;
   line-height: 24px;
   white-space: nowrap;
   pointer-events: none;

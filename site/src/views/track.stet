@@ -1,4 +1,5 @@
 // The strip in which a department's waves are drawn, moved and stretched.
+import ../rules/days { Day }
 import ../rules/fleet { Wave }
 import ../rules/placing { Grip }
 import ../state/figures
@@ -13,6 +14,8 @@ pub view Track(department: Str) {
   // A press on a wave is noted here, and then bubbles to the track, which knows the day.
   var pressed: Target? = none
 
+  own = figures.plan.waves_of(department)
+
   <div
     class="track"
     on.pointerdown={gesture.begin(@pressed.take() else :empty(department), event)}
@@ -20,21 +23,24 @@ pub view Track(department: Str) {
     on.pointerup={gesture.finish(event)}
     on.pointercancel={gesture.cancel()}
   >
-    if figures.plan.waves_of(department).is_empty() {
+    if own.is_empty() {
       <span class="hint">"Drag here to draw a wave, or press +"</span>
     }
     for index, wave in figures.plan.waves {
       if wave.department != department { continue }
+      next = own.first_where(it => it.span.first > wave.span.last)
       <Bar
         wave={wave}
         replaced={figures.wave_bills[index].replaced}
+        free_until={next?.span.first else figures.calendar.last + 1}
         on.press={@pressed = :wave(wave, value)}
       />
     }
   </div>
 }
 
-view Bar(wave: Wave, replaced: Int, on.press: Grip) {
+// A narrow wave has its size beside it, if that fits before the day `free_until`.
+view Bar(wave: Wave, replaced: Int, free_until: Day, on.press: Grip) {
   fn press_key(event: KeyEvent) {
     if gesture.is_active or event.alt or event.ctrl or event.meta { return }
     grip = if event.shift { Grip.end } else { Grip.whole }
@@ -48,7 +54,15 @@ view Bar(wave: Wave, replaced: Int, on.press: Grip) {
     event.prevent_default()
   }
 
-  <During span={wave.span} class="wave" class.short={replaced < wave.size}>
+  label = if replaced < wave.size { "{replaced}/{wave.size}" } else { "{replaced}" }
+
+  <During
+    span={wave.span}
+    class="wave"
+    class.short={replaced < wave.size}
+    style.--characters={label.size}
+    style.--reach={F64(free_until - wave.span.first) / F64(wave.span.length())}
+  >
     <button
       class="plain"
       aria-label={figures.plan.wave_name(wave)}
@@ -59,9 +73,7 @@ view Bar(wave: Wave, replaced: Int, on.press: Grip) {
       on.keydown={press_key(event)}
     >
       <span class="grip from" on.pointerdown={on.press(:start)}></span>
-      <span class="count">
-        if replaced < wave.size { "{replaced}/{wave.size}" } else { "{replaced}" }
-      </span>
+      <span class="room"><span class="count">{label}</span></span>
       <span class="grip to" on.pointerdown={on.press(:end)}></span>
     </button>
     if gesture.draft?.id == wave.id { <Readout wave={wave} missing={wave.size - replaced}/> }

@@ -1,6 +1,7 @@
 import test_tabs { BrowserTab, css, open_tab }
 import ../pages { headline, open_with, stored_plan, stored_waves }
-import ../rules/fixtures { day, small_fleet, small_plan }
+import ../rules/fixtures { day, phones, small_fleet, small_plan, wave, year_plan }
+import ../rules/fleet { Settings, Wave }
 
 with test_tabs
 
@@ -119,4 +120,49 @@ test "two tabs build on each other's changes, and neither can undo the other's" 
   tab.click("Add a wave for Sales")
   other.click("Add a wave for Depot")
   expect headline(tab)[0] == "14 of 24" and tab.is_disabled("Undo")
+}
+
+// The calendar runs to June 2028, so a day is under two pixels wide.
+fn zoomed_out(phone_count: fleet.Count, drawn: [Wave]) -> BrowserTab {
+  var plan = year_plan([phones("Sales", phone_count, "2028-06-30")], [], daily_limit: 1000)
+  plan.set_settings(Settings { ..plan.settings, last_day: day("2028-06-30") })
+  for it in drawn { plan.put_wave(it) }
+  tab = open_with(plan)
+  tab.resize(1440, 900)
+  tab
+}
+
+test "a size with no room beside its wave is left off, until the calendar is zoomed in" {
+  tab = zoomed_out(10, [
+    wave(1, "Sales", "2027-11-26", "2027-11-26", 2),
+    wave(2, "Sales", "2027-11-29", "2027-11-29", 8),
+  ])
+  expect tab.bounding_boxes(css(".count")).count(it => it.width > 0.0) == 1
+  expect tab.texts(css(".count")) == ["8"]
+  for _ in 0..3 { tab.click("Zoom in") }
+  expect tab.texts(css(".count")) == ["2", "8"]
+}
+
+test "sizes keep clear of each other and of other waves, however long and near they are" {
+  set_time_limit(2m)
+  size: fleet.Count = each(7, 850, 99_999)
+  var drawn = List<Wave>(), first = day("2027-01-04")
+  for length in [1, 8, 16, 55] {
+    for gap in [0, 0, 3, 14, 50] {
+      span = days.Span { first, last: first + length - 1 }
+      drawn.push(Wave { id: drawn.size, department: "Sales", span, size })
+      first += length + gap
+    }
+  }
+
+  tab = zoomed_out(100_000, drawn.filter(it => it.span.last <= day("2028-06-30")))
+  sizes = tab.bounding_boxes(css(".count")).filter(it => it.width > 0.0)
+  expect sizes.size > 1
+  for index in 1..sizes.size {
+    expect sizes[index].x - sizes[index - 1].x - sizes[index - 1].width >= 7.0
+  }
+
+  for bar in tab.bounding_boxes(css(".wave")) {
+    expect not sizes.any(it => it.x < bar.x < it.x + it.width)
+  }
 }
