@@ -1,18 +1,20 @@
-// The room that the help desk has for new waves, from today to the end of the calendar. Its working
-// days are numbered from 0.
-import ./days { Day, Span, workday_number }
+// The room that the help desk has for new waves, from today to the end of the calendar. The days on
+// which it isn't closed are numbered from 0.
+import ./days { Day, Span }
 import ./pacing { Step }
-import ./placing
 import ./rollout { Rollout }
 
+// A desk is copied for each trial, so the parts that never change are Frozen.
 pub type Desk {
   pub readonly opening: Day,
-  pub readonly limit: Int,
+  days: Frozen<List<Day>>,
+  limits: Frozen<List<Int>>,
   room: List<Int> = [],
   open_days: List<Size> = [],          // These have some room, and let a search skip the rest.
   wave_ends: Set<Size> = Set(),        // A kept wave has its last handover on each of these days.
   free_from: Map<Text, Size> = Map(),  // This has the first day for each department's next phone.
 }
+  claim every day in @days { day >= @opening }
 
 // Some handovers on the working day with this number.
 pub data Booking { number: Size, count: Int } where count > 0
@@ -23,10 +25,15 @@ pub data Request { department: Text, phones: Int, deadline: Size } where phones 
 pub fn Desk.new(rollout: Rollout, today: Day) -> Desk {
   claim result.opening >= today
 
-  settings = rollout.plan.settings
-  var desk = Desk { opening: max(today, settings.first_day), limit: settings.daily_limit }
-  desk.room = List.filled(desk.number_of(settings.last_day + 1), desk.limit)
+  plan = rollout.plan
+  opening = max(today, plan.settings.first_day)
+  var days = List<Day>()
+  for day in opening..plan.settings.last_day + 1 {
+    if plan.limit_on(day) > 0 { days.push(day) }
+  }
 
+  limits = days.map(day => plan.limit_on(day))
+  var desk = Desk { opening, days: Frozen.of(days), limits: Frozen.of(limits), room: limits }
   for wave in rollout.plan.waves.sorted_by(it => it.span.last) {
     desk.free_from[wave.department] = desk.number_of(wave.span.last + 1)
   }
@@ -47,14 +54,23 @@ pub fn Desk.new(rollout: Rollout, today: Day) -> Desk {
 pub fn Desk.length(self) -> Size { @room.size }
 
 // How many of the desk's working days come before a day.
-pub fn Desk.number_of(self, day: Day) -> Size {
-  workday_number(max(day, @opening)) - workday_number(@opening)
-}
+pub fn Desk.number_of(self, day: Day) -> Size { @days.partition_point(it => it < day) }
 
 pub fn Desk.dates(self, start: Size, length: Int) -> Span {
   claim result.first >= @opening
 
-  placing.workdays_from(workday_number(@opening) + start, length)
+  Span { first: @days[start], last: @days[start + length - 1] }
+}
+
+pub fn Desk.limit(self, number: Size) -> Int { @limits[number] }
+
+// Whether no phone is booked on any of these days.
+fn Desk.is_clear(self, first: Size, last: Size) -> Bool {
+  for number in first..=last {
+    if @room[number] < @limits[number] { return false }
+  }
+
+  true
 }
 
 // How many open days come before a day.
@@ -76,8 +92,9 @@ pub fn Desk.packed(self, request: Request, start: Size) -> List<Booking> {
     room += @room[@open_days[first]]
 
     // A slow first day saves fees but takes a wave, and phones that share no day get just one.
-    has_company = room < (@open_days[end - 1] - @open_days[first] + 1) * @limit
-    if has_company { unused = max(room - request.phones, 0) }
+    if room > request.phones and not @is_clear(@open_days[first], @open_days[end - 1]) {
+      unused = room - request.phones
+    }
   }
 
   @filled(request.phones, @open_days[first..], unused)
@@ -119,6 +136,25 @@ pub fn Desk.in_one_wave(self, request: Request, start: Size) -> List<Booking>? {
   }
 
   none
+}
+
+// Where the limit changes, one pace may take longer than filling each day. This finds such a wave
+// for packed phones that share no day. It's in time, and starts with them or as little sooner as it
+// can.
+pub fn Desk.at_one_pace(self, request: Request, packed: [Booking]) -> List<Booking>? {
+  start = packed[0].number
+  if packed.all(it => @limits[it.number] == @limits[start]) { return none }
+  if not @is_clear(start, packed[packed.size - 1].number) { return none }
+
+  var from = start, end = start
+  while from > (@free_from.get(request.department) else 0) and @is_clear(from - 1, from - 1) {
+    from -= 1
+  }
+
+  while end < request.deadline and @is_clear(end, end) { end += 1 }
+  fits = pacing.shortest_fits(request.phones, @room[from..end])
+  (first, last) = try fits.last_where(it => from + it.0 <= start)
+  @spread(request.phones, from + first, from + last)
 }
 
 // A short last day takes a wave of its own, so this spreads the last two waves' phones as one.

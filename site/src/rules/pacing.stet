@@ -44,9 +44,23 @@ fn longest_wave(steps: [Step]) -> Pace {
   longest
 }
 
+// The first and last days of the shortest wave from each day that has one, given the room on each.
+// A later start means a faster pace, so it never ends sooner.
+pub fn shortest_fits(phones: Int, room: [Int]) -> List<(Size, Size)> {
+  var found = List<(Size, Size)>(), last: Size = 0
+  for first in 0..room.size {
+    last = max(last, first)
+    while last < room.size and not can_finish(phones, room[first..last + 1]) { last += 1 }
+    if last == room.size { break }
+    found.push((first, last))
+  }
+
+  found
+}
+
 // Whether one wave gets all its phones, given the room on each of its working days. It can catch up
 // but never gets ahead, so its last days always need room for their own share.
-pub fn can_finish(phones: Int, room: [Int]) -> Bool {
+fn can_finish(phones: Int, room: [Int]) -> Bool {
   var room_left = 0
   for index, count in reverse room {
     room_left += count

@@ -100,27 +100,14 @@ pub fn proposed(plan: Plan, department: Str, today: Day) -> Wave? {
 // it gets the whole of the run that has the most room.
 fn places_for(plan: Plan, size: Count, free: [List<Day>]) -> List<Span> {
   for run in reverse free {
-    found = shortest_fits(plan, size, run)
-    if not found.is_empty() { return found }
+    fits = pacing.shortest_fits(size, run.map(day => plan.limit_on(day)))
+    if not fits.is_empty() {
+      return fits.map(((first, last)) => Span.between(run[first], run[last]))
+    }
   }
 
   roomiest = free.reversed().max_by(run => run.sum(day => plan.limit_on(day))) else return []
   [Span.between(roomiest.first() else return [], roomiest[roomiest.size - 1])]
-}
-
-// The shortest wave from each of some working days that the desk could manage by itself. A later
-// start means a faster pace, so it never ends sooner.
-fn shortest_fits(plan: Plan, size: Count, run: [Day]) -> List<Span> {
-  limits = run.map(day => plan.limit_on(day))
-  var found = List<Span>(), last: Size = 0
-  for first in 0..run.size {
-    last = max(last, first)
-    while last < run.size and not pacing.can_finish(size, limits[first..last + 1]) { last += 1 }
-    if last == run.size { break }
-    found.push(Span.between(run[first], run[last]))
-  }
-
-  found
 }
 
 // The plan as it would be with a wave that was placed here, which always fits unless the plan has

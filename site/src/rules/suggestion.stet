@@ -149,7 +149,7 @@ fn choose(
     can_join = packed.size == 1 and previous?.steps.size == 1
     from = if can_join { packed[0].number } else { max(packed[0].number, previous?.end() else 0) }
     even = help_desk.in_one_wave(request, from) else help_desk.with_even_end(packed) else packed
-    for option in [even, packed] {
+    for option in [help_desk.at_one_pace(request, packed) else even, even, packed] {
       if options.has(option) { continue }
       if option == waiting or lateness(queue, help_desk, option) == unavoidable {
         options.push(option)
@@ -177,7 +177,8 @@ fn longest_wait(queue: [Job], help_desk: Desk, unavoidable: [Int]) -> List<Booki
     it => lateness(queue, help_desk, help_desk.put_off(packed, it)) == unavoidable,
   )
   later = help_desk.put_off(packed, phones)
-  if later.last()?.count == help_desk.limit { packed } else { later }
+  last = later[later.size - 1]
+  if last.count == help_desk.limit(last.number) { packed } else { later }
 }
 
 // Searches by halves for the largest number up to `most` that's safe, given that 0 is.

@@ -1,6 +1,7 @@
 import ./costs
 import ./days { workday_number }
-import ./fixtures { day, in_departments, phones, small_plan, wave, year_plan }
+import ./fixtures { day, in_departments, limit, phones, small_plan, wave, with_entries, year_plan }
+import ./special_days { Entry }
 import ./sketches { Midway, Offset, Phone, Rush, Sketch, follow_each_phone, history }
 
 test "a wave that's over is kept, and its phones aren't planned again" {
@@ -353,4 +354,36 @@ test "one wave covers a department's batches that share days" {
 test "batches that share days get no wave that's larger than a wave can be" {
   batches = List.filled(2, phones("Sales", 99_500, "2027-02-01"))
   expect from_scratch(batches, daily_limit: 1000).map(it => it.size) == [100_000, 99_000]
+}
+
+fn among(entries: [Entry], batches: [Batch]) -> List<Wave> {
+  suggested(with_entries(year_plan(batches, []), entries), day("2027-03-01")).waves
+}
+
+test "one wave spans a closure" {
+  expect among([limit(0, "2027-03-03", "2027-03-09")], [phones("Sales", 18, "2027-06-30")])
+    == [wave(1, "Sales", "2027-03-01", "2027-03-12", 18)]
+}
+
+// Five days have room for all 17, but one pace over them would leave three for the last.
+test "a lone batch goes slower to get past a short-staffed day in one wave, if there's time" {
+  entries = [limit(1, "2027-03-05", "2027-03-05")]
+  expect among(entries, [phones("Sales", 17, "2027-03-08")])
+    == [wave(1, "Sales", "2027-03-01", "2027-03-08", 17)]
+  expect among(entries, [phones("Sales", 17, "2027-03-05")]) == [
+    wave(1, "Sales", "2027-03-01", "2027-03-04", 16),
+    wave(2, "Sales", "2027-03-05", "2027-03-05", 1),
+  ]
+}
+
+test "a batch that needs a raised limit gets a wave for each pace" {
+  expect among([limit(10, "2027-03-01", "2027-03-02")], [phones("Sales", 32, "2027-03-05")]) == [
+    wave(1, "Sales", "2027-03-01", "2027-03-02", 20),
+    wave(2, "Sales", "2027-03-03", "2027-03-05", 12),
+  ]
+}
+
+test "a desk that never opens gets no waves" {
+  expect among([limit(0, "2000-01-01", "2099-12-31")], [phones("Sales", 8, "2027-03-05")])
+    .is_empty()
 }

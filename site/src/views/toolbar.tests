@@ -1,7 +1,7 @@
 // Suggest waves. Today is Monday 1 March 2027.
 import test_tabs { css }
 import ../pages { headline, open_with, stored_plan, stored_waves }
-import ../rules/fixtures { in_departments, phones, wave, year_plan }
+import ../rules/fixtures { in_departments, limit, phones, wave, with_entries, year_plan }
 import ../rules/schedule
 import ../rules/timeline
 
@@ -82,4 +82,20 @@ test "twenty departments that just fit fill the desk on every day" {
   plan = stored_plan(tab)
   expect timeline.desk_load(schedule.roll_out(plan)).filter(it => it > 0) == List.filled(24, 25)
   expect plan.departments().all(it => plan.waves_of(it).size <= 2)
+}
+
+test "a batch pays to go before a closure, whichever button places it" {
+  plan = year_plan([phones("Sales", 20, "2027-12-30", contract_end: "2027-12-20")], [])
+  tab = open_with(with_entries(plan, [limit(0, "2027-12-24", "2028-01-03")]))
+  tab.click(each("Suggest waves", "Add a wave for Sales"))
+  expect stored_waves(tab) == ["2027-12-17 2027-12-23 20"]
+  expect headline(tab)[..4] == ["20 of 20", "$6,040", "$40", "0"]
+}
+
+test "a raised limit is used" {
+  plan = year_plan([phones("Sales", 50, "2027-03-05")], [])
+  tab = open_with(with_entries(plan, [limit(10, "2027-03-01", "2027-03-07")]))
+  tab.click("Suggest waves")
+  expect stored_waves(tab) == ["2027-03-01 2027-03-05 50"]
+  expect headline(tab)[..4] == ["50 of 50", "$15,000", "$0", "0"]
 }
