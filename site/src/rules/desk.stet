@@ -3,15 +3,17 @@
 import ./days { Day, Span }
 import ./pacing { Step }
 import ./rollout { Rollout }
+import ./special_days { Entry }
 
 // A desk is copied for each trial, so the parts that never change are Frozen.
 pub type Desk {
   pub readonly opening: Day,
   days: Frozen<List<Day>>,
   limits: Frozen<List<Int>>,
+  freezes: Frozen<List<Entry>>,
   room: List<Int> = [],
   open_days: List<Size> = [],          // These have some room, and let a search skip the rest.
-  wave_ends: Set<Size> = Set(),        // A kept wave has its last handover on each of these days.
+  strict_days: Set<Size> = Set(),      // A phone that's held up on one of these can't catch up.
   free_from: Map<Text, Size> = Map(),  // This has the first day for each department's next phone.
 }
   claim every day in @days { day >= @opening }
@@ -20,7 +22,14 @@ pub type Desk {
 pub data Booking { number: Size, count: Int } where count > 0
 
 // Some of a department's phones, which are late from the working day `deadline` on.
-pub data Request { department: Text, phones: Int, deadline: Size } where phones > 0
+pub data Request {
+  department: Text,
+  phones: Int,
+  deadline: Size,
+  is_frozen: Frozen<List<Bool>>,  // This has a value for each day, or none if there's no freeze.
+} where phones > 0
+
+pub fn Request.can_use(self, number: Size) -> Bool { @is_frozen.get(number) != true }
 
 pub fn Desk.new(rollout: Rollout, today: Day) -> Desk {
   claim result.opening >= today
@@ -33,18 +42,33 @@ pub fn Desk.new(rollout: Rollout, today: Day) -> Desk {
   }
 
   limits = days.map(day => plan.limit_on(day))
-  var desk = Desk { opening, days: Frozen.of(days), limits: Frozen.of(limits), room: limits }
+  freezes = plan.special_days.filter(it => it.effect is :freeze(_))
+  var desk = Desk {
+    opening,
+    days: Frozen.of(days),
+    limits: Frozen.of(limits),
+    freezes: Frozen.of(freezes),
+    room: limits,
+  }
+
   for wave in rollout.plan.waves.sorted_by(it => it.span.last) {
     desk.free_from[wave.department] = desk.number_of(wave.span.last + 1)
   }
 
+  // A kept wave can't catch up after its last handover.
   var seen = Set<Size>()
   for handover in reverse rollout.handovers {
     if handover.day < today { break }
     number = desk.number_of(handover.day)
     desk.room[number] -= handover.count
-    if not seen.has(handover.wave) { desk.wave_ends.add(number) }
+    if not seen.has(handover.wave) { desk.strict_days.add(number) }
     seen.add(handover.wave)
+  }
+
+  // Nor can the phones that one wave took from it be given back once either is frozen.
+  kept_until = rollout.handovers.last().map(it => desk.number_of(it.day)) else 0
+  for start in freezes.map(it => desk.number_of(it.first_day)) {
+    if 0 < start <= kept_until { desk.strict_days.add(start - 1) }
   }
 
   desk.open_days = List.filled_by(desk.length(), it => Size(it)).filter(it => desk.room[it] > 0)
@@ -56,62 +80,93 @@ pub fn Desk.length(self) -> Size { @room.size }
 // How many of the desk's working days come before a day.
 pub fn Desk.number_of(self, day: Day) -> Size { @days.partition_point(it => it < day) }
 
-pub fn Desk.dates(self, start: Size, length: Int) -> Span {
+pub fn Desk.dates(self, first: Size, last: Size) -> Span {
   claim result.first >= @opening
 
-  Span { first: @days[start], last: @days[start + length - 1] }
+  Span { first: @days[first], last: @days[last] }
+}
+
+pub fn Desk.request(self, department: Str, phones: Int, last_update: Day) -> Request {
+  var is_frozen = List<Bool>()
+  for entry in @freezes {
+    if not entry.freezes(department) { continue }
+    for number in @number_of(entry.first_day)..@number_of(entry.last_day + 1) {
+      if is_frozen.is_empty() { is_frozen.grow_by(@length(), false) }
+      is_frozen[number] = true
+    }
+  }
+
+  Request {
+    department,
+    phones,
+    deadline: @number_of(last_update + 1),
+    is_frozen: Frozen.of(is_frozen),
+  }
 }
 
 pub fn Desk.limit(self, number: Size) -> Int { @limits[number] }
 
-// Whether no phone is booked on any of these days.
-fn Desk.is_clear(self, first: Size, last: Size) -> Bool {
+// Whether no phone is booked on any of these days that a request could use.
+fn Desk.is_clear(self, request: Request, first: Size, last: Size) -> Bool {
   for number in first..=last {
-    if @room[number] < @limits[number] { return false }
+    if @room[number] < @limits[number] and request.can_use(number) { return false }
   }
 
   true
 }
 
+fn Desk.room_for(self, request: Request, number: Size) -> Int {
+  if request.can_use(number) { @room[number] } else { 0 }
+}
+
+// A request's working days, from `first` up to but not including `end`.
+fn Request.days_in(self, first: Size, end: Size) -> List<Size> {
+  List.filled_by(max(end - first, 0), it => Size(first + it)).filter(it => @can_use(it))
+}
+
 // How many open days come before a day.
 fn Desk.open_before(self, number: Size) -> Size { @open_days.partition_point(it => it < number) }
+
+fn Desk.first_day_for(self, request: Request) -> Size { @free_from.get(request.department) else 0 }
 
 // Gives the phones all the room that there is from a day on, until they're done or the calendar
 // ends. Any that would then be late go just before that day, as far as there's room.
 pub fn Desk.packed(self, request: Request, start: Size) -> List<Booking> {
-  earliest = @open_before(@free_from.get(request.department) else 0)
+  earliest = @open_before(@first_day_for(request))
   end = max(earliest, @open_before(request.deadline))
   var first: Size = @open_before(start).clamp(earliest, end), room = 0, unused = 0
   for number in @open_days[first..end] {
     if room >= request.phones { break }
-    room += @room[number]
+    room += @room_for(request, number)
   }
 
   while room < request.phones and first > earliest {
     first -= 1
-    room += @room[@open_days[first]]
+    room += @room_for(request, @open_days[first])
 
     // A slow first day saves fees but takes a wave, and phones that share no day get just one.
-    if room > request.phones and not @is_clear(@open_days[first], @open_days[end - 1]) {
-      unused = room - request.phones
+    if room > request.phones {
+      last = @open_days[..end].last_where(it => request.can_use(it)) else panic("it found room")
+      if not @is_clear(request, @open_days[first], last) { unused = room - request.phones }
     }
   }
 
-  @filled(request.phones, @open_days[first..], unused)
+  @filled(request, request.phones, @open_days[first..], unused)
 }
 
 // The same phones as in some packed bookings, with fewer of them on the first day.
-pub fn Desk.put_off(self, packed: [Booking], phones: Int) -> List<Booking> {
+pub fn Desk.put_off(self, request: Request, packed: [Booking], phones: Int) -> List<Booking> {
   first = packed[0]
   unused = @room[first.number] - first.count + phones
-  @filled(packed.sum(it => it.count), @open_days[@open_before(first.number)..], unused)
+  @filled(request, packed.sum(it => it.count), @open_days[@open_before(first.number)..], unused)
 }
 
 // Fills some days in order, but for `unused` places on the first.
-fn Desk.filled(self, phones: Int, numbers: [Size], unused: Int) -> List<Booking> {
+fn Desk.filled(self, request: Request, phones: Int, numbers: [Size], unused: Int) -> List<Booking> {
   var bookings = List<Booking>(), left = phones
   for number in numbers {
     if left == 0 { break }
+    if not request.can_use(number) { continue }
     count = min(left, @room[number] - (if bookings.is_empty() { unused } else { 0 }))
     bookings.push(Booking { number, count })
     left -= count
@@ -123,16 +178,17 @@ fn Desk.filled(self, phones: Int, numbers: [Size], unused: Int) -> List<Booking>
 // The first wave from a day on that takes all the phones in time, in as few days as there's room
 // for.
 pub fn Desk.in_one_wave(self, request: Request, start: Size) -> List<Booking>? {
-  in_time = @open_days[..@open_before(request.deadline)]
-  var end = @open_before(start), room = 0
-  for first in @open_before(start)..in_time.size {
+  in_time = request.days_in(start, request.deadline)
+  var end: Size = 0, room = 0
+  for first, number in in_time {
+    if @room[number] == 0 { continue }
     while room < request.phones {
       room += @room[try in_time.get(end)]
       end += 1
     }
 
-    if @spread(request.phones, in_time[first], in_time[end - 1]) is some(found) { return found }
-    room -= @room[in_time[first]]
+    if @spread(request.phones, in_time[first..end]) is some(found) { return found }
+    room -= @room[number]
   }
 
   none
@@ -144,35 +200,34 @@ pub fn Desk.in_one_wave(self, request: Request, start: Size) -> List<Booking>? {
 pub fn Desk.at_one_pace(self, request: Request, packed: [Booking]) -> List<Booking>? {
   start = packed[0].number
   if packed.all(it => @limits[it.number] == @limits[start]) { return none }
-  if not @is_clear(start, packed[packed.size - 1].number) { return none }
+  if not @is_clear(request, start, packed[packed.size - 1].number) { return none }
 
   var from = start, end = start
-  while from > (@free_from.get(request.department) else 0) and @is_clear(from - 1, from - 1) {
-    from -= 1
-  }
-
-  while end < request.deadline and @is_clear(end, end) { end += 1 }
-  fits = pacing.shortest_fits(request.phones, @room[from..end])
-  (first, last) = try fits.last_where(it => from + it.0 <= start)
-  @spread(request.phones, from + first, from + last)
+  while from > @first_day_for(request) and @is_clear(request, from - 1, from - 1) { from -= 1 }
+  while end < request.deadline and @is_clear(request, end, end) { end += 1 }
+  clear = request.days_in(from, end)
+  fits = pacing.shortest_fits(request.phones, clear.map(it => @room[it]))
+  (first, last) = try fits.last_where(it => clear[it.0] <= start)
+  @spread(request.phones, clear[first..last + 1])
 }
 
 // A short last day takes a wave of its own, so this spreads the last two waves' phones as one.
-pub fn Desk.with_even_end(self, packed: [Booking]) -> List<Booking>? {
-  waves = pacing.waves(@steps(packed))
-  (start, _, _) = try waves.get(waves.size - 2)
-  (first, last) = (packed[0].number + start, packed[packed.size - 1].number)
+pub fn Desk.with_even_end(self, request: Request, packed: [Booking]) -> List<Booking>? {
+  waves = pacing.waves(@steps(request, packed))
+  (first, _, _) = try waves.get(waves.size - 2)
   phones = packed.filter(it => it.number >= first).sum(it => it.count)
-  packed.filter(it => it.number < first) + try @spread(phones, first, last)
+  even = try @spread(phones, request.days_in(first, packed[packed.size - 1].number + 1))
+  packed.filter(it => it.number < first) + even
 }
 
-// The handovers that a wave would have, unless it falls behind on a day when it mustn't.
-fn Desk.spread(self, phones: Int, first: Size, last: Size) -> List<Booking>? {
+// The handovers that a wave would have on these days, unless it falls behind on one when it
+// mustn't.
+fn Desk.spread(self, phones: Int, numbers: [Size]) -> List<Booking>? {
   var bookings = List<Booking>(), done = 0
-  for number in first..=last {
-    due = (phones * (number - first + 1)).ceil_div(last - first + 1) - done
+  for index, number in numbers {
+    due = (phones * (index + 1)).ceil_div(numbers.size) - done
     count = min(due, @room[number])
-    if count < due and (number == last or @wave_ends.has(number)) { return none }
+    if count < due and (index == numbers.size - 1 or @strict_days.has(number)) { return none }
     if count > 0 { bookings.push(Booking { number, count }) }
     done += count
   }
@@ -180,16 +235,17 @@ fn Desk.spread(self, phones: Int, first: Size, last: Size) -> List<Booking>? {
   bookings
 }
 
-// A batch's days from its first handover to its last, before they're booked. A wave that asks for
-// more than the room may hold up a kept one, which can't catch up after its last handover.
-pub fn Desk.steps(self, bookings: [Booking]) -> List<Step> {
+// A batch's working days from its first handover to its last, before they're booked. A wave that
+// asks for more than the room may hold up less urgent phones, which have to be able to catch up.
+pub fn Desk.steps(self, request: Request, bookings: [Booking]) -> List<Step> {
   var steps = List<Step>(), left = bookings.sum(it => it.count)
   for booking in bookings {
-    for number in bookings[0].number + steps.size..=booking.number {
+    first: Size = steps.last().map(it => it.number + 1) else booking.number
+    for number in request.days_in(first, booking.number + 1) {
       count = if number == booking.number { booking.count } else { 0 }
       left -= count
-      may_lag = count == @room[number] and not @wave_ends.has(number)
-      steps.push(Step { count, max_lag: if may_lag { left } else { 0 } })
+      may_lag = count == @room[number] and not @strict_days.has(number)
+      steps.push(Step { number, count, max_lag: if may_lag { left } else { 0 } })
     }
   }
 

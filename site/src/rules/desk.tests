@@ -1,7 +1,7 @@
 import ./fixtures { day, phones, wave, year_plan }
 import ./fleet { Batch, Count, Wave }
 import ./schedule
-import ./sketches { Midway, Offset, follow_each_phone }
+import ./sketches { Midway, Offset, can_work, days_in, follow_each_phone, most_on }
 
 // The desk on 1 March, while Sales has a wave that began on 22 February.
 fn beside_sales(last: Str, size: Count) -> Desk {
@@ -10,31 +10,32 @@ fn beside_sales(last: Str, size: Count) -> Desk {
   Desk(schedule.roll_out(plan), day("2027-03-01"))
 }
 
-// Books the Depot's phones from a day on, and gives each wave's start, length and size.
+// Books the Depot's phones from a day on, and gives each wave's first and last days and its size.
 fn book_depot(edit desk: Desk, count: Count, from: Size) -> List<(Size, Size, Int)> {
   desk.free_from["Depot"] = from
-  bookings = desk.packed(Request { department: "Depot", phones: count, deadline: 0 }, 0)
-  even = desk.with_even_end(bookings) else bookings
-  waves = pacing.waves(desk.steps(even))
+  request = desk.request("Depot", count, desk.opening - 1)
+  bookings = desk.packed(request, 0)
+  even = desk.with_even_end(request, bookings) else bookings
+  waves = pacing.waves(desk.steps(request, even))
   desk.book("Depot", even)
-  waves.map(((start, length, size)) => (Size(even[0].number + start), length, size))
+  waves
 }
 
 test "phones get a second, faster wave once the desk is free" {
   var desk = beside_sales("2027-03-12", 45)
-  expect desk.packed(Request { department: "Depot", phones: 60, deadline: 24 }, 24)[0].number == 6
-  expect book_depot(edit desk, 60, 0) == [(0, 10, 10), (10, 13, 50)]
+  expect desk.packed(desk.request("Depot", 60, day("2027-04-01")), 24)[0].number == 6
+  expect book_depot(edit desk, 60, 0) == [(0, 9, 10), (10, 22, 50)]
 }
 
 test "room that comes only every other day is used" {
   var desk = beside_sales("2027-04-02", 105)
-  expect book_depot(edit desk, 10, 0) == [(0, 19, 10)]
+  expect book_depot(edit desk, 10, 0) == [(0, 18, 10)]
 }
 
 test "a booking uses what an earlier one leaves, and stops at the calendar's end" {
   var desk = beside_sales("2027-02-26", 20)
   desk.book("Sales", [Booking { number: 216, count: 3 }, Booking { number: 217, count: 2 }])
-  expect book_depot(edit desk, 99, 215) == [(215, 1, 4), (216, 4, 11)]
+  expect book_depot(edit desk, 99, 215) == [(215, 215, 4), (216, 219, 11)]
 }
 
 test "booked waves use all the room, get their phones and cost no other wave any" (
@@ -43,7 +44,7 @@ test "booked waves use all the room, get their phones and cost no other wave any
   count: Offset,
   support: Offset,
 ) {
-  var plan = midway.plan()
+  var plan = each(midway.plan(), midway.sketch.with_entries(midway.plan()))
   (today, settings, others) = (midway.today(), plan.settings, plan.waves.size)
   before = follow_each_phone(plan)
   plan.put_batch(Batch {
@@ -52,13 +53,18 @@ test "booked waves use all the room, get their phones and cost no other wave any
     support_end: today - 20 + support * 2,
   })
 
+  if each(false, true) {
+    (first_day, last_day) = (today + support / 3, today + support / 2)
+    plan.put_entry(Entry { id: -1, name: "Audit", first_day, last_day, effect: :freeze("Depot") })
+  }
+
   var desk = Desk(schedule.roll_out(plan), today)
   waves = book_depot(edit desk, count + 1, desk.number_of(today + from))
-  for (start, length, size) in waves {
+  for (first, last, size) in waves {
     plan.put_wave(Wave {
       id: plan.new_wave_id(),
       department: "Depot",
-      span: desk.dates(start, length),
+      span: desk.dates(first, last),
       size,
     })
   }
@@ -70,7 +76,8 @@ test "booked waves use all the room, get their phones and cost no other wave any
   }
 
   rest = Span { first: today + from, last: settings.last_day }
-  room = rest.workdays() * settings.daily_limit
-    - before.count(it => it.replaced_on is some(on) and rest.has(on))
+  room = days_in(rest)
+    .filter(on => can_work(plan, "Depot", on))
+    .sum(on => most_on(plan, on) - before.count(it => it.replaced_on == on))
   expect waves.sum(it => it.2) == min(count + 1, room)
 }

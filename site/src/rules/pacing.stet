@@ -1,22 +1,22 @@
 // Finds waves that hand over a given number of phones on each working day.
 import ./fleet { Count }
 
-// A wave may ask for up to `max_lag` more than the day's `count`, since a full desk holds those
-// back.
-pub data Step { count: Int, max_lag: Int = 0 }
+// One working day, by its number at the desk. A wave may ask for up to `max_lag` more than the day's
+// `count`, since a full desk holds those back.
+pub data Step { number: Size, count: Int, max_lag: Int = 0 }
 
 data Pace { phones: Int, days: Int }
 
 fn Pace.is_slower_than(self, other: Pace) -> Bool { @phones * other.days < other.phones * @days }
 
-// Each wave has a start, a length and a size, and goes on for as long as one pace will do.
+// Each wave has its first and last days and a size, and goes on for as long as one pace will do.
 pub fn waves(steps: [Step]) -> List<(Size, Size, Int)> {
   var found = List<(Size, Size, Int)>(), end: Size = 0
   for start, step in steps {
     if start < end or step.count == 0 { continue }
     pace = longest_wave(steps[start..])
-    found.push((start, pace.days, pace.phones))
     end = start + pace.days
+    found.push((step.number, steps[end - 1].number, pace.phones))
   }
 
   found

@@ -13,7 +13,7 @@ data Job { batch: Batch, request: Request }
 
 // Batches of one department, each of which starts on the last day of the one before. They have to
 // share waves. `left_over` counts the last one's phones that the calendar has no room for.
-data Run { department: Text, start: Size, steps: List<Step>, left_over: Int }
+data Run { department: Text, steps: List<Step>, left_over: Int }
 
 data Draft { department: Text, span: Span, size: Count, left_over: Int }
 
@@ -54,12 +54,12 @@ fn drafts(kept: Rollout, today: Day) -> List<Draft> {
   help_desk = Desk(kept, today)
   var found = List<Draft>()
   for run in runs(jobs(kept, help_desk), help_desk) {
-    for (start, length, size) in pacing.waves(run.steps) {
+    for (first, last, size) in pacing.waves(run.steps) {
       found.push(Draft {
         department: run.department,
-        span: help_desk.dates(run.start + start, length),
+        span: help_desk.dates(first, last),
         size,
-        left_over: if start + length == run.steps.size { run.left_over } else { 0 },
+        left_over: if last + 1 == run.end() { run.left_over } else { 0 },
       })
     }
   }
@@ -72,14 +72,16 @@ fn jobs(kept: Rollout, help_desk: Desk) -> List<Job> {
   for index, batch in kept.plan.batches {
     phones = kept.waiting(index)
     if phones == 0 or batch.is_supported(kept.plan.settings.last_day) { continue }
-    deadline = help_desk.number_of(batch.support_end + 1)
-    found.push(Job { batch, request: Request { department: batch.department, phones, deadline } })
+    found.push(Job {
+      batch,
+      request: help_desk.request(batch.department, phones, batch.support_end),
+    })
   }
 
   found.sorted_by(job => job.batch.urgency())
 }
 
-fn Run.end(self) -> Size { @start + @steps.size }
+fn Run.end(self) -> Size { @steps[@steps.size - 1].number + 1 }
 
 fn runs(queue: [Job], take help_desk: Desk) -> List<Run> {
   first = queue.first() else return []
@@ -97,18 +99,18 @@ fn runs(queue: [Job], take help_desk: Desk) -> List<Run> {
       previous.map(it => found[it]),
     )
     start = bookings.first()?.number else continue
-    steps = help_desk.steps(bookings)
+    steps = help_desk.steps(job.request, bookings)
     left_over = job.request.phones - bookings.sum(it => it.count)
     help_desk.book(department, bookings)
 
     if previous is some(at) and start < found[at].end() {
       edit run = found[at]
-      edit shared = run.steps[start - run.start]
+      edit shared = run.steps[run.steps.size - 1]
       shared = Step { ..steps[0], count: shared.count + steps[0].count }
       run.steps.extend(steps[1..])
       run.left_over = left_over
     } else {
-      found.push(Run { department, start, steps, left_over })
+      found.push(Run { department, steps, left_over })
     }
   }
 
@@ -148,7 +150,8 @@ fn choose(
     // Joining a wave would change its pace, unless they both take just a day.
     can_join = packed.size == 1 and previous?.steps.size == 1
     from = if can_join { packed[0].number } else { max(packed[0].number, previous?.end() else 0) }
-    even = help_desk.in_one_wave(request, from) else help_desk.with_even_end(packed) else packed
+    even =
+      help_desk.in_one_wave(request, from) else help_desk.with_even_end(request, packed) else packed
     for option in [help_desk.at_one_pace(request, packed) else even, even, packed] {
       if options.has(option) { continue }
       if option == waiting or lateness(queue, help_desk, option) == unavoidable {
@@ -174,9 +177,9 @@ fn longest_wait(queue: [Job], help_desk: Desk, unavoidable: [Int]) -> List<Booki
   // Some of the first day's phones may still wait, if the batch then shares its last day.
   phones = largest(
     packed[0].count - 1,
-    it => lateness(queue, help_desk, help_desk.put_off(packed, it)) == unavoidable,
+    it => lateness(queue, help_desk, help_desk.put_off(request, packed, it)) == unavoidable,
   )
-  later = help_desk.put_off(packed, phones)
+  later = help_desk.put_off(request, packed, phones)
   last = later[later.size - 1]
   if last.count == help_desk.limit(last.number) { packed } else { later }
 }
@@ -224,7 +227,7 @@ fn forecast(queue: [Job], help_desk: Desk, chosen: List<Booking>) -> (Int, Int) 
     trial.book(job.request.department, bookings)
     late += job.request.phones
     for it in bookings {
-      day = min(trial.dates(it.number, 1).first, job.batch.support_end)
+      day = min(trial.dates(it.number, it.number).first, job.batch.support_end)
       fees += costs.exit_fee(job.batch, day).units * it.count
       if it.number < job.request.deadline { late -= it.count }
     }

@@ -1,6 +1,8 @@
 import ./costs
 import ./days { workday_number }
-import ./fixtures { day, in_departments, limit, phones, small_plan, wave, with_entries, year_plan }
+import ./fixtures {
+  day, freeze, in_departments, limit, phones, small_plan, wave, with_entries, year_plan,
+}
 import ./special_days { Entry }
 import ./sketches { Midway, Offset, Phone, Rush, Sketch, follow_each_phone, history }
 
@@ -360,8 +362,9 @@ fn among(entries: [Entry], batches: [Batch]) -> List<Wave> {
   suggested(with_entries(year_plan(batches, []), entries), day("2027-03-01")).waves
 }
 
-test "one wave spans a closure" {
-  expect among([limit(0, "2027-03-03", "2027-03-09")], [phones("Sales", 18, "2027-06-30")])
+test "one wave spans a closure or a freeze" {
+  entry = each(limit(0, "2027-03-03", "2027-03-09"), freeze("Sales", "2027-03-03", "2027-03-09"))
+  expect among([entry], [phones("Sales", 18, "2027-06-30")])
     == [wave(1, "Sales", "2027-03-01", "2027-03-12", 18)]
 }
 
@@ -386,4 +389,12 @@ test "a batch that needs a raised limit gets a wave for each pace" {
 test "a desk that never opens gets no waves" {
   expect among([limit(0, "2000-01-01", "2099-12-31")], [phones("Sales", 8, "2027-03-05")])
     .is_empty()
+}
+
+test "another department uses the room that a freeze leaves" {
+  batches = [phones("Sales", 20, "2027-03-31"), phones("Depot", 20, "2027-06-30")]
+  expect among([freeze("Sales", "2027-02-01", "2027-03-07")], batches) == [
+    wave(1, "Sales", "2027-03-08", "2027-03-12", 20),
+    wave(2, "Depot", "2027-03-01", "2027-03-05", 20),
+  ]
 }
