@@ -11,7 +11,7 @@ pub type Desk {
   days: Frozen<List<Day>>,
   limits: Frozen<List<Int>>,
   freezes: Frozen<List<Entry>>,
-  room: List<Int> = [],
+  pub readonly room: List<Int> = [],
   open_days: List<Size> = [],          // These have some room, and let a search skip the rest.
   strict_days: Set<Size> = Set(),      // A phone that's held up on one of these can't catch up.
   free_from: Map<Text, Size> = Map(),  // This has the first day for each department's next phone.
@@ -25,6 +25,7 @@ pub data Booking { number: Size, count: Int } where count > 0
 pub data Request {
   department: Text,
   phones: Int,
+  from: Size = 0,  // They go no sooner than this.
   deadline: Size,
   is_frozen: Frozen<List<Bool>>,  // This has a value for each day, or none if there's no freeze.
 } where phones > 0
@@ -104,6 +105,11 @@ pub fn Desk.request(self, department: Str, phones: Int, last_update: Day) -> Req
   }
 }
 
+// Whether some bookings would have the desk to themselves.
+pub fn Desk.is_alone(self, request: Request, bookings: [Booking]) -> Bool {
+  @is_clear(request, bookings[0].number, bookings[bookings.size - 1].number)
+}
+
 pub fn Desk.limit(self, number: Size) -> Int { @limits[number] }
 
 // Whether no phone is booked on any of these days that a request could use.
@@ -127,7 +133,9 @@ fn Request.days_in(self, first: Size, end: Size) -> List<Size> {
 // How many open days come before a day.
 fn Desk.open_before(self, number: Size) -> Size { @open_days.partition_point(it => it < number) }
 
-fn Desk.first_day_for(self, request: Request) -> Size { @free_from.get(request.department) else 0 }
+fn Desk.first_day_for(self, request: Request) -> Size {
+  max(request.from, @free_from.get(request.department) else 0)
+}
 
 // Gives the phones all the room that there is from a day on, until they're done or the calendar
 // ends. Any that would then be late go just before that day, as far as there's room.
@@ -200,7 +208,7 @@ pub fn Desk.in_one_wave(self, request: Request, start: Size) -> List<Booking>? {
 pub fn Desk.at_one_pace(self, request: Request, packed: [Booking]) -> List<Booking>? {
   start = packed[0].number
   if packed.all(it => @limits[it.number] == @limits[start]) { return none }
-  if not @is_clear(request, start, packed[packed.size - 1].number) { return none }
+  if not @is_alone(request, packed) { return none }
 
   var from = start, end = start
   while from > @first_day_for(request) and @is_clear(request, from - 1, from - 1) { from -= 1 }
@@ -257,6 +265,13 @@ pub fn Desk.take_room(edit self, bookings: [Booking]) {
     @room[it.number] -= it.count
     if @room[it.number] == 0 { @open_days.remove(@open_before(it.number)) }
   }
+}
+
+// No wave may hold up these phones, since a freeze may keep them from catching up.
+pub fn Desk.protect(edit self, bookings: [Booking]) {
+  claim @opening == old @opening
+
+  for it in bookings { @strict_days.add(it.number) }
 }
 
 // A department's less urgent phones have to follow these, but can share their last day.

@@ -8,8 +8,16 @@ import ./past { differ_only_from, have_same_past }
 import ./plan { Plan }
 import ./rollout { Rollout }
 import ./schedule
+import ./seating
 
-data Job { batch: Batch, request: Request }
+// A batch's phones, or the part of them that goes between two freezes.
+data Job {
+  batch: Batch,
+  rank: Size,  // This is the batch's place in the order of urgency.
+  request: Request,
+  unavoidable: Int = 0,  // Its phones are this late even if nobody waits for a contract.
+  turn: Size = 0,  // It would start on this day if the jobs all went as late as they can, in order.
+}
 
 // Batches of one department, each of which starts on the last day of the one before. They have to
 // share waves. `left_over` counts the last one's phones that the calendar has no room for.
@@ -18,8 +26,9 @@ data Run { department: Text, steps: List<Step>, left_over: Int }
 data Draft { department: Text, span: Span, size: Count, left_over: Int }
 
 // Keeps the waves that have begun, and plans the phones that would still lose support. Batches
-// share the room that the kept waves leave, and the most urgent chooses first. Each waits for its
-// contract to end, unless that would make it or a later one late. The budget isn't considered.
+// share the room that the kept waves leave, and the one that has to go soonest chooses first. Each
+// waits for its contract to end, unless that would make it or a later one late. The budget isn't
+// considered.
 pub fn redraw(edit plan: Plan, today: Day) {
   // The waves that reach back before today are just the ones that did already.
   claim differ_only_from(old plan, plan, today)
@@ -67,41 +76,61 @@ fn drafts(kept: Rollout, today: Day) -> List<Draft> {
   found
 }
 
+// The jobs in the order of their deadlines, which a freeze may bring forward.
 fn jobs(kept: Rollout, help_desk: Desk) -> List<Job> {
-  var found = List<Job>()
+  var needy = List<(Batch, Int)>()
   for index, batch in kept.plan.batches {
     phones = kept.waiting(index)
-    if phones == 0 or batch.is_supported(kept.plan.settings.last_day) { continue }
-    found.push(Job {
-      batch,
-      request: help_desk.request(batch.department, phones, batch.support_end),
-    })
+    if phones > 0 and not batch.is_supported(kept.plan.settings.last_day) {
+      needy.push((batch, phones))
+    }
   }
 
-  found.sorted_by(job => job.batch.urgency())
+  needy.sort_by(((batch, _)) => batch.urgency())
+  requests =
+    needy.map(((batch, phones)) => help_desk.request(batch.department, phones, batch.support_end))
+  fee_free = needy.map(((batch, _)) => help_desk.number_of(batch.contract_end))
+  var queue = List<Job>()
+  for rank, parts in seating.parts(requests, fee_free, help_desk) {
+    for request in parts { queue.push(Job { batch: needy[rank].0, rank, request }) }
+  }
+
+  queue.sort_by(job => job.request.deadline)
+  note_lateness(edit queue, help_desk)
+  note_turns(edit queue, help_desk)
+  queue
+}
+
+fn note_lateness(edit queue: List<Job>, take trial: Desk) {
+  for edit job in queue {
+    bookings = trial.packed(job.request, 0)
+    trial.book(job.request.department, bookings)
+    job.unavoidable = lateness(job.request, bookings, trial)
+  }
+}
+
+fn note_turns(edit queue: List<Job>, take trial: Desk) {
+  for edit job in reverse queue {
+    bookings = trial.packed(job.request, job.request.deadline)
+    trial.take_room(bookings)
+    job.turn = bookings.first()?.number else job.request.deadline
+  }
 }
 
 fn Run.end(self) -> Size { @steps[@steps.size - 1].number + 1 }
 
-fn runs(queue: [Job], take help_desk: Desk) -> List<Run> {
-  first = queue.first() else return []
-  unavoidable = lateness(queue, help_desk, help_desk.packed(first.request, 0))
-  turns = turn_starts(queue, help_desk)
+fn runs(take queue: List<Job>, take help_desk: Desk) -> List<Run> {
   var found = List<Run>()
-  for index, job in queue {
-    department = job.request.department
+  while not queue.is_empty() {
+    department = copy queue[0].request.department
     previous = found.find_last_where(it => it.department == department)
-    bookings = choose(
-      queue[index..],
-      help_desk,
-      unavoidable[index..],
-      turns[index],
-      previous.map(it => found[it]),
-    )
+    bookings = choose_whole(edit queue, help_desk, previous.map(it => found[it]))
+    job = queue.remove(0)
     start = bookings.first()?.number else continue
     steps = help_desk.steps(job.request, bookings)
     left_over = job.request.phones - bookings.sum(it => it.count)
     help_desk.book(department, bookings)
+    if queue.any(it => it.rank < job.rank) { help_desk.protect(bookings) }
 
     if previous is some(at) and start < found[at].end() {
       edit run = found[at]
@@ -117,16 +146,30 @@ fn runs(queue: [Job], take help_desk: Desk) -> List<Run> {
   found
 }
 
-// The day on which each job would start if they all went as late as they can, most urgent first.
-fn turn_starts(queue: [Job], take trial: Desk) -> List<Size> {
-  var starts = List<Size>()
-  for job in reverse queue {
-    bookings = trial.packed(job.request, job.request.deadline)
-    starts.push(bookings.first()?.number else job.request.deadline)
-    trial.take_room(bookings)
+// The first job's handovers. If it's a part of a batch, the other parts join it unless that would
+// make a phone later or cost more.
+fn choose_whole(edit queue: List<Job>, help_desk: Desk, previous: Run?) -> List<Booking> {
+  (part, apart) = (copy queue[0], choose(queue, help_desk, previous))
+  if part.request.is_frozen.is_empty() or apart.is_empty() { return apart }
+
+  parts = queue.filter(it => it.rank == part.rank)
+  phones = parts.sum(it => it.request.phones)
+  request = help_desk.request(part.batch.department, phones, part.batch.support_end)
+  whole = Job { ..part, request, unavoidable: parts.sum(it => it.unavoidable) }
+  joined = [whole] + queue.filter(it => it.rank != part.rank)
+  if not is_safe(joined, help_desk, help_desk.packed(request, 0)) { return apart }
+
+  // As ever, phones that share no day don't get a second wave just for a slow first day.
+  together = choose(joined, help_desk, previous)
+  is_alone = help_desk.is_alone(request, together) and together[0].number >= apart[0].number
+  exempt = if is_alone { some(part.rank) } else { none }
+  if forecast(joined, help_desk, together, exempt: exempt)
+      > forecast(queue, help_desk, apart, exempt: exempt) {
+    return apart
   }
 
-  starts.reversed()
+  queue = joined
+  together
 }
 
 fn fee_free_from(job: Job, help_desk: Desk) -> Size { help_desk.number_of(job.batch.contract_end) }
@@ -134,19 +177,13 @@ fn fee_free_from(job: Job, help_desk: Desk) -> Size { help_desk.number_of(job.ba
 // The first job's handovers. It can go in its turn, or wait and let the rest go around it, and it
 // can keep one pace or fill each day. Of the ways that make nobody later, it takes the first that's
 // cheapest, and those that need fewer waves come first.
-fn choose(
-  queue: [Job],
-  help_desk: Desk,
-  unavoidable: [Int],
-  turn: Size,
-  previous: Run?,
-) -> List<Booking> {
+fn choose(queue: [Job], help_desk: Desk, previous: Run?) -> List<Booking> {
   request = queue[0].request
-  waiting = longest_wait(queue, help_desk, unavoidable)
+  waiting = longest_wait(queue, help_desk)
   latest = waiting.first()?.number else return []
 
   var options = List<List<Booking>>()
-  for packed in [help_desk.packed(request, min(turn, latest)), waiting] {
+  for packed in [help_desk.packed(request, min(queue[0].turn, latest)), waiting] {
     // Joining a wave would change its pace, unless they both take just a day.
     can_join = packed.size == 1 and previous?.steps.size == 1
     from = if can_join { packed[0].number } else { max(packed[0].number, previous?.end() else 0) }
@@ -154,9 +191,7 @@ fn choose(
       help_desk.in_one_wave(request, from) else help_desk.with_even_end(request, packed) else packed
     for option in [help_desk.at_one_pace(request, packed) else even, even, packed] {
       if options.has(option) { continue }
-      if option == waiting or lateness(queue, help_desk, option) == unavoidable {
-        options.push(option)
-      }
+      if option == waiting or is_safe(queue, help_desk, option) { options.push(option) }
     }
   }
 
@@ -166,56 +201,65 @@ fn choose(
 
 // The first job's bookings if it waits for its contract for as long as that makes nobody later. It
 // holds up its department's later jobs, and may want room that's needed by one behind a kept wave.
-fn longest_wait(queue: [Job], help_desk: Desk, unavoidable: [Int]) -> List<Booking> {
+fn longest_wait(queue: [Job], help_desk: Desk) -> List<Booking> {
   request = queue[0].request
   ideal = min(fee_free_from(queue[0], help_desk), request.deadline)
-  start =
-    largest(ideal, it => lateness(queue, help_desk, help_desk.packed(request, it)) == unavoidable)
+  start = largest(ideal, it => is_safe(queue, help_desk, help_desk.packed(request, it)))
   packed = help_desk.packed(request, start)
   if start == ideal { return packed }
 
   // Some of the first day's phones may still wait, if the batch then shares its last day.
   phones = largest(
     packed[0].count - 1,
-    it => lateness(queue, help_desk, help_desk.put_off(request, packed, it)) == unavoidable,
+    it => is_safe(queue, help_desk, help_desk.put_off(request, packed, it)),
   )
   later = help_desk.put_off(request, packed, phones)
   last = later[later.size - 1]
   if last.count == help_desk.limit(last.number) { packed } else { later }
 }
 
-// Searches by halves for the largest number up to `most` that's safe, given that 0 is.
-fn largest(most: Size, is_safe: fn(Size) -> Bool) -> Size {
+// Searches by halves for the largest number up to `most` that's allowed, given that 0 is.
+fn largest(most: Size, is_allowed: fn(Size) -> Bool) -> Size {
   var safe = 0, too_large = most + 1, tried = most
   while tried > safe {
-    if is_safe(tried) { safe = tried } else { too_large = tried }
+    if is_allowed(tried) { safe = tried } else { too_large = tried }
     tried = (safe + too_large) / 2
   }
 
   safe
 }
 
-// How many working days each job's phones are late in all, if the first has these bookings and the
-// rest go as soon as they can. A phone that gets no room counts as going just after the calendar.
-fn lateness(queue: [Job], help_desk: Desk, chosen: List<Booking>) -> List<Int> {
-  var found = List<Int>(), trial = copy help_desk
+// Whether nobody is later than they have to be, if the first job has these bookings and the rest go
+// as soon as they can.
+fn is_safe(queue: [Job], help_desk: Desk, chosen: List<Booking>) -> Bool {
+  var trial = copy help_desk
   for index, job in queue {
     bookings = if index == 0 { chosen } else { trial.packed(job.request, 0) }
+    if lateness(job.request, bookings, trial) > job.unavoidable { return false }
     trial.book(job.request.department, bookings)
-    last_in_time = job.request.deadline - 1
-    left_over = job.request.phones - bookings.sum(it => it.count)
-    found.push(
-      bookings.sum(it => it.count * max(it.number - last_in_time, 0))
-        + left_over * (trial.length() - last_in_time)
-    )
   }
 
-  found
+  true
+}
+
+// How many of the desk's days some phones are late in all. One that gets no room counts as going
+// just after the calendar.
+fn lateness(request: Request, bookings: [Booking], help_desk: Desk) -> Int {
+  last_in_time = request.deadline - 1
+  left_over = request.phones - bookings.sum(it => it.count)
+  bookings.sum(it => it.count * max(it.number - last_in_time, 0))
+    + left_over * (help_desk.length() - last_in_time)
 }
 
 // The fees if the first job has these bookings and the rest wait for their contracts, and how many
 // phones would then be late. Those count as paying no less than on their last day with updates.
-fn forecast(queue: [Job], help_desk: Desk, chosen: List<Booking>) -> (Int, Int) {
+// `exempt` is the rank of a batch whose own fees are left out.
+fn forecast(
+  queue: [Job],
+  help_desk: Desk,
+  chosen: List<Booking>,
+  exempt: Size? = none,
+) -> (Int, Int) {
   var fees = 0, late = 0, trial = copy help_desk
   for index, job in queue {
     bookings = if index == 0 {
@@ -228,7 +272,7 @@ fn forecast(queue: [Job], help_desk: Desk, chosen: List<Booking>) -> (Int, Int) 
     late += job.request.phones
     for it in bookings {
       day = min(trial.dates(it.number, it.number).first, job.batch.support_end)
-      fees += costs.exit_fee(job.batch, day).units * it.count
+      if job.rank != exempt { fees += costs.exit_fee(job.batch, day).units * it.count }
       if it.number < job.request.deadline { late -= it.count }
     }
   }

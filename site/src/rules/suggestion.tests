@@ -398,3 +398,43 @@ test "another department uses the room that a freeze leaves" {
     wave(2, "Depot", "2027-03-01", "2027-03-05", 20),
   ]
 }
+
+// Finance can only go from 8 to 12 March.
+test "a batch goes on both sides of the only days that a less urgent one has" {
+  batches = [phones("Sales", 40, "2027-03-19"), phones("Finance", 20, "2027-03-31")]
+  entries = [
+    freeze("Finance", "2027-03-01", "2027-03-05"),
+    freeze("Finance", "2027-03-15", "2027-04-30"),
+  ]
+  expect among(entries, batches) == [
+    wave(1, "Finance", "2027-03-08", "2027-03-12", 20),
+    wave(2, "Sales", "2027-03-01", "2027-03-05", 20),
+    wave(3, "Sales", "2027-03-15", "2027-03-19", 20),
+  ]
+}
+
+// Sales is frozen in the Depot's last week, so it can only give up the first by taking the second.
+test "a batch makes way for one that makes way in its turn" {
+  batches = [
+    phones("Depot", 20, "2027-03-19"),
+    phones("Sales", 20, "2027-03-22"),
+    phones("Finance", 20, "2027-03-31"),
+  ]
+  entries = [
+    freeze("Sales", "2027-03-15", "2027-03-31"),
+    freeze("Finance", "2027-03-08", "2027-03-31"),
+  ]
+  expect among(entries, batches) == [
+    wave(1, "Finance", "2027-03-01", "2027-03-05", 20),
+    wave(2, "Sales", "2027-03-08", "2027-03-12", 20),
+    wave(3, "Depot", "2027-03-15", "2027-03-19", 20),
+  ]
+}
+
+test "a batch pays to go before its freeze only if it can't be in time after it" {
+  (last_update, first, last) =
+    each(("2027-05-07", "2027-05-03", "2027-05-07"), ("2027-04-30", "2027-03-25", "2027-03-31"))
+  batch = phones("Sales", 20, last_update, contract_end: "2027-04-15")
+  expect among([freeze("Sales", "2027-04-01", "2027-04-30")], [batch])
+    == [wave(1, "Sales", first, last, 20)]
+}

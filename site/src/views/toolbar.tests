@@ -1,9 +1,10 @@
 // Suggest waves. Today is Monday 1 March 2027.
 import test_tabs { css }
 import ../pages { headline, open_with, stored_plan, stored_waves }
-import ../rules/fixtures { in_departments, limit, phones, wave, with_entries, year_plan }
+import ../rules/fixtures { freeze, in_departments, limit, phones, wave, with_entries, year_plan }
 import ../rules/schedule
 import ../rules/timeline
+import ../rules/days
 
 with test_tabs
 
@@ -98,4 +99,20 @@ test "a raised limit is used" {
   tab.click("Suggest waves")
   expect stored_waves(tab) == ["2027-03-01 2027-03-05 50"]
   expect headline(tab)[..4] == ["50 of 50", "$15,000", "$0", "0"]
+}
+
+test "a more urgent batch makes way for one that will be frozen, if it's still in time" {
+  (last_update, expected, unsupported) = each(
+    ("2027-03-19", ["Finance 2027-03-01 2027-03-05", "Sales 2027-03-08 2027-03-12"], "0"),
+    ("2027-03-05", ["Sales 2027-03-01 2027-03-05", "Finance 2027-05-03 2027-05-07"], "700"),
+  )
+  plan = year_plan([phones("Sales", 20, last_update), phones("Finance", 20, "2027-03-31")], [])
+  tab = open_with(with_entries(plan, [freeze("Finance", "2027-03-08", "2027-04-30")]))
+  tab.click("Suggest waves")
+  for index, it in stored_plan(tab).waves {
+    expect "{it.department} {days.date_of(it.span.first)} {days.date_of(it.span.last)}"
+      == expected[index]
+  }
+
+  expect headline(tab)[..4] == ["40 of 40", "$12,000", "$0", unsupported]
 }
