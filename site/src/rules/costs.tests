@@ -33,7 +33,7 @@ test "four years are priced across a year's end and a leap day" {
 }
 
 test "the total is what each phone costs, day by day" (sketch: Sketch) {
-  plan = sketch.plan()
+  plan = sketch.each_plan()
   var expected = Bill {}
   for phone in follow_each_phone(plan) {
     batch = plan.batches[phone.batch]

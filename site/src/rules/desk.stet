@@ -100,6 +100,7 @@ pub fn Desk.request(self, department: Str, phones: Int, last_update: Day) -> Req
   Request {
     department,
     phones,
+    from: @free_from.get(department) else 0,
     deadline: @number_of(last_update + 1),
     is_frozen: Frozen.of(is_frozen),
   }

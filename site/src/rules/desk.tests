@@ -44,7 +44,7 @@ test "booked waves use all the room, get their phones and cost no other wave any
   count: Offset,
   support: Offset,
 ) {
-  var plan = each(midway.plan(), midway.sketch.with_entries(midway.plan()))
+  var plan = midway.each_plan()
   (today, settings, others) = (midway.today(), plan.settings, plan.waves.size)
   before = follow_each_phone(plan)
   plan.put_batch(Batch {

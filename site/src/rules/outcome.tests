@@ -38,7 +38,7 @@ test "a wave that's boxed in can't be stretched" {
 test "a wave that's stretched fits the desk, and changes no handover before today" (
   midway: Midway,
 ) {
-  (plan, today) = (each(midway.plan(), midway.sketch.with_entries(midway.plan())), midway.today())
+  (plan, today) = (midway.each_plan(), midway.today())
   for short in plan.waves {
     longer = stretched_to_fit(plan, short, today) else continue
     var next = copy plan
@@ -100,7 +100,7 @@ test "a wave's picks are its phones, most urgent first, and add up to its bill" 
 }
 
 test "a wave that falls short says by how many phones, and why" (midway: Midway) {
-  plan = each(midway.plan(), midway.sketch.with_entries(midway.plan()))
+  plan = midway.each_plan()
   (rollout, phones) = (schedule.roll_out(plan), follow_each_phone(plan))
   for index, it in plan.waves {
     missing = it.size - phones.count(phone => phone.wave == index)

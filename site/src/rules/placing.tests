@@ -88,7 +88,7 @@ test "a wave is proposed if its department has a working day free from today on"
   midway: Midway,
   later: Offset,
 ) {
-  plan = each(midway.plan(), midway.sketch.with_entries(midway.plan()))
+  plan = midway.each_plan()
   today = midway.sketch.calendar.day_at(midway.elapsed * 2 + later)
   for department in plan.departments() {
     var has_room = false

@@ -52,7 +52,7 @@ test "the lowest limit wins, whichever came first, and a wave catches up afterwa
 }
 
 test "each phone goes on the day that the plain version gives it" (sketch: Sketch) {
-  plan = each(sketch.plan(), sketch.with_entries(sketch.plan()))
+  plan = sketch.each_plan()
   expected = follow_each_phone(plan).filter_map(it => (try it.replaced_on, try it.wave, it.batch))
   found =
     roll_out(plan).handovers.flat_map(it => List.filled(it.count, (it.day, it.wave, it.batch)))

@@ -44,7 +44,7 @@ fn most_in_time(requests: [Request], take room: List<Int>) -> (List<Int>, List<I
   for index, request in requests {
     var late = seating.seat(requests, index, request.phones)
     in_time.push(request.phones - late)
-    for number in request.deadline..room.size {
+    for number in max(request.from, request.deadline)..room.size {
       if not request.can_use(number) { continue }
       count = min(late, seating.room[number])
       seating.room[number] -= count
@@ -60,7 +60,7 @@ fn most_in_time(requests: [Request], take room: List<Int>) -> (List<Int>, List<I
 fn with_fewer_fees(requests: [Request], fee_free: [Size], in_time: [Int], room: List<Int>) -> Seating {
   var waiting = List<Request>(), starts = Map<Text, Size>()
   for index, request in requests {
-    edit from = starts.get_or_insert(request.department, 0)
+    edit from = starts.get_or_insert(request.department, request.from)
     from = max(from, min(fee_free[index], request.deadline))
     waiting.push(Request { ..request, from })
   }
@@ -69,7 +69,7 @@ fn with_fewer_fees(requests: [Request], fee_free: [Size], in_time: [Int], room: 
   for index in reverse 0..requests.size {
     // It pays its own fees before it makes another pay.
     var left = seating.seat(waiting, index, in_time[index])
-    if left > 0 { waiting[index].from = 0 }
+    if left > 0 { waiting[index].from = requests[index].from }
     left = seating.seat(waiting, index, left)
     if seating.seat(requests, index, left) > 0 { panic("these phones were all seated before") }
   }

@@ -33,7 +33,7 @@ pub fn Calendar.day_at(self, step: Int) -> Day {
 pub data BatchSketch { team: Team, count: Few, contract: Offset, support: Offset, usable: Percent }
 pub data WaveSketch { team: Team, start: Offset, length: Few, size: Few }
 
-pub type EffectSketch = closure | limit(Few) | freeze(Team)
+pub type EffectSketch = closure | limit(Few) | freeze(Team) | short_freeze(Team)
 pub data EntrySketch { effect: EffectSketch, start: Offset, length: Few }
 
 pub data Sketch {
@@ -89,15 +89,18 @@ pub fn Sketch.with_entries(self, plan: Plan, within: Int = 46) -> Plan {
     effect: Effect = match it.effect {
       :closure => :desk_limit(0)
       :limit(most) => :desk_limit(most)
-      :freeze(team) => :freeze(team.name)
+      :freeze(team) | :short_freeze(team) => :freeze(team.name)
     }
 
-    (first_day, last_day) = (@calendar.day_at(start), @calendar.day_at(start + it.length - 1))
+    length = if it.effect is (:closure | :short_freeze(_)) { it.length.ceil_div(4) } else { it.length }
+    (first_day, last_day) = (@calendar.day_at(start), @calendar.day_at(start + length - 1))
     next.put_entry(Entry { id, name: "Entry {id}", first_day, last_day, effect }) catch _ { continue }
   }
 
   next
 }
+
+pub fn Sketch.each_plan(self) -> Plan { each(@plan(), @with_entries(@plan())) }
 
 pub data Running { team: Team, steps_ago: Few, steps_left: Offset, size: Offset }
 
@@ -127,6 +130,8 @@ pub fn Midway.plan(self) -> Plan {
   plan
 }
 
+pub fn Midway.each_plan(self) -> Plan { each(@plan(), @sketch.with_entries(@plan())) }
+
 // A plan whose batches' dates all fall within a few weeks of today, so that they compete for days.
 pub data Rush { midway: Midway, spread: Few, lead: Few }
 
@@ -146,6 +151,12 @@ pub fn Rush.plan(self) -> Plan {
   }
 
   plan
+}
+
+// The rush and the slower plan that it's made from, each with and without special days.
+pub fn Rush.each_plan(self) -> Plan {
+  (plan, within) = each((@plan(), @midway.elapsed + @spread + 6), (@midway.plan(), 46))
+  each(plan, @midway.sketch.with_entries(plan, within: within))
 }
 
 // The day, the wave's id and the batch of each phone that was handed over before today.

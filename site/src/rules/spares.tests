@@ -23,7 +23,7 @@ test "the census finds every phone" {
 }
 
 test "the pool has the usable share of each batch's wiped phones" (sketch: Sketch) {
-  plan = sketch.plan()
+  plan = sketch.each_plan()
   (rollout, phones) = (roll_out(plan), follow_each_phone(plan))
   (pool, stock) = (lots(rollout), daily_stock(rollout))
   for today in plan.settings.first_day..=plan.settings.last_day {

@@ -4,7 +4,9 @@ import ./fixtures {
   day, freeze, in_departments, limit, phones, small_plan, wave, with_entries, year_plan,
 }
 import ./special_days { Entry }
-import ./sketches { Midway, Offset, Phone, Rush, Sketch, follow_each_phone, history }
+import ./sketches {
+  Midway, Offset, Phone, Rush, Sketch, can_work, days_in, follow_each_phone, history, most_on,
+}
 
 test "a wave that's over is kept, and its phones aren't planned again" {
   var plan = small_plan()
@@ -136,12 +138,12 @@ fn picked_by(plan: Plan, chosen: Wave) -> List<Size> {
 }
 
 test "no handover before today is added, dropped or changed" (midway: Midway) {
-  (plan, today) = (midway.plan(), midway.today())
+  (plan, today) = (midway.each_plan(), midway.today())
   expect history(suggested(plan, today), today) == history(plan, today)
 }
 
 test "a wave that has begun gets every phone that it would with no later waves" (rush: Rush) {
-  (plan, today) = (each(rush.plan(), rush.midway.plan()), rush.today())
+  (plan, today) = (rush.each_plan(), rush.today())
   (begun, next) = (only_begun(plan, today), suggested(plan, today))
   for kept in begun.waves {
     expect picked_by(next, kept) == picked_by(begun, kept)
@@ -153,15 +155,18 @@ test "a phone that's next in line isn't left to lose support while the desk is i
   midway: Midway,
 ) {
   today = midway.today()
-  plan = suggested(midway.plan(), today)
+  plan = suggested(midway.each_plan(), today)
   (fleet_in_order, last_day) = (follow_each_phone(plan), plan.settings.last_day)
   for on in today..=last_day {
     running = plan.waves.filter(it => it.span.has(on))
-    is_full = fleet_in_order.count(it => it.replaced_on == on) == plan.settings.daily_limit
-    if is_full or not days.is_workday(on) or running.any(it => it.span.first >= today) { continue }
+    is_full = fleet_in_order.count(it => it.replaced_on == on) == most_on(plan, on)
+    if is_full or running.any(it => it.span.first >= today) { continue }
 
     for department in plan.departments() {
-      if running.any(it => it.department == department) { continue }
+      if running.any(it => it.department == department) or not can_work(plan, department, on) {
+        continue
+      }
+
       next = fleet_in_order.first_where(
         it => plan.batches[it.batch].department == department
           and (it.replaced_on else last_day) >= on
@@ -174,7 +179,7 @@ test "a phone that's next in line isn't left to lose support while the desk is i
 fn unsupported_days(plan: Plan) -> Int { costs.total(schedule.roll_out(plan)).unsupported_days }
 
 test "waiting for contracts midway adds no day without updates" (rush: Rush) {
-  (plan, today) = (each(rush.plan(), rush.midway.plan()), rush.today())
+  (plan, today) = (rush.each_plan(), rush.today())
 
   // Nine years puts every contract's end before the longest calendar, in the same order.
   var free = copy plan
@@ -198,14 +203,14 @@ test "waiting for contracts midway adds no day without updates" (rush: Rush) {
 }
 
 test "asking twice midway changes nothing more" (rush: Rush) {
-  once = suggested(each(rush.plan(), rush.midway.plan()), rush.today())
+  once = suggested(rush.each_plan(), rush.today())
   expect suggested(once, rush.today()) == once
 }
 
 test "where no wave has begun, a late phone waits only for a desk full of ones as urgent" (
   rush: Rush,
 ) {
-  var drawn = each(rush.plan(), rush.midway.plan())
+  var drawn = rush.each_plan()
   today = rush.today()
   for begun in drawn.waves.filter(it => it.span.first < today) { drawn.remove_wave(begun.id) }
 
@@ -217,39 +222,75 @@ test "where no wave has begun, a late phone waits only for a desk full of ones a
 
     as_urgent = fleet_in_order.filter(it => plan.batches[it.batch].urgency() <= batch.urgency())
     for on in today..(last.replaced_on else settings.last_day + 1) {
-      if days.is_workday(on) {
-        expect as_urgent.count(it => it.replaced_on == on) == settings.daily_limit
+      if can_work(plan, batch.department, on) {
+        expect as_urgent.count(it => it.replaced_on == on) == most_on(plan, on)
       }
     }
   }
 }
 
+// A phone, and the days on which it would be in time.
+data Seat { phone: Phone, in_time: List<Day> }
+
 // The phones that need a new wave, if there were no waves to fit them into. Each in turn takes the
-// first place that's left at the desk, after its department's kept wave and more urgent phones.
+// first place that's left at the desk, after its department's kept wave. If that would be late, the
+// phones before it make way if they can all stay in time.
 fn one_by_one(plan: Plan, today: Day, waits_for_contracts: Bool) -> List<Phone> {
-  kept = only_begun(plan, today)
-  var next_day = Map<Text, Day>(), load = Map<Day, Int>(), placed = List<Phone>()
+  (kept, calendar) = (only_begun(plan, today), days_in(plan.settings.calendar()))
+  var next_day = Map<Text, Day>(), seats = List<Seat>()
   for it in kept.waves.sorted_by(it => it.span.last) { next_day[it.department] = it.span.last + 1 }
 
+  var room = Map.of(calendar, on => (on, most_on(plan, on)))
   fleet_in_order = follow_each_phone(kept)
-  for on in fleet_in_order.filter_map(it => it.replaced_on) { load.get_or_insert(on, 0) += 1 }
+  for on in fleet_in_order.filter_map(it => it.replaced_on) { room.get_or_insert(on, 0) -= 1 }
 
+  working =
+    Map.of(plan.departments(), name => (name, calendar.filter(on => can_work(plan, name, on))))
   for phone in fleet_in_order {
     batch = plan.batches[phone.batch]
     if phone.replaced_on is not none or batch.support_end >= plan.settings.last_day { continue }
 
-    var on = max(today, next_day.get(batch.department) else today)
-    if waits_for_contracts { on = max(on, batch.contract_end) }
-    while not days.is_workday(on) or load.get(on) == plan.settings.daily_limit { on += 1 }
-    load.get_or_insert(on, 0) += 1
-    next_day[batch.department] = on
-    placed.push(Phone {
-      ..phone,
-      replaced_on: if on <= plan.settings.last_day { on } else { none },
-    })
+    var from = max(today, next_day.get(batch.department) else today)
+    if waits_for_contracts { from = max(from, batch.contract_end) }
+    next_day[batch.department] = from
+    open = (working.get(batch.department) else []).filter(on => on >= from)
+    seats.push(Seat { phone, in_time: open.filter(on => on <= batch.support_end) })
+
+    var tried = Set<Day>()
+    if find_place(edit seats, seats.size - 1, edit room, edit tried) { continue }
+    on = open.first_where(it => room.get(it) != 0)
+    seats[seats.size - 1] = Seat { phone: Phone { ..phone, replaced_on: on }, in_time: [] }
+    room.get_or_insert(on else continue, 0) -= 1
   }
 
-  placed
+  seats.map(it => it.phone)
+}
+
+fn find_place(
+  edit seats: List<Seat>,
+  at: Size,
+  edit room: Map<Day, Int>,
+  edit tried: Set<Day>,
+) -> Bool {
+  if seats[at].in_time.first_where(it => room.get(it) != 0) is some(on) {
+    room.get_or_insert(on, 0) -= 1
+    seats[at].phone.replaced_on = on
+    return true
+  }
+
+  for on in copy seats[at].in_time {
+    if tried.has(on) { continue }
+    tried.add(on)
+    for other in 0..seats.size {
+      if seats[other].phone.replaced_on == on
+          and find_place(edit seats, other, edit room, edit tried) {
+        seats[at].phone.replaced_on = on
+        return true
+      }
+    }
+  }
+
+  false
 }
 
 fn days_late(plan: Plan, phone: Phone) -> Int {
@@ -259,7 +300,7 @@ fn days_late(plan: Plan, phone: Phone) -> Int {
 
 test "no phone is late or pays a fee if the desk has room for them all one by one" (rush: Rush) {
   today = rush.today()
-  plan = suggested(each(rush.plan(), rush.midway.plan()), today)
+  plan = suggested(rush.each_plan(), today)
   planned = follow_each_phone(plan)
     .filter(it => not (it.wave is some(index) and plan.waves[index].span.first < today))
 
@@ -277,16 +318,17 @@ test "no phone is late or pays a fee if the desk has room for them all one by on
 
 test "a new wave falls short only where the calendar ends" (rush: Rush) {
   today = rush.today()
-  plan = suggested(each(rush.plan(), rush.midway.plan()), today)
+  plan = suggested(rush.each_plan(), today)
   for it in plan.waves.filter(it => it.span.first >= today) {
-    if workday_number(it.span.last + 1) < workday_number(plan.settings.last_day + 1) {
+    rest = days_in(plan.settings.calendar()).filter(on => on > it.span.last)
+    if rest.any(on => can_work(plan, it.department, on)) {
       expect picked_by(plan, it).size == it.size
     }
   }
 }
 
 test "a batch that's in time and has the desk to itself gets one wave" (rush: Rush) {
-  var drawn = each(rush.plan(), rush.midway.plan())
+  var drawn = rush.each_plan()
   for old_wave in copy drawn.waves { drawn.remove_wave(old_wave.id) }
 
   plan = suggested(drawn, rush.today())
@@ -296,7 +338,10 @@ test "a batch that's in time and has the desk to itself gets one wave" (rush: Ru
     if own.filter(it => it.day <= batch.support_end).sum(it => it.count) < batch.count { continue }
 
     dates = Span { first: own[0].day, last: own[own.size - 1].day }
-    if handovers.all(it => it.batch == index or not dates.has(it.day)) {
+    limits =
+      days_in(dates).filter(on => can_work(plan, batch.department, on)).map(on => most_on(plan, on))
+    if handovers.all(it => it.batch == index or not dates.has(it.day))
+        and limits.min() == limits.max() {
       expect own.all(it => it.wave == own[0].wave)
     }
   }
@@ -437,4 +482,16 @@ test "a batch pays to go before its freeze only if it can't be in time after it"
   batch = phones("Sales", 20, last_update, contract_end: "2027-04-15")
   expect among([freeze("Sales", "2027-04-01", "2027-04-30")], [batch])
     == [wave(1, "Sales", first, last, 20)]
+}
+
+// The Depot's late phone can't go until its kept wave is over, so it takes no place from Sales.
+test "a frozen batch gets the day that a more urgent one is kept from by its own wave" {
+  batches = [
+    phones("Sales", 1, "2027-03-01"), phones("Depot", 2, "2027-02-26"),
+    phones("Legal", 1, "2027-03-02"),
+  ]
+  plan = year_plan(batches, [wave(1, "Depot", "2027-02-26", "2027-03-01", 1)], daily_limit: 1)
+  next =
+    suggested(with_entries(plan, [freeze("Sales", "2027-03-02", "2027-03-02")]), day("2027-03-01"))
+  expect next.waves_of("Sales").map(it => it.span.first) == [day("2027-03-01")]
 }

@@ -12,7 +12,7 @@ test "the cheapest move is the nearest one that ends the lateness, unless that h
 }
 
 test "the recommended move leaves every handover before today as it was" (midway: Midway) {
-  (plan, today) = (midway.plan(), midway.today())
+  (plan, today) = (midway.each_plan(), midway.today())
   for wave in plan.waves {
     best = cheapest(wave, shifts(plan, wave, today), today) else continue
     var moved = copy plan
