@@ -39,10 +39,45 @@ pub fn redraw(edit plan: Plan, today: Day) {
   }
 
   plan.remove_waves_not_begun(today)
-  new_waves = drafts(schedule.roll_out(plan), today)
+  plan = safest(schedule.roll_out(plan), today)
+}
+
+// A late wave can gain a little by holding up a kept one's less urgent phones, and how much depends
+// on its shape. So if ignoring contracts would be safer, only those batches wait that lose nothing.
+fn safest(kept: Rollout, today: Day) -> Plan {
+  claim differ_only_from(kept.plan, result, today)
+
+  waiting = with_waves(kept, today, [])
+  if kept.handovers.all(it => it.day < today) or days_unsupported(waiting) == 0 { return waiting }
+
+  ids = kept.plan.batches.sorted_by(it => it.urgency()).map(it => it.id).reversed()
+  var hurried = ids, best = with_waves(kept, today, ids)
+  most = days_unsupported(best)
+  if days_unsupported(waiting) <= most { return waiting }
+
+  // Each try plans the whole fleet, so a large one's batches are tried in groups.
+  for group in ids.chunks(1 + ids.size * ids.size / 2000) {
+    invariant differ_only_from(kept.plan, best, today)
+
+    fewer = hurried.filter(id => not group.has(id))
+    trial = with_waves(kept, today, fewer)
+    if days_unsupported(trial) <= most { (hurried, best) = (fewer, trial) }
+  }
+
+  best
+}
+
+fn days_unsupported(plan: Plan) -> Int { costs.total(schedule.roll_out(plan)).unsupported_days }
+
+// The kept waves and the new ones. The batches whose ids are `hurried` ignore their contracts.
+fn with_waves(kept: Rollout, today: Day, hurried: [Int]) -> Plan {
+  claim differ_only_from(kept.plan, result, today)
+
+  var plan = kept.plan
+  new_waves = drafts(kept, today, hurried)
   spans = plan.waves.map(it => it.span) + new_waves.map(it => it.span)
   for draft in new_waves {
-    invariant differ_only_from(old plan, plan, today)
+    invariant differ_only_from(kept.plan, plan, today)
 
     // A wave that runs out of calendar shows as falling short, unless it would crowd out another.
     has_company = spans.count(it => it.overlaps(draft.span)) > 1
@@ -55,14 +90,16 @@ pub fn redraw(edit plan: Plan, today: Day) {
     wave = Wave { id: plan.new_wave_id(), department: draft.department, span: draft.span, size }
     plan.put_wave(wave) catch _ { panic("a department's waves take turns within the calendar") }
   }
+
+  plan
 }
 
-fn drafts(kept: Rollout, today: Day) -> List<Draft> {
+fn drafts(kept: Rollout, today: Day, hurried: [Int]) -> List<Draft> {
   claim every draft in result { draft.span.first >= today }
 
   help_desk = Desk(kept, today)
   var found = List<Draft>()
-  for run in runs(jobs(kept, help_desk), help_desk) {
+  for run in runs(jobs(kept, help_desk, hurried), help_desk) {
     for (first, last, size) in pacing.waves(run.steps) {
       found.push(Draft {
         department: run.department,
@@ -77,7 +114,7 @@ fn drafts(kept: Rollout, today: Day) -> List<Draft> {
 }
 
 // The jobs in the order of their deadlines, which a freeze may bring forward.
-fn jobs(kept: Rollout, help_desk: Desk) -> List<Job> {
+fn jobs(kept: Rollout, help_desk: Desk, hurried: [Int]) -> List<Job> {
   var needy = List<(Batch, Int)>()
   for index, batch in kept.plan.batches {
     phones = kept.waiting(index)
@@ -87,6 +124,10 @@ fn jobs(kept: Rollout, help_desk: Desk) -> List<Job> {
   }
 
   needy.sort_by(((batch, _)) => batch.urgency())
+  for edit it in needy {
+    if hurried.has(it.0.id) { it.0.contract_end = days.first_entered_day }
+  }
+
   requests =
     needy.map(((batch, phones)) => help_desk.request(batch.department, phones, batch.support_end))
   fee_free = needy.map(((batch, _)) => help_desk.number_of(batch.contract_end))

@@ -192,6 +192,8 @@ test "waiting for contracts midway adds no day without updates" (rush: Rush) {
   in_the_room_left = kept_phones(kept, today) + one_by_one(plan, today, false)
   most = in_the_room_left.sum(it => days_late(plan, it))
 
+  expect unsupported_days(waiting) <= unsupported_days(at_once)
+
   // A wave can do better than that only by holding up a kept one's less urgent phones.
   for next in [waiting, at_once] {
     if kept_phones(next, today) == kept_phones(kept, today) {
@@ -200,6 +202,24 @@ test "waiting for contracts midway adds no day without updates" (rush: Rush) {
       expect unsupported_days(next) <= most
     }
   }
+}
+
+// With every contract waited for, the Depot's wave holds up less of the kept one, for 21 days in
+// all. Finance has nothing to do with that.
+test "only the batches that it takes give up waiting, to be as safe as with no contracts" {
+  batches = [
+    phones("Legal", 5, "2027-03-08", contract_end: "2027-03-09"),
+    phones("Sales", 9, "2027-03-11", contract_end: "2027-03-12"),
+    phones("Depot", 14, "2027-03-08", contract_end: "2027-03-10"),
+    phones("Finance", 6, "2027-09-30", contract_end: "2027-06-01"),
+  ]
+  plan = year_plan(batches, [wave(1, "Sales", "2027-02-27", "2027-03-13", 12)], daily_limit: 3)
+  today = day("2027-03-01")
+  expect unsupported_days(with_waves(schedule.roll_out(plan), today, [])) == 21
+
+  next = suggested(plan, today)
+  expect unsupported_days(next) == 20
+  expect next.waves_of("Finance").map(it => it.span.first) == [day("2027-06-01")]
 }
 
 test "asking twice midway changes nothing more" (rush: Rush) {
