@@ -67,10 +67,14 @@ fn with_fewer_fees(requests: [Request], fee_free: [Size], in_time: [Int], room: 
 
   var seating = Seating(room)
   for index in reverse 0..requests.size {
-    // It pays its own fees before it makes another pay.
-    var left = seating.seat(waiting, index, in_time[index])
-    if left > 0 { waiting[index].from = requests[index].from }
-    left = seating.seat(waiting, index, left)
+    // It goes a little early if it has to, then earlier, and only then makes another pay.
+    var left = seating.seat(waiting, index, in_time[index]), step = 1
+    while left > 0 and waiting[index].from > requests[index].from {
+      waiting[index].from = max(waiting[index].from - step, requests[index].from)
+      left = seating.seat(waiting, index, left)
+      step *= 2
+    }
+
     if seating.seat(requests, index, left) > 0 { panic("these phones were all seated before") }
   }
 

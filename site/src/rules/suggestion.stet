@@ -198,20 +198,28 @@ fn choose_whole(edit queue: List<Job>, help_desk: Desk, previous: Run?) -> List<
   request = help_desk.request(part.batch.department, phones, part.batch.support_end)
   whole = Job { ..part, request, unavoidable: parts.sum(it => it.unavoidable) }
   joined = [whole] + queue.filter(it => it.rank != part.rank)
-  if not is_safe(joined, help_desk, help_desk.packed(request, 0)) { return apart }
+  if is_safe(joined, help_desk, help_desk.packed(request, 0)) {
+    together = choose(joined, help_desk, previous)
+    if is_no_dearer(forecast(joined, help_desk, together), forecast(queue, help_desk, apart)) {
+      queue = joined
+      return together
+    }
+  }
 
-  // As ever, phones that share no day don't get a second wave just for a slow first day.
-  together = choose(joined, help_desk, previous)
-  is_alone = help_desk.is_alone(request, together) and together[0].number >= apart[0].number
-  exempt = if is_alone { some(part.rank) } else { none }
-  if forecast(joined, help_desk, together, exempt: exempt)
-      > forecast(queue, help_desk, apart, exempt: exempt) {
+  // Phones that share no day get one wave, even if a slow start would save them fees.
+  lone = help_desk.in_one_wave(request, apart[0].number) else return apart
+  if not help_desk.is_alone(request, lone) or not is_safe(joined, help_desk, lone) { return apart }
+  for_others = forecast(joined, help_desk, lone, exempt: part.rank)
+  if not is_no_dearer(for_others, forecast(queue, help_desk, apart, exempt: part.rank)) {
     return apart
   }
 
   queue = joined
-  together
+  lone
 }
+
+// Compares two forecasts. A saving that comes with more late phones won't be made.
+fn is_no_dearer(one: (Int, Int), other: (Int, Int)) -> Bool { one <= other or one.1 < other.1 }
 
 fn fee_free_from(job: Job, help_desk: Desk) -> Size { help_desk.number_of(job.batch.contract_end) }
 

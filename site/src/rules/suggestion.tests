@@ -7,6 +7,7 @@ import ./special_days { Entry }
 import ./sketches {
   Midway, Offset, Phone, Rush, Sketch, can_work, days_in, follow_each_phone, history, most_on,
 }
+import ./placing
 
 test "a wave that's over is kept, and its phones aren't planned again" {
   var plan = small_plan()
@@ -336,19 +337,22 @@ test "no phone is late or pays a fee if the desk has room for them all one by on
   }
 }
 
-test "a new wave falls short only where the calendar ends" (rush: Rush) {
+test "a new wave falls short only where the calendar has no more room" (rush: Rush) {
   today = rush.today()
   plan = suggested(rush.each_plan(), today)
+  all = follow_each_phone(plan)
   for it in plan.waves.filter(it => it.span.first >= today) {
     rest = days_in(plan.settings.calendar()).filter(on => on > it.span.last)
-    if rest.any(on => can_work(plan, it.department, on)) {
-      expect picked_by(plan, it).size == it.size
-    }
+    has_room = rest.any(
+      on => can_work(plan, it.department, on)
+        and all.count(phone => phone.replaced_on == on) < most_on(plan, on)
+    )
+    if has_room { expect picked_by(plan, it).size == it.size }
   }
 }
 
 test "a batch that's in time and has the desk to itself gets one wave" (rush: Rush) {
-  var drawn = rush.each_plan()
+  var drawn = each(rush.plan(), rush.midway.plan())
   for old_wave in copy drawn.waves { drawn.remove_wave(old_wave.id) }
 
   plan = suggested(drawn, rush.today())
@@ -358,12 +362,24 @@ test "a batch that's in time and has the desk to itself gets one wave" (rush: Ru
     if own.filter(it => it.day <= batch.support_end).sum(it => it.count) < batch.count { continue }
 
     dates = Span { first: own[0].day, last: own[own.size - 1].day }
-    limits =
-      days_in(dates).filter(on => can_work(plan, batch.department, on)).map(on => most_on(plan, on))
-    if handovers.all(it => it.batch == index or not dates.has(it.day))
-        and limits.min() == limits.max() {
+    if handovers.all(it => it.batch == index or not dates.has(it.day)) {
       expect own.all(it => it.wave == own[0].wave)
     }
+  }
+}
+
+test "among special days, a fleet's only batch gets one wave if one could be in time for free" (
+  rush: Rush,
+) {
+  var drawn = rush.each_plan()
+  (today, batch) = (rush.today(), copy (drawn.batches.first() else return))
+  for old_wave in copy drawn.waves { drawn.remove_wave(old_wave.id) }
+  for id in drawn.batches[1..].map(it => it.id) { drawn.remove_batch(id) }
+
+  by_button = placing.proposed(drawn, batch.department, today) else return
+  bill = costs.total(schedule.roll_out(placing.with_draft(drawn, by_button)))
+  if bill.replaced == batch.count and bill.unsupported_days == 0 and bill.exit_fees == 0 {
+    expect suggested(drawn, today).waves.size <= 1
   }
 }
 
@@ -514,4 +530,28 @@ test "a frozen batch gets the day that a more urgent one is kept from by its own
   next =
     suggested(with_entries(plan, [freeze("Sales", "2027-03-02", "2027-03-02")]), day("2027-03-01"))
   expect next.waves_of("Sales").map(it => it.span.first) == [day("2027-03-01")]
+}
+
+// The Depot is out of contract, so it can give up the last days that Sales has updates.
+test "a batch that has to pay isn't pushed early by a frozen one that could go sooner for free" {
+  batches = [
+    phones("Sales", 20, "2027-06-30", contract_end: "2027-12-31"),
+    phones("Depot", 160, "2027-07-02"),
+  ]
+  waves = among([freeze("Depot", "2027-04-26", "2027-04-30")], batches)
+  expect waves.filter(it => it.department == "Sales").map(it => it.span)
+    == [fixtures.span("2027-06-24", "2027-06-30")]
+}
+
+// Sales has to use 1 March, and then 5 to 11 March, for its next batch to be in time.
+test "a batch that a freeze cuts in two still gets one wave" {
+  batches = [
+    phones("Sales", 24, "2027-03-14", contract_end: "2027-03-16"),
+    phones("Sales", 20, "2027-03-19", contract_end: "2027-03-13"),
+  ]
+  entries = [
+    freeze("Sales", "2027-03-02", "2027-03-04"),
+    freeze("Sales", "2027-03-15", "2027-03-15"),
+  ]
+  expect among(entries, batches)[0] == wave(1, "Sales", "2027-03-01", "2027-03-11", 24)
 }
