@@ -1,9 +1,13 @@
 import test_tabs { css, open_tab }
 import ./pages { cells, headline, open_with, stored_plan }
 import ./rules/days { Span }
-import ./rules/fixtures { day, in_departments, phones, small_fleet, small_plan, wave, year_plan }
+import ./rules/fixtures {
+  day, freeze, in_departments, limit, phones, small_fleet, small_plan, special_plan, wave,
+  with_entries, year_plan,
+}
 import ./rules/fleet { Batch, Settings, Wave }
 import ./rules/plan { Plan }
+import ./rules/special_days { Entry }
 
 with test_tabs
 
@@ -83,7 +87,7 @@ test "the page fits a phone, even when the calendar is zoomed in" {
 
 test "the page survives being used at random" {
   set_time_limit(5m)
-  open_with(small_plan()).run_random_steps(80)
+  open_with(special_plan()).run_random_steps(80)
 }
 
 fn large_fleet(first: Int) -> Plan {
@@ -137,4 +141,32 @@ test "500 batches that just fit are all in time" {
   tab.click("Suggest waves")
   expect headline(tab)[..4] == ["5,000 of 5,000", "$1,500,000", "$0", "0"]
   expect tab.count(css(".all-clear")) == 1
+}
+
+// Each team needs ten of the 200 days, and is frozen for three weeks and from a week of its own on.
+// The closures are at weekends, where they cost nothing.
+test "500 batches that just fit are all in time among 100 special days" {
+  set_time_limit(3m)
+  batches =
+    List.filled(25, phones("Sales", 10, "2027-12-03")).flat_map(it => in_departments(20, it))
+  var entries = List<Entry>()
+  for team in 1..=20 {
+    rest_of_year = freeze("Team {team}", "2027-12-13", "2027-12-31")
+    entries.push(Entry { ..rest_of_year, first_day: rest_of_year.first_day - team * 7 })
+    for week in 0..3 {
+      first_day = day("2027-03-01") + (team + week * 5) * 7
+      entries.push(Entry { ..rest_of_year, first_day, last_day: first_day + 4 })
+    }
+
+    weekend = day("2027-03-06") + team * 7
+    entries.push(Entry {
+      ..limit(0, "2027-03-06", "2027-03-07"),
+      first_day: weekend,
+      last_day: weekend + 1,
+    })
+  }
+
+  tab = open_with(with_entries(year_plan(batches, [], daily_limit: 25), entries))
+  tab.click("Suggest waves")
+  expect headline(tab)[..4] == ["5,000 of 5,000", "$1,500,000", "$0", "0"]
 }

@@ -39,7 +39,7 @@ pub fn redraw(edit plan: Plan, today: Day) {
   }
 
   plan.remove_waves_not_begun(today)
-  plan = safest(schedule.roll_out(plan), today)
+  plan = safest(schedule.roll_out(copy plan), today)
 }
 
 // A late wave can gain a little by holding up a kept one's less urgent phones, and how much depends
