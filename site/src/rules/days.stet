@@ -20,7 +20,7 @@ pub fn date_of(day: Day) -> time.Date { time.Date.from_day_number(day) }
 pub fn is_workday(day: Day) -> Bool {
   claim result == is_monday_to_friday(day)
 
-  (day + 3).floor_mod(7) < 5
+  (day.floor_mod(7) + 3) % 7 < 5
 }
 
 pub spec fn is_monday_to_friday(day: Int) -> Bool { day.floor_mod(7) is not (2 | 3) }

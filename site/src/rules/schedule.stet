@@ -153,7 +153,11 @@ fn dues_of(plan: Plan, wave: Wave) -> List<Int> {
 
   workdays = plan.working_days(wave.department, wave.span).size
   var dues = List<Int>(), elapsed = 0
-  for day in wave.span.first..=wave.span.last {
+  for day in wave.span.first..wave.span.last + 1 {
+    invariant dues.size == day - wave.span.first and are_dues_of(plan.special_days, wave, dues)
+    invariant elapsed == count_open(plan.special_days, wave.department, wave.span.first, day - 1)
+
+    proof share_is_within_size(plan.special_days, wave, day)
     if is_working_day(plan.special_days, wave.department, day) {
       elapsed += 1
       dues.push((wave.size * elapsed).ceil_div(workdays))

@@ -1,5 +1,6 @@
 // Decides which side of its department's freezes each phone goes on. Without freezes, it's safest
-// to serve the most urgent first. With them, a batch may need days that a more urgent one can spare.
+// to serve the most urgent first. With them, a batch may need days that a more urgent one can
+// spare.
 import ./desk { Booking, Desk, Request }
 
 // The places that requests hold at the desk. Each has phones only on days when they're in time.
@@ -57,7 +58,12 @@ fn most_in_time(requests: [Request], take room: List<Int>) -> (List<Int>, List<I
 }
 
 // Seats the phones that can be in time as late as they can go, and free of fees if they all can be.
-fn with_fewer_fees(requests: [Request], fee_free: [Size], in_time: [Int], room: List<Int>) -> Seating {
+fn with_fewer_fees(
+  requests: [Request],
+  fee_free: [Size],
+  in_time: [Int],
+  room: List<Int>,
+) -> Seating {
   var waiting = List<Request>(), starts = Map<Text, Size>()
   for index, request in requests {
     edit from = starts.get_or_insert(request.department, request.from)
@@ -153,7 +159,10 @@ fn take_first(edit places: Deque<Booking>, phones: Int) -> List<Booking> {
     place = places.pop_front() else panic("each phone that's in time has a place")
     count = min(left, place.count)
     taken.push(Booking { ..place, count })
-    if count < place.count { places.push_front(Booking { ..place, count: place.count - count }) }
+    if count < place.count {
+      places.push_front(Booking { ..place, count: place.count - count })
+    }
+
     left -= count
   }
 

@@ -92,9 +92,16 @@ pub fn Sketch.with_entries(self, plan: Plan, within: Int = 46) -> Plan {
       :freeze(team) | :short_freeze(team) => :freeze(team.name)
     }
 
-    length = if it.effect is (:closure | :short_freeze(_)) { it.length.ceil_div(4) } else { it.length }
+    length = if it.effect is (:closure | :short_freeze(_)) {
+      it.length.ceil_div(4)
+    } else {
+      it.length
+    }
+
     (first_day, last_day) = (@calendar.day_at(start), @calendar.day_at(start + length - 1))
-    next.put_entry(Entry { id, name: "Entry {id}", first_day, last_day, effect }) catch _ { continue }
+    next.put_entry(Entry { id, name: "Entry {id}", first_day, last_day, effect }) catch _ {
+      continue
+    }
   }
 
   next

@@ -34,7 +34,9 @@ pub fn lowest_limit(entries: [Entry], day: Day) -> DeskLimit? {
   }
 
   claim if result is some(lowest) {
-    any it in entries { it.first_day <= day <= it.last_day and it.effect == :desk_limit(lowest) }
+    any it in entries {
+      it.first_day <= day <= it.last_day and it.effect == :desk_limit(lowest)
+    }
   }
 
   var lowest: DeskLimit? = none
@@ -51,10 +53,11 @@ pub fn lowest_limit(entries: [Entry], day: Day) -> DeskLimit? {
 pub fn is_working_day(entries: [Entry], department: Str, day: Day) -> Bool {
   claim result == is_open_to(entries, department, day)
 
-  is_workday(day) and not entries.any(
-    it => it.first_day <= day <= it.last_day
-      and (it.effect is :desk_limit(0) or it.freezes(department))
-  )
+  is_workday(day)
+    and not entries.any(
+      it => it.first_day <= day <= it.last_day
+        and (it.effect is :desk_limit(0) or it.freezes(department))
+    )
 }
 
 pub spec fn is_open_to(entries: [Entry], department: Str, day: Int) -> Bool {

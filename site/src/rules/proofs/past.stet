@@ -51,6 +51,7 @@ proof fn comes_no_later(one: Rollout, other: Rollout, today: Day, index: Int) {
   prove is_next(one.plan, one.handovers[..index], next)
   if other.plan.waves.find(one.plan.waves[next.wave]) is some(wave) {
     tallies_agree(one, other, index, next, wave)
+    prove one.plan.limit_on(next.day) == other.plan.limit_on(next.day)
     prove could_go(other.plan, other.handovers[..index], next.day, wave, next.batch) == next.count
     rival = other.handovers[index]
     prove is_next(other.plan, other.handovers[..index], rival)

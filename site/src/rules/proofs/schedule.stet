@@ -73,3 +73,12 @@ proof fn shortfall_has_a_cause(rollout: Rollout, index: Int) {
     }
   }
 }
+
+proof fn share_is_within_size(entries: [Entry], wave: Wave, day: Int) {
+  require wave.span.first <= day <= wave.span.last
+
+  spec so_far = count_open(entries, wave.department, wave.span.first, day)
+  spec workdays = count_open(entries, wave.department, wave.span.first, wave.span.last)
+  claim so_far <= workdays and share_by(entries, wave, day) <= wave.size
+  claim workdays == 0 or share_by(entries, wave, day) == (wave.size * so_far).ceil_div(workdays)
+}
