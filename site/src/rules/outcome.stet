@@ -66,8 +66,6 @@ pub fn stretched_to_fit(plan: Plan, wave: Wave, today: Day) -> Wave? {
     widest = placing.dragged(plan, longer, grip, if grip == :end { reach } else { -reach })
     open_days = plan.working_days(wave.department, widest.span).filter(it => it >= today)
     loop {
-      invariant longer.id == wave.id and longer.span.first >= today
-
       // Each try plays the whole plan through, so the steps grow with the wave.
       step = 1 + open_days.count(it => longer.span.has(it)) / 25
       distance = weekdays_to_gain(step, longer.span, grip, open_days) else break

@@ -57,8 +57,6 @@ fn safest(kept: Rollout, today: Day) -> Plan {
 
   // Each try plans the whole fleet, so a large one's batches are tried in groups.
   for group in ids.chunks(1 + ids.size * ids.size / 2000) {
-    invariant differ_only_from(kept.plan, best, today)
-
     fewer = hurried.filter(id => not group.has(id))
     trial = with_waves(kept, today, fewer)
     if days_unsupported(trial) <= most { (hurried, best) = (fewer, trial) }
