@@ -83,6 +83,7 @@ pub fn proposed(plan: Plan, department: Str, today: Day) -> Wave? {
   })
 
   options = places_for(plan, size, free)
+  prove every it in options { it.first >= today }
   in_time = options.filter(it => batch.is_supported(it.last))
 
   // Its phones come after those of the department's other waves, so it gets as near as it can.
