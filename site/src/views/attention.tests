@@ -44,6 +44,7 @@ test "a wave that's added after a short one takes just what that left" {
   plan.put_wave(wave(1, "Depot", "2027-04-05", "2027-04-05", 8))
   tab = open_with(plan)
   tab.click("Add wave for Cedar")
+  for _ in 0..3 { tab.click("Zoom in") }
   expect tab.texts(css(".wave")) == ["3/8", "5"]
 }
 

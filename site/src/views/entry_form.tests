@@ -49,7 +49,7 @@ test "a closure changes a wave's pace, can be undone, and survives a reload" {
   add_limit(tab, " Easter ", 0, "2027-03-26", "2027-03-29")
   expect counts(tab)
     == ["03-22 3", "03-23 3", "03-24 3", "03-25 3", "03-30 3", "03-31 3", "04-01 3", "04-02 3"]
-  expect not tab.screen().contains("That drops")
+  expect not tab.screen().contains("That drops") and tab.is_visible("Full on 0 days")
   tab.type("Day to count on", "{day("2027-03-29")}")
   expect tab.texts(css(".legend .place-spare b")) == ["2"]
 
