@@ -23,12 +23,12 @@ The page opens on a made-up fleet. For your own, choose **File**, then **Start a
 - **Drag beside a department's name** to draw a wave, or press its + button. Drag a wave to move it, or an end to stretch it. The arrow keys move it by a week, and stretch it with Shift. Escape drops a drag. A wave's size is left off the calendar if there's no room for it.
 - **Select a wave** to set its size, and to see the phones that it picks and the price of moving it by up to half a year. Point at a week for its price, or Tab to the chart and use the arrow keys. A striped wave has fallen short. If the help desk is why, try **Stretch to fit**.
 - **Stretch to fit** lets urgent phones go first, so it may crowd out another department's wave. The page then says how many phones that drops, and from which wave or how many. One wave's gain doesn't offset another's loss.
-- **Suggest waves** redraws the waves that haven't begun, for security first and exit fees second. It gives no wave to a batch that has updates to the calendar's end, even if you had drawn one. It ignores the budget and the spares, and isn't always the cheapest plan, or the safest once a wave has begun.
+- **Suggest waves** redraws the waves that haven't begun, for security first and exit fees second. It plans around special days, and uses raised limits. It gives no wave to a batch that has updates to the calendar's end, even if you had drawn one. It ignores the budget and the spares, and isn't always the cheapest plan, or the safest once a wave has begun or there's a freeze.
 - **Spares gained** counts the phones that join the pool by the calendar's last day. The note beneath says how many more join it later, and the list of handovers has them all.
 - **Assumptions** has the desk's daily limit, the wiping time, the budget and the price of a day unsupported. **File** downloads the plan, the batches or the list of handovers.
-- **On a phone,** the rows of Batches, Quarters and Handovers are cards, with each column's name beside its value.
+- **On a phone,** the rows of Batches, Special days, Quarters and Handovers are cards, with each column's name beside its value.
 
-Changes can be undone until the page is reloaded or another tab changes the plan. If another tab changes a batch or the assumptions while their form is open here, the form says so and changes nothing.
+Changes can be undone until the page is reloaded or another tab changes the plan. If another tab changes a batch, an entry or the assumptions while their form is open here, the form says so and changes nothing.
 
 ## Special days
 
@@ -45,9 +45,9 @@ The **Special days** list is under the calendar. Each entry has a name, a first 
 
 - Batches share days, within a department and across departments. Where no wave has begun, a phone is left without updates only if the desk is full of phones at least as urgent, on each of its department's working days from today on that it waits.
 - A batch goes before a closure or freeze, paying fees if need be, rather than be late after it. Other departments' batches make way for that, even more urgent ones, if they'd still be in time.
-- The suggestion is never less safe than it would be if every contract had already ended, even beside waves that have begun.
+- The suggestion is never less safe than it would be if every contract had already ended, even beside waves that have begun. There, once in a while, some batches pay fees to gain a few phone-days.
 - A batch waits for its contract to end unless that would make a phone later. If every phone can go in time and free of fees, in its department's order, none pays. So a less urgent batch may go first, or pause for another.
-- One wave may cover several of a department's batches. A batch gets several waves where one pace would make a phone later, looks like costing more in fees, or can't follow the room at the desk. One that's in time and has the desk to itself gets one, unless a changed limit rules out a single pace. A late one may get a second.
+- One wave may cover several of a department's batches. A batch gets several waves where one pace would make a phone later, looks like costing more in fees, or can't follow the room at the desk. One that's in time and has the desk to itself gets one, unless special days would make that one late, or dearer for it or for another batch. A late one may get a second.
 
 ## Once the rollout has begun
 
@@ -57,7 +57,7 @@ A wave has begun if its first day is before today. Today follows the device's cl
 - It plans only the phones that the kept waves won't replace. New waves start today or later, after their own department's kept wave, and never cost a kept wave any of its phones. The most urgent phones still go first on a full day, so a kept wave may have to catch up before it ends.
 - Other departments' waves run beside a kept wave, and share the room that it leaves at the desk. A batch waits for room to go in one wave while there's time, unless that adds fees. Otherwise it gets a wave for each stretch of room, since a wave has one pace.
 - **No priced move changes a handover before today.** A wave that has begun has none, and a move that would start a wave before today has no button or bar. One that starts it today is priced. If the date turns while the page is open, a move that has become too early is refused.
-- **Edits by hand may change past handovers,** since those are worked out afresh. So to correct the plan, you can still drag, stretch, edit or delete a wave that has begun, and change a batch or the desk's limit.
+- **Edits by hand may change past handovers,** since those are worked out afresh. So to correct the plan, you can still drag, stretch, edit or delete a wave that has begun, and change a batch, the special days or the desk's limit.
 - **The + button, Add wave and Stretch to fit** use only today and later days. So a wave that's added may fall short, and one that has begun has no Stretch to fit. Stretching it by hand spreads all its phones afresh, over its past days too.
 
 ## The rules that it keeps
@@ -68,8 +68,8 @@ These are proved for every plan, in site/src/rules.
 |-|-|
 | No phone is in two handovers, and a batch never gives more phones than it has. | rollout.stet |
 | Within a wave, and across a department's waves, phones that lose support sooner go first. None is left waiting while a less urgent one in its department is replaced. | rollout.stet |
-| Each handover is on a working day, within its wave's dates and department, and no day has more than the desk's limit. | rollout.stet |
-| On each working day, a wave takes just enough phones to reach its even share so far, unless the desk or its department runs out. On a full day, the most urgent go first. Working this out always ends. | schedule.stet |
+| Each handover is within its wave's dates and department. None is at a weekend, on a closed day or in its department's freeze. No day has more than the lowest special limit that covers it, or than the usual one if none does. | rollout.stet, special_days.stet |
+| On each of its department's working days, a wave takes just enough phones to reach its even share so far, unless the desk or its department runs out. On a full day, the most urgent go first. Working this out always ends. | schedule.stet |
 | A wave never replaces more phones than it asks for. It replaces fewer only if its department ends up with none left, the desk is full on its last working day, or it has no working day. | schedule.stet |
 | The total has each phone just once, whether or not it's replaced. | costs.stet |
 | The phones replaced, purchases, exit fees and days unsupported are those of each phone added up, for the total and for each batch, wave and quarter. Spending, risk and the excess over the budget follow from them. | costs.stet |
@@ -79,28 +79,29 @@ These are proved for every plan, in site/src/rules.
 | The spares gained are just those that are wiped by the calendar's last day. With those that come after it, they add up to all the spares. | spares.stet |
 | On any day, the phones in use, being wiped, spare and recycled add up to the fleet, and each of those counts follows the handovers. | spares.stet |
 | The list of handovers has a row for each, with its date, phones, fees, spares and their stay. | diary.stet |
-| Working days are Monday to Friday. Quarters are the calendar's, with no gap or overlap. The months left on a contract are the fewest that reach its end. | days.stet |
+| Without special days, working days are Monday to Friday. Quarters are the calendar's, with no gap or overlap. The months left on a contract are the fewest that reach its end. | days.stet, special_days.stet |
 | A department's waves never overlap, or leave the calendar, and any wave that fits is accepted. Adding, editing or deleting a batch changes no other batch. | plan.stet |
 | Editing a batch, another wave or the assumptions never changes or loses a wave whose department still has phones. | plan.stet |
+| Adding, editing or deleting an entry changes no wave, and loses no other entry. Editing or deleting a batch loses no desk limit, and no freeze whose department still has phones. Every freeze has such a department, and follows a rename. | plan.stet |
 | Suggest waves keeps every wave that has begun, with its dates and size, and adds none that starts before today. It adds, drops and changes no handover before today. | suggestion.stet, past.stet |
 | No move is priced or recommended for a wave that has begun, or that would start a wave before today. Making one adds, drops and changes no handover before today, even if the date has turned since it was priced. | timing.stet, past.stet |
 | A wave that's added by a button, or stretched to fit, adds, drops and changes no handover before today. | placing.stet, outcome.stet |
-| Given the handovers before and after a stretch, the phones that it's said to drop are the sum of what each wave of another department loses, and each wave that loses any is counted. | outcome.stet |
+| Given the handovers before and after a stretch, the phones that it's said to drop are the sum of what each wave of another department loses, and each wave that loses any is counted. For a change of special days, that goes for every department's waves. | outcome.stet |
 | A move's price is the difference that making it makes to the plan's fees and risk. The recommended move leaves no batch with fewer phones replaced. Of the priced moves that do that and leave the past alone, it saves the most. | timing.stet |
 
 **Where the proofs stop.** They're about the answers that the rules give, and don't rule out a panic in place of an answer. They don't cover what the page passes to the rules, such as today's date or the last day of a quarter, or how it shows their answers.
 
-**Checked as it runs.** A saved plan or a plan's file is refused if its waves overlap or leave the calendar, or if a number or a batch's date is out of range. Suggest waves checks that each new wave fits, and stops with no change if one doesn't.
+**Checked as it runs.** A saved plan or a plan's file is refused if its waves overlap or leave the calendar, or if a number or a date of a batch or an entry is out of range. So is one with an entry that has no name, ends before it starts or freezes no known department. Suggest waves checks that each new wave fits, and stops with no change if one doesn't.
 
 **Only tested.**
 
-- Which waves are suggested, including all the rules for sharing the desk, that a kept wave loses no phones, and that suggesting twice changes nothing more.
+- Which waves are suggested, including all the rules for sharing the desk and making way for a freeze, that ended contracts would be no safer, that a kept wave loses no phones, and that suggesting twice changes nothing more.
 - That every move is priced if it fits and leaves the past alone.
-- A selected wave's picks and the reason given for its shortfall, the ribbons, the desk's chart, and how many of the phones in use on a day still get updates.
+- A selected wave's picks and the reason given for its shortfall, the ribbons, the marks for special days, the desk's chart, and how many of the phones in use on a day still get updates.
 - Dragging, which dates an added or stretched wave gets, the list of what needs attention, files, undo and several tabs.
 - What the page shows. Page tests compare its figures and drawings with answers worked out by hand.
 
-Tests also compare the schedule, the bills and the pool with a plain version that follows each phone. They use generated plans, some in the middle of their rollout. Their calendars last two months or four years, start in any year from 2010 to 2090, and often cross a year's end or a February, with or without a leap day. They have up to eight batches, and three page tests have 120 or 500. The suggestion's late days and fees are compared with placing the phones one by one.
+Tests also compare the schedule, the bills and the pool with a plain version that follows each phone. They use generated plans, with and without special days, some in the middle of their rollout. Their calendars last two months or four years, start in any year from 2010 to 2090, and often cross a year's end or a February, with or without a leap day. They have up to eight batches, and four page tests have 120 or 500, one of them with 100 entries. The suggestion's late days and fees are compared with placing the phones one by one.
 
 ## What the brief left open
 
