@@ -60,7 +60,7 @@ pub fn shortest_fits(phones: Int, room: [Int]) -> List<(Size, Size)> {
 
 // Whether one wave gets all its phones, given the room on each of its working days. It can catch up
 // but never gets ahead, so its last days always need room for their own share.
-fn can_finish(phones: Int, room: [Int]) -> Bool {
+pub fn can_finish(phones: Int, room: [Int]) -> Bool {
   var room_left = 0
   for index, count in reverse room {
     room_left += count

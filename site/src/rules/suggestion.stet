@@ -21,7 +21,7 @@ data Job {
 
 // Batches of one department, each of which starts on the last day of the one before. They have to
 // share waves. `left_over` counts the last one's phones that the calendar has no room for.
-data Run { department: Text, steps: List<Step>, left_over: Int }
+data Run { department: Text, steps: List<Step>, left_over: Int, is_one_job_in_time: Bool }
 
 data Draft { department: Text, span: Span, size: Count, left_over: Int }
 
@@ -97,8 +97,9 @@ fn drafts(kept: Rollout, today: Day, hurried: [Int]) -> List<Draft> {
 
   help_desk = Desk(kept, today)
   var found = List<Draft>()
-  for run in runs(jobs(kept, help_desk, hurried), help_desk) {
-    for (first, last, size) in pacing.waves(run.steps) {
+  all = runs(jobs(kept, help_desk, hurried), help_desk)
+  for run in all {
+    for (first, last, size) in run.waves(all, help_desk) {
       found.push(Draft {
         department: run.department,
         span: help_desk.dates(first, last),
@@ -158,6 +159,19 @@ fn note_turns(edit queue: List<Job>, take trial: Desk) {
 
 fn Run.end(self) -> Size { @steps[@steps.size - 1].number + 1 }
 
+// A batch may have left room for another that then went elsewhere. If so, one wave will do.
+fn Run.waves(self, all: [Run], help_desk: Desk) -> List<(Size, Size, Int)> {
+  (first, phones) = (@steps[0].number, @steps.sum(it => it.count))
+  limits = @steps.map(it => help_desk.limit(it.number))
+  is_alone = all.count(it => it.steps[0].number < @end() and first < it.end()) == 1
+    and @steps.map(it => help_desk.room[it.number]) == limits
+  if @is_one_job_in_time and is_alone and pacing.can_finish(phones, limits) {
+    return [(first, @end() - 1, phones)]
+  }
+
+  pacing.waves(@steps)
+}
+
 fn runs(take queue: List<Job>, take help_desk: Desk) -> List<Run> {
   var found = List<Run>()
   while not queue.is_empty() {
@@ -177,8 +191,9 @@ fn runs(take queue: List<Job>, take help_desk: Desk) -> List<Run> {
       shared = Step { ..steps[0], count: shared.count + steps[0].count }
       run.steps.extend(steps[1..])
       run.left_over = left_over
+      run.is_one_job_in_time = false
     } else {
-      found.push(Run { department, steps, left_over })
+      found.push(Run { department, steps, left_over, is_one_job_in_time: job.unavoidable == 0 })
     }
   }
 

@@ -555,3 +555,14 @@ test "a batch that a freeze cuts in two still gets one wave" {
   ]
   expect among(entries, batches)[0] == wave(1, "Sales", "2027-03-01", "2027-03-11", 24)
 }
+
+// Sales leaves three places on 10 March for the Depot, which in the end goes before it.
+test "a batch that left room for another gets one wave if that room goes unused" {
+  batches = [
+    phones("Sales", 33, "2027-03-11", contract_end: "2027-03-08"),
+    phones("Depot", 6, "2027-03-11", contract_end: "2027-03-13"),
+    phones("Sales", 36, "2027-03-16", contract_end: "2027-03-18"),
+  ]
+  waves = suggested(year_plan(batches, [], daily_limit: 9), day("2027-03-04")).waves
+  expect waves[0] == wave(1, "Sales", "2027-03-05", "2027-03-10", 33)
+}
