@@ -11,9 +11,7 @@ It's written in Stet, whose pages are experimental. It has been tried only in Ch
 
 ## Questions for the owner
 
-**Should a freeze follow a department that's merged into another?** The page can't tell a merge from a rename that's made a batch at a time. So a freeze does what the waves do. It follows the department's last batch, unless that joins a department with waves of its own. Then it's deleted, and the page says so.
-
-**May a freeze break a tie between batches?** Of two that lose support on the same day, the one whose contract ends first is the more urgent. It still goes first if only one can be in time, even if a freeze then makes the other much later. "If every contract had already ended" is read the same way, with the contracts ending in the same order.
+**Should spares in hand outlast their batch's updates?** The ticket doesn't say when they leave the pool. The brief lets a returned phone be a spare only while it gets updates, and that rule is kept. So they count as recycled after their batch's last update, and never join the pool if that was before the calendar's first day.
 
 ## Using it
 
@@ -30,24 +28,35 @@ The page opens on a made-up fleet. For your own, choose **File**, then **Start a
 
 Changes can be undone until the page is reloaded or another tab changes the plan. If another tab changes a batch, an entry or the assumptions while their form is open here, the form says so and changes nothing.
 
+## Spares in hand
+
+Each batch has **Spares in hand**, a whole number from 0 to 100,000. They're wiped, usable phones of its model, in addition to its number of phones.
+
+- They're all in the pool from the calendar's first day to their batch's last update, whatever its usable share and the wiping time. After that they count as recycled.
+- They count in the pool's chart and its days empty or short, the most in the pool at once, each quarter's spares, and the panel of old phones with its "All phones". They aren't in Spares gained or the list of handovers.
+- No wave replaces them. They never change a wave, a handover, the spending or the days unsupported.
+- They're saved with the plan and in its file, and are the last column of the batches' CSV, `spares_in_hand`. Older plans, a CSV file without that column, and a blank cell all give 0.
+
 ## Special days
 
 The **Special days** list is under the calendar. Each entry has a name, a first and a last day in 2000 to 2099, and either a desk limit or a freeze. Entries may reach outside the calendar. They're saved with the plan and in its file, and older plans open with none.
 
 - **A desk limit,** from 0 to 1,000, takes the place of the usual one, and 0 closes the desk. Where limits overlap, the lowest wins. Weekends stay closed.
-- **A freeze** gives one department no handovers, and the others can use the room. It follows its department to a new name, and goes when the department does. Opening a CSV file keeps the desk limits, and the freezes of the departments that remain.
+- **A freeze** gives one department no handovers, and the others can use the room. It follows its department's last batch to a new name, unless that joins a department with waves of its own. Then it's deleted, and the page says so. It also goes when its department does. Opening a CSV file keeps the desk limits, and the freezes of the departments that remain.
 - **A department's working days** are Monday to Friday, without closures and its own freezes. A wave spreads its phones evenly over them, and catches up after a short-staffed day. One that has none stays, and falls short. Wiping, fees and days unsupported count calendar days.
 - **Changing an entry** never moves or resizes a wave, but may change past handovers. If waves then replace fewer phones, the page says how many.
 - **The + button, Add wave, Stretch to fit and the priced moves** allow for special days. Dragging and the arrow keys count Monday to Friday.
-- **On the calendar,** closed and changed days are marked across all rows, and a freeze across its department's. Each entry there has a row with its name. The help desk's line follows each weekday's limit, and a closed day doesn't count as full.
+- **On the calendar,** closed and changed days are marked across all rows beneath the names of the months, and a freeze across its department's. Each entry there has a row with its name. The help desk's line follows each weekday's limit, and a closed day doesn't count as full.
 
 ## How suggested waves share the desk
 
 - Batches share days, within a department and across departments. Where no wave has begun, a phone is left without updates only if the desk is full of phones at least as urgent, on each of its department's working days from today on that it waits.
+- Of two batches that lose support on the same day, the one whose contract ends first is the more urgent. It goes first if only one can be in time, even if a freeze then makes the other much later.
 - A batch goes before a closure or freeze, paying fees if need be, rather than be late after it. Other departments' batches make way for that, even more urgent ones, if they'd still be in time.
-- The suggestion is never less safe than it would be if every contract had already ended, even beside waves that have begun. There, once in a while, some batches pay fees to gain a few phone-days.
+- The suggestion is never less safe than it would be if every contract had already ended, in the same order, even beside waves that have begun. There, once in a while, some batches pay fees to gain a few phone-days.
 - A batch waits for its contract to end unless that would make a phone later. If every phone can go in time and free of fees, in its department's order, none pays. So a less urgent batch may go first, or pause for another.
 - One wave may cover several of a department's batches. A batch gets several waves where one pace would make a phone later, looks like costing more in fees, or can't follow the room at the desk. One that's in time and has the desk to itself gets one, unless special days would make that one late, or dearer for it or for another batch. A late one may get a second.
+- In a plan with no special days, a suggested wave falls short only where the calendar ends. With special days, it may also fall short if other phones have all the room after it.
 
 ## Once the rollout has begun
 
