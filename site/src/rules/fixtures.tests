@@ -1,6 +1,6 @@
 import time
 import ./days { Day, Span }
-import ./fleet { Batch, Count, DailyLimit, Name, Settings, Wave }
+import ./fleet { Batch, Count, DailyLimit, Name, Settings, SpareCount, Wave }
 import ./plan { Plan }
 import ./special_days { DeskLimit, Entry, EntryName }
 
@@ -106,6 +106,11 @@ pub fn year_plan(batches: [Batch], waves: [Wave], daily_limit: DailyLimit = 4) -
   for batch in batches { plan.put_batch(Batch { ..batch, id: plan.new_batch_id() }) }
   for drawn in waves { plan.put_wave(drawn) }
   plan
+}
+
+// Sales has 20 phones whose updates outlast the calendar, and some spares in hand.
+pub fn cupboard_plan(spares_in_hand: SpareCount = 5, waves: [Wave] = []) -> Plan {
+  year_plan([Batch { ..phones("Sales", 20, "2028-06-30"), spares_in_hand }], waves)
 }
 
 // `with_entries` gives this and a freeze their ids.

@@ -29,7 +29,8 @@ pub data Batch {
   support_end: EnteredDay,  // This is the last day that has security updates.
   monthly_fee: Price,  // Leaving early costs this much for each phone and each month that's left.
   new_price: Price,
-  usable_percent: Percent,  // This many returns are in a fit state to become spares.
+  usable_percent: Percent,         // This many returns are in a fit state to become spares.
+  spares_in_hand: SpareCount = 0,  // These are wiped and usable, and aren't part of `count`.
 }
 
 // A wave asks for `size` of a department's phones to be replaced, and doesn't say which.

@@ -3,7 +3,7 @@ import csv
 import time
 import ./days { EnteredDay }
 import ./diary
-import ./fleet { Batch, Count, Name, Percent, Price, Wave }
+import ./fleet { Batch, Count, Name, Percent, Price, SpareCount, Wave }
 import ./plan { Plan }
 import ./rollout { Rollout }
 import ./special_days { Effect, Entry }
@@ -21,6 +21,7 @@ data BatchLine {
   monthly_fee: Price,
   new_price: Price,
   usable_percent: Percent,
+  spares_in_hand: SpareCount?,  // The cell may be blank, and older sheets have no such column.
 }
 
 BatchLine is csv.Csv
@@ -37,6 +38,7 @@ pub fn batches_csv(plan: Plan) -> Text {
     monthly_fee: batch.monthly_fee,
     new_price: batch.new_price,
     usable_percent: batch.usable_percent,
+    spares_in_hand: batch.spares_in_hand,
   }))
 }
 
@@ -56,7 +58,12 @@ fn write<T: csv.Csv>(records: [T]) -> Text {
 // The sheet's batches take the place of the plan's, so that opening it twice doesn't count a phone
 // twice. A wave or a freeze stays if its department does.
 pub fn with_batches_from(plan: Plan, sheet: Str) -> Plan {
-  options = csv.RecordOptions { trim_cells: true, unescape_formulas: true }
+  options = csv.RecordOptions {
+    allow_missing: ["spares_in_hand"],
+    trim_cells: true,
+    unescape_formulas: true,
+  }
+
   lines = csv.decode<BatchLine>(sheet, csv.guess_separator(sheet), options) catch error {
     fail Unreadable { reason: "{error}" }
   }
@@ -95,5 +102,6 @@ fn BatchLine.batch(self, id: Int) -> Batch {
     monthly_fee: @monthly_fee,
     new_price: @new_price,
     usable_percent: @usable_percent,
+    spares_in_hand: @spares_in_hand else 0,
   }
 }

@@ -1,5 +1,5 @@
 import json
-import ./fixtures { small_plan, special_plan }
+import ./fixtures { cupboard_plan, small_plan, special_plan }
 import ./schedule
 import ./sketches { Midway }
 
@@ -7,6 +7,17 @@ test "batches read back as they were written, whatever they're called" {
   var plan = small_plan()
   plan.put_batch(Batch { ..plan.batches[0], model: each("Birch", `6.1", black`, "=1+1") })
   expect with_batches_from(plan, batches_csv(plan)) == plan
+}
+
+test "spares in hand are the last column, which may be blank or missing" {
+  header = "model,department,phones,contract_end,last_update,monthly_fee,new_price,usable_percent"
+  row = "Elm,Sales,20,2026-12-31,2028-06-30,10.00,300.00,70"
+  expect batches_csv(cupboard_plan()) == "\u{feff}{header},spares_in_hand\r\n{row},5\r\n"
+  expect with_batches_from(cupboard_plan(), "{header}\n{row}") == cupboard_plan(0)
+
+  (cell, count) = each(("", 0), (" ", 0), ("0", 0), ("100000", 100_000))
+  expect with_batches_from(cupboard_plan(), "{header},spares_in_hand\n{row},{cell}")
+    == cupboard_plan(count)
 }
 
 type Spelling = same | capitals | padded

@@ -2,7 +2,7 @@ import text_search
 import widgets/combobox { Combobox }
 import widgets/dialog
 import ../rules/days
-import ../rules/fleet { Batch, Count, Name, Percent, Price }
+import ../rules/fleet { Batch, Count, Name, Percent, Price, SpareCount }
 import ../state/batches
 import ../state/saved
 import ./day_field { DayField, entered_day }
@@ -24,6 +24,7 @@ view BatchForm(original: Batch?) {
   var monthly_fee: Price? = original?.monthly_fee
   var new_price: Price? = original?.new_price
   var usable_percent: Percent? = original?.usable_percent else 70
+  var spares_in_hand: SpareCount? = original?.spares_in_hand else 0
   var problem = ""
 
   live title = if original is none { "Add a batch" } else { "Edit batch" }
@@ -41,6 +42,7 @@ view BatchForm(original: Batch?) {
       monthly_fee: try @monthly_fee,
       new_price: try @new_price,
       usable_percent: try @usable_percent,
+      spares_in_hand: try @spares_in_hand,
     }
   }
 
@@ -90,6 +92,20 @@ view BatchForm(original: Batch?) {
       <label>
         "Price of a new phone" <input inputmode="decimal" required value={edit @new_price}/>
       </label>
+      <label>
+        "Spares in hand"
+        <input
+          inputmode="numeric"
+          required
+          value={edit @spares_in_hand}
+          on.invalid={@problem = "Spares in hand must be a whole number from 0 to 100,000."}
+          on.input={@problem = ""}
+        />
+      </label>
+      <p class="muted">
+        "Spares in hand are wiped and usable, and aren't part of the number of phones. "
+        "They stay in the pool until the last security update."
+      </p>
       if not @problem.is_empty() { <p class="problem" role="alert">{@problem}</p> }
       <footer class="row">
         if original is some(batch) {

@@ -1,6 +1,6 @@
 import test_tabs { BrowserTab, css, open_tab }
 import ../pages { cells, headline, open_with, stored_plan }
-import ../rules/fixtures { day, small_plan, special_plan }
+import ../rules/fixtures { cupboard_plan, day, small_plan, special_plan }
 
 with test_tabs
 
@@ -37,6 +37,7 @@ test "a new batch gets a lane, and joins the totals" {
     monthly_fee: 12.50,
     new_price: 250.00,
     usable_percent: 70,
+    spares_in_hand: 0,
   }
 }
 
@@ -56,6 +57,38 @@ test "a batch with a mistake isn't saved, and the form starts afresh" {
   tab.click("Cancel")
   tab.click("Add batch")
   expect stored_plan(tab) == small_plan() and tab.value("Price of a new phone") == ""
+}
+
+test "spares in hand are saved, and survive a reload and an edit of something else" {
+  set_time_limit(2m)
+  count = each(0, 5, 100_000)
+  tab = open_with(cupboard_plan(1))
+  tab.click("Edit Elm")
+  tab.type("Spares in hand", "{count}")
+  tab.click("Save")
+  tab.reload()
+  tab.click("Edit Elm")
+  expect tab.value("Spares in hand") == "{count}"
+  tab.type("Model", "Fir")
+  tab.click("Save")
+  expect stored_plan(tab).batches == [Batch { ..cupboard_plan(count).batches[0], model: "Fir" }]
+}
+
+test "a bad number of spares in hand isn't saved, and the form says why until it's mended" {
+  set_time_limit(2m)
+  reason = "Spares in hand must be a whole number from 0 to 100,000."
+  tab = open_with(cupboard_plan())
+  tab.click("Edit Elm")
+  for text in ["-1", "2.5", "100001", "", "five"] {
+    tab.type("Spares in hand", text)
+    tab.click("Save")
+    expect tab.is_visible(reason) and stored_plan(tab) == cupboard_plan()
+    tab.type("Spares in hand", "6")
+    expect not tab.is_visible(reason)
+  }
+
+  tab.click("Save")
+  expect stored_plan(tab) == cupboard_plan(6)
 }
 
 test "when a batch's updates are cut short, its phones go first" {

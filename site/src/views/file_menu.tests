@@ -1,7 +1,7 @@
 import json
 import test_tabs { BrowserTab, css, open_tab }
 import ../pages { headline, open_with, stored_plan }
-import ../rules/fixtures { day, small_plan, special_plan }
+import ../rules/fixtures { cupboard_plan, day, small_plan, special_plan }
 
 with test_tabs
 
@@ -40,6 +40,46 @@ test "a plan's file with a bad entry changes nothing, and the page says why" {
   tab = open_with(small_plan())
   drop(tab, "plan.json", json.encode(special_plan()).replace(good, bad))
   expect tab.has_text(css(".problem"), reason) and stored_plan(tab) == small_plan()
+}
+
+test "spares in hand come back from a downloaded plan or sheet" {
+  set_time_limit(2m)
+  tab = open_with(cupboard_plan())
+  choose(tab, each("Download the plan", "Download batches as CSV"))
+  drop(tab, "fleet.csv", sheet)
+  expect stored_plan(tab).batches.map(it => it.spares_in_hand) == [0]
+  drop(tab, "download", tab.downloads()[0].text())
+  expect stored_plan(tab) == cupboard_plan()
+}
+
+test "a file with a bad number of spares in hand changes nothing, and the page says why" {
+  set_time_limit(2m)
+  (bad, reason) = each(
+    ("-1", "must be from 0 to 100,000"),
+    ("2.5", "must be a whole number"),
+    ("100001", "must be from 0 to 100,000"),
+  )
+  plan = cupboard_plan(777)
+  tab = open_with(small_plan())
+  drop(tab, "fleet", each(json.encode(plan), sheets.batches_csv(plan)).replace("777", bad))
+  expect tab.has_text(css(".problem"), "spares_in_hand") and tab.has_text(css(".problem"), reason)
+  expect stored_plan(tab) == small_plan()
+}
+
+test "an older plan opens with no spares in hand, from storage or from a file" {
+  set_time_limit(2m)
+  older = json.encode(cupboard_plan()).replace(`,"spares_in_hand":5`, "")
+  expect not older.contains("spares_in_hand")
+  tab = open_with(small_plan())
+  if each(true, false) {
+    tab.store(:local, "plan", older)
+    tab.reload()
+  } else {
+    drop(tab, "plan.json", older)
+  }
+
+  tab.click("Edit Elm")
+  expect tab.value("Number of phones") == "20" and tab.value("Spares in hand") == "0"
 }
 
 test "opening a sheet twice doesn't count its phones twice" {
@@ -83,7 +123,7 @@ test "each download has its own sheet" {
   choose(tab, "Download batches as CSV")
   choose(tab, "Download handovers as CSV")
   expect tab.downloads().map(file => "{file.text().lines()[3]}") == [
-    "Cedar,Depot,8,2026-06-30,2027-05-31,15.00,300.00,75",
+    "Cedar,Depot,8,2026-06-30,2027-05-31,15.00,300.00,75,0",
     "3,2027-03-31,Sales wave 1,Alder,2,20.00,0,,",
   ]
 }
