@@ -30,7 +30,7 @@ pub fn Calendar.day_at(self, step: Int) -> Day {
   first + step * length / steps
 }
 
-pub data BatchSketch { team: Team, count: Few, contract: Offset, support: Offset, usable: Percent }
+pub data BatchSketch { team: Team, count: Few, contract: Offset, support: Offset, usable: Percent, in_hand: Offset }
 pub data WaveSketch { team: Team, start: Offset, length: Few, size: Few }
 
 pub type EffectSketch = closure | limit(Few) | freeze(Team) | short_freeze(Team)
@@ -64,6 +64,7 @@ pub fn Sketch.plan(self) -> Plan {
       monthly_fee: Money.units(700 + id),
       new_price: Money.units(30_000 + id),
       usable_percent: batch.usable,
+      spares_in_hand: batch.in_hand,
     })
   }
 

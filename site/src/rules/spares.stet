@@ -1,4 +1,4 @@
-// What becomes of the old phones once they've been handed in.
+// What becomes of the old phones once they've been handed in, and of the spares already in hand.
 import ./days { Day, Span }
 import ./fleet { Batch, Percent }
 import ./plan { Plan }
@@ -97,8 +97,16 @@ spec fn may_be_spare(plan: Plan, handover: Handover, day: Day) -> Bool {
   day - handover.day >= plan.settings.wipe_days and day <= batch.support_end
 }
 
-// What the pool should hold on a day: the usable share of each batch's wiped phones, for as long as
-// that batch gets updates.
+// What the pool should hold on a day: each batch's spares in hand and the usable share of its wiped
+// phones, for as long as that batch gets updates.
+spec fn pool_on(rollout: Rollout, day: Day) -> Int {
+  in_hand_on(rollout.plan.batches, day) + spares_on(rollout.plan, rollout.handovers, day)
+}
+
+spec fn in_hand_on(batches: [Batch], day: Day) -> Int {
+  batches.sum(batch => if day <= batch.support_end { batch.spares_in_hand } else { 0 })
+}
+
 spec fn spares_on(plan: Plan, handovers: [Handover], day: Day) -> Int {
   range_list(0, plan.batches.size).sum(batch => spares_of(plan, handovers, batch, day))
 }
@@ -117,22 +125,35 @@ spec fn held_on(pool: [Lot], day: Day) -> Int {
   pool.sum(lot => if lot.stay.first <= day <= lot.stay.last { lot.count } else { 0 })
 }
 
-pub fn stock_on(pool: [Lot], day: Day) -> Int {
+fn stock_on(pool: [Lot], day: Day) -> Int {
   claim result == held_on(pool, day)
 
   pool.sum(lot => if lot.stay.has(day) { lot.count } else { 0 })
+}
+
+// Like any other spares, those in hand are recycled once their updates end.
+fn usable_in_hand(batch: Batch, day: Day) -> Int {
+  if batch.is_supported(day) { batch.spares_in_hand } else { 0 }
 }
 
 // The spares in the pool on each day of the calendar.
 pub fn daily_stock(rollout: Rollout) -> List<Int> {
   spec settings = rollout.plan.settings
   claim result.size == settings.last_day - settings.first_day + 1
+  claim every index, count in result { count == pool_on(rollout, settings.first_day + index) }
+
+  // Nobody is offered a spare that has lost its updates.
   claim every index, count in result {
-    count == spares_on(rollout.plan, rollout.handovers, settings.first_day + index)
+    count == 0
+      or any batch in rollout.plan.batches { settings.first_day + index <= batch.support_end }
   }
 
   (pool, calendar) = (lots(rollout), rollout.plan.settings.calendar())
-  List.filled_by(calendar.length(), index => stock_on(pool, calendar.first + index))
+  stocked = rollout.plan.batches.filter(batch => batch.spares_in_hand > 0)
+  List.filled_by(calendar.length(), index => {
+    day = calendar.first + index
+    stock_on(pool, day) + stocked.sum(batch => usable_in_hand(batch, day))
+  })
 }
 
 pub fn gain(rollout: Rollout) -> Gain {
@@ -158,21 +179,28 @@ pub fn gain(rollout: Rollout) -> Gain {
 }
 
 pub fn census(rollout: Rollout, day: Day) -> Census {
+  spec batches = rollout.plan.batches
+  spec in_hand = batches.sum(batch => batch.spares_in_hand)
+
   // Every phone is in just one place.
-  claim size_of(result) == rollout.plan.batches.sum(batch => batch.count)
-  claim result.spare <= eligible_on(rollout.plan, rollout.handovers, day)
-  claim result.spare == spares_on(rollout.plan, rollout.handovers, day)
+  claim size_of(result) == batches.sum(batch => batch.count) + in_hand
+  claim result.spare <= in_hand_on(batches, day) + eligible_on(rollout.plan, rollout.handovers, day)
+  claim result.spare == pool_on(rollout, day)
   claim result.wiping
     == handed_in(rollout.handovers, day)
       - handed_in(rollout.handovers, day - rollout.plan.settings.wipe_days)
-  claim result.wiping + result.spare + result.recycled == handed_in(rollout.handovers, day)
+  claim result.wiping + result.spare + result.recycled
+    == in_hand + handed_in(rollout.handovers, day)
 
   var found = Census {}
   for index, batch in rollout.plan.batches {
     invariant size_of(found) + rollout.replaced[..index].sum()
-      == rollout.plan.batches[..index].sum(it => it.count)
+      == batches[..index].sum(it => it.count) + batches[..index].sum(it => it.spares_in_hand)
+    invariant found.spare == in_hand_on(batches[..index], day)
+    invariant found.spare + found.recycled == batches[..index].sum(it => it.spares_in_hand)
 
     found.add_in_use(rollout.waiting(index), batch.is_supported(day))
+    found.add_wiped(batch.spares_in_hand, usable_in_hand(batch, day))
   }
 
   for index, handover in rollout.handovers {
@@ -180,17 +208,23 @@ pub fn census(rollout: Rollout, day: Day) -> Census {
 
     invariant found.wiping
       == handed_in(done, day) - handed_in(done, day - rollout.plan.settings.wipe_days)
-    invariant found.wiping + found.spare + found.recycled == handed_in(done, day)
-    invariant found.spare == given_by(rollout.plan, done, day)
-    invariant found.spare <= eligible_on(rollout.plan, done, day)
+    invariant found.wiping + found.spare + found.recycled == in_hand + handed_in(done, day)
+    invariant found.spare == in_hand_on(batches, day) + given_by(rollout.plan, done, day)
+    invariant found.spare <= in_hand_on(batches, day) + eligible_on(rollout.plan, done, day)
     invariant size_of(found) + rollout.replaced.sum()
-      == rollout.plan.batches.sum(it => it.count) + done.sum(it => it.count)
+      == batches.sum(it => it.count) + in_hand + done.sum(it => it.count)
 
     found.add_handover(rollout.plan, handover, day)
   }
 
   proof shares_add_up(rollout.plan, rollout.handovers, day)
   found
+}
+
+pub fn Census.total(self) -> Int {
+  claim result == size_of(self)
+
+  @supported + @unsupported + @wiping + @spare + @recycled
 }
 
 spec fn size_of(found: Census) -> Int {
@@ -209,6 +243,11 @@ fn Census.add_in_use(edit self, count: Int, is_supported: Bool) {
   if is_supported { @supported += count } else { @unsupported += count }
 }
 
+fn Census.add_wiped(edit self, count: Int, kept: Int) {
+  @spare += kept
+  @recycled += count - kept
+}
+
 // Every return is wiped, including those that go on to be recycled.
 fn Census.add_handover(edit self, plan: Plan, handover: Handover, day: Day) {
   if day < handover.day {
@@ -217,7 +256,6 @@ fn Census.add_handover(edit self, plan: Plan, handover: Handover, day: Day) {
     @wiping += handover.count
   } else {
     kept = if lot_from(plan, handover) is some(lot) and lot.stay.has(day) { lot.count } else { 0 }
-    @spare += kept
-    @recycled += handover.count - kept
+    @add_wiped(handover.count, kept)
   }
 }

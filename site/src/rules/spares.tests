@@ -1,4 +1,4 @@
-import ./fixtures { day, small_fleet, small_plan, wave }
+import ./fixtures { day, small_fleet, small_plan, wave, year_plan }
 import ./schedule { roll_out }
 import ./sketches { Midway, Offset, Sketch, follow_each_phone }
 
@@ -15,6 +15,16 @@ test "returns that come one a day still give their share of spares" {
   expect stock_on(lots(roll_out(plan)), day("2027-02-01")) == 6
 }
 
+test "spares in hand are in the pool until their last update, and are then recycled" {
+  (last_update, days_kept) =
+    each(("2026-12-31", 0), ("2027-01-01", 1), ("2027-03-31", 90), ("2027-12-31", 365))
+  rollout = roll_out(
+    year_plan([Batch { ..fixtures.phones("Sales", 20, last_update), spares_in_hand: 5 }], [])
+  )
+  expect daily_stock(rollout) == List.filled(days_kept, 5) + List.filled(365 - days_kept, 0)
+  expect census(rollout, day(last_update) + 1) == Census { unsupported: 20, recycled: 5 }
+}
+
 test "the census finds every phone" {
   rollout = roll_out(small_plan())
   expect census(rollout, day("2027-04-04")) == Census { supported: 14, wiping: 6, spare: 4 }
@@ -22,23 +32,29 @@ test "the census finds every phone" {
     == Census { supported: 6, unsupported: 3, wiping: 2, spare: 2, recycled: 11 }
 }
 
-test "the pool has the usable share of each batch's wiped phones" (sketch: Sketch) {
+test "the pool has each batch's spares in hand, and the usable share of its wiped phones" (
+  sketch: Sketch,
+) {
   plan = sketch.each_plan()
   (rollout, phones) = (roll_out(plan), follow_each_phone(plan))
   (pool, stock) = (lots(rollout), daily_stock(rollout))
   for today in plan.settings.first_day..=plan.settings.last_day {
-    var expected = 0
+    var returned_spares = 0, in_hand = 0
     for index, batch in plan.batches {
       wiped = phones.count(
         it => it.batch == index
           and it.replaced_on is some(returned)
           and returned <= today - plan.settings.wipe_days
       )
-      if today <= batch.support_end { expected += wiped * batch.usable_percent / 100 }
+      if today > batch.support_end { continue }
+      returned_spares += wiped * batch.usable_percent / 100
+      in_hand += batch.spares_in_hand
     }
 
-    expect stock_on(pool, today) == expected and census(rollout, today).spare == expected
-    expect stock[today - plan.settings.first_day] == expected
+    found = census(rollout, today)
+    expect stock_on(pool, today) == returned_spares and found.spare == returned_spares + in_hand
+    expect stock[today - plan.settings.first_day] == returned_spares + in_hand
+    expect found.total() == phones.size + plan.batches.sum(it => it.spares_in_hand)
   }
 }
 

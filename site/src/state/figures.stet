@@ -14,7 +14,6 @@ pub live calendar = @settings.calendar()
 pub live rollout = schedule.roll_out(@plan)
 pub live total = costs.total(@rollout)
 pub live quarters = costs.by_quarter(@rollout)
-pub live lots = spares.lots(@rollout)
 pub live gain = spares.gain(@rollout)
 pub live stock = spares.daily_stock(@rollout)
 pub live wave_bills = costs.by_wave(@rollout)

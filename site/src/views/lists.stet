@@ -8,7 +8,6 @@ import ../rules/costs { Quarter }
 import ../rules/days
 import ../rules/diary
 import ../rules/fleet { Money }
-import ../rules/spares
 import ../state/figures
 import ./batch_table { BatchTable }
 import ./column_name { ColumnName }
@@ -67,7 +66,7 @@ fn row_for(quarter: Quarter) -> QuarterRow {
     exit_fees: bill.exit_fees,
     spending: bill.spending(),
     unsupported_days: bill.unsupported_days,
-    spares: spares.stock_on(figures.lots, quarter.span.last),
+    spares: figures.stock[quarter.span.last - figures.calendar.first],
   }
 }
 

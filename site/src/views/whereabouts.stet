@@ -41,7 +41,7 @@ pub view Whereabouts() {
       for place in Place.all {
         <div
           class="place-{place.name}"
-          style.width="{shapes.percent(place.count(census), figures.total.phones)}%"
+          style.width="{shapes.percent(place.count(census), census.total())}%"
         ></div>
       }
     </div>
@@ -49,7 +49,7 @@ pub view Whereabouts() {
       for place in Place.all {
         <li class="place-{place.name}">{place.label}<b>{place.count(census).with_commas()}</b></li>
       }
-      <li class="all">"All phones"<b>{figures.total.phones.with_commas()}</b></li>
+      <li class="all">"All phones"<b>{census.total().with_commas()}</b></li>
     </ul>
   </section>
 }
