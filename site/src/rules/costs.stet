@@ -125,6 +125,11 @@ pub fn lines(rollout: Rollout) -> List<Line> {
     }
   }
 
+  // Those come in the batches' order.
+  claim result[rollout.handovers.size..].map(line => line.batch)
+    == with_phones_waiting(rollout, rollout.plan.batches.size)
+  claim every line in result[rollout.handovers.size..] { line.count == rollout.waiting(line.batch) }
+
   var all = rollout.handovers.map(it => Line {
     batch: it.batch,
     count: it.count,
@@ -139,10 +144,18 @@ pub fn lines(rollout: Rollout) -> List<Line> {
       phones_from(all, index) == if index < batch { it.count } else { rollout.replaced[index] }
     }
 
+    invariant all[rollout.handovers.size..].map(line => line.batch)
+      == with_phones_waiting(rollout, batch)
+
     if rollout.waiting(batch) > 0 { all.push(Line { batch, count: rollout.waiting(batch) }) }
   }
 
   all
+}
+
+spec fn with_phones_waiting(rollout: Rollout, end: Int) -> [Int] {
+  range_list(0, end)
+    .filter(index => rollout.replaced.get(index) != rollout.plan.batches.get(index)?.count)
 }
 
 spec fn phones_from(all: [Line], batch: Int) -> Int {
@@ -204,6 +217,27 @@ pub fn total(rollout: Rollout) -> Bill {
   claim every figure: Figure { result.amount(figure) == total_amount(rollout, figure) }
 
   add_up(rollout, lines(rollout), rollout.plan.settings.calendar())
+}
+
+pub proof fn spares_in_hand_cost_nothing(one: Rollout, other: Rollout, figure: Figure) {
+  require one.handovers == other.handovers, one.plan.settings == other.plan.settings
+  require fleet.are_same_but_for_spares(one.plan.batches, other.plan.batches)
+  claim total_amount(one, figure) == total_amount(other, figure)
+
+  prove one.replaced == other.replaced
+
+  filter_same(
+    range_list(0, one.plan.batches.size),
+    index => one.replaced.get(index) != one.plan.batches.get(index)?.count,
+    index => other.replaced.get(index) != other.plan.batches.get(index)?.count,
+  )
+  prove lines(one) == lines(other)
+  calendar = one.plan.settings.calendar()
+  sum_same(
+    lines(one),
+    it => it.amount(one.plan, calendar, figure),
+    it => it.amount(other.plan, calendar, figure),
+  )
 }
 
 spec fn add_up_to_total(bills: [Bill], rollout: Rollout) -> Bool {

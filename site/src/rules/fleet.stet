@@ -58,6 +58,12 @@ pub fn Batch.urgency(self) -> (Day, Day) { (@support_end, @contract_end) }
 
 pub fn Batch.is_supported(self, day: Day) -> Bool { day <= @support_end }
 
+pub spec fn are_same_but_for_spares(a: [Batch], b: [Batch]) -> Bool {
+  a.size == b.size and every index, it in a {
+    b[index] == Batch { ..it, spares_in_hand: b[index].spares_in_hand }
+  }
+}
+
 pub fn Wave.has_begun(self, today: Day) -> Bool { @span.first < today }
 
 pub fn Wave.clashes_with(self, other: Wave) -> Bool {

@@ -1,5 +1,7 @@
 // What it means for a change of plan to leave the past alone.
+import ./costs { Figure, total_amount }
 import ./days { Day }
+import ./fleet { are_same_but_for_spares }
 import ./plan { Plan }
 import ./rollout { Handover, Rollout, load_on, replaced_by, taken_from }
 import ./schedule { could_go, is_next, is_schedule }
@@ -35,8 +37,12 @@ spec fn agree_at(one: Rollout, other: Rollout, index: Int) -> Bool {
 
 // Two plans differ only in waves that start today or later.
 pub spec fn differ_only_from(a: Plan, b: Plan, today: Day) -> Bool {
+  a.batches == b.batches and differ_only_in_spares_or_from(a, b, today)
+}
+
+spec fn differ_only_in_spares_or_from(a: Plan, b: Plan, today: Day) -> Bool {
   a.settings == b.settings
-    and a.batches == b.batches
+    and are_same_but_for_spares(a.batches, b.batches)
     and a.special_days == b.special_days
     and (every wave in a.waves { wave.span.first >= today or b.waves.has(wave) })
     and (every wave in b.waves { wave.span.first >= today or a.waves.has(wave) })
@@ -57,4 +63,23 @@ pub proof fn later_waves_leave_the_past(a: Plan, b: Plan, today: Day) {
     past_is_kept(one, other, today)
     past_is_kept(other, one, today)
   }
+}
+
+// Changing the spares in hand leaves the future alone too. These rollouts are what `roll_out`
+// gives.
+pub proof fn spares_in_hand_change_nothing(one: Rollout, other: Rollout) {
+  spec a = one.plan
+  spec b = other.plan
+
+  require is_schedule(a, one.handovers), is_schedule(b, other.handovers)
+  require a.settings == b.settings, a.waves == b.waves, a.special_days == b.special_days
+  require are_same_but_for_spares(a.batches, b.batches)
+
+  claim one.handovers == other.handovers
+  claim every figure: Figure { total_amount(one, figure) == total_amount(other, figure) } by {
+    costs.spares_in_hand_cost_nothing(one, other, figure)
+  }
+
+  past_is_kept(one, other, a.settings.last_day + 1)
+  past_is_kept(other, one, a.settings.last_day + 1)
 }

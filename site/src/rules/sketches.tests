@@ -30,7 +30,15 @@ pub fn Calendar.day_at(self, step: Int) -> Day {
   first + step * length / steps
 }
 
-pub data BatchSketch { team: Team, count: Few, contract: Offset, support: Offset, usable: Percent, in_hand: Offset }
+pub data BatchSketch {
+  team: Team,
+  count: Few,
+  contract: Offset,
+  support: Offset,
+  usable: Percent,
+  in_hand: Offset,
+}
+
 pub data WaveSketch { team: Team, start: Offset, length: Few, size: Few }
 
 pub type EffectSketch = closure | limit(Few) | freeze(Team) | short_freeze(Team)

@@ -223,6 +223,22 @@ test "only the batches that it takes give up waiting, to be as safe as with no c
   expect next.waves_of("Finance").map(it => it.span.first) == [day("2027-06-01")]
 }
 
+test "spares in hand change no wave that's drawn or suggested, and none of its figures" (
+  rush: Rush,
+) {
+  stocked = rush.each_plan()
+  var bare = copy stocked
+  for batch in stocked.batches { bare.put_batch(Batch { ..batch, spares_in_hand: 0 }) }
+  expect bare.waves == stocked.waves
+
+  (one, other) = (
+    schedule.roll_out(suggested(stocked, rush.today())),
+    schedule.roll_out(suggested(bare, rush.today())),
+  )
+  expect one.plan.waves == other.plan.waves and one.handovers == other.handovers
+  expect costs.by_quarter(one) == costs.by_quarter(other)
+}
+
 test "asking twice midway changes nothing more" (rush: Rush) {
   once = suggested(rush.each_plan(), rush.today())
   expect suggested(once, rush.today()) == once

@@ -2,7 +2,7 @@
 part of past
 
 spec fn are_alike(one: Rollout, other: Rollout, today: Day) -> Bool {
-  differ_only_from(one.plan, other.plan, today)
+  differ_only_in_spares_or_from(one.plan, other.plan, today)
     and is_schedule(one.plan, one.handovers)
     and is_schedule(other.plan, other.handovers)
 }
