@@ -100,11 +100,13 @@ fn drafts(kept: Rollout, today: Day, hurried: [Int]) -> List<Draft> {
   all = runs(jobs(kept, help_desk, hurried), help_desk)
   for run in all {
     for (first, last, size) in run.waves(all, help_desk) {
+      // Without special days, a wave may only fall short where the calendar ends.
+      may_fall_short = last + 1 == help_desk.length() or not kept.plan.special_days.is_empty()
       found.push(Draft {
         department: run.department,
         span: help_desk.dates(first, last),
         size,
-        left_over: if last + 1 == run.end() { run.left_over } else { 0 },
+        left_over: if last + 1 == run.end() and may_fall_short { run.left_over } else { 0 },
       })
     }
   }

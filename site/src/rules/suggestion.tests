@@ -353,6 +353,46 @@ test "no phone is late or pays a fee if the desk has room for them all one by on
   }
 }
 
+// Cuts the calendar short just after its batches' last updates, so that they compete for its end.
+fn ending_on_a_sunday(plan: Plan) -> Plan {
+  latest = plan.batches.map(it => it.support_end).max() else return plan
+  last_day = latest + 7 - days.date_of(latest).weekday()
+  var cut = plan
+  for it in plan.waves.filter(it => it.span.last > last_day) { cut.remove_wave(it.id) }
+  cut.set_settings(fleet.Settings { ..plan.settings, last_day })
+  cut
+}
+
+test "with no special days, a new wave falls short only where the calendar ends" (rush: Rush) {
+  today = rush.today()
+  plan = suggested(each(rush.plan(), rush.midway.plan(), ending_on_a_sunday(rush.plan())), today)
+  for it in plan.waves.filter(it => it.span.first >= today) {
+    rest = days_in(plan.settings.calendar()).filter(on => on > it.span.last)
+    if rest.any(on => can_work(plan, it.department, on)) {
+      expect picked_by(plan, it).size == it.size
+    }
+  }
+}
+
+// The calendar ends on a Sunday. Sales waits for its last week, which leaves 40 of the Depot's out.
+test "a wave that's followed by another up to the calendar's end asks only for what it gets" {
+  batches = [
+    phones("Sales", 20, "2027-03-26", contract_end: "2027-03-22"),
+    phones("Depot", 100, "2027-03-27"),
+  ]
+  var plan = year_plan(batches, [])
+  plan.set_settings(fleet.Settings { ..plan.settings, last_day: day("2027-03-28") })
+  expect suggested(plan, day("2027-03-01")).waves == [
+    wave(1, "Sales", "2027-03-22", "2027-03-26", 20),
+    wave(2, "Depot", "2027-03-01", "2027-03-19", 60),
+  ]
+}
+
+test "a wave that has the calendar's last days to itself still asks for every phone" {
+  expect from_scratch([phones("Sales", 1000, "2027-03-31")])
+    == [wave(1, "Sales", "2027-03-01", "2027-12-31", 1000)]
+}
+
 test "a new wave falls short only where the calendar has no more room" (rush: Rush) {
   today = rush.today()
   plan = suggested(rush.each_plan(), today)
