@@ -1,12 +1,13 @@
 .panel { padding: 0; gap: 0; overflow: hidden }
 header { padding: 0.5rem 0.5rem 0.5rem 0.9rem; border-bottom: 1px solid var(--border) }
 .scroller { overflow-x: auto; isolation: isolate }
-.sheet { --heading-width: 10.5rem; position: relative; user-select: none; overflow: clip }
+.sheet { --heading-width: 10.5rem; --axis-height: 3.3rem; position: relative; user-select: none; overflow: clip }
 .month-line { border-right: 1px solid var(--grid-line) }
 .quarter-line:not(:last-child) { border-right: 1px solid var(--border) }
 .limits:not(:empty) { border-top: 1px solid var(--border) }
 
-.axis { position: relative; height: 3.3rem; text-align: center; white-space: nowrap }
+.axis { position: relative; height: var(--axis-height); text-align: center; white-space: nowrap }
+.below-axis { top: var(--axis-height) }
 /* In a quarter that is too narrow for its year, the year wraps out of sight. */
 .quarter { height: 1.4rem; padding: 0.25rem 0.2rem 0; overflow: hidden; white-space: normal; font-size: 0.78rem; font-weight: 650 }
 .month { padding-top: 1.4rem; overflow: hidden; font-size: 0.68rem; color: var(--muted-foreground) }

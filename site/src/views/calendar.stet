@@ -73,8 +73,8 @@ view Grid() {
     for quarter in figures.calendar.periods(3) key quarter.first {
       <During span={quarter} class="quarter-line"/>
     }
-    <marks.LimitBands/>
   </div>
+  <div class="layer below-axis"><marks.LimitBands/></div>
 }
 
 view Axis() {

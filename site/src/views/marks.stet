@@ -7,7 +7,7 @@ import ../state/saved
 import ./rows { During, Row }
 import ./words
 
-// These lie over every row.
+// These lie over every row beneath the names of the months.
 pub view LimitBands() {
   for (mark, span) in timeline.limit_marks(saved.current) key span.first {
     <During span={span} class="band mark-{mark.name}"/>

@@ -1,6 +1,6 @@
 import test_tabs { BrowserTab, css }
 import ../pages { open_with }
-import ../rules/fixtures { freeze, limit, small_plan, special_plan, with_entries }
+import ../rules/fixtures { cupboard_plan, freeze, limit, small_plan, special_plan, with_entries }
 
 with test_tabs
 
@@ -27,6 +27,20 @@ test "a closure cuts a changed limit's mark in two, and an entry off the calenda
   ]))
   expect tab.count(css(".band.mark-changed")) == 2 and tab.count(css(".band")) == 3
   expect tab.texts(css(".entry small")) == ["6 a day", "Closed"]
+}
+
+test "a limit is marked across the rows, but not through the names of months and quarters" {
+  entry = limit(each(2, 0), "2027-07-26", "2027-08-27", name: "Summer leave")
+  tab = open_with(with_entries(cupboard_plan(), [entry]))
+  tab.resize(each(1440, 390), 900)
+  band = tab.bounding_box(css(".band"))
+  names = tab.bounding_boxes(css(".axis .month, .axis .quarter"))
+  expect names.size == 16 and not names.any(it => it.overlaps(band))
+
+  (august, sheet) = (tab.bounding_box(css(".month", text: "Aug")), tab.bounding_box(css(".sheet")))
+  expect band.x < august.x + august.width / 2.0 < band.x + band.width
+  expect band.y <= tab.bounding_box(css(".lane")).y
+  expect (band.y + band.height - sheet.y - sheet.height).abs() < 0.5
 }
 
 test "on a phone, each entry's name is in sight and opens its form" {
