@@ -83,10 +83,11 @@ These are proved for every plan, in site/src/rules.
 | The total has each phone just once, whether or not it's replaced. | costs.stet |
 | The phones replaced, purchases, exit fees and days unsupported are those of each phone added up, for the total and for each batch, wave and quarter. Spending, risk and the excess over the budget follow from them. | costs.stet |
 | In those four figures, the batches add up to the total, and so do the quarters. So do the waves, but for the days unsupported of phones that no wave replaces. | costs.stet |
-| A spare comes from a real handover, whose returns join the pool only once. Its stay is just the days when its wiping time has passed and it still gets updates. | spares.stet |
-| On any day, the pool holds exactly the usable share of the wiped phones of each batch that still gets updates. | spares.stet |
-| The spares gained are just those that are wiped by the calendar's last day. With those that come after it, they add up to all the spares. | spares.stet |
-| On any day, the phones in use, being wiped, spare and recycled add up to the fleet, and each of those counts follows the handovers. | spares.stet |
+| A spare that wasn't in hand comes from a real handover, whose returns join the pool only once. Its stay is just the days when its wiping time has passed and it still gets updates. | spares.stet |
+| On any day, the pool holds exactly the spares in hand and the usable share of the wiped phones, of each batch that still gets updates. It's empty once no batch does. | spares.stet |
+| The spares gained are just those from handovers that are wiped by the calendar's last day. With those that come after it, they add up to all the spares that handovers give. | spares.stet |
+| On any day, the phones in use, being wiped, spare and recycled add up to the fleet and its spares in hand, and each of those counts follows the handovers. | spares.stet |
+| Two plans that differ only in their spares in hand have the same handovers, and the same total purchases, exit fees and days unsupported. | past.stet, costs.stet |
 | The list of handovers has a row for each, with its date, phones, fees, spares and their stay. | diary.stet |
 | Without special days, working days are Monday to Friday. Quarters are the calendar's, with no gap or overlap. The months left on a contract are the fewest that reach its end. | days.stet, special_days.stet |
 | A department's waves never overlap, or leave the calendar, and any wave that fits is accepted. Adding, editing or deleting a batch changes no other batch. | plan.stet |
@@ -104,13 +105,13 @@ These are proved for every plan, in site/src/rules.
 
 **Only tested.**
 
-- Which waves are suggested, including all the rules for sharing the desk and making way for a freeze, that ended contracts would be no safer, that a kept wave loses no phones, and that suggesting twice changes nothing more.
+- Which waves are suggested, including all the rules for sharing the desk and making way for a freeze, that ended contracts would be no safer, that a kept wave loses no phones, that spares in hand make no difference, and that suggesting twice changes nothing more.
 - That every move is priced if it fits and leaves the past alone.
 - A selected wave's picks and the reason given for its shortfall, the ribbons, the marks for special days, the desk's chart, and how many of the phones in use on a day still get updates.
 - Dragging, which dates an added or stretched wave gets, the list of what needs attention, files, undo and several tabs.
 - What the page shows. Page tests compare its figures and drawings with answers worked out by hand.
 
-Tests also compare the schedule, the bills and the pool with a plain version that follows each phone. They use generated plans, with and without special days, some in the middle of their rollout. Their calendars last two months or four years, start in any year from 2010 to 2090, and often cross a year's end or a February, with or without a leap day. They have up to eight batches, and four page tests have 120 or 500, one of them with 100 entries. The suggestion's late days and fees are compared with placing the phones one by one.
+Tests also compare the schedule, the bills and the pool with a plain version that follows each phone. They use generated plans, with and without special days and spares in hand, some in the middle of their rollout. Their calendars last two months or four years, start in any year from 2010 to 2090, and often cross a year's end or a February, with or without a leap day. They have up to eight batches, and five page tests have 120 or 500, one of them with 100 entries. The suggestion's late days and fees are compared with placing the phones one by one.
 
 ## What the brief left open
 

@@ -170,3 +170,24 @@ test "500 batches that just fit are all in time among 100 special days" {
   tab.click("Suggest waves")
   expect headline(tab)[..4] == ["5,000 of 5,000", "$1,500,000", "$0", "0"]
 }
+
+// The batches' updates end two days apart, from the 100th day of four years to the 1,098th.
+test "500 batches can each have the most spares in hand" {
+  set_time_limit(3m)
+  first_day = day("2027-01-01")
+  var plan = Plan(Settings { first_day, last_day: first_day + 1460 })
+  for id in 0..500 {
+    batch = phones("Team {id % 20}", 100_000, "2027-04-10")
+    plan.put_batch(Batch {
+      ..batch,
+      id,
+      support_end: batch.support_end + id * 2,
+      spares_in_hand: 100_000,
+    })
+  }
+
+  tab = open_with(plan)
+  expect tab.is_visible("Up to 50,000,000 in the pool at once")
+  expect tab.texts(css(".pool small")) == ["Empty on 363 days"]
+  expect tab.texts(css(".whereabouts .all b")) == ["100,000,000"]
+}
