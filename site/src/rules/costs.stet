@@ -125,10 +125,7 @@ pub fn lines(rollout: Rollout) -> List<Line> {
     }
   }
 
-  // Those come in the batches' order.
-  claim result[rollout.handovers.size..].map(line => line.batch)
-    == with_phones_waiting(rollout, rollout.plan.batches.size)
-  claim every line in result[rollout.handovers.size..] { line.count == rollout.waiting(line.batch) }
+  claim are_those_waiting(result[rollout.handovers.size..], rollout)
 
   var all = rollout.handovers.map(it => Line {
     batch: it.batch,
@@ -151,6 +148,13 @@ pub fn lines(rollout: Rollout) -> List<Line> {
   }
 
   all
+}
+
+// There's a line for each batch that has phones waiting, in the plan's order.
+spec fn are_those_waiting(rest: [Line], rollout: Rollout) -> Bool {
+  opaque
+  rest.map(line => line.batch) == with_phones_waiting(rollout, rollout.plan.batches.size)
+    and every line in rest { line.count == rollout.waiting(line.batch) }
 }
 
 spec fn with_phones_waiting(rollout: Rollout, end: Int) -> [Int] {
@@ -282,6 +286,7 @@ pub fn by_wave(rollout: Rollout) -> List<Bill> {
       }
   }
 
+  proof waves_and_waiting_add_up(lines(rollout), plan, plan.settings.calendar())
   grouped(rollout, lines(rollout), rollout.plan.waves.size, line => line.wave)
 }
 

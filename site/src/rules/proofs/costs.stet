@@ -1,4 +1,4 @@
-// Why the bills for the parts of a period add up to the bill for the whole.
+// Why the bills for the parts of a period, or of a fleet, add up to the bill for the whole.
 part of costs
 
 proof fn bills_add_up(all: [Line], plan: Plan, parts: [Span], bills: [Bill]) {
@@ -35,4 +35,18 @@ proof fn halves_add_up(all: [Line], plan: Plan, a: Span, b: Span, figure: Figure
   require a.last + 1 == b.first
   claim amount_of(all, plan, Span { first: a.first, last: b.last }, figure)
     == amount_of(all, plan, a, figure) + amount_of(all, plan, b, figure)
+}
+
+proof fn waves_and_waiting_add_up(all: [Line], plan: Plan, period: Span) {
+  require every line in all { (line.wave is none) == (line.day is none) }
+  decreases all.size
+
+  spec in_waves = all.filter(line => line.wave is not none)
+  spec waiting = all.filter(line => line.day is none)
+  claim every figure: Figure {
+    amount_of(all, plan, period, figure) - amount_of(in_waves, plan, period, figure)
+      == if figure == :unsupported_days { amount_of(waiting, plan, period, figure) } else { 0 }
+  }
+
+  if all.size > 0 { waves_and_waiting_add_up(all[..all.size - 1], plan, period) }
 }
