@@ -83,6 +83,8 @@ pub fn proposed(plan: Plan, department: Str, today: Day) -> Wave? {
   })
 
   options = places_for(plan, size, free)
+
+  // Whichever is chosen leaves the past alone. The proof is slow without this step.
   prove every it in options { it.first >= today }
   in_time = options.filter(it => batch.is_supported(it.last))
 
