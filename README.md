@@ -82,22 +82,23 @@ These are proved for every plan, in site/src/rules.
 | A wave never replaces more phones than it asks for. It replaces fewer only if its department ends up with none left, the desk is full on its last working day, or it has no working day. | schedule.stet |
 | The total has each phone just once, whether or not it's replaced. | costs.stet |
 | The phones replaced, purchases, exit fees and days unsupported are those of each phone added up, for the total and for each batch, wave and quarter. Spending, risk and the excess over the budget follow from them. | costs.stet |
-| In those four figures, the batches add up to the total, and so do the quarters. So do the waves, but for the days unsupported of phones that no wave replaces. | costs.stet |
-| A spare that wasn't in hand comes from a real handover, whose returns join the pool only once. Its stay is just the days when its wiping time has passed and it still gets updates. | spares.stet |
+| For phones replaced, purchases, exit fees and days unsupported, the batches add up to the total, and so do the quarters. The waves do too, apart from the days unsupported of phones that no wave replaces. | costs.stet |
+| Apart from those in hand, every spare is a phone that was handed in. It joins the pool once, after its wiping time, and stays until its last update. | spares.stet |
 | On any day, the pool holds exactly the spares in hand and the usable share of the wiped phones, of each batch that still gets updates. It's empty once no batch does. | spares.stet |
 | The spares gained are just those from handovers that are wiped by the calendar's last day. With those that come after it, they add up to all the spares that handovers give. | spares.stet |
 | On any day, the phones in use, being wiped, spare and recycled add up to the fleet and its spares in hand, and each of those counts follows the handovers. | spares.stet |
 | Two plans that differ only in their spares in hand have the same handovers, and the same total purchases, exit fees and days unsupported. | past.stet, costs.stet |
-| The list of handovers has a row for each, with its date, phones, fees, spares and their stay. | diary.stet |
+| The list of handovers has a row for each, with the right date, phones, fees and spares, and the days that those spares are in the pool. | diary.stet |
 | Without special days, working days are Monday to Friday. Quarters are the calendar's, with no gap or overlap. The months left on a contract are the fewest that reach its end. | days.stet, special_days.stet |
 | A department's waves never overlap, or leave the calendar, and any wave that fits is accepted. Adding, editing or deleting a batch changes no other batch. | plan.stet |
 | Editing a batch, another wave or the assumptions never changes or loses a wave whose department still has phones. | plan.stet |
-| Adding, editing or deleting an entry changes no wave, and loses no other entry. Editing or deleting a batch loses no desk limit, and no freeze whose department still has phones. Every freeze has such a department, and follows a rename. | plan.stet |
+| Adding, editing or deleting special days changes no wave's dates or size, and loses no other entry. | plan.stet |
+| Editing or deleting a batch loses no desk limit, and no freeze whose department still has phones. If a department's last batch moves to another, its freezes follow, unless that one has waves of its own. | plan.stet |
 | Suggest waves keeps every wave that has begun, with its dates and size, and adds none that starts before today. It adds, drops and changes no handover before today. | suggestion.stet, past.stet |
 | No move is priced or recommended for a wave that has begun, or that would start a wave before today. Making one adds, drops and changes no handover before today, even if the date has turned since it was priced. | timing.stet, past.stet |
-| A wave that's added by a button, or stretched to fit, adds, drops and changes no handover before today. | placing.stet, outcome.stet |
-| Given the handovers before and after a stretch, the phones that it's said to drop are the sum of what each wave of another department loses, and each wave that loses any is counted. For a change of special days, that goes for every department's waves. | outcome.stet |
-| A move's price is the difference that making it makes to the plan's fees and risk. The recommended move leaves no batch with fewer phones replaced. Of the priced moves that do that and leave the past alone, it saves the most. | timing.stet |
+| The + button, Add wave and Stretch to fit never add, drop or change a handover before today. | placing.stet, outcome.stet |
+| The message "That drops … phones" counts every wave that loses phones, and adds up what they lose. After Stretch to fit, it leaves out the stretched wave's own department. Picking the two plans to compare is only tested. | outcome.stet |
+| A move's price is the difference that making it makes to the plan's fees and risk. Of the priced moves that leave no batch with fewer phones replaced, the recommended one saves the most. It may add days unsupported, if it saves more in fees. | timing.stet |
 
 **Where the proofs stop.** They're about the answers that the rules give, and don't rule out a panic in place of an answer. They don't cover what the page passes to the rules, such as today's date or the last day of a quarter, or how it shows their answers.
 
@@ -107,8 +108,10 @@ These are proved for every plan, in site/src/rules.
 
 - Which waves are suggested, including all the rules for sharing the desk and making way for a freeze, that ended contracts would be no safer, that a kept wave loses no phones, that spares in hand make no difference, and that suggesting twice changes nothing more.
 - That every move is priced if it fits and leaves the past alone.
+- Which dates the + button, Add wave and Stretch to fit choose. Nothing proves that their wave gets all its phones, or that there's really no room when they say so.
+- Reading the pool's days empty or short, the most in it at once, and each quarter's spares from its proved daily counts.
 - A selected wave's picks and the reason given for its shortfall, the ribbons, the marks for special days, the desk's chart, and how many of the phones in use on a day still get updates.
-- Dragging, which dates an added or stretched wave gets, the list of what needs attention, files, undo and several tabs.
+- Dragging, the list of what needs attention, undo, several tabs, and files, including what a CSV file's batches and spares in hand are read as.
 - What the page shows. Page tests compare its figures and drawings with answers worked out by hand.
 
 Tests also compare the schedule, the bills and the pool with a plain version that follows each phone. They use generated plans, with and without special days and spares in hand, some in the middle of their rollout. Their calendars last two months or four years, start in any year from 2010 to 2090, and often cross a year's end or a February, with or without a leap day. They have up to eight batches, and five page tests have 120 or 500, one of them with 100 entries. The suggestion's late days and fees are compared with placing the phones one by one.
