@@ -45,3 +45,55 @@ One message is in a programmer's words. A CSV file with semicolons and a price o
 - **Files.** Sheets with short, long and blank rows, a repeated header, stray quotes, and names that look like formulas or numbers. Plans that were cut short, or had overlapping waves, backward dates, repeated ids or a freeze of no department. Each was read rightly, or refused.
 - **The page.** Numbers such as 1,200 and 12,50 in English, German and French, four time zones, Ctrl+Z in an open form, the batch's form on a phone, and the marks beneath the months' names. Dragging and several tabs were only read in the code and its tests.
 - **Size.** With 500 batches, 52,555 phones and 100 special days over four years, opening the plan, suggesting waves and pricing one's moves took about 10 seconds in all.
+
+## 8 January 2027, a second review, of commit f4bf8cd
+
+This one looked where the first didn't: dragging, several tabs, the fees of suggested waves, and a plan as time passes. Two more bugs were found, each seen in Chromium. Neither breaks a proved rule. The code hasn't changed since the first review, so its three bugs are still open.
+
+The cases have the same today, calendar, desk and contracts as above, unless they say otherwise. The window is 1,440 wide.
+
+### Bugs, worst first
+
+**1. Clicking or dragging a short wave takes hold of the next one instead.** The calendar is the one that a new plan gets, 1 March 2027 to 30 September 2028. Sales has two batches of 20, with last updates on 30 September and 29 October. Press its + button twice, which gives waves from 1 to 5 March and from 8 to 12 March. Then click the middle of the first with the mouse, or drag it 60 pixels to the right.
+
+- **Right answer:** the click selects Sales wave 1, and the drag moves it. README.md says "Drag a wave to move it".
+- **What it did:** the click selected Sales wave 2, and the Delete key then deleted wave 2. The drag left wave 1 where it was, and shrank wave 2 to the one day of 12 March. The plan went from 40 of 40 replaced to 24 of 40, with 5,392 phone-days unsupported.
+- With the same two waves in June, five of the first one's seven pixels belong to the second, and the other two stretch its start. So none moves it. Zooming in gets round it, and Undo mends the plan.
+
+**2. Suggest waves pays a small exit fee where waiting would make no phone late.** Depot has 90 phones, with a contract to 15 July and a last update on 16 July. Sales has 110, with a contract to 23 September, a last update on 10 August, and a freeze from 25 May to 29 June. Both fees are $20 a month. Press Suggest waves.
+
+- **Right answer:** no more than $8,040 in fees. README.md doesn't promise the cheapest plan, but it does say "A batch waits for its contract to end unless that would make a phone later", and that a batch may pause for another.
+- **What it did:** $8,080, with Depot's last 2 phones in a wave of their own on 2 July. Select that wave, and the page itself says "Go 2 weeks later and save $40". After that move, all 200 are still in time.
+
+### For the owner to decide
+
+These look deliberate, or README.md names them, but each could hurt.
+
+1. **Should Suggest waves keep the plan that's there, or warn, when its new one is less safe?** It can spoil its own earlier suggestion. Enter these batches, and press it on 1 March, for 0 phone-days unsupported and $2,760 in fees. Change nothing, and press it again on 25 March. That gives 403 phone-days and $3,000, and says "The waves are redrawn for security first". A later press was less safe on 5 of 3,216 random plans.
+
+   | Department | Phones | Contract ends | Last update | Fee a month |
+   |-|-|-|-|-|
+   | Sales | 10 | 4 June | 25 April | $30 |
+   | Sales | 90 | 18 March | 5 May | $10 |
+   | Sales | 80 | 7 August | 25 June | $10 |
+   | Depot | 100 | 30 March | 1 June | $30 |
+
+2. **Should deleting a batch that has been replaced come with a warning?** Sales has 20 phones with a last update on 30 June, and 20 with one on 30 September. A wave from 1 to 5 February replaced the first 20. Delete that batch to tidy up, and the February wave takes the other 20, which nobody has replaced. The page shows 20 of 20, and "Nothing. No phone goes without updates". Its message says only that the batch was deleted.
+3. **Should Suggest waves send the batch with the lower fee early?** Sales has 120 phones at $30 a month, with a contract to 31 July and a last update on 31 May. Depot has 120 at $30, with both on 31 July. Care has 160 at $10, with a contract to 30 June and a last update on 31 July. The suggestion costs $23,160 in fees. These waves are as safe, for $20,440: 104 of Care from 15 March to 19 April, Sales from 20 April to 31 May, the rest of Care from 1 to 18 June, and Depot from 21 June to 30 July. Pressing Suggest waves replaces them with the dearer plan.
+4. **Should Stretch to fit say when it empties a wave of its own department?** Sales has 40 phones with a last update on 30 July and 20 with one on 30 December. Its waves are 40 from 7 to 11 June, and 20 from 5 to 9 July. Depot has 40 with a last update on 30 September, and a wave of 40 from 5 to 16 July. Stretch Sales wave 1, and Sales wave 2 goes from 20 of 20 to 0 of 20, with no message. The plan as a whole does gain 20.
+5. **Should a department's capitals be correctable?** "hr" has two batches. Change each to "HR" and save, and both stay "hr", with no message.
+6. **Should a touch screen say "Drag here to draw a wave"?** A finger never draws one, even at 1,280 wide, where the calendar doesn't scroll sideways. It does move one.
+
+Two smaller things:
+
+- A wave of 100 from 7 to 11 June, in a department of 30, says "The help desk has no room for 80 phones", though only 10 are left.
+- If selecting a wave gives the window a scroll bar, the calendar narrows during the drag. A drag of four weeks moved a wave by four weeks and two days.
+
+### What else was tried, with no fault found
+
+- **Fees.** On 10,696 random plans in which a separate model showed that every phone could go in time and free of fees, Suggest waves replaced them all in time and paid none. Two thirds had desk limits or freezes. On 2,650 others with no special days, where all could be in time, it left none late.
+- **Dragging.** Drawing both ways, jumping a wave, stretching into a neighbor, letting go outside the calendar, Escape, the right button in mid-drag, and dragging while zoomed and scrolled. Ctrl+Z worked after drawing or deleting a wave.
+- **Two real tabs,** with a save in one during a drag or a half-typed wave in the other. Neither took back what the other had saved. Full storage and a saved plan that was cut short each gave a notice.
+- **Forms and lists.** Bad budgets and limits, dates that were half typed or don't exist, a new department whose name is inside another's, searching the lists, and a filter on a department that's then renamed. The page in Persian, Thai and Arabic browsers.
+- **Files.** A plan with a byte order mark, and sheets with a repeated column, no-break spaces, line breaks in names or another encoding. The list of handovers is refused as a sheet of batches.
+- **Size.** Over four years: 500 batches with a begun wave and 100 special days, 445,281 phones in 44 batches, and 2,000 batches of one phone. Suggest waves took under 3 seconds, and nothing took over 7.
