@@ -166,3 +166,56 @@ test "sizes keep clear of each other and of other waves, however long and near t
     expect not sizes.any(it => it.x < bar.x < it.x + it.width)
   }
 }
+
+// This is the calendar that a new plan gets, on which a week's wave is under eight pixels wide.
+fn two_batches(drawn: [Wave]) -> BrowserTab {
+  var plan = year_plan([phones("Sales", 20, "2027-09-30"), phones("Sales", 20, "2027-10-29")], [])
+  plan.set_settings(Settings {
+    ..plan.settings,
+    first_day: day("2027-03-01"),
+    last_day: day("2028-09-30"),
+  })
+
+  for it in drawn { plan.put_wave(it) }
+  tab = open_with(plan)
+  tab.resize(1440, 900)
+  tab
+}
+
+fn press_middle_of(tab: BrowserTab, name: Str) {
+  bar = tab.bounding_box(name)
+  tab.point_at(sales(), bar.x + bar.width / 2.0 - tab.bounding_box(sales()).x, 18.0)
+  tab.pointer_down()
+}
+
+fn selected(tab: BrowserTab) -> List<Text> { tab.texts(css(".inspector h2")) }
+
+const march = [
+  wave(1, "Sales", "2027-03-01", "2027-03-05", 20),
+  wave(2, "Sales", "2027-03-08", "2027-03-12", 20),
+]
+
+test "a click on a short wave takes that one, though another follows straight on" {
+  set_time_limit(2m)
+  earlier = wave(1, "Sales", "2027-06-07", "2027-06-11", 20)
+  later = wave(2, "Sales", "2027-06-14", "2027-06-18", 20)
+  tab = two_batches(each(march, [earlier, later], [later, earlier]))
+  for name in ["Sales wave 1", "Sales wave 2", "Sales wave 1"] {
+    press_middle_of(tab, name)
+    tab.pointer_up()
+    expect selected(tab) == [name]
+  }
+
+  tab.press("delete")
+  expect stored_plan(tab).waves.map(it => it.id) == [2]
+}
+
+// The calendar has 580 days, and 7 April is 37 days in.
+test "a short wave is moved by its middle, and the next one stays as it was" {
+  tab = two_batches(march)
+  press_middle_of(tab, "Sales wave 1")
+  tab.point_at(sales(), 37.5 * tab.bounding_box(sales()).width / 580.0, 18.0)
+  tab.pointer_up()
+  expect stored_waves(tab) == ["2027-04-05 2027-04-09 20", "2027-03-08 2027-03-12 20"]
+  expect headline(tab)[0] == "40 of 40"
+}
