@@ -1,4 +1,4 @@
-import test_tabs { BrowserTab, css, open_tab }
+import test_tabs { BoundingBox, BrowserTab, css, open_tab }
 import ../pages { headline, open_with, stored_plan, stored_waves }
 import ../rules/fixtures { day, phones, small_fleet, small_plan, wave, year_plan }
 import ../rules/fleet { Settings, Wave }
@@ -218,4 +218,98 @@ test "a short wave is moved by its middle, and the next one stays as it was" {
   tab.pointer_up()
   expect stored_waves(tab) == ["2027-04-05 2027-04-09 20", "2027-03-08 2027-03-12 20"]
   expect headline(tab)[0] == "40 of 40"
+}
+
+// Waves of one day and more, whose bars overlap, touch or nearly do. Either end is drawn first.
+fn crowded_row() -> BrowserTab {
+  var drawn = List<Wave>(), first = day("2027-06-07")
+  for (length, gap) in [(1, 1), (1, 4), (5, 2), (5, 0), (2, 7), (1, 1), (12, 3), (5, 9), (3, 0)] {
+    span = days.Span { first, last: first + length - 1 }
+    drawn.push(Wave { id: drawn.size, department: "Sales", span, size: 2 })
+    first += length + gap
+  }
+
+  tab = two_batches(each(drawn, drawn.reversed()))
+
+  // A scroll bar would narrow the calendar once a wave is selected.
+  tab.resize(1440, 1800)
+  tab
+}
+
+// The bars in the order that they're painted, measured from the start of their track.
+fn bars(tab: BrowserTab) -> List<BoundingBox> {
+  left = tab.bounding_box(sales()).x
+  tab.bounding_boxes(css(".wave button")).map(it => BoundingBox { ..it, x: it.x - left })
+}
+
+fn distance(bar: BoundingBox, x: F64) -> F64 { max(0.0, max(bar.x - x, x - bar.x - bar.width)) }
+
+// The wave that was pressed last has the focus, which raises it. So this goes along both ways.
+test "a press on any pixel takes the wave that shows there, or else the nearest one beside it" {
+  set_time_limit(3m)
+  tab = crowded_row()
+  (plan, boxes) = (stored_plan(tab), bars(tab))
+  start = (boxes.map(it => it.x).min() else panic("no bars")).floor() - 5.0
+  pixels = List.filled_by(105, it => start + F64(it))
+  var painted = List.filled_by(boxes.size, it => it)
+  for x in each(pixels, pixels.reversed()) {
+    // A pixel that an edge or a gap's middle runs through may go either way.
+    fair = [x - 0.1, x + 0.5, x + 1.1].map(at => {
+      nearest = painted.reversed().min_by(it => distance(boxes[it], at)) else panic("no bars")
+      if distance(boxes[nearest], at) < 7.0 { some(nearest) } else { none }
+    })
+
+    tab.point_at(sales(), x, 18.0)
+    tab.pointer_down()
+    tab.pointer_up()
+    names = selected(tab)
+    taken = plan.waves.find_where(it => names == [plan.wave_name(it)])
+    expect fair.has(taken)
+    painted = List.filled_by(boxes.size, it => it).sorted_by(it => it == taken)
+  }
+
+  expect stored_plan(tab) == plan
+}
+
+test "a drag from the middle of what shows of any wave moves it, and changes no other" {
+  set_time_limit(3m)
+  tab = crowded_row()
+  (plan, boxes) = (stored_plan(tab), bars(tab))
+  for index, held in plan.waves {
+    showing = List
+      .filled_by(400, it => boxes[index].x + F64(it) / 10.0)
+      .filter(x => boxes.find_last_where(it => distance(it, x) == 0.0) == index)
+    tab.point_at(sales(), showing[showing.size / 2].floor(), 18.0)
+    tab.pointer_down()
+    tab.point_at(sales(), 600.0, 18.0)
+    tab.pointer_up()
+    moved = stored_plan(tab).waves
+    expect moved.filter(it => it.id != held.id) == plan.waves.filter(it => it.id != held.id)
+    expect moved[index].span.first > day("2028-01-01") and moved[index].size == held.size
+    expect moved[index].span.workdays() == max(held.span.workdays(), 1)
+    tab.click("Undo")
+  }
+}
+
+// Six pixels lie between the bars. Each end is dragged across its own wave, down to one day.
+test "a short wave's ends are stretched from beside it, even with another wave near" {
+  set_time_limit(2m)
+  tab = two_batches([
+    wave(1, "Sales", "2027-06-07", "2027-06-11", 20),
+    wave(2, "Sales", "2027-06-16", "2027-06-20", 20),
+  ])
+  var expected = stored_waves(tab)
+  (index, is_start, day_left) = each(
+    (0, true, "2027-06-11"),
+    (0, false, "2027-06-07"),
+    (1, true, "2027-06-18"),
+    (1, false, "2027-06-16"),
+  )
+  expected[index] = "{day_left} {day_left} 20"
+  bar = bars(tab)[index]
+  tab.point_at(sales(), if is_start { bar.x - 2.0 } else { bar.x + bar.width + 1.0 }, 18.0)
+  tab.pointer_down()
+  tab.point_at(sales(), if is_start { 600.0 } else { 20.0 }, 18.0)
+  tab.pointer_up()
+  expect stored_waves(tab) == expected
 }
