@@ -4,7 +4,7 @@
 
 /* In these two, 1em is the width of the wave's size, so that a query can ask whether it fits. */
 .wave, .room { container-type: inline-size; font-size: calc(var(--characters) * 1ch) }
-.wave { margin-block: 6px }
+.wave { --narrowest: 8px; margin-block: 6px }
 .wave:focus-within, .wave:has(.readout) { z-index: 2 }
 button {
   position: absolute;
@@ -13,7 +13,7 @@ button {
   align-items: center;
   justify-content: center;
   width: 100%;
-  min-width: 8px;
+  min-width: var(--narrowest);
   min-height: 0;
   padding: 0;
   border-radius: 6px;
@@ -30,19 +30,33 @@ button[aria-pressed="true"] { box-shadow: 0 0 0 2px var(--card), 0 0 0 4px var(-
 .room { z-index: 1; display: flex; justify-content: center; width: 100%; pointer-events: none }
 .count { font-size: 0.75rem; font-variant-numeric: tabular-nums; white-space: nowrap }
 
-/* A grip lies mostly outside its wave, so that even a narrow wave has a middle to hold. */
-.grip { position: absolute; inset-block: -4px; width: calc(7px + min(20%, 8px)); cursor: ew-resize }
-.from { left: -7px }
-.to { right: -7px }
+/* A grip leaves the middle of its own bar free to hold, and has at most half of the gap to the next
+   bar, so it never covers one. --since-start and --since-end are the distances back to the previous
+   wave's ends, and --reach is on to the next one's start, all in lengths of this wave. */
+.grip {
+  --inside: min(20%, (100% - var(--narrowest)) / 2, 8px);
+  --outside: clamp(0px, var(--gap-to-bar) / 2, 7px);
+  position: absolute;
+  inset-block: -4px;
+  width: calc(var(--inside) + var(--outside));
+  cursor: ew-resize;
+}
+.from {
+  --gap-to-bar: min(var(--since-end, 99) * 100cqw, var(--since-start, 99) * 100cqw - var(--narrowest));
+  right: calc(100% - var(--inside));
+}
+.to {
+  --gap-to-bar: calc(var(--reach) * 100cqw - 100%);
+  left: calc(100% - var(--inside));
+}
 .grip::after { content: ""; position: absolute; inset-block: 11px; width: 2px; border-radius: 1px; background: #ffffff70; pointer-events: none }
-.from::after { left: 10px }
-.to::after { right: 10px }
+.from::after { right: 3px }
+.to::after { left: 3px }
 
 @container (width < 42px) {
   .grip::after { display: none }
 }
 
-/* --reach is the distance to the next wave's start, in lengths of this one. */
 @container (width < calc(1em + 8px)) {
   .room {
     position: absolute;

@@ -1,5 +1,5 @@
 // The strip in which a department's waves are drawn, moved and stretched.
-import ../rules/days { Day }
+import ../rules/days { Day, Span }
 import ../rules/fleet { Wave }
 import ../rules/placing { Grip }
 import ../state/figures
@@ -32,6 +32,7 @@ pub view Track(department: Str) {
       <Bar
         wave={wave}
         replaced={figures.wave_bills[index].replaced}
+        previous={own.last_where(it => it.span.last < wave.span.first)?.span}
         free_until={next?.span.first else figures.calendar.last + 1}
         on.press={@pressed = :wave(wave, value)}
       />
@@ -39,8 +40,9 @@ pub view Track(department: Str) {
   </div>
 }
 
-// A narrow wave has its size beside it, if that fits before the day `free_until`.
-view Bar(wave: Wave, replaced: Int, free_until: Day, on.press: Grip) {
+// A narrow wave has its size beside it, if that fits before the day `free_until`. Its grips keep
+// clear of the wave that starts then, and of the `previous` one.
+view Bar(wave: Wave, replaced: Int, previous: Span?, free_until: Day, on.press: Grip) {
   fn press_key(event: KeyEvent) {
     if gesture.is_active or event.alt or event.ctrl or event.meta { return }
     grip = if event.shift { Grip.end } else { Grip.whole }
@@ -55,13 +57,16 @@ view Bar(wave: Wave, replaced: Int, free_until: Day, on.press: Grip) {
   }
 
   label = if replaced < wave.size { "{replaced}/{wave.size}" } else { "{replaced}" }
+  length = F64(wave.span.length())
 
   <During
     span={wave.span}
     class="wave"
     class.short={replaced < wave.size}
     style.--characters={label.size}
-    style.--reach={F64(free_until - wave.span.first) / F64(wave.span.length())}
+    style.--reach={F64(free_until - wave.span.first) / length}
+    style.--since-start={previous.map(it => F64(wave.span.first - it.first) / length)}
+    style.--since-end={previous.map(it => F64(wave.span.first - it.last - 1) / length)}
   >
     <button
       class="plain"

@@ -313,3 +313,11 @@ test "a short wave's ends are stretched from beside it, even with another wave n
   tab.pointer_up()
   expect stored_waves(tab) == expected
 }
+
+test "a finger moves a short wave by its middle, and not the next one" {
+  tab = two_batches(march)
+  tab.finger_down(sales(), 4.0, 18.0)
+  tab.finger_move(sales(), 37.5 * tab.bounding_box(sales()).width / 580.0, 18.0)
+  tab.finger_up()
+  expect stored_waves(tab) == ["2027-04-05 2027-04-09 20", "2027-03-08 2027-03-12 20"]
+}
