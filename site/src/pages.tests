@@ -35,3 +35,16 @@ pub fn daily_handovers(tab: BrowserTab) -> List<(Text, Int, Text)> {
 pub fn cells(tab: BrowserTab, row: Int) -> Text {
   tab.texts(css("tbody tr:nth-child({row}) > *")).filter(it => not it.is_empty()).join(" | ")
 }
+
+pub fn choose(tab: BrowserTab, item: Str) {
+  tab.click("File")
+  tab.click(item)
+}
+
+pub fn drop(tab: BrowserTab, name: Str, contents: Str) {
+  choose(tab, "Open a plan or batches…")
+  tab.add_file(name, "text/plain", contents.bytes)
+  tab.drop_files(css(".drop-zone"), [name])
+}
+
+pub fn warnings(tab: BrowserTab) -> List<Text> { tab.texts(css(".toast[data-kind=warning]")) }

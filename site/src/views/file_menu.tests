@@ -1,6 +1,6 @@
 import json
-import test_tabs { BrowserTab, css, open_tab }
-import ../pages { headline, open_with, stored_plan }
+import test_tabs { css, open_tab }
+import ../pages { choose, drop, headline, open_with, stored_plan }
 import ../rules/fixtures { cupboard_plan, day, small_plan, special_plan }
 
 with test_tabs
@@ -9,17 +9,6 @@ const sheet = """
   model;department;phones;contract_end;last_update;monthly_fee;new_price;usable_percent
   Fir;Sales;12;2027-01-01;2028-01-01;9;100;50
   """
-
-fn choose(tab: BrowserTab, item: Str) {
-  tab.click("File")
-  tab.click(item)
-}
-
-fn drop(tab: BrowserTab, name: Str, contents: Str) {
-  choose(tab, "Open a plan or batches…")
-  tab.add_file(name, "text/plain", contents.bytes)
-  tab.drop_files(css(".drop-zone"), [name])
-}
 
 test "a plan that's downloaded opens as it was" {
   set_time_limit(2m)
