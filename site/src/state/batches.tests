@@ -1,7 +1,11 @@
+import json
+import random
 import test_tabs { BrowserTab }
 import ../pages { choose, drop, headline, open_with, stored_plan, warnings }
-import ../rules/fixtures { phones, wave, year_plan }
+import ../rules/fixtures { day, phones, wave, year_plan }
+import ../rules/plan { Plan }
 import ../rules/sheets
+import ../rules/sketches { history }
 import ../rules/days
 
 with test_tabs
@@ -99,4 +103,69 @@ test "a change that counts no more phones as replaced has no warning" {
   }
 
   expect warnings(tab).is_empty() and (step == :own_sheet or not tab.is_disabled("Undo"))
+}
+
+const teams: List<Text> = ["Sales", "Depot"]
+const updates: List<Text> = ["2027-03-31", "2027-06-30", "2027-09-30"]
+
+fn draw_batch(edit rng: random.Rng, model: fleet.Name) -> Batch {
+  Batch { ..phones(teams[rng.below(2)], 1 + rng.below(24), updates[rng.below(3)]), model }
+}
+
+// One wave is over and two are under way. They want more than the desk has, so a change to one
+// department's batches can alter another's past.
+fn draw_plan(edit rng: random.Rng) -> Plan {
+  batches = [Batch { ..elms, count: 9 }, Batch { ..firs, department: "Depot" }]
+  year_plan(batches[..] + [draw_batch(edit rng, "Ash"), draw_batch(edit rng, "Oak")], [
+    wave(1, "Sales", "2027-02-01", "2027-02-05", 1 + rng.below(12)),
+    wave(2, "Sales", "2027-02-22", "2027-03-05", 20 + rng.below(20)),
+    wave(3, "Depot", "2027-02-22", "2027-03-02", 20 + rng.below(20)),
+  ])
+}
+
+type Edit = add | delete | count | last_update | department | sheet
+
+// The batch of each phone that was replaced before today, by what identifies it in such an edit.
+fn replaced_so_far(plan: Plan, kind: Edit) -> List<Text> {
+  history(plan, day("2027-03-01")).map(((_, _, index)) => {
+    it = plan.batches[index]
+    if kind != :sheet { return "{it.id}" }
+    "{it.model} {it.department.lower_ascii()} {it.support_end}"
+  })
+}
+
+test "every kind of change to the batches warns of just the phones that it newly counts" {
+  set_time_limit(3m)
+  kind = each(Edit.all)
+  var rng = random.new(u64(Int(kind))), warned = 0
+  tab = elms_and_firs()
+  for _ in 0..6 {
+    before = draw_plan(edit rng)
+    tab.store(:local, "plan", json.encode(before))
+    tab.reload()
+    (chosen, other) = (before.batches[rng.below(4)], draw_batch(edit rng, "Yew"))
+    match kind {
+      :add => add(tab, other)
+      :delete => delete(tab, chosen.model)
+      :count => change(tab, chosen.model, "Number of phones", "{other.count}")
+      :last_update => change(tab, chosen.model, "Last security update", "2027-01-31")
+      :department => change(tab, chosen.model, "Department", other.department)
+      :sheet => {
+        // One batch is split in two, another may be dropped, and the rows change places.
+        var rows = before.batches[rng.below(2)..] + [Batch { ..chosen, count: other.count }]
+        rng.shuffle(edit rows)
+        drop(tab, "fleet.csv", sheets.batches_csv(year_plan(rows, [])).replace("Sales", "SALES"))
+      }
+    }
+
+    var unmatched = replaced_so_far(stored_plan(tab), kind)
+    for phone in replaced_so_far(before, kind) {
+      unmatched.remove(unmatched.find(phone) else continue)
+    }
+
+    expect warnings(tab).filter(it => it.starts_with("That counts")) == warning_of(unmatched.size)
+    if not unmatched.is_empty() { warned += 1 }
+  }
+
+  expect warned > 0
 }
