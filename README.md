@@ -67,6 +67,7 @@ A wave has begun if its first day is before today. Today follows the device's cl
 - Other departments' waves run beside a kept wave, and share the room that it leaves at the desk. A batch waits for room to go in one wave while there's time, unless that adds fees. Otherwise it gets a wave for each stretch of room, since a wave has one pace.
 - **No priced move changes a handover before today.** A wave that has begun has none, and a move that would start a wave before today has no button or bar. One that starts it today is priced. If the date turns while the page is open, a move that has become too early is refused.
 - **Edits by hand may change past handovers,** since those are worked out afresh. So to correct the plan, you can still drag, stretch, edit or delete a wave that has begun, and change a batch, the special days or the desk's limit.
+- **A change to the batches warns** if it leaves any batch with more phones replaced before today than it had. That's adding, editing or deleting one, or opening a CSV file. The page adds up the batches' gains, and no loss offsets them. For a CSV file, batches with the same model, department and last update count as one. Undo, Redo and opening a whole plan don't warn.
 - **The + button, Add wave and Stretch to fit** use only today and later days. So a wave that's added may fall short, and one that has begun has no Stretch to fit. Stretching it by hand spreads all its phones afresh, over its past days too.
 
 ## The rules that it keeps

@@ -47,4 +47,7 @@ pub fn drop(tab: BrowserTab, name: Str, contents: Str) {
   tab.drop_files(css(".drop-zone"), [name])
 }
 
-pub fn warnings(tab: BrowserTab) -> List<Text> { tab.texts(css(".toast[data-kind=warning]")) }
+// The warnings that are showing, without their buttons.
+pub fn warnings(tab: BrowserTab) -> List<Text> {
+  tab.texts(css(".toast[data-kind=warning]")).map(it => it.replace(" ×", ""))
+}

@@ -5,6 +5,7 @@ import widgets/toasts
 import ../rules/example
 import ../rules/plan { Plan }
 import ../rules/sheets { Unreadable }
+import ./batches
 import ./figures
 import ./saved
 import ./waves
@@ -22,19 +23,25 @@ pub action open(file: File) {
 
   name = Files.name(file)
   contents = await Files.read_text(file)
-  next = read_plan(contents) catch error {
+  open_contents(name, contents) catch error {
     @problem = "{name} wasn't opened: {error.reason}"
     return
   }
 
-  replace_plan(next, "Opened {name}.")
   set_choosing(false)
 }
 
-fn read_plan(contents: Text?) -> Plan {
+fn open_contents(name: Str, contents: Text?) {
   text = contents else fail Unreadable { reason: "it isn't UTF-8 text" }
-  if not text.trim().starts_with("\{") { return sheets.with_batches_from(saved.current, text) }
-  json.decode<Plan>(text) catch error { fail Unreadable { reason: "{error}" } }
+  if text.trim().starts_with("\{") {
+    next = json.decode<Plan>(text) catch error { fail Unreadable { reason: "{error}" } }
+    return replace_plan(next, "Opened {name}.")
+  }
+
+  saved.catch_up()
+  before = copy saved.current
+  replace_plan(sheets.with_batches_from(before, text), "Opened {name}.")
+  batches.warn_of_recount(before, :by_description)
 }
 
 pub fn start_empty() {
