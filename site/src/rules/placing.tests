@@ -1,7 +1,7 @@
 import ./fixtures {
   day, freeze, limit, phones, small_fleet, small_plan, span, wave, with_entries, year_plan,
 }
-import ./sketches { Midway, Offset, Sketch, can_work, follow_each_phone }
+import ./sketches { Midway, Offset, Phone, Rush, Sketch, can_work, follow_each_phone }
 import ./special_days
 
 test "a wave that's moved keeps its working days, and stops at the calendar's edge" {
@@ -101,5 +101,60 @@ test "a wave is proposed if its department has a working day free from today on"
 
     expect proposed(plan, department, today).map(it => it.span.first >= today)
       == if has_room { some(true) } else { none }
+  }
+}
+
+// What an added wave does, by the plain version. `displaced` has the batch of each of the other
+// departments' phones that then goes on another day, or never.
+data Trial { replaced: Int, is_late: Bool, displaced: List<Batch> }
+
+fn trial(plan: Plan, before: [Phone], added: Wave) -> Trial {
+  after = follow_each_phone(with_draft(plan, added))
+  own = after.filter(it => it.wave == plan.waves.size)
+  var displaced = List<Batch>()
+  for index, phone in before {
+    batch = plan.batches[phone.batch]
+    if batch.department != added.department and after[index] != phone { displaced.push(batch) }
+  }
+
+  is_late = own.any(it => it.replaced_on is some(on) and on > plan.batches[it.batch].support_end)
+  Trial { replaced: own.size, is_late, displaced }
+}
+
+// Its rivals are all the waves in the next three weeks. The department has no wave still to come,
+// so they all get the same phones.
+test "a proposed wave gets all its phones if it can, and takes room only if it has to" (
+  rush: Rush,
+) {
+  set_time_limit(2m)
+  (drawn, today) = (rush.each_plan(), rush.today())
+  for department in drawn.departments() {
+    var plan = copy drawn
+    for it in drawn.waves_of(department) {
+      if it.span.last >= today { plan.remove_wave(it.id) }
+    }
+
+    before = follow_each_phone(plan)
+    next = before.first_where(
+      it => it.wave is none and plan.batches[it.batch].department == department
+    ) else continue
+    found = proposed(plan, department, today) else continue
+    actual = trial(plan, before, found)
+    if actual.replaced == found.size {
+      expect actual.displaced.all(it => it.urgency() > plan.batches[next.batch].urgency())
+      if actual.displaced.is_empty() and not actual.is_late { continue }
+    }
+
+    for first in today..today + 21 {
+      for last in first..today + 21 {
+        if not can_work(plan, department, first) or not can_work(plan, department, last) {
+          continue
+        }
+
+        rival = trial(plan, before, Wave { ..found, span: Span { first, last } })
+        if rival.replaced < found.size or not rival.displaced.is_empty() { continue }
+        expect actual.replaced == found.size and rival.is_late
+      }
+    }
   }
 }

@@ -1,6 +1,10 @@
+import json
+import random
 import test_tabs { BrowserTab }
-import ../pages { headline, open_with, stored_waves, warnings }
-import ../rules/fixtures { phones, wave, year_plan }
+import ../pages { headline, open_with, stored_plan, stored_waves, warnings }
+import ../rules/fixtures { day, phones, wave, year_plan }
+import ../rules/plan { Plan }
+import ../rules/sketches { follow_each_phone, history }
 
 with test_tabs
 
@@ -27,4 +31,50 @@ test "an added wave that would be late takes room from less urgent phones, and s
   expect stored_waves(tab)[1] == "2027-03-01 2027-03-05 20"
   expect headline(tab)[..4] == ["40 of 60", "$12,000", "$0", "3,680"]
   expect warnings(tab) == ["That drops 20 phones from Depot wave 1. Check it, or Undo."]
+}
+
+// Sales loses its updates in the next three weeks, for which two others have most of the desk.
+fn draw_busy_march(edit rng: random.Rng) -> Plan {
+  sales = phones("Sales", 9 + rng.below(30), "2027-03-{10 + rng.below(10)}")
+  year_plan(
+    [
+      phones("Depot", 60, "2027-06-30"),
+      phones("Legal", 60, "2027-09-30"),
+      fleet.Batch { ..sales, model: "Fir" },
+    ],
+    [
+      wave(1, "Depot", "2027-02-22", "2027-03-{10 + rng.below(10)}", 10 + rng.below(40)),
+      wave(2, "Legal", "2027-03-01", "2027-03-{10 + rng.below(10)}", 5 + rng.below(30)),
+    ],
+  )
+}
+
+test "whichever button places a wave, it leaves the past alone and says what the others lose" {
+  set_time_limit(3m)
+  button = each("Add a wave for Sales", "Add wave for Fir", "Stretch to fit")
+  var rng = random.new(u64(button.size)), warned = 0
+  tab = open_with(year_plan([], []))
+  for _ in 0..8 {
+    var before = draw_busy_march(edit rng)
+    if button == "Stretch to fit" {
+      before.put_wave(wave(3, "Sales", "2027-03-04", "2027-03-05", before.batches[2].count))
+    }
+
+    tab.store(:local, "plan", json.encode(before))
+    tab.reload()
+    if button == "Stretch to fit" { tab.press_in("Sales wave 1", "enter") }
+    tab.click(button)
+
+    after = stored_plan(tab)
+    expect after != before
+      and history(after, day("2027-03-01")) == history(before, day("2027-03-01"))
+    (had, has) = (follow_each_phone(before), follow_each_phone(after))
+    lost =
+      [0, 1].sum(it => max(had.count(one => one.wave == it) - has.count(one => one.wave == it), 0))
+    expect warnings(tab).map(it => it.words().list()[2].to_int())
+      == [some(lost)].filter(it => it != 0)
+    if lost > 0 { warned += 1 }
+  }
+
+  expect warned > 0
 }
