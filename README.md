@@ -19,6 +19,7 @@ The page opens on a made-up fleet. For your own, choose **File**, then **Start a
 
 - **Each batch is a ribbon:** amber under contract, green when it's free to replace, and red without updates. It thins as its phones go, so any solid red is time spent unsupported.
 - **Drag beside a department's name** to draw a wave, or press its + button. Drag a wave to move it, or an end to stretch it. A press takes the bar that shows on top, and a short wave is stretched from beside it, where no other bar is. The arrow keys move it by a week, and stretch it with Shift. Escape drops a drag. A wave's size is left off the calendar if there's no room for it.
+- **The + button and Add wave** give a department's next batch a wave in the room that other waves leave at the desk, once its contract has ended or as it has to go. That may mean a slower wave, or exit fees. Only if the wave would then be late or short does it take room from less urgent phones. The page says what other departments' waves lose, as it does after Stretch to fit. A wave that fits nowhere gets the free stretch with the most room, and falls short.
 - **Select a wave** to set its size, and to see the phones that it picks and the price of moving it by up to half a year. Point at a week for its price, or Tab to the chart and use the arrow keys. A striped wave has fallen short. If the help desk is why, try **Stretch to fit**.
 - **Stretch to fit** lets urgent phones go first, so it may crowd out another department's wave. The page then says how many phones that drops, and from which wave or how many. One wave's gain doesn't offset another's loss.
 - **Suggest waves** redraws the waves that haven't begun, for security first and exit fees second. It plans around special days, and uses raised limits. It gives no wave to a batch that has updates to the calendar's end, even if you had drawn one. It ignores the budget and the spares, and isn't always the cheapest plan, or the safest once a wave has begun or there's a freeze.
@@ -98,7 +99,7 @@ These are proved for every plan, in site/src/rules.
 | Suggest waves keeps every wave that has begun, with its dates and size, and adds none that starts before today. It adds, drops and changes no handover before today. | suggestion.stet, past.stet |
 | No move is priced or recommended for a wave that has begun, or that would start a wave before today. Making one adds, drops and changes no handover before today, even if the date has turned since it was priced. | timing.stet, past.stet |
 | The + button, Add wave and Stretch to fit never add, drop or change a handover before today. | placing.stet, outcome.stet |
-| The message "That drops … phones" counts every wave that loses phones, and adds up what they lose. After Stretch to fit, it leaves out the stretched wave's own department. Picking the two plans to compare is only tested. | outcome.stet |
+| The message "That drops … phones" counts every wave that loses phones, and adds up what they lose. After the + button, Add wave or Stretch to fit, it leaves out that wave's own department. Picking the two plans to compare is only tested. | outcome.stet |
 | A move's price is the difference that making it makes to the plan's fees and risk. Of the priced moves that leave no batch with fewer phones replaced, the recommended one saves the most. It may add days unsupported, if it saves more in fees. | timing.stet |
 
 **Where the proofs stop.** They're about the answers that the rules give, and don't rule out a panic in place of an answer. They don't cover what the page passes to the rules, such as today's date or the last day of a quarter, or how it shows their answers.

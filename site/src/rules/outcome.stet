@@ -92,10 +92,10 @@ fn weekdays_to_gain(count: Size, span: Span, grip: Grip, open_days: [Day]) -> In
   workday_number(try beyond[..min(count, beyond.size)].last()) - edge
 }
 
-// The waves of other departments that replace fewer phones once a wave is stretched.
-pub fn crowded_out(plan: Plan, longer: Wave) -> List<Loss> {
-  after = schedule.roll_out(placing.with_draft(plan, longer))
-  losses_outside(longer.department, schedule.roll_out(plan), after)
+// The waves of other departments that replace fewer phones once a wave is added or stretched.
+pub fn crowded_out(plan: Plan, wave: Wave) -> List<Loss> {
+  after = schedule.roll_out(placing.with_draft(plan, wave))
+  losses_outside(wave.department, schedule.roll_out(plan), after)
 }
 
 // The waves that replace fewer phones once the special days have changed.
@@ -103,7 +103,7 @@ pub fn dropped(before: Plan, after: Plan) -> List<Loss> {
   losses_outside(none, schedule.roll_out(before), schedule.roll_out(after))
 }
 
-// This matches waves by their places in the list, which neither a stretch nor an entry changes.
+// This matches waves by their places in the list, which no new wave, stretch or entry changes.
 fn losses_outside(department: Str?, before: Rollout, after: Rollout) -> List<Loss> {
   spec places = range_list(0, before.plan.waves.size)
   claim result.size == places.count(index => loss_of(department, before, after, index) > 0)

@@ -2,9 +2,10 @@
 // numbers, so a wave that's moved keeps as many working days as it had.
 import ./days { Day, Span, numbered_workday, workday_number }
 import ./fleet { Batch, Count, Wave }
-import ./pacing
 import ./past { have_same_past }
 import ./plan { Plan }
+import ./rollout { Rollout }
+import ./room { Opening, Place }
 import ./schedule
 
 pub type Grip = whole | start | end
@@ -67,50 +68,92 @@ pub fn drawn(plan: Plan, department: Str, from: Day, to: Day) -> Wave? {
   stroke = try numbers(min(from, to), max(from, to))
   parts = gaps(plan, department, id).filter_map(gap => gap.part(stroke.first, stroke.last))
   part = try if from <= to { parts.first() } else { parts.last() }
-  (_, size) = try next_waiting(plan, department)
+  (_, size) = try next_waiting(schedule.roll_out(plan), department)
   Wave { id, department, span: workdays_from(part.first, part.length()), size }
 }
 
-// A wave for a department's next batch, as soon as that's out of contract or has to go. It's none
-// if the department has no working day free from today on.
+// A wave for a department's next batch, as soon as that's out of contract or has to go. It keeps to
+// the room that other waves leave, unless it would then be late or short. It's none if the
+// department has no working day free from today on.
 pub fn proposed(plan: Plan, department: Str, today: Day) -> Wave? {
   claim if result is some(wave) { leaves_the_past(plan, wave, today) }
 
-  id = plan.new_wave_id()
-  (batch, size) = try next_waiting(plan, department)
-  free = gaps(plan, department, id).map(gap => {
-    plan.working_days(department, workdays_from(gap.first, gap.length())).filter(it => it >= today)
-  })
-
-  options = places_for(plan, size, free)
-
-  // Whichever is chosen leaves the past alone. The proof is slow without this step.
-  prove every it in options { it.first >= today }
-  in_time = options.filter(it => batch.is_supported(it.last))
-
-  // Its phones come after those of the department's other waves, so it gets as near as it can.
-  latest = try options.last()
-  span = if plan.waves_of(department).any(it => it.span.first > latest.last) {
-    latest
+  (id, rollout) = (plan.new_wave_id(), schedule.roll_out(plan))
+  (next, size) = try next_waiting(rollout, department)
+  runs = free_runs(rollout, department, next, today)
+  options = places_for(runs, size, plan.batches[next])
+  span = if options.first() is some(place)
+      and plan.waves_of(department).any(it => it.span.first > place.span.last) {
+    // Its phones come after those of the department's other waves, so it gets as near as it can.
+    (try options.reversed().min_by(it => it.taken)).span
   } else {
-    in_time.first_where(it => it.first >= batch.contract_end) else in_time.last() else options[0]
+    best_timed(options, plan.batches[next]) else try roomiest(runs)
   }
 
   Wave { id, department, span, size }
 }
 
-// The places for a wave in the last run of working days that can take all its phones. If none can,
-// it gets the whole of the run that has the most room.
-fn places_for(plan: Plan, size: Count, free: [List<Day>]) -> List<Span> {
-  for run in reverse free {
-    fits = pacing.shortest_fits(size, run.map(day => plan.limit_on(day)))
-    if not fits.is_empty() {
-      return fits.map(((first, last)) => Span.between(run[first], run[last]))
-    }
+// The runs of working days from today on in which a department has no wave. `next` is the batch
+// that a wave after all the others would take.
+fn free_runs(rollout: Rollout, department: Str, next: Size, today: Day) -> List<List<Opening>> {
+  claim every run in result {
+    every it in run { it.day >= today }
   }
 
-  roomiest = free.reversed().max_by(run => run.sum(day => plan.limit_on(day))) else return []
-  [Span.between(roomiest.first() else return [], roomiest[roomiest.size - 1])]
+  plan = rollout.plan
+  var runs = List<List<Opening>>()
+  for gap in gaps(plan, department, plan.new_wave_id()) {
+    span = workdays_from(gap.first, gap.length())
+    free = plan.working_days(department, span).filter(it => it >= today)
+    batch = room.first_batch(rollout, department, free.first() else continue) else next
+    runs.push(room.openings(rollout, batch, free))
+  }
+
+  runs
+}
+
+// Being in time comes first, then leaving other phones their room, and then the exit fees.
+fn best_timed(options: [Place], batch: Batch) -> Span? {
+  claim if result is some(span) {
+    any it in options { it.span == span }
+  }
+
+  best = try options.min_by(it => (it.unsupported_days, it.taken))
+  in_time = options.filter(it => it.taken == best.taken and batch.is_supported(it.span.last))
+  free_of_fees = in_time.filter(it => it.span.first >= batch.contract_end)
+  (free_of_fees.min_by(it => it.span.last) else in_time.last() else best).span
+}
+
+spec fn has_day(runs: [List<Opening>], day: Day) -> Bool {
+  any run in runs {
+    any it in run { it.day == day }
+  }
+}
+
+// The places for a wave in the last run of working days that has unused room for all its phones, or
+// else in the last where it can take enough.
+fn places_for(runs: [List<Opening>], size: Count, batch: Batch) -> List<Place> {
+  claim every it in result { has_day(runs, it.span.first) }
+
+  var fallback = List<Place>()
+  for run in reverse runs {
+    clear = room.places(run, size, batch, false)
+    taking = room.places(run, size, batch, true).filter(it => it.taken > 0)
+    if not clear.is_empty() { return clear + taking }
+    if fallback.is_empty() { fallback = taking }
+  }
+
+  fallback
+}
+
+// A wave that fits nowhere gets the run that has the most room, apart from full days at its ends.
+fn roomiest(runs: [List<Opening>]) -> Span? {
+  claim if result is some(span) { has_day(runs, span.first) }
+
+  run = try runs.reversed().max_by(run => run.sum(it => it.claimable))
+  with_room = run.filter(it => it.claimable > 0)
+  chosen = if with_room.is_empty() { run } else { with_room }
+  Span.between((try chosen.first()).day, chosen[chosen.size - 1].day)
 }
 
 // The plan as it would be with a wave that was placed here, which always fits unless the plan has
@@ -136,12 +179,10 @@ pub proof fn no_past_handover_changes(plan: Plan, wave: Wave, today: Day) {
 
 // The most urgent batch that a department's waves don't finish, and how many of its phones they
 // leave. If they leave none at all, it's the whole of the last batch.
-fn next_waiting(plan: Plan, department: Str) -> (Batch, Count)? {
-  rollout = schedule.roll_out(plan)
-  if rollout.most_urgent(department) is some(index) {
-    return (plan.batches[index], rollout.waiting(index))
-  }
+fn next_waiting(rollout: Rollout, department: Str) -> (Size, Count)? {
+  if rollout.most_urgent(department) is some(index) { return (index, rollout.waiting(index)) }
 
-  last = try plan.batches.filter(it => it.department == department).max_by(it => it.urgency())
-  (last, last.count)
+  batches = rollout.plan.batches
+  last = try batches.filter(it => it.department == department).max_by(it => it.urgency())
+  (try batches.find(last), last.count)
 }

@@ -1,7 +1,9 @@
 import ./fixtures {
   day, freeze, limit, phones, small_fleet, small_plan, span, wave, with_entries, year_plan,
 }
-import ./sketches { Midway, Offset, Phone, Rush, Sketch, can_work, follow_each_phone }
+import ./sketches {
+  Midway, Offset, Phone, Rush, Sketch, can_work, days_in, follow_each_phone, most_on,
+}
 import ./special_days
 
 test "a wave that's moved keeps its working days, and stops at the calendar's edge" {
@@ -46,6 +48,60 @@ test "a proposed wave uses a raised limit, and is long enough to get past a low 
     == span("2027-03-01", "2027-03-05")
   expect proposed_among([limit(1, "2027-03-05", "2027-03-05")], phones("Sales", 17, "2027-06-30"))
     == span("2027-03-01", "2027-03-08")
+}
+
+// Sales' batch is listed first, so the desk would let it win a tie with the Depot's.
+fn proposed_beside(others: [Wave], sales: Batch, depot_update: Str = "2027-06-30") -> Span? {
+  plan = year_plan([sales, phones("Depot", 1000, depot_update)], others)
+  proposed(plan, "Sales", day("2027-03-01"))?.span
+}
+
+// The Depot leaves room for one phone on Friday.
+test "a proposed wave isn't slowed for a little room, if it can end sooner without it" {
+  depot = [wave(1, "Depot", "2027-03-01", "2027-03-05", 19)]
+  expect proposed_beside(depot, phones("Sales", 20, "2027-04-30"))
+    == span("2027-03-08", "2027-03-12")
+  expect proposed_beside(depot, phones("Sales", 20, "2027-09-30"))
+    == span("2027-03-05", "2027-03-12")
+}
+
+// The Depot has two a day until 26 March, and then all four.
+test "a proposed wave slows down to the room that's left, rather than take any" {
+  depot = [
+    wave(1, "Depot", "2027-03-08", "2027-03-26", 30),
+    wave(2, "Depot", "2027-03-29", "2027-04-30", 100),
+  ]
+  expect proposed_beside(depot, phones("Sales", 40, "2027-04-30"))
+    == span("2027-03-01", "2027-03-26")
+}
+
+test "a proposed wave takes no more room than it needs, and none from phones that are as urgent" {
+  (depot, sales) =
+    ([wave(1, "Depot", "2027-03-01", "2027-03-05", 20)], phones("Sales", 20, "2027-03-10"))
+  expect proposed_beside(depot, sales) == span("2027-03-04", "2027-03-10")
+  expect proposed_beside(depot, sales, depot_update: "2027-03-10")
+    == span("2027-03-08", "2027-03-12")
+}
+
+test "a proposed wave goes before its department's other wave if the desk is full after that" {
+  drawn = [
+    wave(1, "Sales", "2027-06-07", "2027-06-11", 20),
+    wave(2, "Depot", "2027-06-14", "2027-12-31", 580),
+  ]
+  expect proposed_beside(
+    drawn,
+    phones("Sales", 40, "2027-12-31"),
+    depot_update: each("2027-06-30", "2028-06-30"),
+  ) == span("2027-05-31", "2027-06-04")
+}
+
+test "a proposed wave that fits nowhere keeps off the full days at the ends of its room" {
+  depot = [
+    wave(1, "Depot", "2027-03-01", "2027-03-05", 20),
+    wave(2, "Depot", "2027-03-15", "2027-12-31", 840),
+  ]
+  expect proposed_beside(depot, phones("Sales", 30, "2027-09-30"))
+    == span("2027-03-08", "2027-03-12")
 }
 
 test "a lone batch's proposed wave is in time and free of fees if any wave could be" (
@@ -145,12 +201,20 @@ test "a proposed wave gets all its phones if it can, and takes room only if it h
       if actual.displaced.is_empty() and not actual.is_late { continue }
     }
 
-    for first in today..today + 21 {
+    // A full wave can be beaten only by one that's in time.
+    last_start = if actual.replaced == found.size {
+      plan.batches[next.batch].support_end
+    } else {
+      today + 20
+    }
+
+    for first in today..min(last_start, today + 20) + 1 {
       for last in first..today + 21 {
         if not can_work(plan, department, first) or not can_work(plan, department, last) {
           continue
         }
 
+        if days_in(Span { first, last }).sum(on => most_on(plan, on)) < found.size { continue }
         rival = trial(plan, before, Wave { ..found, span: Span { first, last } })
         if rival.replaced < found.size or not rival.displaced.is_empty() { continue }
         expect actual.replaced == found.size and rival.is_late

@@ -25,7 +25,7 @@ pub fn put(wave: Wave) {
 pub fn add(department: Str) {
   saved.catch_up()
   match placing.proposed(saved.current, department, saved.today) {
-    some(wave) => put(wave)
+    some(wave) => put_and_warn(wave)
     none => toasts.show("{department} has no room for a wave from today on.", kind: :warning)
   }
 }
@@ -43,8 +43,13 @@ pub fn stretch_to_fit(wave: Wave) {
     kind: :warning,
   )
 
-  losses = outcome.crowded_out(saved.current, longer)
-  put(longer)
+  put_and_warn(longer)
+}
+
+// A wave whose dates the page chose may crowd out another department's.
+fn put_and_warn(wave: Wave) {
+  losses = outcome.crowded_out(saved.current, wave)
+  put(wave)
   warn_of(losses, "other waves")
 }
 
