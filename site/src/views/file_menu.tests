@@ -1,6 +1,6 @@
 import json
 import test_tabs { css, open_tab }
-import ../pages { choose, drop, headline, open_with, stored_plan }
+import ../pages { choose, drop, headline, open_with, stored_plan, warnings }
 import ../rules/fixtures { cupboard_plan, day, small_plan, special_plan }
 
 with test_tabs
@@ -115,4 +115,43 @@ test "each download has its own sheet" {
     "Cedar,Depot,8,2026-06-30,2027-05-31,15.00,300.00,75,0",
     "3,2027-03-31,Sales wave 1,Alder,2,20.00,0,,",
   ]
+}
+
+const first_columns =
+  "model,department,phones,contract_end,last_update,monthly_fee,new_price,usable_percent"
+
+const first_cells = "Elm,Sales,20,2026-12-31,2028-06-30,10.00,300.00,70"
+
+test "a sheet's headings may have capitals, and spaces for underscores" {
+  set_time_limit(2m)
+  header = each(
+    "{first_columns},Spares in hand",
+    "{first_columns},Spares_in_hand",
+    "{first_columns.replace("model", "Model").replace("contract_end", "Contract end")},Spares in hand",
+  )
+  tab = open_with(cupboard_plan(1))
+  drop(tab, "fleet.csv", "{header}\n{first_cells},5")
+  expect stored_plan(tab) == cupboard_plan(5) and warnings(tab).is_empty()
+  expect tab.texts(css(".whereabouts .all b")) == ["25"]
+}
+
+test "a sheet with another column opens, and a warning names its heading" {
+  set_time_limit(2m)
+  heading = each("spare_in_hand", "notes")
+  tab = open_with(cupboard_plan(1))
+  drop(tab, "fleet.csv", "{first_columns},{heading}\n{first_cells},5")
+  expect stored_plan(tab) == cupboard_plan(0)
+  expect warnings(tab) == ["This column was left out: “{heading}”. Check its heading, or Undo."]
+}
+
+test "a sheet with two headings for one column is refused, and one with just eight opens quietly" {
+  set_time_limit(2m)
+  tab = open_with(cupboard_plan(1))
+  drop(tab, "fleet.csv", "{first_columns},Spares in hand,spares_in_hand\n{first_cells},5,5")
+  expect tab.texts(css(".problem"))
+    == ["fleet.csv wasn't opened: “Spares in hand” and “spares_in_hand” are the same column"]
+  expect stored_plan(tab) == cupboard_plan(1)
+  tab.click("Cancel")
+  drop(tab, "fleet.csv", "{first_columns}\n{first_cells}")
+  expect stored_plan(tab) == cupboard_plan(0) and warnings(tab).is_empty()
 }
