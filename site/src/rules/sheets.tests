@@ -1,4 +1,5 @@
 import json
+import random
 import ./fixtures { cupboard_plan, small_plan, special_plan }
 import ./schedule
 import ./sketches { Midway }
@@ -42,6 +43,47 @@ test "a plan's own sheet changes no handover, however it spells each department"
 
   reopened = with_batches_from(plan, rows.join("\n"))
   expect schedule.roll_out(reopened).handovers == schedule.roll_out(plan).handovers
+}
+
+// Each letter may be a capital, and each underscore a space.
+fn respelled(heading: Str, edit rng: random.Rng) -> Text {
+  var text = " ".repeat(rng.below(2))
+  for it in heading.chars {
+    text.add(if rng.below(2) == 0 { "{it}" } else { "{it}".upper_ascii().replace("_", " ") })
+  }
+
+  text
+}
+
+// The one batch's sheet, with more columns, all in any order and in any of the usual layouts.
+fn rewritten(plan: Plan, others: [(Text, Text)], edit rng: random.Rng) -> Text {
+  cells = batches_csv(plan).lines()[1].split(',').list()
+  var columns = List<(Text, Text)>()
+  for index, name in batch_columns() { columns.push((respelled(name, edit rng), "{cells[index]}")) }
+
+  columns.extend(others)
+  rng.shuffle(edit columns)
+  (separator, ending) = ([",", ";", "\t"][rng.below(3)], ["\n", "\r\n", "\r"][rng.below(3)])
+  rows = [columns.map(it => it.0), columns.map(it => it.1), columns.map(_ => Text())]
+  ["", "\u{feff}", ending][rng.below(3)] + rows.map(it => it.join(separator)).join(ending)
+}
+
+test "no cell is lost, however the headings are written and whatever else the sheet has" (
+  seed: u64,
+) {
+  var rng = random.new(seed)
+  others: List<(Text, Text)> = [("notes", "5"), ("notes", ""), ("Spare in hand", "6"), ("", "")]
+  sheet = rewritten(cupboard_plan(5), others[..rng.below(5)], edit rng)
+  expect with_batches_from(cupboard_plan(1), sheet) == cupboard_plan(5)
+}
+
+test "a sheet is refused if any column comes twice, however it's written" (seed: u64) {
+  var rng = random.new(seed)
+  again = respelled(each(batch_columns()), edit rng)
+  expect with_batches_from(
+    cupboard_plan(),
+    rewritten(cupboard_plan(), [(again, "5")], edit rng),
+  ) fails Unreadable { .. }
 }
 
 test "a sheet keeps the desk's limits, and the freezes of the departments that it names" {
