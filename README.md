@@ -15,7 +15,7 @@ It's written in Stet, whose pages are experimental. It has been tried only in Ch
 
 ## Using it
 
-The page opens on a made-up fleet. For your own, choose **File**, then **Start an empty plan**, and add batches or open a CSV file, whose prices need a decimal point and not a comma.
+The page opens on a made-up fleet. For your own, choose **File**, then **Start an empty plan**, and add batches or open a CSV file, whose prices need a decimal point and not a comma. Its headings match whatever their capitals, and a space stands for an underscore. Two headings for one column are refused. Any other column is left out, and a warning names it, by its number if it has cells but no heading.
 
 - **Each batch is a ribbon:** amber under contract, green when it's free to replace, and red without updates. It thins as its phones go, so any solid red is time spent unsupported.
 - **Drag beside a department's name** to draw a wave, or press its + button. Drag a wave to move it, or an end to stretch it. A press takes the bar that shows on top, and a short wave is stretched from beside it, where no other bar is. The arrow keys move it by a week, and stretch it with Shift. Escape drops a drag. A wave's size is left off the calendar if there's no room for it.

@@ -1,6 +1,7 @@
 // Batches and handovers as CSV, for spreadsheets.
 import csv
 import time
+import unicode
 import ./days { EnteredDay }
 import ./diary
 import ./fleet { Batch, Count, Name, Percent, Price, SpareCount, Wave }
@@ -55,6 +56,52 @@ fn write<T: csv.Csv>(records: [T]) -> Text {
   "\u{feff}{writer.take_text()}"
 }
 
+// The column that a heading stands for, whatever its capitals, and with spaces or underscores.
+fn column_of(heading: Str) -> Text? {
+  name = unicode.name_key(heading).replace(" ", "_")
+  if batch_columns().has(name) { name } else { none }
+}
+
+// Only the headings change, so a mistake further down keeps its line number.
+fn with_standard_headings(sheet: Str, separator: csv.Separator) -> Text {
+  text = csv.repair(sheet, separator)
+  var header = csv.reader(text, separator)
+  if not header.next() { return text }
+
+  var seen = Map<Text, Text>(), changes = List<csv.Change>()
+  for index, heading in header.row {
+    column = column_of(heading) else continue
+    if seen.get(column) is some(other) {
+      fail Unreadable { reason: "“{other}” and “{heading}” are the same column" }
+    }
+
+    seen[column] = heading
+    changes.push(:set(header.row_number, index, column))
+  }
+
+  csv.with_changes(text, csv.Writer.for_programs(separator), changes)
+}
+
+// What to call each column of a sheet that isn't read. Spreadsheets add empty ones, which don't
+// count.
+pub fn columns_left_out(sheet: Str) -> List<Text> {
+  separator = csv.guess_separator(sheet)
+  rows = csv.rows(csv.repair(sheet, separator), separator) catch error {
+    fail Unreadable { reason: "{error}" }
+  }
+
+  var names = List<Text>()
+  for index, heading in rows.first() else return [] {
+    if not heading.is_blank() {
+      if column_of(heading) is none { names.push("“{heading.trim()}”") }
+    } else if rows.any(row => row.get(index) is some(cell) and not cell.is_blank()) {
+      names.push("column {index + 1}")
+    }
+  }
+
+  names
+}
+
 // The sheet's batches take the place of the plan's, so that opening it twice doesn't count a phone
 // twice. A wave or a freeze stays if its department does.
 pub fn with_batches_from(plan: Plan, sheet: Str) -> Plan {
@@ -64,8 +111,18 @@ pub fn with_batches_from(plan: Plan, sheet: Str) -> Plan {
     unescape_formulas: true,
   }
 
-  lines = csv.decode<BatchLine>(sheet, csv.guess_separator(sheet), options) catch error {
-    fail Unreadable { reason: "{error}" }
+  separator = csv.guess_separator(sheet)
+  lines = csv.decode<BatchLine>(
+    with_standard_headings(sheet, separator),
+    separator,
+    options,
+  ) catch error {
+    match error {
+      Unreadable(it) => fail it
+      csv.ParseError(it) => fail Unreadable { reason: "{it}" }
+      csv.RecordError(it) => fail Unreadable { reason: "{it}" }
+      csv.MissingRow(_) => panic("the header was just read")
+    }
   }
 
   if lines.is_empty() { fail Unreadable { reason: "it has no batches" } }

@@ -73,8 +73,11 @@ test "no cell is lost, however the headings are written and whatever else the sh
 ) {
   var rng = random.new(seed)
   others: List<(Text, Text)> = [("notes", "5"), ("notes", ""), ("Spare in hand", "6"), ("", "")]
-  sheet = rewritten(cupboard_plan(5), others[..rng.below(5)], edit rng)
+  added = others[..rng.below(5)]
+  sheet = rewritten(cupboard_plan(5), added, edit rng)
   expect with_batches_from(cupboard_plan(1), sheet) == cupboard_plan(5)
+  expect columns_left_out(sheet).sorted()
+    == added.filter(it => it.0 != "").map(it => "“{it.0}”").sorted()
 }
 
 test "a sheet is refused if any column comes twice, however it's written" (seed: u64) {

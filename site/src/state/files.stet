@@ -40,8 +40,26 @@ fn open_contents(name: Str, contents: Text?) {
 
   saved.catch_up()
   before = copy saved.current
-  replace_plan(sheets.with_batches_from(before, text), "Opened {name}.")
+  (next, left_out) = (sheets.with_batches_from(before, text), sheets.columns_left_out(text))
+  replace_plan(next, "Opened {name}.")
   batches.warn_of_recount(before, :by_description)
+  warn_of_columns(left_out)
+}
+
+fn warn_of_columns(left_out: [Text]) {
+  if left_out.is_empty() { return }
+
+  (subject, headings) = if left_out.size == 1 {
+    ("This column was", "its heading")
+  } else {
+    ("These columns were", "their headings")
+  }
+
+  toasts.show(
+    "{subject} left out: {left_out.join(", ")}. Check {headings}, or Undo.",
+    kind: :warning,
+    duration: 8s,
+  )
 }
 
 pub fn start_empty() {

@@ -30,7 +30,10 @@ pub view OpenDialog() {
         "and the waves and freezes of the departments that it names. It needs dates such as 2027-03-31, and these columns:"
       </p>
       <code>{sheets.batch_columns().join(", ")}</code>
-      <p>"The last column may be blank or left out, which gives no spares in hand."</p>
+      <p>
+        "The last column may be blank or left out, which gives no spares in hand. "
+        "A heading may have capitals, and spaces for its underscores."
+      </p>
       <uploads.DropZone class="empty" on.files={files.open(value.first() else return)}>
         <p>"Drop a file here, or"</p>
         <uploads.FileButton

@@ -155,3 +155,12 @@ test "a sheet with two headings for one column is refused, and one with just eig
   drop(tab, "fleet.csv", "{first_columns}\n{first_cells}")
   expect stored_plan(tab) == cupboard_plan(0) and warnings(tab).is_empty()
 }
+
+test "a warning names every column that's left out, by its number if it has no heading" {
+  set_time_limit(2m)
+  tab = open_with(cupboard_plan(1))
+  drop(tab, "fleet.csv", "{first_columns},,Bought from,,notes\n{first_cells},5,Shop,,")
+  expect warnings(tab) == [
+    "These columns were left out: column 9, “Bought from”, “notes”. Check their headings, or Undo.",
+  ]
+}
