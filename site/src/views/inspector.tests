@@ -1,6 +1,6 @@
 import test_tabs { BrowserTab, css }
-import ../pages { daily_handovers, headline, open_with, stored_plan, stored_waves }
-import ../rules/fixtures { limit, phones, small_plan, wave, with_entries, year_plan }
+import ../pages { daily_handovers, headline, open_with, stored_plan, stored_waves, warnings }
+import ../rules/fixtures { freeze, limit, phones, small_plan, wave, with_entries, year_plan }
 
 with test_tabs
 
@@ -60,13 +60,52 @@ fn overdue_with_desk_closed(first: Str, last: Str) -> BrowserTab {
   tab
 }
 
-test "a wave with no working day says so, and is stretched past the closure" {
+test "a wave with no working day says so, and is stretched back before the closure" {
   tab = overdue_with_desk_closed("2027-03-15", "2027-03-19")
   expect tab.texts(css(".shortfall p")) == ["This wave has no working day."]
   expect headline(tab)[..4] == ["0 of 20", "$0", "$0", "6,160"]
   tab.click("Stretch to fit")
-  expect stored_waves(tab) == ["2027-03-15 2027-03-26 20"]
-  expect headline(tab)[..4] == ["20 of 20", "$6,000", "$0", "520"]
+  expect stored_waves(tab) == ["2027-03-08 2027-03-19 20"]
+  expect headline(tab)[..4] == ["20 of 20", "$6,000", "$0", "240"]
+}
+
+test "a wave whose later days are full is stretched to an earlier start" {
+  tab = open_with(
+    year_plan(
+      [phones("Sales", 60, "2027-12-31"), phones("Depot", 20, "2027-06-30")],
+      [
+        wave(1, "Sales", "2027-06-07", "2027-06-11", 30),
+        wave(2, "Sales", "2027-06-21", "2027-07-02", 30),
+        wave(3, "Depot", "2027-06-14", "2027-06-18", 20),
+      ],
+    )
+  )
+  tab.press_in("Sales wave 1", "enter")
+  tab.click("Stretch to fit")
+  expect stored_waves(tab)[0] == "2027-06-02 2027-06-11 30"
+  expect headline(tab)[0] == "80 of 80" and warnings(tab).is_empty()
+}
+
+test "a wave is stretched at the safer end, and at its last day if they're equally safe" {
+  (last_update, is_frozen, stretched) = each(
+    ("2027-06-11", true, "2027-06-02 2027-06-11 30"),
+    ("2027-12-31", false, "2027-06-07 2027-06-16 30"),
+  )
+  plan = year_plan(
+    [phones("Sales", 30, last_update)],
+    [wave(1, "Sales", "2027-06-07", "2027-06-11", 30)],
+  )
+  tab = open_with(
+    if is_frozen {
+      with_entries(plan, [freeze("Sales", "2027-06-14", "2027-09-30")])
+    } else {
+      plan
+    }
+  )
+  tab.press_in("Sales wave 1", "enter")
+  tab.click("Stretch to fit")
+  expect stored_waves(tab) == [stretched]
+  expect headline(tab)[..4] == ["30 of 30", "$9,000", "$0", "0"]
 }
 
 test "the recommended move stops short of a closure" {
