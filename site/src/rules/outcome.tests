@@ -1,5 +1,5 @@
-import ./fixtures { day, freeze, limit, small_fleet, span, wave, with_entries }
-import ./sketches { Midway, can_work, days_in, follow_each_phone, history }
+import ./fixtures { day, freeze, limit, phones, small_fleet, span, wave, with_entries, year_plan }
+import ./sketches { Midway, Rush, can_work, days_in, follow_each_phone, history }
 
 const new_year = day("2027-01-01")
 
@@ -49,6 +49,81 @@ test "a wave that's stretched fits the desk, and changes no handover before toda
   }
 }
 
+// The plan's phone-days unsupported with a wave on these days, if it then gets all that it can.
+fn risk_if_it_fits(plan: Plan, short: Wave, dates: Span) -> Int? {
+  next = placing.with_draft(plan, Wave { ..short, span: dates })
+  (followed, calendar) = (follow_each_phone(next), plan.settings.calendar())
+  is_full = followed.count(it => it.wave == plan.waves.find(short)) == short.size
+  has_emptied = followed.all(
+    it => plan.batches[it.batch].department != short.department
+      or (it.replaced_on is some(on) and on <= dates.last)
+  )
+  if not is_full and not has_emptied { return none }
+
+  followed.sum(it => {
+    last_safe_day = max(plan.batches[it.batch].support_end, calendar.first - 1)
+    max((it.replaced_on else calendar.last) - last_safe_day, 0)
+  })
+}
+
+// A plain version, which tries one day after another.
+fn plainly_stretched(plan: Plan, short: Wave, today: Day) -> Span? {
+  (first, last) = (short.span.first, short.span.last)
+  others = plan.waves_of(short.department).filter(it => it != short)
+  free = days_in(plan.settings.calendar()).filter(on => {
+    between = Span { first: min(on, first), last: max(on, last) }
+    on >= today
+      and can_work(plan, short.department, on)
+      and not others.any(it => it.span.overlaps(between))
+  })
+
+  (earlier, later) = (free.filter(it => it < first).reversed(), free.filter(it => it > last))
+  fitting = [
+    later.map(it => Span { first, last: it }),
+    earlier.map(it => Span { first: it, last }),
+  ].filter_map(tries => tries.first_where(it => risk_if_it_fits(plan, short, it) is not none))
+  if fitting is [by_end, by_start] {
+    (late, early) = (risk_if_it_fits(plan, short, by_end), risk_if_it_fits(plan, short, by_start))
+    return if (try early) < (try late) { by_start } else { by_end }
+  }
+
+  if fitting is [only] { return only }
+  earlier
+    .map(it => Span { first: it, last: later.last() else last })
+    .first_where(it => risk_if_it_fits(plan, short, it) is not none)
+}
+
+test "a short wave is stretched just as trying one day after another would" (rush: Rush) {
+  set_time_limit(2m)
+  (plan, today) = (rush.each_plan(), rush.today())
+  rollout = schedule.roll_out(plan)
+  for short in plan.waves {
+    if short.has_begun(today) or shortfall(rollout, short)?.needs_days() != true { continue }
+    expect stretched_to_fit(plan, short, today)?.span == plainly_stretched(plan, short, today)
+  }
+}
+
+// Its 50 working days have room for 200. The next day is free, and then the Depot fills the desk.
+test "a long wave is stretched by a single day, if only that one will do" {
+  plan = year_plan(
+    [phones("Sales", 204, "2027-12-31"), phones("Depot", 900, "2027-06-30")],
+    [
+      wave(1, "Sales", "2027-01-01", "2027-03-11", 204),
+      wave(2, "Depot", "2027-03-15", "2027-12-31", 840),
+    ],
+  )
+  expect stretched_to_fit(plan, plan.waves[0], new_year)?.span == span("2027-01-01", "2027-03-12")
+}
+
+test "a wave that neither end can mend is stretched as late as it can go, and then earlier" {
+  plan = year_plan(
+    [phones("Sales", 28, "2027-12-31")],
+    [wave(1, "Sales", "2027-12-28", "2027-12-28", 28)],
+  )
+  expect stretched_to_fit(plan, plan.waves[0], day("2027-12-22"))?.span
+    == span("2027-12-23", "2027-12-31")
+}
+
 fn replaced_by_id(plan: Plan, id: Int) -> Int {
   follow_each_phone(plan).count(it => it.wave is some(index) and plan.waves[index].id == id)
 }
@@ -84,9 +159,9 @@ test "special days name each wave that then replaces fewer phones" (midway: Midw
 
 test "a wave's picks are its phones, most urgent first, and add up to its bill" (midway: Midway) {
   plan = midway.plan()
-  (rollout, phones) = (schedule.roll_out(plan), follow_each_phone(plan))
+  (rollout, followed) = (schedule.roll_out(plan), follow_each_phone(plan))
   for index, bill in costs.by_wave(rollout) {
-    (found, taken) = (picks(rollout, plan.waves[index]), phones.filter(it => it.wave == index))
+    (found, taken) = (picks(rollout, plan.waves[index]), followed.filter(it => it.wave == index))
     expect found.flat_map(it => List.filled(it.bill.replaced, it.batch.id))
       == taken.map(it => plan.batches[it.batch].id)
     expect found.sum(it => it.bill.exit_fees) == bill.exit_fees
@@ -101,10 +176,10 @@ test "a wave's picks are its phones, most urgent first, and add up to its bill" 
 
 test "a wave that falls short says by how many phones, and why" (midway: Midway) {
   plan = midway.each_plan()
-  (rollout, phones) = (schedule.roll_out(plan), follow_each_phone(plan))
+  (rollout, followed) = (schedule.roll_out(plan), follow_each_phone(plan))
   for index, it in plan.waves {
-    missing = it.size - phones.count(phone => phone.wave == index)
-    has_phones_left = phones.any(
+    missing = it.size - followed.count(phone => phone.wave == index)
+    has_phones_left = followed.any(
       phone => plan.batches[phone.batch].department == it.department
         and (phone.replaced_on else it.span.last + 1) > it.span.last
     )
