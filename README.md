@@ -21,7 +21,7 @@ The page opens on a made-up fleet. For your own, choose **File**, then **Start a
 - **Drag beside a department's name** to draw a wave, or press its + button. Drag a wave to move it, or an end to stretch it. A press takes the bar that shows on top, and a short wave is stretched from beside it, where no other bar is. The arrow keys move it by a week, and stretch it with Shift. Escape drops a drag. A wave's size is left off the calendar if there's no room for it.
 - **The + button and Add wave** give a department's next batch a wave in the room that other waves leave at the desk, once its contract has ended or as it has to go. That may mean a slower wave, or exit fees. Only if the wave would then be late or short does it take room from less urgent phones. The page says what other departments' waves lose, as it does after Stretch to fit. A wave that fits nowhere gets the free stretch with the most room, and falls short.
 - **Select a wave** to set its size, and to see the phones that it picks and the price of moving it by up to half a year. Point at a week for its price, or Tab to the chart and use the arrow keys. A striped wave has fallen short. If the help desk is why, try **Stretch to fit**.
-- **Stretch to fit** lets urgent phones go first, so it may crowd out another department's wave. The page then says how many phones that drops, and from which wave or how many. One wave's gain doesn't offset another's loss.
+- **Stretch to fit** tries moving only the last day, and only the first, each as far as is needed. If both fit, it takes the one that leaves the plan with fewer phone-days unsupported, and moves the last day on a tie. If neither does, it moves the last day as far as it can, and then the first. It lets urgent phones go first, so it may crowd out another department's wave. The page then says how many phones that drops, and from which wave or how many. One wave's gain doesn't offset another's loss.
 - **Suggest waves** redraws the waves that haven't begun, for security first and exit fees second. It plans around special days, and uses raised limits. It gives no wave to a batch that has updates to the calendar's end, even if you had drawn one. It ignores the budget and the spares, and isn't always the cheapest plan, or the safest once a wave has begun or there's a freeze.
 - **Spares gained** counts the phones that join the pool by the calendar's last day. The note beneath says how many more join it later, and the list of handovers has them all.
 - **Assumptions** has the desk's daily limit, the wiping time, the budget and the price of a day unsupported. **File** downloads the plan, the batches or the list of handovers.

@@ -1,10 +1,12 @@
 // What one wave achieves, and how to mend it if it falls short.
 import ./costs { Bill }
-import ./days { Day, Span, workday_number }
+import ./days { Day, Span }
 import ./fleet { Batch, Wave }
-import ./placing { Grip }
+import ./pacing
+import ./placing
 import ./plan { Plan }
 import ./rollout { Rollout, replaced_by }
+import ./room
 import ./schedule
 
 pub data Pick { batch: Batch, dates: Span, bill: Bill }
@@ -37,59 +39,103 @@ pub fn picks(rollout: Rollout, wave: Wave) -> List<Pick> {
 
 pub fn shortfall(rollout: Rollout, wave: Wave) -> Shortfall? {
   plan = rollout.plan
-  so_far = rollout.handovers.filter(
-    it => it.day <= wave.span.last and plan.waves[it.wave].department == wave.department
-  )
-  missing = wave.size - so_far.filter(it => wave.span.has(it.day)).sum(it => it.count)
+  left = phones_left(rollout, wave.department, wave.span.last)
+  missing = wave.size - (phones_left(rollout, wave.department, wave.span.first - 1) - left)
   if missing == 0 { return none }
   if plan.daily_need(wave) is none { return :no_working_day(missing) }
-
-  owned = plan.batches.filter(it => it.department == wave.department).sum(it => it.count)
-  if so_far.sum(it => it.count) == owned {
-    :no_phones_left(missing)
-  } else {
-    :desk_is_full(missing)
-  }
+  if left == 0 { :no_phones_left(missing) } else { :desk_is_full(missing) }
 }
 
-// Lengthens a wave until the desk can manage it, first at its end and then at its start. It's none
-// if the wave runs out of room before that, or has begun, since a new pace would change its past.
+// How many of a department's phones are still in use after a day.
+fn phones_left(rollout: Rollout, department: Str, day: Day) -> Int {
+  plan = rollout.plan
+  owned = plan.batches.filter(it => it.department == department).sum(it => it.count)
+  owned
+    - rollout.handovers.sum(
+      it => if it.day <= day and plan.waves[it.wave].department == department {
+        it.count
+      } else {
+        0
+      }
+    )
+}
+
+// Lengthens a wave until the desk can manage it, at whichever end leaves the plan safer. If neither
+// will do alone, it goes as late as it can and then starts earlier. It's none if the wave runs out
+// of room, or has begun, since a new pace would change its past.
 pub fn stretched_to_fit(plan: Plan, wave: Wave, today: Day) -> Wave? {
   claim if plan.waves.has(wave) and result is some(it) { placing.leaves_the_past(plan, it, today) }
 
   if wave.has_begun(today) { return none }
-  var longer = wave
-  for grip in [Grip.end, Grip.start] {
-    invariant longer.id == wave.id and longer.span.first >= today
+  free =
+    plan.working_days(wave.department, placing.free_around(plan, wave)).filter(it => it >= today)
+  (first, last) = (wave.span.first, wave.span.last)
+  (earlier, later) = (free.filter(it => it < first).reversed(), free.filter(it => it > last))
 
-    reach = plan.settings.calendar().length()
-    widest = placing.dragged(plan, longer, grip, if grip == :end { reach } else { -reach })
-    open_days = plan.working_days(wave.department, widest.span).filter(it => it >= today)
-    loop {
-      // Each try plays the whole plan through, so the steps grow with the wave.
-      step = 1 + open_days.count(it => longer.span.has(it)) / 25
-      distance = weekdays_to_gain(step, longer.span, grip, open_days) else break
-      next = placing.dragged(plan, longer, grip, distance)
-      if next.span.workdays() <= longer.span.workdays() or next.has_begun(today) { break }
-      rollout = schedule.roll_out(placing.with_draft(plan, next))
-      if shortfall(rollout, next)?.needs_days() != true { return next }
-      longer = next
+  rollout = schedule.roll_out(plan)
+  by_end = first_fit(rollout, wave, free, later.map(it => Span { first, last: it }))
+  by_start = first_fit(rollout, wave, free, earlier.map(it => Span { first: it, last }))
+  fit = match (by_end, by_start) {
+    (some(late), some(early)) => if early.unsupported_days < late.unsupported_days {
+      early
+    } else {
+      late
     }
+    (some(only), none) | (none, some(only)) => only
+    (none, none) => {
+      latest = try later.last()
+      try first_fit(rollout, wave, free, earlier.map(it => Span { first: it, last: latest }))
+    }
+  }
+
+  Wave { ..wave, span: fit.span }
+}
+
+// Dates on which a wave gets all the phones that it can, and the whole plan's days unsupported
+// then.
+data Fit { span: Span, unsupported_days: Int }
+
+// Each try plays the whole plan through. So once many have failed, they're taken in growing groups,
+// and a group is passed over if its longest doesn't fit.
+fn first_fit(rollout: Rollout, wave: Wave, free: [Day], spans: [Span]) -> Fit? {
+  claim if result is some(fit) { spans.has(fit.span) }
+
+  tries = worth_trying(rollout, wave, free, spans)
+  var start: Size = 0
+  while start < tries.size {
+    last = min(start + start / 25, tries.size - 1)
+    if fit_on(rollout.plan, wave, tries[last]) is some(longest) {
+      for span in tries[start..last] { return fit_on(rollout.plan, wave, span) else continue }
+      return longest
+    }
+
+    start = last + 1
   }
 
   none
 }
 
-// How far to drag one end of a span so that it gains `count` of the open days, or as many as there
-// are on that side.
-fn weekdays_to_gain(count: Size, span: Span, grip: Grip, open_days: [Day]) -> Int? {
-  (edge, beyond) = if grip == :end {
-    (workday_number(span.last + 1) - 1, open_days.filter(it => it > span.last))
-  } else {
-    (workday_number(span.first), open_days.filter(it => it < span.first).reversed())
-  }
+// Rules out the spans in which more urgent phones leave a wave too little room. One that asks for
+// more phones than its department has left needs less, so it keeps them all.
+fn worth_trying(rollout: Rollout, wave: Wave, free: [Day], spans: [Span]) -> List<Span> {
+  claim every it in result { spans.has(it) }
 
-  workday_number(try beyond[..min(count, beyond.size)].last()) - edge
+  batch = room.first_batch(rollout, wave.department, wave.span.first) else return spans
+  if phones_left(rollout, wave.department, wave.span.first - 1) < wave.size { return spans }
+
+  openings = room.openings(rollout, batch, free)
+  spans.filter(span => {
+    pacing.can_finish(wave.size, openings.filter(it => span.has(it.day)).map(it => it.given))
+  })
+}
+
+fn fit_on(plan: Plan, wave: Wave, span: Span) -> Fit? {
+  claim if result is some(fit) { fit.span == span }
+
+  longer = Wave { ..wave, span }
+  rollout = schedule.roll_out(placing.with_draft(plan, longer))
+  if shortfall(rollout, longer)?.needs_days() == true { return none }
+  Fit { span, unsupported_days: costs.total(rollout).unsupported_days }
 }
 
 // The waves of other departments that replace fewer phones once a wave is added or stretched.

@@ -3,10 +3,12 @@ import ./sketches { Midway, Rush, can_work, days_in, follow_each_phone, history 
 
 const new_year = day("2027-01-01")
 
-test "a wave is stretched backward once it reaches the calendar's end" {
+test "a wave is stretched backward if the calendar ends too soon, and both ways if it has to be" {
   var plan = small_fleet()
   plan.put_wave(wave(1, "Sales", "2027-06-29", "2027-06-29", 10))
-  expect stretched_to_fit(plan, plan.waves[0], new_year)?.span == span("2027-06-25", "2027-06-30")
+  expect stretched_to_fit(plan, plan.waves[0], new_year)?.span == span("2027-06-24", "2027-06-29")
+  expect stretched_to_fit(plan, plan.waves[0], day("2027-06-25"))?.span
+    == span("2027-06-25", "2027-06-30")
 }
 
 test "a wave is stretched past the days that more urgent phones fill" {
@@ -16,10 +18,12 @@ test "a wave is stretched past the days that more urgent phones fill" {
   expect stretched_to_fit(plan, plan.waves[0], new_year)?.span == span("2027-02-01", "2027-02-03")
 }
 
-test "a wave is stretched across a long freeze, by no more working days than it needs" {
+test "a wave is stretched out of a long freeze, by no more working days than it needs" {
   var plan = with_entries(small_fleet(), [freeze("Sales", "2027-02-01", "2027-05-31")])
   plan.put_wave(wave(1, "Sales", "2027-02-01", "2027-02-05", 9))
-  expect stretched_to_fit(plan, plan.waves[0], new_year)?.span == span("2027-02-01", "2027-06-03")
+  expect stretched_to_fit(plan, plan.waves[0], new_year)?.span == span("2027-01-27", "2027-02-05")
+  expect stretched_to_fit(plan, plan.waves[0], day("2027-02-01"))?.span
+    == span("2027-02-01", "2027-06-03")
 }
 
 test "a wave is stretched backward if the desk is closed from then on" {
@@ -113,6 +117,23 @@ test "a long wave is stretched by a single day, if only that one will do" {
     ],
   )
   expect stretched_to_fit(plan, plan.waves[0], new_year)?.span == span("2027-01-01", "2027-03-12")
+}
+
+// Sales' first phone is the most urgent of all, but the Depot's keep its others from the desk until
+// June.
+test "a wave is stretched no further than it needs, even after many tries" {
+  (size, last) = each((9, "2027-06-02"), (13, "2027-06-03"), (17, "2027-06-04"), (21, "2027-06-07"))
+  plan = year_plan(
+    [
+      phones("Sales", 1, "2027-01-31"), phones("Sales", 50, "2027-12-31"),
+      phones("Depot", 900, "2027-06-30"),
+    ],
+    [
+      wave(1, "Sales", "2027-01-01", "2027-01-01", size),
+      wave(2, "Depot", "2027-01-01", "2027-05-31", 428),
+    ],
+  )
+  expect stretched_to_fit(plan, plan.waves[0], new_year)?.span == span("2027-01-01", last)
 }
 
 test "a wave that neither end can mend is stretched as late as it can go, and then earlier" {

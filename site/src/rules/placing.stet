@@ -34,6 +34,17 @@ fn gaps(plan: Plan, department: Str, id: Int) -> List<Span> {
   found
 }
 
+// The days that a wave could cover without reaching another of its department's.
+pub fn free_around(plan: Plan, wave: Wave) -> Span {
+  others = plan.waves_of(wave.department).filter(it => it.id != wave.id)
+  before = others.last_where(it => it.span.last < wave.span.first)
+  after = others.first_where(it => it.span.first > wave.span.last)
+  Span {
+    first: before.map(it => it.span.last + 1) else plan.settings.first_day,
+    last: after.map(it => it.span.first - 1) else plan.settings.last_day,
+  }
+}
+
 fn nearest_fit(free: [Span], wanted: Int, length: Int) -> Span? {
   starts = free
     .filter(gap => gap.length() >= length)
