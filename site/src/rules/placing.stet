@@ -98,7 +98,9 @@ pub fn proposed(plan: Plan, department: Str, today: Day) -> Wave? {
     // Its phones come after those of the department's other waves, so it gets as near as it can.
     (try options.reversed().min_by(it => it.taken)).span
   } else {
-    best_timed(options, plan.batches[next]) else try roomiest(runs)
+    best_timed(options, plan.batches[next])
+      else roomiest(clear_of_ties(runs))
+      else try roomiest(runs)
   }
 
   Wave { id, department, span, size }
@@ -155,6 +157,25 @@ fn places_for(runs: [List<Opening>], size: Count, batch: Batch) -> List<Place> {
   }
 
   fallback
+}
+
+// The parts of some runs that have room, and in which no wave could displace equally urgent phones.
+fn clear_of_ties(runs: [List<Opening>]) -> List<List<Opening>> {
+  claim every part in result {
+    every it in part { has_day(runs, it.day) }
+  }
+
+  var parts = List<List<Opening>>()
+  for run in runs {
+    var part = List<Opening>()
+    for it in run {
+      if it.given == it.claimable { part.push(it) } else { parts.push(replace(edit part, [])) }
+    }
+
+    parts.push(part)
+  }
+
+  parts.filter(part => part.any(it => it.claimable > 0))
 }
 
 // A wave that fits nowhere gets the run that has the most room, apart from full days at its ends.

@@ -83,6 +83,17 @@ test "a proposed wave takes no more room than it needs, and none from phones tha
     == span("2027-03-08", "2027-03-12")
 }
 
+// The 11 free days to 18 March have room for just 44. From 2 March, one pace would leave some
+// unused.
+test "a proposed wave starts on a full day if only that gets it done in time" {
+  depot = [
+    wave(1, "Depot", "2027-03-01", "2027-03-01", 4),
+    wave(2, "Depot", "2027-03-04", "2027-03-05", 8),
+  ]
+  expect proposed_beside(depot, phones("Sales", 44, "2027-03-18"), depot_update: "2027-02-26")
+    == span("2027-03-01", "2027-03-18")
+}
+
 test "a proposed wave goes before its department's other wave if the desk is full after that" {
   drawn = [
     wave(1, "Sales", "2027-06-07", "2027-06-11", 20),
@@ -102,6 +113,12 @@ test "a proposed wave that fits nowhere keeps off the full days at the ends of i
   ]
   expect proposed_beside(depot, phones("Sales", 30, "2027-09-30"))
     == span("2027-03-08", "2027-03-12")
+}
+
+test "a proposed wave that fits nowhere keeps clear of phones that are as urgent" {
+  depot = [wave(1, "Depot", "2027-04-05", "2027-04-09", 20)]
+  expect proposed_beside(depot, phones("Sales", 900, "2027-06-30"))
+    == span("2027-04-12", "2027-12-31")
 }
 
 test "a lone batch's proposed wave is in time and free of fees if any wave could be" (
@@ -196,17 +213,22 @@ test "a proposed wave gets all its phones if it can, and takes room only if it h
     ) else continue
     found = proposed(plan, department, today) else continue
     actual = trial(plan, before, found)
-    if actual.replaced == found.size {
-      expect actual.displaced.all(it => it.urgency() > plan.batches[next.batch].urgency())
-      if actual.displaced.is_empty() and not actual.is_late { continue }
-    }
+    urgency = plan.batches[next.batch].urgency()
+    is_fair = actual.displaced.all(it => it.urgency() > urgency)
 
-    // A full wave can be beaten only by one that's in time.
-    last_start = if actual.replaced == found.size {
-      plan.batches[next.batch].support_end
-    } else {
-      today + 20
-    }
+    // The desk lets a wave displace equally urgent phones, which a day without any would avoid.
+    expect is_fair or not days_in(Span { first: today, last: plan.settings.last_day }).any(on => {
+      rivals = before.filter(it => it.replaced_on == on).map(it => plan.batches[it.batch].urgency())
+      can_work(plan, department, on)
+        and not rivals.has(urgency)
+        and rivals.count(it => it < urgency) < most_on(plan, on)
+    })
+
+    is_full = actual.replaced == found.size
+    if is_full and actual.displaced.is_empty() and not actual.is_late { continue }
+
+    // A full and fair wave can be beaten only by one that's in time.
+    last_start = if is_full and is_fair { plan.batches[next.batch].support_end } else { today + 20 }
 
     for first in today..min(last_start, today + 20) + 1 {
       for last in first..today + 21 {
@@ -216,8 +238,9 @@ test "a proposed wave gets all its phones if it can, and takes room only if it h
 
         if days_in(Span { first, last }).sum(on => most_on(plan, on)) < found.size { continue }
         rival = trial(plan, before, Wave { ..found, span: Span { first, last } })
-        if rival.replaced < found.size or not rival.displaced.is_empty() { continue }
-        expect actual.replaced == found.size and rival.is_late
+        if rival.replaced < found.size { continue }
+        if rival.displaced.all(it => it.urgency() > urgency) { expect is_full and is_fair }
+        if rival.displaced.is_empty() { expect rival.is_late }
       }
     }
   }

@@ -47,24 +47,29 @@ fn load(rollout: Rollout, counts: fn(Size) -> Bool) -> List<Int> {
   phones
 }
 
-// The shortest wave from each day that has room. It keeps to the unused room, unless it `may_take`
-// that of less urgent phones.
+// The shortest wave from each day that has room, and from a full day if that's sooner done. It keeps
+// to the unused room, unless it `may_take` that of less urgent phones.
 pub fn places(run: [Opening], size: Count, batch: Batch, may_take: Bool) -> List<Place> {
   claim every place in result { any it in run { it.day == place.span.first } }
 
   allowed = run.map(it => if may_take { it.claimable } else { it.unused })
   var found = List<Place>()
-  for (first, shortest) in pacing.shortest_fits(size, allowed) {
-    if allowed[first] == 0 { continue }
-
+  for (first, shortest) in reverse pacing.shortest_fits(size, allowed) {
     // Urgent phones go first whether or not there's room, so only a slower pace holds them back.
     for end in shortest + 1..=run.size {
-      found.push(place_on(run[first..end], allowed[first..end], size, batch) else continue)
+      place = place_on(run[first..end], allowed[first..end], size, batch) else continue
+
+      // A wave that starts on a full day is behind, so it can use more of the room that follows.
+      if allowed[first] > 0 or found.last().map(it => place.is_sooner_than(it)) != false { found.push(place) }
       break
     }
   }
 
-  found
+  found.reversed()
+}
+
+fn Place.is_sooner_than(self, other: Place) -> Bool {
+  @span.last < other.span.last or (@unsupported_days == 0 and other.unsupported_days > 0)
 }
 
 // It's none if a wave on these days would fall short, or get more than it's allowed on one of them.
