@@ -39,30 +39,24 @@ pub fn picks(rollout: Rollout, wave: Wave) -> List<Pick> {
 
 pub fn shortfall(rollout: Rollout, wave: Wave) -> Shortfall? {
   plan = rollout.plan
-  left = phones_left(rollout, wave.department, wave.span.last)
-  missing = wave.size - (phones_left(rollout, wave.department, wave.span.first - 1) - left)
+  so_far = rollout.handovers.filter(
+    it => it.day <= wave.span.last and plan.waves[it.wave].department == wave.department
+  )
+  missing = wave.size - so_far.filter(it => wave.span.has(it.day)).sum(it => it.count)
   if missing == 0 { return none }
   if plan.daily_need(wave) is none { return :no_working_day(missing) }
-  if left == 0 { :no_phones_left(missing) } else { :desk_is_full(missing) }
+
+  owned = plan.batches.filter(it => it.department == wave.department).sum(it => it.count)
+  if so_far.sum(it => it.count) == owned {
+    :no_phones_left(missing)
+  } else {
+    :desk_is_full(missing)
+  }
 }
 
-// How many of a department's phones are still in use after a day.
-fn phones_left(rollout: Rollout, department: Str, day: Day) -> Int {
-  plan = rollout.plan
-  owned = plan.batches.filter(it => it.department == department).sum(it => it.count)
-  owned
-    - rollout.handovers.sum(
-      it => if it.day <= day and plan.waves[it.wave].department == department {
-        it.count
-      } else {
-        0
-      }
-    )
-}
-
-// Lengthens a wave until the desk can manage it, at whichever end leaves the plan safer. If neither
-// will do alone, it goes as late as it can and then starts earlier. It's none if the wave runs out
-// of room, or has begun, since a new pace would change its past.
+// Lengthens a wave until the desk can manage it, at whichever end leaves the plan safer, or its
+// last day on a tie. If neither will do alone, it goes as late as it can and then starts earlier.
+// It's none if the wave runs out of room, or has begun, since a new pace would change its past.
 pub fn stretched_to_fit(plan: Plan, wave: Wave, today: Day) -> Wave? {
   claim if plan.waves.has(wave) and result is some(it) { placing.leaves_the_past(plan, it, today) }
 
@@ -75,24 +69,16 @@ pub fn stretched_to_fit(plan: Plan, wave: Wave, today: Day) -> Wave? {
   rollout = schedule.roll_out(plan)
   by_end = first_fit(rollout, wave, free, later.map(it => Span { first, last: it }))
   by_start = first_fit(rollout, wave, free, earlier.map(it => Span { first: it, last }))
-  fit = match (by_end, by_start) {
-    (some(late), some(early)) => if early.unsupported_days < late.unsupported_days {
-      early
-    } else {
-      late
-    }
-    (some(only), none) | (none, some(only)) => only
-    (none, none) => {
-      latest = try later.last()
-      try first_fit(rollout, wave, free, earlier.map(it => Span { first: it, last: latest }))
-    }
+  safer = [by_end, by_start].filter_map(it => it).min_by(it => it.unsupported_days)
+  fit = safer else {
+    latest = try later.last()
+    try first_fit(rollout, wave, free, earlier.map(it => Span { first: it, last: latest }))
   }
 
   Wave { ..wave, span: fit.span }
 }
 
-// Dates on which a wave gets all the phones that it can, and the whole plan's days unsupported
-// then.
+// Dates that give a wave all the phones that it can get, and the whole plan's days unsupported.
 data Fit { span: Span, unsupported_days: Int }
 
 // Each try plays the whole plan through. So once many have failed, they're taken in growing groups,
@@ -121,12 +107,22 @@ fn worth_trying(rollout: Rollout, wave: Wave, free: [Day], spans: [Span]) -> Lis
   claim every it in result { spans.has(it) }
 
   batch = room.first_batch(rollout, wave.department, wave.span.first) else return spans
-  if phones_left(rollout, wave.department, wave.span.first - 1) < wave.size { return spans }
+  if phones_left_for(rollout, wave) < wave.size { return spans }
 
   openings = room.openings(rollout, batch, free)
   spans.filter(span => {
     pacing.can_finish(wave.size, openings.filter(it => span.has(it.day)).map(it => it.given))
   })
+}
+
+// How many of its department's phones are still in use when a wave starts.
+fn phones_left_for(rollout: Rollout, wave: Wave) -> Int {
+  plan = rollout.plan
+  gone = rollout.handovers.filter(
+    it => it.day < wave.span.first and plan.waves[it.wave].department == wave.department
+  )
+  plan.batches.filter(it => it.department == wave.department).sum(it => it.count)
+    - gone.sum(it => it.count)
 }
 
 fn fit_on(plan: Plan, wave: Wave, span: Span) -> Fit? {
