@@ -113,6 +113,17 @@ test "no press takes back what another tab has saved, whether or not this one ha
   expect theirs.waves.all(it => plan.waves.has(it))
 }
 
+test "Stretch to fit leaves a wave that another tab has moved into the past or deleted" {
+  sales = [phones("Sales", 21, "2027-09-30")]
+  tab = open_with(year_plan(sales, [wave(1, "Sales", "2027-03-08", "2027-03-12", 21)]))
+  tab.press_in("Sales wave 1", "enter")
+  theirs =
+    each(year_plan(sales, [wave(1, "Sales", "2027-02-08", "2027-02-12", 21)]), year_plan(sales, []))
+  tab.store(:local, "plan", json.encode(theirs), is_heard: false)
+  tab.click("Stretch to fit")
+  expect stored_plan(tab) == theirs and tab.is_visible("This wave was changed in another tab.")
+}
+
 test "changes that can't be saved stay on the page, and are saved with the next one that can" {
   tab = open_with(small_fleet())
   tab.set_storage_full(true)
