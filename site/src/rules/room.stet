@@ -7,9 +7,9 @@ import ./rollout { Rollout }
 // How many of a batch's phones could go on one working day. No count is less than the one above it.
 pub data Opening {
   day: Day,
-  unused: Int,     // No other phones need this room.
+  unused: Int,  // No other phones need this room.
   claimable: Int,  // This adds the room that less urgent phones have.
-  given: Int,      // The desk would give this much, since a tie goes to the batch that's listed first.
+  given: Int,  // The desk would give this much, since a tie goes to the batch that's listed first.
 }
 
 // A wave here gets all its phones, and takes the room of `taken` others.
@@ -17,8 +17,9 @@ pub data Place { span: Span, unsupported_days: Int, taken: Int }
 
 // The batch that a department's wave would begin with, if it started on a day.
 pub fn first_batch(rollout: Rollout, department: Str, from: Day) -> Size? {
-  next = rollout.handovers
-    .first_where(it => it.day >= from and rollout.plan.waves[it.wave].department == department)
+  next = rollout.handovers.first_where(
+    it => it.day >= from and rollout.plan.waves[it.wave].department == department
+  )
   if next is some(it) { it.batch } else { rollout.most_urgent(department) }
 }
 
@@ -32,7 +33,12 @@ pub fn openings(rollout: Rollout, batch: Size, open_days: [Day]) -> List<Opening
   ahead = load(rollout, it => (plan.batches[it].urgency(), it) < (urgency, batch))
   open_days.map(day => {
     (limit, at) = (plan.limit_on(day), day - plan.settings.first_day)
-    Opening { day, unused: limit - all[at], claimable: limit - as_urgent[at], given: limit - ahead[at] }
+    Opening {
+      day,
+      unused: limit - all[at],
+      claimable: limit - as_urgent[at],
+      given: limit - ahead[at],
+    }
   })
 }
 
@@ -47,10 +53,12 @@ fn load(rollout: Rollout, counts: fn(Size) -> Bool) -> List<Int> {
   phones
 }
 
-// The shortest wave from each day that has room, and from a full day if that's sooner done. It keeps
-// to the unused room, unless it `may_take` that of less urgent phones.
+// The shortest wave from each day that has room, and from a full day if that's sooner done. It
+// keeps to the unused room, unless it `may_take` that of less urgent phones.
 pub fn places(run: [Opening], size: Count, batch: Batch, may_take: Bool) -> List<Place> {
-  claim every place in result { any it in run { it.day == place.span.first } }
+  claim every place in result {
+    any it in run { it.day == place.span.first }
+  }
 
   allowed = run.map(it => if may_take { it.claimable } else { it.unused })
   var found = List<Place>()
@@ -60,7 +68,10 @@ pub fn places(run: [Opening], size: Count, batch: Batch, may_take: Bool) -> List
       place = place_on(run[first..end], allowed[first..end], size, batch) else continue
 
       // A wave that starts on a full day is behind, so it can use more of the room that follows.
-      if allowed[first] > 0 or found.last().map(it => place.is_sooner_than(it)) != false { found.push(place) }
+      if allowed[first] > 0 or found.last().map(it => place.is_sooner_than(it)) != false {
+        found.push(place)
+      }
+
       break
     }
   }

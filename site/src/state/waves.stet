@@ -38,6 +38,10 @@ pub fn remove(id: Int) { saved.change((edit plan) => plan.remove_wave(id)) }
 
 pub fn stretch_to_fit(wave: Wave) {
   saved.catch_up()
+  if not saved.current.waves.has(wave) {
+    return toasts.show("This wave was changed in another tab.", kind: :warning)
+  }
+
   longer = outcome.stretched_to_fit(saved.current, wave, saved.today) else return toasts.show(
     "There's no room to stretch it. Move it, or ask for fewer phones.",
     kind: :warning,
