@@ -9,31 +9,28 @@ It's written in Stet, whose pages are experimental. It has been tried only in Ch
     stet prove          # proves the claims
     stet release        # writes the site to site/dist
 
-## Questions for the owner
-
-**Should spares in hand outlast their batch's updates?** The ticket doesn't say when they leave the pool. The brief lets a returned phone be a spare only while it gets updates, and that rule is kept. So they count as recycled after their batch's last update, and never join the pool if that was before the calendar's first day.
-
 ## Using it
 
 The page opens on a made-up fleet. For your own, choose **File**, then **Start an empty plan**, and add batches or open a CSV file, whose prices need a decimal point and not a comma. Its headings match whatever their capitals, and a space stands for an underscore. Two headings for one column are refused. Any other column is left out, and a warning names it, by its number if it has cells but no heading.
 
 - **Each batch is a ribbon:** amber under contract, green when it's free to replace, and red without updates. It thins as its phones go, so any solid red is time spent unsupported.
 - **Drag beside a department's name** to draw a wave, or press its + button. Drag a wave to move it, or an end to stretch it. A press takes the bar that shows on top, and a short wave is stretched from beside it, where no other bar is. The arrow keys move it by a week, and stretch it with Shift. Escape drops a drag. A wave's size is left off the calendar if there's no room for it.
-- **The + button and Add wave** give a department's next batch a wave in the room that other waves leave at the desk, once its contract has ended or as it has to go. That may mean a slower wave, or exit fees. Only if the wave would then be late or short does it take room from less urgent phones. The page says what other departments' waves lose, as it does after Stretch to fit. A wave that fits nowhere gets the free stretch with the most room, and falls short.
+- **The + button and Add wave** give a department's next batch a wave in the room that other waves leave at the desk, once its contract has ended or as it has to go. That may mean a slower wave, or exit fees. Only if the wave would then be late or short does it take room from less urgent phones. The page says what other departments' waves lose, as it does after Stretch to fit. A wave that fits nowhere gets the free stretch with the most room, and may fall short. It displaces equally urgent phones only if they're on every day that has room.
 - **Select a wave** to set its size, and to see the phones that it picks and the price of moving it by up to half a year. Point at a week for its price, or Tab to the chart and use the arrow keys. A striped wave has fallen short. If the help desk is why, try **Stretch to fit**.
-- **Stretch to fit** tries moving only the last day, and only the first, each as far as is needed. If both fit, it takes the one that leaves the plan with fewer phone-days unsupported, and moves the last day on a tie. If neither does, it moves the last day as far as it can, and then the first. It lets urgent phones go first, so it may crowd out another department's wave. The page then says how many phones that drops, and from which wave or how many. One wave's gain doesn't offset another's loss.
+- **Stretch to fit** tries moving only the last day, and only the first, each as far as is needed. If both fit, it takes the one that leaves the plan with fewer phone-days unsupported, and moves the last day on a tie. If neither does, it moves the last day as far as it can, and then the first. To stay quick, it searches in growing steps once 25 likely days have failed, and may then miss a fit that lasts only a few days.
+- **A stretched wave** lets urgent phones go first, so it may crowd out another department's wave. The page then says how many phones that drops, and from which wave or how many. One wave's gain doesn't offset another's loss.
 - **Suggest waves** redraws the waves that haven't begun, for security first and exit fees second. It plans around special days, and uses raised limits. It gives no wave to a batch that has updates to the calendar's end, even if you had drawn one. It ignores the budget and the spares, and isn't always the cheapest plan, or the safest once a wave has begun or there's a freeze.
 - **Spares gained** counts the phones that join the pool by the calendar's last day. The note beneath says how many more join it later, and the list of handovers has them all.
 - **Assumptions** has the desk's daily limit, the wiping time, the budget and the price of a day unsupported. **File** downloads the plan, the batches or the list of handovers.
 - **On a phone,** the rows of Batches, Special days, Quarters and Handovers are cards, with each column's name beside its value.
 
-Changes can be undone until the page is reloaded or another tab changes the plan. If another tab changes a batch, an entry or the assumptions while their form is open here, the form says so and changes nothing.
+The last 200 changes can be undone, until the page is reloaded or another tab changes the plan. If another tab changes a batch, an entry or the assumptions while their form is open here, the form says so and changes nothing. So does Stretch to fit, if another tab has just changed its wave.
 
 ## Spares in hand
 
 Each batch has **Spares in hand**, a whole number from 0 to 100,000. They're wiped, usable phones of its model, in addition to its number of phones.
 
-- They're all in the pool from the calendar's first day to their batch's last update, whatever its usable share and the wiping time. After that they count as recycled.
+- They're all in the pool from the calendar's first day to their batch's last update, whatever its usable share and the wiping time. After that they count as recycled, so they never join the pool if that was before the calendar's first day.
 - They count in the pool's chart and its days empty or short, the most in the pool at once, each quarter's spares, and the panel of old phones with its "All phones". They aren't in Spares gained or the list of handovers.
 - No wave replaces them. They never change a wave, a handover, the spending or the days unsupported.
 - They're saved with the plan and in its file, and are the last column of the batches' CSV, `spares_in_hand`. Older plans, a CSV file without that column, and a blank cell all give 0.
@@ -55,7 +52,7 @@ The **Special days** list is under the calendar. Each entry has a name, a first 
 - Of two batches that lose support on the same day, the one whose contract ends first is the more urgent. It goes first if only one can be in time, even if a freeze then makes the other much later.
 - A batch goes before a closure or freeze, paying fees if need be, rather than be late after it. Other departments' batches make way for that, even more urgent ones, if they'd still be in time.
 - The suggestion is never less safe than it would be if every contract had already ended, in the same order, even beside waves that have begun. There, once in a while, some batches pay fees to gain a few phone-days.
-- A batch waits for its contract to end unless that would make a phone later. If every phone can go in time and free of fees, in its department's order, none pays. So a less urgent batch may go first, or pause for another.
+- A batch waits for its contract to end unless that would make a phone later, though beside a freeze a few phones may pay a fee that they needn't. If every phone can go in time and free of fees, in its department's order, none pays. So a less urgent batch may go first, or pause for another.
 - One wave may cover several of a department's batches. A batch gets several waves where one pace would make a phone later, looks like costing more in fees, or can't follow the room at the desk. One that's in time and has the desk to itself gets one, unless special days would make that one late, or dearer for it or for another batch. A late one may get a second.
 - In a plan with no special days, a suggested wave falls short only where the calendar ends. With special days, it may also fall short if other phones have all the room after it.
 
@@ -100,6 +97,7 @@ These are proved for every plan, in site/src/rules.
 | No move is priced or recommended for a wave that has begun, or that would start a wave before today. Making one adds, drops and changes no handover before today, even if the date has turned since it was priced. | timing.stet, past.stet |
 | The + button, Add wave and Stretch to fit never add, drop or change a handover before today. | placing.stet, outcome.stet |
 | The message "That drops … phones" counts every wave that loses phones, and adds up what they lose. After the + button, Add wave or Stretch to fit, it leaves out that wave's own department. Picking the two plans to compare is only tested. | outcome.stet |
+| The count in "That counts … more phones" is at least any one batch's gain in phones replaced before today, and is 0 if no batch gains. Adding up several gains, telling which batches are the same, and giving the warning after each change are only tested. | recount.stet |
 | A move's price is the difference that making it makes to the plan's fees and risk. Of the priced moves that leave no batch with fewer phones replaced, the recommended one saves the most. It may add days unsupported, if it saves more in fees. | timing.stet |
 
 **Where the proofs stop.** They're about the answers that the rules give, and don't rule out a panic in place of an answer. They don't cover what the page passes to the rules, such as today's date or the last day of a quarter, or how it shows their answers.
@@ -110,10 +108,10 @@ These are proved for every plan, in site/src/rules.
 
 - Which waves are suggested, including all the rules for sharing the desk and making way for a freeze, that ended contracts would be no safer, that a kept wave loses no phones, that spares in hand make no difference, and that suggesting twice changes nothing more.
 - That every move is priced if it fits and leaves the past alone.
-- Which dates the + button, Add wave and Stretch to fit choose. Nothing proves that their wave gets all its phones, or that there's really no room when they say so.
+- Which dates the + button, Add wave and Stretch to fit choose. Nothing proves that their wave gets all its phones, or that there's really no room when they say so. Tests compare an added wave with every other in the next three weeks, and a stretch with trying one day after another.
 - Reading the pool's days empty or short, the most in it at once, and each quarter's spares from its proved daily counts.
 - A selected wave's picks and the reason given for its shortfall, the ribbons, the marks for special days, the desk's chart, and how many of the phones in use on a day still get updates.
-- Dragging, the list of what needs attention, undo, several tabs, and files, including what a CSV file's batches and spares in hand are read as.
+- Which wave a press takes, dragging, the list of what needs attention, undo, several tabs, and files, including how a CSV file's headings are matched, and what its batches and spares in hand are read as.
 - What the page shows. Page tests compare its figures and drawings with answers worked out by hand.
 
 Tests also compare the schedule, the bills and the pool with a plain version that follows each phone. They use generated plans, with and without special days and spares in hand, some in the middle of their rollout. Their calendars last two months or four years, start in any year from 2010 to 2090, and often cross a year's end or a February, with or without a leap day. They have up to eight batches, and five page tests have 120 or 500, one of them with 100 entries. The suggestion's late days and fees are compared with placing the phones one by one.
