@@ -41,9 +41,9 @@ pub fn choose(tab: BrowserTab, item: Str) {
   tab.click(item)
 }
 
-pub fn drop(tab: BrowserTab, name: Str, contents: Str) {
+pub fn drop(tab: BrowserTab, name: Str, contents: [u8]) {
   choose(tab, "Open a plan or batches…")
-  tab.add_file(name, "text/plain", contents.bytes)
+  tab.add_file(name, "text/plain", contents)
   tab.drop_files(css(".drop-zone"), [name])
 }
 

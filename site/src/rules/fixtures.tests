@@ -108,6 +108,11 @@ pub fn year_plan(batches: [Batch], waves: [Wave], daily_limit: DailyLimit = 4) -
   plan
 }
 
+// Sales has 20 phones, and a wave for them all in the second week of June.
+pub fn june_plan(last_update: Str = "2027-12-31") -> Plan {
+  year_plan([phones("Sales", 20, last_update)], [wave(1, "Sales", "2027-06-07", "2027-06-11", 20)])
+}
+
 // Sales has 20 phones whose updates outlast the calendar, and some spares in hand.
 pub fn cupboard_plan(spares_in_hand: SpareCount = 5, waves: [Wave] = []) -> Plan {
   year_plan([Batch { ..phones("Sales", 20, "2028-06-30"), spares_in_hand }], waves)

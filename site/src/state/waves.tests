@@ -2,7 +2,7 @@ import json
 import random
 import test_tabs { BrowserTab }
 import ../pages { headline, open_with, stored_plan, stored_waves, warnings }
-import ../rules/fixtures { day, phones, wave, year_plan }
+import ../rules/fixtures { day, freeze, phones, wave, with_entries, year_plan }
 import ../rules/plan { Plan }
 import ../rules/sketches { follow_each_phone, history }
 
@@ -31,6 +31,18 @@ test "an added wave that would be late takes room from less urgent phones, and s
   expect stored_waves(tab)[1] == "2027-03-01 2027-03-05 20"
   expect headline(tab)[..4] == ["40 of 60", "$12,000", "$0", "3,680"]
   expect warnings(tab) == ["That drops 20 phones from Depot wave 1. Check it, or Undo."]
+}
+
+test "no wave is added if a wave or a freeze takes every day from today on" {
+  sales = [phones("Sales", 40, "2027-12-31")]
+  plan = each(
+    year_plan(sales, [wave(1, "Sales", "2027-03-01", "2027-12-31", 20)]),
+    with_entries(year_plan(sales, []), [freeze("Sales", "2027-03-01", "2027-12-31")]),
+  )
+  tab = open_with(plan)
+  tab.click("Add a wave for Sales")
+  expect warnings(tab) == ["Sales has no room for a wave from today on."]
+  expect stored_plan(tab) == plan and tab.is_disabled("Undo")
 }
 
 // Sales loses its updates in the next three weeks, for which two others have most of the desk.

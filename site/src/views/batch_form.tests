@@ -1,6 +1,6 @@
 import test_tabs { BrowserTab, css, open_tab }
 import ../pages { cells, headline, open_with, stored_plan }
-import ../rules/fixtures { cupboard_plan, day, small_plan, special_plan }
+import ../rules/fixtures { cupboard_plan, day, phones, small_plan, special_plan, year_plan }
 
 with test_tabs
 
@@ -123,6 +123,26 @@ test "a department that's renamed a batch at a time keeps its wave" {
   move_to(tab, "Alder", "Field")
   expect headline(tab) == ["15 of 24", "$5,980", "$80", "92", "6"]
   expect tab.count(css(".toast")) == 0
+}
+
+test "a department's only batch can change just its capitals" {
+  set_time_limit(2m)
+  tab = open_with(year_plan([phones("hr", 20, "2027-12-31")], []))
+  move_to(tab, "Elm", "HR")
+  expect tab.texts(css(".lane h3")) == ["HR"]
+}
+
+test "a department with two batches changes its capitals only by way of another name" {
+  set_time_limit(2m)
+  elms = phones("hr", 20, "2027-12-31")
+  tab = open_with(year_plan([elms, Batch { ..elms, model: "Fir" }], []))
+  for model in ["Elm", "Fir"] { move_to(tab, model, "HR") }
+  expect tab.texts(css(".lane h3")) == ["hr"] and tab.is_disabled("Undo")
+
+  for department in ["People", "HR"] {
+    for model in ["Elm", "Fir"] { move_to(tab, model, department) }
+    expect tab.texts(css(".lane h3")) == [department]
+  }
 }
 
 test "the page says so when an edit costs a department its waves" {

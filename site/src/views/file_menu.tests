@@ -1,7 +1,7 @@
 import json
 import test_tabs { css, open_tab }
 import ../pages { choose, drop, headline, open_with, stored_plan, warnings }
-import ../rules/fixtures { cupboard_plan, day, small_plan, special_plan }
+import ../rules/fixtures { cupboard_plan, day, june_plan, small_plan, special_plan }
 
 with test_tabs
 
@@ -163,4 +163,15 @@ test "a warning names every column that's left out, by its number if it has no h
   expect warnings(tab) == [
     "These columns were left out: column 9, “Bought from”, “notes”. Check their headings, or Undo.",
   ]
+}
+
+test "a sheet with no rows, or one that isn't UTF-8, changes nothing, and the page says why" {
+  set_time_limit(2m)
+  utf16: List<u8> = [0xFF, 0xFE, 0x6D, 0x00]
+  (contents, reason) =
+    each((concat([first_columns, "\n"]), "it has no batches"), (utf16, "it isn't UTF-8 text"))
+  tab = open_with(june_plan())
+  drop(tab, "fleet.csv", contents)
+  expect tab.texts(css(".problem")) == ["fleet.csv wasn't opened: {reason}"]
+  expect stored_plan(tab) == june_plan() and tab.is_disabled("Undo")
 }

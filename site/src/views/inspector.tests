@@ -1,6 +1,7 @@
 import test_tabs { BrowserTab, css }
 import ../pages { daily_handovers, headline, open_with, stored_plan, stored_waves, warnings }
 import ../rules/fixtures { freeze, limit, phones, small_plan, wave, with_entries, year_plan }
+import ../rules/plan { Plan }
 
 with test_tabs
 
@@ -224,4 +225,35 @@ test "dates that can't be right are refused, and don't follow to another wave" {
   expect tab.is_visible("A wave can't reach outside the calendar.")
   tab.click("Depot wave 1")
   expect tab.value("Last day") == "2027-06-01" and stored_plan(tab) == small_plan()
+}
+
+// The first wave starts today and is 10 short, and only a weekend lies between it and the second.
+fn boxed_in() -> Plan {
+  year_plan(
+    [phones("Sales", 60, "2027-12-31")],
+    [
+      wave(1, "Sales", "2027-03-01", "2027-03-05", 30),
+      wave(2, "Sales", "2027-03-08", "2027-03-12", 20),
+    ],
+  )
+}
+
+test "a wave that has no room to be stretched says so, and stays as it is" {
+  tab = open_with(boxed_in())
+  tab.press_in("Sales wave 1", "enter")
+  tab.click("Stretch to fit")
+  expect warnings(tab) == ["There's no room to stretch it. Move it, or ask for fewer phones."]
+  expect headline(tab)[0] == "40 of 60" and tab.is_disabled("Undo")
+}
+
+test "a wave can end on the day before its department's next one, and no later" {
+  tab = open_with(boxed_in())
+  tab.press_in("Sales wave 1", "enter")
+  tab.type("Last day", "2027-03-08")
+  tab.click("Apply")
+  expect warnings(tab) == ["A department can only have one wave at a time."]
+  expect stored_plan(tab) == boxed_in() and tab.is_disabled("Undo")
+  tab.type("Last day", "2027-03-07")
+  tab.click("Apply")
+  expect stored_waves(tab)[0] == "2027-03-01 2027-03-07 30" and headline(tab)[0] == "40 of 60"
 }

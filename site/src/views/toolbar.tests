@@ -1,7 +1,9 @@
 // Suggest waves. Today is Monday 1 March 2027.
 import test_tabs { css }
 import ../pages { headline, open_with, stored_plan, stored_waves }
-import ../rules/fixtures { freeze, in_departments, limit, phones, wave, with_entries, year_plan }
+import ../rules/fixtures {
+  freeze, in_departments, june_plan, limit, phones, wave, with_entries, year_plan,
+}
 import ../rules/schedule
 import ../rules/timeline
 import ../rules/days
@@ -115,4 +117,31 @@ test "a more urgent batch makes way for one that will be frozen, if it's still i
   }
 
   expect headline(tab)[..4] == ["40 of 40", "$12,000", "$0", unsupported]
+}
+
+test "a batch that has updates to the calendar's last day loses its wave, and gets no other" {
+  tab = open_with(june_plan())
+  tab.click("Suggest waves")
+  expect stored_waves(tab).is_empty()
+  expect headline(tab)[..4] == ["0 of 20", "$0", "$0", "0"]
+}
+
+test "a batch whose updates end a day before the calendar gets a wave" {
+  tab = open_with(june_plan(last_update: "2027-12-30"))
+  tab.click("Suggest waves")
+  expect stored_waves(tab) == ["2027-03-01 2027-03-05 20"]
+}
+
+test "Undo takes back the last 200 changes, and no more" {
+  set_time_limit(10m)
+  (last_size, size_left) = each((220, 20), (221, 21))
+  tab = open_with(june_plan())
+  tab.press_in("Sales wave 1", "enter")
+  for size in 21..=last_size {
+    tab.type("Phones to replace", "{size}")
+    tab.click("Apply")
+  }
+
+  for _ in 0..200 { tab.click("Undo") }
+  expect stored_waves(tab) == ["2027-06-07 2027-06-11 {size_left}"] and tab.is_disabled("Undo")
 }
