@@ -1,4 +1,9 @@
 // Days are counted from 1 January 1970, so that the rules can do plain arithmetic on them.
+//
+// Three kinds of day have names, and each is a part of the one before:
+// - A weekday is Monday to Friday.
+// - A desk day is a weekday on which the help desk isn't closed. desk.stet numbers them.
+// - A department's working day is a desk day outside its own freezes. See special_days.stet.
 import time
 
 pub type Day = Int
@@ -16,8 +21,8 @@ pub data Span { first: Day, last: Day } where first <= last
 
 pub fn date_of(day: Day) -> time.Date { time.Date.from_day_number(day) }
 
-// The help desk works from Monday to Friday. Day 0 was a Thursday.
-pub fn is_workday(day: Day) -> Bool {
+// Day 0 was a Thursday.
+pub fn is_weekday(day: Day) -> Bool {
   claim result == is_monday_to_friday(day)
 
   (day.floor_mod(7) + 3) % 7 < 5
@@ -25,17 +30,17 @@ pub fn is_workday(day: Day) -> Bool {
 
 pub spec fn is_monday_to_friday(day: Int) -> Bool { day.floor_mod(7) is not (2 | 3) }
 
-pub proof fn workdays_follow_the_calendar(day: EnteredDay) {
+pub proof fn weekdays_follow_the_calendar(day: EnteredDay) {
   claim is_monday_to_friday(day) == (time.weekday_of(time.date_of_epoch_day(day)) <= 5)
 }
 
-// Numbers the working days in order. A weekend gets the number of the Monday after it.
-pub fn workday_number(day: Day) -> Int {
+// Numbers the weekdays in order. A weekend gets the number of the Monday after it.
+pub fn weekday_number(day: Day) -> Int {
   (day + 3).floor_div(7) * 5 + min((day + 3).floor_mod(7), 5)
 }
 
-pub fn numbered_workday(number: Int) -> Day {
-  claim is_workday(result) and workday_number(result) == number
+pub fn numbered_weekday(number: Int) -> Day {
+  claim is_weekday(result) and weekday_number(result) == number
 
   number.floor_div(5) * 7 + number.floor_mod(5) - 3
 }
@@ -52,26 +57,26 @@ pub fn Span.overlaps(self, other: Span) -> Bool { @first <= other.last and other
 
 pub fn Span.shifted(self, days: Int) -> Span { Span { first: @first + days, last: @last + days } }
 
-pub fn Span.workdays(self) -> Int {
-  claim result == count_workdays(@first, @last)
+pub fn Span.weekdays(self) -> Int {
+  claim result == count_weekdays(@first, @last)
 
-  proof workdays_come_by_the_week(@first, @last)
-  workday_number(@last + 1) - workday_number(@first)
+  proof weekdays_come_by_the_week(@first, @last)
+  weekday_number(@last + 1) - weekday_number(@first)
 }
 
-pub spec fn count_workdays(first: Int, last: Int) -> Int {
+pub spec fn count_weekdays(first: Int, last: Int) -> Int {
   range_list(first, last + 1).count(is_monday_to_friday)
 }
 
-proof fn workdays_come_by_the_week(first: Int, last: Int) {
+proof fn weekdays_come_by_the_week(first: Int, last: Int) {
   require first <= last + 1
   decreases last + 1 - first
-  claim count_workdays(first, last) == workdays_before(last + 1) - workdays_before(first)
+  claim count_weekdays(first, last) == weekdays_before(last + 1) - weekdays_before(first)
 
-  if first <= last { workdays_come_by_the_week(first, last - 1) }
+  if first <= last { weekdays_come_by_the_week(first, last - 1) }
 }
 
-spec fn workdays_before(day: Int) -> Int {
+spec fn weekdays_before(day: Int) -> Int {
   (day + 3).floor_div(7) * 5 + min((day + 3).floor_mod(7), 5)
 }
 

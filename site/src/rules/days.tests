@@ -1,12 +1,9 @@
 import ./fixtures { day, span }
 
-test "working days are those that the calendar calls Monday to Friday" (
-  first: EnteredDay,
-  more: u8,
-) {
+test "weekdays are those that the calendar calls Monday to Friday" (first: EnteredDay, more: u8) {
   dates = date_of(first).through(date_of(first + more))
-  expect is_workday(first) == (date_of(first).weekday() <= 5)
-  expect Span { first, last: first + more }.workdays() == dates.count(date => date.weekday() <= 5)
+  expect is_weekday(first) == (date_of(first).weekday() <= 5)
+  expect Span { first, last: first + more }.weekdays() == dates.count(date => date.weekday() <= 5)
 }
 
 test "a span is cut at the turn of each quarter" {

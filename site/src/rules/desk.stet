@@ -1,5 +1,5 @@
-// The room that the help desk has for new waves, from today to the end of the calendar. The days on
-// which it isn't closed are numbered from 0.
+// The room that the help desk has for new waves, from today to the end of the calendar. Its desk
+// days, which are the weekdays on which it isn't closed, are numbered from 0.
 import ./days { Day, Span }
 import ./pacing { Step }
 import ./rollout { Rollout }
@@ -7,21 +7,21 @@ import ./special_days { Entry }
 
 // A desk is copied for each trial, so the parts that never change are Frozen.
 pub type Desk {
-  pub readonly opening: Day,
+  pub readonly first_date: Day,
   days: Frozen<List<Day>>,
   limits: Frozen<List<Int>>,
   freezes: Frozen<List<Entry>>,
   pub readonly room: List<Int> = [],
-  open_days: List<Size> = [],          // These have some room, and let a search skip the rest.
+  days_with_room: List<Size> = [],     // These let a search skip the full days.
   strict_days: Set<Size> = Set(),      // A phone that's held up on one of these can't catch up.
   free_from: Map<Text, Size> = Map(),  // This has the first day for each department's next phone.
 }
-  claim every day in @days { day >= @opening }
+  claim every day in @days { day >= @first_date }
 
-// Some handovers on the working day with this number.
+// Some handovers on the desk day with this number.
 pub data Booking { number: Size, count: Int } where count > 0
 
-// Some of a department's phones, which are late from the working day `deadline` on.
+// Some of a department's phones, which are late from the desk day `deadline` on.
 pub data Request {
   department: Text,
   phones: Int,
@@ -33,19 +33,19 @@ pub data Request {
 pub fn Request.can_use(self, number: Size) -> Bool { @is_frozen.get(number) != true }
 
 pub fn Desk.new(rollout: Rollout, today: Day) -> Desk {
-  claim result.opening >= today
+  claim result.first_date >= today
 
   plan = rollout.plan
-  opening = max(today, plan.settings.first_day)
+  first_date = max(today, plan.settings.first_day)
   var days = List<Day>()
-  for day in opening..plan.settings.last_day + 1 {
+  for day in first_date..plan.settings.last_day + 1 {
     if plan.limit_on(day) > 0 { days.push(day) }
   }
 
   limits = days.map(day => plan.limit_on(day))
   freezes = plan.special_days.filter(it => it.effect is :freeze(_))
   var desk = Desk {
-    opening,
+    first_date,
     days: Frozen.of(days),
     limits: Frozen.of(limits),
     freezes: Frozen.of(freezes),
@@ -72,17 +72,18 @@ pub fn Desk.new(rollout: Rollout, today: Day) -> Desk {
     if 0 < start <= kept_until { desk.strict_days.add(start - 1) }
   }
 
-  desk.open_days = List.filled_by(desk.length(), it => Size(it)).filter(it => desk.room[it] > 0)
+  desk.days_with_room =
+    List.filled_by(desk.length(), it => Size(it)).filter(it => desk.room[it] > 0)
   desk
 }
 
 pub fn Desk.length(self) -> Size { @room.size }
 
-// How many of the desk's working days come before a day.
+// How many desk days come before a day.
 pub fn Desk.number_of(self, day: Day) -> Size { @days.partition_point(it => it < day) }
 
 pub fn Desk.dates(self, first: Size, last: Size) -> Span {
-  claim result.first >= @opening
+  claim result.first >= @first_date
 
   Span { first: @days[first], last: @days[last] }
 }
@@ -126,48 +127,56 @@ fn Desk.room_for(self, request: Request, number: Size) -> Int {
   if request.can_use(number) { @room[number] } else { 0 }
 }
 
-// A request's working days, from `first` up to but not including `end`.
+// The working days of a request's department, from `first` up to but not including `end`.
 fn Request.days_in(self, first: Size, end: Size) -> List<Size> {
   List.filled_by(max(end - first, 0), it => Size(first + it)).filter(it => @can_use(it))
 }
 
-// How many open days come before a day.
-fn Desk.open_before(self, number: Size) -> Size { @open_days.partition_point(it => it < number) }
+// How many days with room come before a day.
+fn Desk.with_room_before(self, number: Size) -> Size {
+  @days_with_room.partition_point(it => it < number)
+}
 
-fn Desk.first_day_for(self, request: Request) -> Size {
+fn Desk.earliest_for(self, request: Request) -> Size {
   max(request.from, @free_from.get(request.department) else 0)
 }
 
 // Gives the phones all the room that there is from a day on, until they're done or the calendar
 // ends. Any that would then be late go just before that day, as far as there's room.
 pub fn Desk.packed(self, request: Request, start: Size) -> List<Booking> {
-  earliest = @open_before(@first_day_for(request))
-  end = max(earliest, @open_before(request.deadline))
-  var first: Size = @open_before(start).clamp(earliest, end), room = 0, unused = 0
-  for number in @open_days[first..end] {
+  earliest = @with_room_before(@earliest_for(request))
+  end = max(earliest, @with_room_before(request.deadline))
+  var first: Size = @with_room_before(start).clamp(earliest, end), room = 0, unused = 0
+  for number in @days_with_room[first..end] {
     if room >= request.phones { break }
     room += @room_for(request, number)
   }
 
   while room < request.phones and first > earliest {
     first -= 1
-    room += @room_for(request, @open_days[first])
+    room += @room_for(request, @days_with_room[first])
 
     // A slow first day saves fees but takes a wave, and phones that share no day get just one.
     if room > request.phones {
-      last = @open_days[..end].last_where(it => request.can_use(it)) else panic("it found room")
-      if not @is_clear(request, @open_days[first], last) { unused = room - request.phones }
+      last =
+        @days_with_room[..end].last_where(it => request.can_use(it)) else panic("it found room")
+      if not @is_clear(request, @days_with_room[first], last) { unused = room - request.phones }
     }
   }
 
-  @filled(request, request.phones, @open_days[first..], unused)
+  @filled(request, request.phones, @days_with_room[first..], unused)
 }
 
 // The same phones as in some packed bookings, with fewer of them on the first day.
 pub fn Desk.put_off(self, request: Request, packed: [Booking], phones: Int) -> List<Booking> {
   first = packed[0]
   unused = @room[first.number] - first.count + phones
-  @filled(request, packed.sum(it => it.count), @open_days[@open_before(first.number)..], unused)
+  @filled(
+    request,
+    packed.sum(it => it.count),
+    @days_with_room[@with_room_before(first.number)..],
+    unused,
+  )
 }
 
 // Fills some days in order, but for `unused` places on the first.
@@ -212,7 +221,7 @@ pub fn Desk.at_one_pace(self, request: Request, packed: [Booking]) -> List<Booki
   if not @is_alone(request, packed) { return none }
 
   var from = start, end = start
-  while from > @first_day_for(request) and @is_clear(request, from - 1, from - 1) { from -= 1 }
+  while from > @earliest_for(request) and @is_clear(request, from - 1, from - 1) { from -= 1 }
   while end < request.deadline and @is_clear(request, end, end) { end += 1 }
   clear = request.days_in(from, end)
   fits = pacing.shortest_fits(request.phones, clear.map(it => @room[it]))
@@ -244,8 +253,9 @@ fn Desk.spread(self, phones: Int, numbers: [Size]) -> List<Booking>? {
   bookings
 }
 
-// A batch's working days from its first handover to its last, before they're booked. A wave that
-// asks for more than the room may hold up less urgent phones, which have to be able to catch up.
+// A department's working days from a batch's first handover to its last, before they're booked. A
+// wave that asks for more than the room may hold up less urgent phones, which have to be able to
+// catch up.
 pub fn Desk.steps(self, request: Request, bookings: [Booking]) -> List<Step> {
   var steps = List<Step>(), left = bookings.sum(it => it.count)
   for booking in bookings {
@@ -264,20 +274,20 @@ pub fn Desk.steps(self, request: Request, bookings: [Booking]) -> List<Step> {
 pub fn Desk.take_room(edit self, bookings: [Booking]) {
   for it in bookings {
     @room[it.number] -= it.count
-    if @room[it.number] == 0 { @open_days.remove(@open_before(it.number)) }
+    if @room[it.number] == 0 { @days_with_room.remove(@with_room_before(it.number)) }
   }
 }
 
 // No wave may hold up these phones, since a freeze may keep them from catching up.
 pub fn Desk.protect(edit self, bookings: [Booking]) {
-  claim @opening == old @opening
+  claim @first_date == old @first_date
 
   for it in bookings { @strict_days.add(it.number) }
 }
 
 // A department's less urgent phones have to follow these, but can share their last day.
 pub fn Desk.book(edit self, department: Str, bookings: [Booking]) {
-  claim @opening == old @opening
+  claim @first_date == old @first_date
 
   @take_room(bookings)
   if bookings.last() is some(last) { @free_from[department] = last.number }

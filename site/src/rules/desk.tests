@@ -13,7 +13,7 @@ fn beside_sales(last: Str, size: Count) -> Desk {
 // Books the Depot's phones from a day on, and gives each wave's first and last days and its size.
 fn book_depot(edit desk: Desk, count: Count, from: Size) -> List<(Size, Size, Int)> {
   desk.free_from["Depot"] = from
-  request = desk.request("Depot", count, desk.opening - 1)
+  request = desk.request("Depot", count, desk.first_date - 1)
   bookings = desk.packed(request, 0)
   even = desk.with_even_end(request, bookings) else bookings
   waves = pacing.waves(desk.steps(request, even))

@@ -109,9 +109,9 @@ fn worth_trying(rollout: Rollout, wave: Wave, free: [Day], spans: [Span]) -> Lis
   batch = room.first_batch(rollout, wave.department, wave.span.first) else return spans
   if phones_left_for(rollout, wave) < wave.size { return spans }
 
-  openings = room.openings(rollout, batch, free)
+  day_rooms = room.by_day(rollout, batch, free)
   spans.filter(span => {
-    pacing.can_finish(wave.size, openings.filter(it => span.has(it.day)).map(it => it.given))
+    pacing.can_finish(wave.size, day_rooms.filter(it => span.has(it.day)).map(it => it.given))
   })
 }
 

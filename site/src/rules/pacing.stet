@@ -1,8 +1,8 @@
 // Finds waves that hand over a given number of phones on each working day.
 import ./fleet { Count }
 
-// One working day, by its number at the desk. A wave may ask for up to `max_lag` more than the
-// day's `count`, since a full desk holds those back.
+// One of a department's working days, by its number among the desk days. A wave may ask for up to
+// `max_lag` more than the day's `count`, since a full desk holds those back.
 pub data Step { number: Size, count: Int, max_lag: Int = 0 }
 
 data Pace { phones: Int, days: Int }

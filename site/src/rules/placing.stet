@@ -1,27 +1,27 @@
-// Where a wave lands when it's drawn, moved or stretched. The sums are done on working days'
-// numbers, so a wave that's moved keeps as many working days as it had.
-import ./days { Day, Span, numbered_workday, workday_number }
+// Where a wave lands when it's drawn, moved or stretched. The sums are done on weekdays'
+// numbers, so a wave that's moved keeps as many weekdays as it had.
+import ./days { Day, Span, numbered_weekday, weekday_number }
 import ./fleet { Batch, Count, Wave }
 import ./past { have_same_past }
 import ./plan { Plan }
 import ./rollout { Rollout }
-import ./room { Opening, Place }
+import ./room { DayRoom, Place }
 import ./schedule
 
 pub type Grip = whole | start | end
 
-// The numbers of the working days from `first` to `last`, if there are any.
+// The numbers of the weekdays from `first` to `last`, if there are any.
 fn numbers(first: Day, last: Day) -> Span? {
-  (from, to) = (workday_number(first), workday_number(last + 1) - 1)
+  (from, to) = (weekday_number(first), weekday_number(last + 1) - 1)
   if from <= to { Span { first: from, last: to } } else { none }
 }
 
-// The dates of `length` working days, from the one with this number.
-pub fn workdays_from(number: Int, length: Int) -> Span {
-  Span { first: numbered_workday(number), last: numbered_workday(number + length - 1) }
+// The dates of `length` weekdays, from the one with this number.
+pub fn weekdays_from(number: Int, length: Int) -> Span {
+  Span { first: numbered_weekday(number), last: numbered_weekday(number + length - 1) }
 }
 
-// The runs of working days, by number, in which a department has no wave but the one with this id.
+// The runs of weekdays, by number, in which a department has no wave but the one with this id.
 fn gaps(plan: Plan, department: Str, id: Int) -> List<Span> {
   var found = List<Span>(), first: Day = plan.settings.first_day
   for wave in plan.waves_of(department) {
@@ -49,28 +49,28 @@ fn nearest_fit(free: [Span], wanted: Int, length: Int) -> Span? {
   starts = free
     .filter(gap => gap.length() >= length)
     .map(gap => wanted.clamp(gap.first, gap.last - length + 1))
-  workdays_from(try starts.min_by(start => (start - wanted).abs()), length)
+  weekdays_from(try starts.min_by(start => (start - wanted).abs()), length)
 }
 
-// Moves a wave or one of its ends by some working days. An end stops at the next wave, but a whole
+// Moves a wave or one of its ends by some weekdays. An end stops at the next wave, but a whole
 // wave jumps over it.
-pub fn dragged(plan: Plan, wave: Wave, grip: Grip, workdays: Int) -> Wave {
-  if workdays == 0 { return wave }
-  Wave { ..wave, span: dragged_span(plan, wave, grip, workdays) else wave.span }
+pub fn dragged(plan: Plan, wave: Wave, grip: Grip, weekdays: Int) -> Wave {
+  if weekdays == 0 { return wave }
+  Wave { ..wave, span: dragged_span(plan, wave, grip, weekdays) else wave.span }
 }
 
-fn dragged_span(plan: Plan, wave: Wave, grip: Grip, workdays: Int) -> Span? {
+fn dragged_span(plan: Plan, wave: Wave, grip: Grip, weekdays: Int) -> Span? {
   free = gaps(plan, wave.department, wave.id)
-  (first, length) = (workday_number(wave.span.first), max(wave.span.workdays(), 1))
-  if grip == :whole { return nearest_fit(free, first + workdays, length) }
+  (first, length) = (weekday_number(wave.span.first), max(wave.span.weekdays(), 1))
+  if grip == :whole { return nearest_fit(free, first + weekdays, length) }
 
   gap = try free.first_where(it => it.has(first))
   if grip == :end {
-    return workdays_from(first, (length + workdays).clamp(1, gap.last - first + 1))
+    return weekdays_from(first, (length + weekdays).clamp(1, gap.last - first + 1))
   }
 
-  start = (first + workdays).clamp(gap.first, first + length - 1)
-  workdays_from(start, first + length - start)
+  start = (first + weekdays).clamp(gap.first, first + length - 1)
+  weekdays_from(start, first + length - start)
 }
 
 // The wave that's drawn by pressing on one day and dragging to another.
@@ -80,7 +80,7 @@ pub fn drawn(plan: Plan, department: Str, from: Day, to: Day) -> Wave? {
   parts = gaps(plan, department, id).filter_map(gap => gap.part(stroke.first, stroke.last))
   part = try if from <= to { parts.first() } else { parts.last() }
   (_, size) = try next_waiting(schedule.roll_out(plan), department)
-  Wave { id, department, span: workdays_from(part.first, part.length()), size }
+  Wave { id, department, span: weekdays_from(part.first, part.length()), size }
 }
 
 // A wave for a department's next batch, as soon as that's out of contract or has to go. It keeps to
@@ -108,18 +108,18 @@ pub fn proposed(plan: Plan, department: Str, today: Day) -> Wave? {
 
 // The runs of working days from today on in which a department has no wave. `next` is the batch
 // that a wave after all the others would take.
-fn free_runs(rollout: Rollout, department: Str, next: Size, today: Day) -> List<List<Opening>> {
+fn free_runs(rollout: Rollout, department: Str, next: Size, today: Day) -> List<List<DayRoom>> {
   claim every run in result {
     every it in run { it.day >= today }
   }
 
   plan = rollout.plan
-  var runs = List<List<Opening>>()
+  var runs = List<List<DayRoom>>()
   for gap in gaps(plan, department, plan.new_wave_id()) {
-    span = workdays_from(gap.first, gap.length())
+    span = weekdays_from(gap.first, gap.length())
     free = plan.working_days(department, span).filter(it => it >= today)
     batch = room.first_batch(rollout, department, free.first() else continue) else next
-    runs.push(room.openings(rollout, batch, free))
+    runs.push(room.by_day(rollout, batch, free))
   }
 
   runs
@@ -137,7 +137,7 @@ fn best_timed(options: [Place], batch: Batch) -> Span? {
   (free_of_fees.min_by(it => it.span.last) else in_time.last() else best).span
 }
 
-spec fn has_day(runs: [List<Opening>], day: Day) -> Bool {
+spec fn has_day(runs: [List<DayRoom>], day: Day) -> Bool {
   any run in runs {
     any it in run { it.day == day }
   }
@@ -145,7 +145,7 @@ spec fn has_day(runs: [List<Opening>], day: Day) -> Bool {
 
 // The places for a wave in the last run of working days that has unused room for all its phones, or
 // else in the last where it can take enough.
-fn places_for(runs: [List<Opening>], size: Count, batch: Batch) -> List<Place> {
+fn places_for(runs: [List<DayRoom>], size: Count, batch: Batch) -> List<Place> {
   claim every it in result { has_day(runs, it.span.first) }
 
   var fallback = List<Place>()
@@ -160,14 +160,14 @@ fn places_for(runs: [List<Opening>], size: Count, batch: Batch) -> List<Place> {
 }
 
 // The parts of some runs that have room, and in which no wave could displace equally urgent phones.
-fn clear_of_ties(runs: [List<Opening>]) -> List<List<Opening>> {
+fn clear_of_ties(runs: [List<DayRoom>]) -> List<List<DayRoom>> {
   claim every part in result {
     every it in part { has_day(runs, it.day) }
   }
 
-  var parts = List<List<Opening>>()
+  var parts = List<List<DayRoom>>()
   for run in runs {
-    var part = List<Opening>()
+    var part = List<DayRoom>()
     for it in run {
       if it.given == it.claimable { part.push(it) } else { parts.push(replace(edit part, [])) }
     }
@@ -179,7 +179,7 @@ fn clear_of_ties(runs: [List<Opening>]) -> List<List<Opening>> {
 }
 
 // A wave that fits nowhere gets the run that has the most room, apart from full days at its ends.
-fn roomiest(runs: [List<Opening>]) -> Span? {
+fn roomiest(runs: [List<DayRoom>]) -> Span? {
   claim if result is some(span) { has_day(runs, span.first) }
 
   run = try runs.reversed().max_by(run => run.sum(it => it.claimable))

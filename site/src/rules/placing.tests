@@ -6,7 +6,7 @@ import ./sketches {
 }
 import ./special_days
 
-test "a wave that's moved keeps its working days, and stops at the calendar's edge" {
+test "a wave that's moved keeps its weekdays, and stops at the calendar's edge" {
   plan = small_plan()
   expect dragged(plan, plan.waves[0], :whole, 1).span == span("2027-03-30", "2027-04-05")
   expect dragged(plan, plan.waves[0], :whole, 500).span == span("2027-06-24", "2027-06-30")

@@ -82,13 +82,14 @@ pub fn Plan.limit_on(self, day: Day) -> Int {
     result == (special_days.lowest_limit(@special_days, day) else @settings.daily_limit)
   }
 
-  if not days.is_workday(day) { return 0 }
+  if not days.is_weekday(day) { return 0 }
   special_days.lowest_limit(@special_days, day) else @settings.daily_limit
 }
 
 // The days of a span on which a department can have handovers.
 pub fn Plan.working_days(self, department: Str, span: Span) -> List<Day> {
-  claim result.size == special_days.count_open(@special_days, department, span.first, span.last)
+  claim result.size
+    == special_days.count_working_days(@special_days, department, span.first, span.last)
   claim every day in result { span.first <= day <= span.last }
 
   var found = List<Day>()
@@ -101,8 +102,8 @@ pub fn Plan.working_days(self, department: Str, span: Span) -> List<Day> {
 
 // The handovers that a wave needs on its busiest days. It's none if it has no working day.
 pub fn Plan.daily_need(self, wave: Wave) -> Int? {
-  workdays = @working_days(wave.department, wave.span).size
-  if workdays > 0 { wave.size.ceil_div(workdays) } else { none }
+  working_days = @working_days(wave.department, wave.span).size
+  if working_days > 0 { wave.size.ceil_div(working_days) } else { none }
 }
 
 pub fn Plan.new_wave_id(self) -> Int {

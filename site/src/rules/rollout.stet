@@ -3,7 +3,7 @@
 import ./days { Day }
 import ./fleet { Batch }
 import ./plan { Plan }
-import ./special_days { is_open_to, is_working_day }
+import ./special_days { works_on, is_working_day }
 
 // `wave` and `batch` are positions in the plan's lists. A batch's phones are numbered from 1, and a
 // handover has the `count` phones that come after number `after`.
@@ -57,7 +57,7 @@ spec fn is_in_its_wave(plan: Plan, handover: Handover) -> Bool {
   batch = plan.batches.get(handover.batch) else return false
   batch.department == wave.department
     and wave.span.has(handover.day)
-    and is_open_to(plan.special_days, wave.department, handover.day)
+    and works_on(plan.special_days, wave.department, handover.day)
 }
 
 // What special days have to prevent, without the helpers that the code shares with those claims.
@@ -169,7 +169,7 @@ pub fn Rollout.hand_over(edit self, wave: Size, day: Day, wanted: Int) -> Int {
   spec before = old self
   claim if @plan.waves.get(wave) is some(it)
       and it.span.has(day)
-      and is_open_to(@plan.special_days, it.department, day)
+      and works_on(@plan.special_days, it.department, day)
       and not before.has_passed(day)
       and wanted > 0
       and before.most_urgent(it.department) is some(batch) {

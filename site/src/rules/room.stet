@@ -5,7 +5,7 @@ import ./pacing
 import ./rollout { Rollout }
 
 // How many of a batch's phones could go on one working day. No count is less than the one above it.
-pub data Opening {
+pub data DayRoom {
   day: Day,
   unused: Int,  // No other phones need this room.
   claimable: Int,  // This adds the room that less urgent phones have.
@@ -23,17 +23,18 @@ pub fn first_batch(rollout: Rollout, department: Str, from: Day) -> Size? {
   if next is some(it) { it.batch } else { rollout.most_urgent(department) }
 }
 
-pub fn openings(rollout: Rollout, batch: Size, open_days: [Day]) -> List<Opening> {
-  claim result.size == open_days.size and every index, it in result { it.day == open_days[index] }
+pub fn by_day(rollout: Rollout, batch: Size, working_days: [Day]) -> List<DayRoom> {
+  claim result.size == working_days.size
+    and every index, it in result { it.day == working_days[index] }
 
   plan = rollout.plan
   urgency = plan.batches[batch].urgency()
   all = load(rollout, _ => true)
   as_urgent = load(rollout, it => plan.batches[it].urgency() <= urgency)
   ahead = load(rollout, it => (plan.batches[it].urgency(), it) < (urgency, batch))
-  open_days.map(day => {
+  working_days.map(day => {
     (limit, at) = (plan.limit_on(day), day - plan.settings.first_day)
-    Opening {
+    DayRoom {
       day,
       unused: limit - all[at],
       claimable: limit - as_urgent[at],
@@ -55,7 +56,7 @@ fn load(rollout: Rollout, counts: fn(Size) -> Bool) -> List<Int> {
 
 // The shortest wave from each day that has room, and from a full day if that's sooner done. It
 // keeps to the unused room, unless it `may_take` that of less urgent phones.
-pub fn places(run: [Opening], size: Count, batch: Batch, may_take: Bool) -> List<Place> {
+pub fn places(run: [DayRoom], size: Count, batch: Batch, may_take: Bool) -> List<Place> {
   claim every place in result {
     any it in run { it.day == place.span.first }
   }
@@ -84,7 +85,7 @@ fn Place.is_sooner_than(self, other: Place) -> Bool {
 }
 
 // It's none if a wave on these days would fall short, or get more than it's allowed on one of them.
-fn place_on(run: [Opening], allowed: [Int], size: Count, batch: Batch) -> Place? {
+fn place_on(run: [DayRoom], allowed: [Int], size: Count, batch: Batch) -> Place? {
   claim if result is some(place) { run.size > 0 and place.span.first == run[0].day }
 
   var done = 0, unsupported_days = 0, taken = 0

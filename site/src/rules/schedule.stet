@@ -1,9 +1,9 @@
 // Plays a plan through, one day at a time.
-import ./days { Day, is_workday }
+import ./days { Day, is_weekday }
 import ./fleet { Batch, Wave }
 import ./plan { Plan }
 import ./rollout { Handover, Rollout, load_on, outranks, replaced_by, taken_from }
-import ./special_days { Entry, count_open, is_open_to, is_working_day }
+import ./special_days { Entry, count_working_days, works_on, is_working_day }
 
 part proofs/schedule
 
@@ -33,7 +33,7 @@ pub fn roll_out(plan: Plan) -> Rollout {
     invariant identical(rollout.plan, plan) and is_tally(rollout, done)
     invariant is_schedule_before(plan, rollout.handovers, day) and not rollout.has_passed(day)
 
-    if not is_workday(day) { continue }
+    if not is_weekday(day) { continue }
     loop {
       invariant identical(rollout.plan, plan) and is_tally(rollout, done)
       invariant is_schedule_before(plan, rollout.handovers, day) and not rollout.has_passed(day)
@@ -80,12 +80,12 @@ spec fn ends_on_a_full_day(rollout: Rollout, wave: Wave) -> Bool {
 
 spec fn is_last_working_day(entries: [Entry], wave: Wave, day: Day) -> Bool {
   is_running(entries, wave, day)
-    and count_open(entries, wave.department, wave.span.first, day)
-      == count_open(entries, wave.department, wave.span.first, wave.span.last)
+    and count_working_days(entries, wave.department, wave.span.first, day)
+      == count_working_days(entries, wave.department, wave.span.first, wave.span.last)
 }
 
 spec fn is_running(entries: [Entry], wave: Wave, day: Int) -> Bool {
-  wave.span.first <= day <= wave.span.last and is_open_to(entries, wave.department, day)
+  wave.span.first <= day <= wave.span.last and works_on(entries, wave.department, day)
 }
 
 // Each handover takes the first chance that the earlier ones leave, and at the end there's none
@@ -135,9 +135,11 @@ pub spec fn could_go(plan: Plan, earlier: [Handover], day: Day, wave: Int, batch
 // A wave's phones in proportion to the working days that it has had, rounded up.
 spec fn share_by(entries: [Entry], wave: Wave, day: Int) -> Int {
   opaque
-  workdays = count_open(entries, wave.department, wave.span.first, wave.span.last)
-  if workdays == 0 { return 0 }
-  (wave.size * count_open(entries, wave.department, wave.span.first, day)).ceil_div(workdays)
+  working_days = count_working_days(entries, wave.department, wave.span.first, wave.span.last)
+  if working_days == 0 { return 0 }
+  (wave.size * count_working_days(entries, wave.department, wave.span.first, day)).ceil_div(
+    working_days
+  )
 }
 
 spec fn is_tally(rollout: Rollout, done: [Size]) -> Bool {
@@ -151,16 +153,17 @@ spec fn is_tally(rollout: Rollout, done: [Size]) -> Bool {
 fn dues_of(plan: Plan, wave: Wave) -> List<Int> {
   claim result.size == wave.span.length() and are_dues_of(plan.special_days, wave, result)
 
-  workdays = plan.working_days(wave.department, wave.span).size
+  working_days = plan.working_days(wave.department, wave.span).size
   var dues = List<Int>(), elapsed = 0
   for day in wave.span.first..wave.span.last + 1 {
     invariant dues.size == day - wave.span.first and are_dues_of(plan.special_days, wave, dues)
-    invariant elapsed == count_open(plan.special_days, wave.department, wave.span.first, day - 1)
+    invariant elapsed
+      == count_working_days(plan.special_days, wave.department, wave.span.first, day - 1)
 
     proof share_is_within_size(plan.special_days, wave, day)
     if is_working_day(plan.special_days, wave.department, day) {
       elapsed += 1
-      dues.push((wave.size * elapsed).ceil_div(workdays))
+      dues.push((wave.size * elapsed).ceil_div(working_days))
     } else {
       dues.push(0)
     }

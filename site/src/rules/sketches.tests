@@ -9,16 +9,16 @@ pub type Few = Int where 1 <= it <= 12
 pub type Offset = Int where 0 <= it <= 45
 pub type Team = north | south | west
 
-pub type Opening = spring | year_end | february | leap_february | any_day(EnteredDay)
+pub type Start = spring | year_end | february | leap_february | any_day(EnteredDay)
 
 // A calendar has sixty steps. Each is one day, or else long enough that they fill four years.
-pub data Calendar { opening: Opening, is_four_years: Bool }
+pub data Calendar { start: Start, is_four_years: Bool }
 
 const steps = 60
 
 pub fn Calendar.day_at(self, step: Int) -> Day {
   length = if @is_four_years { max_calendar_days - 1 } else { steps }
-  first = match @opening {
+  first = match @start {
     :spring => day("2027-03-05")
     :year_end => day("2027-12-11")
     :february => day("2027-01-24")

@@ -1,5 +1,5 @@
 // Days on which the help desk has another limit, or a department gets no handovers.
-import ./days { Day, EnteredDay, Span, is_monday_to_friday, is_workday }
+import ./days { Day, EnteredDay, Span, is_monday_to_friday, is_weekday }
 
 pub type DeskLimit = Int where 0 <= it <= 1000, "must be from 0 to 1,000"
 pub type EntryName = Text where not it.is_blank(), "must not be blank"
@@ -49,18 +49,20 @@ pub fn lowest_limit(entries: [Entry], day: Day) -> DeskLimit? {
   lowest
 }
 
-// Whether a department can have handovers on a day.
+// Whether a department can have handovers on a day. It's a weekday, the desk isn't closed and the
+// department isn't frozen.
 pub fn is_working_day(entries: [Entry], department: Str, day: Day) -> Bool {
-  claim result == is_open_to(entries, department, day)
+  claim result == works_on(entries, department, day)
 
-  is_workday(day)
+  is_weekday(day)
     and not entries.any(
       it => it.first_day <= day <= it.last_day
         and (it.effect is :desk_limit(0) or it.freezes(department))
     )
 }
 
-pub spec fn is_open_to(entries: [Entry], department: Str, day: Int) -> Bool {
+// This is what the claims mean by a working day.
+pub spec fn works_on(entries: [Entry], department: Str, day: Int) -> Bool {
   is_monday_to_friday(day) and every entry in entries {
     day < entry.first_day or day > entry.last_day or match entry.effect {
       :desk_limit(limit) => limit > 0
@@ -69,11 +71,11 @@ pub spec fn is_open_to(entries: [Entry], department: Str, day: Int) -> Bool {
   }
 }
 
-pub spec fn count_open(entries: [Entry], department: Str, first: Int, last: Int) -> Int {
-  range_list(first, last + 1).count(day => is_open_to(entries, department, day))
+pub spec fn count_working_days(entries: [Entry], department: Str, first: Int, last: Int) -> Int {
+  range_list(first, last + 1).count(day => works_on(entries, department, day))
 }
 
-// Without special days, a wave has the working days and so the pace that it always had.
+// Without special days, a department's working days are just the weekdays.
 pub proof fn weekdays_are_the_default(department: Str, first: Int, last: Int) {
-  claim count_open([], department, first, last) == days.count_workdays(first, last)
+  claim count_working_days([], department, first, last) == days.count_weekdays(first, last)
 }

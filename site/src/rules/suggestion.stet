@@ -306,7 +306,7 @@ fn is_safe(queue: [Job], help_desk: Desk, chosen: List<Booking>) -> Bool {
   true
 }
 
-// How many of the desk's days some phones are late in all. One that gets no room counts as going
+// How many desk days some phones are late in all. One that gets no room counts as going
 // just after the calendar.
 fn lateness(request: Request, bookings: [Booking], help_desk: Desk) -> Int {
   last_in_time = request.deadline - 1

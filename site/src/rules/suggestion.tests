@@ -1,5 +1,5 @@
 import ./costs
-import ./days { workday_number }
+import ./days { weekday_number }
 import ./fixtures {
   day, freeze, in_departments, limit, phones, small_plan, wave, with_entries, year_plan,
 }
@@ -30,7 +30,7 @@ test "waiting for contracts never makes a phone late" (sketch: Sketch, offset: O
   for old_wave in copy plan.waves { plan.remove_wave(old_wave.id) }
   redraw(edit plan, today)
   if plan.waves.min_by(it => it.span.first) is some(first)
-      and workday_number(first.span.first) > workday_number(today) {
+      and weekday_number(first.span.first) > weekday_number(today) {
     expect costs.total(schedule.roll_out(plan)).unsupported_days == 0
   }
 }

@@ -70,7 +70,7 @@ pub fn full_days(rollout: Rollout) -> Int {
 pub fn desk_limits(plan: Plan) -> List<Int> {
   calendar = plan.settings.calendar()
   List.filled_by(calendar.length(), offset => {
-    plan.limit_on(days.numbered_workday(days.workday_number(calendar.first + offset + 1) - 1))
+    plan.limit_on(days.numbered_weekday(days.weekday_number(calendar.first + offset + 1) - 1))
   })
 }
 

@@ -25,7 +25,7 @@ test "the desk's load counts every wave's phones on each day" (midway: Midway) {
   )
 }
 
-test "the desk is full on the open days that reach their own limit" (midway: Midway) {
+test "the desk is full on the desk days that reach their own limit" (midway: Midway) {
   plan = midway.sketch.with_entries(midway.plan())
   phones = follow_each_phone(plan)
   expect full_days(roll_out(plan)) == days_in(plan.settings.calendar()).count(

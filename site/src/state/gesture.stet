@@ -1,5 +1,5 @@
 // A drag on the calendar. It only makes a draft, and nothing is saved until the pointer is let go.
-import ../rules/days { Day, workday_number }
+import ../rules/days { Day, weekday_number }
 import ../rules/fleet { Wave }
 import ../rules/placing { Grip }
 import ./saved
@@ -34,7 +34,7 @@ pub fn follow(event: PointerEvent) {
     :empty(department) => @draft = placing.drawn(saved.current, department, held.day, day)
     :wave(wave, grip) => {
       @draft =
-        placing.dragged(saved.current, wave, grip, workday_number(day) - workday_number(held.day))
+        placing.dragged(saved.current, wave, grip, weekday_number(day) - weekday_number(held.day))
       waves.select(wave.id)
     }
   }

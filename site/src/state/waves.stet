@@ -30,8 +30,8 @@ pub fn add(department: Str) {
   }
 }
 
-pub fn nudge(wave: Wave, grip: Grip, workdays: Int) {
-  put(placing.dragged(saved.current, wave, grip, workdays))
+pub fn nudge(wave: Wave, grip: Grip, weekdays: Int) {
+  put(placing.dragged(saved.current, wave, grip, weekdays))
 }
 
 pub fn remove(id: Int) { saved.change((edit plan) => plan.remove_wave(id)) }

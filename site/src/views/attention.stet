@@ -18,7 +18,7 @@ pub view Attention() {
       </p>
     } else {
       <ul class="findings">
-        for index, finding in found key index { <Entry finding={finding}/> }
+        for index, finding in found key index { <Item finding={finding}/> }
       </ul>
     }
     <p class="part help">
@@ -28,7 +28,7 @@ pub view Attention() {
   </section>
 }
 
-view Entry(finding: Finding) {
+view Item(finding: Finding) {
   match finding {
     :stranded(batch, phones, is_next) => <li class="phase-unsupported">
       <Icon name={icons.shield_off}/>
@@ -46,30 +46,30 @@ view Entry(finding: Finding) {
         </button>
       }
     </li>
-    :short(wave, shortfall) => <WaveEntry
+    :short(wave, shortfall) => <WaveItem
       wave={wave}
       verdict="falls short"
       icon={icons.headset}
       class="phase-unsupported"
     >
       {words.shortfall(shortfall)}
-    </WaveEntry>
-    :late(wave, bill) => <WaveEntry
+    </WaveItem>
+    :late(wave, bill) => <WaveItem
       wave={wave}
       verdict="is late"
       icon={icons.clock_alert}
       class="phase-unsupported"
     >
       "{words.phone_days(bill.unsupported_days)} without updates"
-    </WaveEntry>
-    :early(wave, bill) => <WaveEntry
+    </WaveItem>
+    :early(wave, bill) => <WaveItem
       wave={wave}
       verdict="is early"
       icon={icons.receipt}
       class="phase-contract"
     >
       "{money(bill.exit_fees)} in exit fees"
-    </WaveEntry>
+    </WaveItem>
     :over_budget(quarter, excess) => <li class="phase-contract">
       <Icon name={icons.wallet}/>
       <p>
@@ -79,7 +79,7 @@ view Entry(finding: Finding) {
   }
 }
 
-view WaveEntry(wave: Wave, verdict: Str, icon: icons.Drawing, children: view(), ...li) {
+view WaveItem(wave: Wave, verdict: Str, icon: icons.Drawing, children: view(), ...li) {
   name = figures.plan.wave_name(wave)
 
   <li ...>

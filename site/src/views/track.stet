@@ -8,7 +8,7 @@ import ../state/waves
 import ./rows { During }
 import ./words
 
-const workdays_in_week = 5
+const weekdays_in_week = 5
 
 pub view Track(department: Str) {
   // A press on a wave is noted here, and then bubbles to the track, which knows the day.
@@ -47,8 +47,8 @@ view Bar(wave: Wave, replaced: Int, previous: Span?, free_until: Day, on.press: 
     if gesture.is_active or event.alt or event.ctrl or event.meta { return }
     grip = if event.shift { Grip.end } else { Grip.whole }
     match event.key {
-      "ArrowLeft" => waves.nudge(wave, grip, -workdays_in_week)
-      "ArrowRight" => waves.nudge(wave, grip, workdays_in_week)
+      "ArrowLeft" => waves.nudge(wave, grip, -weekdays_in_week)
+      "ArrowRight" => waves.nudge(wave, grip, weekdays_in_week)
       "Delete" | "Backspace" => waves.remove(wave.id)
       else => return
     }

@@ -286,7 +286,7 @@ test "a drag from the middle of what shows of any wave moves it, and changes no 
     moved = stored_plan(tab).waves
     expect moved.filter(it => it.id != held.id) == plan.waves.filter(it => it.id != held.id)
     expect moved[index].span.first > day("2028-01-01") and moved[index].size == held.size
-    expect moved[index].span.workdays() == max(held.span.workdays(), 1)
+    expect moved[index].span.weekdays() == max(held.span.weekdays(), 1)
     tab.click("Undo")
   }
 }

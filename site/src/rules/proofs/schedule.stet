@@ -77,8 +77,9 @@ proof fn shortfall_has_a_cause(rollout: Rollout, index: Int) {
 proof fn share_is_within_size(entries: [Entry], wave: Wave, day: Int) {
   require wave.span.first <= day <= wave.span.last
 
-  spec so_far = count_open(entries, wave.department, wave.span.first, day)
-  spec workdays = count_open(entries, wave.department, wave.span.first, wave.span.last)
-  claim so_far <= workdays and share_by(entries, wave, day) <= wave.size
-  claim workdays == 0 or share_by(entries, wave, day) == (wave.size * so_far).ceil_div(workdays)
+  spec so_far = count_working_days(entries, wave.department, wave.span.first, day)
+  spec working_days = count_working_days(entries, wave.department, wave.span.first, wave.span.last)
+  claim so_far <= working_days and share_by(entries, wave, day) <= wave.size
+  claim working_days == 0
+    or share_by(entries, wave, day) == (wave.size * so_far).ceil_div(working_days)
 }
