@@ -3,7 +3,7 @@ import ./costs { Bill }
 import ./days { Day, Span }
 import ./fleet { Batch, Wave }
 import ./pacing
-import ./placing
+import ./past { leaves_the_past }
 import ./plan { Plan }
 import ./rollout { Rollout, replaced_by }
 import ./room
@@ -58,11 +58,11 @@ pub fn shortfall(rollout: Rollout, wave: Wave) -> Shortfall? {
 // last day on a tie. If neither will do alone, it goes as late as it can and then starts earlier.
 // It's none if the wave runs out of room, or has begun, since a new pace would change its past.
 pub fn stretched_to_fit(plan: Plan, wave: Wave, today: Day) -> Wave? {
-  claim if plan.waves.has(wave) and result is some(it) { placing.leaves_the_past(plan, it, today) }
+  claim if plan.waves.has(wave) and result is some(it) { leaves_the_past(plan, it, today) }
 
   if wave.has_begun(today) { return none }
-  free =
-    plan.working_days(wave.department, placing.free_around(plan, wave)).filter(it => it >= today)
+  gap = try plan.gaps(wave.department, ignoring: wave.id).first_where(it => it.covers(wave.span))
+  free = plan.working_days(wave.department, gap).filter(it => it >= today)
   (first, last) = (wave.span.first, wave.span.last)
   (earlier, later) = (free.filter(it => it < first).reversed(), free.filter(it => it > last))
 
@@ -129,14 +129,14 @@ fn fit_on(plan: Plan, wave: Wave, span: Span) -> Fit? {
   claim if result is some(fit) { fit.span == span }
 
   longer = Wave { ..wave, span }
-  rollout = schedule.roll_out(placing.with_draft(plan, longer))
+  rollout = schedule.roll_out(plan.with_draft(longer))
   if shortfall(rollout, longer)?.needs_days() == true { return none }
   Fit { span, unsupported_days: costs.total(rollout).unsupported_days }
 }
 
 // The waves of other departments that replace fewer phones once a wave is added or stretched.
 pub fn crowded_out(plan: Plan, wave: Wave) -> List<Loss> {
-  after = schedule.roll_out(placing.with_draft(plan, wave))
+  after = schedule.roll_out(plan.with_draft(wave))
   losses_outside(wave.department, schedule.roll_out(plan), after)
 }
 

@@ -55,7 +55,7 @@ test "a wave that's stretched fits the desk, and changes no handover before toda
 
 // The plan's phone-days unsupported with a wave on these days, if it then gets all that it can.
 fn risk_if_it_fits(plan: Plan, short: Wave, dates: Span) -> Int? {
-  next = placing.with_draft(plan, Wave { ..short, span: dates })
+  next = plan.with_draft(Wave { ..short, span: dates })
   (followed, calendar) = (follow_each_phone(next), plan.settings.calendar())
   is_full = followed.count(it => it.wave == plan.waves.find(short)) == short.size
   has_emptied = followed.all(
@@ -155,7 +155,7 @@ test "a stretch names each wave of another department that then replaces fewer p
   plan = midway.plan()
   for short in plan.waves {
     longer = stretched_to_fit(plan, short, plan.settings.first_day) else continue
-    next = placing.with_draft(plan, longer)
+    next = plan.with_draft(longer)
     expect crowded_out(plan, longer)
       == plan.waves
         .map(it => Loss {

@@ -1,7 +1,7 @@
 // What it means for a change of plan to leave the past alone.
 import ./costs { Figure, total_amount }
 import ./days { Day }
-import ./fleet { are_same_but_for_spares }
+import ./fleet { Wave, are_same_but_for_spares }
 import ./plan { Plan }
 import ./rollout { Handover, Rollout, load_on, replaced_by, taken_from }
 import ./schedule { could_go, is_next, is_schedule }
@@ -63,6 +63,19 @@ pub proof fn later_waves_leave_the_past(a: Plan, b: Plan, today: Day) {
     past_is_kept(one, other, today)
     past_is_kept(other, one, today)
   }
+}
+
+// A wave starts today or later, and so does any that it takes the place of. Whatever chooses a
+// wave's dates for the fleet manager has to claim this.
+pub spec fn leaves_the_past(plan: Plan, wave: Wave, today: Day) -> Bool {
+  wave.span.first >= today and every it in plan.waves { it.id != wave.id or it.span.first >= today }
+}
+
+pub proof fn no_past_handover_changes(plan: Plan, wave: Wave, today: Day) {
+  require leaves_the_past(plan, wave, today)
+  claim have_same_past(plan, plan.with_draft(wave), today)
+
+  later_waves_leave_the_past(plan, plan.with_draft(wave), today)
 }
 
 // Changing the spares in hand leaves the future alone too. These rollouts are what `roll_out`

@@ -2,7 +2,7 @@
 // numbers, so a wave that's moved keeps as many weekdays as it had.
 import ./days { Day, Span, numbered_weekday, weekday_number }
 import ./fleet { Batch, Count, Wave }
-import ./past { have_same_past }
+import ./past { leaves_the_past }
 import ./plan { Plan }
 import ./rollout { Rollout }
 import ./room { DayRoom, Place }
@@ -10,39 +10,21 @@ import ./schedule
 
 pub type Grip = whole | start | end
 
-// The numbers of the weekdays from `first` to `last`, if there are any.
-fn numbers(first: Day, last: Day) -> Span? {
-  (from, to) = (weekday_number(first), weekday_number(last + 1) - 1)
+// The numbers of the weekdays among some dates, if there are any.
+fn numbers(dates: Span) -> Span? {
+  (from, to) = (weekday_number(dates.first), weekday_number(dates.last + 1) - 1)
   if from <= to { Span { first: from, last: to } } else { none }
 }
 
 // The dates of `length` weekdays, from the one with this number.
-pub fn weekdays_from(number: Int, length: Int) -> Span {
+fn weekdays_from(number: Int, length: Int) -> Span {
   Span { first: numbered_weekday(number), last: numbered_weekday(number + length - 1) }
 }
 
-// The runs of weekdays, by number, in which a department has no wave but the one with this id.
-fn gaps(plan: Plan, department: Str, id: Int) -> List<Span> {
-  var found = List<Span>(), first: Day = plan.settings.first_day
-  for wave in plan.waves_of(department) {
-    if wave.id == id { continue }
-    if numbers(first, wave.span.first - 1) is some(gap) { found.push(gap) }
-    first = wave.span.last + 1
-  }
-
-  if numbers(first, plan.settings.last_day) is some(gap) { found.push(gap) }
-  found
-}
-
-// The days that a wave could cover without reaching another of its department's.
-pub fn free_around(plan: Plan, wave: Wave) -> Span {
-  others = plan.waves_of(wave.department).filter(it => it.id != wave.id)
-  before = others.last_where(it => it.span.last < wave.span.first)
-  after = others.first_where(it => it.span.first > wave.span.last)
-  Span {
-    first: before.map(it => it.span.last + 1) else plan.settings.first_day,
-    last: after.map(it => it.span.first - 1) else plan.settings.last_day,
-  }
+// The numbers of the weekdays in each of a department's gaps, if the wave with this id weren't
+// there.
+fn numbered_gaps(plan: Plan, department: Str, id: Int) -> List<Span> {
+  plan.gaps(department, ignoring: id).filter_map(numbers)
 }
 
 fn nearest_fit(free: [Span], wanted: Int, length: Int) -> Span? {
@@ -60,7 +42,7 @@ pub fn dragged(plan: Plan, wave: Wave, grip: Grip, weekdays: Int) -> Wave {
 }
 
 fn dragged_span(plan: Plan, wave: Wave, grip: Grip, weekdays: Int) -> Span? {
-  free = gaps(plan, wave.department, wave.id)
+  free = numbered_gaps(plan, wave.department, wave.id)
   (first, length) = (weekday_number(wave.span.first), max(wave.span.weekdays(), 1))
   if grip == :whole { return nearest_fit(free, first + weekdays, length) }
 
@@ -76,8 +58,8 @@ fn dragged_span(plan: Plan, wave: Wave, grip: Grip, weekdays: Int) -> Span? {
 // The wave that's drawn by pressing on one day and dragging to another.
 pub fn drawn(plan: Plan, department: Str, from: Day, to: Day) -> Wave? {
   id = plan.new_wave_id()
-  stroke = try numbers(min(from, to), max(from, to))
-  parts = gaps(plan, department, id).filter_map(gap => gap.part(stroke.first, stroke.last))
+  stroke = try numbers(Span.between(from, to))
+  parts = numbered_gaps(plan, department, id).filter_map(gap => gap.part(stroke.first, stroke.last))
   part = try if from <= to { parts.first() } else { parts.last() }
   (_, size) = try next_waiting(schedule.roll_out(plan), department)
   Wave { id, department, span: weekdays_from(part.first, part.length()), size }
@@ -115,9 +97,8 @@ fn free_runs(rollout: Rollout, department: Str, next: Size, today: Day) -> List<
 
   plan = rollout.plan
   var runs = List<List<DayRoom>>()
-  for gap in gaps(plan, department, plan.new_wave_id()) {
-    span = weekdays_from(gap.first, gap.length())
-    free = plan.working_days(department, span).filter(it => it >= today)
+  for gap in plan.gaps(department) {
+    free = plan.working_days(department, gap).filter(it => it >= today)
     batch = room.first_batch(rollout, department, free.first() else continue) else next
     runs.push(room.by_day(rollout, batch, free))
   }
@@ -186,27 +167,6 @@ fn roomiest(runs: [List<DayRoom>]) -> Span? {
   with_room = run.filter(it => it.claimable > 0)
   chosen = if with_room.is_empty() { run } else { with_room }
   Span.between((try chosen.first()).day, chosen[chosen.size - 1].day)
-}
-
-// The plan as it would be with a wave that was placed here, which always fits unless the plan has
-// changed since.
-pub fn with_draft(plan: Plan, draft: Wave?) -> Plan {
-  var next = plan
-  next.put_wave(draft else return plan) catch _ { return plan }
-  next
-}
-
-// A wave starts today or later, and so does any that it takes the place of. Whatever chooses a
-// wave's dates for the fleet manager has to claim this.
-pub spec fn leaves_the_past(plan: Plan, wave: Wave, today: Day) -> Bool {
-  wave.span.first >= today and every it in plan.waves { it.id != wave.id or it.span.first >= today }
-}
-
-pub proof fn no_past_handover_changes(plan: Plan, wave: Wave, today: Day) {
-  require leaves_the_past(plan, wave, today)
-  claim have_same_past(plan, with_draft(plan, wave), today)
-
-  past.later_waves_leave_the_past(plan, with_draft(plan, wave), today)
 }
 
 // The most urgent batch that a department's waves don't finish, and how many of its phones they

@@ -134,8 +134,8 @@ test "a lone batch's proposed wave is in time and free of fees if any wave could
   first = each(calendar.first, batch.contract_end)
   for last in first..=min(batch.support_end, first + 20) {
     rival = Wave { ..found, span: calendar.part(first, last) else continue }
-    if follow_each_phone(with_draft(plan, rival)).any(it => it.wave is none) { continue }
-    expect follow_each_phone(with_draft(plan, found)).all(it => it.wave is not none)
+    if follow_each_phone(plan.with_draft(rival)).any(it => it.wave is none) { continue }
+    expect follow_each_phone(plan.with_draft(found)).all(it => it.wave is not none)
     expect found.span.first >= first and found.span.last <= batch.support_end
     return
   }
@@ -182,7 +182,7 @@ test "a wave is proposed if its department has a working day free from today on"
 data Trial { replaced: Int, is_late: Bool, displaced: List<Batch> }
 
 fn trial(plan: Plan, before: [Phone], added: Wave) -> Trial {
-  after = follow_each_phone(with_draft(plan, added))
+  after = follow_each_phone(plan.with_draft(added))
   own = after.filter(it => it.wave == plan.waves.size)
   var displaced = List<Batch>()
   for index, phone in before {

@@ -68,6 +68,21 @@ pub fn Plan.waves_of(self, department: Str) -> List<Wave> {
   @waves.filter(wave => wave.department == department).sorted_by(wave => wave.span.first)
 }
 
+// The dates on which a department has no wave, in order. `ignoring` is the id of a wave that
+// doesn't count.
+pub fn Plan.gaps(self, department: Str, ignoring: Int? = none) -> List<Span> {
+  calendar = @settings.calendar()
+  var found = List<Span>(), first = calendar.first
+  for wave in @waves_of(department) {
+    if wave.id == ignoring { continue }
+    if calendar.part(first, wave.span.first - 1) is some(gap) { found.push(gap) }
+    first = wave.span.last + 1
+  }
+
+  if calendar.part(first, calendar.last) is some(gap) { found.push(gap) }
+  found
+}
+
 // A wave is known by its department and its place there, as in "Sales wave 2".
 pub fn Plan.wave_name(self, wave: Wave) -> Text {
   earlier = @waves_of(wave.department).count(other => other.span.first < wave.span.first)
@@ -159,6 +174,14 @@ pub fn Plan.put_wave(edit self, wave: Wave) {
     some(index) => @waves[index] = wave
     none => @waves.push(wave)
   }
+}
+
+// The plan as it would be with a wave that the page has placed, which always fits unless the plan
+// has changed since.
+pub fn Plan.with_draft(self, draft: Wave?) -> Plan {
+  var next = self
+  next.put_wave(draft else return self) catch _ { return self }
+  next
 }
 
 pub fn Plan.remove_wave(edit self, id: Int) {

@@ -16,6 +16,14 @@ test "waves are numbered by date within their department" {
     == ["Sales wave 1", "Depot wave 2", "Depot wave 1"]
 }
 
+test "a department's gaps are the dates that its waves leave, apart from one that's ignored" {
+  var plan = small_plan()
+  plan.put_wave(wave(3, "Sales", "2027-01-01", "2027-03-28", 1))
+  expect plan.gaps("Sales") == [span("2027-04-03", "2027-06-30")]
+  expect plan.gaps("Sales", ignoring: 3)
+    == [span("2027-01-01", "2027-03-28"), span("2027-04-03", "2027-06-30")]
+}
+
 test "the calendar can't be shortened past a wave" {
   var plan = small_plan()
   plan.set_settings(Settings { ..plan.settings, last_day: day("2027-06-01") })

@@ -433,7 +433,7 @@ test "among special days, a fleet's only batch gets one wave if one could be in 
   for id in drawn.batches[1..].map(it => it.id) { drawn.remove_batch(id) }
 
   by_button = placing.proposed(drawn, batch.department, today) else return
-  bill = costs.total(schedule.roll_out(placing.with_draft(drawn, by_button)))
+  bill = costs.total(schedule.roll_out(drawn.with_draft(by_button)))
   if bill.replaced == batch.count and bill.unsupported_days == 0 and bill.exit_fees == 0 {
     expect suggested(drawn, today).waves.size <= 1
   }

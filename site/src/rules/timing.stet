@@ -2,8 +2,7 @@
 import ./costs { Bill }
 import ./days { Day }
 import ./fleet { Money, Settings, Wave }
-import ./past { have_same_past }
-import ./placing
+import ./past { have_same_past, leaves_the_past }
 import ./plan { Plan }
 import ./schedule
 
@@ -24,11 +23,9 @@ pub fn shifts(plan: Plan, wave: Wave, today: Day) -> List<Shift> {
 
   // No move that's priced starts a wave before today, or adds, drops or changes a handover before
   // it.
-  claim every shift in result { placing.leaves_the_past(plan, shift.wave, today) }
-  claim every shift in result {
-    have_same_past(plan, placing.with_draft(plan, shift.wave), today)
-  } by {
-    placing.no_past_handover_changes(plan, shift.wave, today)
+  claim every shift in result { leaves_the_past(plan, shift.wave, today) }
+  claim every shift in result { have_same_past(plan, plan.with_draft(shift.wave), today) } by {
+    past.no_past_handover_changes(plan, shift.wave, today)
   }
 
   before = schedule.roll_out(plan)
@@ -36,11 +33,11 @@ pub fn shifts(plan: Plan, wave: Wave, today: Day) -> List<Shift> {
   var found = List<Shift>()
   for weeks in -weeks_each_way..=weeks_each_way {
     invariant every shift in found { is_borne_out(shift, plan) }
-    invariant every shift in found { placing.leaves_the_past(plan, shift.wave, today) }
+    invariant every shift in found { leaves_the_past(plan, shift.wave, today) }
 
     moved = Wave { ..wave, span: wave.span.shifted(weeks * 7) }
     if not is_still_possible(plan, moved, today) { continue }
-    trial = placing.with_draft(plan, moved)
+    trial = plan.with_draft(moved)
     if not trial.waves.has(moved) { continue }
 
     after = schedule.roll_out(trial)
@@ -54,7 +51,7 @@ pub fn shifts(plan: Plan, wave: Wave, today: Day) -> List<Shift> {
 }
 
 fn is_still_possible(plan: Plan, moved: Wave, today: Day) -> Bool {
-  claim result == placing.leaves_the_past(plan, moved, today)
+  claim result == leaves_the_past(plan, moved, today)
 
   not moved.has_begun(today) and plan.wave(moved.id)?.has_begun(today) != true
 }
@@ -83,8 +80,7 @@ spec fn is_quoted(shift: Shift, wave: Wave, now: Bill, settings: Settings) -> Bo
 // Once a move is made, the plan has the bill that was quoted. And the move says that it loses no
 // phones just if no batch then has fewer replaced.
 spec fn is_borne_out(shift: Shift, plan: Plan) -> Bool {
-  (before, after) =
-    (schedule.roll_out(plan), schedule.roll_out(placing.with_draft(plan, shift.wave)))
+  (before, after) = (schedule.roll_out(plan), schedule.roll_out(plan.with_draft(shift.wave)))
   keeps_all = every batch, count in before.replaced {
     after.replaced.get(batch) is some(it) and it >= count
   }

@@ -51,7 +51,7 @@ test "the moves that are priced are just those that fit and leave the past alone
   (priced, before) = (shifts(plan, wave, today).map(it => it.weeks), history(plan, today))
   for weeks in -26..=26 {
     moved = Wave { ..wave, span: wave.span.shifted(weeks * 7) }
-    next = placing.with_draft(plan, moved)
+    next = plan.with_draft(moved)
     expect priced.has(weeks)
       == (next.waves.has(moved) and min(wave.span.first, moved.span.first) >= today)
     if weeks == priced.first() { expect history(next, today) == before }

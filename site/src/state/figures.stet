@@ -1,6 +1,5 @@
 // Everything that's worked out from the plan.
 import ../rules/costs
-import ../rules/placing
 import ../rules/schedule
 import ../rules/spares
 import ./gesture
@@ -8,7 +7,7 @@ import ./saved
 import ./waves
 
 // During a drag, the figures are those that the plan would have if the wave were let go.
-pub live plan = placing.with_draft(saved.current, gesture.draft)
+pub live plan = saved.current.with_draft(gesture.draft)
 pub live settings = saved.current.settings
 pub live calendar = @settings.calendar()
 pub live rollout = schedule.roll_out(@plan)
