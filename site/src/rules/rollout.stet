@@ -1,7 +1,7 @@
 // The record of which phones are handed over on which day. The brief's rules about replacing phones
 // are claims on this type, so no way of scheduling can break them.
 import ./days { Day }
-import ./fleet { Batch }
+import ./fleet { Batch, Count }
 import ./plan { Plan }
 import ./special_days { works_on, is_working_day }
 
@@ -144,6 +144,16 @@ pub fn Rollout.most_urgent(self, department: Str) -> Size? {
   }
 
   best
+}
+
+// The batch that a new wave is for, and its size. That's the most urgent batch that the
+// department's waves don't finish, and the phones that they leave. If they leave none, it's all of
+// the last batch.
+pub fn Rollout.next_to_replace(self, department: Str) -> (Size, Count)? {
+  if @most_urgent(department) is some(index) { return (index, @waiting(index)) }
+
+  last = try @plan.batches.filter(it => it.department == department).max_by(it => it.urgency())
+  (try @plan.batches.find(last), last.count)
 }
 
 fn Rollout.is_waiting_in(self, batch: Size, department: Str) -> Bool {

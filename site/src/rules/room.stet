@@ -56,17 +56,17 @@ fn load(rollout: Rollout, counts: fn(Size) -> Bool) -> List<Int> {
 
 // The shortest wave from each day that has room, and from a full day if that's sooner done. It
 // keeps to the unused room, unless it `may_take` that of less urgent phones.
-pub fn places(run: [DayRoom], size: Count, batch: Batch, may_take: Bool) -> List<Place> {
+pub fn places(rooms: [DayRoom], size: Count, batch: Batch, may_take: Bool) -> List<Place> {
   claim every place in result {
-    any it in run { it.day == place.span.first }
+    any it in rooms { it.day == place.span.first }
   }
 
-  allowed = run.map(it => if may_take { it.claimable } else { it.unused })
+  allowed = rooms.map(it => if may_take { it.claimable } else { it.unused })
   var found = List<Place>()
   for (first, shortest) in reverse pacing.shortest_fits(size, allowed) {
     // Urgent phones go first whether or not there's room, so only a slower pace holds them back.
-    for end in shortest + 1..=run.size {
-      place = place_on(run[first..end], allowed[first..end], size, batch) else continue
+    for end in shortest + 1..=rooms.size {
+      place = place_on(rooms[first..end], allowed[first..end], size, batch) else continue
 
       // A wave that starts on a full day is behind, so it can use more of the room that follows.
       if allowed[first] > 0 or found.last().map(it => place.is_sooner_than(it)) != false {
@@ -85,12 +85,12 @@ fn Place.is_sooner_than(self, other: Place) -> Bool {
 }
 
 // It's none if a wave on these days would fall short, or get more than it's allowed on one of them.
-fn place_on(run: [DayRoom], allowed: [Int], size: Count, batch: Batch) -> Place? {
-  claim if result is some(place) { run.size > 0 and place.span.first == run[0].day }
+fn place_on(rooms: [DayRoom], allowed: [Int], size: Count, batch: Batch) -> Place? {
+  claim if result is some(place) { rooms.size > 0 and place.span.first == rooms[0].day }
 
   var done = 0, unsupported_days = 0, taken = 0
-  for index, it in run {
-    count = min((size * (index + 1)).ceil_div(run.size) - done, it.given)
+  for index, it in rooms {
+    count = min((size * (index + 1)).ceil_div(rooms.size) - done, it.given)
     if count > allowed[index] { return none }
     done += count
     unsupported_days += count * max(it.day - batch.support_end, 0)
@@ -98,5 +98,9 @@ fn place_on(run: [DayRoom], allowed: [Int], size: Count, batch: Batch) -> Place?
   }
 
   if done < size { return none }
-  Place { span: Span { first: run[0].day, last: run[run.size - 1].day }, unsupported_days, taken }
+  Place {
+    span: Span { first: rooms[0].day, last: rooms[rooms.size - 1].day },
+    unsupported_days,
+    taken,
+  }
 }

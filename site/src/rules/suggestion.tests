@@ -1,3 +1,4 @@
+import ./adding
 import ./costs
 import ./days { weekday_number }
 import ./fixtures {
@@ -7,7 +8,6 @@ import ./special_days { Entry }
 import ./sketches {
   Midway, Offset, Phone, Rush, Sketch, can_work, days_in, follow_each_phone, history, most_on,
 }
-import ./placing
 
 test "a wave that's over is kept, and its phones aren't planned again" {
   var plan = small_plan()
@@ -432,7 +432,7 @@ test "among special days, a fleet's only batch gets one wave if one could be in 
   for old_wave in copy drawn.waves { drawn.remove_wave(old_wave.id) }
   for id in drawn.batches[1..].map(it => it.id) { drawn.remove_batch(id) }
 
-  by_button = placing.proposed(drawn, batch.department, today) else return
+  by_button = adding.proposed(drawn, batch.department, today) else return
   bill = costs.total(schedule.roll_out(drawn.with_draft(by_button)))
   if bill.replaced == batch.count and bill.unsupported_days == 0 and bill.exit_fees == 0 {
     expect suggested(drawn, today).waves.size <= 1

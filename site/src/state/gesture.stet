@@ -1,7 +1,7 @@
 // A drag on the calendar. It only makes a draft, and nothing is saved until the pointer is let go.
 import ../rules/days { Day, weekday_number }
 import ../rules/fleet { Wave }
-import ../rules/placing { Grip }
+import ../rules/dragging { Grip }
 import ./saved
 import ./waves
 
@@ -31,10 +31,10 @@ pub fn follow(event: PointerEvent) {
   @press = Press { ..held, has_moved: true }
   day = day_under(event)
   match held.target {
-    :empty(department) => @draft = placing.drawn(saved.current, department, held.day, day)
+    :empty(department) => @draft = dragging.drawn(saved.current, department, held.day, day)
     :wave(wave, grip) => {
       @draft =
-        placing.dragged(saved.current, wave, grip, weekday_number(day) - weekday_number(held.day))
+        dragging.dragged(saved.current, wave, grip, weekday_number(day) - weekday_number(held.day))
       waves.select(wave.id)
     }
   }

@@ -1,8 +1,9 @@
 // Which wave is selected, and what can be done to waves.
 import widgets/toasts
+import ../rules/adding
+import ../rules/dragging { Grip }
 import ../rules/fleet { Wave }
 import ../rules/outcome { Loss }
-import ../rules/placing { Grip }
 import ../rules/suggestion
 import ../rules/timing
 import ./saved
@@ -24,14 +25,14 @@ pub fn put(wave: Wave) {
 
 pub fn add(department: Str) {
   saved.catch_up()
-  match placing.proposed(saved.current, department, saved.today) {
+  match adding.proposed(saved.current, department, saved.today) {
     some(wave) => put_and_warn(wave)
     none => toasts.show("{department} has no room for a wave from today on.", kind: :warning)
   }
 }
 
 pub fn nudge(wave: Wave, grip: Grip, weekdays: Int) {
-  put(placing.dragged(saved.current, wave, grip, weekdays))
+  put(dragging.dragged(saved.current, wave, grip, weekdays))
 }
 
 pub fn remove(id: Int) { saved.change((edit plan) => plan.remove_wave(id)) }

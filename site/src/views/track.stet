@@ -1,7 +1,7 @@
 // The strip in which a department's waves are drawn, moved and stretched.
 import ../rules/days { Day, Span }
 import ../rules/fleet { Wave }
-import ../rules/placing { Grip }
+import ../rules/dragging { Grip }
 import ../state/figures
 import ../state/gesture { Target }
 import ../state/waves

@@ -1,30 +1,8 @@
-import ./fixtures {
-  day, freeze, limit, phones, small_fleet, small_plan, span, wave, with_entries, year_plan,
-}
+import ./fixtures { day, freeze, limit, phones, small_fleet, span, wave, with_entries, year_plan }
 import ./sketches {
   Midway, Offset, Phone, Rush, Sketch, can_work, days_in, follow_each_phone, most_on,
 }
 import ./special_days
-
-test "a wave that's moved keeps its weekdays, and stops at the calendar's edge" {
-  plan = small_plan()
-  expect dragged(plan, plan.waves[0], :whole, 1).span == span("2027-03-30", "2027-04-05")
-  expect dragged(plan, plan.waves[0], :whole, 500).span == span("2027-06-24", "2027-06-30")
-}
-
-test "an end stops at its other end or at the next wave, which a whole wave jumps" {
-  var plan = small_plan()
-  plan.put_wave(wave(3, "Sales", "2027-04-12", "2027-04-16", 6))
-  expect dragged(plan, plan.waves[0], :start, 20).span == span("2027-04-02", "2027-04-02")
-  expect dragged(plan, plan.waves[0], :end, 20).span == span("2027-03-29", "2027-04-09")
-  expect dragged(plan, plan.waves[0], :whole, 9).span == span("2027-04-05", "2027-04-09")
-  expect dragged(plan, plan.waves[0], :whole, 11).span == span("2027-04-19", "2027-04-23")
-}
-
-test "a wave that's drawn backward stops at another, and takes what that leaves" {
-  expect drawn(small_plan(), "Sales", day("2027-04-11"), day("2027-01-04"))
-    == wave(3, "Sales", "2027-04-05", "2027-04-09", 6)
-}
 
 test "a proposed wave waits for the contract as long as the updates allow, and isn't in the past" {
   today = day("2027-02-03")
@@ -138,22 +116,6 @@ test "a lone batch's proposed wave is in time and free of fees if any wave could
     expect follow_each_phone(plan.with_draft(found)).all(it => it.wave is not none)
     expect found.span.first >= first and found.span.last <= batch.support_end
     return
-  }
-}
-
-test "no gesture makes a wave that the plan refuses" (
-  sketch: Sketch,
-  grip: Grip,
-  from: Offset,
-  to: Offset,
-) {
-  var plan = sketch.plan()
-  (pressed, released) = (sketch.calendar.day_at(from), sketch.calendar.day_at(to))
-  for held in copy plan.waves { plan.put_wave(dragged(plan, held, grip, released - pressed)) }
-
-  for department in plan.departments() {
-    if drawn(plan, department, pressed, released) is some(new) { plan.put_wave(new) }
-    if proposed(plan, department, pressed) is some(new) { plan.put_wave(new) }
   }
 }
 
