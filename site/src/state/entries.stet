@@ -1,6 +1,6 @@
 // Adding, editing and deleting special days.
 import widgets/toasts
-import ../rules/outcome
+import ../rules/losses
 import ../rules/special_days { Entry }
 import ./saved
 import ./waves
@@ -15,7 +15,7 @@ pub fn save(entry: Entry) {
   saved.catch_up()
   before = copy saved.current
   saved.change((edit plan) => plan.put_entry(entry))
-  waves.warn_of(outcome.dropped(before, saved.current), "waves")
+  waves.warn_of(losses.dropped(before, saved.current), "waves")
   @form = :closed
 }
 
@@ -24,6 +24,6 @@ pub fn remove(entry: Entry) {
   before = copy saved.current
   saved.change((edit plan) => plan.remove_entry(entry.id))
   toasts.show("{entry.name} was deleted. Undo brings it back.")
-  waves.warn_of(outcome.dropped(before, saved.current), "waves")
+  waves.warn_of(losses.dropped(before, saved.current), "waves")
   @form = :closed
 }

@@ -3,7 +3,8 @@ import widgets/toasts
 import ../rules/adding
 import ../rules/dragging { Grip }
 import ../rules/fleet { Wave }
-import ../rules/outcome { Loss }
+import ../rules/losses { Loss }
+import ../rules/stretching
 import ../rules/suggestion
 import ../rules/timing
 import ./saved
@@ -43,7 +44,7 @@ pub fn stretch_to_fit(wave: Wave) {
     return toasts.show("This wave was changed in another tab.", kind: :warning)
   }
 
-  longer = outcome.stretched_to_fit(saved.current, wave, saved.today) else return toasts.show(
+  longer = stretching.stretched_to_fit(saved.current, wave, saved.today) else return toasts.show(
     "There's no room to stretch it. Move it, or ask for fewer phones.",
     kind: :warning,
   )
@@ -53,20 +54,20 @@ pub fn stretch_to_fit(wave: Wave) {
 
 // A wave whose dates the page chose may crowd out another department's.
 fn put_and_warn(wave: Wave) {
-  losses = outcome.crowded_out(saved.current, wave)
+  lost = losses.crowded_out(saved.current, wave)
   put(wave)
-  warn_of(losses, "other waves")
+  warn_of(lost, "other waves")
 }
 
 // `several` is what to call the waves, if more than one has lost phones.
-pub fn warn_of(losses: [Loss], several: Str) {
-  if losses.is_empty() { return }
+pub fn warn_of(lost: [Loss], several: Str) {
+  if lost.is_empty() { return }
 
-  phones = losses.sum(it => it.phones).with_noun("phone", "phones")
-  (losers, pronoun) = if losses is [only] {
+  phones = lost.sum(it => it.phones).with_noun("phone", "phones")
+  (losers, pronoun) = if lost is [only] {
     (saved.current.wave_name(only.wave), "it")
   } else {
-    ("{losses.size.with_commas()} {several}", "them")
+    ("{lost.size.with_commas()} {several}", "them")
   }
 
   toasts.show(

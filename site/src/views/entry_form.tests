@@ -1,7 +1,7 @@
 // The list of special days and its form. Today is Monday 1 March 2027.
 import json
-import test_tabs { BrowserTab, css, open_tab }
-import ../pages { cells, daily_handovers, headline, open_with, stored_plan, stored_waves }
+import test_tabs { BrowserTab, css }
+import ../pages { cells, daily_handovers, headline, open_with, stored_plan }
 import ../rules/fixtures { day, limit, phones, special_plan, wave, with_entries, year_plan }
 import ../rules/plan { Plan }
 import ../rules/fleet
