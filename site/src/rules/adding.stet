@@ -73,8 +73,8 @@ fn places_for(gaps: [List<DayRoom>], size: Count, batch: Batch) -> List<Place> {
 
   var fallback = List<Place>()
   for gap in reverse gaps {
-    clear = room.places(gap, size, batch, false)
-    taking = room.places(gap, size, batch, true).filter(it => it.taken > 0)
+    clear = room.places(gap, size, batch, :unused)
+    taking = room.places(gap, size, batch, :claimable).filter(it => it.taken > 0)
     if not clear.is_empty() { return clear + taking }
     if fallback.is_empty() { fallback = taking }
   }

@@ -1,7 +1,7 @@
 // The room that the help desk has for new waves, from today to the end of the calendar. Its desk
 // days, which are the weekdays on which it isn't closed, are numbered from 0.
 import ./days { Day, Span }
-import ./pacing { Step }
+import ./pacing { Progress, Step }
 import ./rollout { Rollout }
 import ./special_days { Entry }
 
@@ -241,15 +241,14 @@ pub fn Desk.with_even_end(self, request: Request, packed: [Booking]) -> List<Boo
 // The handovers that a wave would have on these days, unless it falls behind on one when it
 // mustn't.
 fn Desk.spread(self, phones: Int, numbers: [Size]) -> List<Booking>? {
-  var bookings = List<Booking>(), done = 0
-  for index, number in numbers {
-    due = (phones * (index + 1)).ceil_div(numbers.size) - done
-    count = min(due, @room[number])
-    if count < due and (index == numbers.size - 1 or @strict_days.has(number)) { return none }
+  var bookings = List<Booking>(), progress = Progress(phones, numbers.size)
+  for number in numbers {
+    count = progress.next_day(@room[number])
+    if progress.is_behind() and @strict_days.has(number) { return none }
     if count > 0 { bookings.push(Booking { number, count }) }
-    done += count
   }
 
+  if progress.is_behind() { return none }
   bookings
 }
 

@@ -69,3 +69,21 @@ pub fn can_finish(phones: Int, room: [Int]) -> Bool {
 
   true
 }
+
+// One wave that's being played out a working day at a time, at the pace that schedule.stet gives
+// it.
+pub type Progress { phones: Int, days: Size, elapsed: Int = 0, due: Int = 0, done: Int = 0 }
+
+pub fn Progress.new(phones: Int, days: Size) -> Progress { Progress { phones, days } }
+
+// Hands over enough phones to reach the wave's even share so far, if there's room, and returns how
+// many went.
+pub fn Progress.next_day(edit self, room: Int) -> Int {
+  @elapsed += 1
+  @due = (@phones * @elapsed).ceil_div(@days)
+  count = min(@due - @done, room)
+  @done += count
+  count
+}
+
+pub fn Progress.is_behind(self) -> Bool { @done < @due }

@@ -124,6 +124,17 @@ pub fn Rollout.new(plan: Plan) -> Rollout {
 // How many of a batch's phones no wave replaces.
 pub fn Rollout.waiting(self, batch: Size) -> Int { @plan.batches[batch].count - @replaced[batch] }
 
+// How many phones are handed over on each day of the calendar, from the batches that count.
+pub fn Rollout.daily_load(self, counts: fn(Size) -> Bool) -> List<Int> {
+  calendar = @plan.settings.calendar()
+  var phones = List.filled(calendar.length(), 0)
+  for it in @handovers {
+    if counts(it.batch) { phones[it.day - calendar.first] += it.count }
+  }
+
+  phones
+}
+
 // The batch that a department's next handover comes from. Of two that lose support on the same day,
 // it's the one whose contract ends first.
 pub fn Rollout.most_urgent(self, department: Str) -> Size? {

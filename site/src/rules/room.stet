@@ -1,7 +1,7 @@
 // The room that a rollout leaves at the desk for one department's wave, and where a new one fits.
 import ./days { Day, Span }
 import ./fleet { Batch, Count }
-import ./pacing
+import ./pacing { Progress }
 import ./rollout { Rollout }
 
 // How many of a batch's phones could go on one working day. No count is less than the one above it.
@@ -10,6 +10,16 @@ pub data DayRoom {
   unused: Int,  // No other phones need this room.
   claimable: Int,  // This adds the room that less urgent phones have.
   given: Int,  // The desk would give this much, since a tie goes to the batch that's listed first.
+}
+
+// The room that a wave may use.
+pub type Allowance = unused | claimable
+
+fn DayRoom.within(self, allowance: Allowance) -> Int {
+  match allowance {
+    :unused => @unused
+    :claimable => @claimable
+  }
 }
 
 // A wave here gets all its phones, and takes the room of `taken` others.
@@ -29,9 +39,9 @@ pub fn by_day(rollout: Rollout, batch: Size, working_days: [Day]) -> List<DayRoo
 
   plan = rollout.plan
   urgency = plan.batches[batch].urgency()
-  all = load(rollout, _ => true)
-  as_urgent = load(rollout, it => plan.batches[it].urgency() <= urgency)
-  ahead = load(rollout, it => (plan.batches[it].urgency(), it) < (urgency, batch))
+  all = rollout.daily_load(_ => true)
+  as_urgent = rollout.daily_load(it => plan.batches[it].urgency() <= urgency)
+  ahead = rollout.daily_load(it => (plan.batches[it].urgency(), it) < (urgency, batch))
   working_days.map(day => {
     (limit, at) = (plan.limit_on(day), day - plan.settings.first_day)
     DayRoom {
@@ -43,25 +53,13 @@ pub fn by_day(rollout: Rollout, batch: Size, working_days: [Day]) -> List<DayRoo
   })
 }
 
-// How many phones of some batches are handed over on each day of the calendar.
-fn load(rollout: Rollout, counts: fn(Size) -> Bool) -> List<Int> {
-  calendar = rollout.plan.settings.calendar()
-  var phones = List.filled(calendar.length(), 0)
-  for it in rollout.handovers {
-    if counts(it.batch) { phones[it.day - calendar.first] += it.count }
-  }
-
-  phones
-}
-
-// The shortest wave from each day that has room, and from a full day if that's sooner done. It
-// keeps to the unused room, unless it `may_take` that of less urgent phones.
-pub fn places(rooms: [DayRoom], size: Count, batch: Batch, may_take: Bool) -> List<Place> {
+// The shortest wave from each day that has room, and from a full day if that's sooner done.
+pub fn places(rooms: [DayRoom], size: Count, batch: Batch, allowance: Allowance) -> List<Place> {
   claim every place in result {
     any it in rooms { it.day == place.span.first }
   }
 
-  allowed = rooms.map(it => if may_take { it.claimable } else { it.unused })
+  allowed = rooms.map(it => it.within(allowance))
   var found = List<Place>()
   for (first, shortest) in reverse pacing.shortest_fits(size, allowed) {
     // Urgent phones go first whether or not there's room, so only a slower pace holds them back.
@@ -88,16 +86,15 @@ fn Place.is_sooner_than(self, other: Place) -> Bool {
 fn place_on(rooms: [DayRoom], allowed: [Int], size: Count, batch: Batch) -> Place? {
   claim if result is some(place) { rooms.size > 0 and place.span.first == rooms[0].day }
 
-  var done = 0, unsupported_days = 0, taken = 0
+  var progress = Progress(size, rooms.size), unsupported_days = 0, taken = 0
   for index, it in rooms {
-    count = min((size * (index + 1)).ceil_div(rooms.size) - done, it.given)
+    count = progress.next_day(it.given)
     if count > allowed[index] { return none }
-    done += count
     unsupported_days += count * max(it.day - batch.support_end, 0)
     taken += max(count - it.unused, 0)
   }
 
-  if done < size { return none }
+  if progress.is_behind() { return none }
   Place {
     span: Span { first: rooms[0].day, last: rooms[rooms.size - 1].day },
     unsupported_days,

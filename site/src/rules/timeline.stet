@@ -46,13 +46,7 @@ pub fn in_use(rollout: Rollout, batch: Size) -> List<Int> {
 }
 
 // How many handovers the help desk has on each day.
-pub fn desk_load(rollout: Rollout) -> List<Int> {
-  calendar = rollout.plan.settings.calendar()
-  var load = List.filled(calendar.length(), 0)
-  for handover in rollout.handovers { load[handover.day - calendar.first] += handover.count }
-
-  load
-}
+pub fn desk_load(rollout: Rollout) -> List<Int> { rollout.daily_load(_ => true) }
 
 // How many days the help desk is full on. A closed day isn't one of them.
 pub fn full_days(rollout: Rollout) -> Int {
