@@ -232,7 +232,7 @@ pub fn Desk.at_one_pace(self, request: Request, packed: [Booking]) -> List<Booki
 // A short last day takes a wave of its own, so this spreads the last two waves' phones as one.
 pub fn Desk.with_even_end(self, request: Request, packed: [Booking]) -> List<Booking>? {
   waves = pacing.waves(@steps(request, packed))
-  (first, _, _) = try waves.get(waves.size - 2)
+  first = try waves.get(waves.size - 2)?.first
   phones = packed.filter(it => it.number >= first).sum(it => it.count)
   even = try @spread(phones, request.days_in(first, packed[packed.size - 1].number + 1))
   packed.filter(it => it.number < first) + even

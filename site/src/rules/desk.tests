@@ -1,5 +1,6 @@
 import ./fixtures { day, phones, wave, year_plan }
 import ./fleet { Batch, Count, Wave }
+import ./pacing { NumberedWave }
 import ./schedule
 import ./sketches { Midway, Offset, can_work, days_in, follow_each_phone, most_on }
 
@@ -10,8 +11,8 @@ fn beside_sales(last: Str, size: Count) -> Desk {
   Desk(schedule.roll_out(plan), day("2027-03-01"))
 }
 
-// Books the Depot's phones from a day on, and gives each wave's first and last days and its size.
-fn book_depot(edit desk: Desk, count: Count, from: Size) -> List<(Size, Size, Int)> {
+// Books the Depot's phones from a day on, and gives their waves.
+fn book_depot(edit desk: Desk, count: Count, from: Size) -> List<NumberedWave> {
   desk.free_from["Depot"] = from
   request = desk.request("Depot", count, desk.first_date - 1)
   bookings = desk.packed(request, 0)
@@ -21,21 +22,25 @@ fn book_depot(edit desk: Desk, count: Count, from: Size) -> List<(Size, Size, In
   waves
 }
 
+fn numbered(first: Size, last: Size, size: Int) -> NumberedWave {
+  NumberedWave { first, last, size }
+}
+
 test "phones get a second, faster wave once the desk is free" {
   var desk = beside_sales("2027-03-12", 45)
   expect desk.packed(desk.request("Depot", 60, day("2027-04-01")), 24)[0].number == 6
-  expect book_depot(edit desk, 60, 0) == [(0, 9, 10), (10, 22, 50)]
+  expect book_depot(edit desk, 60, 0) == [numbered(0, 9, 10), numbered(10, 22, 50)]
 }
 
 test "room that comes only every other day is used" {
   var desk = beside_sales("2027-04-02", 105)
-  expect book_depot(edit desk, 10, 0) == [(0, 18, 10)]
+  expect book_depot(edit desk, 10, 0) == [numbered(0, 18, 10)]
 }
 
 test "a booking uses what an earlier one leaves, and stops at the calendar's end" {
   var desk = beside_sales("2027-02-26", 20)
   desk.book("Sales", [Booking { number: 216, count: 3 }, Booking { number: 217, count: 2 }])
-  expect book_depot(edit desk, 99, 215) == [(215, 215, 4), (216, 219, 11)]
+  expect book_depot(edit desk, 99, 215) == [numbered(215, 215, 4), numbered(216, 219, 11)]
 }
 
 test "booked waves use all the room, get their phones and cost no other wave any" (
@@ -60,12 +65,12 @@ test "booked waves use all the room, get their phones and cost no other wave any
 
   var desk = Desk(schedule.roll_out(plan), today)
   waves = book_depot(edit desk, count + 1, desk.number_of(today + from))
-  for (first, last, size) in waves {
+  for it in waves {
     plan.put_wave(Wave {
       id: plan.new_wave_id(),
       department: "Depot",
-      span: desk.dates(first, last),
-      size,
+      span: desk.dates(it.first, it.last),
+      size: it.size,
     })
   }
 
@@ -79,5 +84,5 @@ test "booked waves use all the room, get their phones and cost no other wave any
   room = days_in(rest)
     .filter(on => can_work(plan, "Depot", on))
     .sum(on => most_on(plan, on) - before.count(it => it.replaced_on == on))
-  expect waves.sum(it => it.2) == min(count + 1, room)
+  expect waves.sum(it => it.size) == min(count + 1, room)
 }

@@ -5,18 +5,21 @@ import ./fleet { Count }
 // `max_lag` more than the day's `count`, since a full desk holds those back.
 pub data Step { number: Size, count: Int, max_lag: Int = 0 }
 
+// A wave whose first and last days are the numbers of desk days, and not yet dates.
+pub data NumberedWave { first: Size, last: Size, size: Int }
+
 data Pace { phones: Int, days: Int }
 
 fn Pace.is_slower_than(self, other: Pace) -> Bool { @phones * other.days < other.phones * @days }
 
-// Each wave has its first and last days and a size, and goes on for as long as one pace will do.
-pub fn waves(steps: [Step]) -> List<(Size, Size, Int)> {
-  var found = List<(Size, Size, Int)>(), end: Size = 0
+// Each wave goes on for as long as one pace will do.
+pub fn waves(steps: [Step]) -> List<NumberedWave> {
+  var found = List<NumberedWave>(), end: Size = 0
   for start, step in steps {
     if start < end or step.count == 0 { continue }
     pace = longest_wave(steps[start..])
     end = start + pace.days
-    found.push((step.number, steps[end - 1].number, pace.phones))
+    found.push(NumberedWave { first: step.number, last: steps[end - 1].number, size: pace.phones })
   }
 
   found

@@ -3,7 +3,7 @@ import ./costs
 import ./days { Day, Span }
 import ./desk { Booking, Desk, Request }
 import ./fleet { Batch, Count, Wave }
-import ./pacing { Step }
+import ./pacing { NumberedWave, Step }
 import ./past { differ_only_from, have_same_past }
 import ./plan { Plan }
 import ./rollout { Rollout }
@@ -22,8 +22,6 @@ data Job {
 // Batches of one department, each of which starts on the last day of the one before. They have to
 // share waves. `left_over` counts the last one's phones that the calendar has no room for.
 data Run { department: Text, steps: List<Step>, left_over: Int, is_one_job_in_time: Bool }
-
-data Draft { department: Text, span: Span, size: Count, left_over: Int }
 
 // Keeps the waves that have begun, and plans the phones that would still lose support. Batches
 // share the room that the kept waves leave, and the one that has to go soonest chooses first. Each
@@ -71,47 +69,55 @@ fn days_unsupported(plan: Plan) -> Int { costs.total(schedule.roll_out(plan)).un
 fn with_waves(kept: Rollout, today: Day, hurried: [Int]) -> Plan {
   claim differ_only_from(kept.plan, result, today)
 
+  help_desk = Desk(kept, today)
+  all = runs(jobs(kept, help_desk, hurried), help_desk)
   var plan = kept.plan
-  new_waves = drafts(kept, today, hurried)
-  spans = plan.waves.map(it => it.span) + new_waves.map(it => it.span)
-  for draft in new_waves {
+  for run in all {
     invariant differ_only_from(kept.plan, plan, today)
 
-    // A wave that runs out of calendar shows as falling short, unless it would crowd out another.
-    has_company = spans.count(it => it.overlaps(draft.span)) > 1
-    size = if not has_company and Count.of(draft.size + draft.left_over) is some(all) {
-      all
-    } else {
-      draft.size
-    }
+    for it in run.waves(all, help_desk) {
+      invariant differ_only_from(kept.plan, plan, today)
 
-    wave = Wave { id: plan.new_wave_id(), department: draft.department, span: draft.span, size }
-    plan.put_wave(wave) catch _ { panic("a department's waves take turns within the calendar") }
+      span = help_desk.dates(it.first, it.last)
+      wave = Wave { id: plan.new_wave_id(), department: run.department, span, size: it.size }
+      plan.put_wave(wave) catch _ { panic("a department's waves take turns within the calendar") }
+    }
+  }
+
+  for run in all {
+    invariant differ_only_from(kept.plan, plan, today)
+
+    if run.left_over > 0 and may_fall_short(plan, run, help_desk) {
+      ask_for_left_over(edit plan, run, help_desk)
+    }
   }
 
   plan
 }
 
-fn drafts(kept: Rollout, today: Day, hurried: [Int]) -> List<Draft> {
-  claim every draft in result { draft.span.first >= today }
+// A run may have phones left over and still stop before the last desk day, if its department is
+// frozen after that or other phones have all the room. README.md promises that in a plan with no
+// special days, a suggested wave falls short only where the calendar ends. It makes no such promise
+// for a plan that has any, whether or not they're the cause.
+fn may_fall_short(plan: Plan, run: Run, help_desk: Desk) -> Bool {
+  run.end() == help_desk.length() or not plan.special_days.is_empty()
+}
 
-  help_desk = Desk(kept, today)
-  var found = List<Draft>()
-  all = runs(jobs(kept, help_desk, hurried), help_desk)
-  for run in all {
-    for (first, last, size) in run.waves(all, help_desk) {
-      // Without special days, a wave may only fall short where the calendar ends.
-      may_fall_short = last + 1 == help_desk.length() or not kept.plan.special_days.is_empty()
-      found.push(Draft {
-        department: run.department,
-        span: help_desk.dates(first, last),
-        size,
-        left_over: if last + 1 == run.end() and may_fall_short { run.left_over } else { 0 },
-      })
-    }
-  }
+// Has a run's last wave ask for the phones that got no room too, so that it shows as falling short.
+// That quickens its pace, so it isn't done beside another wave, which it could crowd out.
+fn ask_for_left_over(edit plan: Plan, run: Run, help_desk: Desk) {
+  claim differ_only_from(old plan, plan, help_desk.first_date)
 
-  found
+  last_day = help_desk.dates(run.end() - 1, run.end() - 1).last
+  wave = plan.waves.first_where(
+    it => it.department == run.department
+      and it.span.first >= help_desk.first_date
+      and it.span.last == last_day
+  ) else panic("a run's last wave ends with it")
+  if plan.waves.count(it => it.span.overlaps(wave.span)) > 1 { return }
+
+  size = Count.of(wave.size + run.left_over) else return
+  plan.put_wave(Wave { ..wave, size }) catch _ { panic("its dates are as they were") }
 }
 
 // The jobs in the order of their deadlines, which a freeze may bring forward.
@@ -162,13 +168,13 @@ fn note_turns(edit queue: List<Job>, take trial: Desk) {
 fn Run.end(self) -> Size { @steps[@steps.size - 1].number + 1 }
 
 // A batch may have left room for another that then went elsewhere. If so, one wave will do.
-fn Run.waves(self, all: [Run], help_desk: Desk) -> List<(Size, Size, Int)> {
+fn Run.waves(self, all: [Run], help_desk: Desk) -> List<NumberedWave> {
   (first, phones) = (@steps[0].number, @steps.sum(it => it.count))
   limits = @steps.map(it => help_desk.limit(it.number))
   is_alone = all.count(it => it.steps[0].number < @end() and first < it.end()) == 1
     and @steps.map(it => help_desk.room[it.number]) == limits
   if @is_one_job_in_time and is_alone and pacing.can_finish(phones, limits) {
-    return [(first, @end() - 1, phones)]
+    return [NumberedWave { first, last: @end() - 1, size: phones }]
   }
 
   pacing.waves(@steps)
@@ -215,7 +221,7 @@ fn choose_whole(edit queue: List<Job>, help_desk: Desk, previous: Run?) -> List<
   joined = [whole] + queue.filter(it => it.rank != part.rank)
   if is_safe(joined, help_desk, help_desk.packed(request, 0)) {
     together = choose(joined, help_desk, previous)
-    if is_no_dearer(forecast(joined, help_desk, together), forecast(queue, help_desk, apart)) {
+    if forecast(joined, help_desk, together).is_no_dearer_than(forecast(queue, help_desk, apart)) {
       queue = joined
       return together
     }
@@ -225,16 +231,13 @@ fn choose_whole(edit queue: List<Job>, help_desk: Desk, previous: Run?) -> List<
   lone = help_desk.in_one_wave(request, apart[0].number) else return apart
   if not help_desk.is_alone(request, lone) or not is_safe(joined, help_desk, lone) { return apart }
   for_others = forecast(joined, help_desk, lone, exempt: part.rank)
-  if not is_no_dearer(for_others, forecast(queue, help_desk, apart, exempt: part.rank)) {
+  if not for_others.is_no_dearer_than(forecast(queue, help_desk, apart, exempt: part.rank)) {
     return apart
   }
 
   queue = joined
   lone
 }
-
-// Compares two forecasts. A saving that comes with more late phones won't be made.
-fn is_no_dearer(one: (Int, Int), other: (Int, Int)) -> Bool { one <= other or one.1 < other.1 }
 
 fn fee_free_from(job: Job, help_desk: Desk) -> Size { help_desk.number_of(job.batch.contract_end) }
 
@@ -315,15 +318,27 @@ fn lateness(request: Request, bookings: [Booking], help_desk: Desk) -> Int {
     + left_over * (help_desk.length() - last_in_time)
 }
 
-// The fees if the first job has these bookings and the rest wait for their contracts, and how many
-// phones would then be late. Those count as paying no less than on their last day with updates.
-// `exempt` is the rank of a batch whose own fees are left out.
+// What the queue would come to if its jobs waited for their contracts. Fees are in cents, and a
+// late phone counts as paying no less than on its last day with updates.
+data Forecast { fees: Int, late_phones: Int }
+
+// The lower fees come first, and then the fewer late phones.
+Forecast is Ordered
+
+// Where the other has more late phones, its lower fees don't count. Those phones would go early and
+// pay rather than be late, so that saving won't be made.
+fn Forecast.is_no_dearer_than(self, other: Forecast) -> Bool {
+  self <= other or @late_phones < other.late_phones
+}
+
+// The forecast if the first job has these bookings. `exempt` is the rank of a batch whose own fees
+// are left out.
 fn forecast(
   queue: [Job],
   help_desk: Desk,
   chosen: List<Booking>,
   exempt: Size? = none,
-) -> (Int, Int) {
+) -> Forecast {
   var fees = 0, late = 0, trial = copy help_desk
   for index, job in queue {
     bookings = if index == 0 {
@@ -341,5 +356,5 @@ fn forecast(
     }
   }
 
-  (fees, late)
+  Forecast { fees, late_phones: late }
 }
