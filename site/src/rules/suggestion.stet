@@ -13,10 +13,22 @@ import ./seating
 // A batch's phones, or the part of them that goes between two freezes.
 data Job {
   batch: Batch,
-  rank: Size,  // This is the batch's place in the order of urgency.
+  rank: Size,        // This is the batch's place in the order of urgency.
+  is_hurried: Bool,  // It's planned as if its contract had already ended.
   request: Request,
   unavoidable: Int = 0,  // Its phones are this late even if nobody waits for a contract.
   turn: Size = 0,  // It would start on this day if the jobs all went as late as they can, in order.
+}
+
+// The first desk day on which a job has no reason to wait.
+fn Job.fee_free_from(self, help_desk: Desk) -> Size {
+  if @is_hurried { 0 } else { help_desk.number_of(@batch.contract_end) }
+}
+
+// The exit fee that a job's phone is reckoned to pay, in cents. One that's late counts as going on
+// its last day with updates.
+fn Job.fee_on(self, day: Day) -> Int {
+  if @is_hurried { 0 } else { costs.exit_fee(@batch, min(day, @batch.support_end)).units }
 }
 
 // Batches of one department, each of which starts on the last day of the one before. They have to
@@ -122,31 +134,32 @@ fn ask_for_left_over(edit plan: Plan, run: Run, help_desk: Desk) {
 
 // The jobs in the order of their deadlines, which a freeze may bring forward.
 fn jobs(kept: Rollout, help_desk: Desk, hurried: [Int]) -> List<Job> {
-  var needy = List<(Batch, Int)>()
-  for index, batch in kept.plan.batches {
-    phones = kept.waiting(index)
-    if phones > 0 and not batch.is_supported(kept.plan.settings.last_day) {
-      needy.push((batch, phones))
-    }
-  }
-
-  needy.sort_by(((batch, _)) => batch.urgency())
-  for edit it in needy {
-    if hurried.has(it.0.id) { it.0.contract_end = days.first_entered_day }
-  }
-
-  requests =
-    needy.map(((batch, phones)) => help_desk.request(batch.department, phones, batch.support_end))
-  fee_free = needy.map(((batch, _)) => help_desk.number_of(batch.contract_end))
+  whole = whole_batches(kept, help_desk, hurried)
+  fee_free = whole.map(it => it.fee_free_from(help_desk))
   var queue = List<Job>()
-  for rank, parts in seating.parts(requests, fee_free, help_desk) {
-    for request in parts { queue.push(Job { batch: needy[rank].0, rank, request }) }
+  for rank, parts in seating.parts(whole.map(it => it.request), fee_free, help_desk) {
+    for request in parts { queue.push(Job { ..whole[rank], request }) }
   }
 
   queue.sort_by(job => job.request.deadline)
   note_lateness(edit queue, help_desk)
   note_turns(edit queue, help_desk)
   queue
+}
+
+// A job for each batch that the kept waves would leave to lose support, most urgent first.
+fn whole_batches(kept: Rollout, help_desk: Desk, hurried: [Int]) -> List<Job> {
+  batches = kept.plan.batches
+  var found = List<Job>()
+  for index in List.filled_by(batches.size, it => it).sorted_by(it => batches[it].urgency()) {
+    (batch, phones) = (batches[index], kept.waiting(index))
+    if phones == 0 or batch.is_supported(kept.plan.settings.last_day) { continue }
+
+    request = help_desk.request(batch.department, phones, batch.support_end)
+    found.push(Job { batch, rank: found.size, is_hurried: hurried.has(batch.id), request })
+  }
+
+  found
 }
 
 fn note_lateness(edit queue: List<Job>, take trial: Desk) {
@@ -185,8 +198,10 @@ fn runs(take queue: List<Job>, take help_desk: Desk) -> List<Run> {
   while not queue.is_empty() {
     department = copy queue[0].request.department
     previous = found.find_last_where(it => it.department == department)
-    bookings = choose_whole(edit queue, help_desk, previous.map(it => found[it]))
-    job = queue.remove(0)
+    Choice { job, bookings, is_joined } =
+      choose_next(queue, help_desk, previous.map(it => found[it]))
+    if is_joined { queue.retain(it => it.rank != job.rank) } else { queue.remove(0) }
+
     start = bookings.first()?.number else continue
     steps = help_desk.steps(job.request, bookings)
     left_over = job.request.phones - bookings.sum(it => it.count)
@@ -208,38 +223,67 @@ fn runs(take queue: List<Job>, take help_desk: Desk) -> List<Run> {
   found
 }
 
-// The first job's handovers. If it's a part of a batch, the other parts join it unless that would
-// make a phone later or cost more.
-fn choose_whole(edit queue: List<Job>, help_desk: Desk, previous: Run?) -> List<Booking> {
-  (part, apart) = (copy queue[0], choose(queue, help_desk, previous))
-  if part.request.is_frozen.is_empty() or apart.is_empty() { return apart }
+// The job that goes next, and its handovers. If it `is_joined`, it stands for all of its batch's
+// parts that were still in the queue.
+data Choice { job: Job, bookings: List<Booking>, is_joined: Bool }
 
-  parts = queue.filter(it => it.rank == part.rank)
-  phones = parts.sum(it => it.request.phones)
-  request = help_desk.request(part.batch.department, phones, part.batch.support_end)
-  whole = Job { ..part, request, unavoidable: parts.sum(it => it.unavoidable) }
-  joined = [whole] + queue.filter(it => it.rank != part.rank)
-  if is_safe(joined, help_desk, help_desk.packed(request, 0)) {
-    together = choose(joined, help_desk, previous)
-    if forecast(joined, help_desk, together).is_no_dearer_than(forecast(queue, help_desk, apart)) {
-      queue = joined
-      return together
-    }
+// The first job goes next. If it's a part of a batch, the other parts join it unless that would
+// make a phone later or cost more. `previous` is its department's latest run.
+fn choose_next(queue: [Job], help_desk: Desk, previous: Run?) -> Choice {
+  apart = choose(queue, help_desk, previous)
+  if not queue[0].request.is_frozen.is_empty() and not apart.is_empty() {
+    joined = with_parts_joined(queue, help_desk)
+    together = at_no_more_cost(joined, queue, apart, help_desk, previous)
+      else in_a_wave_alone(joined, queue, apart, help_desk)
+    if together is some(bookings) { return Choice { job: joined[0], bookings, is_joined: true } }
   }
 
-  // Phones that share no day get one wave, even if a slow start would save them fees.
-  lone = help_desk.in_one_wave(request, apart[0].number) else return apart
-  if not help_desk.is_alone(request, lone) or not is_safe(joined, help_desk, lone) { return apart }
-  for_others = forecast(joined, help_desk, lone, exempt: part.rank)
-  if not for_others.is_no_dearer_than(forecast(queue, help_desk, apart, exempt: part.rank)) {
-    return apart
-  }
-
-  queue = joined
-  lone
+  Choice { job: queue[0], bookings: apart, is_joined: false }
 }
 
-fn fee_free_from(job: Job, help_desk: Desk) -> Size { help_desk.number_of(job.batch.contract_end) }
+// The queue as it would be if its first job had all of its batch's parts.
+fn with_parts_joined(queue: [Job], help_desk: Desk) -> List<Job> {
+  first = queue[0]
+  parts = queue.filter(it => it.rank == first.rank)
+  phones = parts.sum(it => it.request.phones)
+  request = help_desk.request(first.batch.department, phones, first.batch.support_end)
+  whole = Job { ..first, request, unavoidable: parts.sum(it => it.unavoidable) }
+  [whole] + queue.filter(it => it.rank != first.rank)
+}
+
+// The joined job's best handovers, if they make nobody later and are no dearer than going `apart`.
+fn at_no_more_cost(
+  joined: [Job],
+  queue: [Job],
+  apart: List<Booking>,
+  help_desk: Desk,
+  previous: Run?,
+) -> List<Booking>? {
+  if not is_safe(joined, help_desk, help_desk.packed(joined[0].request, 0)) { return none }
+
+  together = choose(joined, help_desk, previous)
+  (if_joined, if_apart) = (forecast(joined, help_desk, together), forecast(queue, help_desk, apart))
+  if if_joined.is_no_dearer_than(if_apart) { together } else { none }
+}
+
+// Phones that share no day get one wave, even if a slow start would save them fees. It mustn't make
+// anybody later, or be dearer for the other batches than going `apart`.
+fn in_a_wave_alone(
+  joined: [Job],
+  queue: [Job],
+  apart: List<Booking>,
+  help_desk: Desk,
+) -> List<Booking>? {
+  whole = joined[0]
+  lone = try help_desk.in_one_wave(whole.request, apart[0].number)
+  if not help_desk.is_alone(whole.request, lone) or not is_safe(joined, help_desk, lone) {
+    return none
+  }
+
+  if_joined = forecast(joined, help_desk, lone, exempt: whole.rank)
+  if_apart = forecast(queue, help_desk, apart, exempt: whole.rank)
+  if if_joined.is_no_dearer_than(if_apart) { lone } else { none }
+}
 
 // The first job's handovers. It can go in its turn, or wait and let the rest go around it, and it
 // can keep one pace or fill each day. Of the ways that make nobody later, it takes the first that's
@@ -270,7 +314,7 @@ fn choose(queue: [Job], help_desk: Desk, previous: Run?) -> List<Booking> {
 // holds up its department's later jobs, and may want room that's needed by one behind a kept wave.
 fn longest_wait(queue: [Job], help_desk: Desk) -> List<Booking> {
   request = queue[0].request
-  ideal = min(fee_free_from(queue[0], help_desk), request.deadline)
+  ideal = min(queue[0].fee_free_from(help_desk), request.deadline)
   start = largest(ideal, it => is_safe(queue, help_desk, help_desk.packed(request, it)))
   packed = help_desk.packed(request, start)
   if start == ideal { return packed }
@@ -318,8 +362,7 @@ fn lateness(request: Request, bookings: [Booking], help_desk: Desk) -> Int {
     + left_over * (help_desk.length() - last_in_time)
 }
 
-// What the queue would come to if its jobs waited for their contracts. Fees are in cents, and a
-// late phone counts as paying no less than on its last day with updates.
+// What the queue would come to if its jobs waited for their contracts. Fees are in cents.
 data Forecast { fees: Int, late_phones: Int }
 
 // The lower fees come first, and then the fewer late phones.
@@ -341,17 +384,13 @@ fn forecast(
 ) -> Forecast {
   var fees = 0, late = 0, trial = copy help_desk
   for index, job in queue {
-    bookings = if index == 0 {
-      chosen
-    } else {
-      trial.packed(job.request, fee_free_from(job, trial))
-    }
+    bookings = if index == 0 { chosen } else { trial.packed(job.request, job.fee_free_from(trial)) }
 
     trial.book(job.request.department, bookings)
     late += job.request.phones
     for it in bookings {
-      day = min(trial.dates(it.number, it.number).first, job.batch.support_end)
-      if job.rank != exempt { fees += costs.exit_fee(job.batch, day).units * it.count }
+      day = trial.dates(it.number, it.number).first
+      if job.rank != exempt { fees += job.fee_on(day) * it.count }
       if it.number < job.request.deadline { late -= it.count }
     }
   }
