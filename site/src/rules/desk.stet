@@ -1,5 +1,6 @@
 // The room that the help desk has for new waves, from today to the end of the calendar. Its desk
-// days, which are the weekdays on which it isn't closed, are numbered from 0.
+// days, which are the weekdays on which it isn't closed, are numbered from 0. suggestion.stet says
+// where this comes in.
 import ./days { Day, Span }
 import ./pacing { Progress, Step }
 import ./rollout { Rollout }

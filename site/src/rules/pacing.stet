@@ -1,4 +1,6 @@
-// Finds waves that hand over a given number of phones on each working day.
+// The sums about a wave's even pace, for whatever chooses a wave's dates. It plays one wave out,
+// says whether one would get all its phones, and finds waves that hand over given numbers on given
+// days.
 import ./fleet { Count }
 
 // One of a department's working days, by its number among the desk days. A wave may ask for up to

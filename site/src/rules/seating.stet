@@ -1,6 +1,6 @@
 // Decides which side of its department's freezes each phone goes on. Without freezes, it's safest
 // to serve the most urgent first. With them, a batch may need days that a more urgent one can
-// spare.
+// spare. suggestion.stet says where this comes in.
 import ./desk { Booking, Desk, Request }
 
 // The places that requests hold at the desk. Each has phones only on days when they're in time.

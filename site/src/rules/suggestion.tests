@@ -1,6 +1,7 @@
 import ./adding
 import ./costs
-import ./days { weekday_number }
+import ./days { Span, weekday_number }
+import ./fleet { Batch }
 import ./fixtures {
   day, freeze, in_departments, limit, phones, small_plan, wave, with_entries, year_plan,
 }
