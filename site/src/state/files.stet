@@ -5,9 +5,10 @@ import widgets/toasts
 import ../rules/example
 import ../rules/plan { Plan }
 import ../rules/sheets { Unreadable }
-import ./batches
+import ./changes
 import ./figures
 import ./saved
+import ./warnings
 import ./waves
 
 pub var is_choosing = false
@@ -38,28 +39,14 @@ fn open_contents(name: Str, contents: Text?) {
     return replace_plan(next, "Opened {name}.")
   }
 
-  saved.catch_up()
-  before = copy saved.current
-  (next, left_out) = (sheets.with_batches_from(before, text), sheets.columns_left_out(text))
-  replace_plan(next, "Opened {name}.")
-  batches.warn_of_recount(before, :by_description)
-  warn_of_columns(left_out)
-}
+  var left_out = List<Text>()
+  changes.make(:opened_sheet, news: with_undo("Opened {name}."), (edit it) => {
+    it = sheets.with_batches_from(it, text)
+    left_out = sheets.columns_left_out(text)
+  })
 
-fn warn_of_columns(left_out: [Text]) {
-  if left_out.is_empty() { return }
-
-  (subject, headings) = if left_out.size == 1 {
-    ("This column was", "its heading")
-  } else {
-    ("These columns were", "their headings")
-  }
-
-  toasts.show(
-    "{subject} left out: {left_out.join(", ")}. Check {headings}, or Undo.",
-    kind: :warning,
-    duration: 8s,
-  )
+  waves.select(none)
+  warnings.of_columns(left_out)
 }
 
 pub fn start_empty() {
@@ -73,8 +60,10 @@ pub fn load_example() {
 fn replace_plan(next: Plan, news: Str) {
   saved.change((edit it) => it = next)
   waves.select(none)
-  toasts.show("{news} Undo brings back what you had.")
+  toasts.show(with_undo(news))
 }
+
+fn with_undo(news: Str) -> Text { "{news} Undo brings back what you had." }
 
 pub fn download_plan() {
   Files.download(File([json.encode(saved.current)], "phone-plan.json"))

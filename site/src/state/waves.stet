@@ -3,11 +3,12 @@ import widgets/toasts
 import ../rules/adding
 import ../rules/dragging { Grip }
 import ../rules/fleet { Wave }
-import ../rules/losses { Loss }
+import ../rules/losses
 import ../rules/stretching
 import ../rules/suggestion
 import ../rules/timing
 import ./saved
+import ./warnings
 
 var selected_id: Int? = none
 
@@ -56,25 +57,7 @@ pub fn stretch_to_fit(wave: Wave) {
 fn put_and_warn(wave: Wave) {
   lost = losses.crowded_out(saved.current, wave)
   put(wave)
-  warn_of(lost, "other waves")
-}
-
-// `several` is what to call the waves, if more than one has lost phones.
-pub fn warn_of(lost: [Loss], several: Str) {
-  if lost.is_empty() { return }
-
-  phones = lost.sum(it => it.phones).with_noun("phone", "phones")
-  (losers, pronoun) = if lost is [only] {
-    (saved.current.wave_name(only.wave), "it")
-  } else {
-    ("{lost.size.with_commas()} {several}", "them")
-  }
-
-  toasts.show(
-    "That drops {phones} from {losers}. Check {pronoun}, or Undo.",
-    kind: :warning,
-    duration: 8s,
-  )
+  warnings.of_losses(saved.current, lost, "other waves")
 }
 
 pub fn make_move(moved: Wave) {
