@@ -1,11 +1,11 @@
 import text_search
 import widgets/combobox { Combobox }
-import widgets/dialog
 import ../rules/days
 import ../rules/fleet { Batch, Count, Name, Percent, Price, SpareCount }
 import ../state/batches
 import ../state/saved
 import ./day_field { DayField, entered_day }
+import ./edit_dialog { EditDialog, Original }
 
 pub view BatchDialog() {
   match batches.form {
@@ -46,80 +46,60 @@ view BatchForm(original: Batch?) {
     }
   }
 
-  // By now, the batch's id may even belong to a different one.
-  fn check_unchanged() -> Bool {
-    saved.catch_up()
-    if saved.current.batches.has(original else return true) { return true }
-    @problem = "This batch was changed in another tab. Cancel, and open it again."
-    false
-  }
-
   fn save() {
-    if not check_unchanged() { return }
     match entered() {
       some(batch) => batches.save(batch)
       none => @problem = "Give the model and the department a short name each."
     }
   }
 
-  // This kind of dialog ignores a stray click outside it, which would lose what was typed.
-  <dialog.AlertDialog aria-label={@title} on.close={batches.show_form(:closed)}>
-    <form class="fields" on.submit={save()}>
-      <h2>{@title}</h2>
-      <label>"Model" <input required maxlength="40" value={edit @model}/></label>
-      <label>
-        "Department"
-        <Combobox
-          required
-          maxlength="40"
-          text={@department}
-          options={@departments}
-          on.input={@department = value}
-          on.pick={@department = value}
-        >
-          view row(name) { {name} }
-        </Combobox>
-      </label>
-      <label>"Number of phones" <input inputmode="numeric" required value={edit @count}/></label>
-      <label>
-        "Usable returns (%)" <input inputmode="numeric" required value={edit @usable_percent}/>
-      </label>
-      <DayField label="Contract ends on" date={edit @contract_end}/>
-      <DayField label="Last security update" date={edit @support_end}/>
-      <label>
-        "Exit fee per phone-month" <input inputmode="decimal" required value={edit @monthly_fee}/>
-      </label>
-      <label>
-        "Price of a new phone" <input inputmode="decimal" required value={edit @new_price}/>
-      </label>
-      <label>
-        "Spares in hand"
-        <input
-          inputmode="numeric"
-          required
-          value={edit @spares_in_hand}
-          on.invalid={@problem = "Spares in hand must be a whole number from 0 to 100,000."}
-          on.input={@problem = ""}
-        />
-      </label>
-      <p class="muted">
-        "Spares in hand are wiped and usable, and aren't part of the number of phones. "
-        "They stay in the pool until the last security update."
-      </p>
-      if not @problem.is_empty() { <p class="problem" role="alert">{@problem}</p> }
-      <footer class="row">
-        if original is some(batch) {
-          <button
-            type="button"
-            class="ghost danger"
-            on.click={if check_unchanged() { batches.remove(batch) }}
-          >
-            "Delete batch"
-          </button>
-        }
-        <button type="button" class="end" on.click={batches.show_form(:closed)}>"Cancel"</button>
-        <button class="primary">"Save"</button>
-      </footer>
-    </form>
-  </dialog.AlertDialog>
+  <EditDialog
+    title={@title}
+    original={original.map(it => Original.batch(it))}
+    problem={edit @problem}
+    on.save={save()}
+    on.delete={batches.remove(original else return)}
+    on.close={batches.show_form(:closed)}
+  >
+    <label>"Model" <input required maxlength="40" value={edit @model}/></label>
+    <label>
+      "Department"
+      <Combobox
+        required
+        maxlength="40"
+        text={@department}
+        options={@departments}
+        on.input={@department = value}
+        on.pick={@department = value}
+      >
+        view row(name) { {name} }
+      </Combobox>
+    </label>
+    <label>"Number of phones" <input inputmode="numeric" required value={edit @count}/></label>
+    <label>
+      "Usable returns (%)" <input inputmode="numeric" required value={edit @usable_percent}/>
+    </label>
+    <DayField label="Contract ends on" date={edit @contract_end}/>
+    <DayField label="Last security update" date={edit @support_end}/>
+    <label>
+      "Exit fee per phone-month" <input inputmode="decimal" required value={edit @monthly_fee}/>
+    </label>
+    <label>
+      "Price of a new phone" <input inputmode="decimal" required value={edit @new_price}/>
+    </label>
+    <label>
+      "Spares in hand"
+      <input
+        inputmode="numeric"
+        required
+        value={edit @spares_in_hand}
+        on.invalid={@problem = "Spares in hand must be a whole number from 0 to 100,000."}
+        on.input={@problem = ""}
+      />
+    </label>
+    <p class="muted">
+      "Spares in hand are wiped and usable, and aren't part of the number of phones. "
+      "They stay in the pool until the last security update."
+    </p>
+  </EditDialog>
 }

@@ -171,4 +171,6 @@ test "a form that's left open doesn't delete a batch of another tab's new plan" 
   other.click("Load the example")
   tab.click("Delete batch")
   expect headline(other)[0] == "660 of 696"
+  expect tab.texts(css(".problem"))
+    == ["This batch was changed in another tab. Cancel, and open it again."]
 }

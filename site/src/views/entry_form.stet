@@ -1,10 +1,10 @@
 import unicode
-import widgets/dialog
 import ../rules/days
 import ../rules/special_days { DeskLimit, Effect, Entry, EntryName }
 import ../state/entries
 import ../state/saved
 import ./day_field { DayField, entered_day }
+import ./edit_dialog { EditDialog, Original }
 
 table Kind   | label: Str {
   desk_limit | "Desk limit"
@@ -53,16 +53,7 @@ view EntryForm(original: Entry?) {
     Entry { id, name: trimmed, first_day, last_day, effect }
   }
 
-  // By now, the entry's id may even belong to a different one.
-  fn check_unchanged() -> Bool {
-    saved.catch_up()
-    if saved.current.special_days.has(original else return true) { return true }
-    @problem = "This entry was changed in another tab. Cancel, and open it again."
-    false
-  }
-
   fn save() {
-    if not check_unchanged() { return }
     entry = entered() catch mistake {
       @problem = mistake.reason
       return
@@ -72,51 +63,40 @@ view EntryForm(original: Entry?) {
   }
 
   // The form gives its own reasons, which stay in sight, in place of the browser's.
-  <dialog.AlertDialog aria-label={@title} on.close={entries.show_form(:closed)}>
-    <form class="fields" novalidate on.submit={save()}>
-      <h2>{@title}</h2>
-      <label class="wide">"Name" <input required value={edit @name}/></label>
-      <DayField label="First day" date={edit @first}/>
-      <DayField label="Last day" date={edit @last}/>
-      <label>
-        "Kind"
-        <select value={edit @kind}>
-          for choice in Kind.all { <option value={choice.name}>{choice.label}</option> }
-        </select>
-      </label>
-      match @kind {
-        :desk_limit => {
-          <label>"Handovers a day" <input inputmode="numeric" required value={edit @limit}/></label>
-          <p class="muted">
-            "0 closes the desk. Where limits overlap, the lowest wins. Weekends stay closed."
-          </p>
-        }
-        :freeze => {
-          <label>
-            "Department"
-            <select value={edit @department}>
-              for choice in saved.current.departments() { <option value={choice}>{choice}</option> }
-            </select>
-          </label>
-          <p class="muted">
-            "It gets no handovers on these days, and the others can use the room."
-          </p>
-        }
+  <EditDialog
+    title={@title}
+    original={original.map(it => Original.entry(it))}
+    problem={edit @problem}
+    novalidate
+    on.save={save()}
+    on.delete={entries.remove(original else return)}
+    on.close={entries.show_form(:closed)}
+  >
+    <label class="wide">"Name" <input required value={edit @name}/></label>
+    <DayField label="First day" date={edit @first}/>
+    <DayField label="Last day" date={edit @last}/>
+    <label>
+      "Kind"
+      <select value={edit @kind}>
+        for choice in Kind.all { <option value={choice.name}>{choice.label}</option> }
+      </select>
+    </label>
+    match @kind {
+      :desk_limit => {
+        <label>"Handovers a day" <input inputmode="numeric" required value={edit @limit}/></label>
+        <p class="muted">
+          "0 closes the desk. Where limits overlap, the lowest wins. Weekends stay closed."
+        </p>
       }
-      if not @problem.is_empty() { <p class="problem" role="alert">{@problem}</p> }
-      <footer class="row">
-        if original is some(entry) {
-          <button
-            type="button"
-            class="ghost danger"
-            on.click={if check_unchanged() { entries.remove(entry) }}
-          >
-            "Delete entry"
-          </button>
-        }
-        <button type="button" class="end" on.click={entries.show_form(:closed)}>"Cancel"</button>
-        <button class="primary">"Save"</button>
-      </footer>
-    </form>
-  </dialog.AlertDialog>
+      :freeze => {
+        <label>
+          "Department"
+          <select value={edit @department}>
+            for choice in saved.current.departments() { <option value={choice}>{choice}</option> }
+          </select>
+        </label>
+        <p class="muted">"It gets no handovers on these days, and the others can use the room."</p>
+      }
+    }
+  </EditDialog>
 }

@@ -145,7 +145,9 @@ test "a form that's left open changes nothing that another tab has changed" {
   theirs.put_entry(Entry { ..theirs.special_days[2], name: "Conference" })
   tab.store(:local, "plan", json.encode(theirs), is_heard: each(true, false))
   tab.click(pressed)
-  expect tab.has_text(css(".problem"), "another tab") and stored_plan(tab) == theirs
+  expect stored_plan(tab) == theirs
+  expect tab.texts(css(".problem"))
+    == ["This entry was changed in another tab. Cancel, and open it again."]
 }
 
 test "a freeze is refused if another tab has deleted its department" {
