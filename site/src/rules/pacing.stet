@@ -1,7 +1,7 @@
 // The sums about a wave's even pace, for whatever chooses a wave's dates. It plays one wave out,
 // says whether one would get all its phones, and finds waves that hand over given numbers on given
 // days.
-import ./fleet { Count }
+import ./fleet { Count, max_calendar_days }
 
 // One of a department's working days, by its number among the desk days. A wave may ask for up to
 // `max_lag` more than the day's `count`, since a full desk holds those back.
@@ -75,11 +75,19 @@ pub fn can_finish(phones: Int, room: [Int]) -> Bool {
   true
 }
 
-// One wave that's being played out a working day at a time, at the pace that schedule.stet gives
-// it.
-pub type Progress { phones: Int, days: Size, elapsed: Int = 0, due: Int = 0, done: Int = 0 }
+type DayCount = Int where 0 <= it <= max_calendar_days
 
-pub fn Progress.new(phones: Int, days: Size) -> Progress { Progress { phones, days } }
+// One wave that's being played out a working day at a time, at the pace that schedule.stet gives
+// it. With plain Ints for its phones and days, the + button takes up to half as long again.
+pub type Progress {
+  phones: Count,
+  days: DayCount,
+  elapsed: DayCount = 0,
+  due: Int = 0,
+  done: Int = 0,
+}
+
+pub fn Progress.new(phones: Count, days: DayCount) -> Progress { Progress { phones, days } }
 
 // Hands over enough phones to reach the wave's even share so far, if there's room, and returns how
 // many went.
