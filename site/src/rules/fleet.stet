@@ -56,6 +56,17 @@ pub fn Settings.calendar(self) -> Span {
 // Batches are replaced in the order of this key.
 pub fn Batch.urgency(self) -> (Day, Day) { (@support_end, @contract_end) }
 
+// This compares the keys without building them, which saves time in the schedule's innermost loop.
+pub fn Batch.is_more_urgent_than(self, other: Batch) -> Bool {
+  claim result == (@urgency() < other.urgency())
+
+  if @support_end == other.support_end {
+    @contract_end < other.contract_end
+  } else {
+    @support_end < other.support_end
+  }
+}
+
 pub fn Batch.is_supported(self, day: Day) -> Bool { day <= @support_end }
 
 pub spec fn are_same_but_for_spares(a: [Batch], b: [Batch]) -> Bool {

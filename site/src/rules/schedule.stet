@@ -1,6 +1,6 @@
 // Plays a plan through, one day at a time.
 import ./days { Day, is_weekday }
-import ./fleet { Batch, Wave }
+import ./fleet { Wave }
 import ./plan { Plan }
 import ./rollout { Handover, Rollout, load_on, outranks, replaced_by, taken_from }
 import ./special_days { Entry, count_working_days, works_on, is_working_day }
@@ -190,7 +190,7 @@ fn next_to_serve(rollout: Rollout, day: Day, dues: [List<Int>], done: [Size]) ->
     invariant if best is some((_, found)) { found < index }
 
     if rollout.waiting(index) == 0 { continue }
-    if best is some((_, rival)) and not is_more_urgent(batch, rollout.plan.batches[rival]) {
+    if best is some((_, rival)) and not batch.is_more_urgent_than(rollout.plan.batches[rival]) {
       continue
     }
 
@@ -223,12 +223,4 @@ fn waves_behind(plan: Plan, day: Day, dues: [List<Int>], done: [Size]) -> Map<Te
   }
 
   behind
-}
-
-fn is_more_urgent(a: Batch, b: Batch) -> Bool {
-  if a.support_end == b.support_end {
-    a.contract_end < b.contract_end
-  } else {
-    a.support_end < b.support_end
-  }
 }
