@@ -103,6 +103,20 @@ spec fn pool_on(rollout: Rollout, day: Day) -> Int {
   in_hand_on(rollout.plan.batches, day) + spares_on(rollout.plan, rollout.handovers, day)
 }
 
+// Whatever the shares come to, the pool has no return that's still being wiped or has no updates.
+// This checks `pool_on` itself, and so covers the census and the daily stock, which equal it.
+pub proof fn pool_has_only_eligible_phones(rollout: Rollout, day: Day) {
+  spec plan = rollout.plan
+  claim pool_on(rollout, day)
+    <= in_hand_on(plan.batches, day) + eligible_on(plan, rollout.handovers, day)
+
+  shares_add_up(plan, rollout.handovers, day)
+}
+
+spec fn eligible_on(plan: Plan, handovers: [Handover], day: Day) -> Int {
+  handovers.sum(it => if may_be_spare(plan, it, day) { it.count } else { 0 })
+}
+
 spec fn in_hand_on(batches: [Batch], day: Day) -> Int {
   batches.sum(batch => if day <= batch.support_end { batch.spares_in_hand } else { 0 })
 }
@@ -184,7 +198,6 @@ pub fn census(rollout: Rollout, day: Day) -> Census {
 
   // Every phone is in just one place.
   claim size_of(result) == batches.sum(batch => batch.count) + in_hand
-  claim result.spare <= in_hand_on(batches, day) + eligible_on(rollout.plan, rollout.handovers, day)
   claim result.spare == pool_on(rollout, day)
   claim result.wiping
     == handed_in(rollout.handovers, day)
@@ -210,7 +223,6 @@ pub fn census(rollout: Rollout, day: Day) -> Census {
       == handed_in(done, day) - handed_in(done, day - rollout.plan.settings.wipe_days)
     invariant found.wiping + found.spare + found.recycled == in_hand + handed_in(done, day)
     invariant found.spare == in_hand_on(batches, day) + given_by(rollout.plan, done, day)
-    invariant found.spare <= in_hand_on(batches, day) + eligible_on(rollout.plan, done, day)
     invariant size_of(found) + rollout.replaced.sum()
       == batches.sum(it => it.count) + in_hand + done.sum(it => it.count)
 
@@ -233,10 +245,6 @@ spec fn size_of(found: Census) -> Int {
 
 spec fn handed_in(handovers: [Handover], day: Int) -> Int {
   handovers.sum(it => if it.day <= day { it.count } else { 0 })
-}
-
-spec fn eligible_on(plan: Plan, handovers: [Handover], day: Day) -> Int {
-  handovers.sum(it => if may_be_spare(plan, it, day) { it.count } else { 0 })
 }
 
 fn Census.add_in_use(edit self, count: Int, is_supported: Bool) {
