@@ -1,7 +1,9 @@
-import ./fixtures { day, freeze, limit, phones, small_fleet, span, wave, with_entries, year_plan }
-import ./sketches {
-  Midway, Offset, Phone, Rush, Sketch, can_work, days_in, follow_each_phone, most_on,
+import ./fixtures {
+  day, freeze, limit, only_first_batch, phones, small_fleet, span, wave, with_entries,
+  without_waves, year_plan,
 }
+import ./model { Phone, can_work, days_in, follow_each_phone, most_on }
+import ./sketches { Midway, Offset, Rush, Sketch }
 import ./special_days
 
 test "a proposed wave waits for the contract as long as the updates allow, and isn't in the past" {
@@ -102,11 +104,8 @@ test "a proposed wave that fits nowhere keeps clear of phones that are as urgent
 test "a lone batch's proposed wave is in time and free of fees if any wave could be" (
   sketch: Sketch,
 ) {
-  var plan = sketch.with_entries(sketch.plan(), within: 20)
-  batch = copy (plan.batches.first() else return)
-  for it in copy plan.waves { plan.remove_wave(it.id) }
-  for it in plan.batches[1..].map(it => it.id) { plan.remove_batch(it) }
-
+  plan = only_first_batch(sketch.with_entries(sketch.plan(), within: 20))
+  batch = plan.batches.first() else return
   calendar = plan.settings.calendar()
   found = proposed(plan, batch.department, calendar.first) else return
   first = each(calendar.first, batch.contract_end)
@@ -164,11 +163,7 @@ test "a proposed wave gets all its phones if it can, and takes room only if it h
   set_time_limit(2m)
   (drawn, today) = (rush.each_plan(), rush.today())
   for department in drawn.departments() {
-    var plan = copy drawn
-    for it in drawn.waves_of(department) {
-      if it.span.last >= today { plan.remove_wave(it.id) }
-    }
-
+    plan = without_waves(drawn, it => it.department == department and it.span.last >= today)
     before = follow_each_phone(plan)
     next = before.first_where(
       it => it.wave is none and plan.batches[it.batch].department == department

@@ -1,7 +1,8 @@
 import ./fixtures { day, phones, small_plan, wave }
 import ./plan { Plan }
 import ./schedule { roll_out }
-import ./sketches { Sketch, follow_each_phone }
+import ./model { follow_each_phone }
+import ./sketches { Sketch }
 
 // Two Alders leave two months early and four leave one month early, at $10 a month. Two Cedars are
 // a day late, and the three that aren't replaced go through all 30 days of June without updates.

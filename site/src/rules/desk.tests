@@ -2,7 +2,8 @@ import ./fixtures { day, phones, wave, year_plan }
 import ./fleet { Batch, Count, Wave }
 import ./pacing { NumberedWave }
 import ./schedule
-import ./sketches { Midway, Offset, can_work, days_in, follow_each_phone, most_on }
+import ./model { can_work, days_in, follow_each_phone, most_on }
+import ./sketches { Midway, Offset }
 
 // The desk on 1 March, while Sales has a wave that began on 22 February.
 fn beside_sales(last: Str, size: Count) -> Desk {

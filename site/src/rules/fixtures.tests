@@ -133,6 +133,27 @@ pub fn with_entries(plan: Plan, entries: [Entry]) -> Plan {
   next
 }
 
+// `is_dropped` says which waves to leave out.
+pub fn without_waves(plan: Plan, is_dropped: fn(Wave) -> Bool) -> Plan {
+  var next = plan
+  for it in plan.waves.filter(is_dropped) { next.remove_wave(it.id) }
+  next
+}
+
+pub fn only_begun(plan: Plan, today: Day) -> Plan {
+  without_waves(plan, it => it.span.first >= today)
+}
+
+// The plan with no waves, and with no batch but its first.
+pub fn only_first_batch(plan: Plan) -> Plan {
+  var next = without_waves(plan, _ => true)
+  for index, it in plan.batches {
+    if index > 0 { next.remove_batch(it.id) }
+  }
+
+  next
+}
+
 // The small plan with an entry of each kind, none of which touches its waves.
 pub fn special_plan() -> Plan {
   with_entries(small_plan(), [

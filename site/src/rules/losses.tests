@@ -1,4 +1,5 @@
-import ./sketches { Midway, follow_each_phone }
+import ./model { follow_each_phone }
+import ./sketches { Midway }
 import ./stretching { stretched_to_fit }
 
 fn replaced_by_id(plan: Plan, id: Int) -> Int {

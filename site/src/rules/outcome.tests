@@ -1,5 +1,6 @@
 import ./schedule
-import ./sketches { Midway, can_work, days_in, follow_each_phone }
+import ./model { can_work, days_in, follow_each_phone }
+import ./sketches { Midway }
 
 test "a wave's picks are its phones, most urgent first, and add up to its bill" (midway: Midway) {
   plan = midway.plan()

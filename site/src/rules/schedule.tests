@@ -1,5 +1,6 @@
 import ./fixtures { freeze, limit, phones, small_fleet, small_plan, wave, with_entries, year_plan }
-import ./sketches { Sketch, follow_each_phone }
+import ./model { follow_each_phone }
+import ./sketches { Sketch }
 
 fn diary(plan: Plan) -> List<Text> {
   roll_out(plan).handovers

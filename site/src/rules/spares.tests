@@ -1,6 +1,7 @@
 import ./fixtures { day, small_fleet, small_plan, wave, year_plan }
 import ./schedule { roll_out }
-import ./sketches { Midway, Offset, Sketch, follow_each_phone }
+import ./model { follow_each_phone }
+import ./sketches { Midway, Offset, Sketch }
 
 // Wiping takes five days, and the Alders' last update is on 4 April. So those of 29 March are
 // spares for two days, those of the 30th for one, and those of the 31st never.

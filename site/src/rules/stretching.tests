@@ -1,6 +1,7 @@
 import ./fixtures { day, freeze, limit, phones, small_fleet, span, wave, with_entries, year_plan }
 import ./outcome { shortfall }
-import ./sketches { Midway, Rush, can_work, days_in, follow_each_phone, history }
+import ./model { can_work, days_in, follow_each_phone, history }
+import ./sketches { Midway, Rush }
 
 const new_year = day("2027-01-01")
 

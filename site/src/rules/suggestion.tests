@@ -3,12 +3,13 @@ import ./costs
 import ./days { Span, weekday_number }
 import ./fleet { Batch }
 import ./fixtures {
-  day, freeze, in_departments, limit, phones, small_plan, wave, with_entries, year_plan,
+  day, freeze, in_departments, limit, only_begun, only_first_batch, phones, small_plan, wave,
+  with_entries, without_waves, year_plan,
 }
+import ./one_by_one { place_each_phone }
 import ./special_days { Entry }
-import ./sketches {
-  Midway, Offset, Phone, Rush, Sketch, can_work, days_in, follow_each_phone, history, most_on,
-}
+import ./model { Phone, can_work, days_in, days_late, follow_each_phone, history, most_on }
+import ./sketches { Midway, Offset, Rush, Sketch }
 
 test "a wave that's over is kept, and its phones aren't planned again" {
   var plan = small_plan()
@@ -26,10 +27,8 @@ test "a batch that's out of contract uses the desk while a more urgent one waits
 }
 
 test "waiting for contracts never makes a phone late" (sketch: Sketch, offset: Offset) {
-  var plan = sketch.plan()
   today = sketch.calendar.day_at(offset)
-  for old_wave in copy plan.waves { plan.remove_wave(old_wave.id) }
-  redraw(edit plan, today)
+  plan = suggested(without_waves(sketch.plan(), _ => true), today)
   if plan.waves.min_by(it => it.span.first) is some(first)
       and weekday_number(first.span.first) > weekday_number(today) {
     expect costs.total(schedule.roll_out(plan)).unsupported_days == 0
@@ -122,12 +121,6 @@ test "once the calendar is over, there's nothing to redraw" {
   expect suggested(small_plan(), day("2027-08-02")) == small_plan()
 }
 
-fn only_begun(plan: Plan, today: Day) -> Plan {
-  var begun = plan
-  for later in plan.waves.filter(it => it.span.first >= today) { begun.remove_wave(later.id) }
-  begun
-}
-
 fn kept_phones(plan: Plan, today: Day) -> List<Phone> {
   follow_each_phone(plan)
     .filter(it => it.wave is some(index) and plan.waves[index].span.first < today)
@@ -191,7 +184,7 @@ test "waiting for contracts midway adds no day without updates" (rush: Rush) {
 
   (waiting, at_once, kept) =
     (suggested(plan, today), suggested(free, today), only_begun(plan, today))
-  in_the_room_left = kept_phones(kept, today) + one_by_one(plan, today, false)
+  in_the_room_left = kept_phones(kept, today) + place_each_phone(plan, today, false)
   most = in_the_room_left.sum(it => days_late(plan, it))
 
   expect unsupported_days(waiting) <= unsupported_days(at_once)
@@ -248,11 +241,8 @@ test "asking twice midway changes nothing more" (rush: Rush) {
 test "where no wave has begun, a late phone waits only for a desk full of ones as urgent" (
   rush: Rush,
 ) {
-  var drawn = rush.each_plan()
   today = rush.today()
-  for begun in drawn.waves.filter(it => it.span.first < today) { drawn.remove_wave(begun.id) }
-
-  plan = suggested(drawn, today)
+  plan = suggested(without_waves(rush.each_plan(), it => it.span.first < today), today)
   (fleet_in_order, settings) = (follow_each_phone(plan), plan.settings)
   for index, batch in plan.batches {
     last = fleet_in_order.last_where(it => it.batch == index) else panic("a batch has phones")
@@ -267,87 +257,18 @@ test "where no wave has begun, a late phone waits only for a desk full of ones a
   }
 }
 
-// A phone, and the days on which it would be in time.
-data Seat { phone: Phone, in_time: List<Day> }
-
-// The phones that need a new wave, if there were no waves to fit them into. Each in turn takes the
-// first place that's left at the desk, after its department's kept wave. If that would be late, the
-// phones before it make way if they can all stay in time.
-fn one_by_one(plan: Plan, today: Day, waits_for_contracts: Bool) -> List<Phone> {
-  (kept, calendar) = (only_begun(plan, today), days_in(plan.settings.calendar()))
-  var next_day = Map<Text, Day>(), seats = List<Seat>()
-  for it in kept.waves.sorted_by(it => it.span.last) { next_day[it.department] = it.span.last + 1 }
-
-  var room = Map.of(calendar, on => (on, most_on(plan, on)))
-  fleet_in_order = follow_each_phone(kept)
-  for on in fleet_in_order.filter_map(it => it.replaced_on) { room.get_or_insert(on, 0) -= 1 }
-
-  working =
-    Map.of(plan.departments(), name => (name, calendar.filter(on => can_work(plan, name, on))))
-  for phone in fleet_in_order {
-    batch = plan.batches[phone.batch]
-    if phone.replaced_on is not none or batch.support_end >= plan.settings.last_day { continue }
-
-    var from = max(today, next_day.get(batch.department) else today)
-    if waits_for_contracts { from = max(from, batch.contract_end) }
-    next_day[batch.department] = from
-    open = (working.get(batch.department) else []).filter(on => on >= from)
-    seats.push(Seat { phone, in_time: open.filter(on => on <= batch.support_end) })
-
-    var tried = Set<Day>()
-    if find_place(edit seats, seats.size - 1, edit room, edit tried) { continue }
-    on = open.first_where(it => room.get(it) != 0)
-    seats[seats.size - 1] = Seat { phone: Phone { ..phone, replaced_on: on }, in_time: [] }
-    room.get_or_insert(on else continue, 0) -= 1
-  }
-
-  seats.map(it => it.phone)
-}
-
-fn find_place(
-  edit seats: List<Seat>,
-  at: Size,
-  edit room: Map<Day, Int>,
-  edit tried: Set<Day>,
-) -> Bool {
-  if seats[at].in_time.first_where(it => room.get(it) != 0) is some(on) {
-    room.get_or_insert(on, 0) -= 1
-    seats[at].phone.replaced_on = on
-    return true
-  }
-
-  for on in copy seats[at].in_time {
-    if tried.has(on) { continue }
-    tried.add(on)
-    for other in 0..seats.size {
-      if seats[other].phone.replaced_on == on
-          and find_place(edit seats, other, edit room, edit tried) {
-        seats[at].phone.replaced_on = on
-        return true
-      }
-    }
-  }
-
-  false
-}
-
-fn days_late(plan: Plan, phone: Phone) -> Int {
-  last_in_time = max(plan.batches[phone.batch].support_end, plan.settings.first_day - 1)
-  max((phone.replaced_on else plan.settings.last_day) - last_in_time, 0)
-}
-
 test "no phone is late or pays a fee if the desk has room for them all one by one" (rush: Rush) {
   today = rush.today()
   plan = suggested(rush.each_plan(), today)
   planned = follow_each_phone(plan)
     .filter(it => not (it.wave is some(index) and plan.waves[index].span.first < today))
 
-  at_once = one_by_one(plan, today, false)
+  at_once = place_each_phone(plan, today, false)
   expect planned.sum(it => days_late(plan, it)) <= at_once.sum(it => days_late(plan, it))
   expect planned.count(it => it.replaced_on is not none)
     == at_once.count(it => it.replaced_on is not none)
 
-  if one_by_one(plan, today, true).all(it => days_late(plan, it) == 0) {
+  if place_each_phone(plan, today, true).all(it => days_late(plan, it) == 0) {
     for phone in planned {
       if phone.replaced_on is some(on) { expect on >= plan.batches[phone.batch].contract_end }
     }
@@ -358,8 +279,7 @@ test "no phone is late or pays a fee if the desk has room for them all one by on
 fn ending_on_a_sunday(plan: Plan) -> Plan {
   latest = plan.batches.map(it => it.support_end).max() else return plan
   last_day = latest + 7 - days.date_of(latest).weekday()
-  var cut = plan
-  for it in plan.waves.filter(it => it.span.last > last_day) { cut.remove_wave(it.id) }
+  var cut = without_waves(plan, it => it.span.last > last_day)
   cut.set_settings(fleet.Settings { ..plan.settings, last_day })
   cut
 }
@@ -409,9 +329,7 @@ test "a new wave falls short only where the calendar has no more room" (rush: Ru
 }
 
 test "a batch that's in time and has the desk to itself gets one wave" (rush: Rush) {
-  var drawn = each(rush.plan(), rush.midway.plan())
-  for old_wave in copy drawn.waves { drawn.remove_wave(old_wave.id) }
-
+  drawn = without_waves(each(rush.plan(), rush.midway.plan()), _ => true)
   plan = suggested(drawn, rush.today())
   handovers = schedule.roll_out(plan).handovers
   for index, batch in plan.batches {
@@ -428,11 +346,8 @@ test "a batch that's in time and has the desk to itself gets one wave" (rush: Ru
 test "among special days, a fleet's only batch gets one wave if one could be in time for free" (
   rush: Rush,
 ) {
-  var drawn = rush.each_plan()
-  (today, batch) = (rush.today(), copy (drawn.batches.first() else return))
-  for old_wave in copy drawn.waves { drawn.remove_wave(old_wave.id) }
-  for id in drawn.batches[1..].map(it => it.id) { drawn.remove_batch(id) }
-
+  (drawn, today) = (only_first_batch(rush.each_plan()), rush.today())
+  batch = drawn.batches.first() else return
   by_button = adding.proposed(drawn, batch.department, today) else return
   bill = costs.total(schedule.roll_out(drawn.with_draft(by_button)))
   if bill.replaced == batch.count and bill.unsupported_days == 0 and bill.exit_fees == 0 {

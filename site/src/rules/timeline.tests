@@ -1,6 +1,7 @@
 import ./costs
 import ./schedule { roll_out }
-import ./sketches { Midway, Sketch, days_in, follow_each_phone, most_on }
+import ./model { days_in, follow_each_phone, most_on }
+import ./sketches { Midway, Sketch }
 
 test "a batch's phases fill the calendar, and its red area is its unsupported days" (
   sketch: Sketch,

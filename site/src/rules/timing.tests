@@ -1,5 +1,6 @@
 import ./fixtures { day, small_plan }
-import ./sketches { Midway, Offset, Sketch, history }
+import ./model { history }
+import ./sketches { Midway, Offset, Sketch }
 
 test "the cheapest move is the nearest one that ends the lateness, unless that has passed" {
   plan = small_plan()

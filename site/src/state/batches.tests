@@ -5,7 +5,7 @@ import ../pages { choose, drop, headline, open_with, stored_plan, warnings }
 import ../rules/fixtures { day, phones, wave, year_plan }
 import ../rules/plan { Plan }
 import ../rules/sheets
-import ../rules/sketches { history }
+import ../rules/model { history }
 import ../rules/days
 
 with test_tabs

@@ -4,7 +4,7 @@ import test_tabs { BrowserTab }
 import ../pages { headline, open_with, stored_plan, stored_waves, warnings }
 import ../rules/fixtures { day, freeze, phones, wave, with_entries, year_plan }
 import ../rules/plan { Plan }
-import ../rules/sketches { follow_each_phone, history }
+import ../rules/model { follow_each_phone, history }
 
 with test_tabs
 
