@@ -3,6 +3,7 @@ import ./days { Day, Span }
 import ./fleet { Batch, Count, DailyLimit, Name, Settings, SpareCount, Wave }
 import ./plan { Plan }
 import ./special_days { DeskLimit, Entry, EntryName }
+import ./suggestion
 
 pub fn day(text: Str) -> Day {
   date = time.Date.parse(text) else panic("{text} isn't a date")
@@ -151,6 +152,12 @@ pub fn only_first_batch(plan: Plan) -> Plan {
     if index > 0 { next.remove_batch(it.id) }
   }
 
+  next
+}
+
+pub fn suggested(plan: Plan, today: Day) -> Plan {
+  var next = plan
+  suggestion.redraw(edit next, today)
   next
 }
 
