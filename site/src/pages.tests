@@ -2,6 +2,7 @@
 import json
 import test_tabs { BrowserTab, css, open_tab }
 import ./rules/days
+import ./rules/fleet { Batch, Money }
 import ./rules/plan { Plan }
 import ./rules/schedule
 
@@ -34,6 +35,32 @@ pub fn daily_handovers(tab: BrowserTab) -> List<(Text, Int, Text)> {
 // The text of a table's row, which is counted from 1.
 pub fn cells(tab: BrowserTab, row: Int) -> Text {
   tab.texts(css("tbody tr:nth-child({row}) > *")).filter(it => not it.is_empty()).join(" | ")
+}
+
+// Opens the form for a new batch and fills it in, but doesn't save it.
+pub fn fill_in_batch(tab: BrowserTab, batch: Batch) {
+  tab.click("Add batch")
+  tab.type("Model", batch.model)
+  tab.type("Department", batch.department)
+  tab.type("Number of phones", "{batch.count}")
+  tab.type("Contract ends on", "{days.date_of(batch.contract_end)}")
+  tab.type("Last security update", "{days.date_of(batch.support_end)}")
+  tab.type("Exit fee per phone-month", as_typed(batch.monthly_fee))
+  tab.type("Price of a new phone", as_typed(batch.new_price))
+}
+
+// People leave out the cents if there are none.
+fn as_typed(price: Money) -> Text { "{price}".replace(".00", "") }
+
+pub fn edit_batch(tab: BrowserTab, model: Str, field: Str, text: Str) {
+  tab.click("Edit {model}")
+  tab.type(field, text)
+  tab.click("Save")
+}
+
+pub fn delete_batch(tab: BrowserTab, model: Str) {
+  tab.click("Edit {model}")
+  tab.click("Delete batch")
 }
 
 pub fn choose(tab: BrowserTab, item: Str) {

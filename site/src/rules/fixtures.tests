@@ -119,6 +119,12 @@ pub fn cupboard_plan(spares_in_hand: SpareCount = 5, waves: [Wave] = []) -> Plan
   year_plan([Batch { ..phones("Sales", 20, "2028-06-30"), spares_in_hand }], waves)
 }
 
+// The cupboard plan as a sheet has it, without the last column, which is the spares in hand.
+pub const first_columns =
+  "model,department,phones,contract_end,last_update,monthly_fee,new_price,usable_percent"
+
+pub const first_cells = "Elm,Sales,20,2026-12-31,2028-06-30,10.00,300.00,70"
+
 // `with_entries` gives this and a freeze their ids.
 pub fn limit(most: DeskLimit, first: Str, last: Str, name: EntryName = "Staffing") -> Entry {
   Entry { id: 0, name, first_day: day(first), last_day: day(last), effect: :desk_limit(most) }

@@ -1,6 +1,6 @@
 import json
 import random
-import ./fixtures { cupboard_plan, small_plan, special_plan }
+import ./fixtures { cupboard_plan, first_cells, first_columns, small_plan, special_plan }
 import ./schedule
 import ./sketches { Midway }
 
@@ -11,8 +11,7 @@ test "batches read back as they were written, whatever they're called" {
 }
 
 test "spares in hand are the last column, which may be blank or missing" {
-  header = "model,department,phones,contract_end,last_update,monthly_fee,new_price,usable_percent"
-  row = "Elm,Sales,20,2026-12-31,2028-06-30,10.00,300.00,70"
+  (header, row) = (first_columns, first_cells)
   expect batches_csv(cupboard_plan()) == "\u{feff}{header},spares_in_hand\r\n{row},5\r\n"
   expect with_batches_from(cupboard_plan(), "{header}\n{row}") == cupboard_plan(0)
 

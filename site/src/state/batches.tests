@@ -1,12 +1,13 @@
 import json
 import random
 import test_tabs { BrowserTab }
-import ../pages { choose, drop, headline, open_with, stored_plan, warnings }
+import ../pages {
+  choose, delete_batch, drop, edit_batch, fill_in_batch, headline, open_with, stored_plan, warnings,
+}
 import ../rules/fixtures { day, phones, wave, year_plan }
 import ../rules/plan { Plan }
 import ../rules/sheets
 import ../rules/model { history }
-import ../rules/days
 
 with test_tabs
 
@@ -26,26 +27,8 @@ fn warning_of(count: Int) -> List<Text> {
   ]
 }
 
-fn delete(tab: BrowserTab, model: Str) {
-  tab.click("Edit {model}")
-  tab.click("Delete batch")
-}
-
-fn change(tab: BrowserTab, model: Str, field: Str, text: Str) {
-  tab.click("Edit {model}")
-  tab.type(field, text)
-  tab.click("Save")
-}
-
 fn add(tab: BrowserTab, batch: Batch) {
-  tab.click("Add batch")
-  tab.type("Model", batch.model)
-  tab.type("Department", batch.department)
-  tab.type("Number of phones", "{batch.count}")
-  tab.type("Contract ends on", "{days.date_of(batch.contract_end)}")
-  tab.type("Last security update", "{days.date_of(batch.support_end)}")
-  tab.type("Exit fee per phone-month", "10")
-  tab.type("Price of a new phone", "300")
+  fill_in_batch(tab, batch)
   tab.click("Save")
 }
 
@@ -56,7 +39,7 @@ fn open_sheet(tab: BrowserTab, batches: [Batch]) {
 test "deleting a finished batch, by hand or by a sheet, warns that others count as replaced" {
   set_time_limit(2m)
   tab = elms_and_firs()
-  if each(true, false) { delete(tab, "Elm") } else { open_sheet(tab, [firs]) }
+  if each(true, false) { delete_batch(tab, "Elm") } else { open_sheet(tab, [firs]) }
   expect headline(tab)[0] == "20 of 20"
   expect warnings(tab) == [
     "That counts 20 more phones as replaced before today. Check the waves that have begun, or Undo.",
@@ -75,7 +58,7 @@ test "adding a more urgent batch warns of the phones that a past wave takes from
 
 test "making a batch more urgent warns of its gain, though another loses as many" {
   tab = elms_and_firs()
-  change(tab, "Fir", "Last security update", "2027-04-30")
+  edit_batch(tab, "Fir", "Last security update", "2027-04-30")
   expect warnings(tab) == warning_of(20)
 }
 
@@ -91,15 +74,15 @@ test "a change that counts no more phones as replaced has no warning" {
   }
 
   match step {
-    :delete_firs => delete(tab, "Fir")
-    :rename => change(tab, "Elm", "Model", "Ash")
-    :reprice => change(tab, "Elm", "Price of a new phone", "350")
+    :delete_firs => delete_batch(tab, "Fir")
+    :rename => edit_batch(tab, "Elm", "Model", "Ash")
+    :reprice => edit_batch(tab, "Elm", "Price of a new phone", "350")
     :own_sheet => {
       choose(tab, "Download batches as CSV")
       drop(tab, "batches.csv", tab.downloads()[0].text())
       expect tab.is_visible("Opened batches.csv. Undo brings back what you had.")
     }
-    :delete_before_wave => delete(tab, "Elm")
+    :delete_before_wave => delete_batch(tab, "Elm")
   }
 
   expect warnings(tab).is_empty() and (step == :own_sheet or not tab.is_disabled("Undo"))
@@ -146,10 +129,10 @@ test "every kind of change to the batches warns of just the phones that it newly
     (chosen, other) = (before.batches[rng.below(4)], draw_batch(edit rng, "Yew"))
     match kind {
       :add => add(tab, other)
-      :delete => delete(tab, chosen.model)
-      :count => change(tab, chosen.model, "Number of phones", "{other.count}")
-      :last_update => change(tab, chosen.model, "Last security update", "2027-01-31")
-      :department => change(tab, chosen.model, "Department", other.department)
+      :delete => delete_batch(tab, chosen.model)
+      :count => edit_batch(tab, chosen.model, "Number of phones", "{other.count}")
+      :last_update => edit_batch(tab, chosen.model, "Last security update", "2027-01-31")
+      :department => edit_batch(tab, chosen.model, "Department", other.department)
       :sheet => {
         // One batch is split in two, another may be dropped, and the rows change places.
         var rows = before.batches[rng.below(2)..] + [Batch { ..chosen, count: other.count }]

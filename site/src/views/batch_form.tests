@@ -1,18 +1,14 @@
-import test_tabs { BrowserTab, css, open_tab }
-import ../pages { cells, headline, open_with, stored_plan }
+import test_tabs { css, open_tab }
+import ../pages { cells, delete_batch, edit_batch, fill_in_batch, headline, open_with, stored_plan }
 import ../rules/fixtures { cupboard_plan, day, phones, small_plan, special_plan, year_plan }
 
 with test_tabs
 
-fn fill_in_elms(tab: BrowserTab) {
-  tab.click("Add batch")
-  tab.type("Model", " Elm ")
-  tab.type("Department", "Legal")
-  tab.type("Number of phones", "5")
-  tab.type("Contract ends on", "2027-01-31")
-  tab.type("Last security update", "2027-06-20")
-  tab.type("Exit fee per phone-month", "12.50")
-  tab.type("Price of a new phone", "250")
+const legal_elms = Batch {
+  ..phones("Legal", 5, "2027-06-20", contract_end: "2027-01-31"),
+  model: " Elm ",
+  monthly_fee: 12.50,
+  new_price: 250.00,
 }
 
 test "each batch has its dates and its share of the totals" {
@@ -23,7 +19,7 @@ test "each batch has its dates and its share of the totals" {
 
 test "a new batch gets a lane, and joins the totals" {
   tab = open_with(small_plan())
-  fill_in_elms(tab)
+  fill_in_batch(tab, legal_elms)
   tab.click("Save")
   expect tab.texts(css(".lane h3")) == ["Sales", "Depot", "Legal"]
   expect headline(tab) == ["15 of 29", "$5,980", "$80", "142", "6"]
@@ -51,7 +47,7 @@ test "a batch with a mistake isn't saved, and the form starts afresh" {
     ("Last security update", "0227-06-20"),
   )
   tab = open_with(small_plan())
-  fill_in_elms(tab)
+  fill_in_batch(tab, legal_elms)
   tab.type(field, text)
   tab.click("Save")
   tab.click("Cancel")
@@ -63,9 +59,7 @@ test "spares in hand are saved, and survive a reload and an edit of something el
   set_time_limit(2m)
   count = each(0, 5, 100_000)
   tab = open_with(cupboard_plan(1))
-  tab.click("Edit Elm")
-  tab.type("Spares in hand", "{count}")
-  tab.click("Save")
+  edit_batch(tab, "Elm", "Spares in hand", "{count}")
   tab.reload()
   tab.click("Edit Elm")
   expect tab.value("Spares in hand") == "{count}"
@@ -93,9 +87,7 @@ test "a bad number of spares in hand isn't saved, and the form says why until it
 
 test "when a batch's updates are cut short, its phones go first" {
   tab = open_with(small_plan())
-  tab.click("Edit Birch")
-  tab.type("Last security update", "2027-04-03")
-  tab.click("Save")
+  edit_batch(tab, "Birch", "Last security update", "2027-04-03")
   tab.press_in("Sales wave 1", "enter")
   expect tab.texts(css(".picks strong")) == ["10 × Birch"]
 }
@@ -103,24 +95,17 @@ test "when a batch's updates are cut short, its phones go first" {
 test "deleting a department's last batch takes its wave, and Undo brings both back" {
   tab = open_with(small_plan())
   tab.press_in("Depot wave 1", "enter")
-  tab.click("Edit Cedar")
-  tab.click("Delete batch")
+  delete_batch(tab, "Cedar")
   expect headline(tab)[0] == "10 of 16" and tab.count(css(".inspector")) == 0
   tab.click("Undo")
   expect stored_plan(tab) == small_plan()
 }
 
-fn move_to(tab: BrowserTab, model: Str, department: Str) {
-  tab.click("Edit {model}")
-  tab.type("Department", department)
-  tab.click("Save")
-}
-
 test "a department that's renamed a batch at a time keeps its wave" {
   set_time_limit(2m)
   tab = open_with(small_plan())
-  move_to(tab, "Birch", "Field")
-  move_to(tab, "Alder", "Field")
+  edit_batch(tab, "Birch", "Department", "Field")
+  edit_batch(tab, "Alder", "Department", "Field")
   expect headline(tab) == ["15 of 24", "$5,980", "$80", "92", "6"]
   expect tab.count(css(".toast")) == 0
 }
@@ -128,7 +113,7 @@ test "a department that's renamed a batch at a time keeps its wave" {
 test "a department's only batch can change just its capitals" {
   set_time_limit(2m)
   tab = open_with(year_plan([phones("hr", 20, "2027-12-31")], []))
-  move_to(tab, "Elm", "HR")
+  edit_batch(tab, "Elm", "Department", "HR")
   expect tab.texts(css(".lane h3")) == ["HR"]
 }
 
@@ -136,11 +121,11 @@ test "a department with two batches changes its capitals only by way of another 
   set_time_limit(2m)
   elms = phones("hr", 20, "2027-12-31")
   tab = open_with(year_plan([elms, Batch { ..elms, model: "Fir" }], []))
-  for model in ["Elm", "Fir"] { move_to(tab, model, "HR") }
+  for model in ["Elm", "Fir"] { edit_batch(tab, model, "Department", "HR") }
   expect tab.texts(css(".lane h3")) == ["hr"] and tab.is_disabled("Undo")
 
   for department in ["People", "HR"] {
-    for model in ["Elm", "Fir"] { move_to(tab, model, department) }
+    for model in ["Elm", "Fir"] { edit_batch(tab, model, "Department", department) }
     expect tab.texts(css(".lane h3")) == [department]
   }
 }
@@ -148,7 +133,7 @@ test "a department with two batches changes its capitals only by way of another 
 test "the page says so when an edit costs a department its waves" {
   set_time_limit(2m)
   tab = open_with(small_plan())
-  move_to(tab, "Cedar", "Sales")
+  edit_batch(tab, "Cedar", "Department", "Sales")
   expect tab.is_visible(
     "Depot has no phones left, so its waves were deleted. Undo brings them back."
   )
@@ -157,7 +142,7 @@ test "the page says so when an edit costs a department its waves" {
 test "the page says so when an edit costs a department its freezes too" {
   set_time_limit(2m)
   tab = open_with(special_plan())
-  move_to(tab, "Cedar", "Sales")
+  edit_batch(tab, "Cedar", "Department", "Sales")
   expect tab.is_visible(
     "Depot has no phones left, so its waves and freezes were deleted. Undo brings them back."
   )

@@ -1,14 +1,13 @@
 import json
 import test_tabs { css, open_tab }
 import ../pages { choose, drop, headline, open_with, stored_plan, warnings }
-import ../rules/fixtures { cupboard_plan, day, june_plan, small_plan, special_plan }
+import ../rules/fixtures {
+  cupboard_plan, day, first_cells, first_columns, june_plan, small_plan, special_plan,
+}
 
 with test_tabs
 
-const sheet = """
-  model;department;phones;contract_end;last_update;monthly_fee;new_price;usable_percent
-  Fir;Sales;12;2027-01-01;2028-01-01;9;100;50
-  """
+const sheet = "{first_columns.replace(",", ";")}\nFir;Sales;12;2027-01-01;2028-01-01;9;100;50"
 
 test "a plan that's downloaded opens as it was" {
   set_time_limit(2m)
@@ -116,11 +115,6 @@ test "each download has its own sheet" {
     "3,2027-03-31,Sales wave 1,Alder,2,20.00,0,,",
   ]
 }
-
-const first_columns =
-  "model,department,phones,contract_end,last_update,monthly_fee,new_price,usable_percent"
-
-const first_cells = "Elm,Sales,20,2026-12-31,2028-06-30,10.00,300.00,70"
 
 test "a sheet's headings may have capitals, and spaces for underscores" {
   set_time_limit(2m)

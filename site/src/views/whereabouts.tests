@@ -1,5 +1,5 @@
 import test_tabs { BrowserTab, css }
-import ../pages { headline, open_with }
+import ../pages { delete_batch, edit_batch, headline, open_with }
 import ../rules/fixtures { cupboard_plan, day, phones, small_plan, wave, year_plan }
 import ../rules/fleet { Batch, Settings }
 import ../rules/plan { Plan }
@@ -51,23 +51,17 @@ test "returns join the spares in hand, which aren't in the list of handovers" {
   expect rows.size == 5 and rows == without.texts(css("tbody tr"))
 }
 
-fn set_in_hand(tab: BrowserTab, count: Int) {
-  tab.click("Edit Elm")
-  tab.type("Spares in hand", "{count}")
-  tab.click("Save")
-}
-
 test "spares in hand shorten a shortage, and changing them can be undone" {
   set_time_limit(2m)
   var plan = with_march_wave()
   plan.set_settings(Settings { ..plan.settings, spare_target: 10 })
   tab = open_with(plan)
   expect tab.is_visible("Short on 74 days")
-  set_in_hand(tab, 10)
+  edit_batch(tab, "Elm", "Spares in hand", "10")
   expect tab.is_visible("Short on 0 days")
   tab.click("Undo")
   expect tab.is_visible("Short on 74 days")
-  set_in_hand(tab, 0)
+  edit_batch(tab, "Elm", "Spares in hand", "0")
   expect tab.is_visible("Short on 76 days")
 }
 
@@ -86,8 +80,7 @@ test "spares in hand are all usable, and go with their batch" {
   ]
   tab = open_with(year_plan(batches, []))
   expect counts_on(tab, "2027-01-01") == "30 0 0 34 0 64"
-  tab.click("Edit Fir")
-  tab.click("Delete batch")
+  delete_batch(tab, "Fir")
   expect counts_on(tab, "2027-01-01") == "20 0 0 30 0 50"
 }
 
