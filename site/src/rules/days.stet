@@ -11,8 +11,6 @@ pub type Day = Int
 // The years that can be entered. A date outside them is almost always a slip of the keys.
 pub type EnteredDay = Int where 10_957 <= it <= 47_481, "must be in the years 2000 to 2099"
 
-pub const first_entered_day: EnteredDay = 10_957
-
 // The months in a period, which is a month or a quarter.
 pub type PeriodLength = Int where it == 1 or it == 3
 
